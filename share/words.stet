@@ -1,0 +1,13 @@
+// The text that people type. A form shows the message that follows each `where`.
+import unicode
+
+pub type Label = Text
+  where has_words(it) and it.char_count() <= 40, "Enter a name of up to 40 characters."
+
+// A Japanese keyboard types a wide space, which `is_blank` would take for a letter.
+fn has_words(text: Str) -> Bool { not unicode.trim(text).is_empty() }
+
+pub fn is_same_name(a: Str, b: Str) -> Bool { unicode.name_key(a) == unicode.name_key(b) }
+
+expect not has_words(each("", "  ", "\u{3000}")) and has_words("台所")
+expect is_same_name("Floor", " floor ") and not is_same_name("Floor", "Floors")
