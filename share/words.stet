@@ -1,6 +1,9 @@
 // The text that people type. A form shows the message that follows each `where`.
 import unicode
 
+pub type PersonName = Text
+  where has_words(it) and it.char_count() <= 20, "Enter a name of up to 20 characters."
+
 pub type Label = Text
   where has_words(it) and it.char_count() <= 40, "Enter a name of up to 40 characters."
 

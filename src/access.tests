@@ -1,56 +1,49 @@
 import server/access_test { Customer }
 import server/scenarios { anonymous }
 import server/two_worlds
-import ./account { joined, signed_in }
+import ./account { signed_in }
+import ./family { added, id_of }
 import ./main { play }
-import ./people { invited }
 
-// This fails if a user can see or change what's another's, or use what's only for staff. It finds
-// each export by itself, so keep it when you replace the example. If the app is meant to share
-// something, list that here.
-test "each route keeps users apart" with scenarios {
+// The family shares one home, so what this tests is their roles. It finds each export by itself,
+// and fails if one lets in someone who isn't listed for it below.
+test "each route is refused to those who may not use it" with scenarios {
   set_time_limit(5m)
-  access_test.run(play, set_up_users, [
-    :shared("/_calls/account/join"),
-    :shared("/_calls/reset/*"),
-    :shared("/_calls/rooms/list"),
-  ])
+  access_test.run(play, set_up_family, [:shared("/*")])
 }
 
-// The test above lets a `:shared` route send anything. This one plays a scene twice, changing only
-// a secret, and fails if any route then sends an outsider something different. Copy it for each
-// thing that your app hides, such as a private title or a bid.
-test "only staff can tell what a member's email address is" with scenarios {
+// This plays a scene twice, changing only a name, and fails if any route then sends a visitor
+// something different.
+test "a visitor can't tell who is in the family" with scenarios {
   set_time_limit(5m)
   two_worlds.run(play, worlds => {
-    (admin, (bo, _)) = (signed_in("admin"), invited("bo"))
+    yuki = signed_in("Yuki")
     _ = worlds.secretly_either(
-      owner: admin,
-      outsiders: [bo, anonymous()],
-      () => admin.post_call(Server.people.invite("Ann", "ann@example.com", :member)),
-      () => admin.post_call(Server.people.invite("Ann", "amy@example.com", :member)),
+      owner: yuki,
+      outsiders: [anonymous()],
+      () => yuki.post_call(Server.family.add("Hana", :child)),
+      () => yuki.post_call(Server.family.add("Sora", :child)),
     )
   })
 }
 
-// List what a lower role may use after `except`, so that a route that's added later is refused too.
-const only_for_admins = """
-  /_calls/people/* except /_calls/people/list /_calls/people/invite /_calls/people/withdraw
-  /_calls/people/set_disabled
+// These list what's allowed after `except`, so that a route that's added later is refused too.
+const only_for_parents = """
+  /_calls/* except /_calls/account/* /_calls/session /_calls/sign_out /_calls/rooms/list
   """
 
-// This is called for each of two users, on one server. If the test can't make an export work, it
-// prints a line to add here, and a release waits for that.
-fn set_up_users(name: Str) -> Customer {
-  (user, signed_out, admin) = (joined(name), joined("old-{name}"), signed_in("admin"))
-  expect signed_out.post("/_calls/sign_out", "").status() == 204
-  ((clerk, _), (leaver, leaver_id)) =
-    (invited("clerk-{name}", :staff), invited("left-{name}", :staff))
+const only_for_family = """
+  /_calls/* except /_calls/account/sign_in /_calls/account/choose_password
+  /_calls/account/is_home_empty /_calls/session /_calls/sign_out
+  """
+
+fn set_up_family(name: Str) -> Customer {
+  yuki = signed_in("Yuki")
+  (adult, child, leaver) =
+    (added(name, :adult), added("little-{name}", :child), added("left-{name}", :parent))
+  yuki.send(Server.family.set_locked_out(id_of("left-{name}"), true))
   Customer {
-    people: [user],
-    staff: [copy admin, copy clerk],  // They may see every user's data.
-    staff_only: ["/_calls/people/*", "/_calls/rooms/add"],
-    refused: [(signed_out, "/_calls/account/my_name"), (clerk, only_for_admins)],
-    leavers: [(leaver, admin.new_call(Server.people.set_disabled(leaver_id, true)))],
+    people: [yuki, copy adult, copy child],
+    refused: [(adult, only_for_parents), (child, only_for_parents), (leaver, only_for_family)],
   }
 }

@@ -1,61 +1,59 @@
-// What the server saves, and the rules that it follows. Rows are held in memory, and each change is
-// synced to a log on disk before the reply is sent.
+// What the server saves. Rows are held in memory, and each change is synced to a log on disk before
+// the reply is sent. rules.stet has the rules that every change has to follow.
 import server/members
+import server/private_rows { Private }
 import server/saved_state
 import server/store
+import ../share/roles { Age, parent_rank }
 import ../share/room_kind { RoomKind }
 import ../share/words { Label }
-import ./roles { Role }
-
-// A form shows the message that follows each `where`.
-pub type UserName = Text
-  where not it.is_blank() and it.char_count() <= 100, "Enter a name of up to 100 characters."
+import ./rules
 
 pub data Room { name: Label, kind: RoomKind }
 
-// Every user may see all of these rows. In a table that would hurt to leak, make them private.
+// One server is one home, so the whole family owns each private row.
+pub const whole_family = "family"
+
+// Each table is keyed by an id. A new id sorts after the earlier ones, so rows come in the order
+// that they were listed.
 pub type State {
-  // By user id. Show these to others, and not email addresses.
-  pub names: store.Table<Text, UserName> = store.Table(),
-  pub rooms: store.Table<Text, Room> = store.Table(),  // by id
+  pub names: store.Table<Text, Private<Text>> = store.Table(),
+  pub ages: store.Table<Text, Age> = store.Table(),
+  pub rooms: store.Table<Text, Room> = store.Table(),
 }
 
 pub State is store.Tables
 
+pub State is saved_state.Stored {
+  keeps_members = true
+  staff_role = parent_rank  // So an export that takes `Staff` is for parents.
+
+  fn rules(before: State, after: State, edit tx: saved_state.Tx) {
+    // A new table won't compile until it's listed here, as a reminder to give it a rule.
+    State { names: _, ages: _, rooms: _ } = after
+
+    kept_family = tx.keeps_rule(
+      "only a parent changes the family or the rooms",
+      tx.role >= parent_rank or rules.leaves_household_alone(before, after),
+    )
+    proved require kept_family
+  }
+}
+
 pub const database = saved_state.Database<State>.new()
 
-// Users sign in with an email address that they've shown is theirs. Their session is in a cookie.
+// People sign in with their name, since children have no email. Their session is in a cookie.
 pub const store_options: saved_state.Options = saved_state.Options {
   members: members.Options {
     token_transport: :cookie,
-    names: :confirmed_emails,
-    // So that an admin who leaves can be removed by another. Any admin can then demote or disable
-    // the rest, so say that in your README.
-    top_role: Role.admin.rank(),
+    names: :words,
+    top_role: parent_rank,  // One parent can then change another's role, but never their own.
   },
 }
 
-pub State is saved_state.Stored {
-  keeps_members = true
-  keeps_jobs = true
-  staff_role = Role.staff.rank()  // The lowest rank for an export that takes `Staff`.
+// Someone whose age isn't known counts as a child.
+pub fn State.is_adult(self, person_id: Str) -> Bool {
+  claim result == (@ages.row(person_id) == some(Age.adult))
 
-  // This runs after every change, whichever mutation, job or sign-up made it. If a rule is broken,
-  // nothing is saved. To add a rule, copy one of these, and test it in state.tests.
-  fn rules(before: State, after: State, edit tx: saved_state.Tx) {
-    // A new table won't compile until it's listed here. Give it a rule, or write `name: _`.
-    State { names, rooms } = after
-
-    only_own_name = names.all_changes(before.names, (member_id, _, _) => member_id == tx.user_id)
-    tx.guard_rule(
-      "only staff can set someone else's name",
-      only_own_name or tx.role >= Role.staff.rank(),
-    )
-
-    rooms_are_unchanged = rooms.all_changes(before.rooms, (_, _, _) => false)
-    tx.guard_rule(
-      "only a parent changes the rooms",
-      rooms_are_unchanged or tx.role >= Role.staff.rank(),
-    )
-  }
+  @ages.get(person_id) is some(:adult)
 }

@@ -1,0 +1,121 @@
+// What parents do to the family's accounts. Nobody can change their own, so a parent is always
+// left.
+//
+// The app sends no mail. A parent hands each person a link, with which they choose a password.
+import calls
+import unicode
+import server/backend { ShownOnce, Staff, Tx, User }
+import server/members
+import server/password_reset
+import server/private_rows { Private }
+import ../share/roles { parent_rank, Role, role_of }
+import ../share/words { PersonName }
+import ./state { database, State, whole_family }
+
+// If the role went to whoever came first, a stranger could take over a new server.
+pub fn add_first_parent() {
+  members.add_admin_from_env_with(
+    "ADMIN_NAME",
+    "ADMIN_PASSWORD",
+    database,
+    parent_rank,
+    (draft, parent) => {
+      draft.state.names.put(parent.id, Private(whole_family, parent.name))
+      draft.state.ages.put(parent.id, :adult)
+    },
+  )
+}
+
+pub data Relative {
+  key id: Text,
+  name: Text,
+  role: Role,
+  is_me: Bool,
+  needs_password: Bool,
+  is_locked_out: Bool,
+}
+
+export query list(parent: Staff) -> List<Relative> {
+  database.members().list().items.map(member => Relative {
+    id: member.id,
+    name: member.name,
+    role: role_of(database.state().ages.get(member.id) else :child, member.role),
+    is_me: member.id == parent.id,
+    needs_password: member.invited,
+    is_locked_out: member.disabled,
+  })
+}
+
+// Returns the code for their link.
+export mutation add(
+  parent: Staff,
+  edit db: State,
+  edit tx: Tx,
+  name: PersonName,
+  role: Role,
+) -> ShownOnce {
+  if tx.members.by_name(unicode.trim(name)) is not none {
+    fail calls.invalid("Someone in the family already has that name.", field: "name")
+  }
+
+  (member, code) =
+    password_reset.invite_by_hand(edit tx, unicode.trim(name), members.as_staff(parent), database)
+  db.names.put(member.id, Private(whole_family, member.name))
+  give_role(parent, edit db, edit tx, member.id, role)
+  backend.show_once(code)
+}
+
+// For someone who has lost their link or their password. It signs them out everywhere.
+export mutation new_link(parent: Staff, edit _db: State, edit tx: Tx, id: Text) -> ShownOnce {
+  member = someone_else(parent, tx, id)
+  if member.disabled { fail calls.invalid("Let them back in first.") }
+  if member.role >= parent_rank {
+    fail calls.forbidden("A parent can't be given a new link. Make them an adult first.")
+  }
+
+  members.set_password(edit tx, id, members.no_password(), members.as_staff(parent), database)
+  (_, code) =
+    password_reset.invite_by_hand(edit tx, member.name, members.as_staff(parent), database)
+  backend.show_once(code)
+}
+
+export mutation set_role(parent: Staff, edit db: State, edit tx: Tx, id: Text, role: Role) {
+  _ = someone_else(parent, tx, id)
+  give_role(parent, edit db, edit tx, id, role)
+}
+
+// Someone who is locked out is signed out and can't sign in. The jobs that they did stay done.
+export mutation set_locked_out(
+  parent: Staff,
+  edit _db: State,
+  edit tx: Tx,
+  id: Text,
+  is_locked_out: Bool,
+) {
+  _ = someone_else(parent, tx, id)
+  if is_locked_out {
+    members.disable(edit tx, id, members.as_staff(parent), database)
+  } else {
+    members.enable(edit tx, id, members.as_staff(parent), database)
+  }
+}
+
+// Removes someone who has never signed in, as when their name was mistyped.
+export mutation withdraw(parent: Staff, edit db: State, edit tx: Tx, id: Text) {
+  members.withdraw_invitation(edit tx, id, members.as_staff(parent), database)
+  db.names.remove(id)
+  db.ages.remove(id)
+}
+
+fn someone_else(parent: Staff, tx: Tx, id: Str) -> members.Member {
+  if id == parent.id {
+    fail calls.forbidden("Only another parent can change your account.")
+  }
+
+  tx.members.get(id) else fail calls.not_found("They're no longer in the family.")
+}
+
+fn give_role(parent: Staff, edit db: State, edit tx: Tx, id: Str, role: Role) {
+  members.set_role(edit tx, id, role.rank, members.as_staff(parent), database)
+  db.ages.put(id, role.age)
+}

@@ -1,0 +1,105 @@
+import test_tabs { css, open_tab }
+import server/scenarios { TestClient, anonymous, wait }
+import ./account { signed_in }
+import ./main { play }
+
+// Has Yuki add someone, who then chooses a password and signs in.
+pub fn added(name: Str, role: Role) -> TestClient {
+  code = signed_in("Yuki").send(Server.family.add(name, role))
+  anonymous().send(Server.account.choose_password(code, "a-password"))
+  signed_in(name)
+}
+
+pub fn id_of(name: Str) -> Text {
+  everyone = signed_in("Yuki").send(Server.family.list())
+  copy (everyone.first_where(it => it.name == name) else panic("not listed")).id
+}
+
+test "a parent adds a child, whose link signs them in and works once" with scenarios, test_tabs {
+  play(() => {
+    tab = signed_in("Yuki").open_tab("/family")
+    tab.type("Their name", "Hana")
+    tab.click("Add to the family")
+    tab.click("Copy the link")
+    link = "/welcome{(tab.copied() else "").cut_text("/welcome").1 else ""}"
+
+    phone = open_tab(link, browser: "phone")
+    phone.type("Choose a password", "a-password")
+    phone.click("Start cleaning")
+    expect phone.address() == "/" and phone.has_text(css("header"), "Hana")
+    expect signed_in("Hana").send(Server.account.me()).role is :child
+
+    stranger = open_tab(link, browser: "stranger")
+    stranger.type("Choose a password", "another-password")
+    stranger.click("Start cleaning")
+    expect stranger.count(css(".form-error")) == 1 and stranger.address() != "/"
+  })
+}
+
+test "a link stops working after a week" with scenarios {
+  play(() => {
+    code = signed_in("Yuki").send(Server.family.add("Hana", :child))
+    wait(169h)
+    expect anonymous().send(Server.account.choose_password(code, "a-password")) fails e
+      and e.code == "bad-link"
+  })
+}
+
+test "a name may have spaces or kanji, but can't be someone else's" with scenarios {
+  play(() => {
+    for name in ["Aunt Emi", "おばあちゃん"] {
+      expect added(name, :adult).send(Server.account.me()).name == name
+    }
+
+    yuki = signed_in("Yuki")
+    _ = yuki.send(Server.family.add("Hana", :child))
+    for name in ["aunt emi ", "Hana"] {
+      expect yuki.send(Server.family.add(name, :adult)) fails e
+        and e.message.contains("already has that name")
+    }
+  })
+}
+
+test "a parent changes someone's role, and locks them out" with scenarios, test_tabs {
+  play(() => {
+    (ken, tab) = (added("Ken", :parent), signed_in("Yuki").open_tab("/family"))
+    expect ken.send(Server.family.list()).size == 2
+    tab.click("Change Ken")
+    tab.click("Adult")
+    expect ken.send(Server.family.list()) fails e and e.kind is :forbidden
+    expect tab.texts(css("main li small")).sorted() == ["Adult", "Parent"]
+
+    tab.click("Change Ken")
+    tab.click("Lock out")
+    expect ken.send(Server.account.me()) fails e and e.kind is :signed_out
+  })
+}
+
+test "a new link replaces a forgotten password, but not a parent's" with scenarios {
+  play(() => {
+    (yuki, hana, _) = (signed_in("Yuki"), added("Hana", :child), added("Ken", :parent))
+    code = yuki.send(Server.family.new_link(id_of("Hana")))
+    expect hana.send(Server.account.me()) fails e and e.kind is :signed_out
+    anonymous().send(Server.account.choose_password(code, "a-password"))
+    expect signed_in("Hana").send(Server.account.me()).role is :child
+    expect yuki.send(Server.family.new_link(id_of("Ken"))) fails e and e.kind is :forbidden
+  })
+}
+
+test "a parent can't change their own account" with scenarios {
+  play(() => {
+    (yuki, id) = (signed_in("Yuki"), id_of("Yuki"))
+    expect yuki.send(Server.family.set_role(id, :child)) fails e and e.kind is :forbidden
+    expect yuki.send(Server.family.set_locked_out(id, true)) fails e and e.kind is :forbidden
+  })
+}
+
+test "only someone who has never signed in can be removed" with scenarios {
+  play(() => {
+    (yuki, _) = (signed_in("Yuki"), added("Hana", :child))
+    _ = yuki.send(Server.family.add("Hnaa", :child))
+    yuki.send(Server.family.withdraw(id_of("Hnaa")))
+    expect yuki.send(Server.family.withdraw(id_of("Hana"))) fails _
+    expect yuki.send(Server.family.list()).map(it => it.name).sorted() == ["Hana", "Yuki"]
+  })
+}
