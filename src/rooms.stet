@@ -1,20 +1,109 @@
-// The rooms of the home.
-import calls
+// How a parent lays out the home: its rooms, and the surfaces in each.
+import calls { Edit, Seen }
+import unicode
 import server/backend { Staff, Tx, User }
 import ../share/room_kind { RoomKind }
 import ../share/words { Label, is_same_name }
-import ./state { Room, State }
+import ./access
+import ./state { Room, State, Surface }
 
-pub data ListedRoom { key id: Text, name: Text, kind: RoomKind }
+// These are far more than a home has. They keep every screen quick.
+const max_rooms = 40
+const max_surfaces_in_room = 30
+
+// A row whose id isn't one of the room's surfaces is a new one.
+pub data NamedSurface { key id: Text, name: Label }
+pub data RoomForm { name: Label, kind: RoomKind, surfaces: List<NamedSurface> }
+pub data ListedRoom { key id: Text, form: RoomForm }
 
 export query list(_user: User, db: State) -> List<ListedRoom> {
-  db.rooms.all().to_list().map(((id, room)) => ListedRoom { id, name: room.name, kind: room.kind })
+  db.rooms.all().keys().map(id => listed(db, id))
 }
 
-export mutation add(_: Staff, edit db: State, edit tx: Tx, name: Label, kind: RoomKind) {
-  if db.rooms.all().values().any(room => is_same_name(room.name, name)) {
+export query one(_: Staff, db: State, id: Text) -> ListedRoom { listed(db, id) }
+
+fn listed(db: State, id: Str) -> ListedRoom {
+  room = access.room(db, id)
+  surfaces =
+    db.surfaces_in(id).map((surface_id, it) => NamedSurface { id: surface_id, name: it.name })
+  ListedRoom { id, form: RoomForm { name: room.name, kind: room.kind, surfaces } }
+}
+
+// Returns the new room's id.
+export mutation add(_: Staff, edit db: State, edit tx: Tx, name: Label, kind: RoomKind) -> Text {
+  if db.rooms.size() >= max_rooms {
+    fail calls.invalid("A home can have up to {max_rooms} rooms.")
+  }
+
+  id = tx.new_id()
+  save_room(edit db, id, Room { name, kind })
+  for surface in kind.usual_surfaces { _ = add_surface(edit db, edit tx, id, surface) }
+  id
+}
+
+export mutation update(
+  _: Staff,
+  edit db: State,
+  edit tx: Tx,
+  id: Text,
+  change: Edit<RoomForm>,
+) -> RoomForm {
+  form = change.over(listed(db, id).form)
+  check_names_differ(form.surfaces)
+  save_room(edit db, id, Room { name: form.name, kind: form.kind })
+
+  existing = db.surfaces_in(id)
+  for surface_id, _ in existing {
+    if form.surfaces.first_where(row => row.id == surface_id) is some(row) {
+      _ = db.surfaces.update(surface_id, surface => { surface.name = row.name })
+    } else {
+      remove_surface(edit db, surface_id)
+    }
+  }
+
+  for row in form.surfaces {
+    if not existing.has(row.id) { _ = add_surface(edit db, edit tx, id, row.name) }
+  }
+
+  listed(db, id).form
+}
+
+export mutation remove(_: Staff, edit db: State, seen: Seen<ListedRoom>) {
+  id = seen.value.id
+  seen.check_unchanged(listed(db, id))
+  for surface_id in db.surfaces_in(id).keys() { remove_surface(edit db, surface_id) }
+  db.rooms.remove(id)
+}
+
+fn save_room(edit db: State, id: Str, room: Room) {
+  if db.rooms.all()
+      .to_map()
+      .any((other_id, other) => other_id != id and is_same_name(other.name, room.name)) {
     fail calls.invalid("There's already a room with that name.", field: "name")
   }
 
-  db.rooms.insert(tx.new_id(), Room { name, kind })
+  db.rooms.put(id, room)
 }
+
+fn check_names_differ(surfaces: [NamedSurface]) {
+  var names = Set<Text>()
+  for surface in surfaces {
+    if names.has(unicode.name_key(surface.name)) {
+      fail calls.invalid("“{surface.name}” is listed twice.")
+    }
+
+    names.add(unicode.name_key(surface.name))
+  }
+}
+
+fn add_surface(edit db: State, edit tx: Tx, room_id: Str, name: Label) -> Text {
+  if db.surfaces.count_by(it => it.room, room_id) >= max_surfaces_in_room {
+    fail calls.invalid("A room can have up to {max_surfaces_in_room} surfaces.")
+  }
+
+  id = tx.new_id()
+  db.surfaces.insert(id, Surface { room_id, name })
+  id
+}
+
+fn remove_surface(edit db: State, id: Str) { db.surfaces.remove(id) }

@@ -1,17 +1,66 @@
 import test_tabs { css }
-import server/scenarios
+import server/scenarios { TestClient }
 import ./account { signed_in }
 import ./main { play }
 
-test "a parent adds rooms, but not two with one name" with scenarios, test_tabs {
-  play(() => {
-    tab = signed_in("Yuki").open_tab("/")
-    for name in ["Kitchen", "Bath", "kitchen"] {
-      tab.type("Name", name)
-      tab.click("Add room")
-    }
+fn surface_names(parent: TestClient, room_id: Str) -> List<Text> {
+  parent.send(Server.rooms.one(room_id)).form.surfaces.map(surface => Text(surface.name))
+}
 
-    expect tab.texts(css("main li")) == ["Kitchen", "Bath"]
-    expect tab.is_visible("There's already a room with that name.")
+test "a parent adds a room, and changes its surfaces" with scenarios, test_tabs {
+  play(() => {
+    yuki = signed_in("Yuki")
+    tab = yuki.open_tab("/rooms")
+    tab.click("Add a room")
+    tab.type("Name", "Kitchen")
+    tab.type("Kind of room", "kitchen")
+    tab.click("Add room")
+    tab.type("Surface 2", "Hob")
+    tab.click("Remove Sink")
+    tab.click("Add a surface")
+    tab.type("Surface 4", "floor")
+    tab.click("Save")
+    expect tab.is_visible("“floor” is listed twice.")
+
+    tab.type("Surface 4", "Fridge")
+    tab.click("Save")
+    id = yuki.send(Server.rooms.list())[0].id
+    expect surface_names(yuki, id) == ["Range hood", "Hob", "Floor", "Fridge"]
+  })
+}
+
+test "a parent removes a room" with scenarios, test_tabs {
+  play(() => {
+    yuki = signed_in("Yuki")
+    tab = yuki.open_tab("/rooms/{yuki.send(Server.rooms.add("Bath", :bath))}/edit")
+    tab.click("Remove room")
+    tab.click(css("dialog button", text: "Remove"))
+    expect tab.address() == "/rooms" and yuki.send(Server.rooms.list()).is_empty()
+  })
+}
+
+test "two rooms can't share a name, and a home has up to 40" with scenarios {
+  play(() => {
+    yuki = signed_in("Yuki")
+    for number in 1..40 { _ = yuki.send(Server.rooms.add("Room {number}", :other)) }
+    expect yuki.send(Server.rooms.add("room 7", :bath)) fails e
+      and e.message == "There's already a room with that name."
+    _ = yuki.send(Server.rooms.add("Room 40", :other))
+    expect yuki.send(Server.rooms.add("Attic", :other)) fails e
+      and e.message == "A home can have up to 40 rooms."
+  })
+}
+
+test "a form that's out of date doesn't undo another parent's edit" with scenarios {
+  play(() => {
+    yuki = signed_in("Yuki")
+    id = yuki.send(Server.rooms.add("Toilet", :toilet))
+    seen = yuki.send(Server.rooms.one(id))
+    _ = yuki.send(Server.rooms.update(id, Edit.of(seen.form, RoomForm { ..seen.form, name: "WC" })))
+
+    emptied = Edit.of(seen.form, RoomForm { ..seen.form, surfaces: [] })
+    expect yuki.send(Server.rooms.update(id, emptied)) fails e and e.code == "changed_elsewhere"
+    expect yuki.send(Server.rooms.remove(Seen.of(seen))) fails e and e.code == "changed_elsewhere"
+    expect surface_names(yuki, id) == ["Walls", "Bowl", "Floor"]
   })
 }

@@ -11,6 +11,15 @@ import ./rules
 
 pub data Room { name: Label, kind: RoomKind }
 
+// Something in a room that gets cleaned or dirtied, such as its floor.
+pub data Surface { room_id: Text, name: Label }
+
+pub data SurfaceIndexes { room: store.Index<Text> }
+
+pub SurfaceIndexes is store.Indexes<Text, Surface> {
+  fn add_keys(edit self, _id: Text, surface: Surface) { @room.add(surface.room_id) }
+}
+
 // One server is one home, so the whole family owns each private row.
 pub const whole_family = "family"
 
@@ -20,6 +29,7 @@ pub type State {
   pub names: store.Table<Text, Private<Text>> = store.Table(),
   pub ages: store.Table<Text, Age> = store.Table(),
   pub rooms: store.Table<Text, Room> = store.Table(),
+  pub surfaces: store.Table<Text, Surface, store.InMemory, SurfaceIndexes> = store.Table(),
 }
 
 pub State is store.Tables
@@ -30,7 +40,7 @@ pub State is saved_state.Stored {
 
   fn rules(before: State, after: State, edit tx: saved_state.Tx) {
     // A new table won't compile until it's listed here, as a reminder to give it a rule.
-    State { names: _, ages: _, rooms: _ } = after
+    State { names: _, ages: _, rooms: _, surfaces: _ } = after
 
     kept_family = tx.keeps_rule(
       "only a parent changes the family or the rooms",
@@ -56,4 +66,8 @@ pub fn State.is_adult(self, person_id: Str) -> Bool {
   claim result == (@ages.row(person_id) == some(Age.adult))
 
   @ages.get(person_id) is some(:adult)
+}
+
+pub fn State.surfaces_in(self, room_id: Str) -> Map<Text, Surface> {
+  @surfaces.all_with_key(it => it.room, room_id).to_map()
 }

@@ -1,32 +1,19 @@
-// The rooms of the home, and a form to add one.
-import ../../share/room_kind { RoomKind }
+// The rooms of the home.
 import ../../src/rooms
-import ./layout { Field, Shell }
+import ./layout { Shell }
 
-view RoomsScreen() at "/" in Shell {
-  live all_rooms = await Server.rooms.list()
+view Start() at "/" in Shell { <RoomList/> }
+view RoomsScreen() at "/rooms" in Shell { <RoomList/> }
+
+view RoomList() {
+  live all_rooms = Server.rooms.list()
 
   <main class="flow">
-    <header>
-      <h1>"Rooms"</h1>
-    </header>
+    <header><h1>"Rooms"</h1><a class="button" href="/rooms/new">"Add a room"</a></header>
     <ul class="list">
-      for room in @all_rooms { <li>{room.name}</li> }
-    </ul>
-    <form
-      on.submit={
-        await Server.rooms.add(form)
-        form.reset()
+      for room in @all_rooms else [] {
+        <li><a href="/rooms/{room.id}/edit">{room.form.name}</a></li>
       }
-    >
-      <Field label="Name" name="name" required/>
-      <label>
-        "Kind of room"
-        <select name="kind">
-          for kind in RoomKind.all { <option value={kind.name}>{kind.label}</option> }
-        </select>
-      </label>
-      <button class="primary">"Add room"</button>
-    </form>
+    </ul>
   </main>
 }

@@ -1,0 +1,104 @@
+// The screens where a parent adds a room, and changes one.
+import calls
+import editing { Draft }
+import icons { Icon }
+import router
+import widgets/dialog
+import ../../share/room_kind { RoomKind }
+import ../../src/rooms { ListedRoom, NamedSurface }
+import ./layout { Field, Shell }
+
+view NewRoom() at "/rooms/new" in Shell {
+  <title>"Add a room"</title>
+  <main class="flow narrow">
+    <h1>"Add a room"</h1>
+    <form
+      class="card"
+      on.submit={
+        id = await Server.rooms.add(form)
+        router.replace("/rooms/{id}/edit")
+      }
+    >
+      <Field label="Name" name="name" placeholder="Hana's room" required autofocus/>
+      <label>"Kind of room" <select name="kind"><KindOptions/></select></label>
+      <p class="muted">
+        "It starts with the usual surfaces for its kind, which you can change next."
+      </p>
+      <footer>
+        <button class="primary">"Add room"</button>
+        <button type="button" on.click={router.return_to("/rooms")}>"Cancel"</button>
+      </footer>
+    </form>
+  </main>
+}
+
+view EditRoom(id: Text) at "/rooms/{id}/edit" in Shell {
+  live room = await Server.rooms.one(id)
+  var draft = Draft.of(@room.form)
+
+  <title>"Edit a room"</title>
+  <main class="flow narrow">
+    <header><h1>{@room.form.name}</h1><RemoveRoomButton room={@room}/></header>
+    <form
+      class="card"
+      edits={edit @draft}
+      key={id}
+      on.submit={
+        await Server.rooms.update(id, form)
+        router.return_to("/rooms")
+      }
+    >
+      <Field label="Name" value={edit @draft.name} required/>
+      <label>"Kind of room" <select value={edit @draft.kind}><KindOptions/></select></label>
+      <SurfaceFields surfaces={edit @draft.surfaces}/>
+      <footer>
+        <button class="primary">"Save"</button>
+        <button type="button" on.click={router.return_to("/rooms")}>"Cancel"</button>
+      </footer>
+    </form>
+  </main>
+}
+
+view KindOptions() {
+  for kind in RoomKind.all { <option value={kind.name}>{kind.label}</option> }
+}
+
+view SurfaceFields(edit surfaces: Draft<List<NamedSurface>>) {
+  <fieldset>
+    <legend>"Surfaces that get cleaned or dirtied"</legend>
+    for i, surface in @surfaces {
+      <div class="surface-field">
+        <div><input aria-label="Surface {i + 1}" value={edit @surfaces[i].name} required/></div>
+        <button
+          type="button"
+          class="ghost icon"
+          aria-label="Remove {surface.name.text()}"
+          on.click={_ = @surfaces.remove(i)}
+        >
+          <Icon name={icons.x}/>
+        </button>
+      </div>
+    }
+    <div>
+      <button type="button" on.click={@surfaces.add().id.set("new-{Random.below(1 << 50)}")}>
+        <Icon name={icons.plus}/>"Add a surface"
+      </button>
+    </div>
+  </fieldset>
+}
+
+view RemoveRoomButton(room: ListedRoom) {
+  live decision = calls.deciding_on(room)
+
+  <button
+    class="ghost"
+    on.click={
+      if await dialog.confirm("Remove {room.form.name}?", accept: "Remove", is_destructive: true) {
+        await Server.rooms.remove(@decision.seen)
+        router.replace("/rooms")
+      }
+    }
+  >
+    <Icon name={icons.trash_2}/>"Remove room"
+  </button>
+}
