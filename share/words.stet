@@ -7,6 +7,11 @@ pub type PersonName = Text
 pub type Label = Text
   where has_words(it) and it.char_count() <= 40, "Enter a name of up to 40 characters."
 
+pub type Title = Text
+  where has_words(it) and it.char_count() <= 80, "Say what the job is, in up to 80 characters."
+
+pub type Note = Text where it.char_count() <= 300, "Keep the note to 300 characters."
+
 // A Japanese keyboard types a wide space, which `is_blank` would take for a letter.
 fn has_words(text: Str) -> Bool { not unicode.trim(text).is_empty() }
 

@@ -1,0 +1,14 @@
+// Helpers for the tests of the order and the schedule.
+
+pub fn job(cleans: Str, dirties: [Text] = [], progress: Progress = :open) -> Job {
+  Job { details: Details { title: "Clean", cleans, dirties, needs_adult: false }, progress }
+}
+
+// With so few surfaces, generated jobs often get in each other's way.
+pub type Spot = lamp | shelf | wall | floor | step
+pub data Sketch { cleans: Spot, dirties: Spot?, also_dirties: Spot? }
+
+pub fn Sketch.job(self) -> Job {
+  others = [@dirties, @also_dirties].filter_map(spot => spot).filter(spot => spot != @cleans)
+  job(@cleans.name, others.map(spot => Text(spot.name)))
+}
