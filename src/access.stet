@@ -4,6 +4,7 @@ import calls
 import server/backend { User }
 import server/private_rows { Reader }
 import ../share/roles { Role, role_of }
+import ./job { Job }
 import ./state { Room, State, whole_family }
 
 // A member of the family. Only this module can make one, so a query can't ask as someone else.
@@ -23,4 +24,8 @@ pub fn name_of(db: State, viewer: Viewer, person_id: Str) -> Text {
 
 pub fn room(db: State, id: Str) -> Room {
   db.rooms.get(id) else fail calls.not_found("That room has been removed.")
+}
+
+pub fn job(db: State, id: Str) -> Job {
+  db.jobs.get(id) else fail calls.not_found("That job has been removed.")
 }

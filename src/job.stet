@@ -4,13 +4,15 @@ import ../share/words { Note, Title }
 pub type DryingMinutes = Int
   where 0 <= it <= 1_440, "Enter from 0 to 1,440 minutes, which is a day."
 
+pub type Dirtied = List<Text> where it.size <= 20, "Choose up to 20 surfaces."
+
 // What has to be done. `cleans` and `dirties` are the ids of surfaces. A job that dirtied its own
 // surface would wait for itself forever.
 pub data Details {
   title: Title,
   note: Note = "",
   cleans: Text,
-  dirties: List<Text> = [],
+  dirties: Dirtied = [],
   drying_minutes: DryingMinutes = 0,
   needs_adult: Bool,
 } where not dirties.has(cleans)
@@ -29,9 +31,16 @@ pub data Job {
   revision: Int = 0,
 }
 
+// Says which job someone was looking at when they pressed a button, and how it stood then.
+pub data Version { key id: Text, revision: Int }
+
 // Whether doing this job would dirty the surface that `other` cleans.
 pub fn Job.spoils(self, other: Job) -> Bool {
   claim result == any surface_id in @details.dirties { surface_id == other.details.cleans }
 
   @details.dirties.has(other.details.cleans)
+}
+
+pub fn Job.touches(self, surface_id: Str) -> Bool {
+  @details.cleans == surface_id or @details.dirties.has(surface_id)
 }

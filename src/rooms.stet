@@ -106,4 +106,32 @@ fn add_surface(edit db: State, edit tx: Tx, room_id: Str, name: Label) -> Text {
   id
 }
 
-fn remove_surface(edit db: State, id: Str) { db.surfaces.remove(id) }
+fn remove_surface(edit db: State, id: Str) {
+  if db.jobs.all().values().first_where(job => job.touches(id)) is some(job) {
+    surface = place_of(db, id).surface
+    fail calls.invalid(
+      "{surface} is part of the job “{job.details.title}”. Change or remove that first."
+    )
+  }
+
+  db.surfaces.remove(id)
+}
+
+// Returns the id of the room's surface that has this name, and adds one if there's none.
+pub fn find_or_add_surface(edit db: State, edit tx: Tx, room_id: Str, name: Label) -> Text {
+  _ = access.room(db, room_id)
+  for id, surface in db.surfaces_in(room_id) {
+    if is_same_name(surface.name, name) { return id }
+  }
+
+  add_surface(edit db, edit tx, room_id, name)
+}
+
+// A surface as it's shown.
+pub data Place { room_id: Text, room: Text, surface: Label }
+
+pub fn place_of(db: State, surface_id: Str) -> Place {
+  surface = db.surfaces.get(surface_id) else panic("a job's surfaces exist")
+  room = db.rooms.get(surface.room_id) else panic("a surface's room exists")
+  Place { room_id: surface.room_id, room: room.name, surface: surface.name }
+}

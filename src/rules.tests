@@ -3,13 +3,22 @@
 import server/private_rows { Private }
 import server/saved_state
 import ../share/roles { parent_rank }
-import ./state { Room, whole_family }
+import ./job { job }
+import ./state { Room, Surface, whole_family }
 
-// Yuki is a parent, Jiro is another adult, and Hana is a child.
+// Yuki is a parent, Jiro is another adult, and Hana is a child. The hall has a job for its lamp,
+// which dirties the floor, and one for the floor.
 fn sample_state() -> State {
   var sample = State {}
   for id in ["yuki", "jiro"] { sample.ages.put(id, :adult) }
   sample.ages.put("hana", :child)
+  sample.rooms.put("hall", Room { name: "Hall", kind: :entrance })
+  for id in ["lamp", "floor", "door"] {
+    sample.surfaces.put(id, Surface { room_id: "hall", name: "Any" })
+  }
+
+  sample.jobs.put("dust", job("lamp", ["floor"]))
+  sample.jobs.put("mop", job("floor"))
   sample
 }
 
@@ -29,4 +38,28 @@ test "only a parent changes the family or the rooms" {
   expect is_allowed(who, db => db.names.put(who, Private(whole_family, Text("Ken")))) == is_parent
   expect is_allowed(who, db => db.rooms.put("bath", Room { name: "Bath", kind: :bath }))
     == is_parent
+}
+
+test "only a parent changes the plan" {
+  who = each("yuki", "jiro", "hana")
+  is_parent = who == "yuki"
+  expect is_allowed(who, db => db.jobs.put("wipe", job("door"))) == is_parent
+  expect is_allowed(who, db => db.jobs.put("dust", job("lamp"))) == is_parent
+  expect is_allowed(who, db => db.jobs.remove("dust")) == is_parent
+}
+
+test "no jobs wait on each other forever" {
+  expect is_allowed("yuki", db => db.jobs.put("beat", job("door", ["lamp"])))
+  expect not is_allowed("yuki", db => db.jobs.put(each("mop", "beat"), job("floor", ["lamp"])))
+}
+
+test "a job's surfaces, and their rooms, exist" {
+  expect is_allowed("yuki", db => db.surfaces.remove("door"))
+  expect not is_allowed("yuki", db => db.surfaces.remove("lamp"))
+  expect not is_allowed("yuki", db => db.jobs.put("wipe", each(job("roof"), job("door", ["roof"]))))
+  expect not is_allowed("yuki", db => db.rooms.remove("hall"))
+  expect not is_allowed("yuki", db => db.surfaces.put("roof", Surface {
+    room_id: "attic",
+    name: "Roof",
+  }))
 }

@@ -7,6 +7,8 @@ import server/store
 import ../share/roles { Age, parent_rank }
 import ../share/room_kind { RoomKind }
 import ../share/words { Label }
+import ./job { Job }
+import ./order
 import ./rules
 
 pub data Room { name: Label, kind: RoomKind }
@@ -30,6 +32,7 @@ pub type State {
   pub ages: store.Table<Text, Age> = store.Table(),
   pub rooms: store.Table<Text, Room> = store.Table(),
   pub surfaces: store.Table<Text, Surface, store.InMemory, SurfaceIndexes> = store.Table(),
+  pub jobs: store.Table<Text, Job> = store.Table(),
 }
 
 pub State is store.Tables
@@ -40,13 +43,33 @@ pub State is saved_state.Stored {
 
   fn rules(before: State, after: State, edit tx: saved_state.Tx) {
     // A new table won't compile until it's listed here, as a reminder to give it a rule.
-    State { names: _, ages: _, rooms: _, surfaces: _ } = after
+    State { names: _, ages: _, rooms: _, surfaces: _, jobs: _ } = after
 
     kept_family = tx.keeps_rule(
       "only a parent changes the family or the rooms",
       tx.role >= parent_rank or rules.leaves_household_alone(before, after),
     )
     proved require kept_family
+
+    kept_plan = tx.keeps_rule(
+      "only a parent changes the plan",
+      tx.role >= parent_rank or rules.leaves_plan_alone(before, after),
+    )
+    proved require kept_plan
+  }
+
+  // A new release also tests these on the rows that it starts with.
+  fn invariants(before: State, after: State, edit checks: saved_state.Checks) {
+    kept_order = checks.keeps_rule(
+      "no jobs wait on each other forever",
+      rules.has_no_new_dirt(before, after) or not order.has_loop(after.all_jobs()),
+    )
+    proved require kept_order
+
+    checks.guard_rule(
+      "a job's surfaces, and their rooms, exist",
+      rules.has_no_loose_ends(before, after),
+    )
   }
 }
 
@@ -70,4 +93,12 @@ pub fn State.is_adult(self, person_id: Str) -> Bool {
 
 pub fn State.surfaces_in(self, room_id: Str) -> Map<Text, Surface> {
   @surfaces.all_with_key(it => it.room, room_id).to_map()
+}
+
+pub fn State.all_jobs(self) -> Map<Text, Job> { @jobs.all().to_map() }
+
+// Every change to a job is saved by this, so that each one is a new revision.
+pub fn State.save_job(edit self, id: Str, take job: Job) {
+  job.revision += 1
+  @jobs.put(id, job)
 }

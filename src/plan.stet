@@ -1,0 +1,112 @@
+// How a parent lists the jobs.
+import calls { Edit, Seen }
+import server/backend { Staff, Tx }
+import ../share/words { Label, Note, Title }
+import ./access
+import ./job { Details, Dirtied, DryingMinutes, Job, Version }
+import ./order
+import ./rooms
+import ./state { State }
+
+// This is far more than a home needs. It keeps every screen quick.
+const max_jobs = 300
+
+// The surface that it cleans goes by its name, and is added to the room if it's new. The ones that
+// it dirties go by their ids.
+pub data JobForm {
+  title: Title,
+  note: Note = "",
+  room_id: Text,
+  surface: Label,
+  dirties: Dirtied = [],
+  drying_minutes: DryingMinutes = 0,
+  needs_adult: Bool,
+}
+
+pub data JobToEdit { version: Version, form: JobForm }
+
+export query one(_: Staff, db: State, id: Text) -> JobToEdit {
+  saved = access.job(db, id)
+  JobToEdit { version: Version { id, revision: saved.revision }, form: form_for(db, saved.details) }
+}
+
+// Returns the new job's id.
+export mutation add(_: Staff, edit db: State, edit tx: Tx, form: JobForm) -> Text {
+  add_job(edit db, edit tx, Job { details: details_from(edit db, edit tx, form) })
+}
+
+export mutation update(
+  _: Staff,
+  edit db: State,
+  edit tx: Tx,
+  id: Text,
+  change: Edit<JobForm>,
+) -> JobForm {
+  var saved = access.job(db, id)
+  form = change.over(form_for(db, saved.details))
+  saved.details = details_from(edit db, edit tx, form)
+  db.save_job(id, saved)
+  refuse_loop(db, id)
+  form_for(db, saved.details)
+}
+
+export mutation remove(_: Staff, edit db: State, seen: Seen<Version>) {
+  id = seen.value.id
+  saved = access.job(db, id)
+  seen.check_unchanged(Version { id, revision: saved.revision })
+  db.jobs.remove(id)
+}
+
+fn add_job(edit db: State, edit tx: Tx, take new_job: Job) -> Text {
+  if db.jobs.size() >= max_jobs { fail calls.invalid("A home can have up to {max_jobs} jobs.") }
+
+  id = tx.new_id()
+  db.jobs.insert(id, new_job)
+  refuse_loop(db, id)
+  id
+}
+
+// Failing undoes the whole change. There was no loop before it, so any loop goes through this job.
+fn refuse_loop(db: State, changed_id: Str) {
+  claim succeeds == not order.has_loop(db.all_jobs())
+
+  jobs = db.all_jobs()
+  if not order.has_loop(jobs) { return }
+
+  titles = order.chain_of_waits(jobs, changed_id).map(id => "“{jobs[id].details.title}”")
+  chain = "{titles[0]} would wait for {titles[1..].join(", which waits for ")}"
+  fail calls.invalid(
+    "These jobs would wait on each other forever: {chain}. Change what one of them dirties."
+  )
+}
+
+fn details_from(edit db: State, edit tx: Tx, form: JobForm) -> Details {
+  JobForm { title, note, room_id, surface, dirties, drying_minutes, needs_adult } = form
+  cleans = rooms.find_or_add_surface(edit db, edit tx, room_id, surface)
+  if not dirties.all(id => db.surfaces.has(id)) {
+    fail calls.invalid("One of the surfaces that it dirties has been removed. Choose them again.")
+  }
+
+  if Set.of(dirties).size < dirties.size { fail calls.invalid("Choose each surface only once.") }
+  if dirties.has(cleans) {
+    fail calls.invalid(
+      "A job can't dirty the surface that it cleans. It would wait for itself forever."
+    )
+  }
+
+  Details { title, note, cleans, dirties, drying_minutes, needs_adult }
+}
+
+fn form_for(db: State, details: Details) -> JobForm {
+  Details { title, note, cleans, dirties, drying_minutes, needs_adult } = details
+  place = rooms.place_of(db, cleans)
+  JobForm {
+    title,
+    note,
+    room_id: place.room_id,
+    surface: place.surface,
+    dirties,
+    drying_minutes,
+    needs_adult,
+  }
+}
