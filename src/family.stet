@@ -20,6 +20,7 @@ pub fn add_first_parent() {
     database,
     parent_rank,
     (draft, parent) => {
+      if draft.tx.role < parent_rank { panic("this change is made as the new parent") }
       draft.state.names.put(parent.id, Private(whole_family, parent.name))
       draft.state.ages.put(parent.id, :adult)
     },

@@ -1,4 +1,5 @@
 // A job, as it's saved.
+import ../share/roles { Age }
 import ../share/words { Note, Title }
 
 pub type DryingMinutes = Int
@@ -23,9 +24,12 @@ pub data Turn { person_id: Text, at: Moment }
 // A job has room for only one holder.
 pub type Progress = open | held(Turn) | done(Turn)
 
+pub data HandBack { person_id: Text, note: Note }
+
 pub data Job {
   details: Details,
   progress: Progress = :open,
+  handed_back: HandBack? = none,
 
   // This goes up with each change, so that a screen that's out of date can be noticed.
   revision: Int = 0,
@@ -44,3 +48,9 @@ pub fn Job.spoils(self, other: Job) -> Bool {
 pub fn Job.touches(self, surface_id: Str) -> Bool {
   @details.cleans == surface_id or @details.dirties.has(surface_id)
 }
+
+pub fn Job.holder_id(self) -> Text? {
+  if @progress is :held(turn) { turn.person_id } else { none }
+}
+
+pub fn Job.suits(self, age: Age) -> Bool { age is :adult or not @details.needs_adult }

@@ -13,8 +13,9 @@ import ./rules
 
 pub data Room { name: Label, kind: RoomKind }
 
-// Something in a room that gets cleaned or dirtied, such as its floor.
-pub data Surface { room_id: Text, name: Label }
+// Something in a room that gets cleaned or dirtied, such as its floor. The time that it
+// will be dry is kept here and not with a job, since removing the job wouldn't dry it.
+pub data Surface { room_id: Text, name: Label, dry_at: Moment? = none }
 
 pub data SurfaceIndexes { room: store.Index<Text> }
 

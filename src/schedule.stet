@@ -1,0 +1,129 @@
+// Which jobs can be done now, and what the others are waiting for.
+import ./job { Job }
+import ./order
+import ./state { Surface }
+
+// The home at one moment. `dirt` has the surfaces that unfinished work would dirty.
+pub type Schedule {
+  pub readonly jobs: Map<Text, Job>,
+  pub readonly surfaces: Map<Text, Surface>,
+  pub readonly now: Moment,
+  dirt: Set<Text>,
+}
+  claim every surface_id: Text {
+    @dirt.has(surface_id) == is_dirtied(@jobs, @dirt, surface_id)
+  }
+
+// A job that's done but would be dirtied has to be done again, and then spreads its own dirt again.
+spec fn is_dirtied(jobs: Map<Text, Job>, dirt: Set<Text>, surface_id: Text) -> Bool {
+  any _, job in jobs {
+    (job.progress is not :done(_) or dirt.has(job.details.cleans))
+      and job.details.dirties.has(surface_id)
+  }
+}
+
+pub fn Schedule.new(
+  take jobs: Map<Text, Job>,
+  take surfaces: Map<Text, Surface>,
+  now: Moment,
+) -> Schedule {
+  claim identical(result.jobs, old jobs)
+    and identical(result.surfaces, old surfaces)
+    and result.now == now
+
+  var dirt = Set<Text>()
+  loop {
+    wider = spread(jobs, dirt)
+    if wider == dirt { return Schedule { jobs, surfaces, now, dirt } }
+    dirt = wider
+  }
+}
+
+fn spread(jobs: Map<Text, Job>, dirt: Set<Text>) -> Set<Text> {
+  claim every surface_id: Text { result.has(surface_id) == is_dirtied(jobs, dirt, surface_id) }
+
+  to_do =
+    jobs.keys().filter(id => jobs[id].progress is not :done(_) or dirt.has(jobs[id].details.cleans))
+  Set.of(to_do.flat_map(id => jobs[id].details.dirties))
+}
+
+pub fn Schedule.will_be_dirtied(self, surface_id: Str) -> Bool { @dirt.has(surface_id) }
+
+// Done, and staying that way.
+pub fn Schedule.is_finished(self, job: Job) -> Bool {
+  job.progress is :done(_) and not @dirt.has(job.details.cleans)
+}
+
+// Returns none if the surface is dry.
+pub fn Schedule.drying_until(self, surface_id: Str) -> Moment? {
+  dry_at = try @surfaces.get(surface_id)?.dry_at
+  if @now < dry_at { dry_at } else { none }
+}
+
+// The ids of the unfinished jobs that would dirty this one's surface.
+pub fn Schedule.spoilers(self, job: Job) -> List<Text> {
+  @jobs.keys().filter(id => @jobs[id].spoils(job) and not @is_finished(@jobs[id]))
+}
+
+// A job also waits for the surfaces that it would dirty, since dust sticks to wet wax.
+pub fn Schedule.wet_surfaces(self, job: Job) -> List<Text> {
+  ([job.details.cleans] + job.details.dirties).filter(id => @drying_until(id) is not none)
+}
+
+// The ids of the jobs that someone is doing on this one's surface, or where its dirt would fall.
+pub fn Schedule.in_the_way(self, job: Job) -> List<Text> {
+  @jobs.keys()
+    .filter(id => @jobs[id].progress is :held(_) and job.touches(@jobs[id].details.cleans))
+}
+
+pub fn Schedule.is_ready(self, job: Job) -> Bool {
+  // Nobody has it, its surface is dry, and every job that would dirty that is done for good.
+  claim if result { job.progress is :open }
+  claim if result and @surfaces.get(job.details.cleans)?.dry_at is some(dry_at) { dry_at <= @now }
+  claim every _, other in @jobs {
+    if result and other.details.dirties.has(job.details.cleans) {
+      other.progress is :done(_) and @is_finished(other)
+    }
+  }
+
+  job.progress is :open
+    and @spoilers(job).is_empty()
+    and @wet_surfaces(job).is_empty()
+    and @in_the_way(job).is_empty()
+}
+
+// Nothing counts as finished while a job that would dirty it is unfinished.
+pub proof fn finished_stays_clean(schedule: Schedule, job: Job) {
+  claim every _, other in schedule.jobs {
+    if schedule.is_finished(job) and other.spoils(job) {
+      other.progress is :done(_) and schedule.is_finished(other)
+    }
+  }
+}
+
+// The family is never stuck: while there's work left, either a job is ready, or someone is busy, or
+// something is drying.
+pub proof fn some_job_is_ready(schedule: Schedule) {
+  require not order.has_loop(schedule.jobs)
+  require any _, job in schedule.jobs { not schedule.is_finished(job) }
+  require every _, job in schedule.jobs { job.progress is not :held(_) }
+  require every surface_id: Text { schedule.drying_until(surface_id) is none }
+  claim any _, job in schedule.jobs { schedule.is_ready(job) }
+
+  // The unfinished job with the earliest step has nothing to wait for.
+  steps = order.steps(schedule.jobs)
+  unfinished = schedule.jobs.keys().filter(id => not schedule.is_finished(schedule.jobs[id]))
+  if unfinished.min_by(id => steps.get(id) else 0) is some(first) {
+    spec job = schedule.jobs[first]
+    prove steps.has(first)
+    prove every id in unfinished { steps.has(id) and steps[first] <= steps[id] }
+    prove every id in unfinished { not schedule.jobs[id].spoils(job) }
+    prove every id, other in schedule.jobs { schedule.is_finished(other) or unfinished.has(id) }
+    prove every _, other in schedule.jobs { schedule.is_finished(other) or not other.spoils(job) }
+    prove not schedule.dirt.has(job.details.cleans)
+    prove schedule.spoilers(job).is_empty()
+    prove schedule.wet_surfaces(job).is_empty()
+    prove schedule.in_the_way(job).is_empty()
+    prove schedule.is_ready(job)
+  }
+}
