@@ -1,20 +1,30 @@
 // Who may see and do what. Only a parent can make an account, so everyone who is signed in is
 // family, and may see the whole home. An export that's only for parents takes `Staff`.
-import calls
+import calls { Seen }
 import server/backend { User }
 import server/private_rows { Reader }
-import ../share/roles { Role, role_of }
-import ./job { Job }
+import ../share/roles { Age, Role, role_of }
+import ./job { Job, Version }
 import ./state { Room, State, whole_family }
 
 // A member of the family. Only this module can make one, so a query can't ask as someone else.
-pub check Viewer { pub readonly id: Text, pub readonly role: Role, reader: Reader }
+pub check Viewer {
+  pub readonly id: Text,
+  pub readonly role: Role,
+  pub readonly age: Age,
+  reader: Reader,
+}
 
 pub fn viewer_for(db: State, user: User) -> Viewer {
   claim result.id == user.id
 
-  role = role_of(db.ages.get(user.id) else :child, user.role)
-  Viewer { id: user.id, role, reader: private_rows.read_as(whole_family) }
+  age = db.age_of(user.id)
+  Viewer {
+    id: user.id,
+    role: role_of(age, user.role),
+    age,
+    reader: private_rows.read_as(whole_family),
+  }
 }
 
 pub fn name_of(db: State, viewer: Viewer, person_id: Str) -> Text {
@@ -28,4 +38,45 @@ pub fn room(db: State, id: Str) -> Room {
 
 pub fn job(db: State, id: Str) -> Job {
   db.jobs.get(id) else fail calls.not_found("That job has been removed.")
+}
+
+pub type Action = start | finish | hand_back | take_back | reopen | change | remove
+
+// Returns the job if the viewer may do this to it, and it's as they saw it.
+pub fn job_to(action: Action, db: State, viewer: Viewer, seen: Seen<Version>) -> Job {
+  saved = job(db, seen.value.id)
+  permit(action, db, viewer, saved)
+  seen.check_unchanged(
+    Version { id: seen.value.id, revision: saved.revision },
+    "That job has changed since you saw it. Have another look.",
+  )
+  saved
+}
+
+pub fn permit(action: Action, db: State, viewer: Viewer, saved: Job) {
+  if may(viewer, action, saved) { return }
+
+  fail calls.forbidden(match (action, saved.progress) {
+    (:start, :open) => "That job needs an adult."
+    (:remove, :open) => "Only a parent can remove that job."
+    (:change, :done(_)) => "That job is done. To change it, first mark it as not done."
+    (_, :open) => "Nobody has that job now. It's back on the list."
+    (_, :held(turn)) if turn.person_id == viewer.id => "You have that job in hand."
+    (_, :held(turn)) => "{name_of(db, viewer, turn.person_id)} is doing that job."
+    (_, :done(turn)) => "{name_of(db, viewer, turn.person_id)} has already done that job."
+  })
+}
+
+// The screens ask this too, so they offer only what the server would allow. Whether a job is ready
+// to start is the same for everyone, and is up to schedule.stet.
+pub fn may(viewer: Viewer, action: Action, saved: Job) -> Bool {
+  is_parent = viewer.role is :parent
+  match (action, saved.progress) {
+    (:start, :open) => saved.suits(viewer.age)
+    (:finish | :hand_back, :held(turn)) => turn.person_id == viewer.id
+    (:take_back, :held(turn)) => is_parent and turn.person_id != viewer.id
+    (:reopen, :done(turn)) => is_parent or turn.person_id == viewer.id
+    (:change, :open) | (:remove, :open | :done(_)) => is_parent
+    else => false
+  }
 }

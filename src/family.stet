@@ -11,6 +11,7 @@ import server/private_rows { Private }
 import ../share/roles { parent_rank, Role, role_of }
 import ../share/words { PersonName }
 import ./state { database, State, whole_family }
+import ./work
 
 // If the role went to whoever came first, a stranger could take over a new server.
 pub fn add_first_parent() {
@@ -40,7 +41,7 @@ export query list(parent: Staff) -> List<Relative> {
   database.members().list().items.map(member => Relative {
     id: member.id,
     name: member.name,
-    role: role_of(database.state().ages.get(member.id) else :child, member.role),
+    role: role_of(database.state().age_of(member.id), member.role),
     is_me: member.id == parent.id,
     needs_password: member.invited,
     is_locked_out: member.disabled,
@@ -88,7 +89,7 @@ export mutation set_role(parent: Staff, edit db: State, edit tx: Tx, id: Text, r
 // Someone who is locked out is signed out and can't sign in. The jobs that they did stay done.
 export mutation set_locked_out(
   parent: Staff,
-  edit _db: State,
+  edit db: State,
   edit tx: Tx,
   id: Text,
   is_locked_out: Bool,
@@ -96,6 +97,7 @@ export mutation set_locked_out(
   _ = someone_else(parent, tx, id)
   if is_locked_out {
     members.disable(edit tx, id, members.as_staff(parent), database)
+    work.free_hands(edit db, id)
   } else {
     members.enable(edit tx, id, members.as_staff(parent), database)
   }
@@ -104,6 +106,7 @@ export mutation set_locked_out(
 // Removes someone who has never signed in, as when their name was mistyped.
 export mutation withdraw(parent: Staff, edit db: State, edit tx: Tx, id: Text) {
   members.withdraw_invitation(edit tx, id, members.as_staff(parent), database)
+  work.free_hands(edit db, id)
   db.names.remove(id)
   db.ages.remove(id)
 }
@@ -119,4 +122,7 @@ fn someone_else(parent: Staff, tx: Tx, id: Str) -> members.Member {
 fn give_role(parent: Staff, edit db: State, edit tx: Tx, id: Str, role: Role) {
   members.set_role(edit tx, id, role.rank, members.as_staff(parent), database)
   db.ages.put(id, role.age)
+  if db.job_held_by(id) is some((_, job)) and not job.suits(role.age) {
+    work.free_hands(edit db, id)
+  }
 }

@@ -31,6 +31,9 @@ pub data Job {
   progress: Progress = :open,
   handed_back: HandBack? = none,
 
+  // Those who finished it before its surface was dirtied again. They keep the credit.
+  done_before_by: List<Text> = [],
+
   // This goes up with each change, so that a screen that's out of date can be noticed.
   revision: Int = 0,
 }

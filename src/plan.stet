@@ -1,6 +1,6 @@
 // How a parent lists the jobs.
 import calls { Edit, Seen }
-import server/backend { Staff, Tx }
+import server/backend { Staff, Tx, User }
 import ../share/words { Label, Note, Title }
 import ./access
 import ./job { Details, Dirtied, DryingMinutes, Job, Version }
@@ -36,13 +36,14 @@ export mutation add(_: Staff, edit db: State, edit tx: Tx, form: JobForm) -> Tex
 }
 
 export mutation update(
-  _: Staff,
+  parent: Staff,
   edit db: State,
   edit tx: Tx,
   id: Text,
   change: Edit<JobForm>,
 ) -> JobForm {
   var saved = access.job(db, id)
+  access.permit(:change, db, access.viewer_for(db, User.of_staff(parent)), saved)
   form = change.over(form_for(db, saved.details))
   saved.details = details_from(edit db, edit tx, form)
   db.save_job(id, saved)
@@ -50,11 +51,9 @@ export mutation update(
   form_for(db, saved.details)
 }
 
-export mutation remove(_: Staff, edit db: State, seen: Seen<Version>) {
-  id = seen.value.id
-  saved = access.job(db, id)
-  seen.check_unchanged(Version { id, revision: saved.revision })
-  db.jobs.remove(id)
+export mutation remove(user: User, edit db: State, seen: Seen<Version>) {
+  _ = access.job_to(:remove, db, access.viewer_for(db, user), seen)
+  db.jobs.remove(seen.value.id)
 }
 
 fn add_job(edit db: State, edit tx: Tx, take new_job: Job) -> Text {

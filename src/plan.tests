@@ -1,46 +1,8 @@
 import tasks
-import server/scenarios { TestClient, stored_rows }
-import ./account { signed_in }
+import server/scenarios { stored_rows }
 import ./family { added }
+import ./helpers { new_home }
 import ./main { play }
-
-// A home with one room, whose surfaces are Ceiling, Windows, Shelves and Floor.
-pub data Home { yuki: TestClient, room_id: Text }
-
-pub fn new_home() -> Home {
-  yuki = signed_in("Yuki")
-  Home { room_id: yuki.send(Server.rooms.add("Lounge", :living)), yuki }
-}
-
-// Finds a surface of the first room that has one by that name.
-pub fn Home.surface_id(self, name: Str) -> Text {
-  surfaces = @yuki.send(Server.rooms.list()).flat_map(room => room.form.surfaces)
-  copy (surfaces.first_where(it => it.name == name) else panic("no such surface")).id
-}
-
-pub fn Home.form(
-  self,
-  title: Title,
-  surface: Label,
-  dirties: [Text] = [],
-  drying_minutes: DryingMinutes = 0,
-  needs_adult: Bool = false,
-) -> JobForm {
-  ids = dirties.map(name => @surface_id(name))
-  JobForm { title, room_id: @room_id, surface, dirties: ids, drying_minutes, needs_adult }
-}
-
-// Has Yuki list a job, and returns its id.
-pub fn Home.list_job(
-  self,
-  title: Title,
-  surface: Label,
-  dirties: [Text] = [],
-  drying_minutes: DryingMinutes = 0,
-  needs_adult: Bool = false,
-) -> Text {
-  @yuki.send(Server.plan.add(@form(title, surface, dirties, drying_minutes, needs_adult)))
-}
 
 test "a loop is refused, by name, and leaves nothing behind" with scenarios {
   play(() => {

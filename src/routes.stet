@@ -6,6 +6,7 @@ import ./family
 import ./plan
 import ./rooms
 import ./state { database }
+import ./work
 
 // To keep one user from filling the server, add `calls_per_tenant` (`stet doc OVERLOAD`).
 pub fn config() -> http.Config {
@@ -20,7 +21,9 @@ pub fn add(edit router: backend.Router) {
   family.add_routes(edit router)
   plan.add_routes(edit router)
   rooms.add_routes(edit router)
+  work.add_routes(edit router)
   backend.add_sign_out(edit router, database)
+  router.background(() => work.watch_drying())
 }
 
 // Says who sent each request.

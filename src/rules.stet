@@ -1,16 +1,88 @@
 // The tests behind `State.rules`, each of which compares the State before a change and after it.
 // They share no code with the mutations, so that one slip can't get into both.
+import ./job { Details, Job }
 import ./state { State }
 
 pub fn leaves_household_alone(before: State, after: State) -> Bool {
   after.names.all_changes(before.names, (_, _, _) => false)
     and after.ages.all_changes(before.ages, (_, _, _) => false)
     and after.rooms.all_changes(before.rooms, (_, _, _) => false)
-    and after.surfaces.all_changes(before.surfaces, (_, _, _) => false)
+    and after.surfaces.all_changes(before.surfaces, (_, was, now) => {
+      was?.name == now?.name and was?.room_id == now?.room_id
+    })
 }
 
 pub fn leaves_plan_alone(before: State, after: State) -> Bool {
   after.jobs.all_changes(before.jobs, (_, was, now) => was?.details == now?.details)
+}
+
+// A job never goes straight from one person to another, and doesn't change while someone has it.
+pub fn takes_turns(before: State, after: State, person_id: Str, is_parent: Bool) -> Bool {
+  after.jobs.all_changes(before.jobs, (_, was, now) => match (was?.progress, now?.progress) {
+    (some(:open), some(:held(taken))) =>
+      taken.person_id == person_id and was?.details == now?.details
+    (some(:held(taken)), some(:done(finished))) => taken.person_id == person_id
+      and finished.person_id == person_id
+      and was?.details == now?.details
+    (some(:held(taken)), some(:open)) => taken.person_id == person_id or is_parent
+    (some(:held(_)), _) | (_, some(:held(_))) | (_, some(:done(_))) =>
+      was?.progress == now?.progress and was?.details == now?.details
+    else => true
+  })
+}
+
+pub fn waits_for_its_surface(before: State, after: State, now: Moment) -> Bool {
+  after.jobs.all_changes(before.jobs, (_, was, changed) => {
+    job = was else return true
+    if job.progress is :held(_) or changed?.progress is not some(:held(_)) { return true }
+
+    surface_id = job.details.cleans
+    (before.surfaces.get(surface_id)?.dry_at else now) <= now
+      and before.all_jobs()
+        .all((_, other) => other.progress is :done(_) or not other.details.dirties.has(surface_id))
+  })
+}
+
+pub fn starts_drying(before: State, after: State, now: Moment) -> Bool {
+  after.jobs.all_changes(before.jobs, (_, was, changed) => {
+    details = just_finished(was, changed) else return true
+    details.drying_minutes == 0
+      or (after.surfaces.get(details.cleans)?.dry_at is some(dry_at)
+        and dry_at >= now + 1m * details.drying_minutes)
+  })
+}
+
+pub fn goes_on_drying(before: State, after: State, now: Moment) -> Bool {
+  after.surfaces.all_changes(before.surfaces, (_, was, changed) => {
+    dry_at = was?.dry_at else return true
+    dry_at <= now or (changed?.dry_at is some(later) and later >= dry_at)
+  })
+}
+
+pub fn undoes_what_it_dirties(before: State, after: State) -> Bool {
+  after.jobs.all_changes(before.jobs, (_, was, changed) => {
+    details = just_finished(was, changed) else return true
+    after.all_jobs().all(
+      (_, other) => other.progress is not :done(_) or not details.dirties.has(other.details.cleans)
+    )
+  })
+}
+
+fn just_finished(was: Job?, changed: Job?) -> Details? {
+  job = try changed
+  if job.progress is :done(_) and was?.progress is not some(:done(_)) { job.details } else { none }
+}
+
+// This can be broken by giving someone a job, or by making its holder a child.
+pub fn keeps_children_safe(before: State, after: State) -> Bool {
+  after.jobs.all_changes(before.jobs, (_, _, changed) => {
+    job = changed else return true
+    :held(turn) = job.progress else return true
+    not job.details.needs_adult or after.ages.get(turn.person_id) is some(:adult)
+  })
+    and after.ages.all_changes(before.ages, (id, _, age) => {
+      age is some(:adult) or after.job_held_by(id)?.1.details.needs_adult != true
+    })
 }
 
 // Only a job that's new, or that cleans or dirties something new, can close a loop.

@@ -3,7 +3,7 @@
 import server/private_rows { Private }
 import server/saved_state
 import ../share/roles { parent_rank }
-import ./job { job }
+import ./job { job, Progress, Turn }
 import ./state { Room, Surface, whole_family }
 
 // Yuki is a parent, Jiro is another adult, and Hana is a child. The hall has a job for its lamp,
@@ -22,10 +22,17 @@ fn sample_state() -> State {
   sample
 }
 
+const start = Moment.epoch()
+
 fn is_allowed(person_id: Str, make_edit: fn(edit State)) -> Bool {
-  before = sample_state()
+  is_allowed_after(_ => {}, person_id, make_edit)
+}
+
+fn is_allowed_after(set_up: fn(edit State), person_id: Str, make_edit: fn(edit State)) -> Bool {
+  var before = sample_state()
+  set_up(edit before)
   rank = if person_id == "yuki" { parent_rank } else { 0 }
-  var after = copy before, tx = saved_state.fake_tx(person_id, Moment.epoch(), rank)
+  var after = copy before, tx = saved_state.fake_tx(person_id, start, rank)
   make_edit(edit after)
   saved_state.run_rules(before, after, edit tx)
   tx.broken_rule is none
@@ -62,4 +69,117 @@ test "a job's surfaces, and their rooms, exist" {
     room_id: "attic",
     name: "Roof",
   }))
+}
+
+fn held_by(person_id: Str) -> Progress { :held(Turn { person_id, at: start }) }
+fn done_by(person_id: Str) -> Progress { :done(Turn { person_id, at: start }) }
+
+fn State.set(edit self, id: Str, progress: Progress) {
+  _ = @jobs.update(id, it => { it.progress = progress })
+}
+
+fn State.wet(edit self, id: Str, dry_at: Moment?) {
+  _ = @surfaces.update(id, it => { it.dry_at = dry_at })
+}
+
+test "people take and finish jobs for themselves" {
+  who = each("yuki", "hana")
+  expect is_allowed(who, db => db.set("dust", held_by("hana"))) == (who == "hana")
+  expect not is_allowed(who, db => db.set("dust", done_by(who)))
+
+  finisher = each("yuki", "hana")
+  expect is_allowed_after(
+    db => db.set("dust", held_by("hana")),
+    who,
+    db => db.set("dust", done_by(finisher)),
+  ) == (who == "hana" and finisher == "hana")
+}
+
+test "a job that someone holds goes to nobody else" {
+  who = each("yuki", "jiro", "hana")
+  expect not is_allowed_after(
+    db => db.set("dust", held_by("hana")),
+    who,
+    db => db.set("dust", held_by("jiro")),
+  )
+  expect not is_allowed_after(
+    db => db.set("dust", held_by("hana")),
+    who,
+    db => db.jobs.remove("dust"),
+  )
+  expect is_allowed_after(db => db.set("dust", held_by("hana")), who, db => db.set("dust", :open))
+    == (who != "jiro")
+}
+
+test "a job is only taken once its surface is dry and will stay clean" {
+  dusting = each(Progress.open, held_by("jiro"), done_by("jiro"))
+  expect is_allowed_after(
+    db => db.set("dust", dusting),
+    "hana",
+    db => db.set("mop", held_by("hana")),
+  ) == (dusting is :done(_))
+
+  left = each(0s, 1ms)
+  expect is_allowed_after(
+    db => db.wet("lamp", start + left),
+    "hana",
+    db => db.set("dust", held_by("hana")),
+  ) == (left == 0s)
+}
+
+test "a surface dries for as long as its job says" {
+  var wax = job("door", [], held_by("hana"))
+  wax.details.drying_minutes = 30
+  dry_at = each(none, some(start + 29m), some(start + 30m))
+  is_accepted = is_allowed_after(db => db.jobs.put("wax", wax), "hana", db => {
+    db.set("wax", done_by("hana"))
+    db.wet("door", dry_at)
+  })
+
+  expect is_accepted == (dry_at == start + 30m)
+}
+
+test "only a parent cuts a drying time short" {
+  (who, sooner) = (each("yuki", "jiro"), each(none, some(start + 1m)))
+  expect is_allowed_after(db => db.wet("floor", start + 1h), who, db => db.wet("floor", sooner))
+    == (who == "yuki")
+}
+
+test "what a job dirties is no longer done" {
+  mopping = each(Progress.open, done_by("jiro"))
+  is_accepted = is_allowed_after(
+    db => {
+      db.set("mop", done_by("jiro"))
+      db.set("dust", held_by("hana"))
+    },
+    "hana",
+    db => {
+      db.set("mop", mopping)
+      db.set("dust", done_by("hana"))
+    },
+  )
+  expect is_accepted == (mopping is :open)
+}
+
+test "a child never holds an adult's job" {
+  var bleach = job("door")
+  bleach.details.needs_adult = true
+  who = each("jiro", "hana", "stranger")
+  expect is_allowed_after(
+    db => db.jobs.put("bleach", bleach),
+    who,
+    db => db.set("bleach", held_by(who)),
+  ) == (who == "jiro")
+
+  in_hand = Job { ..bleach, progress: held_by("jiro") }
+  expect not is_allowed_after(
+    db => db.jobs.put("bleach", in_hand),
+    "yuki",
+    db => db.ages.put("jiro", :child),
+  )
+  expect not is_allowed_after(
+    db => db.jobs.put("bleach", in_hand),
+    "yuki",
+    db => db.ages.remove("jiro"),
+  )
 }

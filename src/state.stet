@@ -10,17 +10,30 @@ import ../share/words { Label }
 import ./job { Job }
 import ./order
 import ./rules
+import ./schedule { Schedule }
 
 pub data Room { name: Label, kind: RoomKind }
 
-// Something in a room that gets cleaned or dirtied, such as its floor. The time that it
-// will be dry is kept here and not with a job, since removing the job wouldn't dry it.
+// Something in a room that gets cleaned or dirtied, such as its floor. The time that it will be dry
+// is kept here and not with a job, since removing the job wouldn't dry it.
 pub data Surface { room_id: Text, name: Label, dry_at: Moment? = none }
 
-pub data SurfaceIndexes { room: store.Index<Text> }
+pub data SurfaceIndexes { room: store.Index<Text>, dries: store.Due }
 
 pub SurfaceIndexes is store.Indexes<Text, Surface> {
-  fn add_keys(edit self, _id: Text, surface: Surface) { @room.add(surface.room_id) }
+  fn add_keys(edit self, _id: Text, surface: Surface) {
+    @room.add(surface.room_id)
+    @dries.add(surface.dry_at)
+  }
+}
+
+// The index is unique, so a person holds one job at a time.
+pub data JobIndexes { holder: store.Index<Text> }
+
+pub JobIndexes is store.Indexes<Text, Job> {
+  fn add_keys(edit self, _id: Text, job: Job) {
+    if job.progress is :held(turn) { @holder.add_unique(turn.person_id) }
+  }
 }
 
 // One server is one home, so the whole family owns each private row.
@@ -33,7 +46,7 @@ pub type State {
   pub ages: store.Table<Text, Age> = store.Table(),
   pub rooms: store.Table<Text, Room> = store.Table(),
   pub surfaces: store.Table<Text, Surface, store.InMemory, SurfaceIndexes> = store.Table(),
-  pub jobs: store.Table<Text, Job> = store.Table(),
+  pub jobs: store.Table<Text, Job, store.InMemory, JobIndexes> = store.Table(),
 }
 
 pub State is store.Tables
@@ -46,17 +59,43 @@ pub State is saved_state.Stored {
     // A new table won't compile until it's listed here, as a reminder to give it a rule.
     State { names: _, ages: _, rooms: _, surfaces: _, jobs: _ } = after
 
+    is_parent = tx.role >= parent_rank
+
     kept_family = tx.keeps_rule(
       "only a parent changes the family or the rooms",
-      tx.role >= parent_rank or rules.leaves_household_alone(before, after),
+      is_parent or rules.leaves_household_alone(before, after),
     )
     proved require kept_family
 
     kept_plan = tx.keeps_rule(
       "only a parent changes the plan",
-      tx.role >= parent_rank or rules.leaves_plan_alone(before, after),
+      is_parent or rules.leaves_plan_alone(before, after),
     )
     proved require kept_plan
+
+    kept_turns = tx.keeps_rule(
+      "people take and finish jobs for themselves, one holder at a time",
+      rules.takes_turns(before, after, tx.user_id, is_parent),
+    )
+    proved require kept_turns
+
+    kept_waiting = tx.keeps_rule(
+      "a job is only taken once its surface is dry and will stay clean",
+      rules.waits_for_its_surface(before, after, tx.now),
+    )
+    proved require kept_waiting
+
+    kept_drying = tx.keeps_rule(
+      "a surface dries for as long as its job says, unless a parent says that it's dry",
+      rules.starts_drying(before, after, tx.now)
+        and (is_parent or rules.goes_on_drying(before, after, tx.now)),
+    )
+    proved require kept_drying
+
+    tx.guard_rule(
+      "what a job dirties is no longer done",
+      rules.undoes_what_it_dirties(before, after),
+    )
   }
 
   // A new release also tests these on the rows that it starts with.
@@ -66,6 +105,12 @@ pub State is saved_state.Stored {
       rules.has_no_new_dirt(before, after) or not order.has_loop(after.all_jobs()),
     )
     proved require kept_order
+
+    kept_children_safe = checks.keeps_rule(
+      "a child never holds an adult's job",
+      rules.keeps_children_safe(before, after),
+    )
+    proved require kept_children_safe
 
     checks.guard_rule(
       "a job's surfaces, and their rooms, exist",
@@ -86,17 +131,22 @@ pub const store_options: saved_state.Options = saved_state.Options {
 }
 
 // Someone whose age isn't known counts as a child.
-pub fn State.is_adult(self, person_id: Str) -> Bool {
-  claim result == (@ages.row(person_id) == some(Age.adult))
-
-  @ages.get(person_id) is some(:adult)
-}
+pub fn State.age_of(self, person_id: Str) -> Age { @ages.get(person_id) else :child }
 
 pub fn State.surfaces_in(self, room_id: Str) -> Map<Text, Surface> {
   @surfaces.all_with_key(it => it.room, room_id).to_map()
 }
 
 pub fn State.all_jobs(self) -> Map<Text, Job> { @jobs.all().to_map() }
+
+pub fn State.schedule(self, now: Moment) -> Schedule {
+  Schedule(@all_jobs(), @surfaces.all().to_map(), now)
+}
+
+// The job that this person has in hand, and its id.
+pub fn State.job_held_by(self, person_id: Str) -> (Text, Job)? {
+  @jobs.find(it => it.holder, person_id)
+}
 
 // Every change to a job is saved by this, so that each one is a new revision.
 pub fn State.save_job(edit self, id: Str, take job: Job) {

@@ -1,0 +1,118 @@
+// Taking a job, finishing it and handing it back.
+import calls { Seen }
+import server/backend { Staff, Tx, User }
+import server/jobs
+import ../share/words { Note }
+import ./access
+import ./job { HandBack, Job, Turn, Version }
+import ./rooms
+import ./schedule { Schedule }
+import ./state { database, State }
+
+export mutation start(user: User, edit db: State, edit tx: Tx, seen: Seen<Version>) {
+  var job = access.job_to(:start, db, access.viewer_for(db, user), seen)
+  if db.job_held_by(user.id) is some((_, in_hand)) {
+    fail calls.invalid("Finish “{in_hand.details.title}” first, or hand it back.")
+  }
+
+  schedule = db.schedule(tx.now)
+  if not schedule.is_ready(job) { fail calls.invalid(why_not_ready(db, schedule, job)) }
+
+  job.progress = :held(Turn { person_id: user.id, at: tx.now })
+  db.save_job(seen.value.id, job)
+}
+
+fn why_not_ready(db: State, schedule: Schedule, job: Job) -> Text {
+  if schedule.spoilers(job).first() is some(id) {
+    return "That job has to wait for “{schedule.jobs[id].details.title}”, which would dirty it again."
+  }
+
+  if schedule.wet_surfaces(job).first() is some(id) {
+    return "That job has to wait for {rooms.place_of(db, id).surface} to dry."
+  }
+
+  "That job has to wait, since someone is cleaning there."
+}
+
+export mutation finish(user: User, edit db: State, edit tx: Tx, seen: Seen<Version>) {
+  var job = access.job_to(:finish, db, access.viewer_for(db, user), seen)
+  reopen_spoiled_by(edit db, job)
+  if job.details.drying_minutes > 0 {
+    start_drying(edit db, job.details.cleans, tx.now + 1m * job.details.drying_minutes)
+  }
+
+  job.progress = :done(Turn { person_id: user.id, at: tx.now })
+  job.handed_back = none
+  db.save_job(seen.value.id, job)
+}
+
+// There's only something to reopen if `finished` was added or reopened after those jobs began.
+fn reopen_spoiled_by(edit db: State, finished: Job) {
+  for id in db.jobs.all().keys() {
+    var other = db.jobs.get(id) else continue
+    if finished.spoils(other) and other.progress is :done(turn) {
+      other.done_before_by.push(turn.person_id)
+      other.progress = :open
+      db.save_job(id, other)
+    }
+  }
+}
+
+fn start_drying(edit db: State, surface_id: Str, dry_at: Moment) {
+  var surface = db.surfaces.get(surface_id) else panic("a job's surfaces exist")
+  surface.dry_at = max(dry_at, surface.dry_at else dry_at)
+  db.surfaces.put(surface_id, surface)
+}
+
+export mutation hand_back(user: User, edit db: State, seen: Seen<Version>, note: Note) {
+  var job = access.job_to(:hand_back, db, access.viewer_for(db, user), seen)
+  job.progress = :open
+  job.handed_back = HandBack { person_id: user.id, note }
+  db.save_job(seen.value.id, job)
+}
+
+// For a job whose holder has wandered off.
+export mutation take_back(parent: Staff, edit db: State, seen: Seen<Version>) {
+  job = access.job_to(:take_back, db, access.viewer_for(db, User.of_staff(parent)), seen)
+  db.save_job(seen.value.id, Job { ..job, progress: :open })
+}
+
+// For a job that isn't done after all. Its surface may really be wet, so that goes on drying.
+export mutation reopen(user: User, edit db: State, seen: Seen<Version>) {
+  job = access.job_to(:reopen, db, access.viewer_for(db, user), seen)
+  db.save_job(seen.value.id, Job { ..job, progress: :open })
+}
+
+// Puts back whatever job this person has.
+pub fn free_hands(edit db: State, person_id: Str) {
+  (id, job) = db.job_held_by(person_id) else return
+  db.save_job(id, Job { ..job, progress: :open })
+}
+
+// ## Drying
+
+pub data Drying { surface_id: Text, until: Moment }
+
+export mutation mark_dry(_: Staff, edit db: State, seen: Seen<Drying>) {
+  surface_id = seen.value.surface_id
+  until = db.surfaces.get(surface_id)?.dry_at else return
+  seen.check_unchanged(
+    Drying { surface_id, until },
+    "That surface has been wetted again since you saw it.",
+  )
+  _ = db.surfaces.update(surface_id, surface => { surface.dry_at = none })
+}
+
+// The schedule goes by the clock, and doesn't depend on this. Saving the end of each drying time is
+// what makes everyone's screen show it.
+pub fn watch_drying() {
+  jobs.when_due(database, db => db.surfaces.times(it => it.dries), end_drying)
+}
+
+fn end_drying(edit db: State, edit tx: Tx, surface_id: Str) {
+  var surface = db.surfaces.get(surface_id) else return
+  if surface.dry_at is some(dry_at) and dry_at <= tx.now {
+    surface.dry_at = none
+    db.surfaces.put(surface_id, surface)
+  }
+}
