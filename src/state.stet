@@ -92,10 +92,11 @@ pub State is saved_state.Stored {
     )
     proved require kept_drying
 
-    tx.guard_rule(
+    kept_dirt = tx.keeps_rule(
       "what a job dirties is no longer done",
       rules.undoes_what_it_dirties(before, after),
     )
+    proved require kept_dirt
   }
 
   // A new release also tests these on the rows that it starts with.

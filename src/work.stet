@@ -36,7 +36,6 @@ fn why_not_ready(db: State, schedule: Schedule, job: Job) -> Text {
 
 export mutation finish(user: User, edit db: State, edit tx: Tx, seen: Seen<Version>) {
   var job = access.job_to(:finish, db, access.viewer_for(db, user), seen)
-  reopen_spoiled_by(edit db, job)
   if job.details.drying_minutes > 0 {
     start_drying(edit db, job.details.cleans, tx.now + 1m * job.details.drying_minutes)
   }
@@ -44,17 +43,49 @@ export mutation finish(user: User, edit db: State, edit tx: Tx, seen: Seen<Versi
   job.progress = :done(Turn { person_id: user.id, at: tx.now })
   job.handed_back = none
   db.save_job(seen.value.id, job)
+  reopen_spoiled_by(edit db, job)
 }
 
 // There's only something to reopen if `finished` was added or reopened after those jobs began.
 fn reopen_spoiled_by(edit db: State, finished: Job) {
-  for id in db.jobs.all().keys() {
+  claim identical(db, State { ..old db, jobs: db.jobs })
+  claim every id: Text {
+    is_reopened_if_spoiled(finished, (old db).jobs.row(id), db.jobs.row(id))
+  }
+
+  claim every _, other in db.all_jobs() {
+    other.progress is not :done(_) or not finished.spoils(other)
+  }
+
+  spec before = db
+  ids = db.jobs.all().keys()
+  for done, id in ids {
+    invariant identical(db, State { ..before, jobs: db.jobs })
+    invariant every other_id: Text {
+      (was, now) = (before.jobs.row(other_id), db.jobs.row(other_id))
+      if ids[..done].has(other_id) {
+        is_reopened_if_spoiled(finished, was, now)
+      } else {
+        identical(was, now)
+      }
+    }
+
     var other = db.jobs.get(id) else continue
     if finished.spoils(other) and other.progress is :done(turn) {
       other.done_before_by.push(turn.person_id)
       other.progress = :open
       db.save_job(id, other)
     }
+  }
+}
+
+spec fn is_reopened_if_spoiled(finished: Job, was: Job?, now: Job?) -> Bool {
+  if was is some(job) and finished.spoils(job) and job.progress is :done(_) {
+    now is some(reopened)
+      and reopened.progress is :open
+      and identical(reopened.details, job.details)
+  } else {
+    identical(was, now)
   }
 }
 
