@@ -6,9 +6,19 @@
 :root {
   --radius: 0.75rem;
   --font-heading: "Hiragino Mincho ProN", "Yu Mincho", Georgia, "Liberation Serif", serif;
+  --vermilion: light-dark(#c23a1e, #ff8a6b);
+  --ready: light-dark(#2b4a7e, #8fb2ee);
+  --held: light-dark(#d9a02b, #e8b94f);
+  --done: light-dark(#4c8a55, #6fba7b);
+  --waiting: light-dark(#d9d3c9, #4a453f);
 }
 
 .me { color: inherit; text-decoration: none; font-weight: 500 }
+
+.with-aside { display: grid; grid-template-columns: minmax(0, 1fr); gap: 2rem; align-items: start }
+@media (min-width: 56rem) {
+  .with-aside { grid-template-columns: minmax(0, 1fr) 21rem }
+}
 
 /* ## Signing in */
 .doorstep {
@@ -31,3 +41,27 @@
 
 /* ## Forms */
 .surface-field { display: grid; grid-template-columns: 1fr auto; gap: 0.5rem; align-items: start }
+
+/* ## Jobs */
+.badges { --gap: 0.375rem }
+.badges:empty { display: none }
+.note { overflow-wrap: anywhere; white-space: pre-line }
+.fact, .waits li { display: flex; gap: 0.5rem; align-items: start; color: var(--muted-foreground) }
+.fact svg, .waits svg { flex: none; width: 1.1em; height: 1lh }
+.waits { display: grid; gap: 0.125rem; margin: 0; padding: 0; font-size: 0.9em }
+
+.ticket {
+  display: grid;
+  gap: 0.75rem;
+  padding: clamp(1.25rem, 4vw, 2.25rem);
+  border-top: 0.375rem solid var(--ready);
+  font-size: 1.05rem;
+}
+.ticket.in-hand { border-top-color: var(--held) }
+.ticket h1 { font-size: clamp(1.75rem, 5vw, 2.5rem); line-height: 1.15; overflow-wrap: anywhere }
+.ticket .eyebrow { color: var(--vermilion); font-size: 0.8rem; font-weight: 700; letter-spacing: 0.12em; text-transform: uppercase }
+.ticket .where { color: inherit; font-weight: 600 }
+.ticket footer { display: flex; flex-wrap: wrap; gap: 0.75rem; margin-top: 0.75rem }
+.ticket footer > * { min-height: 3.25rem; padding-inline: 1.5rem; font-size: 1.05rem }
+.ticket footer .primary { flex: 1 }
+.ticket.rest { justify-items: center; border-top-color: var(--waiting); text-align: center }

@@ -7,6 +7,7 @@ import ./job { DryingMinutes, Version }
 import ./plan { JobForm }
 import ./rooms
 import ./work
+import ./my_job
 
 // A home with one room, whose surfaces are Ceiling, Windows, Shelves and Floor.
 pub data Home { yuki: TestClient, room_id: Text }
@@ -55,5 +56,9 @@ pub fn Home.start(self, who: TestClient, id: Str) { who.send(Server.work.start(@
 
 pub fn Home.do_job(self, who: TestClient, id: Str) {
   @start(who, id)
-  who.send(Server.work.finish(@seen(id)))
+  _ = who.send(Server.work.finish(@seen(id)))
+}
+
+pub fn offered_to(who: TestClient) -> List<Text> {
+  who.send(Server.my_job.get()).offers.map(offer => offer.card.title)
 }

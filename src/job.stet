@@ -57,3 +57,8 @@ pub fn Job.holder_id(self) -> Text? {
 }
 
 pub fn Job.suits(self, age: Age) -> Bool { age is :adult or not @details.needs_adult }
+
+pub fn Job.times_done_by(self, person_id: Str) -> Int {
+  is_latest = @progress is :done(turn) and turn.person_id == person_id
+  @done_before_by.count(id => id == person_id) + if is_latest { 1 } else { 0 }
+}

@@ -128,10 +128,10 @@ pub fn find_or_add_surface(edit db: State, edit tx: Tx, room_id: Str, name: Labe
 }
 
 // A surface as it's shown.
-pub data Place { room_id: Text, room: Text, surface: Label }
+pub data Place { room_id: Text, room: Text, room_kind: RoomKind, surface: Label }
 
 pub fn place_of(db: State, surface_id: Str) -> Place {
   surface = db.surfaces.get(surface_id) else panic("a job's surfaces exist")
   room = db.rooms.get(surface.room_id) else panic("a surface's room exists")
-  Place { room_id: surface.room_id, room: room.name, surface: surface.name }
+  Place { room_id: surface.room_id, room: room.name, room_kind: room.kind, surface: surface.name }
 }

@@ -3,6 +3,7 @@ import server/backend
 import server/http
 import ./account
 import ./family
+import ./my_job
 import ./plan
 import ./rooms
 import ./state { database }
@@ -19,6 +20,7 @@ pub fn config() -> http.Config {
 pub fn add(edit router: backend.Router) {
   account.add_routes(edit router)
   family.add_routes(edit router)
+  my_job.add_routes(edit router)
   plan.add_routes(edit router)
   rooms.add_routes(edit router)
   work.add_routes(edit router)

@@ -34,7 +34,8 @@ fn why_not_ready(db: State, schedule: Schedule, job: Job) -> Text {
   "That job has to wait, since someone is cleaning there."
 }
 
-export mutation finish(user: User, edit db: State, edit tx: Tx, seen: Seen<Version>) {
+// Returns the finished job, so that a slip of the finger can be undone.
+export mutation finish(user: User, edit db: State, edit tx: Tx, seen: Seen<Version>) -> Version {
   var job = access.job_to(:finish, db, access.viewer_for(db, user), seen)
   if job.details.drying_minutes > 0 {
     start_drying(edit db, job.details.cleans, tx.now + 1m * job.details.drying_minutes)
@@ -44,6 +45,7 @@ export mutation finish(user: User, edit db: State, edit tx: Tx, seen: Seen<Versi
   job.handed_back = none
   db.save_job(seen.value.id, job)
   reopen_spoiled_by(edit db, job)
+  Version { id: seen.value.id, revision: access.job(db, seen.value.id).revision }
 }
 
 // There's only something to reopen if `finished` was added or reopened after those jobs began.

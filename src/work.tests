@@ -1,7 +1,7 @@
 import tasks
 import server/scenarios { kill, move_clock, wait }
 import ./family { added, id_of }
-import ./helpers { new_home }
+import ./helpers { new_home, offered_to }
 import ./main { play }
 import ./plan
 
@@ -81,7 +81,7 @@ test "an adult's job goes back if its holder is made a child, or is locked out" 
         Server.family.set_locked_out(id_of("Ken"), true),
       )
     )
-    home.start(home.yuki, id)
+    expect offered_to(home.yuki) == ["Dust"]
   })
 }
 
@@ -116,6 +116,7 @@ test "a drying time that ends while the server is down is over" with scenarios {
     kill()
     move_clock(2h)
     scenarios.start([])
+    expect offered_to(home.yuki) == ["Buff"]
     home.start(home.yuki, buff)
   })
 }
@@ -139,7 +140,7 @@ test "a job is finished once, even if the server crashes or its disk fails" with
     home.start(home.yuki, id)
     (same_call, seen) = (home.yuki.with_header("idempotency-key", "finishing"), home.seen(id))
     _ = simulate(() => same_call.post_call(Server.work.finish(seen)))
-    same_call.send(Server.work.finish(seen))
+    _ = same_call.send(Server.work.finish(seen))
     expect home.seen(id).value.revision == seen.value.revision + 1
   })
 }

@@ -32,7 +32,8 @@ pub view Shell(children: view()) in Layout {
     <header>
       <a class="brand" href="/"><Icon name={icons.brush_cleaning}/>"Year-End Cleaning"</a>
       <nav>
-        <a href="/" aria-current={current("")}><Icon name={icons.house}/>"Rooms"</a>
+        <a href="/" aria-current={current("")}><Icon name={icons.hand}/>"My job"</a>
+        <a href="/rooms" aria-current={current("rooms")}><Icon name={icons.house}/>"Rooms"</a>
         if @me.role is :parent {
           <a href="/family" aria-current={current("family")}><Icon name={icons.users}/>"Family"</a>
         }

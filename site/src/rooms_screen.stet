@@ -2,7 +2,6 @@
 import ../../src/rooms
 import ./layout { Shell }
 
-view Start() at "/" in Shell { <RoomList/> }
 view RoomsScreen() at "/rooms" in Shell { <RoomList/> }
 
 view RoomList() {

@@ -1,0 +1,87 @@
+// The pieces that a job is drawn from, on any screen.
+import icons { Icon }
+import locale
+import ../../share/room_kind { RoomKind }
+import ../../src/cards { JobCard, Wait }
+import ../../src/rooms { Place }
+
+pub view RoomIcon(kind: RoomKind) {
+  <Icon
+    name={match kind {
+      :entrance => icons.door_open
+      :living => icons.sofa
+      :tatami => icons.grid_2x2
+      :kitchen => icons.cooking_pot
+      :bath => icons.bath
+      :toilet => icons.toilet
+      :bedroom => icons.bed
+      :outside => icons.trees
+      :other => icons.package
+    }}
+  />
+}
+
+pub fn place_name(place: Place) -> Text { "{place.room} · {place.surface}" }
+
+// Leaves out the room if it's the one that the job is in.
+pub fn name_from(here: Place, place: Place) -> Text {
+  if place.room_id == here.room_id { place.surface } else { "{place.surface} ({place.room})" }
+}
+
+pub fn drying_time(minutes: Int) -> Text {
+  if minutes < 60 { return "{minutes} min" }
+  if minutes % 60 == 0 { "{minutes / 60} h" } else { "{minutes / 60} h {minutes % 60} min" }
+}
+
+expect [5, 60, 90].map(drying_time) == ["5 min", "1 h", "1 h 30 min"]
+
+pub view JobBadges(job: JobCard) {
+  if job.needs_adult { <span class="badge hue-5">"Needs an adult"</span> }
+  if job.drying_minutes > 0 {
+    <span class="badge primary">"Dries for {drying_time(job.drying_minutes)}"</span>
+  }
+  if job.was_dirtied_again { <span class="badge warning">"Dirtied again"</span> }
+}
+
+// What the person who listed a job wrote about it, and the person who handed it back.
+pub view JobNotes(job: JobCard) {
+  if not job.note.is_blank() { <p class="note">{job.note}</p> }
+  if job.handed_back is some(remark) {
+    <p class="note muted">
+      "{remark.name} handed this back"
+      if remark.note.is_blank() { "." } else { ": “{remark.note}”" }
+    </p>
+  }
+}
+
+pub view WaitList(job: JobCard) {
+  <ul class="waits">
+    for i, wait in job.waits key i { <WaitReason wait={wait} here={job.place}/> }
+  </ul>
+}
+
+view WaitReason(wait: Wait, here: Place) {
+  <li>
+    match wait {
+      :dirt(other) => {
+        <Icon name={icons.wind}/>
+        <span>
+          <a href="/rooms/{other.place.room_id}">{other.title}</a>
+          if other.place.room_id != here.room_id { " ({other.place.room})" }
+          " would dirty it."
+          if other.holder is some(name) { " {name} is on it." }
+        </span>
+      }
+      :wet(wet) => {
+        <Icon name={icons.droplets}/>
+        <span>
+          "{name_from(here, wet.place)} is drying until {locale.moment_time(wet.drying.until)}."
+        </span>
+      }
+      :worker(other) => {
+        <Icon name={icons.user}/>
+        <span>"{other.holder else "Someone"} is cleaning {name_from(here, other.place)}."</span>
+      }
+    }
+  </li>
+}

@@ -1,0 +1,112 @@
+// The large card on the first screen, for the job that someone has or is offered.
+import calls { Seen }
+import icons { Icon }
+import locale
+import widgets/dialog
+import widgets/toasts
+import ../../src/cards { JobCard }
+import ../../src/job { Version }
+import ../../src/my_job { Offer }
+import ../../src/work
+import ./job_parts { JobBadges, JobNotes, name_from, place_name, RoomIcon, WaitList }
+import ./layout { Field }
+
+pub view NextJob(offer: Offer) {
+  <Ticket job={offer.card} heading="Next for you">
+    if offer.holds_up > 0 {
+      <p class="fact">
+        <Icon name={icons.hourglass}/>
+        "{offer.holds_up.with_noun("job is", "jobs are")} waiting for this one."
+      </p>
+    }
+    <footer>
+      <button class="primary" on.click={await Server.work.start(Seen.of(offer.card.version))}>
+        <Icon name={icons.hand}/>"I'll do it"
+      </button>
+    </footer>
+  </Ticket>
+}
+
+pub view JobInHand(job: JobCard) {
+  var is_handing_back = false
+  var is_new = true
+
+  // Without this pause, a double tap would take a job and then finish it.
+  task settle {
+    await sleep(600ms)
+    @is_new = false
+  }
+
+  <Ticket job={job} heading="You're doing" class="in-hand">
+    if not job.waits.is_empty() {
+      <div class="alert warning">
+        <div>
+          <strong>
+            "Hold on! This would have to be done again. You may want to hand it back."
+          </strong>
+          <WaitList job={job}/>
+        </div>
+      </div>
+    }
+    <footer>
+      <button
+        class="primary"
+        disabled={@is_new}
+        on.click={cheer(job.title, await Server.work.finish(Seen.of(job.version)))}
+      >
+        <Icon name={icons.check}/>"It's done"
+      </button>
+      <button on.click={@is_handing_back = true}>"Hand it back"</button>
+    </footer>
+  </Ticket>
+  if @is_handing_back {
+    <HandBackDialog job={job} on.close={@is_handing_back = false}/>
+  }
+}
+
+// This is outside the view, which is gone by the time that its job is done.
+action cheer(title: Text, finished: Version) {
+  restart if running
+
+  if await toasts.show_with_button(
+    "“{title}” is done. Thank you!",
+    "Not done yet",
+    kind: :success,
+  ) {
+    await Server.work.reopen(Seen.of(finished))
+  }
+}
+
+view Ticket(job: JobCard, heading: Str, children: view(), ...article) {
+  <article class="card ticket" ...>
+    <p class="eyebrow">{heading}</p>
+    <h1>{job.title}</h1>
+    <p class="fact where"><RoomIcon kind={job.place.room_kind}/>{place_name(job.place)}</p>
+    <div class="row badges"><JobBadges job={job}/></div>
+    <JobNotes job={job}/>
+    if not job.dirties.is_empty() {
+      <p class="fact">
+        <Icon name={icons.wind}/>
+        "It's fine to dirty {locale.list(job.dirties.map(it => name_from(job.place, it)))}."
+      </p>
+    }
+    children()
+  </article>
+}
+
+view HandBackDialog(job: JobCard, on.close) {
+  <dialog.Dialog aria-label="Hand this job back" on.close={on.close()}>
+    <form on.submit={await Server.work.hand_back(Seen.of(job.version), form)}>
+      <h2>"Hand this job back?"</h2>
+      <Field
+        label="A note for the next person (optional)"
+        name="note"
+        placeholder="I can't reach the top"
+      />
+      <footer>
+        <button class="primary">"Hand back"</button>
+        <button type="button" on.click={on.close()}>"Keep it"</button>
+      </footer>
+    </form>
+  </dialog.Dialog>
+}

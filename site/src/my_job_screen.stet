@@ -1,0 +1,101 @@
+// The first screen, which hands a person their next job.
+import avatar { Avatar }
+import calls { Seen }
+import locale
+import ../../src/my_job { Helper, MyJob, Offer }
+import ./job_parts { place_name, RoomIcon }
+import ./job_tickets { JobInHand, NextJob }
+import ./layout { Shell }
+import ../../src/work
+
+const other_offers_shown = 4
+
+view MyJobScreen() at "/" in Shell {
+  live mine = await Server.my_job.get()
+
+  <title>"My job"</title>
+  <main class="flow">
+    <div class="with-aside">
+      <div class="stack">
+        if @mine.in_hand is some(job) {
+          <JobInHand job={job} key={job.id}/>
+        } else if @mine.offers.first() is some(best) {
+          <NextJob offer={best} key={best.card.id}/>
+          if @mine.offers.size > 1 { <OtherOffers offers={@mine.offers[1..]}/> }
+        } else {
+          <NothingToDo mine={@mine}/>
+        }
+      </div>
+      if @mine.job_count > 0 { <FamilyProgress mine={@mine}/> }
+    </div>
+  </main>
+}
+
+view OtherOffers(offers: [Offer]) {
+  var shows_all = false
+  live shown = if @shows_all { offers.size } else { min(offers.size, other_offers_shown) }
+
+  <h2>"Or choose another"</h2>
+  <ul class="list other-offers">
+    for offer in offers[..@shown] key offer.card.id {
+      job = offer.card
+      <li>
+        <RoomIcon kind={job.place.room_kind}/>
+        <div><span>{job.title}</span><small>{place_name(job.place)}</small></div>
+        <button
+          aria-label="Take {job.title}"
+          on.click={await Server.work.start(Seen.of(job.version))}
+        >
+          "Take"
+        </button>
+      </li>
+    }
+  </ul>
+  if @shown < offers.size {
+    <button class="ghost" on.click={@shows_all = true}>"Show {offers.size - @shown} more"</button>
+  }
+}
+
+view NothingToDo(mine: MyJob) {
+  <article class="card ticket rest">
+    if mine.job_count == 0 {
+      <h1>"No jobs yet"</h1>
+      <p>"Once a parent has listed the jobs, your next one will be here."</p>
+    } else if mine.finished_count < mine.job_count {
+      <h1>"Time for a cup of tea"</h1>
+      <p>
+        if mine.ready_count > 0 {
+          "Everything that's ready needs an adult."
+        } else {
+          "Every job that's left is taken or waiting."
+        }
+        " Your next one will appear here by itself."
+      </p>
+    } else if mine.all_dry_at is some(dry_at) {
+      <h1>"Only the drying is left"</h1>
+      <p>"Everything will be dry at {locale.moment_time(dry_at)}."</p>
+    } else {
+      <h1>"Ready for the New Year"</h1>
+      <p>"Every job is done, and everything is dry. Otsukaresama!"</p>
+    }
+  </article>
+}
+
+view FamilyProgress(mine: MyJob) {
+  <aside class="card stack">
+    <h2 class="tally">"{mine.finished_count} of {mine.job_count.with_noun("job", "jobs")} done"</h2>
+    <progress aria-label="Jobs done" value={mine.finished_count} max={mine.job_count}></progress>
+    if mine.helpers.is_empty() { <p class="muted">"Nobody has started yet."</p> }
+    <ul class="list helpers">
+      for helper in mine.helpers { <HelperRow helper={helper}/> }
+    </ul>
+  </aside>
+}
+
+view HelperRow(helper: Helper) {
+  <li>
+    <Avatar name={helper.name}/>
+    <div><span>{helper.name}</span><small>{helper.doing else "Between jobs"}</small></div>
+    <span class="badge">"{helper.done_count} done"</span>
+  </li>
+}

@@ -1,0 +1,108 @@
+// A job as the screens show it, with names in place of ids.
+import server/backend { User }
+import ./access { Action, Viewer }
+import ./job { Job, Turn, Version }
+import ./rooms { Place }
+import ./schedule { Schedule }
+import ./state { State }
+import ./work { Drying }
+
+pub data JobCard {
+  key id: Text,
+  version: Version,
+  title: Text,
+  note: Text,
+  place: Place,
+  dirties: List<Place>,
+  drying_minutes: Int,
+  needs_adult: Bool,
+  status: Status,
+  waits: List<Wait>,
+  handed_back: Remark?,
+  was_dirtied_again: Bool,
+  actions: List<Action>,  // what the viewer may do to it now
+}
+
+// `to_redo` is a job that was done, but whose surface unfinished work would dirty.
+pub type Status = ready | waiting | held(Stamp) | done(Stamp) | to_redo(Stamp)
+pub data Stamp { name: Text, at: Moment }
+pub data Remark { name: Text, note: Text }
+
+pub type Wait = dirt(OtherJob) | wet(WetSurface) | worker(OtherJob)
+pub data OtherJob { title: Text, place: Place, holder: Text? }
+pub data WetSurface { place: Place, drying: Drying }
+
+// The home as one person sees it at one moment.
+pub type Outlook { db: read State, pub readonly viewer: Viewer, pub readonly schedule: Schedule }
+
+pub fn Outlook.new(db: State, user: User, now: Moment) -> Outlook {
+  Outlook { db, viewer: access.viewer_for(db, user), schedule: db.schedule(now) }
+}
+
+pub fn Outlook.card(self, id: Str) -> JobCard {
+  job = @schedule.jobs[id]
+  JobCard {
+    id,
+    version: Version { id, revision: job.revision },
+    title: job.details.title,
+    note: job.details.note,
+    place: rooms.place_of(@db, job.details.cleans),
+    dirties: job.details.dirties.map(surface_id => rooms.place_of(@db, surface_id)),
+    drying_minutes: job.details.drying_minutes,
+    needs_adult: job.details.needs_adult,
+    status: @status(job),
+    waits: @waits(job),
+    handed_back: job.handed_back.map(it => Remark { name: @name_of(it.person_id), note: it.note }),
+    was_dirtied_again: job.progress is not :done(_) and not job.done_before_by.is_empty(),
+    actions: Action.all.filter(action => @can(action, job)),
+  }
+}
+
+pub fn Outlook.name_of(self, person_id: Str) -> Text { access.name_of(@db, @viewer, person_id) }
+
+pub fn Outlook.status(self, job: Job) -> Status {
+  match job.progress {
+    :open => if @schedule.is_ready(job) { :ready } else { :waiting }
+    :held(turn) => :held(@stamp(turn))
+    :done(turn) => if @schedule.is_finished(job) {
+      :done(@stamp(turn))
+    } else {
+      :to_redo(@stamp(turn))
+    }
+  }
+}
+
+// Returns none if the surface is dry.
+pub fn Outlook.wet_surface(self, surface_id: Str) -> WetSurface? {
+  until = try @schedule.drying_until(surface_id)
+  WetSurface { place: rooms.place_of(@db, surface_id), drying: Drying { surface_id, until } }
+}
+
+fn Outlook.stamp(self, turn: Turn) -> Stamp {
+  Stamp { name: @name_of(turn.person_id), at: turn.at }
+}
+
+// Once a job has been started, only new dirt matters to it.
+fn Outlook.waits(self, job: Job) -> List<Wait> {
+  spoilers = @schedule.spoilers(job)
+  dirt = spoilers.map(id => Wait.dirt(@other_job(id)))
+  if job.progress is not :open { return dirt }
+
+  wet = @schedule.wet_surfaces(job).filter_map(id => @wet_surface(id)).map(it => Wait.wet(it))
+  workers = @schedule.in_the_way(job).map(id => Wait.worker(@other_job(id)))
+  dirt + wet + workers
+}
+
+fn Outlook.other_job(self, id: Str) -> OtherJob {
+  job = @schedule.jobs[id]
+  OtherJob {
+    title: job.details.title,
+    place: rooms.place_of(@db, job.details.cleans),
+    holder: job.holder_id().map(person_id => @name_of(person_id)),
+  }
+}
+
+fn Outlook.can(self, action: Action, job: Job) -> Bool {
+  access.may(@viewer, action, job)
+    and (action is not :start or (@schedule.is_ready(job) and @db.job_held_by(@viewer.id) is none))
+}

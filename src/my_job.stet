@@ -1,0 +1,55 @@
+// The first screen: a person's job, or their next one, and how the family is getting on.
+import server/backend { Now, User }
+import ./cards { JobCard, Outlook }
+import ./offers
+import ./state { State }
+
+// `holds_up` is how many jobs are waiting for it.
+pub data Offer { card: JobCard, holds_up: Int }
+
+pub data Helper { key id: Text, name: Text, doing: Text?, done_count: Int }
+
+pub data MyJob {
+  in_hand: JobCard?,
+  offers: List<Offer>,  // the best first
+  ready_count: Int,     // including any that only an adult may take
+  finished_count: Int,
+  job_count: Int,
+  all_dry_at: Moment?,  // none if nothing is drying
+  helpers: List<Helper>,
+}
+
+export query get(user: User, db: State, now: Now) -> MyJob {
+  outlook = Outlook(db, user, now)
+  schedule = outlook.schedule
+  in_hand = db.job_held_by(user.id).map(((id, _)) => outlook.card(id))
+  MyJob {
+    offers: if in_hand is none { offers_for(outlook) } else { [] },
+    in_hand,
+    ready_count: schedule.jobs.count((_, job) => schedule.is_ready(job)),
+    finished_count: schedule.jobs.count((_, job) => schedule.is_finished(job)),
+    job_count: schedule.jobs.size,
+    all_dry_at: schedule.surfaces.keys().filter_map(id => schedule.drying_until(id)).max(),
+    helpers: helpers(db, outlook),
+  }
+}
+
+fn offers_for(outlook: Outlook) -> List<Offer> {
+  schedule = outlook.schedule
+  offers.for_person(schedule, outlook.viewer.id, outlook.viewer.age).map(id => Offer {
+    card: outlook.card(id),
+    holds_up: offers.held_up_by(schedule, schedule.jobs[id]),
+  })
+}
+
+// Everyone who has joined in so far, by name.
+fn helpers(db: State, outlook: Outlook) -> List<Helper> {
+  everyone = db.ages.all().keys().map(id => Helper {
+    name: outlook.name_of(id),
+    doing: db.job_held_by(id).map(((_, job)) => Text(job.details.title)),
+    done_count: outlook.schedule.jobs.values().sum(job => job.times_done_by(id)),
+    id,
+  })
+
+  everyone.filter(it => it.doing is not none or it.done_count > 0).sorted_by(it => it.name[..])
+}

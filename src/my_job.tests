@@ -1,0 +1,111 @@
+import test_tabs { BrowserTab, css }
+import server/scenarios { becomes_true, wait }
+import ./family { added }
+import ./helpers { new_home }
+import ./main { play }
+
+pub fn heading(tab: BrowserTab) -> Text { tab.texts(css("h1")).join(" | ") }
+
+test "a child works down from the ceiling, and is never shown the adult's job"
+    with scenarios, test_tabs {
+  play(() => {
+    home = new_home()
+    _ = home.list_job("Mop", "Floor")
+    _ = home.list_job("Wipe", "Shelves", ["Floor"])
+    _ = home.list_job("Dust", "Ceiling", ["Shelves", "Floor"])
+    _ = home.list_job("Wash outside", "Windows", needs_adult: true)
+    tab = added("Hana", :child).open_tab("/")
+    expect tab.is_visible("2 jobs are waiting for this one.")
+      and tab.is_visible("It's fine to dirty Shelves and Floor.")
+    for done, title in ["Dust", "Wipe", "Mop"] {
+      expect heading(tab) == title and tab.is_visible("{done} of 4 jobs done")
+      expect not tab.screen().contains("Wash outside")
+      tab.click("I'll do it")
+      expect tab.texts(css(".helpers small")) == [title] and tab.is_disabled("It's done")
+      wait(1s)
+      tab.click("It's done")
+    }
+
+    expect tab.screen().contains("Everything that's ready needs an adult.")
+    expect tab.texts(css(".helpers .badge")) == ["3 done"]
+  })
+}
+
+test "a job that's handed back goes to someone else, with its note" with scenarios, test_tabs {
+  play(() => {
+    home = new_home()
+    (_, _) = (home.list_job("Dust", "Ceiling"), home.list_job("Wash", "Windows"))
+    (hana, yuki) = (added("Hana", :child).open_tab("/"), home.yuki.open_tab("/"))
+    hana.click("I'll do it")
+    expect becomes_true(5s, () => heading(yuki) == "Wash")
+
+    hana.click("Hand it back")
+    hana.type("A note for the next person (optional)", "Too high")
+    hana.click("Hand back")
+    expect heading(hana) == "Wash" and hana.texts(css(".other-offers li span")) == ["Dust"]
+    expect becomes_true(5s, () => yuki.is_visible("Hana handed this back: “Too high”"))
+  })
+}
+
+test "the slower of two people is told who got the job, and is offered another"
+    with scenarios, test_tabs {
+  play(() => {
+    home = new_home()
+    (_, _) = (home.list_job("Dust", "Ceiling"), home.list_job("Wash", "Windows"))
+    (hana, sora) = (added("Hana", :child).open_tab("/"), added("Sora", :child).open_tab("/"))
+    sora.set_network(:late_request(2s))
+    sora.click("I'll do it")
+    hana.click("I'll do it")
+    expect becomes_true(10s, () => sora.screen().contains("Hana is doing that job."))
+    expect becomes_true(10s, () => heading(sora) == "Wash") and sora.is_visible("Next for you")
+  })
+}
+
+test "the next job appears by itself once its surface is dry" with scenarios, test_tabs {
+  play(() => {
+    home = new_home()
+    wax = home.list_job("Wax", "Floor", drying_minutes: 20)
+    buff = home.list_job("Wax again", "Floor", drying_minutes: 10)
+    home.do_job(home.yuki, wax)
+    tab = home.yuki.open_tab("/")
+    wait(19m)
+    expect heading(tab) == "Time for a cup of tea"
+    expect becomes_true(70s, () => heading(tab) == "Wax again")
+      and tab.is_visible("Dries for 10 min")
+
+    home.do_job(home.yuki, buff)
+    expect becomes_true(5s, () => tab.screen().contains("Everything will be dry at 9:30"))
+    wait(601s)
+    expect heading(tab) == "Ready for the New Year"
+  })
+}
+
+test "a job is finished once, whatever the network does, and a slip can be undone"
+    with scenarios, test_tabs {
+  play(() => {
+    home = new_home()
+    home.start(home.yuki, home.list_job("Dust", "Ceiling"))
+    tab = home.yuki.open_tab("/")
+    wait(1s)
+    tab.set_network(each(:lost_request(1), :lost_reply(1)))
+    tab.click("It's done")
+    expect becomes_true(45s, () => tab.is_visible("Not done yet"))
+    expect tab.texts(css(".helpers .badge")) == ["1 done"]
+    tab.click("Not done yet")
+    expect becomes_true(5s, () => heading(tab) == "Dust") and tab.is_visible("0 of 1 job done")
+  })
+}
+
+test "a long list of other jobs starts folded" with scenarios, test_tabs {
+  play(() => {
+    home = new_home()
+    for number in 1..=7 { _ = home.list_job("Job {number}", "Shelf {number}") }
+    tab = home.yuki.open_tab("/")
+    expect tab.texts(css(".other-offers li span")) == ["Job 2", "Job 3", "Job 4", "Job 5"]
+    tab.click("Show 2 more")
+    tab.click("Take Job 7")
+    expect heading(tab) == "Job 7"
+      and tab.is_visible("You're doing")
+      and tab.count(css(".other-offers")) == 0
+  })
+}
