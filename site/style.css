@@ -43,6 +43,12 @@
 .surface-field { display: grid; grid-template-columns: 1fr auto; gap: 0.5rem; align-items: start }
 
 /* ## Jobs */
+.is-ready { --status: var(--ready) }
+.is-waiting { --status: var(--waiting) }
+.is-held { --status: var(--held) }
+.is-done { --status: var(--done) }
+.job-status { display: inline-flex; gap: 0.4em; align-items: center; white-space: nowrap }
+.job-status::before { content: ""; width: 0.7em; height: 0.7em; border-radius: 0.2em; background: var(--status) }
 .badges { --gap: 0.375rem }
 .badges:empty { display: none }
 .note { overflow-wrap: anywhere; white-space: pre-line }

@@ -1,11 +1,12 @@
 // How a parent lists the jobs.
 import calls { Edit, Seen }
-import server/backend { Staff, Tx, User }
+import server/backend { Now, Staff, Tx, User }
 import ../share/words { Label, Note, Title }
 import ./access
+import ./cards { JobCard, Outlook }
 import ./job { Details, Dirtied, DryingMinutes, Job, Version }
 import ./order
-import ./rooms
+import ./rooms { Place }
 import ./state { State }
 
 // This is far more than a home needs. It keeps every screen quick.
@@ -21,6 +22,26 @@ pub data JobForm {
   dirties: Dirtied = [],
   drying_minutes: DryingMinutes = 0,
   needs_adult: Bool,
+}
+
+// Jobs with the same step can be done side by side.
+pub data PlannedJob { card: JobCard, step: Int }
+
+// `never_cleaned` has the surfaces that some job dirties and none cleans.
+pub data Overview { jobs: List<PlannedJob>, never_cleaned: List<Place>, has_rooms: Bool }
+
+export query overview(parent: Staff, db: State, now: Now) -> Overview {
+  outlook = Outlook(db, User.of_staff(parent), now)
+  jobs = outlook.schedule.jobs
+  steps = order.steps(jobs)
+  cleaned = Set.of(jobs.map((_, job) => job.details.cleans))
+  dirtied = Set.of(jobs.values().flat_map(job => job.details.dirties))
+  never_cleaned = db.surfaces.all().keys().filter(id => dirtied.has(id) and not cleaned.has(id))
+  Overview {
+    jobs: jobs.keys().map(id => PlannedJob { card: outlook.card(id), step: steps[id] }),
+    never_cleaned: never_cleaned.map(id => rooms.place_of(db, id)),
+    has_rooms: db.rooms.size() > 0,
+  }
 }
 
 pub data JobToEdit { version: Version, form: JobForm }
@@ -56,7 +77,7 @@ export mutation remove(user: User, edit db: State, seen: Seen<Version>) {
   db.jobs.remove(seen.value.id)
 }
 
-fn add_job(edit db: State, edit tx: Tx, take new_job: Job) -> Text {
+pub fn add_job(edit db: State, edit tx: Tx, take new_job: Job) -> Text {
   if db.jobs.size() >= max_jobs { fail calls.invalid("A home can have up to {max_jobs} jobs.") }
 
   id = tx.new_id()

@@ -1,4 +1,5 @@
 import tasks
+import test_tabs { css }
 import server/scenarios { stored_rows }
 import ./family { added }
 import ./helpers { new_home }
@@ -67,5 +68,23 @@ test "a form that names a removed room or surface is refused" with scenarios {
     moved = JobForm { ..form, room_id: home.yuki.send(Server.rooms.add("Bath", :bath)) }
     expect home.yuki.send(Server.plan.add(moved)) fails e
       and e.message.contains("Choose them again")
+  })
+}
+
+test "the table has each job at its step, and says what nothing cleans" with scenarios, test_tabs {
+  play(() => {
+    home = new_home()
+    _ = home.yuki.send(Server.rooms.add("Porch", :outside))
+    _ = home.list_job("Wax", "Floor", ["Ground"], drying_minutes: 90, needs_adult: true)
+    _ = home.list_job("Wipe", "Shelves", ["Floor"])
+    home.do_job(home.yuki, home.list_job("Dust", "Ceiling", ["Shelves", "Floor"]))
+    tab = home.yuki.open_tab("/plan")
+    expect tab.texts(css("tbody tr > *")).chunks(8).map(cells => cells.join("|")) == [
+      "Dust|1|Lounge|Ceiling|Shelves, Floor||Anyone|Done",
+      "Wipe|2|Lounge|Shelves|Floor||Anyone|Ready",
+      "Wax|3|Lounge|Floor|Ground (Porch)|1 h 30 min|Adult|Waiting",
+    ]
+    expect tab.texts(css(".alert"))
+      == ["No job cleans Porch · Ground, which other jobs will dirty."]
   })
 }

@@ -6,6 +6,7 @@ import ./family
 import ./my_job
 import ./plan
 import ./rooms
+import ./sample
 import ./state { database }
 import ./work
 
@@ -23,6 +24,7 @@ pub fn add(edit router: backend.Router) {
   my_job.add_routes(edit router)
   plan.add_routes(edit router)
   rooms.add_routes(edit router)
+  sample.add_routes(edit router)
   work.add_routes(edit router)
   backend.add_sign_out(edit router, database)
   router.background(() => work.watch_drying())

@@ -5,6 +5,7 @@ import ./layout { Layout }
 import ./account_screen
 import ./family_screen
 import ./my_job_screen
+import ./plan_screen
 import ./room_forms
 import ./rooms_screen
 import ./sign_in { Doorstep, SignInForm }

@@ -2,7 +2,7 @@
 import icons { Icon }
 import locale
 import ../../share/room_kind { RoomKind }
-import ../../src/cards { JobCard, Wait }
+import ../../src/cards { JobCard, Status, Wait }
 import ../../src/rooms { Place }
 
 pub view RoomIcon(kind: RoomKind) {
@@ -34,6 +34,26 @@ pub fn drying_time(minutes: Int) -> Text {
 }
 
 expect [5, 60, 90].map(drying_time) == ["5 min", "1 h", "1 h 30 min"]
+
+pub table status_label(status: Status) -> Str {
+  :ready      => "Ready"
+  :waiting    => "Waiting"
+  :held(_)    => "Under way"
+  :done(_)    => "Done"
+  :to_redo(_) => "To redo"
+}
+
+// The class that gives a status its color.
+pub table status_class(status: Status) -> Literal {
+  :ready                  => "is-ready"
+  :waiting or :to_redo(_) => "is-waiting"
+  :held(_)                => "is-held"
+  :done(_)                => "is-done"
+}
+
+pub view StatusMark(status: Status) {
+  <span class="job-status {status_class(status)}">{status_label(status)}</span>
+}
 
 pub view JobBadges(job: JobCard) {
   if job.needs_adult { <span class="badge hue-5">"Needs an adult"</span> }

@@ -35,6 +35,9 @@ pub view Shell(children: view()) in Layout {
         <a href="/" aria-current={current("")}><Icon name={icons.hand}/>"My job"</a>
         <a href="/rooms" aria-current={current("rooms")}><Icon name={icons.house}/>"Rooms"</a>
         if @me.role is :parent {
+          <a href="/plan" aria-current={current("plan")}>
+            <Icon name={icons.clipboard_list}/>"Plan"
+          </a>
           <a href="/family" aria-current={current("family")}><Icon name={icons.users}/>"Family"</a>
         }
       </nav>

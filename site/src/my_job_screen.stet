@@ -7,10 +7,12 @@ import ./job_parts { place_name, RoomIcon }
 import ./job_tickets { JobInHand, NextJob }
 import ./layout { Shell }
 import ../../src/work
+import ../../src/account
 
 const other_offers_shown = 4
 
 view MyJobScreen() at "/" in Shell {
+  live me = await Server.account.me()
   live mine = await Server.my_job.get()
 
   <title>"My job"</title>
@@ -23,7 +25,7 @@ view MyJobScreen() at "/" in Shell {
           <NextJob offer={best} key={best.card.id}/>
           if @mine.offers.size > 1 { <OtherOffers offers={@mine.offers[1..]}/> }
         } else {
-          <NothingToDo mine={@mine}/>
+          <NothingToDo mine={@mine} is_parent={@me.role is :parent}/>
         }
       </div>
       if @mine.job_count > 0 { <FamilyProgress mine={@mine}/> }
@@ -56,11 +58,14 @@ view OtherOffers(offers: [Offer]) {
   }
 }
 
-view NothingToDo(mine: MyJob) {
+view NothingToDo(mine: MyJob, is_parent: Bool) {
   <article class="card ticket rest">
     if mine.job_count == 0 {
       <h1>"No jobs yet"</h1>
       <p>"Once a parent has listed the jobs, your next one will be here."</p>
+      if is_parent {
+        <a class="button primary" href="/plan">"Plan the cleaning"</a>
+      }
     } else if mine.finished_count < mine.job_count {
       <h1>"Time for a cup of tea"</h1>
       <p>

@@ -1,0 +1,103 @@
+// A parent's table of all the jobs.
+import fields
+import icons { Icon }
+import locale
+import extra/data_table
+import ../../src/cards { Status }
+import ../../src/plan { PlannedJob }
+import ../../src/sample
+import ./job_parts { drying_time, name_from, place_name, status_label, StatusMark }
+import ./layout { Shell }
+
+view PlanScreen() at "/plan" in Shell {
+  live overview = await Server.plan.overview()
+
+  <title>"Plan"</title>
+  <main class="flow">
+    <header>
+      <hgroup>
+        <h1>"Plan"</h1>
+        <p>"Say what each job cleans and dirties, and the order works itself out."</p>
+      </hgroup>
+    </header>
+    if not @overview.never_cleaned.is_empty() {
+      <p class="alert warning">
+        "No job cleans {locale.list(@overview.never_cleaned.map(place_name))}, which other jobs will dirty."
+      </p>
+    }
+    if not @overview.has_rooms {
+      <EmptyHome/>
+    } else {
+      <JobTable jobs={@overview.jobs}/>
+    }
+  </main>
+}
+
+view EmptyHome() {
+  <div class="empty">
+    <Icon name={icons.house}/>
+    <h2>"Start with the rooms"</h2>
+    <p>"Add your own, or begin with a typical Japanese home and change it to fit."</p>
+    <div class="row">
+      <button class="primary" on.click={await Server.sample.load()}>"Use the sample home"</button>
+      <a class="button" href="/rooms/new">"Add a room"</a>
+    </div>
+  </div>
+}
+
+// The table sorts, searches and filters by these fields.
+data Row {
+  id: Text,
+  step: Int,
+  title: Text,
+  room: Text,
+  cleans: Text,
+  dirties: Text,
+  drying: Int,
+  who: Text,
+  status: Text,
+}
+
+Row is fields.Fields
+
+fn row_for(planned: PlannedJob) -> Row {
+  job = planned.card
+  Row {
+    id: job.id,
+    step: planned.step,
+    title: job.title,
+    room: job.place.room,
+    cleans: job.place.surface,
+    dirties: job.dirties.map(place => name_from(job.place, place)).join(", "),
+    drying: job.drying_minutes,
+    who: if job.needs_adult { "Adult" } else { "Anyone" },
+    status: status_label(job.status),
+  }
+}
+
+view JobTable(jobs: [PlannedJob]) {
+  live columns = [
+    data_table.column("title", "Job"),
+    data_table.column("step", "Step", numeric: true),
+    data_table.column("room", "Room", filter: true),
+    data_table.column("cleans", "Cleans"),
+    data_table.column("dirties", "Dirties"),
+    data_table.column("drying", "Dries for", numeric: true),
+    data_table.column("who", "Who", filter: true),
+    data_table.column("status", "Status", filter: true),
+  ]
+  live statuses = Map.of(jobs, it => (it.card.id, it.card.status))
+  live table = data_table.table(jobs.map(row_for), row => row.id, @columns, default_sort: "step")
+
+  <data_table.Toolbar table={@table}/>
+  <data_table.Table table={@table} label="Jobs" empty="There are no jobs yet.">
+    view cell(row, field) {
+      match field {
+        "drying" => if row.drying > 0 { {drying_time(row.drying)} }
+        "status" => if @statuses.get(row.id) is some(status) { <StatusMark status={status}/> }
+        else => "{@table.cell_text(row, field)}"
+      }
+    }
+  </data_table.Table>
+  <data_table.Footer table={@table}/>
+}

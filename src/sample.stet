@@ -1,0 +1,48 @@
+// Filling an empty home with the sample.
+import calls
+import server/backend { Staff, Tx }
+import ./job { Details, Job }
+import ./plan
+import ./rooms { find_or_add_surface }
+import ./sample_home { sample_rooms, SampleJob }
+import ./state { Room, State }
+
+export mutation load(_: Staff, edit db: State, edit tx: Tx) {
+  if db.rooms.size() > 0 {
+    fail calls.invalid("The sample only goes in a home that has no rooms yet.")
+  }
+
+  var room_ids = Map<Text, Text>()  // by name
+  for room in sample_rooms {
+    room_ids[room.name] = tx.new_id()
+    db.rooms.insert(room_ids[room.name], Room { name: room.name, kind: room.kind })
+  }
+
+  for room in sample_rooms {
+    for sample in room.jobs {
+      details = details_of(edit db, edit tx, room_ids, room.name, sample)
+      _ = plan.add_job(edit db, edit tx, Job { details })
+    }
+  }
+}
+
+fn details_of(
+  edit db: State,
+  edit tx: Tx,
+  room_ids: Map<Text, Text>,
+  room: Str,
+  sample: SampleJob,
+) -> Details {
+  SampleJob { title, note, drying_minutes, needs_adult, .. } = sample
+  cleans = find_or_add_surface(edit db, edit tx, room_ids[room], sample.cleans)
+  var dirties = List<Text>()
+  for surface in sample.dirties {
+    dirties.push(find_or_add_surface(edit db, edit tx, room_ids[room], surface))
+  }
+
+  for (other_room, surface) in sample.dirties_elsewhere {
+    dirties.push(find_or_add_surface(edit db, edit tx, room_ids[other_room], surface))
+  }
+
+  Details { title, note, cleans, dirties, drying_minutes, needs_adult }
+}
