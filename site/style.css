@@ -40,6 +40,8 @@
 .link-text { padding: 0.75rem; overflow-wrap: anywhere; user-select: all }
 
 /* ## Forms */
+.field { display: grid; gap: 0.375rem }
+.field-pair { display: grid; grid-template-columns: repeat(auto-fill, minmax(13rem, 1fr)); gap: 1rem; align-items: start }
 .surface-field { display: grid; grid-template-columns: 1fr auto; gap: 0.5rem; align-items: start }
 
 /* ## Jobs */

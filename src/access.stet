@@ -54,17 +54,23 @@ pub fn job_to(action: Action, db: State, viewer: Viewer, seen: Seen<Version>) ->
 }
 
 pub fn permit(action: Action, db: State, viewer: Viewer, saved: Job) {
-  if may(viewer, action, saved) { return }
+  if refusal(action, db, viewer, saved) is some(reason) { fail calls.forbidden(reason) }
+}
 
-  fail calls.forbidden(match (action, saved.progress) {
+// Returns why the viewer may not do this to the job, or none if they may.
+pub fn refusal(action: Action, db: State, viewer: Viewer, saved: Job) -> Text? {
+  if may(viewer, action, saved) { return none }
+
+  match (action, saved.progress) {
     (:start, :open) => "That job needs an adult."
     (:remove, :open) => "Only a parent can remove that job."
-    (:change, :done(_)) => "That job is done. To change it, first mark it as not done."
+    (:change, :held(_)) => "A job can't be changed while someone has it. Take it back first."
+    (:change, :done(_)) => "A job that's done can't be changed. Mark it as not done first."
     (_, :open) => "Nobody has that job now. It's back on the list."
     (_, :held(turn)) if turn.person_id == viewer.id => "You have that job in hand."
     (_, :held(turn)) => "{name_of(db, viewer, turn.person_id)} is doing that job."
     (_, :done(turn)) => "{name_of(db, viewer, turn.person_id)} has already done that job."
-  })
+  }
 }
 
 // The screens ask this too, so they offer only what the server would allow. Whether a job is ready

@@ -1,5 +1,6 @@
 // What the scenes share.
 import calls { Seen }
+import test_tabs { BrowserTab, role }
 import server/scenarios { TestClient }
 import ../share/words { Label, Title }
 import ./account { signed_in }
@@ -61,4 +62,10 @@ pub fn Home.do_job(self, who: TestClient, id: Str) {
 
 pub fn offered_to(who: TestClient) -> List<Text> {
   who.send(Server.my_job.get()).offers.map(offer => offer.card.title)
+}
+
+// Adds a surface to those that the job in the form dirties.
+pub fn pick_dirtied(tab: BrowserTab, label: Str) {
+  tab.type("Surfaces it dirties", label)
+  tab.click(role(:option, label))
 }

@@ -44,11 +44,15 @@ export query overview(parent: Staff, db: State, now: Now) -> Overview {
   }
 }
 
-pub data JobToEdit { version: Version, form: JobForm }
+pub data JobToEdit { version: Version, form: JobForm, why_locked: Text? }
 
-export query one(_: Staff, db: State, id: Text) -> JobToEdit {
+export query one(parent: Staff, db: State, id: Text) -> JobToEdit {
   saved = access.job(db, id)
-  JobToEdit { version: Version { id, revision: saved.revision }, form: form_for(db, saved.details) }
+  JobToEdit {
+    version: Version { id, revision: saved.revision },
+    form: form_for(db, saved.details),
+    why_locked: access.refusal(:change, db, access.viewer_for(db, User.of_staff(parent)), saved),
+  }
 }
 
 // Returns the new job's id.

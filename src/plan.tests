@@ -2,7 +2,7 @@ import tasks
 import test_tabs { css }
 import server/scenarios { stored_rows }
 import ./family { added }
-import ./helpers { new_home }
+import ./helpers { new_home, pick_dirtied }
 import ./main { play }
 
 test "a loop is refused, by name, and leaves nothing behind" with scenarios {
@@ -86,5 +86,62 @@ test "the table has each job at its step, and says what nothing cleans" with sce
     ]
     expect tab.texts(css(".alert"))
       == ["No job cleans Porch · Ground, which other jobs will dirty."]
+  })
+}
+
+test "a parent lists jobs one after another, and is told of a loop" with scenarios, test_tabs {
+  play(() => {
+    home = new_home()
+    porch_id = home.yuki.send(Server.rooms.add("Porch", :outside))
+    tab = home.yuki.open_tab("/plan")
+    tab.click("Add a job")
+    tab.type("Job", "Hose")
+    tab.type("Room", porch_id)
+    tab.type("Surface it cleans", "Railing")
+    pick_dirtied(tab, "Porch · Ground")
+    pick_dirtied(tab, "Lounge · Windows")
+    tab.type("Minutes to dry afterward", "45")
+    tab.click("Needs an adult")
+    tab.click("Add job")
+    hose = copy home.yuki.send(Server.plan.overview()).jobs[0].card
+    expect hose.place.room == "Porch" and hose.place.surface == "Railing"
+    expect hose.dirties.map(it => Text(it.surface)) == ["Ground", "Windows"]
+      and hose.drying_minutes == 45
+      and hose.needs_adult
+    expect tab.value("Job") == "" and tab.value("Room") == porch_id and tab.count(css(".chip")) == 0
+
+    tab.type("Job", "Sweep")
+    tab.click("Add job")
+    expect tab.count(css(".field-error")) == 1
+    tab.type("Surface it cleans", "Ground")
+    pick_dirtied(tab, "Porch · Railing")
+    tab.click("Add job")
+    expect tab.has_text(
+      css(".form-error"),
+      "“Sweep” would wait for “Hose”, which waits for “Sweep”",
+    )
+    expect tab.value("Job") == "Sweep"
+  })
+}
+
+test "a parent edits a job, and then removes it" with scenarios, test_tabs {
+  play(() => {
+    home = new_home()
+    id = home.list_job("Dust", "Ceiling", ["Floor"])
+    tab = home.yuki.open_tab("/plan")
+    tab.click("Dust")
+    tab.type("Minutes to dry afterward", "2000")
+    tab.click("Save")
+    expect tab.is_visible("Enter from 0 to 1,440 minutes, which is a day.")
+    tab.type("Minutes to dry afterward", "5")
+    tab.type("Surface it cleans", "Lamp")
+    tab.click("Save")
+    expect home.yuki.send(Server.plan.one(id)).form
+      == home.form("Dust", "Lamp", ["Floor"], drying_minutes: 5)
+
+    tab.click("Dust")
+    tab.click("Remove job")
+    tab.click(css("dialog button", text: "Remove"))
+    expect tab.address() == "/plan" and tab.is_visible("There are no jobs yet.")
   })
 }

@@ -47,7 +47,7 @@ test "a job that's in hand can't be changed or removed until a parent takes it b
     for_adults =
       calls.Edit.of(home.form("Dust", "Ceiling"), home.form("Dust", "Ceiling", needs_adult: true))
     expect home.yuki.send(Server.plan.update(id, for_adults)) fails e
-      and e.message == "Hana is doing that job."
+      and e.message.contains("Take it back first.")
     expect home.yuki.send(Server.plan.remove(as_held)) fails e and e.kind is :forbidden
 
     home.yuki.send(Server.work.take_back(as_held))

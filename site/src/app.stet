@@ -4,6 +4,7 @@ import site
 import ./layout { Layout }
 import ./account_screen
 import ./family_screen
+import ./job_forms
 import ./my_job_screen
 import ./plan_screen
 import ./room_forms

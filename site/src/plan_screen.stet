@@ -19,6 +19,9 @@ view PlanScreen() at "/plan" in Shell {
         <h1>"Plan"</h1>
         <p>"Say what each job cleans and dirties, and the order works itself out."</p>
       </hgroup>
+      if @overview.has_rooms {
+        <a class="button primary" href="/plan/new"><Icon name={icons.plus}/>"Add a job"</a>
+      }
     </header>
     if not @overview.never_cleaned.is_empty() {
       <p class="alert warning">
@@ -93,6 +96,7 @@ view JobTable(jobs: [PlannedJob]) {
   <data_table.Table table={@table} label="Jobs" empty="There are no jobs yet.">
     view cell(row, field) {
       match field {
+        "title" => <a class="row-link" href="/plan/jobs/{row.id}">{row.title}</a>
         "drying" => if row.drying > 0 { {drying_time(row.drying)} }
         "status" => if @statuses.get(row.id) is some(status) { <StatusMark status={status}/> }
         else => "{@table.cell_text(row, field)}"

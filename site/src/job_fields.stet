@@ -1,0 +1,93 @@
+// The fields that describe a job.
+import editing { Draft }
+import text_search
+import widgets/combobox { Combobox, MultiSelect, Option }
+import ../../src/job { Dirtied }
+import ../../src/plan { JobForm }
+import ../../src/rooms { ListedRoom }
+import ./layout { Field }
+
+// A new job starts in the room that was asked for, or else in the first.
+pub fn starting_room(home: [ListedRoom], room_id: Str) -> Text {
+  if home.any(it => it.id == room_id) { room_id } else { home.first()?.id else "" }
+}
+
+pub view JobFields(edit job: Draft<JobForm>, home: [ListedRoom]) {
+  live room_id = Text(@job.room_id.text())
+
+  <div class="field-pair">
+    <label>
+      "Room"
+      <select value={edit @job.room_id}>
+        for room in home { <option value={room.id}>{room.form.name}</option> }
+      </select>
+    </label>
+    <SurfaceField job={edit @job} names={surface_names(home, @room_id)}/>
+  </div>
+  <DirtiesField job={edit @job} choices={surface_choices(home, @room_id)}/>
+  <div class="field-pair">
+    <Field
+      label="Minutes to dry afterward"
+      inputmode="numeric"
+      value={edit @job.drying_minutes}
+      required
+    />
+  </div>
+  <label>"Note (optional)" <textarea value={edit @job.note}></textarea></label>
+}
+
+view SurfaceField(edit job: Draft<JobForm>, names: [Text]) {
+  live typed = Text(@job.surface.text())
+
+  <div class="field">
+    <label for="surface">"Surface it cleans"</label>
+    <Combobox
+      id="surface"
+      placeholder="Pick one, or type a new one"
+      form-part={edit @job.surface}
+      text={@typed}
+      options={names.filter(name => names.has(@typed) or text_search.contains(name, @typed))}
+      no_options="This will be added to the room."
+      on.input={editing.enter(edit @job.surface, value)}
+      on.pick={editing.enter(edit @job.surface, value)}
+    >
+      view row(name) { {name} }
+    </Combobox>
+  </div>
+}
+
+view DirtiesField(edit job: Draft<JobForm>, choices: [Option]) {
+  var search = ""
+  live chosen = @job.dirties.filter_map(id => id.value()).map(id => choice_for(choices, id))
+
+  <div class="field">
+    <label for="dirties">"Surfaces it dirties"</label>
+    <MultiSelect
+      id="dirties"
+      chosen={@chosen}
+      options={choices.filter(it => text_search.contains(it.label, @search))}
+      on.search={@search = value}
+      on.change={if Dirtied.of(value.map(it => it.value)) is some(ids) { @job.dirties.set(ids) }}
+    />
+    <small class="muted">
+      "Where does its dust or water end up? Jobs on those surfaces will wait for this one."
+    </small>
+  </div>
+}
+
+fn surface_names(home: [ListedRoom], room_id: Str) -> List<Text> {
+  home
+    .filter(room => room.id == room_id)
+    .flat_map(room => room.form.surfaces.map(it => Text(it.name)))
+}
+
+// Dirt mostly stays in the job's own room, so that comes first.
+fn surface_choices(home: [ListedRoom], room_id: Str) -> List<Option> {
+  home.sorted_by(room => room.id != room_id).flat_map(room => {
+    room.form.surfaces.map(it => Option { value: it.id, label: "{room.form.name} · {it.name}" })
+  })
+}
+
+fn choice_for(choices: [Option], id: Str) -> Option {
+  choices.first_where(it => it.value == id) else Option { value: id, label: "A removed surface" }
+}
