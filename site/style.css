@@ -73,3 +73,65 @@
 .ticket footer > * { min-height: 3.25rem; padding-inline: 1.5rem; font-size: 1.05rem }
 .ticket footer .primary { flex: 1 }
 .ticket.rest { justify-items: center; border-top-color: var(--waiting); text-align: center }
+
+.jobs { display: grid; gap: 0.75rem; margin: 0; padding: 0; list-style: none }
+.jobs.in-columns { grid-template-columns: repeat(auto-fill, minmax(min(24rem, 100%), 1fr)) }
+.job { display: flex; gap: 0.75rem; align-items: start; padding: 1rem; border-inline-start: 0.375rem solid var(--status) }
+.job > .stack { --gap: 0.375rem; flex: 1; min-width: 0 }
+.job h3 { overflow-wrap: anywhere }
+.job.is-done h3 { color: var(--muted-foreground) }
+.job .about { --gap: 0.25rem 0.75rem; color: var(--muted-foreground); font-size: 0.9em }
+
+/* ## The house */
+.house { --timber: light-dark(#6b5442, #54463a) }
+.roof {
+  height: clamp(2.5rem, 8vw, 5rem);
+  background: repeating-linear-gradient(90deg, #35415a 0 1.25rem, #2a3449 1.25rem 1.5rem);
+  border-bottom: 0.5rem solid #222a3b;
+  clip-path: polygon(10% 0, 90% 0, 100% 100%, 0 100%);
+}
+.house ul {
+  display: flex;
+  flex-wrap: wrap;
+  gap: 0.375rem;
+  margin: 0 3%;
+  padding: 0.375rem 0.375rem 0.875rem;
+  background: var(--timber);
+  list-style: none;
+}
+.house li { display: grid; flex: 1 1 clamp(8rem, 40%, 13rem); min-width: 0 }
+.room {
+  position: relative;
+  display: flex;
+  flex-direction: column;
+  gap: 0.125rem;
+  min-width: 0;
+  min-height: 10.5rem;
+  padding: 1rem;
+  background: var(--card);
+  color: inherit;
+  text-decoration: none;
+}
+.room:hover { background: var(--muted) }
+.room > svg { width: 2rem; height: 2rem; margin-bottom: 0.5rem; color: var(--ready); stroke-width: 1.5 }
+.room h2 { overflow-wrap: anywhere }
+.room small { margin-bottom: 0.75rem; color: var(--muted-foreground) }
+.room.finished { background: light-dark(#fff3d6, #3a3220) }
+.marks { display: flex; gap: 2px; height: 0.5rem; margin-top: auto }
+.marks span { flex: 1; border-radius: 2px; background: var(--status) }
+.legend { justify-content: center; --gap: 0.5rem 1.25rem }
+
+/* A finished room gets a red seal, like one from a hanko. */
+.hanko {
+  position: absolute;
+  inset: 0.75rem 0.75rem auto auto;
+  display: grid;
+  place-items: center;
+  width: 3.25rem;
+  height: 3.25rem;
+  border: 0.3rem double;
+  border-radius: 50%;
+  color: var(--vermilion);
+  rotate: -12deg;
+}
+.hanko svg { width: 1.5rem; height: 1.5rem }

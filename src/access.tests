@@ -30,7 +30,7 @@ test "a visitor can't tell who is in the family" with scenarios {
 // These list what's allowed after `except`, so that a route that's added later is refused too.
 const only_for_parents = """
   /_calls/* except /_calls/account/* /_calls/session /_calls/sign_out /_calls/rooms/list
-  /_calls/my_job/get
+  /_calls/my_job/get /_calls/board/home /_calls/board/inside /_calls/board/waiting
   /_calls/work/start /_calls/work/finish /_calls/work/hand_back /_calls/work/reopen
   """
 

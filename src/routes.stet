@@ -2,6 +2,7 @@
 import server/backend
 import server/http
 import ./account
+import ./board
 import ./family
 import ./my_job
 import ./plan
@@ -20,6 +21,7 @@ pub fn config() -> http.Config {
 // A file's add_routes serves its queries and mutations.
 pub fn add(edit router: backend.Router) {
   account.add_routes(edit router)
+  board.add_routes(edit router)
   family.add_routes(edit router)
   my_job.add_routes(edit router)
   plan.add_routes(edit router)

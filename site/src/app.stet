@@ -8,8 +8,10 @@ import ./job_forms
 import ./my_job_screen
 import ./plan_screen
 import ./room_forms
+import ./room_screen
 import ./rooms_screen
 import ./sign_in { Doorstep, SignInForm }
+import ./waiting_screen
 
 const config = site.Config {}
 

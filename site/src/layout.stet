@@ -34,6 +34,9 @@ pub view Shell(children: view()) in Layout {
       <nav>
         <a href="/" aria-current={current("")}><Icon name={icons.hand}/>"My job"</a>
         <a href="/rooms" aria-current={current("rooms")}><Icon name={icons.house}/>"Rooms"</a>
+        <a href="/waiting" aria-current={current("waiting")}>
+          <Icon name={icons.hourglass}/>"Waiting"
+        </a>
         if @me.role is :parent {
           <a href="/plan" aria-current={current("plan")}>
             <Icon name={icons.clipboard_list}/>"Plan"

@@ -76,6 +76,7 @@ view NothingToDo(mine: MyJob, is_parent: Bool) {
         }
         " Your next one will appear here by itself."
       </p>
+      <a class="button" href="/waiting">"See what's waiting"</a>
     } else if mine.all_dry_at is some(dry_at) {
       <h1>"Only the drying is left"</h1>
       <p>"Everything will be dry at {locale.moment_time(dry_at)}."</p>

@@ -45,7 +45,7 @@ view EditRoom(id: Text) at "/rooms/{id}/edit" in Shell {
       key={id}
       on.submit={
         await Server.rooms.update(id, form)
-        router.return_to("/rooms")
+        router.return_to("/rooms/{id}")
       }
     >
       <Field label="Name" value={edit @draft.name} required/>
@@ -53,7 +53,7 @@ view EditRoom(id: Text) at "/rooms/{id}/edit" in Shell {
       <SurfaceFields surfaces={edit @draft.surfaces}/>
       <footer>
         <button class="primary">"Save"</button>
-        <button type="button" on.click={router.return_to("/rooms")}>"Cancel"</button>
+        <button type="button" on.click={router.return_to("/rooms/{id}")}>"Cancel"</button>
       </footer>
     </form>
   </main>

@@ -1,0 +1,77 @@
+// A job in a list, with whatever the viewer may do to it.
+import calls { Seen }
+import icons { Icon }
+import locale
+import widgets/dialog
+import widgets/menus
+import ../../src/cards { JobCard }
+import ../../src/plan
+import ../../src/work
+import ./job_parts { JobBadges, JobNotes, status_class, status_label, WaitList }
+
+pub view JobRow(job: JobCard, place: Str) {
+  <li class="card job {status_class(job.status)}">
+    <div class="stack">
+      <h3>{job.title}</h3>
+      <p class="row about">
+        <span>{place}</span><span class="job-status">{status_text(job)}</span>
+      </p>
+      if job.status is not :done(_) {
+        <div class="row badges"><JobBadges job={job}/></div>
+        <JobNotes job={job}/>
+      }
+      if not job.waits.is_empty() { <WaitList job={job}/> }
+    </div>
+    if job.actions.has(:start) {
+      <button
+        aria-label="Take {job.title}"
+        on.click={await Server.work.start(Seen.of(job.version))}
+      >
+        "Take"
+      </button>
+    }
+    if job.actions.has(:finish) { <a class="button" href="/">"Your job"</a> }
+    if job.actions.any(it => it is :take_back | :reopen | :change | :remove) {
+      <JobMenu job={job}/>
+    }
+  </li>
+}
+
+fn status_text(job: JobCard) -> Text {
+  match job.status {
+    :held(by) => "{by.name} is on it, since {locale.moment_time(by.at)}"
+    :done(by) => "Done by {by.name}"
+    :to_redo(by) => "Done by {by.name}, but will need doing again"
+    else => status_label(job.status)
+  }
+}
+
+view JobMenu(job: JobCard) {
+  live decision = calls.deciding_on(job.version)
+
+  fn remove() {
+    if await dialog.confirm("Remove “{job.title}”?", accept: "Remove", is_destructive: true) {
+      await Server.plan.remove(@decision.seen)
+    }
+  }
+
+  <menus.Menu class="ghost icon" aria-label="More for {job.title}">
+    view label() { <Icon name={icons.ellipsis}/> }
+    if job.actions.has(:take_back) {
+      <menus.MenuItem on.click={await Server.work.take_back(Seen.of(job.version))}>
+        "Take it back"
+      </menus.MenuItem>
+    }
+    if job.actions.has(:reopen) {
+      <menus.MenuItem on.click={await Server.work.reopen(Seen.of(job.version))}>
+        "Mark as not done"
+      </menus.MenuItem>
+    }
+    if job.actions.has(:change) {
+      <menus.MenuLink href="/plan/jobs/{job.id}">"Edit"</menus.MenuLink>
+    }
+    if job.actions.has(:remove) {
+      <menus.MenuItem on.click={await remove()}>"Remove"</menus.MenuItem>
+    }
+  </menus.Menu>
+}

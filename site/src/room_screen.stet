@@ -1,0 +1,67 @@
+// One room, with its jobs and its surfaces.
+import calls { Seen }
+import icons { Icon }
+import locale
+import ../../src/account
+import ../../src/board { SurfaceTile }
+import ../../src/work
+import ./job_row { JobRow }
+import ./layout { Shell }
+import ./rooms_screen { summary }
+
+view RoomScreen(id: Text) at "/rooms/{id}" in Shell {
+  live me = await Server.account.me()
+  live room = await Server.board.inside(id)
+  live is_parent = @me.role is :parent
+
+  <title>{@room.tile.name}</title>
+  <main class="flow">
+    <header>
+      <hgroup><h1>{@room.tile.name}</h1><p>{summary(@room.tile)}</p></hgroup>
+      if @is_parent {
+        <a class="button ghost" href="/rooms/{id}/edit"><Icon name={icons.pencil}/>"Edit room"</a>
+        <a class="button" href="/plan/new?room={id}"><Icon name={icons.plus}/>"Add a job"</a>
+      }
+    </header>
+    <div class="with-aside">
+      if @room.jobs.is_empty() {
+        <p class="empty">"This room has no jobs yet."</p>
+      } else {
+        <ul class="jobs">
+          for job in @room.jobs { <JobRow job={job} place={job.place.surface}/> }
+        </ul>
+      }
+      <aside class="card stack">
+        <h2>"Surfaces"</h2>
+        <ul class="list surfaces">
+          for surface in @room.surfaces { <SurfaceRow surface={surface} is_parent={@is_parent}/> }
+        </ul>
+      </aside>
+    </div>
+  </main>
+}
+
+view SurfaceRow(surface: SurfaceTile, is_parent: Bool) {
+  <li>
+    <div><span>{surface.name}</span><small>{condition(surface)}</small></div>
+    if is_parent and surface.drying is some(drying) {
+      <button
+        class="small"
+        aria-label="{surface.name} is dry already"
+        on.click={await Server.work.mark_dry(Seen.of(drying))}
+      >
+        "Dry already"
+      </button>
+    }
+  </li>
+}
+
+fn condition(surface: SurfaceTile) -> Text {
+  if surface.drying is some(drying) {
+    return "Keep off: drying until {locale.moment_time(drying.until)}"
+  }
+
+  if surface.will_be_dirtied { return "More dirt is on its way" }
+  if surface.has_work_left { return "To be cleaned" }
+  if surface.has_jobs { "Clean" } else { "No job cleans it" }
+}

@@ -1,0 +1,82 @@
+// What everyone can see: how far each room has got, and what the waiting jobs are waiting for.
+import server/backend { Now, User }
+import ../share/room_kind { RoomKind }
+import ./access
+import ./cards { JobCard, Outlook, Status }
+import ./job { Job }
+import ./order
+import ./room_state { RoomState }
+import ./state { Room, State }
+import ./work { Drying }
+
+// `statuses` has one for each of its jobs.
+pub data RoomTile {
+  key id: Text,
+  name: Text,
+  kind: RoomKind,
+  state: RoomState,
+  statuses: List<Status>,
+}
+
+export query home(user: User, db: State, now: Now) -> List<RoomTile> {
+  outlook = Outlook(db, user, now)
+  db.rooms.all().to_map().map((id, it) => tile(outlook, id, it))
+}
+
+fn tile(outlook: Outlook, id: Str, room: Room) -> RoomTile {
+  RoomTile {
+    id,
+    name: room.name,
+    kind: room.kind,
+    state: room_state.of(outlook.schedule, id),
+    statuses: room_state.jobs_in(outlook.schedule, id).map(job => outlook.status(job)),
+  }
+}
+
+pub data SurfaceTile {
+  key id: Text,
+  name: Text,
+  drying: Drying?,
+  will_be_dirtied: Bool,
+  has_jobs: Bool,
+  has_work_left: Bool,
+}
+
+// The jobs are in an order that they could be done in.
+pub data RoomInside { tile: RoomTile, surfaces: List<SurfaceTile>, jobs: List<JobCard> }
+
+export query inside(user: User, db: State, now: Now, room_id: Text) -> RoomInside {
+  outlook = Outlook(db, user, now)
+  surfaces = db.surfaces_in(room_id)
+  RoomInside {
+    tile: tile(outlook, room_id, access.room(db, room_id)),
+    surfaces: surfaces.map((id, surface) => surface_tile(outlook, id, surface.name)),
+    jobs: cards_in_order(outlook, job => surfaces.has(job.details.cleans)),
+  }
+}
+
+fn surface_tile(outlook: Outlook, id: Str, name: Str) -> SurfaceTile {
+  jobs = outlook.schedule.jobs.values().filter(job => job.details.cleans == id)
+  SurfaceTile {
+    id,
+    name,
+    drying: outlook.wet_surface(id)?.drying,
+    will_be_dirtied: outlook.schedule.will_be_dirtied(id),
+    has_jobs: not jobs.is_empty(),
+    has_work_left: not jobs.all(job => outlook.schedule.is_finished(job)),
+  }
+}
+
+export query waiting(user: User, db: State, now: Now) -> List<JobCard> {
+  outlook = Outlook(db, user, now)
+  cards_in_order(outlook, job => outlook.status(job) is :waiting | :to_redo(_))
+}
+
+fn cards_in_order(outlook: Outlook, is_wanted: fn(Job) -> Bool) -> List<JobCard> {
+  jobs = outlook.schedule.jobs
+  steps = order.steps(jobs)
+  jobs.keys()
+    .filter(id => is_wanted(jobs[id]))
+    .sorted_by(id => steps[id])
+    .map(id => outlook.card(id))
+}

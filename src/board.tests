@@ -1,0 +1,111 @@
+import calls { Seen }
+import test_tabs { BrowserTab, css }
+import server/scenarios { becomes_true, wait }
+import ./family { added }
+import ./helpers { new_home }
+import ./main { play }
+import ./rooms
+
+fn summaries(tab: BrowserTab) -> List<Text> { tab.texts(css(".room small")) }
+
+test "a room is finished only once it's done and dry, and nothing would dirty it"
+    with scenarios, test_tabs {
+  play(() => {
+    home = new_home()
+    porch = helpers.Home { ..home, room_id: home.yuki.send(Server.rooms.add("Porch", :outside)) }
+    _ = home.yuki.send(Server.rooms.add("Attic", :other))
+    (dust, wax) =
+      (home.list_job("Dust", "Ceiling"), home.list_job("Wax", "Floor", drying_minutes: 10))
+    hose = porch.list_job("Hose", "Railing", ["Windows"])
+    home.do_job(home.yuki, dust)
+    tab = added("Hana", :child).open_tab("/rooms")
+    expect summaries(tab) == ["1 of 2 done", "0 of 1 done", "No jobs"]
+    expect tab.count(css(".marks .is-done")) == 1 and tab.count(css(".marks .is-ready")) == 2
+    expect tab.is_visible("0 of 2 rooms finished") and not tab.is_visible("Add a room")
+
+    home.do_job(home.yuki, wax)
+    expect becomes_true(5s, () => summaries(tab)[0] == "Work elsewhere will dirty it")
+    home.do_job(home.yuki, hose)
+    expect becomes_true(5s, () => summaries(tab) == ["Drying until 9:10 AM", "Finished", "No jobs"])
+    expect tab.is_visible("1 of 2 rooms finished") and tab.count(css(".hanko")) == 1
+    wait(10m)
+    expect becomes_true(5s, () => tab.is_visible("2 of 2 rooms finished"))
+  })
+}
+
+test "each waiting job says what it's waiting for" with scenarios, test_tabs {
+  play(() => {
+    (home, hana) = (new_home(), added("Hana", :child))
+    _ = home.list_job("Mop", "Floor")
+    _ = home.list_job("Buff", "Windows")
+    home.do_job(hana, home.list_job("Wash", "Windows", drying_minutes: 30))
+    home.start(hana, home.list_job("Sort", "Shelves", ["Floor"]))
+    _ = home.list_job("Oil", "Shelves")
+    _ = home.list_job("Dust", "Ceiling", ["Floor"])
+    tab = hana.open_tab("/waiting")
+    expect tab.texts(css(".job h3")) == ["Buff", "Oil", "Mop"]
+      and tab.is_visible("3 jobs can't be started yet.")
+    expect tab.texts(css(".waits li")) == [
+      "Windows is drying until 9:30 AM.",
+      "Hana is cleaning Shelves.",
+      "Sort would dirty it. Hana is on it.",
+      "Dust would dirty it.",
+    ]
+  })
+}
+
+test "a room lists its jobs in order, with the buttons that suit each person"
+    with scenarios, test_tabs {
+  play(() => {
+    (home, hana) = (new_home(), added("Hana", :child))
+    _ = home.list_job("Mop", "Floor")
+    _ = home.list_job("Dust", "Ceiling", ["Floor"], needs_adult: true)
+    home.do_job(home.yuki, home.list_job("Wash", "Windows"))
+    _ = home.list_job("Sort", "Toy box")
+    tab = hana.open_tab("/rooms/{home.room_id}")
+    expect tab.texts(css(".job h3")) == ["Dust", "Wash", "Sort", "Mop"]
+    expect tab.texts(css(".job .job-status")) == ["Ready", "Done by Yuki", "Ready", "Waiting"]
+    expect tab.texts(css(".surfaces small"))
+      == ["To be cleaned", "Clean", "No job cleans it", "More dirt is on its way", "To be cleaned"]
+    expect tab.count(css("main button")) == 1
+    tab.click("Take Sort")
+    expect tab.is_visible("Hana is on it, since 9:00 AM") and tab.count(css("main button")) == 0
+
+    parent = home.yuki.open_tab("/rooms/{home.room_id}")
+    parent.click("More for Sort")
+    parent.click("Take it back")
+    parent.click("More for Wash")
+    parent.click("Mark as not done")
+    expect parent.texts(css(".job .job-status")) == ["Ready", "Ready", "Ready", "Waiting"]
+  })
+}
+
+test "a parent says that a surface has dried early" with scenarios, test_tabs {
+  play(() => {
+    home = new_home()
+    home.do_job(home.yuki, home.list_job("Wax", "Floor", drying_minutes: 600))
+    _ = home.list_job("Buff", "Floor")
+    expect not added("Ken", :adult)
+      .open_tab("/rooms/{home.room_id}")
+      .is_visible("Floor is dry already")
+
+    long_ago = Drying { surface_id: home.surface_id("Floor"), until: Moment.epoch() }
+    expect home.yuki.send(Server.work.mark_dry(Seen.of(long_ago))) fails e
+      and e.code == "changed_elsewhere"
+    tab = home.yuki.open_tab("/rooms/{home.room_id}")
+    expect tab.is_visible("Keep off: drying until 7:00 PM") and not tab.is_visible("Take Buff")
+    tab.click("Floor is dry already")
+    expect tab.is_visible("Take Buff")
+  })
+}
+
+test "an empty home says so on each screen" with scenarios, test_tabs {
+  play(() => {
+    tab = added("Hana", :child).open_tab("/")
+    expect tab.is_visible("No jobs yet") and not tab.is_visible("Plan the cleaning")
+    tab.click("Rooms")
+    expect tab.is_visible("The rooms will be here once a parent has added them.")
+    tab.click("Waiting")
+    expect tab.is_visible("No job is waiting for anything.")
+  })
+}
