@@ -16,7 +16,7 @@ The brief is silent on these. Each says what the app does today.
 |-|-|-|-|-|
 | See the rooms, the jobs and who is doing them | | yes | yes | yes |
 | Take a job, and finish it or hand it back | | not an adult's | yes | yes |
-| Add a discovery, or remove their own while it's still to do | | yes | yes | yes |
+| Add a discovery, or remove their own until it's been taken or changed | | yes | yes | yes |
 | Say that a job isn't done after all | | their own | their own | any |
 | Take a job back from someone else | | | | yes |
 | List, change and remove rooms, surfaces and jobs | | | | yes |

@@ -82,7 +82,8 @@ pub fn may(viewer: Viewer, action: Action, saved: Job) -> Bool {
     (:finish | :hand_back, :held(turn)) => turn.person_id == viewer.id
     (:take_back, :held(turn)) => is_parent and turn.person_id != viewer.id
     (:reopen, :done(turn)) => is_parent or turn.person_id == viewer.id
-    (:change, :open) | (:remove, :open | :done(_)) => is_parent
+    (:change, :open) | (:remove, :done(_)) => is_parent
+    (:remove, :open) => is_parent or (saved.found_by == viewer.id and saved.revision == 0)
     else => false
   }
 }

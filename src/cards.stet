@@ -16,6 +16,7 @@ pub data JobCard {
   dirties: List<Place>,
   drying_minutes: Int,
   needs_adult: Bool,
+  found_by: Text?,
   status: Status,
   waits: List<Wait>,
   handed_back: Remark?,
@@ -50,6 +51,7 @@ pub fn Outlook.card(self, id: Str) -> JobCard {
     dirties: job.details.dirties.map(surface_id => rooms.place_of(@db, surface_id)),
     drying_minutes: job.details.drying_minutes,
     needs_adult: job.details.needs_adult,
+    found_by: job.found_by.map(person_id => @name_of(person_id)),
     status: @status(job),
     waits: @waits(job),
     handed_back: job.handed_back.map(it => Remark { name: @name_of(it.person_id), note: it.note }),

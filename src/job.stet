@@ -28,6 +28,7 @@ pub data HandBack { person_id: Text, note: Note }
 
 pub data Job {
   details: Details,
+  found_by: Text? = none,  // who added it, if it's a discovery
   progress: Progress = :open,
   handed_back: HandBack? = none,
 

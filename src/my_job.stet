@@ -17,6 +17,7 @@ pub data MyJob {
   job_count: Int,
   all_dry_at: Moment?,  // none if nothing is drying
   helpers: List<Helper>,
+  discoveries: List<JobCard>,  // those that aren't finished
 }
 
 export query get(user: User, db: State, now: Now) -> MyJob {
@@ -27,11 +28,19 @@ export query get(user: User, db: State, now: Now) -> MyJob {
     offers: if in_hand is none { offers_for(outlook) } else { [] },
     in_hand,
     ready_count: schedule.jobs.count((_, job) => schedule.is_ready(job)),
-    finished_count: schedule.jobs.count((_, job) => schedule.is_finished(job)),
+    finished_count: schedule.finished_count(),
     job_count: schedule.jobs.size,
     all_dry_at: schedule.surfaces.keys().filter_map(id => schedule.drying_until(id)).max(),
     helpers: helpers(db, outlook),
+    discoveries: discoveries(outlook),
   }
+}
+
+fn discoveries(outlook: Outlook) -> List<JobCard> {
+  jobs = outlook.schedule.jobs
+  jobs.keys()
+    .filter(id => jobs[id].found_by is not none and not outlook.schedule.is_finished(jobs[id]))
+    .map(id => outlook.card(id))
 }
 
 fn offers_for(outlook: Outlook) -> List<Offer> {

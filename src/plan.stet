@@ -104,7 +104,7 @@ fn refuse_loop(db: State, changed_id: Str) {
   )
 }
 
-fn details_from(edit db: State, edit tx: Tx, form: JobForm) -> Details {
+pub fn details_from(edit db: State, edit tx: Tx, form: JobForm) -> Details {
   JobForm { title, note, room_id, surface, dirties, drying_minutes, needs_adult } = form
   cleans = rooms.find_or_add_surface(edit db, edit tx, room_id, surface)
   if not dirties.all(id => db.surfaces.has(id)) {

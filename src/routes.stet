@@ -3,6 +3,7 @@ import server/backend
 import server/http
 import ./account
 import ./board
+import ./discoveries
 import ./family
 import ./my_job
 import ./plan
@@ -22,6 +23,7 @@ pub fn config() -> http.Config {
 pub fn add(edit router: backend.Router) {
   account.add_routes(edit router)
   board.add_routes(edit router)
+  discoveries.add_routes(edit router)
   family.add_routes(edit router)
   my_job.add_routes(edit router)
   plan.add_routes(edit router)

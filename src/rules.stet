@@ -7,13 +7,20 @@ pub fn leaves_household_alone(before: State, after: State) -> Bool {
   after.names.all_changes(before.names, (_, _, _) => false)
     and after.ages.all_changes(before.ages, (_, _, _) => false)
     and after.rooms.all_changes(before.rooms, (_, _, _) => false)
+    // Anyone may add a surface, since a discovery may be on one that nobody had thought of.
     and after.surfaces.all_changes(before.surfaces, (_, was, now) => {
-      was?.name == now?.name and was?.room_id == now?.room_id
+      was is none or (was?.name == now?.name and was?.room_id == now?.room_id)
     })
 }
 
-pub fn leaves_plan_alone(before: State, after: State) -> Bool {
-  after.jobs.all_changes(before.jobs, (_, was, now) => was?.details == now?.details)
+// Apart from adding a discovery in their own name, or removing one.
+pub fn leaves_plan_alone(before: State, after: State, person_id: Str) -> Bool {
+  is_adult = before.ages.get(person_id) is some(:adult)
+  after.jobs.all_changes(before.jobs, (_, was, now) => match (was, now) {
+    (none, some(added)) => added.found_by == person_id and (is_adult or added.details.needs_adult)
+    (some(removed), none) => removed.found_by == person_id and removed.progress is :open
+    else => was?.details == now?.details and was?.found_by == now?.found_by
+  })
 }
 
 // A job never goes straight from one person to another, and doesn't change while someone has it.

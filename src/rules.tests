@@ -55,6 +55,24 @@ test "only a parent changes the plan" {
   expect is_allowed(who, db => db.jobs.remove("dust")) == is_parent
 }
 
+test "anyone adds a discovery in their own name, and a child's needs an adult" {
+  (who, finder, needs_adult) = (each("jiro", "hana"), each("jiro", "hana"), each(true, false))
+  var found = Job { ..job("door"), found_by: finder }
+  found.details.needs_adult = needs_adult
+  expect is_allowed(who, db => db.jobs.put("mold", found))
+    == (who == finder and (who == "jiro" or needs_adult))
+  expect is_allowed_after(db => db.jobs.put("mold", found), who, db => db.jobs.remove("mold"))
+    == (who == finder)
+  expect not is_allowed(who, db => db.jobs.put("mop", Job { ..job("floor"), found_by: who }))
+}
+
+test "anyone adds a surface, but only a parent renames or removes one" {
+  nook = Surface { room_id: "hall", name: "Nook" }
+  expect is_allowed("hana", db => db.surfaces.put("nook", nook))
+  expect not is_allowed("hana", db => db.surfaces.put("door", nook))
+  expect not is_allowed("hana", db => db.surfaces.remove("door"))
+}
+
 test "no jobs wait on each other forever" {
   expect is_allowed("yuki", db => db.jobs.put("beat", job("door", ["lamp"])))
   expect not is_allowed("yuki", db => db.jobs.put(each("mop", "beat"), job("floor", ["lamp"])))

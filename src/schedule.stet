@@ -54,6 +54,8 @@ pub fn Schedule.is_finished(self, job: Job) -> Bool {
   job.progress is :done(_) and not @dirt.has(job.details.cleans)
 }
 
+pub fn Schedule.finished_count(self) -> Int { @jobs.count((_, job) => @is_finished(job)) }
+
 // Returns none if the surface is dry.
 pub fn Schedule.drying_until(self, surface_id: Str) -> Moment? {
   dry_at = try @surfaces.get(surface_id)?.dry_at

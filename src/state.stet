@@ -68,8 +68,8 @@ pub State is saved_state.Stored {
     proved require kept_family
 
     kept_plan = tx.keeps_rule(
-      "only a parent changes the plan",
-      is_parent or rules.leaves_plan_alone(before, after),
+      "only a parent changes the plan, apart from discoveries",
+      is_parent or rules.leaves_plan_alone(before, after, tx.user_id),
     )
     proved require kept_plan
 

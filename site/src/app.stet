@@ -3,6 +3,7 @@ import calls { CallError }
 import site
 import ./layout { Layout }
 import ./account_screen
+import ./discovery_screen
 import ./family_screen
 import ./job_forms
 import ./my_job_screen

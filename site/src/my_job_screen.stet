@@ -1,6 +1,7 @@
 // The first screen, which hands a person their next job.
 import avatar { Avatar }
 import calls { Seen }
+import icons { Icon }
 import locale
 import ../../src/my_job { Helper, MyJob, Offer }
 import ./job_parts { place_name, RoomIcon }
@@ -28,7 +29,12 @@ view MyJobScreen() at "/" in Shell {
           <NothingToDo mine={@mine} is_parent={@me.role is :parent}/>
         }
       </div>
-      if @mine.job_count > 0 { <FamilyProgress mine={@mine}/> }
+      if @mine.job_count > 0 {
+        <aside class="stack">
+          <FamilyProgress mine={@mine}/>
+          <Discoveries mine={@mine}/>
+        </aside>
+      }
     </div>
   </main>
 }
@@ -88,14 +94,14 @@ view NothingToDo(mine: MyJob, is_parent: Bool) {
 }
 
 view FamilyProgress(mine: MyJob) {
-  <aside class="card stack">
+  <div class="card stack">
     <h2 class="tally">"{mine.finished_count} of {mine.job_count.with_noun("job", "jobs")} done"</h2>
     <progress aria-label="Jobs done" value={mine.finished_count} max={mine.job_count}></progress>
     if mine.helpers.is_empty() { <p class="muted">"Nobody has started yet."</p> }
     <ul class="list helpers">
       for helper in mine.helpers { <HelperRow helper={helper}/> }
     </ul>
-  </aside>
+  </div>
 }
 
 view HelperRow(helper: Helper) {
@@ -104,4 +110,27 @@ view HelperRow(helper: Helper) {
     <div><span>{helper.name}</span><small>{helper.doing else "Between jobs"}</small></div>
     <span class="badge">"{helper.done_count} done"</span>
   </li>
+}
+
+view Discoveries(mine: MyJob) {
+  <div class="card stack">
+    <h2>"Discoveries"</h2>
+    if mine.discoveries.is_empty() {
+      <p class="muted">"Mold behind a cabinet? Add it, and the other jobs will fit around it."</p>
+    } else {
+      <ul class="list discoveries">
+        for job in mine.discoveries {
+          <li>
+            <div>
+              <a href="/rooms/{job.place.room_id}">{job.title}</a>
+              <small>{place_name(job.place)}</small>
+            </div>
+          </li>
+        }
+      </ul>
+    }
+    <a class="button" href="/found?room={mine.in_hand?.place.room_id else ""}">
+      <Icon name={icons.search}/>"I found something"
+    </a>
+  </div>
 }

@@ -21,6 +21,8 @@ view RoomScreen(id: Text) at "/rooms/{id}" in Shell {
       if @is_parent {
         <a class="button ghost" href="/rooms/{id}/edit"><Icon name={icons.pencil}/>"Edit room"</a>
         <a class="button" href="/plan/new?room={id}"><Icon name={icons.plus}/>"Add a job"</a>
+      } else {
+        <a class="button" href="/found?room={id}"><Icon name={icons.search}/>"I found something"</a>
       }
     </header>
     <div class="with-aside">
