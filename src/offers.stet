@@ -19,25 +19,26 @@ pub fn for_person(schedule: Schedule, person_id: Str, age: Age) -> List<Text> {
 }
 
 // The lowest goes first, and ties go in the order that they were listed.
-fn rank(schedule: Schedule, job: Job, person_id: Str) -> (Bool, Bool, Int, Int) {
+fn rank(schedule: Schedule, job: Job, person_id: Str) -> (Bool, Bool, Bool, Int, Int) {
   (
     job.handed_back?.person_id == person_id,
+    would_wet_other_work(schedule, job),
     not job.details.needs_adult,  // An adult leaves the children the jobs that they can do.
     -held_up_by(schedule, job),
-    -head_start(schedule, job),
+    -job.details.drying_minutes,  // It can dry while the rest is done.
   )
+}
+
+// A floor is vacuumed before it's waxed.
+fn would_wet_other_work(schedule: Schedule, job: Job) -> Bool {
+  schedule.jobs.any((_, other) => {
+    other.progress is :open
+      and other.details.cleans == job.details.cleans
+      and other.details.drying_minutes < job.details.drying_minutes
+  })
 }
 
 // How many jobs are waiting for this one.
 pub fn held_up_by(schedule: Schedule, job: Job) -> Size {
   schedule.jobs.count((_, other) => job.spoils(other))
-}
-
-// A job that leaves its surface wet is best started early, unless the surface has other work left.
-// A floor is vacuumed before it's waxed.
-fn head_start(schedule: Schedule, job: Job) -> Int {
-  left_here = schedule.jobs.count(
-    (_, other) => other.details.cleans == job.details.cleans and other.progress is :open
-  )
-  if left_here > 1 { -job.details.drying_minutes } else { job.details.drying_minutes }
 }

@@ -32,8 +32,10 @@ test "the job that most others wait for goes first, and then the one that dries 
   expect offered(jobs) == ["3", "2", "1", "0", "6"]
 }
 
-test "a floor is vacuumed before it's waxed, whichever was listed first" {
-  expect offered([drying("floor", 60), job("floor")]) == ["1", "0"]
+test "a floor is vacuumed before it's waxed, even if the waxing is an adult's job" {
+  var wax = drying("floor", 60)
+  wax.details.needs_adult = each(false, true)
+  expect offered([wax, job("floor")]) == ["1", "0"]
 }
 
 test "a job goes last for the person who handed it back, and for nobody else" {
