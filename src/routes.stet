@@ -6,6 +6,7 @@ import ./board
 import ./discoveries
 import ./family
 import ./my_job
+import ./next_year
 import ./plan
 import ./rooms
 import ./sample
@@ -26,6 +27,7 @@ pub fn add(edit router: backend.Router) {
   discoveries.add_routes(edit router)
   family.add_routes(edit router)
   my_job.add_routes(edit router)
+  next_year.add_routes(edit router)
   plan.add_routes(edit router)
   rooms.add_routes(edit router)
   sample.add_routes(edit router)

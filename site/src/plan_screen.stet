@@ -1,9 +1,13 @@
 // A parent's table of all the jobs.
+import calls
 import fields
 import icons { Icon }
 import locale
 import extra/data_table
+import widgets/dialog
 import ../../src/cards { Status }
+import ../../src/job { Version }
+import ../../src/next_year
 import ../../src/plan { PlannedJob }
 import ../../src/sample
 import ./job_parts { drying_time, name_from, place_name, status_label, StatusMark }
@@ -33,6 +37,9 @@ view PlanScreen() at "/plan" in Shell {
     } else {
       <JobTable jobs={@overview.jobs}/>
     }
+    if @overview.jobs.any(it => it.card.status is :done(_) | :to_redo(_)) {
+      <NextYear versions={@overview.jobs.map(it => it.card.version)}/>
+    }
   </main>
 }
 
@@ -46,6 +53,31 @@ view EmptyHome() {
       <a class="button" href="/rooms/new">"Add a room"</a>
     </div>
   </div>
+}
+
+view NextYear(versions: List<Version>) {
+  live decision = calls.deciding_on(versions)
+
+  fn start() {
+    detail = "Every job goes back to not done, and this year's discoveries and scores are cleared. This can't be undone."
+    if await dialog.confirm(
+      "Start the next year?",
+      detail,
+      accept: "Start again",
+      is_destructive: true,
+    ) {
+      await Server.next_year.start(@decision.seen)
+    }
+  }
+
+  <section>
+    <header>
+      <hgroup>
+        <h2>"Next December"</h2><p>"Keep the rooms and the jobs, and start again from the top."</p>
+      </hgroup>
+      <button on.click={await start()}><Icon name={icons.rotate_ccw}/>"Start the next year"</button>
+    </header>
+  </section>
 }
 
 // The table sorts, searches and filters by these fields.
