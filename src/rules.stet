@@ -1,5 +1,6 @@
 // The tests behind `State.rules`, each of which compares the State before a change and after it.
-// They share no code with the mutations, so that one slip can't get into both.
+// They don't ask the schedule or access.stet, so that one slip can't get into both a mutation and
+// the rule that would catch it.
 import ./job { Details, Job }
 import ./state { State }
 

@@ -2,7 +2,7 @@
 import calls
 import server/backend { Staff, Tx }
 import ./job { Details, Job }
-import ./plan
+import ./order
 import ./rooms { find_or_add_surface }
 import ./sample_home { sample_rooms, SampleJob }
 import ./state { Room, State }
@@ -12,18 +12,37 @@ export mutation load(_: Staff, edit db: State, edit tx: Tx) {
     fail calls.invalid("The sample only goes in a home that has no rooms yet.")
   }
 
+  to_list = lay_out(edit db, edit tx)
+  spec before = db
+  for details in to_list {
+    invariant identical(db, State { ..before, jobs: db.jobs })
+    invariant every id: Text {
+      (was, now) = (before.jobs.row(id), db.jobs.row(id))
+      identical(was, now) or (was is none and now is some(job) and job.progress is :open)
+    }
+
+    db.jobs.insert(tx.new_id(), Job { details })
+  }
+
+  if order.has_loop(db.all_jobs()) { panic("the sample has no loop") }
+}
+
+// Adds the rooms and their surfaces, and returns the jobs for them.
+fn lay_out(edit db: State, edit tx: Tx) -> List<Details> {
   var room_ids = Map<Text, Text>()  // by name
   for room in sample_rooms {
     room_ids[room.name] = tx.new_id()
     db.rooms.insert(room_ids[room.name], Room { name: room.name, kind: room.kind })
   }
 
+  var jobs = List<Details>()
   for room in sample_rooms {
     for sample in room.jobs {
-      details = details_of(edit db, edit tx, room_ids, room.name, sample)
-      _ = plan.add_job(edit db, edit tx, Job { details })
+      jobs.push(details_of(edit db, edit tx, room_ids, room.name, sample))
     }
   }
+
+  jobs
 }
 
 fn details_of(

@@ -4,6 +4,7 @@ import ./family { added }
 import ./account { signed_in }
 import ./helpers { offered_to }
 import ./main { play }
+import ./plan
 
 test "a parent loads the sample once, and a child has plenty to start on"
     with scenarios, test_tabs {

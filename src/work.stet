@@ -5,6 +5,7 @@ import server/jobs
 import ../share/words { Note }
 import ./access
 import ./job { HandBack, Job, Turn, Version }
+import ./redo
 import ./rooms
 import ./schedule { Schedule }
 import ./state { database, State }
@@ -44,51 +45,8 @@ export mutation finish(user: User, edit db: State, edit tx: Tx, seen: Seen<Versi
   job.progress = :done(Turn { person_id: user.id, at: tx.now })
   job.handed_back = none
   db.save_job(seen.value.id, job)
-  reopen_spoiled_by(edit db, job)
+  redo.reopen_spoiled_by(edit db, job)
   Version { id: seen.value.id, revision: access.job(db, seen.value.id).revision }
-}
-
-// There's only something to reopen if `finished` was added or reopened after those jobs began.
-fn reopen_spoiled_by(edit db: State, finished: Job) {
-  claim identical(db, State { ..old db, jobs: db.jobs })
-  claim every id: Text {
-    is_reopened_if_spoiled(finished, (old db).jobs.row(id), db.jobs.row(id))
-  }
-
-  claim every _, other in db.all_jobs() {
-    other.progress is not :done(_) or not finished.spoils(other)
-  }
-
-  spec before = db
-  ids = db.jobs.all().keys()
-  for done, id in ids {
-    invariant identical(db, State { ..before, jobs: db.jobs })
-    invariant every other_id: Text {
-      (was, now) = (before.jobs.row(other_id), db.jobs.row(other_id))
-      if ids[..done].has(other_id) {
-        is_reopened_if_spoiled(finished, was, now)
-      } else {
-        identical(was, now)
-      }
-    }
-
-    var other = db.jobs.get(id) else continue
-    if finished.spoils(other) and other.progress is :done(turn) {
-      other.done_before_by.push(turn.person_id)
-      other.progress = :open
-      db.save_job(id, other)
-    }
-  }
-}
-
-spec fn is_reopened_if_spoiled(finished: Job, was: Job?, now: Job?) -> Bool {
-  if was is some(job) and finished.spoils(job) and job.progress is :done(_) {
-    now is some(reopened)
-      and reopened.progress is :open
-      and identical(reopened.details, job.details)
-  } else {
-    identical(was, now)
-  }
 }
 
 fn start_drying(edit db: State, surface_id: Str, dry_at: Moment) {

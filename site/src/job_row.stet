@@ -1,5 +1,5 @@
 // A job in a list, with whatever the viewer may do to it.
-import calls { Seen }
+import calls
 import icons { Icon }
 import locale
 import widgets/dialog
@@ -10,6 +10,8 @@ import ../../src/work
 import ./job_parts { JobBadges, JobNotes, status_class, status_label, WaitList }
 
 pub view JobRow(job: JobCard, place: Str) {
+  live decision = calls.deciding_on(job.version)
+
   <li class="card job {status_class(job.status)}">
     <div class="stack">
       <h3>{job.title}</h3>
@@ -23,10 +25,7 @@ pub view JobRow(job: JobCard, place: Str) {
       if not job.waits.is_empty() { <WaitList job={job}/> }
     </div>
     if job.actions.has(:start) {
-      <button
-        aria-label="Take {job.title}"
-        on.click={await Server.work.start(Seen.of(job.version))}
-      >
+      <button aria-label="Take {job.title}" on.click={await Server.work.start(@decision.seen)}>
         "Take"
       </button>
     }
@@ -58,12 +57,12 @@ view JobMenu(job: JobCard) {
   <menus.Menu class="ghost icon" aria-label="More for {job.title}">
     view label() { <Icon name={icons.ellipsis}/> }
     if job.actions.has(:take_back) {
-      <menus.MenuItem on.click={await Server.work.take_back(Seen.of(job.version))}>
+      <menus.MenuItem on.click={await Server.work.take_back(@decision.seen)}>
         "Take it back"
       </menus.MenuItem>
     }
     if job.actions.has(:reopen) {
-      <menus.MenuItem on.click={await Server.work.reopen(Seen.of(job.version))}>
+      <menus.MenuItem on.click={await Server.work.reopen(@decision.seen)}>
         "Mark as not done"
       </menus.MenuItem>
     }

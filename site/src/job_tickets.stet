@@ -12,6 +12,8 @@ import ./job_parts { JobBadges, JobNotes, name_from, place_name, RoomIcon, WaitL
 import ./layout { Field }
 
 pub view NextJob(offer: Offer) {
+  live decision = calls.deciding_on(offer.card.version)
+
   <Ticket job={offer.card} heading="Next for you">
     if offer.holds_up > 0 {
       <p class="fact">
@@ -20,7 +22,7 @@ pub view NextJob(offer: Offer) {
       </p>
     }
     <footer>
-      <button class="primary" on.click={await Server.work.start(Seen.of(offer.card.version))}>
+      <button class="primary" on.click={await Server.work.start(@decision.seen)}>
         <Icon name={icons.hand}/>"I'll do it"
       </button>
     </footer>
@@ -28,6 +30,7 @@ pub view NextJob(offer: Offer) {
 }
 
 pub view JobInHand(job: JobCard) {
+  live decision = calls.deciding_on(job.version)
   var is_handing_back = false
   var is_new = true
 
@@ -52,7 +55,7 @@ pub view JobInHand(job: JobCard) {
       <button
         class="primary"
         disabled={@is_new}
-        on.click={cheer(job.title, await Server.work.finish(Seen.of(job.version)))}
+        on.click={cheer(job.title, await Server.work.finish(@decision.seen))}
       >
         <Icon name={icons.check}/>"It's done"
       </button>
@@ -73,6 +76,7 @@ action cheer(title: Text, finished: Version) {
     "Not done yet",
     kind: :success,
   ) {
+    // allow(unchecked-edit): this is the job as their own save left it, which no refresh changes.
     await Server.work.reopen(Seen.of(finished))
   }
 }
@@ -95,8 +99,10 @@ view Ticket(job: JobCard, heading: Str, children: view(), ...article) {
 }
 
 view HandBackDialog(job: JobCard, on.close) {
+  live decision = calls.deciding_on(job.version)
+
   <dialog.Dialog aria-label="Hand this job back" on.close={on.close()}>
-    <form on.submit={await Server.work.hand_back(Seen.of(job.version), form)}>
+    <form on.submit={await Server.work.hand_back(@decision.seen, form)}>
       <h2>"Hand this job back?"</h2>
       <Field
         label="A note for the next person (optional)"

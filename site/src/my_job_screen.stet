@@ -1,8 +1,9 @@
 // The first screen, which hands a person their next job.
 import avatar { Avatar }
-import calls { Seen }
+import calls
 import icons { Icon }
 import locale
+import ../../src/cards { JobCard }
 import ../../src/my_job { Helper, MyJob, Offer }
 import ./job_parts { place_name, RoomIcon }
 import ./job_tickets { JobInHand, NextJob }
@@ -45,23 +46,23 @@ view OtherOffers(offers: [Offer]) {
 
   <h2>"Or choose another"</h2>
   <ul class="list other-offers">
-    for offer in offers[..@shown] key offer.card.id {
-      job = offer.card
-      <li>
-        <RoomIcon kind={job.place.room_kind}/>
-        <div><span>{job.title}</span><small>{place_name(job.place)}</small></div>
-        <button
-          aria-label="Take {job.title}"
-          on.click={await Server.work.start(Seen.of(job.version))}
-        >
-          "Take"
-        </button>
-      </li>
-    }
+    for offer in offers[..@shown] key offer.card.id { <OtherOffer job={offer.card}/> }
   </ul>
   if @shown < offers.size {
     <button class="ghost" on.click={@shows_all = true}>"Show {offers.size - @shown} more"</button>
   }
+}
+
+view OtherOffer(job: JobCard) {
+  live decision = calls.deciding_on(job.version)
+
+  <li>
+    <RoomIcon kind={job.place.room_kind}/>
+    <div><span>{job.title}</span><small>{place_name(job.place)}</small></div>
+    <button aria-label="Take {job.title}" on.click={await Server.work.start(@decision.seen)}>
+      "Take"
+    </button>
+  </li>
 }
 
 view NothingToDo(mine: MyJob, is_parent: Bool) {

@@ -1,10 +1,10 @@
 // One room, with its jobs and its surfaces.
-import calls { Seen }
+import calls
 import icons { Icon }
 import locale
 import ../../src/account
 import ../../src/board { SurfaceTile }
-import ../../src/work
+import ../../src/work { Drying }
 import ./job_row { JobRow }
 import ./layout { Shell }
 import ./rooms_screen { summary }
@@ -47,15 +47,21 @@ view SurfaceRow(surface: SurfaceTile, is_parent: Bool) {
   <li>
     <div><span>{surface.name}</span><small>{condition(surface)}</small></div>
     if is_parent and surface.drying is some(drying) {
-      <button
-        class="small"
-        aria-label="{surface.name} is dry already"
-        on.click={await Server.work.mark_dry(Seen.of(drying))}
-      >
-        "Dry already"
-      </button>
+      <DryButton name={surface.name} drying={drying}/>
     }
   </li>
+}
+
+view DryButton(name: Str, drying: Drying) {
+  live decision = calls.deciding_on(drying)
+
+  <button
+    class="small"
+    aria-label="{name} is dry already"
+    on.click={await Server.work.mark_dry(@decision.seen)}
+  >
+    "Dry already"
+  </button>
 }
 
 fn condition(surface: SurfaceTile) -> Text {
