@@ -4,7 +4,8 @@
 @palette { color: #2b4a7e; gray: warm }
 
 :root {
-  --radius: 0.75rem;
+  --radius: 0.625rem;
+  --font-size: 0.9375rem;
   --font-heading: "Hiragino Mincho ProN", "Yu Mincho", Georgia, "Liberation Serif", serif;
   --vermilion: light-dark(#c23a1e, #ff8a6b);
   --ready: light-dark(#2b4a7e, #8fb2ee);
@@ -30,7 +31,7 @@
   min-height: 100dvh;
   padding: 1.5rem;
 }
-.doorstep h1 { margin-bottom: 0.75rem; font-size: 2.5rem; line-height: 1.1 }
+.doorstep h1 { font-size: clamp(1.75rem, 6vw, 2.25rem); line-height: 1.1 }
 .sign-in { width: 100%; max-width: 24rem; margin-inline: auto }
 .signed-out { visibility: hidden }
 .sign-in-again { width: 26rem; border: 0; background: none; box-shadow: none }
@@ -40,9 +41,13 @@
 .link-text { padding: 0.75rem; overflow-wrap: anywhere; user-select: all }
 
 /* ## Forms */
+.form-page { width: 100%; max-width: 38rem; margin-inline: auto; padding-inline: 1rem }
+.form-page form { max-width: none }
 .field { display: grid; gap: 0.375rem }
 .field-pair { display: grid; grid-template-columns: repeat(auto-fill, minmax(13rem, 1fr)); gap: 1rem; align-items: start }
 .surface-field { display: grid; grid-template-columns: 1fr auto; gap: 0.5rem; align-items: start }
+.surface-field input { width: 100% }
+.empty .row { margin-top: 0.75rem }
 
 /* ## Jobs */
 .is-ready { --status: var(--ready) }
@@ -51,6 +56,7 @@
 .is-done { --status: var(--done) }
 .job-status { display: inline-flex; gap: 0.4em; align-items: center; white-space: nowrap }
 .job-status::before { content: ""; width: 0.7em; height: 0.7em; border-radius: 0.2em; background: var(--status) }
+.badge.for-adults { background: light-dark(#efe4f7, #3b2a4a); color: light-dark(#63318c, #dcbcf5) }
 .badges { --gap: 0.375rem }
 .badges:empty { display: none }
 .note { overflow-wrap: anywhere; white-space: pre-line }
@@ -58,29 +64,62 @@
 .fact svg, .waits svg { flex: none; width: 1.1em; height: 1lh }
 .waits { display: grid; gap: 0.125rem; margin: 0; padding: 0; font-size: 0.9em }
 
-.ticket {
-  display: grid;
-  gap: 0.75rem;
-  padding: clamp(1.25rem, 4vw, 2.25rem);
-  border-top: 0.375rem solid var(--ready);
-  font-size: 1.05rem;
-}
-.ticket.in-hand { border-top-color: var(--held) }
-.ticket h1 { font-size: clamp(1.75rem, 5vw, 2.5rem); line-height: 1.15; overflow-wrap: anywhere }
-.ticket .eyebrow { color: var(--vermilion); font-size: 0.8rem; font-weight: 700; letter-spacing: 0.12em; text-transform: uppercase }
-.ticket .where { color: inherit; font-weight: 600 }
-.ticket footer { display: flex; flex-wrap: wrap; gap: 0.75rem; margin-top: 0.75rem }
-.ticket footer > * { min-height: 3.25rem; padding-inline: 1.5rem; font-size: 1.05rem }
-.ticket footer .primary { flex: 1 }
-.ticket.rest { justify-items: center; border-top-color: var(--waiting); text-align: center }
-
 .jobs { display: grid; gap: 0.75rem; margin: 0; padding: 0; list-style: none }
-.jobs.in-columns { grid-template-columns: repeat(auto-fill, minmax(min(24rem, 100%), 1fr)) }
-.job { display: flex; gap: 0.75rem; align-items: start; padding: 1rem; border-inline-start: 0.375rem solid var(--status) }
+.jobs.in-columns { grid-template-columns: repeat(auto-fill, minmax(min(26rem, 100%), 1fr)) }
+.job { display: flex; gap: 0.75rem; align-items: start; padding: 1rem }
 .job > .stack { --gap: 0.375rem; flex: 1; min-width: 0 }
 .job h3 { overflow-wrap: anywhere }
-.job.is-done h3 { color: var(--muted-foreground) }
-.job .about { --gap: 0.25rem 0.75rem; color: var(--muted-foreground); font-size: 0.9em }
+.job .about { --gap: 0 0.75rem; color: var(--muted-foreground); font-size: 0.9em }
+.job .about > :first-child { font-weight: 600 }
+.job-mark {
+  display: grid;
+  flex: none;
+  place-items: center;
+  width: 2rem;
+  height: 2rem;
+  border-radius: 50%;
+  background: var(--status);
+  color: var(--card);
+}
+.is-waiting > .job-mark { color: var(--foreground) }
+
+/* ## My job */
+.ticket { --cloth: #2b4a7e; padding: 0; overflow: hidden; font-size: 1.05rem }
+.ticket.in-hand { --cloth: #a3431f }
+.ticket > * { margin: 0; padding: clamp(1.25rem, 4vw, 2rem) }
+.ticket > .stack { --gap: 0.625rem }
+
+/* The pattern is shippo, the overlapping circles of a cleaning cloth. */
+.ticket > header {
+  --ring: transparent 1.4rem, #ffffff14 1.45rem 1.55rem, transparent 1.6rem;
+  display: flex;
+  flex-wrap: nowrap;
+  gap: 1rem;
+  justify-content: space-between;
+  align-items: center;
+  background:
+    radial-gradient(circle, var(--ring)) 0 0 / 3rem 3rem,
+    radial-gradient(circle, var(--ring)) 1.5rem 1.5rem / 3rem 3rem,
+    var(--cloth);
+  color: #fff;
+}
+.ticket > header > svg { flex: none; width: clamp(2.5rem, 9vw, 5rem); height: auto; stroke-width: 1.1 }
+.ticket hgroup { display: grid; gap: 0.5rem; min-width: 0; overflow-wrap: anywhere }
+.ticket hgroup > * { margin: 0; color: inherit }
+.ticket h1 { font-size: clamp(1.75rem, 5vw, 2.5rem); line-height: 1.1 }
+.ticket .eyebrow { color: #ffe3b3; font-size: 0.8rem; font-weight: 700; letter-spacing: 0.12em; text-transform: uppercase }
+.ticket footer { display: flex; flex-wrap: wrap; gap: 0.75rem }
+.ticket :is(p, .alert, .badges:not(:empty)) + footer { margin-top: 0.5rem }
+.ticket footer > * { min-height: 3.25rem; padding-inline: 1.25rem; font-size: 1.05rem }
+.ticket footer .primary { flex: 1 }
+
+.rest { align-items: center; padding: 3rem 1.5rem; text-align: center }
+.rest > svg { width: 3rem; height: 3rem; color: var(--ready); stroke-width: 1.25 }
+.other-offers > li { gap: 0.75rem }
+.other-offers > li > svg { width: 1.5rem; height: 1.5rem; color: var(--ready); stroke-width: 1.5 }
+.helpers > li, .relatives > li { gap: 0.75rem; align-items: center }
+.helpers small, .surfaces small { white-space: normal }
+.helpers:empty { display: none }
 
 /* ## The house */
 .house { --timber: light-dark(#6b5442, #54463a) }
@@ -106,7 +145,7 @@
   flex-direction: column;
   gap: 0.125rem;
   min-width: 0;
-  min-height: 10.5rem;
+  min-height: 9.5rem;
   padding: 1rem;
   background: var(--card);
   color: inherit;
@@ -114,7 +153,7 @@
 }
 .room:hover { background: var(--muted) }
 .room > svg { width: 2rem; height: 2rem; margin-bottom: 0.5rem; color: var(--ready); stroke-width: 1.5 }
-.room h2 { overflow-wrap: anywhere }
+.room h2 { margin: 0; overflow-wrap: anywhere }
 .room small { margin-bottom: 0.75rem; color: var(--muted-foreground) }
 .room.finished { background: light-dark(#fff3d6, #3a3220) }
 .marks { display: flex; gap: 2px; height: 0.5rem; margin-top: auto }
@@ -123,8 +162,6 @@
 
 /* A finished room gets a red seal, like one from a hanko. */
 .hanko {
-  position: absolute;
-  inset: 0.75rem 0.75rem auto auto;
   display: grid;
   place-items: center;
   width: 3.25rem;
@@ -134,4 +171,6 @@
   color: var(--vermilion);
   rotate: -12deg;
 }
-.hanko svg { width: 1.5rem; height: 1.5rem }
+.hanko svg, .drops svg { width: 1.5rem; height: 1.5rem }
+.room .hanko { position: absolute; inset: 0.75rem 0.75rem auto auto }
+.room .drops { position: absolute; inset: 1rem 1rem auto auto; color: light-dark(#2f7fb5, #7cc0ee) }

@@ -64,7 +64,7 @@ test "a room lists its jobs in order, with the buttons that suit each person"
     _ = home.list_job("Sort", "Toy box")
     tab = hana.open_tab("/rooms/{home.room_id}")
     expect tab.texts(css(".job h3")) == ["Dust", "Wash", "Sort", "Mop"]
-    expect tab.texts(css(".job .job-status")) == ["Ready", "Done by Yuki", "Ready", "Waiting"]
+    expect tab.texts(css(".job .standing")) == ["Ready", "Done by Yuki", "Ready", "Waiting"]
     expect tab.texts(css(".surfaces small"))
       == ["To be cleaned", "Clean", "No job cleans it", "More dirt is on its way", "To be cleaned"]
     expect tab.count(css("main button")) == 1
@@ -76,7 +76,7 @@ test "a room lists its jobs in order, with the buttons that suit each person"
     parent.click("Take it back")
     parent.click("More for Wash")
     parent.click("Mark as not done")
-    expect parent.texts(css(".job .job-status")) == ["Ready", "Ready", "Ready", "Waiting"]
+    expect parent.texts(css(".job .standing")) == ["Ready", "Ready", "Ready", "Waiting"]
   })
 }
 

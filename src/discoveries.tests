@@ -16,12 +16,11 @@ test "a child finds mold, which an adult removes, and the floor is mopped again"
     expect tab.is_visible("Ready for the New Year")
     tab.click("I found something")
     tab.type("What did you find?", "Mold")
-    tab.type("Surface it cleans", "Behind the cabinet")
+    tab.type("Where exactly?", "Behind the cabinet")
     pick_dirtied(tab, "Lounge · Floor")
     tab.click("Add it")
     expect tab.is_visible("Well spotted! 1 finished job will need doing again after it.")
-    expect tab.texts(css(".job .job-status"))
-      == ["Ready", "Done by Hana, but will need doing again"]
+    expect tab.texts(css(".job .standing")) == ["Ready", "Done by Hana, but will need doing again"]
     expect tab.texts(css(".job .badge")) == ["Found by Hana", "Needs an adult"]
       and tab.is_visible("0 of 2 done")
     expect offered_to(hana).is_empty()

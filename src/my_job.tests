@@ -16,9 +16,10 @@ test "a child works down from the ceiling, and is never shown the adult's job"
     _ = home.list_job("Wash outside", "Windows", needs_adult: true)
     tab = added("Hana", :child).open_tab("/")
     expect tab.is_visible("2 jobs are waiting for this one.")
-      and tab.is_visible("It's fine to dirty Shelves and Floor.")
+      and tab.is_visible("Fine to dirty: Shelves and Floor")
     for done, title in ["Dust", "Wipe", "Mop"] {
       expect heading(tab) == title and tab.is_visible("{done} of 4 jobs done")
+      expect tab.attribute(css(".sun"), "cy") == ["112", "93", "73"][done]
       expect not tab.screen().contains("Wash outside")
       tab.click("I'll do it")
       expect tab.texts(css(".helpers small")) == [title] and tab.is_disabled("It's done")

@@ -7,7 +7,7 @@ view AccountScreen() at "/account" in Shell {
   var is_changed = false
 
   <title>"Your account"</title>
-  <main class="flow narrow">
+  <main class="flow form-page">
     <header>
       <hgroup><h1>{@me.name}</h1><p>{@me.role.label}</p></hgroup>
       <button on.click={Server.sign_out("/")}>"Sign out"</button>

@@ -16,7 +16,7 @@ view DiscoveryScreen(room: Text = "") at "/found" in Shell {
     Draft<JobForm>.blank().preset((edit job) => job.room_id.set(starting_room(@home, room)))
 
   <title>"I found something"</title>
-  <main class="flow narrow">
+  <main class="flow form-page">
     <hgroup>
       <h1>"I found something"</h1><p>"It becomes a job, and the others fit around it."</p>
     </hgroup>
@@ -38,7 +38,7 @@ view DiscoveryScreen(room: Text = "") at "/found" in Shell {
         required
         autofocus
       />
-      <JobFields job={edit @draft} home={@home}/>
+      <JobFields job={edit @draft} home={@home} surface_label="Where exactly?"/>
       if @me.role is :child {
         <p class="muted">"An adult will deal with it, unless a parent says that you can."</p>
       } else {

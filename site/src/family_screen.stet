@@ -24,8 +24,8 @@ view FamilyScreen() at "/family" in Shell {
         <p>"Children are never given an adult's job. Parents also plan the work."</p>
       </hgroup>
     </header>
-    <div class="columns">
-      <ul class="list wide">
+    <div class="with-aside">
+      <ul class="list card relatives">
         for relative in @everyone {
           <RelativeRow relative={relative} on.link={@invitation = value}/>
         }

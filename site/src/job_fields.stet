@@ -12,7 +12,11 @@ pub fn starting_room(home: [ListedRoom], room_id: Str) -> Text {
   if home.any(it => it.id == room_id) { room_id } else { home.first()?.id else "" }
 }
 
-pub view JobFields(edit job: Draft<JobForm>, home: [ListedRoom]) {
+pub view JobFields(
+  edit job: Draft<JobForm>,
+  home: [ListedRoom],
+  surface_label: Str = "Surface it cleans",
+) {
   live room_id = Text(@job.room_id.text())
 
   <div class="field-pair">
@@ -22,7 +26,7 @@ pub view JobFields(edit job: Draft<JobForm>, home: [ListedRoom]) {
         for room in home { <option value={room.id}>{room.form.name}</option> }
       </select>
     </label>
-    <SurfaceField job={edit @job} names={surface_names(home, @room_id)}/>
+    <SurfaceField label={surface_label} job={edit @job} names={surface_names(home, @room_id)}/>
   </div>
   <DirtiesField job={edit @job} choices={surface_choices(home, @room_id)}/>
   <div class="field-pair">
@@ -36,11 +40,11 @@ pub view JobFields(edit job: Draft<JobForm>, home: [ListedRoom]) {
   <label>"Note (optional)" <textarea value={edit @job.note}></textarea></label>
 }
 
-view SurfaceField(edit job: Draft<JobForm>, names: [Text]) {
+view SurfaceField(label: Str, edit job: Draft<JobForm>, names: [Text]) {
   live typed = Text(@job.surface.text())
 
   <div class="field">
-    <label for="surface">"Surface it cleans"</label>
+    <label for="surface">{label}</label>
     <Combobox
       id="surface"
       placeholder="Pick one, or type a new one"
@@ -64,13 +68,14 @@ view DirtiesField(edit job: Draft<JobForm>, choices: [Option]) {
     <label for="dirties">"Surfaces it dirties"</label>
     <MultiSelect
       id="dirties"
+      placeholder={if @chosen.is_empty() { "None" }}
       chosen={@chosen}
       options={choices.filter(it => text_search.contains(it.label, @search))}
       on.search={@search = value}
       on.change={if Dirtied.of(value.map(it => it.value)) is some(ids) { @job.dirties.set(ids) }}
     />
     <small class="muted">
-      "Where does its dust or water end up? Jobs on those surfaces will wait for this one."
+      "Where does its dust or water end up? Jobs there will wait for this one."
     </small>
   </div>
 }

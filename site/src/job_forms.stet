@@ -19,7 +19,7 @@ view NewJob(room: Text = "") at "/plan/new" in Shell {
     .preset((edit job) => job.room_id.set(starting_room(@home, @last_room_id)))
 
   <title>"Add a job"</title>
-  <main class="flow narrow">
+  <main class="flow form-page">
     <h1>"Add a job"</h1>
     <form
       class="card"
@@ -57,12 +57,16 @@ view EditJob(id: Text) at "/plan/jobs/{id}" in Shell {
   var draft = Draft.of(@saved.form)
 
   <title>"Edit a job"</title>
-  <main class="flow narrow">
+  <main class="flow form-page">
     <header>
       <h1>"Edit a job"</h1>
       <RemoveJobButton version={@saved.version} title={@saved.form.title}/>
     </header>
-    if @saved.why_locked is some(reason) { <p class="alert warning">{reason}</p> }
+    if @saved.why_locked is some(reason) {
+      <p class="alert warning">
+        <span>"{reason} " <a href="/rooms/{@saved.form.room_id}">"Go to its room"</a></span>
+      </p>
+    }
     <form
       class="card"
       edits={edit @draft}

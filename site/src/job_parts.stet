@@ -57,7 +57,7 @@ pub view StatusMark(status: Status) {
 
 pub view JobBadges(job: JobCard) {
   if job.found_by is some(name) { <span class="badge danger">"Found by {name}"</span> }
-  if job.needs_adult { <span class="badge hue-5">"Needs an adult"</span> }
+  if job.needs_adult { <span class="badge for-adults">"Needs an adult"</span> }
   if job.drying_minutes > 0 {
     <span class="badge primary">"Dries for {drying_time(job.drying_minutes)}"</span>
   }

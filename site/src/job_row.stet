@@ -4,7 +4,7 @@ import icons { Icon }
 import locale
 import widgets/dialog
 import widgets/menus
-import ../../src/cards { JobCard }
+import ../../src/cards { JobCard, Status }
 import ../../src/plan
 import ../../src/work
 import ./job_parts { JobBadges, JobNotes, status_class, status_label, WaitList }
@@ -13,10 +13,11 @@ pub view JobRow(job: JobCard, place: Str) {
   live decision = calls.deciding_on(job.version)
 
   <li class="card job {status_class(job.status)}">
+    <span class="job-mark"><Icon name={status_icon(job.status)}/></span>
     <div class="stack">
       <h3>{job.title}</h3>
       <p class="row about">
-        <span>{place}</span><span class="job-status">{status_text(job)}</span>
+        <span>{place}</span><span class="standing">{status_text(job)}</span>
       </p>
       if job.status is not :done(_) {
         <div class="row badges"><JobBadges job={job}/></div>
@@ -34,6 +35,16 @@ pub view JobRow(job: JobCard, place: Str) {
       <JobMenu job={job}/>
     }
   </li>
+}
+
+fn status_icon(status: Status) -> icons.Drawing {
+  match status {
+    :ready => icons.flag
+    :waiting => icons.hourglass
+    :held(_) => icons.brush_cleaning
+    :done(_) => icons.check
+    :to_redo(_) => icons.rotate_ccw
+  }
 }
 
 fn status_text(job: JobCard) -> Text {

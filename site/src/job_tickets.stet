@@ -81,21 +81,28 @@ action cheer(title: Text, finished: Version) {
   }
 }
 
-view Ticket(job: JobCard, heading: Str, children: view(), ...article) {
-  <article class="card ticket" ...>
-    <p class="eyebrow">{heading}</p>
-    <h1>{job.title}</h1>
-    <p class="fact where"><RoomIcon kind={job.place.room_kind}/>{place_name(job.place)}</p>
-    <div class="row badges"><JobBadges job={job}/></div>
-    <JobNotes job={job}/>
-    if not job.dirties.is_empty() {
-      <p class="fact">
-        <Icon name={icons.wind}/>
-        "It's fine to dirty {locale.list(job.dirties.map(it => name_from(job.place, it)))}."
-      </p>
-    }
-    children()
-  </article>
+view Ticket(job: JobCard, heading: Str, children: view(), ...div) {
+  <div class="card ticket" ...>
+    <header>
+      <hgroup>
+        <p class="eyebrow">{heading}</p>
+        <h1>{job.title}</h1>
+        <p>{place_name(job.place)}</p>
+      </hgroup>
+      <RoomIcon kind={job.place.room_kind}/>
+    </header>
+    <div class="stack">
+      <div class="row badges"><JobBadges job={job}/></div>
+      <JobNotes job={job}/>
+      if not job.dirties.is_empty() {
+        <p class="fact">
+          <Icon name={icons.wind}/>
+          "Fine to dirty: {locale.list(job.dirties.map(it => name_from(job.place, it)))}"
+        </p>
+      }
+      children()
+    </div>
+  </div>
 }
 
 view HandBackDialog(job: JobCard, on.close) {

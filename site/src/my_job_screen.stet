@@ -5,9 +5,10 @@ import icons { Icon }
 import locale
 import ../../src/cards { JobCard }
 import ../../src/my_job { Helper, MyJob, Offer }
-import ./job_parts { place_name, RoomIcon }
+import ./job_parts { place_name, RoomIcon, StatusMark }
 import ./job_tickets { JobInHand, NextJob }
 import ./layout { Shell }
+import ./sunrise { Sunrise }
 import ../../src/work
 import ../../src/account
 
@@ -29,13 +30,9 @@ view MyJobScreen() at "/" in Shell {
         } else {
           <NothingToDo mine={@mine} is_parent={@me.role is :parent}/>
         }
+        if @mine.job_count > 0 { <Discoveries mine={@mine}/> }
       </div>
-      if @mine.job_count > 0 {
-        <aside class="stack">
-          <FamilyProgress mine={@mine}/>
-          <Discoveries mine={@mine}/>
-        </aside>
-      }
+      if @mine.job_count > 0 { <FamilyProgress mine={@mine}/> }
     </div>
   </main>
 }
@@ -66,14 +63,16 @@ view OtherOffer(job: JobCard) {
 }
 
 view NothingToDo(mine: MyJob, is_parent: Bool) {
-  <article class="card ticket rest">
+  <div class="card stack rest">
     if mine.job_count == 0 {
+      <Icon name={icons.clipboard_list}/>
       <h1>"No jobs yet"</h1>
       <p>"Once a parent has listed the jobs, your next one will be here."</p>
       if is_parent {
         <a class="button primary" href="/plan">"Plan the cleaning"</a>
       }
     } else if mine.finished_count < mine.job_count {
+      <Icon name={icons.coffee}/>
       <h1>"Time for a cup of tea"</h1>
       <p>
         if mine.ready_count > 0 {
@@ -85,37 +84,45 @@ view NothingToDo(mine: MyJob, is_parent: Bool) {
       </p>
       <a class="button" href="/waiting">"See what's waiting"</a>
     } else if mine.all_dry_at is some(dry_at) {
+      <Icon name={icons.droplets}/>
       <h1>"Only the drying is left"</h1>
       <p>"Everything will be dry at {locale.moment_time(dry_at)}."</p>
     } else {
+      <span class="hanko"><Icon name={icons.sparkles}/></span>
       <h1>"Ready for the New Year"</h1>
       <p>"Every job is done, and everything is dry. Otsukaresama!"</p>
     }
-  </article>
+  </div>
 }
 
 view FamilyProgress(mine: MyJob) {
-  <div class="card stack">
-    <h2 class="tally">"{mine.finished_count} of {mine.job_count.with_noun("job", "jobs")} done"</h2>
+  <aside class="card stack">
+    <Sunrise percent={100 * mine.finished_count / mine.job_count}/>
+    <h2>"{mine.finished_count} of {mine.job_count.with_noun("job", "jobs")} done"</h2>
     <progress aria-label="Jobs done" value={mine.finished_count} max={mine.job_count}></progress>
     if mine.helpers.is_empty() { <p class="muted">"Nobody has started yet."</p> }
     <ul class="list helpers">
       for helper in mine.helpers { <HelperRow helper={helper}/> }
     </ul>
-  </div>
+  </aside>
 }
 
 view HelperRow(helper: Helper) {
   <li>
     <Avatar name={helper.name}/>
-    <div><span>{helper.name}</span><small>{helper.doing else "Between jobs"}</small></div>
+    <div><span>{helper.name}</span><small>{helper.doing else "Free"}</small></div>
     <span class="badge">"{helper.done_count} done"</span>
   </li>
 }
 
 view Discoveries(mine: MyJob) {
   <div class="card stack">
-    <h2>"Discoveries"</h2>
+    <div class="row">
+      <h2>"Discoveries"</h2>
+      <a class="button end" href="/found?room={mine.in_hand?.place.room_id else ""}">
+        <Icon name={icons.search}/>"I found something"
+      </a>
+    </div>
     if mine.discoveries.is_empty() {
       <p class="muted">"Mold behind a cabinet? Add it, and the other jobs will fit around it."</p>
     } else {
@@ -126,12 +133,10 @@ view Discoveries(mine: MyJob) {
               <a href="/rooms/{job.place.room_id}">{job.title}</a>
               <small>{place_name(job.place)}</small>
             </div>
+            <StatusMark status={job.status}/>
           </li>
         }
       </ul>
     }
-    <a class="button" href="/found?room={mine.in_hand?.place.room_id else ""}">
-      <Icon name={icons.search}/>"I found something"
-    </a>
   </div>
 }

@@ -10,7 +10,7 @@ import ./layout { Field, Shell }
 
 view NewRoom() at "/rooms/new" in Shell {
   <title>"Add a room"</title>
-  <main class="flow narrow">
+  <main class="flow form-page">
     <h1>"Add a room"</h1>
     <form
       class="card"
@@ -37,7 +37,7 @@ view EditRoom(id: Text) at "/rooms/{id}/edit" in Shell {
   var draft = Draft.of(@room.form)
 
   <title>"Edit a room"</title>
-  <main class="flow narrow">
+  <main class="flow form-page">
     <header><h1>{@room.form.name}</h1><RemoveRoomButton room={@room}/></header>
     <form
       class="card"

@@ -50,6 +50,9 @@ view RoomLink(room: RoomTile) {
         <span class={status_class(status)}></span>
       }
     </div>
+    if room.state is :drying(_) {
+      <span class="drops" aria-hidden="true"><Icon name={icons.droplets}/></span>
+    }
     if room.state is :finished {
       <span class="hanko" aria-hidden="true"><Icon name={icons.sparkles}/></span>
     }
@@ -75,10 +78,10 @@ table place_in_bar(status: Status) -> Int {
 }
 
 view Legend() {
-  <p class="row legend muted">
+  <div class="row legend muted">
     <span class="job-status is-done">"Done"</span>
     <span class="job-status is-held">"Under way"</span>
     <span class="job-status is-ready">"Ready"</span>
     <span class="job-status is-waiting">"Waiting"</span>
-  </p>
+  </div>
 }

@@ -3,6 +3,7 @@
 import router
 import ../../src/account
 import ./layout { Field, Layout }
+import ./sunrise { Sunrise }
 
 pub view SignInForm() {
   live is_home_empty = Server.account.is_home_empty()
@@ -60,12 +61,13 @@ view Welcome(name: Text = "") at "/welcome" in Layout {
 // What a visitor sees, around a form.
 pub view Doorstep(children: view()) {
   <main class="doorstep">
-    <hgroup>
+    <div class="stack">
+      <Sunrise percent={100}/>
       <h1>"Year-End Cleaning Guide"</h1>
-      <p>
-        "The whole home, clean before the New Year. Everyone gets their next job in the right order, so that nobody mops a floor that's about to be dusted on."
+      <p class="muted">
+        "The whole home, clean before the New Year. Everyone gets their next job in the right order, so nobody mops a floor before the shelves are dusted."
       </p>
-    </hgroup>
+    </div>
     children()
   </main>
 }
