@@ -15,6 +15,9 @@ pub type Note = Text where it.char_count() <= 300, "Keep the note to 300 charact
 // A Japanese keyboard types a wide space, which `is_blank` would take for a letter.
 fn has_words(text: Str) -> Bool { not unicode.trim(text).is_empty() }
 
+// An account's name has only plain spaces, and none at its ends.
+pub fn tidy_name(name: Str) -> Text { unicode.trim(name).replace("\u{3000}", " ") }
+
 pub fn is_same_name(a: Str, b: Str) -> Bool { unicode.name_key(a) == unicode.name_key(b) }
 
 expect not has_words(each("", "  ", "\u{3000}")) and has_words("台所")

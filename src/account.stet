@@ -1,8 +1,8 @@
 // Signing in, and a person's own account.
-import unicode
 import server/backend { Password, Session, User }
 import server/backend_password_reset
 import ../share/roles { Role }
+import ../share/words { tidy_name }
 import ./access
 import ./state { database, State }
 
@@ -21,7 +21,7 @@ export query is_home_empty(_user: User?) -> Bool by anyone {
 export mutation sign_in(edit session: Session, name: Text, password: Password) by anyone {
   safe to repeat
 
-  backend.sign_in(edit session, unicode.trim(name), password, database)
+  backend.sign_in(edit session, tidy_name(name), password, database)
 }
 
 // `code` comes from a link that a parent has handed over. It works once.

@@ -3,13 +3,12 @@
 //
 // The app sends no mail. A parent hands each person a link, with which they choose a password.
 import calls
-import unicode
 import server/backend { ShownOnce, Staff, Tx, User }
 import server/members
 import server/password_reset
 import server/private_rows { Private }
 import ../share/roles { parent_rank, Role, role_of }
-import ../share/words { PersonName }
+import ../share/words { PersonName, tidy_name }
 import ./state { database, State, whole_family }
 import ./work
 
@@ -56,12 +55,12 @@ export mutation add(
   name: PersonName,
   role: Role,
 ) -> ShownOnce {
-  if tx.members.by_name(unicode.trim(name)) is not none {
+  if tx.members.by_name(tidy_name(name)) is not none {
     fail calls.invalid("Someone in the family already has that name.", field: "name")
   }
 
   (member, code) =
-    password_reset.invite_by_hand(edit tx, unicode.trim(name), members.as_staff(parent), database)
+    password_reset.invite_by_hand(edit tx, tidy_name(name), members.as_staff(parent), database)
   db.names.put(member.id, Private(whole_family, member.name))
   give_role(parent, edit db, edit tx, member.id, role)
   backend.show_once(code)

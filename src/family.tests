@@ -51,6 +51,7 @@ test "a name may have spaces or kanji, but can't be someone else's" with scenari
       expect added(name, :adult).send(Server.account.me()).name == name
     }
 
+    expect added("山田\u{3000}花子", :adult).send(Server.account.me()).name == "山田 花子"
     yuki = signed_in("Yuki")
     _ = yuki.send(Server.family.add("Hana", :child))
     for name in ["aunt emi ", "Hana"] {
