@@ -4,6 +4,7 @@ import server/scenarios { stored_rows }
 import ./family { added }
 import ./helpers { new_home, pick_dirtied }
 import ./main { play }
+import ./rooms { RoomForm }
 
 test "a loop is refused, by name, and leaves nothing behind" with scenarios {
   play(() => {
@@ -49,11 +50,12 @@ test "a job's new surface joins its room, and can't be removed before the job is
     room = home.yuki.send(Server.rooms.one(home.room_id))
     expect room.form.surfaces.last()?.name == "Rug"
 
-    removal = Server.rooms.remove(Seen.of(room))
+    without_rug = RoomForm { ..room.form, surfaces: room.form.surfaces[..4] }
+    removal = Server.rooms.update(room.id, Edit.of(room.form, without_rug))
     expect home.yuki.send(removal) fails e
       and e.message == "Rug is part of the job “Beat”. Change or remove that first."
-    home.yuki.send(Server.plan.remove(Seen.of(home.yuki.send(Server.plan.one(id)).version)))
-    home.yuki.send(removal)
+    home.yuki.send(Server.plan.remove(home.seen(id)))
+    expect home.yuki.send(removal) == without_rug
   })
 }
 

@@ -5,6 +5,7 @@ import server/backend { Staff, Tx, User }
 import ../share/room_kind { RoomKind }
 import ../share/words { Label, is_same_name }
 import ./access
+import ./job { Version }
 import ./state { Room, State, Surface }
 
 // These are far more than a home has. They keep every screen quick.
@@ -20,7 +21,17 @@ export query list(_user: User, db: State) -> List<ListedRoom> {
   db.rooms.all().keys().map(id => listed(db, id))
 }
 
-export query one(_: Staff, db: State, id: Text) -> ListedRoom { listed(db, id) }
+// Removing a room removes its jobs, so they're part of what a parent decides on.
+pub data RoomToEdit { id: Text, form: RoomForm, jobs: List<Version> }
+
+export query one(_: Staff, db: State, id: Text) -> RoomToEdit { to_edit(db, id) }
+
+fn to_edit(db: State, id: Str) -> RoomToEdit {
+  surfaces = db.surfaces_in(id)
+  own_jobs = db.jobs.all().to_list().filter(((_, job)) => surfaces.has(job.details.cleans))
+  jobs = own_jobs.map(((job_id, job)) => Version { id: job_id, revision: job.revision })
+  RoomToEdit { id, form: listed(db, id).form, jobs }
+}
 
 fn listed(db: State, id: Str) -> ListedRoom {
   room = access.room(db, id)
@@ -68,11 +79,37 @@ export mutation update(
   listed(db, id).form
 }
 
-export mutation remove(_: Staff, edit db: State, seen: Seen<ListedRoom>) {
+export mutation remove(_: Staff, edit db: State, seen: Seen<RoomToEdit>) {
   id = seen.value.id
-  seen.check_unchanged(listed(db, id))
+  room = to_edit(db, id)
+  seen.check_unchanged(room)
+  remove_jobs(edit db, room.jobs)
   for surface_id in db.surfaces_in(id).keys() { remove_surface(edit db, surface_id) }
   db.rooms.remove(id)
+}
+
+fn remove_jobs(edit db: State, versions: [Version]) {
+  claim identical(db, State { ..old db, jobs: db.jobs })
+  claim only_loses_free_jobs(old db, db)
+
+  spec before = db
+  for version in versions {
+    invariant identical(db, State { ..before, jobs: db.jobs }) and only_loses_free_jobs(before, db)
+
+    job = access.job(db, version.id)
+    if job.progress is :held(_) {
+      fail calls.invalid("Someone is still doing “{job.details.title}”. Take it back first.")
+    }
+
+    db.jobs.remove(version.id)
+  }
+}
+
+spec fn only_loses_free_jobs(before: State, after: State) -> Bool {
+  every id: Text {
+    (was, now) = (before.jobs.row(id), after.jobs.row(id))
+    identical(was, now) or (now is none and was?.progress is not some(:held(_)))
+  }
 }
 
 fn save_room(edit db: State, id: Str, room: Room) {

@@ -1,7 +1,9 @@
 import test_tabs { css }
 import server/scenarios { TestClient }
 import ./account { signed_in }
+import ./helpers { Home, new_home }
 import ./main { play }
+import ./plan
 
 fn surface_names(parent: TestClient, room_id: Str) -> List<Text> {
   parent.send(Server.rooms.one(room_id)).form.surfaces.map(surface => Text(surface.name))
@@ -29,13 +31,35 @@ test "a parent adds a room, and changes its surfaces" with scenarios, test_tabs 
   })
 }
 
-test "a parent removes a room" with scenarios, test_tabs {
+test "a parent removes a room, and its jobs go too" with scenarios, test_tabs {
   play(() => {
-    yuki = signed_in("Yuki")
-    tab = yuki.open_tab("/rooms/{yuki.send(Server.rooms.add("Bath", :bath))}/edit")
+    home = new_home()
+    home.do_job(home.yuki, home.list_job("Dust", "Ceiling", ["Floor"]))
+    _ = home.list_job("Mop", "Floor")
+    tab = home.yuki.open_tab("/rooms/{home.room_id}/edit")
     tab.click("Remove room")
+    expect tab.is_visible("Its 2 jobs will be removed too.")
     tab.click(css("dialog button", text: "Remove"))
-    expect tab.address() == "/rooms" and yuki.send(Server.rooms.list()).is_empty()
+    expect tab.address() == "/rooms" and home.yuki.send(Server.rooms.list()).is_empty()
+    expect home.yuki.send(Server.plan.overview()).jobs.is_empty()
+  })
+}
+
+test "a room stays if someone is working in it, or another room's job dirties it" with scenarios {
+  play(() => {
+    home = new_home()
+    porch = Home { ..home, room_id: home.yuki.send(Server.rooms.add("Porch", :outside)) }
+    _ = home.list_job("Dust", "Ceiling")
+    home.start(home.yuki, porch.list_job("Hose", "Railing", ["Windows"]))
+    for (id, reason) in [
+      (home.room_id, "Windows is part of the job “Hose”"),
+      (porch.room_id, "still doing “Hose”"),
+    ] {
+      seen = Seen.of(home.yuki.send(Server.rooms.one(id)))
+      expect home.yuki.send(Server.rooms.remove(seen)) fails e and e.message.contains(reason)
+    }
+
+    expect home.yuki.send(Server.plan.overview()).jobs.size == 2
   })
 }
 

@@ -5,7 +5,7 @@ import icons { Icon }
 import router
 import widgets/dialog
 import ../../share/room_kind { RoomKind }
-import ../../src/rooms { ListedRoom, NamedSurface }
+import ../../src/rooms { NamedSurface, RoomToEdit }
 import ./layout { Field, Shell }
 
 view NewRoom() at "/rooms/new" in Shell {
@@ -87,13 +87,23 @@ view SurfaceFields(edit surfaces: Draft<List<NamedSurface>>) {
   </fieldset>
 }
 
-view RemoveRoomButton(room: ListedRoom) {
+view RemoveRoomButton(room: RoomToEdit) {
   live decision = calls.deciding_on(room)
 
   <button
     class="ghost"
     on.click={
-      if await dialog.confirm("Remove {room.form.name}?", accept: "Remove", is_destructive: true) {
+      detail = if room.jobs.is_empty() {
+        ""
+      } else {
+        "Its {room.jobs.size.with_noun("job", "jobs")} will be removed too."
+      }
+      if await dialog.confirm(
+        "Remove {room.form.name}?",
+        detail,
+        accept: "Remove",
+        is_destructive: true,
+      ) {
         await Server.rooms.remove(@decision.seen)
         router.replace("/rooms")
       }
