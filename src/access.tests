@@ -3,7 +3,10 @@ import server/scenarios { anonymous }
 import server/two_worlds
 import ./account { signed_in }
 import ./family { added, id_of }
+import ./helpers { Home }
 import ./main { play }
+import ./rooms
+import ./discoveries
 
 // The family shares one home, so what this tests is their roles. It finds each export by itself,
 // and fails if one lets in someone who isn't listed for it below.
@@ -45,6 +48,9 @@ fn set_up_family(name: Str) -> Customer {
   (adult, child, leaver) =
     (added(name, :adult), added("little-{name}", :child), added("left-{name}", :parent))
   yuki.send(Server.family.set_locked_out(id_of("left-{name}"), true))
+  home = Home { yuki: copy yuki, room_id: yuki.send(Server.rooms.add("Room of {name}", :living)) }
+  _ = home.list_job("Dust for {name}", "Ceiling", ["Shelves", "Floor"])
+  _ = child.send(Server.discoveries.add(home.form("Mold of {name}", "Wall", ["Shelves", "Floor"])))
   Customer {
     people: [yuki, copy adult, copy child],
     refused: [(adult, only_for_parents), (child, only_for_parents), (leaver, only_for_family)],

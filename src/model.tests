@@ -1,0 +1,196 @@
+// A family does things at random, and after each one the server has to agree with a slow, plain
+// model that's written from NOTES.md. At the end they finish whatever is left.
+import calls { ExportCall }
+import random
+import server/scenarios { TestClient, wait }
+import ./board
+import ./discoveries
+import ./family { added }
+import ./helpers { Home, new_home }
+import ./main { play }
+import ./my_job
+import ./plan
+import ./work
+
+const surfaces: List<Text> = ["Ceiling", "Windows", "Shelves", "Floor"]
+
+// People go by their place in `Game.people`.
+const parent = 0
+const child = 2
+
+data ModelJob {
+  id: Text,
+  cleans: Text,
+  dirties: List<Text>,
+  dries: Bool,
+  needs_adult: Bool,
+  holder: Int? = none,
+  is_done: Bool = false,
+}
+
+// Every drying time is an hour, and time only passes when the family rests for longer.
+data Model { jobs: List<ModelJob> = [], wet: List<Text> = [] }
+
+fn Model.is_unfinished(self, job: ModelJob) -> Bool {
+  not job.is_done or @will_be_dirtied(job.cleans)
+}
+
+fn Model.will_be_dirtied(self, surface: Str) -> Bool {
+  @jobs.any(job => job.dirties.has(surface) and @is_unfinished(job))
+}
+
+fn Model.leads_to(self, from: Str, to: Str) -> Bool {
+  from == to
+    or @jobs.any(job => job.cleans == from and job.dirties.any(next => @leads_to(next, to)))
+}
+
+fn Model.may_take(self, person: Int, job: ModelJob) -> Bool {
+  touched = job.dirties + [job.cleans]
+  not job.is_done
+    and job.holder is none
+    and not (person == child and job.needs_adult)
+    and not @will_be_dirtied(job.cleans)
+    and not touched.any(surface => @wet.has(surface))
+    and not @jobs.any(
+      other => other.holder == person or (other.holder is not none and touched.has(other.cleans))
+    )
+}
+
+fn Model.finish(edit self, at: Int) {
+  finished = copy @jobs[at]
+  for edit other in @jobs {
+    if finished.dirties.has(other.cleans) { other.is_done = false }
+  }
+
+  @jobs[at] = ModelJob { ..finished, holder: none, is_done: true }
+  if finished.dries { @wet.push(finished.cleans) }
+}
+
+data Game { home: Home, people: List<TestClient>, model: Model = Model {} }
+
+fn Game.is_accepted<T: Owned>(self, person: Int, call: ExportCall<T>) -> Bool {
+  status = @people[person].post_call(call).status()
+  expect status < 500
+  status < 300
+}
+
+fn Game.discover(edit self, person: Int, take job: ModelJob) {
+  form = @home.form("Job", job.cleans, job.dirties, if job.dries { 60 } else { 0 }, job.needs_adult)
+  is_loop = job.dirties.any(surface => @model.leads_to(surface, job.cleans))
+  found = @people[person].send(Server.discoveries.add(form)) catch refusal {
+    expect is_loop and refusal.message.contains("forever")
+    return
+  }
+
+  expect not is_loop
+  @model.jobs.push(ModelJob {
+    ..job,
+    id: found.id,
+    needs_adult: job.needs_adult or person == child,
+  })
+}
+
+fn Game.try_to_take(edit self, person: Int, at: Int) {
+  is_taken = @is_accepted(person, Server.work.start(@home.seen(@model.jobs[at].id)))
+  expect is_taken == @model.may_take(person, @model.jobs[at])
+  if is_taken { @model.jobs[at].holder = person }
+}
+
+fn Game.put_down(edit self, person: Int, is_done: Bool) {
+  at = @model.jobs.find_where(job => job.holder == person) else return
+  seen = @home.seen(@model.jobs[at].id)
+  if is_done {
+    expect @is_accepted(person, Server.work.finish(seen))
+    @model.finish(at)
+  } else {
+    expect @is_accepted(person, Server.work.hand_back(seen, ""))
+    @model.jobs[at].holder = none
+  }
+}
+
+fn Game.try_to_reopen(edit self, at: Int) {
+  expect @is_accepted(parent, Server.work.reopen(@home.seen(@model.jobs[at].id)))
+    == @model.jobs[at].is_done
+  @model.jobs[at].is_done = false
+}
+
+fn Game.try_to_remove(edit self, at: Int) {
+  is_removed = @is_accepted(parent, Server.plan.remove(@home.seen(@model.jobs[at].id)))
+  expect is_removed == (@model.jobs[at].holder is none)
+  if is_removed { _ = @model.jobs.remove(at) }
+}
+
+fn Game.rest(edit self) {
+  wait(61m)
+  @model.wet.clear()
+}
+
+fn Game.compare(self, person: Int) {
+  mine = @people[person].send(Server.my_job.get())
+  expected = @model.jobs.filter(job => @model.may_take(person, job)).map(job => job.id)
+  expect mine.offers.map(offer => offer.card.id).sorted() == expected.sorted()
+
+  left = @model.jobs.count(job => @model.is_unfinished(job))
+  expect mine.job_count - mine.finished_count == left
+  is_finished = not @model.jobs.is_empty() and left == 0 and @model.wet.is_empty()
+  expect (@people[person].send(Server.board.home())[0].state is :finished) == is_finished
+  expect @people[person].send(Server.board.waiting()).all(job => not job.waits.is_empty())
+}
+
+// Dirt mostly falls downward, or nearly every job would be refused.
+fn random_job(edit rng: random.Rng) -> ModelJob {
+  height = rng.below(surfaces.size)
+  var dirties = List<Text>()
+  for other, surface in surfaces {
+    if rng.below(if other > height { 2 } else { 12 }) == 0 { dirties.push(surface) }
+  }
+
+  ModelJob {
+    id: "",
+    cleans: surfaces[height],
+    dirties,
+    dries: rng.below(4) == 0,
+    needs_adult: rng.below(4) == 0,
+  }
+}
+
+fn Game.take_a_step(edit self, edit rng: random.Rng) {
+  (person, count) = (rng.below(3), @model.jobs.size)
+  match if count < 2 { 0 } else { rng.below(20) } {
+    0..=1 => @discover(person, random_job(edit rng))
+    2..=10 => @try_to_take(person, rng.below(count))
+    11..=15 => @put_down(person, is_done: true)
+    16 => @put_down(person, is_done: false)
+    17 => @try_to_reopen(rng.below(count))
+    18 => @try_to_remove(rng.below(count))
+    else => @rest()
+  }
+
+  @compare(person)
+}
+
+// Nothing is ever stuck, so one adult can always do the rest, with each job done at most once more.
+fn Game.finish_everything(edit self) {
+  for person in 0..3 { @put_down(person, is_done: true) }
+  for _ in 0..@model.jobs.size {
+    @rest()
+    at = @model.jobs.find_where(job => @model.may_take(parent, job)) else break
+    @try_to_take(parent, at)
+    @put_down(parent, is_done: true)
+  }
+
+  @rest()
+  @compare(parent)
+  expect @model.jobs.all(job => job.is_done)
+}
+
+test "the server agrees with a plain model, and the cleaning always ends" with scenarios {
+  set_time_limit(3m)
+  var rng = random.new(each(1..=8))
+  play(() => {
+    home = new_home()
+    var game = Game { people: [copy home.yuki, added("Ken", :adult), added("Hana", :child)], home }
+    for _ in 0..150 { game.take_a_step(edit rng) }
+    game.finish_everything()
+  })
+}
