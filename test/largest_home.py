@@ -1,0 +1,91 @@
+#!/usr/bin/env python3
+"""Fills the built server with the 300 jobs that a home may have, in the two shapes that cost the
+most, and checks that every screen's query still answers, with the right counts."""
+import contextlib
+import http.cookiejar
+import json
+import os
+import subprocess
+import time
+import urllib.error
+import urllib.request
+
+URL = os.environ["URL"]
+client = urllib.request.build_opener(
+    urllib.request.ProxyHandler({}), urllib.request.HTTPCookieProcessor(http.cookiejar.CookieJar())
+)
+
+
+def call(name, /, **arguments):
+    body = json.dumps(arguments).encode()
+    request = urllib.request.Request(f"{URL}/_calls/{name}", body, {"content-type": "application/json"})
+    with client.open(request, timeout=30) as reply:
+        return json.loads(reply.read() or "null")
+
+
+@contextlib.contextmanager
+def new_server(folder):
+    settings = {"DATA": folder, "ADMIN_NAME": "Yuki", "ADMIN_PASSWORD": "a-password"}
+    with subprocess.Popen([os.environ["PROGRAM"]], env=os.environ | settings, stderr=subprocess.DEVNULL) as server:
+        try:
+            for _ in range(300):
+                with contextlib.suppress(OSError), client.open(f"{URL}/healthz"):
+                    break
+                time.sleep(0.1)
+            call("account/sign_in", name="Yuki", password="a-password")
+            yield
+        finally:
+            server.terminate()
+
+
+def add_surfaces():
+    """Returns 300 surfaces, each with its room's id."""
+    for number in range(10):
+        room_id = call("rooms/add", name=f"Room {number}", kind="other")
+        was = call("rooms/one", id=room_id)["form"]
+        rows = [{"id": f"new-{i}", "name": f"Surface {i}"} for i in range(30)]
+        call("rooms/update", id=room_id, change={"was": was, "now": was | {"surfaces": rows}})
+    return [it | {"room_id": room["id"]} for room in call("rooms/list") for it in room["form"]["surfaces"]]
+
+
+def add_job(surface, dirties):
+    form = {"title": "Scrub " * 13, "room_id": surface["room_id"], "surface": surface["name"], "needs_adult": False}
+    call("plan/add", form=form | {"dirties": [it["id"] for it in dirties]})
+
+
+def timed(name, /, **arguments):
+    start = time.monotonic()
+    result = call(name, **arguments)
+    print(f"{name}: {time.monotonic() - start:.2f} s, {len(json.dumps(result)) // 1000} KB")
+    return result
+
+
+def check_screens(ready, last_step):
+    assert len(timed("my_job/get")["offers"]) == ready
+    assert len(timed("board/waiting")) == 300 - ready
+    assert max(job["step"] for job in timed("plan/overview")["jobs"]) == last_step
+    rooms = timed("board/home")
+    assert sum(len(room["statuses"]) for room in rooms) == 300
+    assert len(timed("board/inside", room_id=rooms[0]["id"])["jobs"]) == len(rooms[0]["statuses"])
+
+
+# One long chain, in which each job dirties the next twenty.
+with new_server("chain"):
+    surfaces = add_surfaces()
+    for at, surface in enumerate(surfaces):
+        add_job(surface, surfaces[at + 1 : at + 21])
+    check_screens(ready=1, last_step=300)
+
+    try:
+        add_job(surfaces[0], [])
+        raise AssertionError("a job over the limit was accepted")
+    except urllib.error.HTTPError as refusal:
+        assert "up to 300 jobs" in json.load(refusal)["message"]
+
+# Half of the jobs each wait for all of the other half.
+with new_server("crowd"):
+    surfaces = add_surfaces()
+    for at in range(150):
+        add_job(surfaces[at % 20], [])
+        add_job(surfaces[100 + at], surfaces[:20])
+    check_screens(ready=150, last_step=2)
