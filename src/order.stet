@@ -58,6 +58,8 @@ fn dirtied_by_rest(jobs: Map<Text, Job>, placed: Map<Text, Int>) -> Set<Text> {
 }
 
 pub fn has_loop(jobs: Map<Text, Job>) -> Bool {
+  claim result == any id, _ in jobs { not steps(jobs).has(id) }
+
   placed = steps(jobs)
   jobs.any((id, _) => not placed.has(id))
 }

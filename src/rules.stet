@@ -1,6 +1,5 @@
 // The tests behind `State.rules`, each of which compares the State before a change and after it.
-// They don't ask the schedule or access.stet, so that one slip can't get into both a mutation and
-// the rule that would catch it.
+// They don't ask access.stet, so that one slip can't get into both a mutation and its rule.
 import ./job { Details, Job }
 import ./state { State }
 
@@ -39,16 +38,30 @@ pub fn takes_turns(before: State, after: State, person_id: Str, is_parent: Bool)
   })
 }
 
+// This is the brief's own rule, and doesn't depend on the schedule's being right.
 pub fn waits_for_its_surface(before: State, after: State, now: Moment) -> Bool {
   after.jobs.all_changes(before.jobs, (_, was, changed) => {
-    job = was else return true
-    if job.progress is :held(_) or changed?.progress is not some(:held(_)) { return true }
-
-    surface_id = job.details.cleans
+    surface_id = just_taken(was, changed)?.details.cleans else return true
     (before.surfaces.get(surface_id)?.dry_at else now) <= now
       and before.all_jobs()
         .all((_, other) => other.progress is :done(_) or not other.details.dirties.has(surface_id))
   })
+}
+
+// The schedule asks for more. It also counts a job that's done but will have to be done again.
+pub fn takes_only_ready_jobs(before: State, after: State, now: Moment) -> Bool {
+  after.jobs.all_changes(before.jobs, (_, was, changed) => {
+    job = just_taken(was, changed) else return true
+    before.schedule(now).is_ready(job)
+  })
+}
+
+fn just_taken(was: Job?, changed: Job?) -> Job? {
+  if changed?.progress is some(:held(_)) and was?.progress is not some(:held(_)) {
+    was
+  } else {
+    none
+  }
 }
 
 pub fn starts_drying(before: State, after: State, now: Moment) -> Bool {

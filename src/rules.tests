@@ -145,6 +145,19 @@ test "a job is only taken once its surface is dry and will stay clean" {
   ) == (left == 0s)
 }
 
+test "a job isn't taken while one that dirties it has to be done again" {
+  cobweb = each(Progress.open, done_by("jiro"))
+  is_accepted = is_allowed_after(
+    db => {
+      db.set("dust", done_by("jiro"))
+      db.jobs.put("cobweb", job("door", ["lamp"], cobweb))
+    },
+    "hana",
+    db => db.set("mop", held_by("hana")),
+  )
+  expect is_accepted == (cobweb is :done(_))
+}
+
 test "a surface dries for as long as its job says" {
   var wax = job("door", [], held_by("hana"))
   wax.details.drying_minutes = 30

@@ -85,6 +85,12 @@ pub State is saved_state.Stored {
     )
     proved require kept_waiting
 
+    kept_readiness = tx.keeps_rule(
+      "only a job that's ready is taken",
+      rules.takes_only_ready_jobs(before, after, tx.now),
+    )
+    proved require kept_readiness
+
     kept_drying = tx.keeps_rule(
       "a surface dries for as long as its job says, unless a parent says that it's dry",
       rules.starts_drying(before, after, tx.now)
@@ -138,7 +144,12 @@ pub fn State.surfaces_in(self, room_id: Str) -> Map<Text, Surface> {
   @surfaces.all_with_key(it => it.room, room_id).to_map()
 }
 
-pub fn State.all_jobs(self) -> Map<Text, Job> { @jobs.all().to_map() }
+pub fn State.all_jobs(self) -> Map<Text, Job> {
+  // The rules and the mutations both call this, so only this claim would notice a mistake in it.
+  claim every id: Text { result.get(id) == @jobs.row(id) }
+
+  @jobs.all().to_map()
+}
 
 pub fn State.schedule(self, now: Moment) -> Schedule {
   Schedule(@all_jobs(), @surfaces.all().to_map(), now)
@@ -146,6 +157,12 @@ pub fn State.schedule(self, now: Moment) -> Schedule {
 
 // The job that this person has in hand, and its id.
 pub fn State.job_held_by(self, person_id: Str) -> (Text, Job)? {
+  claim every id: Text {
+    if @jobs.row(id) is some(job) and job.progress is :held(turn) and turn.person_id == person_id {
+      result?.0 == id
+    }
+  }
+
   @jobs.find(it => it.holder, person_id)
 }
 
