@@ -109,3 +109,46 @@ test "an empty home says so on each screen" with scenarios, test_tabs {
     expect tab.is_visible("No job is waiting for anything.")
   })
 }
+
+test "a room isn't dry, and nor is the home, until its last surface is" with scenarios, test_tabs {
+  play(() => {
+    home = new_home()
+    home.do_job(home.yuki, home.list_job("Wax", "Floor", drying_minutes: 40))
+    home.do_job(home.yuki, home.list_job("Wash", "Windows", drying_minutes: 10))
+    tab = home.yuki.open_tab("/")
+    expect tab.is_visible("Everything will be dry at 9:40 AM.")
+    tab.click("Rooms")
+    expect summaries(tab) == ["Drying until 9:40 AM"]
+  })
+}
+
+test "a job in hand isn't counted as done, and its holder is offered no other"
+    with scenarios, test_tabs {
+  play(() => {
+    home = new_home()
+    (_, _) = (home.list_job("Mop", "Floor"), home.list_job("Wash", "Windows"))
+    home.start(home.yuki, home.list_job("Dust", "Ceiling", ["Floor"]))
+    home.do_job(added("Hana", :child), home.list_job("Sort", "Shelves"))
+    tab = home.yuki.open_tab("/rooms")
+    expect summaries(tab) == ["1 of 4 done"]
+    for at, color in ["is-done", "is-held", "is-ready", "is-waiting"] {
+      expect tab.count(css(".marks span:nth-child({at + 1}).{color}")) == 1
+    }
+
+    tab.visit("/rooms/{home.room_id}")
+    expect tab.is_visible("Your job") and not tab.is_visible("Take Wash")
+  })
+}
+
+test "a job that will be redone is waiting too, and names the other room"
+    with scenarios, test_tabs {
+  play(() => {
+    home = new_home()
+    porch = helpers.Home { ..home, room_id: home.yuki.send(Server.rooms.add("Porch", :outside)) }
+    home.do_job(home.yuki, home.list_job("Polish", "Windows"))
+    _ = porch.list_job("Hose", "Railing", ["Windows"])
+    tab = home.yuki.open_tab("/waiting")
+    expect tab.texts(css(".job h3")) == ["Polish"]
+    expect tab.texts(css(".waits li")) == ["Hose (Porch) would dirty it."]
+  })
+}

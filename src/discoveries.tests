@@ -6,6 +6,7 @@ import ./helpers { new_home, offered_to, pick_dirtied }
 import ./main { play }
 import ./my_job
 import ./board
+import ./rooms
 
 test "a child finds mold, which an adult removes, and the floor is mopped again"
     with scenarios, test_tabs {
@@ -95,5 +96,17 @@ test "a discovery that would loop through a finished job is refused" with scenar
     home.do_job(home.yuki, home.list_job("Dust", "Ceiling", ["Floor"]))
     finding = Server.discoveries.add(home.form("Stain", "Floor", ["Ceiling"]))
     expect added("Ken", :adult).send(finding) fails e and e.message.contains("forever")
+  })
+}
+
+test "the form for a discovery starts in the room where its finder is working"
+    with scenarios, test_tabs {
+  play(() => {
+    home = new_home()
+    porch = helpers.Home { ..home, room_id: home.yuki.send(Server.rooms.add("Porch", :outside)) }
+    home.start(home.yuki, porch.list_job("Hose", "Railing"))
+    tab = home.yuki.open_tab("/")
+    tab.click("I found something")
+    expect tab.value("Room") == porch.room_id
   })
 }

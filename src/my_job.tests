@@ -1,8 +1,11 @@
 import test_tabs { BrowserTab, css }
-import server/scenarios { becomes_true, wait }
+import server/scenarios { becomes_true, kill, start, wait }
+import ../share/roles { Role }
+import ./account { signed_in }
 import ./family { added }
 import ./helpers { new_home }
 import ./main { play }
+import ./sample
 
 pub fn heading(tab: BrowserTab) -> Text { tab.texts(css("h1")).join(" | ") }
 
@@ -20,6 +23,7 @@ test "a child works down from the ceiling, and is never shown the adult's job"
     for done, title in ["Dust", "Wipe", "Mop"] {
       expect heading(tab) == title and tab.is_visible("{done} of 4 jobs done")
       expect tab.attribute(css(".sun"), "cy") == ["112", "93", "73"][done]
+      expect tab.attribute(css("progress"), "value") == "{done}"
       expect not tab.screen().contains("Wash outside")
       tab.click("I'll do it")
       expect tab.texts(css(".helpers small")) == [title] and tab.is_disabled("It's done")
@@ -71,6 +75,7 @@ test "the next job appears by itself once its surface is dry" with scenarios, te
     tab = home.yuki.open_tab("/")
     wait(19m)
     expect heading(tab) == "Time for a cup of tea"
+    expect tab.screen().contains("Every job that's left is taken or waiting.")
     expect becomes_true(70s, () => heading(tab) == "Wax again")
       and tab.is_visible("Dries for 10 min")
 
@@ -108,5 +113,45 @@ test "a long list of other jobs starts folded" with scenarios, test_tabs {
     expect heading(tab) == "Job 7"
       and tab.is_visible("You're doing")
       and tab.count(css(".other-offers")) == 0
+  })
+}
+
+test "a job stays in hand through a restart, and an outage is explained" with scenarios, test_tabs {
+  play(() => {
+    home = new_home()
+    home.start(home.yuki, home.list_job("Dust", "Ceiling"))
+    tab = home.yuki.open_tab("/")
+    wait(1s)
+    kill()
+    tab.click("It's done")
+    wait(1m)
+    expect tab.screen().contains("your change may not have been saved")
+      and tab.is_visible("You're doing")
+
+    start([])
+    expect becomes_true(1m, () => tab.screen().contains("wasn't saved"))
+    tab.click("It's done")
+    expect becomes_true(30s, () => heading(tab) == "Ready for the New Year")
+  })
+}
+
+test "only a parent is shown the way to the plan and the family" with scenarios, test_tabs {
+  play(() => {
+    who = each(Role.child, Role.adult, Role.parent)
+    tab = added("Ken", who).open_tab("/")
+    extra: List<Text> = if who is :parent { ["Plan", "Family"] } else { [] }
+    expect tab.texts(css("nav a")) == ["My job", "Rooms", "Waiting"] + extra
+    tab.visit("/plan")
+    expect (heading(tab) == "You don't have permission to do that.") == (who is not :parent)
+  })
+}
+
+test "a child who presses things at random breaks nothing" with scenarios, test_tabs {
+  set_time_limit(3m)
+  play(() => {
+    signed_in("Yuki").send(Server.sample.load())
+    hana = added("Hana", :child)
+    hana.open_tab("/").run_random_steps(60)
+    expect signed_in("Yuki").send(Server.my_job.get()).job_count >= 26
   })
 }

@@ -16,6 +16,8 @@ test "a loop is refused, by name, and leaves nothing behind" with scenarios {
         == "These jobs would wait on each other forever: “Sweep” would wait for “Wipe”, which waits for “Dust”, which waits for “Sweep”. Change what one of them dirties."
     expect home.list_job("Sweep", "floor", ["Floor"]) fails e
       and e.message.contains("would wait for itself")
+    expect home.list_job("Wash", "Windows", ["Floor", "Floor"]) fails e
+      and e.message == "Choose each surface only once."
     expect stored_rows("jobs").size == 2
   })
 }

@@ -4,6 +4,7 @@ import ./family { added, id_of }
 import ./helpers { new_home, offered_to }
 import ./main { play }
 import ./plan
+import ./my_job
 
 test "of four people who reach for a job at once, one gets it" with scenarios {
   play(() => {
@@ -142,5 +143,29 @@ test "a job is finished once, even if the server crashes or its disk fails" with
     _ = simulate(() => same_call.post_call(Server.work.finish(seen)))
     _ = same_call.send(Server.work.finish(seen))
     expect home.seen(id).value.revision == seen.value.revision + 1
+  })
+}
+
+test "a job that a child may do stays with someone who is made a child" with scenarios {
+  play(() => {
+    (home, ken) = (new_home(), added("Ken", :adult))
+    home.start(ken, home.list_job("Dust", "Ceiling"))
+    home.yuki.send(Server.family.set_role(id_of("Ken"), :child))
+    expect ken.send(Server.my_job.get()).in_hand?.title == "Dust"
+  })
+}
+
+test "a note from handing a job back lasts until it's done" with scenarios {
+  play(() => {
+    home = new_home()
+    id = home.list_job("Dust", "Ceiling")
+    home.start(home.yuki, id)
+    home.yuki.send(Server.work.hand_back(home.seen(id), "No cloth"))
+    home.start(home.yuki, id)
+    expect home.yuki.send(Server.my_job.get()).in_hand?.handed_back?.note == "No cloth"
+
+    finished = home.yuki.send(Server.work.finish(home.seen(id)))
+    home.yuki.send(Server.work.reopen(Seen.of(finished)))
+    expect home.yuki.send(Server.my_job.get()).offers[0].card.handed_back is none
   })
 }
