@@ -70,13 +70,19 @@ export mutation add(
 export mutation new_link(parent: Staff, edit _db: State, edit tx: Tx, id: Text) -> ShownOnce {
   member = someone_else(parent, tx, id)
   if member.disabled { fail calls.invalid("Let them back in first.") }
-  if member.role >= parent_rank {
-    fail calls.forbidden("A parent can't be given a new link. Make them an adult first.")
+  if member.role >= parent_rank and not member.invited {
+    fail calls.forbidden("To replace a parent's password, first make them an adult.")
   }
 
-  members.set_password(edit tx, id, members.no_password(), members.as_staff(parent), database)
-  (_, code) =
-    password_reset.invite_by_hand(edit tx, member.name, members.as_staff(parent), database)
+  // Nobody may invite an equal, so a parent who has lost their first link steps down for a moment.
+  permission = members.as_staff(parent)
+  members.set_role(edit tx, id, Role.adult.rank, permission, database)
+  if not member.invited {
+    members.set_password(edit tx, id, members.no_password(), permission, database)
+  }
+
+  (_, code) = password_reset.invite_by_hand(edit tx, member.name, permission, database)
+  members.set_role(edit tx, id, member.role, permission, database)
   backend.show_once(code)
 }
 

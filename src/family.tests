@@ -87,6 +87,18 @@ test "a new link replaces a forgotten password, but not a parent's" with scenari
   })
 }
 
+test "a parent who has lost their first link gets another, and the old one ends" with scenarios {
+  play(() => {
+    yuki = signed_in("Yuki")
+    lost = yuki.send(Server.family.add("Ken", :parent))
+    code = yuki.send(Server.family.new_link(id_of("Ken")))
+    expect anonymous().send(Server.account.choose_password(lost, "a-password")) fails e
+      and e.code == "bad-link"
+    anonymous().send(Server.account.choose_password(code, "a-password"))
+    expect signed_in("Ken").send(Server.account.me()).role is :parent
+  })
+}
+
 test "a parent can't change their own account" with scenarios {
   play(() => {
     (yuki, id) = (signed_in("Yuki"), id_of("Yuki"))
