@@ -26,7 +26,7 @@ pub view SignInForm() {
       />
       <button class="primary">"Sign in"</button>
     </form>
-    <small class="muted">"New here, or lost your password? Ask a parent for a link."</small>
+    <small class="muted">"No password? Ask a parent for a link."</small>
   </div>
 }
 
