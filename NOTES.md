@@ -6,6 +6,7 @@ The brief is silent on these. Each says what the app does today.
 - **What if new work would dirty something that's already clean?** The clean job has to be done again afterward, and so do any finished jobs that it would dirty in turn. If the new work is removed before it's done, they count as finished again.
 - **Can a finished job be part of a loop?** Yes. It would have to be done again, so such a loop would never end either, and it's refused.
 - **Who says whether a child's discovery needs an adult?** It needs one until a parent changes it, since a child may not know that mold takes bleach.
+- **May a parent end a drying time early?** Yes, since a futon dries sooner in the sun, and a time can be mistyped. Nobody else can.
 - **Is it for one family or many?** One server is one home.
 - **Should it be in Japanese?** The screens are in English, as the brief is. Names and jobs can be written in any language.
 
@@ -32,3 +33,31 @@ The brief is silent on these. Each says what the app does today.
 6. Nobody takes or finishes a job in someone else's name.
 7. A room is never called finished while it has work left, is still drying, or would be dirtied by unfinished work.
 8. Nobody outside the family sees or changes anything.
+
+## Other rules that people will notice
+
+### Taking jobs
+- A person holds one job at a time. They can choose any ready job that suits them, and not only the first.
+- A job also waits while someone is cleaning its surface or one that it would dirty, and while one that it would dirty is drying.
+- The first job offered is chosen by these, in order: not one that this person handed back; not one that would wet a surface that has other work left; an adult's job, for an adult; the one that most jobs wait for; the one that dries longest; the one that was listed first.
+- If new work would dirty what someone is cleaning, they're warned. They may hand the job back, or finish it and have it redone later.
+- A note that's left with a handed-back job stays until the job is done.
+- Someone who is locked out loses the job that they hold. Someone who is made a child loses it if it's an adult's.
+- A person's score counts each time that they finished a job, even if it was dirtied again. Marking it as not done, or removing it, takes that away.
+
+### Drying
+- Drying starts when a job is marked done, and can last up to a day. It goes on if that job is then marked as not done, or removed.
+
+### Planning
+- A job can only be changed while it's still to do, and can't be removed while someone has it.
+- A surface that a job cleans is added to its room if the name is new. Names that differ only in case are the same.
+- A surface can't be removed while a job cleans or dirties it. Removing a room removes its jobs, unless someone has one, or another room's job dirties that room.
+- A surface that's dirtied and has no job doesn't keep its room from finishing once the dirtying is done. The plan warns the parent of it.
+- A home has up to 40 rooms, 30 surfaces in each, and 300 jobs. A job dirties up to 20 surfaces.
+- The sample only goes in a home that has no rooms.
+- Starting the next year undoes every job, and removes the discoveries and the scores. It's refused while someone has a job.
+
+### Accounts
+- A person signs in with their name, which can't be changed. Their link works once, within a week.
+- A new link ends a person's old password. To give one to a parent who has a password, another parent first makes them an adult.
+- Nobody changes their own role. Only someone who has never signed in can be removed, and anyone else is locked out instead.

@@ -17,7 +17,8 @@ import ./family
 import ./routes
 import ./state { database }
 
-// Only a Viewer, which takes a signed-in member of the family, can read anyone's name.
+// Only a Viewer, which takes a signed-in member of the family, can look inside the table of names.
+// This doesn't cover the accounts, which have those names too.
 claim never uses private_rows.read_as except [access.viewer_for]
 
 fn main() {
