@@ -24,66 +24,94 @@ fn sample_state() -> State {
 
 const start = Moment.epoch()
 
-fn is_allowed(person_id: Str, make_edit: fn(edit State)) -> Bool {
-  is_allowed_after(_ => {}, person_id, make_edit)
+table Rule | wording: Str {
+  family   | "only a parent changes the family or the rooms"
+  plan     | "only a parent changes the plan, apart from discoveries"
+  turns    | "people take and finish jobs for themselves, one holder at a time"
+  waiting  | "a job is only taken once its surface is dry and will stay clean"
+  ready    | "only a job that's ready is taken"
+  drying   | "a surface dries for as long as its job says, unless a parent says that it's dry"
+  dirt     | "what a job dirties is no longer done"
+  loops    | "no jobs wait on each other forever"
+  children | "a child never holds an adult's job"
+  exists   | "a job's surfaces, and their rooms, exist"
 }
 
-fn is_allowed_after(set_up: fn(edit State), person_id: Str, make_edit: fn(edit State)) -> Bool {
+fn Rule.allows(self, person_id: Str, make_edit: fn(edit State)) -> Bool {
+  @allows_after(_ => {}, person_id, make_edit)
+}
+
+// The test fails if another rule refuses the change, since that would hide a gap in this one.
+fn Rule.allows_after(
+  self,
+  set_up: fn(edit State),
+  person_id: Str,
+  make_edit: fn(edit State),
+) -> Bool {
   var before = sample_state()
   set_up(edit before)
   rank = if person_id == "yuki" { parent_rank } else { 0 }
   var after = copy before, tx = saved_state.fake_tx(person_id, start, rank)
   make_edit(edit after)
   saved_state.run_rules(before, after, edit tx)
-  tx.broken_rule is none
+  broken = tx.broken_rule else return true
+  expect broken.text() == @wording
+  false
 }
 
 test "only a parent changes the family or the rooms" {
   who = each("yuki", "jiro", "hana")
   is_parent = who == "yuki"
-  expect is_allowed(who, db => db.ages.put("hana", :adult)) == is_parent
-  expect is_allowed(who, db => db.names.put(who, Private(whole_family, Text("Ken")))) == is_parent
-  expect is_allowed(who, db => db.rooms.put("bath", Room { name: "Bath", kind: :bath }))
+  expect Rule.family.allows(who, db => db.ages.put("hana", :adult)) == is_parent
+  expect Rule.family.allows(who, db => db.names.put(who, Private(whole_family, Text("Ken"))))
+    == is_parent
+  expect Rule.family.allows(who, db => db.rooms.put("bath", Room { name: "Bath", kind: :bath }))
     == is_parent
 }
 
 test "only a parent changes the plan" {
   who = each("yuki", "jiro", "hana")
   is_parent = who == "yuki"
-  expect is_allowed(who, db => db.jobs.put("wipe", job("door"))) == is_parent
-  expect is_allowed(who, db => db.jobs.put("dust", job("lamp"))) == is_parent
-  expect is_allowed(who, db => db.jobs.remove("dust")) == is_parent
+  expect Rule.plan.allows(who, db => db.jobs.put("wipe", job("door"))) == is_parent
+  expect Rule.plan.allows(who, db => db.jobs.put("dust", job("lamp"))) == is_parent
+  expect Rule.plan.allows(who, db => db.jobs.remove("dust")) == is_parent
 }
 
 test "anyone adds a discovery in their own name, and a child's needs an adult" {
   (who, finder, needs_adult) = (each("jiro", "hana"), each("jiro", "hana"), each(true, false))
   var found = Job { ..job("door"), found_by: finder }
   found.details.needs_adult = needs_adult
-  expect is_allowed(who, db => db.jobs.put("mold", found))
+  expect Rule.plan.allows(who, db => db.jobs.put("mold", found))
     == (who == finder and (who == "jiro" or needs_adult))
-  expect is_allowed_after(db => db.jobs.put("mold", found), who, db => db.jobs.remove("mold"))
+  expect Rule.plan.allows_after(db => db.jobs.put("mold", found), who, db => db.jobs.remove("mold"))
     == (who == finder)
-  expect not is_allowed(who, db => db.jobs.put("mop", Job { ..job("floor"), found_by: who }))
+  expect not Rule.plan.allows(who, db => db.jobs.put("mop", Job { ..job("floor"), found_by: who }))
 }
 
 test "anyone adds a surface, but only a parent renames or removes one" {
   nook = Surface { room_id: "hall", name: "Nook" }
-  expect is_allowed("hana", db => db.surfaces.put("nook", nook))
-  expect not is_allowed("hana", db => db.surfaces.put("door", nook))
-  expect not is_allowed("hana", db => db.surfaces.remove("door"))
+  expect Rule.family.allows("hana", db => db.surfaces.put("nook", nook))
+  expect not Rule.family.allows("hana", db => db.surfaces.put("door", nook))
+  expect not Rule.family.allows("hana", db => db.surfaces.remove("door"))
 }
 
 test "no jobs wait on each other forever" {
-  expect is_allowed("yuki", db => db.jobs.put("beat", job("door", ["lamp"])))
-  expect not is_allowed("yuki", db => db.jobs.put(each("mop", "beat"), job("floor", ["lamp"])))
+  expect Rule.loops.allows("yuki", db => db.jobs.put("beat", job("door", ["lamp"])))
+  expect not Rule.loops.allows(
+    "yuki",
+    db => db.jobs.put(each("mop", "beat"), job("floor", ["lamp"])),
+  )
 }
 
 test "a job's surfaces, and their rooms, exist" {
-  expect is_allowed("yuki", db => db.surfaces.remove("door"))
-  expect not is_allowed("yuki", db => db.surfaces.remove("lamp"))
-  expect not is_allowed("yuki", db => db.jobs.put("wipe", each(job("roof"), job("door", ["roof"]))))
-  expect not is_allowed("yuki", db => db.rooms.remove("hall"))
-  expect not is_allowed("yuki", db => db.surfaces.put("roof", Surface {
+  expect Rule.exists.allows("yuki", db => db.surfaces.remove("door"))
+  expect not Rule.exists.allows("yuki", db => db.surfaces.remove("lamp"))
+  expect not Rule.exists.allows(
+    "yuki",
+    db => db.jobs.put("wipe", each(job("roof"), job("door", ["roof"]))),
+  )
+  expect not Rule.exists.allows("yuki", db => db.rooms.remove("hall"))
+  expect not Rule.exists.allows("yuki", db => db.surfaces.put("roof", Surface {
     room_id: "attic",
     name: "Roof",
   }))
@@ -102,11 +130,11 @@ fn State.wet(edit self, id: Str, dry_at: Moment?) {
 
 test "people take and finish jobs for themselves" {
   who = each("yuki", "hana")
-  expect is_allowed(who, db => db.set("dust", held_by("hana"))) == (who == "hana")
-  expect not is_allowed(who, db => db.set("dust", done_by(who)))
+  expect Rule.turns.allows(who, db => db.set("dust", held_by("hana"))) == (who == "hana")
+  expect not Rule.turns.allows(who, db => db.set("dust", done_by(who)))
 
   finisher = each("yuki", "hana")
-  expect is_allowed_after(
+  expect Rule.turns.allows_after(
     db => db.set("dust", held_by("hana")),
     who,
     db => db.set("dust", done_by(finisher)),
@@ -115,30 +143,36 @@ test "people take and finish jobs for themselves" {
 
 test "a job that someone holds goes to nobody else" {
   who = each("yuki", "jiro", "hana")
-  expect not is_allowed_after(
+  expect not Rule.turns.allows_after(
     db => db.set("dust", held_by("hana")),
     who,
     db => db.set("dust", held_by("jiro")),
   )
-  expect not is_allowed_after(
+
+  // Anyone but a parent is stopped sooner, since removing a job changes the plan.
+  against_removal = if who == "yuki" { Rule.turns } else { Rule.plan }
+  expect not against_removal.allows_after(
     db => db.set("dust", held_by("hana")),
     who,
     db => db.jobs.remove("dust"),
   )
-  expect is_allowed_after(db => db.set("dust", held_by("hana")), who, db => db.set("dust", :open))
-    == (who != "jiro")
+  expect Rule.turns.allows_after(
+    db => db.set("dust", held_by("hana")),
+    who,
+    db => db.set("dust", :open),
+  ) == (who != "jiro")
 }
 
 test "a job is only taken once its surface is dry and will stay clean" {
   dusting = each(Progress.open, held_by("jiro"), done_by("jiro"))
-  expect is_allowed_after(
+  expect Rule.waiting.allows_after(
     db => db.set("dust", dusting),
     "hana",
     db => db.set("mop", held_by("hana")),
   ) == (dusting is :done(_))
 
   left = each(0s, 1ms)
-  expect is_allowed_after(
+  expect Rule.waiting.allows_after(
     db => db.wet("lamp", start + left),
     "hana",
     db => db.set("dust", held_by("hana")),
@@ -147,7 +181,7 @@ test "a job is only taken once its surface is dry and will stay clean" {
 
 test "a job isn't taken while one that dirties it has to be done again" {
   cobweb = each(Progress.open, done_by("jiro"))
-  is_accepted = is_allowed_after(
+  is_accepted = Rule.ready.allows_after(
     db => {
       db.set("dust", done_by("jiro"))
       db.jobs.put("cobweb", job("door", ["lamp"], cobweb))
@@ -162,7 +196,7 @@ test "a surface dries for as long as its job says" {
   var wax = job("door", [], held_by("hana"))
   wax.details.drying_minutes = 30
   dry_at = each(none, some(start + 29m), some(start + 30m))
-  is_accepted = is_allowed_after(db => db.jobs.put("wax", wax), "hana", db => {
+  is_accepted = Rule.drying.allows_after(db => db.jobs.put("wax", wax), "hana", db => {
     db.set("wax", done_by("hana"))
     db.wet("door", dry_at)
   })
@@ -172,13 +206,16 @@ test "a surface dries for as long as its job says" {
 
 test "only a parent cuts a drying time short" {
   (who, sooner) = (each("yuki", "jiro"), each(none, some(start + 1m)))
-  expect is_allowed_after(db => db.wet("floor", start + 1h), who, db => db.wet("floor", sooner))
-    == (who == "yuki")
+  expect Rule.drying.allows_after(
+    db => db.wet("floor", start + 1h),
+    who,
+    db => db.wet("floor", sooner),
+  ) == (who == "yuki")
 }
 
 test "what a job dirties is no longer done" {
   mopping = each(Progress.open, done_by("jiro"))
-  is_accepted = is_allowed_after(
+  is_accepted = Rule.dirt.allows_after(
     db => {
       db.set("mop", done_by("jiro"))
       db.set("dust", held_by("hana"))
@@ -196,19 +233,19 @@ test "a child never holds an adult's job" {
   var bleach = job("door")
   bleach.details.needs_adult = true
   who = each("jiro", "hana", "stranger")
-  expect is_allowed_after(
+  expect Rule.children.allows_after(
     db => db.jobs.put("bleach", bleach),
     who,
     db => db.set("bleach", held_by(who)),
   ) == (who == "jiro")
 
   in_hand = Job { ..bleach, progress: held_by("jiro") }
-  expect not is_allowed_after(
+  expect not Rule.children.allows_after(
     db => db.jobs.put("bleach", in_hand),
     "yuki",
     db => db.ages.put("jiro", :child),
   )
-  expect not is_allowed_after(
+  expect not Rule.children.allows_after(
     db => db.jobs.put("bleach", in_hand),
     "yuki",
     db => db.ages.remove("jiro"),
