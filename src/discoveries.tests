@@ -7,6 +7,7 @@ import ./main { play }
 import ./my_job
 import ./board
 import ./rooms
+import ./work
 
 test "a child finds mold, which an adult removes, and the floor is mopped again"
     with scenarios, test_tabs {
@@ -63,6 +64,17 @@ test "once a parent has changed a child's discovery, the child may take it but n
     _ = home.yuki.send(Server.plan.update(id, Edit.of(JobForm { ..form, needs_adult: true }, form)))
     expect hana.send(Server.plan.remove(home.seen(id))) fails e and e.kind is :forbidden
     expect offered_to(hana) == ["Crumbs"]
+  })
+}
+
+test "a discovery that was taken and handed back can't be removed by its finder" with scenarios {
+  play(() => {
+    (home, ken) = (new_home(), added("Ken", :adult))
+    id = ken.send(Server.discoveries.add(home.form("Mold", "Wall"))).id
+    home.start(ken, id)
+    ken.send(Server.work.hand_back(home.seen(id), ""))
+    expect ken.send(Server.plan.remove(home.seen(id))) fails e
+      and e.message == "Only a parent can remove that job."
   })
 }
 

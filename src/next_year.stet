@@ -43,6 +43,9 @@ fn start_over(edit db: State) {
 
 spec fn is_fresh_or_gone(was: Job?, now: Job?) -> Bool {
   if now is some(fresh) {
-    was is some(job) and fresh.progress is :open and identical(fresh.details, job.details)
+    was is some(job)
+      and fresh.progress is :open
+      and identical(fresh.details, job.details)
+      and fresh.revision > job.revision
   }
 }

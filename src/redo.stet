@@ -41,6 +41,7 @@ spec fn is_reopened_if_spoiled(finished: Job, was: Job?, now: Job?) -> Bool {
       and reopened.progress is :open
       and identical(reopened.details, job.details)
       and reopened.found_by == job.found_by
+      and reopened.revision > job.revision
   } else {
     identical(was, now)
   }

@@ -13,13 +13,23 @@ pub fn leaves_household_alone(before: State, after: State) -> Bool {
     })
 }
 
-// Apart from adding a discovery in their own name, or removing one.
+// Apart from adding a discovery in their own name, or removing one that has never been taken or
+// changed. `counts_revisions` is what makes revision 0 mean that.
 pub fn leaves_plan_alone(before: State, after: State, person_id: Str) -> Bool {
   is_adult = before.ages.get(person_id) is some(:adult)
   after.jobs.all_changes(before.jobs, (_, was, now) => match (was, now) {
     (none, some(added)) => added.found_by == person_id and (is_adult or added.details.needs_adult)
-    (some(removed), none) => removed.found_by == person_id and removed.progress is :open
+    (some(removed), none) =>
+      removed.found_by == person_id and removed.progress is :open and removed.revision == 0
     else => was?.details == now?.details and was?.found_by == now?.found_by
+  })
+}
+
+pub fn counts_revisions(before: State, after: State) -> Bool {
+  after.jobs.all_changes(before.jobs, (_, was, now) => match (was, now) {
+    (none, some(added)) => added.revision == 0
+    (some(earlier), some(later)) => later.revision > earlier.revision
+    (_, none) => true
   })
 }
 

@@ -32,6 +32,7 @@ table Rule | wording: Str {
   ready    | "only a job that's ready is taken"
   drying   | "a surface dries for as long as its job says, unless a parent says that it's dry"
   dirt     | "what a job dirties is no longer done"
+  revision | "a job starts at revision 0, and each change to it is a later one"
   loops    | "no jobs wait on each other forever"
   children | "a child never holds an adult's job"
   exists   | "a job's surfaces, and their rooms, exist"
@@ -73,7 +74,7 @@ test "only a parent changes the plan" {
   who = each("yuki", "jiro", "hana")
   is_parent = who == "yuki"
   expect Rule.plan.allows(who, db => db.jobs.put("wipe", job("door"))) == is_parent
-  expect Rule.plan.allows(who, db => db.jobs.put("dust", job("lamp"))) == is_parent
+  expect Rule.plan.allows(who, db => db.save_job("dust", job("lamp"))) == is_parent
   expect Rule.plan.allows(who, db => db.jobs.remove("dust")) == is_parent
 }
 
@@ -88,6 +89,30 @@ test "anyone adds a discovery in their own name, and a child's needs an adult" {
   expect not Rule.plan.allows(who, db => db.jobs.put("mop", Job { ..job("floor"), found_by: who }))
 }
 
+test "a finder can't remove their discovery once it has been taken or changed" {
+  who = each("yuki", "jiro")
+  is_accepted = Rule.plan.allows_after(
+    db => {
+      db.jobs.put("mold", Job { ..job("door"), found_by: "jiro" })
+      db.set("mold", each(Progress.open, done_by("jiro")))
+    },
+    who,
+    db => db.jobs.remove("mold"),
+  )
+  expect is_accepted == (who == "yuki")
+}
+
+test "a job starts at revision 0, and each change to it is a later one" {
+  revision = each(-1, 0, 1, 2)
+  expect Rule.revision.allows("yuki", db => db.jobs.put("wipe", Job { ..job("door"), revision }))
+    == (revision == 0)
+  expect Rule.revision.allows_after(
+    db => db.set("mop", :open),
+    "yuki",
+    db => db.jobs.put("mop", Job { ..job("door"), revision }),
+  ) == (revision == 2)
+}
+
 test "anyone adds a surface, but only a parent renames or removes one" {
   nook = Surface { room_id: "hall", name: "Nook" }
   expect Rule.family.allows("hana", db => db.surfaces.put("nook", nook))
@@ -97,10 +122,8 @@ test "anyone adds a surface, but only a parent renames or removes one" {
 
 test "no jobs wait on each other forever" {
   expect Rule.loops.allows("yuki", db => db.jobs.put("beat", job("door", ["lamp"])))
-  expect not Rule.loops.allows(
-    "yuki",
-    db => db.jobs.put(each("mop", "beat"), job("floor", ["lamp"])),
-  )
+  expect not Rule.loops.allows("yuki", db => db.jobs.put("beat", job("floor", ["lamp"])))
+  expect not Rule.loops.allows("yuki", db => db.save_job("mop", job("floor", ["lamp"])))
 }
 
 test "a job's surfaces, and their rooms, exist" {
@@ -121,7 +144,7 @@ fn held_by(person_id: Str) -> Progress { :held(Turn { person_id, at: start }) }
 fn done_by(person_id: Str) -> Progress { :done(Turn { person_id, at: start }) }
 
 fn State.set(edit self, id: Str, progress: Progress) {
-  _ = @jobs.update(id, it => { it.progress = progress })
+  @save_job(id, Job { ..(@jobs.get(id) else panic("no such job")), progress })
 }
 
 fn State.wet(edit self, id: Str, dry_at: Moment?) {

@@ -18,7 +18,8 @@ export mutation load(_: Staff, edit db: State, edit tx: Tx) {
     invariant identical(db, State { ..before, jobs: db.jobs })
     invariant every id: Text {
       (was, now) = (before.jobs.row(id), db.jobs.row(id))
-      identical(was, now) or (was is none and now is some(job) and job.progress is :open)
+      identical(was, now)
+        or (was is none and now is some(job) and job.progress is :open and job.revision == 0)
     }
 
     db.jobs.insert(tx.new_id(), Job { details })

@@ -103,6 +103,12 @@ pub State is saved_state.Stored {
       rules.undoes_what_it_dirties(before, after),
     )
     proved require kept_dirt
+
+    kept_revisions = tx.keeps_rule(
+      "a job starts at revision 0, and each change to it is a later one",
+      rules.counts_revisions(before, after),
+    )
+    proved require kept_revisions
   }
 
   // A new release also tests these on the rows that it starts with.
