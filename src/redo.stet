@@ -36,11 +36,12 @@ pub fn reopen_spoiled_by(edit db: State, finished: Job) {
 }
 
 spec fn is_reopened_if_spoiled(finished: Job, was: Job?, now: Job?) -> Bool {
-  if was is some(job) and finished.spoils(job) and job.progress is :done(_) {
+  if was is some(job) and finished.spoils(job) and job.progress is :done(turn) {
     now is some(reopened)
       and reopened.progress is :open
       and identical(reopened.details, job.details)
       and reopened.found_by == job.found_by
+      and reopened.done_before_by == job.done_before_by + [turn.person_id]
       and reopened.revision > job.revision
   } else {
     identical(was, now)

@@ -33,7 +33,7 @@ pub fn counts_revisions(before: State, after: State) -> Bool {
   })
 }
 
-// A job never goes straight from one person to another, and doesn't change while someone has it.
+// A job never goes straight from one person to another, and only changes while it's still to do.
 pub fn takes_turns(before: State, after: State, person_id: Str, is_parent: Bool) -> Bool {
   after.jobs.all_changes(before.jobs, (_, was, now) => match (was?.progress, now?.progress) {
     (some(:open), some(:held(taken))) =>
@@ -41,11 +41,38 @@ pub fn takes_turns(before: State, after: State, person_id: Str, is_parent: Bool)
     (some(:held(taken)), some(:done(finished))) => taken.person_id == person_id
       and finished.person_id == person_id
       and was?.details == now?.details
-    (some(:held(taken)), some(:open)) => taken.person_id == person_id or is_parent
+    (some(:held(taken)), some(:open)) =>
+      (taken.person_id == person_id or is_parent) and was?.details == now?.details
+    (some(:done(_)), some(:open)) => was?.details == now?.details
     (some(:held(_)), _) | (_, some(:held(_))) | (_, some(:done(_))) =>
       was?.progress == now?.progress and was?.details == now?.details
     else => true
   })
+}
+
+// Someone else's job is only undone by finishing one that dirties it, and they keep the credit.
+pub fn leaves_finished_work_alone(before: State, after: State, person_id: Str) -> Bool {
+  finished = finished_by(before, after, person_id)
+  after.jobs.all_changes(before.jobs, (_, was, changed) => {
+    job = changed else return true
+    earlier = was else return job.done_before_by.is_empty()
+    credits = earlier.done_before_by
+    if earlier.progress is :done(turn) and job.progress is not :done(_) {
+      if finished is some(details) and details.dirties.has(earlier.details.cleans) {
+        job.done_before_by == credits + [turn.person_id]
+      } else {
+        turn.person_id == person_id and job.done_before_by == credits
+      }
+    } else {
+      job.done_before_by == credits
+    }
+  })
+}
+
+// The job that this person had in hand before the change, if it's now done.
+fn finished_by(before: State, after: State, person_id: Str) -> Details? {
+  (id, job) = try before.job_held_by(person_id)
+  if after.jobs.get(id)?.progress is some(:done(_)) { job.details } else { none }
 }
 
 // This is the brief's own rule, and doesn't depend on the schedule's being right.

@@ -28,6 +28,7 @@ table Rule | wording: Str {
   family   | "only a parent changes the family or the rooms"
   plan     | "only a parent changes the plan, apart from discoveries"
   turns    | "people take and finish jobs for themselves, one holder at a time"
+  finished | "a finished job is only undone by its finisher, by a parent or by new dirt"
   waiting  | "a job is only taken once its surface is dry and will stay clean"
   ready    | "only a job that's ready is taken"
   drying   | "a surface dries for as long as its job says, unless a parent says that it's dry"
@@ -186,6 +187,64 @@ test "a job that someone holds goes to nobody else" {
   ) == (who != "jiro")
 }
 
+test "a job only changes while it's still to do" {
+  was = each(Progress.open, held_by("hana"), done_by("hana"))
+  now = each(Progress.open, copy was)
+  is_accepted = Rule.turns.allows_after(
+    db => db.set("dust", was),
+    "yuki",
+    db => db.save_job("dust", Job { ..job("door", [], now), revision: 1 }),
+  )
+  expect is_accepted == (was is :open)
+}
+
+// As when a finished job's surface is dirtied again.
+fn State.redo(edit self, id: Str, credited: List<Text>) {
+  @set(id, :open)
+  _ = @jobs.update(id, it => { it.done_before_by = credited })
+}
+
+test "only its finisher or a parent says that a job isn't done" {
+  who = each("yuki", "jiro", "hana")
+  is_accepted = Rule.finished.allows_after(
+    db => db.set("mop", done_by("hana")),
+    who,
+    db => db.set("mop", :open),
+  )
+  expect is_accepted == (who != "jiro")
+}
+
+test "finishing a job undoes only what it dirties, whose finisher keeps the credit" {
+  (surface, dusting) = (each("floor", "door"), each(done_by("hana"), Progress.open))
+  credited: List<Text> = each(["jiro"], [], ["hana"])
+  is_accepted = Rule.finished.allows_after(
+    db => {
+      db.jobs.put("mop", job(surface, [], done_by("jiro")))
+      db.set("dust", held_by("hana"))
+    },
+    "hana",
+    db => {
+      db.set("dust", dusting)
+      db.redo("mop", credited)
+    },
+  )
+  expect is_accepted == (surface == "floor" and dusting is :done(_) and credited == ["jiro"])
+}
+
+test "nobody adds to their own score, or takes from another's" {
+  credited: List<Text> = each(["jiro"], [], ["jiro", "hana"])
+  progress = each(Progress.open, done_by("hana"))
+  is_accepted = Rule.finished.allows_after(
+    db => db.jobs.put("mop", Job { ..job("floor", [], progress), done_before_by: ["jiro"] }),
+    "hana",
+    db => db.redo("mop", credited),
+  )
+  expect is_accepted == (credited == ["jiro"])
+
+  found = Job { ..job("door"), found_by: "jiro", done_before_by: credited }
+  expect Rule.finished.allows("jiro", db => db.jobs.put("mold", found)) == credited.is_empty()
+}
+
 test "a job is only taken once its surface is dry and will stay clean" {
   dusting = each(Progress.open, held_by("jiro"), done_by("jiro"))
   expect Rule.waiting.allows_after(
@@ -245,7 +304,7 @@ test "what a job dirties is no longer done" {
     },
     "hana",
     db => {
-      db.set("mop", mopping)
+      if mopping is :open { db.redo("mop", ["jiro"]) }
       db.set("dust", done_by("hana"))
     },
   )

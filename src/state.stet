@@ -79,6 +79,12 @@ pub State is saved_state.Stored {
     )
     proved require kept_turns
 
+    kept_finished = tx.keeps_rule(
+      "a finished job is only undone by its finisher, by a parent or by new dirt",
+      is_parent or rules.leaves_finished_work_alone(before, after, tx.user_id),
+    )
+    proved require kept_finished
+
     kept_waiting = tx.keeps_rule(
       "a job is only taken once its surface is dry and will stay clean",
       rules.waits_for_its_surface(before, after, tx.now),
@@ -167,6 +173,12 @@ pub fn State.job_held_by(self, person_id: Str) -> (Text, Job)? {
     if @jobs.row(id) is some(job) and job.progress is :held(turn) and turn.person_id == person_id {
       result?.0 == id
     }
+  }
+
+  claim if result is some((id, job)) {
+    identical(@jobs.row(id), some(job))
+      and job.progress is :held(turn)
+      and turn.person_id == person_id
   }
 
   @jobs.find(it => it.holder, person_id)
