@@ -110,6 +110,18 @@ pub fn starts_drying(before: State, after: State, now: Moment) -> Bool {
   })
 }
 
+// With `starts_drying`, this makes the time exact. Not even a parent can start one or add to it.
+pub fn dries_no_longer(before: State, after: State, person_id: Str, now: Moment) -> Bool {
+  finished = finished_by(before, after, person_id)
+  after.surfaces.all_changes(before.surfaces, (id, was, changed) => {
+    dry_at = changed?.dry_at else return true
+    (was?.dry_at is some(earlier) and dry_at <= earlier)
+      or (finished is some(details)
+        and details.cleans == id
+        and dry_at == now + 1m * details.drying_minutes)
+  })
+}
+
 pub fn goes_on_drying(before: State, after: State, now: Moment) -> Bool {
   after.surfaces.all_changes(before.surfaces, (_, was, changed) => {
     dry_at = was?.dry_at else return true

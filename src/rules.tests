@@ -277,13 +277,35 @@ test "a job isn't taken while one that dirties it has to be done again" {
 test "a surface dries for as long as its job says" {
   var wax = job("door", [], held_by("hana"))
   wax.details.drying_minutes = 30
-  dry_at = each(none, some(start + 29m), some(start + 30m))
+  dry_at = each(none, some(start + 30m - 1ms), some(start + 30m), some(start + 30m + 1ms))
   is_accepted = Rule.drying.allows_after(db => db.jobs.put("wax", wax), "hana", db => {
     db.set("wax", done_by("hana"))
     db.wet("door", dry_at)
   })
 
   expect is_accepted == (dry_at == start + 30m)
+}
+
+test "a surface only gets wet from a job that's finished on it" {
+  who = each("yuki", "jiro")
+  expect not Rule.drying.allows(who, db => db.wet("floor", start + 1m))
+  expect not Rule.drying.allows_after(
+    db => db.wet("floor", start + 1h),
+    who,
+    db => db.wet("floor", start + 2h),
+  )
+
+  var wax = job("door", [], held_by(who))
+  wax.details.drying_minutes = 30
+  expect not Rule.drying.allows_after(db => db.jobs.put("wax", wax), who, db => {
+    db.set("wax", :open)
+    db.wet("door", start + 30m)
+  })
+
+  expect not Rule.drying.allows_after(db => db.jobs.put("wax", wax), who, db => {
+    db.set("wax", done_by(who))
+    for id in ["door", "floor"] { db.wet(id, start + 30m) }
+  })
 }
 
 test "only a parent cuts a drying time short" {
