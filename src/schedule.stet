@@ -47,10 +47,37 @@ fn spread(jobs: Map<Text, Job>, dirt: Set<Text>) -> Set<Text> {
   Set.of(to_do.flat_map(id => jobs[id].details.dirties))
 }
 
+// ## What a job can wait for, as NOTES.md says it. The code below doesn't use these.
+
+// It isn't done, or it will have to be done again.
+pub spec fn Schedule.has_work_left(self, job: Job) -> Bool {
+  job.progress is not :done(_) or is_dirtied(@jobs, @dirt, job.details.cleans)
+}
+
+pub spec fn Schedule.would_dirty(self, other: Job, surface_id: Text) -> Bool {
+  @has_work_left(other) and other.details.dirties.has(surface_id)
+}
+
+pub spec fn Schedule.is_wet(self, surface_id: Text) -> Bool {
+  @surfaces.get(surface_id)?.dry_at is some(dry_at) and @now < dry_at
+}
+
+pub spec fn is_in_reach(job: Job, surface_id: Text) -> Bool {
+  surface_id == job.details.cleans or job.details.dirties.has(surface_id)
+}
+
+pub spec fn is_in_the_way(other: Job, job: Job) -> Bool {
+  other.progress is :held(_) and is_in_reach(job, other.details.cleans)
+}
+
+// ## Working it out
+
 pub fn Schedule.will_be_dirtied(self, surface_id: Str) -> Bool { @dirt.has(surface_id) }
 
 // Done, and staying that way.
 pub fn Schedule.is_finished(self, job: Job) -> Bool {
+  claim result == not @has_work_left(job)
+
   job.progress is :done(_) and not @dirt.has(job.details.cleans)
 }
 
@@ -88,6 +115,19 @@ pub fn Schedule.is_ready(self, job: Job) -> Bool {
     }
   }
 
+  // Nothing that it would dirty is wet, and nobody is cleaning there or on its own surface.
+  claim every id in job.details.dirties { not (result and @is_wet(id)) }
+  claim every _, other in @jobs { not (result and is_in_the_way(other, job)) }
+
+  // It waits for nothing else.
+  claim result
+    or job.progress is not :open
+    or (any _, other in @jobs {
+      @would_dirty(other, job.details.cleans) or is_in_the_way(other, job)
+    })
+    or @is_wet(job.details.cleans)
+    or any id in job.details.dirties { @is_wet(id) }
+
   job.progress is :open
     and @spoilers(job).is_empty()
     and @wet_surfaces(job).is_empty()
@@ -103,6 +143,15 @@ pub proof fn finished_stays_clean(schedule: Schedule, job: Job) {
   }
 }
 
+// Once every job is done, none is left to do again.
+pub proof fn all_done_is_all_finished(schedule: Schedule) {
+  require not order.has_loop(schedule.jobs)
+  require every _, job in schedule.jobs { job.progress is :done(_) }
+  claim every _, job in schedule.jobs { schedule.is_finished(job) }
+
+  if schedule.jobs.any((_, job) => not schedule.is_finished(job)) { some_job_comes_first(schedule) }
+}
+
 // The family is never stuck: while there's work left, either a job is ready, or someone is busy, or
 // something is drying.
 pub proof fn some_job_is_ready(schedule: Schedule) {
@@ -111,6 +160,16 @@ pub proof fn some_job_is_ready(schedule: Schedule) {
   require every _, job in schedule.jobs { job.progress is not :held(_) }
   require every surface_id: Text { schedule.drying_until(surface_id) is none }
   claim any _, job in schedule.jobs { schedule.is_ready(job) }
+
+  some_job_comes_first(schedule)
+}
+
+proof fn some_job_comes_first(schedule: Schedule) {
+  require not order.has_loop(schedule.jobs)
+  require any _, job in schedule.jobs { not schedule.is_finished(job) }
+  claim any _, job in schedule.jobs {
+    job.progress is not :done(_) and not schedule.dirt.has(job.details.cleans)
+  }
 
   // The unfinished job with the earliest step has nothing to wait for.
   steps = order.steps(schedule.jobs)
@@ -123,9 +182,5 @@ pub proof fn some_job_is_ready(schedule: Schedule) {
     prove every id, other in schedule.jobs { schedule.is_finished(other) or unfinished.has(id) }
     prove every _, other in schedule.jobs { schedule.is_finished(other) or not other.spoils(job) }
     prove not schedule.dirt.has(job.details.cleans)
-    prove schedule.spoilers(job).is_empty()
-    prove schedule.wet_surfaces(job).is_empty()
-    prove schedule.in_the_way(job).is_empty()
-    prove schedule.is_ready(job)
   }
 }
