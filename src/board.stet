@@ -7,6 +7,7 @@ import ./job { Job }
 import ./order
 import ./room_state { RoomState }
 import ./state { Room, State }
+import ./waits
 import ./work { Drying }
 
 // `statuses` has one for each of its jobs.
@@ -46,12 +47,18 @@ pub data SurfaceTile {
 pub data RoomInside { tile: RoomTile, surfaces: List<SurfaceTile>, jobs: List<JobCard> }
 
 export query inside(user: User, db: State, now: Now, room_id: Text) -> RoomInside {
+  spec schedule = db.schedule(now)
+  claim if succeeds {
+    every card in result.jobs { waits.are_explained(db, schedule, card) }
+  }
+
   outlook = Outlook(db, user, now)
   surfaces = db.surfaces_in(room_id)
+  jobs = outlook.schedule.jobs
   RoomInside {
     tile: tile(outlook, room_id, access.room(db, room_id)),
     surfaces: surfaces.map((id, surface) => surface_tile(outlook, id, surface.name)),
-    jobs: cards_in_order(outlook, job => surfaces.has(job.details.cleans)),
+    jobs: cards_in_order(outlook, jobs.keys().filter(id => surfaces.has(jobs[id].details.cleans))),
   }
 }
 
@@ -68,15 +75,34 @@ fn surface_tile(outlook: Outlook, id: Str, name: Str) -> SurfaceTile {
 }
 
 export query waiting(user: User, db: State, now: Now) -> List<JobCard> {
+  spec schedule = db.schedule(now)
+  claim succeeds and every card in result {
+    card.status is :waiting | :to_redo(_) and waits.are_explained(db, schedule, card)
+  }
+
+  // No job that has work left is missing, unless it's ready or someone has it.
+  claim succeeds and every id, job in schedule.jobs {
+    schedule.is_finished(job)
+      or schedule.is_ready(job)
+      or job.progress is :held(_)
+      or any card in result { card.id == id }
+  }
+
   outlook = Outlook(db, user, now)
-  cards_in_order(outlook, job => outlook.status(job) is :waiting | :to_redo(_))
+  jobs = outlook.schedule.jobs
+  cards_in_order(
+    outlook,
+    jobs.keys().filter(id => outlook.status(jobs[id]) is :waiting | :to_redo(_)),
+  )
 }
 
-fn cards_in_order(outlook: Outlook, is_wanted: fn(Job) -> Bool) -> List<JobCard> {
-  jobs = outlook.schedule.jobs
-  steps = order.steps(jobs)
-  jobs.keys()
-    .filter(id => is_wanted(jobs[id]))
-    .sorted_by(id => steps[id])
-    .map(id => outlook.card(id))
+fn cards_in_order(outlook: Outlook, ids: [Text]) -> List<JobCard> {
+  claim every id in ids {
+    any card in result { card.id == id }
+  }
+
+  claim every card in result { ids.has(card.id) and outlook.explains(card) }
+
+  steps = order.steps(outlook.schedule.jobs)
+  ids.sorted_by(id => steps[id]).map(id => outlook.card(id))
 }

@@ -5,6 +5,7 @@ import ./job { Job, Turn, Version }
 import ./rooms { Place }
 import ./schedule { Schedule }
 import ./state { State }
+import ./waits
 import ./work { Drying }
 
 pub data JobCard {
@@ -35,12 +36,15 @@ pub data WetSurface { place: Place, drying: Drying }
 
 // The home as one person sees it at one moment.
 pub type Outlook { db: read State, pub readonly viewer: Viewer, pub readonly schedule: Schedule }
+  claim every id: Text { identical(@schedule.surfaces.get(id), @db.surfaces.row(id)) }
 
 pub fn Outlook.new(db: State, user: User, now: Moment) -> Outlook {
   Outlook { db, viewer: access.viewer_for(db, user), schedule: db.schedule(now) }
 }
 
 pub fn Outlook.card(self, id: Str) -> JobCard {
+  claim result.id == id and waits.are_explained(@db, @schedule, result)
+
   job = @schedule.jobs[id]
   JobCard {
     id,
@@ -60,6 +64,10 @@ pub fn Outlook.card(self, id: Str) -> JobCard {
   }
 }
 
+pub spec fn Outlook.explains(self, card: JobCard) -> Bool {
+  waits.are_explained(@db, @schedule, card)
+}
+
 pub fn Outlook.name_of(self, person_id: Str) -> Text { access.name_of(@db, @viewer, person_id) }
 
 pub fn Outlook.status(self, job: Job) -> Status {
@@ -76,6 +84,9 @@ pub fn Outlook.status(self, job: Job) -> Status {
 
 // Returns none if the surface is dry.
 pub fn Outlook.wet_surface(self, surface_id: Str) -> WetSurface? {
+  claim (result is not none) == @schedule.is_wet(surface_id)
+  claim if result is some(shown) { waits.is_surface(@db, shown, surface_id) }
+
   until = try @schedule.drying_until(surface_id)
   WetSurface { place: rooms.place_of(@db, surface_id), drying: Drying { surface_id, until } }
 }
@@ -86,16 +97,43 @@ fn Outlook.stamp(self, turn: Turn) -> Stamp {
 
 // Once a job has been started, only new dirt matters to it.
 fn Outlook.waits(self, job: Job) -> List<Wait> {
-  spoilers = @schedule.spoilers(job)
-  dirt = spoilers.map(id => Wait.dirt(@other_job(id)))
+  claim waits.are_all_shown(@db, @schedule, job, result)
+  claim every wait in result { waits.is_real(@db, @schedule, job, wait) }
+  claim if job.progress is :open { result.is_empty() == @schedule.is_ready(job) }
+  claim if job.progress is :done(_) { result.is_empty() == @schedule.is_finished(job) }
+
+  dirt = @dirt_waits(job)
   if job.progress is not :open { return dirt }
 
-  wet = @schedule.wet_surfaces(job).filter_map(id => @wet_surface(id)).map(it => Wait.wet(it))
-  workers = @schedule.in_the_way(job).map(id => Wait.worker(@other_job(id)))
-  dirt + wet + workers
+  dirt + @wet_waits(job) + @worker_waits(job)
+}
+
+fn Outlook.dirt_waits(self, job: Job) -> List<Wait> {
+  claim waits.shows_all_dirt(@db, @schedule, job, result)
+  claim every wait in result {
+    wait is :dirt(_) and waits.is_real(@db, @schedule, job, wait)
+  }
+
+  @schedule.spoilers(job).map(id => Wait.dirt(@other_job(id)))
+}
+
+fn Outlook.wet_waits(self, job: Job) -> List<Wait> {
+  claim waits.shows_all_wet(@db, @schedule, job, result)
+  claim every wait in result { waits.is_real(@db, @schedule, job, wait) }
+
+  @schedule.wet_surfaces(job).filter_map(id => @wet_surface(id)).map(it => Wait.wet(it))
+}
+
+fn Outlook.worker_waits(self, job: Job) -> List<Wait> {
+  claim waits.shows_all_workers(@db, @schedule, job, result)
+  claim every wait in result { waits.is_real(@db, @schedule, job, wait) }
+
+  @schedule.in_the_way(job).map(id => Wait.worker(@other_job(id)))
 }
 
 fn Outlook.other_job(self, id: Str) -> OtherJob {
+  claim @schedule.jobs.get(id) is some(job) and waits.is_job(@db, result, job)
+
   job = @schedule.jobs[id]
   OtherJob {
     title: job.details.title,
