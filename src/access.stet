@@ -3,7 +3,7 @@
 import calls { Seen }
 import server/backend { User }
 import server/private_rows { Reader }
-import ../share/roles { Age, Role, role_of }
+import ../share/roles { Age, parent_rank, Role, role_of }
 import ./job { Job, Version }
 import ./state { Room, State, whole_family }
 
@@ -17,6 +17,8 @@ pub check Viewer {
 
 pub fn viewer_for(db: State, user: User) -> Viewer {
   claim result.id == user.id
+  claim (result.age is :adult) == (db.ages.row(user.id) is some(:adult))
+  claim (result.role is :parent) == (user.role >= parent_rank)
 
   age = db.age_of(user.id)
   Viewer {

@@ -7,7 +7,6 @@ import ./job { Job }
 import ./order
 import ./room_state { RoomState }
 import ./state { Room, State }
-import ./waits
 import ./work { Drying }
 
 // `statuses` has one for each of its jobs.
@@ -49,7 +48,7 @@ pub data RoomInside { tile: RoomTile, surfaces: List<SurfaceTile>, jobs: List<Jo
 export query inside(user: User, db: State, now: Now, room_id: Text) -> RoomInside {
   spec schedule = db.schedule(now)
   claim if succeeds {
-    every card in result.jobs { waits.are_explained(db, schedule, card) }
+    every card in result.jobs { card.is_right(db, schedule, user.id) }
   }
 
   outlook = Outlook(db, user, now)
@@ -77,7 +76,7 @@ fn surface_tile(outlook: Outlook, id: Str, name: Str) -> SurfaceTile {
 export query waiting(user: User, db: State, now: Now) -> List<JobCard> {
   spec schedule = db.schedule(now)
   claim succeeds and every card in result {
-    card.status is :waiting | :to_redo(_) and waits.are_explained(db, schedule, card)
+    card.status is :waiting | :to_redo(_) and card.is_right(db, schedule, user.id)
   }
 
   // No job that has work left is missing, unless it's ready or someone has it.
@@ -101,7 +100,7 @@ fn cards_in_order(outlook: Outlook, ids: [Text]) -> List<JobCard> {
     any card in result { card.id == id }
   }
 
-  claim every card in result { ids.has(card.id) and outlook.explains(card) }
+  claim every card in result { ids.has(card.id) and outlook.is_right(card) }
 
   steps = order.steps(outlook.schedule.jobs)
   ids.sorted_by(id => steps[id]).map(id => outlook.card(id))

@@ -2,6 +2,7 @@
 import server/backend { User }
 import ./access { Action, Viewer }
 import ./job { Job, Turn, Version }
+import ./offers
 import ./rooms { Place }
 import ./schedule { Schedule }
 import ./state { State }
@@ -34,16 +35,29 @@ pub type Wait = dirt(OtherJob) | wet(WetSurface) | worker(OtherJob)
 pub data OtherJob { title: Text, place: Place, holder: Text? }
 pub data WetSurface { place: Place, drying: Drying }
 
+// What each query claims of the cards that it sends to this person.
+pub spec fn JobCard.is_right(self, db: State, schedule: Schedule, person_id: Text) -> Bool {
+  opaque
+
+  schedule.jobs.get(@id) is some(job)
+    and @title == job.details.title
+    and @needs_adult == job.details.needs_adult
+    and @version == Version { id: @id, revision: job.revision }
+    and @actions.has(:start) == offers.may_take(db, schedule, person_id, @id)
+    and waits.are_explained(db, schedule, self)
+}
+
 // The home as one person sees it at one moment.
 pub type Outlook { db: read State, pub readonly viewer: Viewer, pub readonly schedule: Schedule }
   claim every id: Text { identical(@schedule.surfaces.get(id), @db.surfaces.row(id)) }
+  claim (@viewer.age is :adult) == (@db.ages.row(@viewer.id) is some(:adult))
 
 pub fn Outlook.new(db: State, user: User, now: Moment) -> Outlook {
   Outlook { db, viewer: access.viewer_for(db, user), schedule: db.schedule(now) }
 }
 
 pub fn Outlook.card(self, id: Str) -> JobCard {
-  claim result.id == id and waits.are_explained(@db, @schedule, result)
+  claim result.id == id and @is_right(result)
 
   job = @schedule.jobs[id]
   JobCard {
@@ -64,8 +78,8 @@ pub fn Outlook.card(self, id: Str) -> JobCard {
   }
 }
 
-pub spec fn Outlook.explains(self, card: JobCard) -> Bool {
-  waits.are_explained(@db, @schedule, card)
+pub spec fn Outlook.is_right(self, card: JobCard) -> Bool {
+  card.is_right(@db, @schedule, @viewer.id)
 }
 
 pub fn Outlook.name_of(self, person_id: Str) -> Text { access.name_of(@db, @viewer, person_id) }

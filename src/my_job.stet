@@ -21,6 +21,29 @@ pub data MyJob {
 }
 
 export query get(user: User, db: State, now: Now) -> MyJob {
+  spec at_now = db.schedule(now)
+  claim succeeds and every id: Text {
+    (any offer in result.offers { offer.card.id == id }) == offers.may_take(db, at_now, user.id, id)
+  }
+
+  claim succeeds and every offer in result.offers { offer.card.is_right(db, at_now, user.id) }
+  claim succeeds and every card in result.discoveries { card.is_right(db, at_now, user.id) }
+  claim succeeds and result.in_hand?.id == db.job_held_by(user.id)?.0
+  claim succeeds and if result.in_hand is some(card) { card.is_right(db, at_now, user.id) }
+
+  // The brief's own words, in terms of the saved rows alone.
+  claim succeeds and every offer in result.offers {
+    db.jobs.row(offer.card.id) is some(job)
+      and job.progress is :open
+      and (db.ages.row(user.id) is some(:adult) or not job.details.needs_adult)
+      and (db.surfaces.row(job.details.cleans)?.dry_at else now) <= now
+      and every other_id: Text {
+        if db.jobs.row(other_id) is some(other) and other.details.dirties.has(job.details.cleans) {
+          other.progress is :done(_)
+        }
+      }
+  }
+
   outlook = Outlook(db, user, now)
   schedule = outlook.schedule
   in_hand = db.job_held_by(user.id).map(((id, _)) => outlook.card(id))

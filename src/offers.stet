@@ -2,6 +2,15 @@
 import ../share/roles { Age }
 import ./job { Job }
 import ./schedule { Schedule }
+import ./state { State }
+
+// For claims about what a person is sent. It goes by their saved age, and not one that's passed in.
+pub spec fn may_take(db: State, schedule: Schedule, person_id: Text, job_id: Text) -> Bool {
+  schedule.jobs.get(job_id) is some(job)
+    and schedule.is_ready(job)
+    and (db.ages.row(person_id) is some(:adult) or not job.details.needs_adult)
+    and db.job_held_by(person_id) is none
+}
 
 // Returns the ids of the jobs that this person may take, with the best first.
 pub fn for_person(schedule: Schedule, person_id: Str, age: Age) -> List<Text> {

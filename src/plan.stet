@@ -31,6 +31,10 @@ pub data PlannedJob { card: JobCard, step: Int }
 pub data Overview { jobs: List<PlannedJob>, never_cleaned: List<Place>, has_rooms: Bool }
 
 export query overview(parent: Staff, db: State, now: Now) -> Overview {
+  spec schedule = db.schedule(now)
+  claim succeeds
+    and every it in result.jobs { it.card.is_right(db, schedule, User.of_staff(parent).id) }
+
   outlook = Outlook(db, User.of_staff(parent), now)
   jobs = outlook.schedule.jobs
   steps = order.steps(jobs)
