@@ -19,11 +19,20 @@ pub data RoomTile {
 }
 
 export query home(user: User, db: State, now: Now) -> List<RoomTile> {
+  spec schedule = db.schedule(now)
+  claim succeeds and every id: Text {
+    (any it in result { it.id == id }) == (db.rooms.row(id) is not none)
+  }
+
+  claim succeeds and every it in result { room_state.is_state_of(schedule, it.id, it.state) }
+
   outlook = Outlook(db, user, now)
   db.rooms.all().to_map().map((id, it) => tile(outlook, id, it))
 }
 
 fn tile(outlook: Outlook, id: Str, room: Room) -> RoomTile {
+  claim result.id == id and room_state.is_state_of(outlook.schedule, id, result.state)
+
   RoomTile {
     id,
     name: room.name,
@@ -47,6 +56,7 @@ pub data RoomInside { tile: RoomTile, surfaces: List<SurfaceTile>, jobs: List<Jo
 
 export query inside(user: User, db: State, now: Now, room_id: Text) -> RoomInside {
   spec schedule = db.schedule(now)
+  claim if succeeds { room_state.is_state_of(schedule, room_id, result.tile.state) }
   claim if succeeds {
     every card in result.jobs { card.is_right(db, schedule, user.id) }
   }

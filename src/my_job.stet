@@ -31,6 +31,12 @@ export query get(user: User, db: State, now: Now) -> MyJob {
   claim succeeds and result.in_hand?.id == db.job_held_by(user.id)?.0
   claim succeeds and if result.in_hand is some(card) { card.is_right(db, at_now, user.id) }
 
+  // The page calls the home ready for the New Year when both of these are so.
+  claim succeeds
+    and (result.finished_count == result.job_count)
+      == every _, job in at_now.jobs { not at_now.has_work_left(job) }
+  claim succeeds and (result.all_dry_at is none) == every id: Text { not at_now.is_wet(id) }
+
   // The brief's own words, in terms of the saved rows alone.
   claim succeeds and every offer in result.offers {
     db.jobs.row(offer.card.id) is some(job)
