@@ -84,8 +84,35 @@ export mutation remove(_: Staff, edit db: State, seen: Seen<RoomToEdit>) {
   room = to_edit(db, id)
   seen.check_unchanged(room)
   remove_jobs(edit db, room.jobs)
-  for surface_id in db.surfaces_in(id).keys() { remove_surface(edit db, surface_id) }
+  remove_surfaces_in(edit db, id)
   db.rooms.remove(id)
+}
+
+fn remove_surfaces_in(edit db: State, room_id: Str) {
+  claim identical(db, State { ..old db, surfaces: db.surfaces })
+  claim only_loses_unused_surfaces(old db, db)
+  claim if succeeds {
+    every id: Text { db.surfaces.row(id)?.room_id != room_id }
+  }
+
+  spec before = db
+  ids = db.surfaces_in(room_id).keys()
+  for done, id in ids {
+    invariant identical(db, State { ..before, surfaces: db.surfaces })
+    invariant only_loses_unused_surfaces(before, db)
+    invariant every gone in ids[..done] { db.surfaces.row(gone) is none }
+
+    remove_surface(edit db, id)
+  }
+}
+
+spec fn only_loses_unused_surfaces(before: State, after: State) -> Bool {
+  every id: Text {
+    identical(before.surfaces.row(id), after.surfaces.row(id))
+      or (after.surfaces.row(id) is none and every job_id: Text {
+        if before.jobs.row(job_id) is some(job) { not job.touches(id) }
+      })
+  }
 }
 
 fn remove_jobs(edit db: State, versions: [Version]) {

@@ -19,7 +19,11 @@ export mutation load(_: Staff, edit db: State, edit tx: Tx) {
     invariant every id: Text {
       (was, now) = (before.jobs.row(id), db.jobs.row(id))
       identical(was, now)
-        or (was is none and now is some(job) and job.progress is :open and job.revision == 0)
+        or (was is none
+          and now is some(job)
+          and job.progress is :open
+          and job.revision == 0
+          and has_surfaces(before, job.details))
     }
 
     db.jobs.insert(tx.new_id(), Job { details })
@@ -30,15 +34,27 @@ export mutation load(_: Staff, edit db: State, edit tx: Tx) {
 
 // Adds the rooms and their surfaces, and returns the jobs for them.
 fn lay_out(edit db: State, edit tx: Tx) -> List<Details> {
+  claim only_adds_places(old db, db)
+  claim if succeeds {
+    every details in result { has_surfaces(db, details) }
+  }
+
+  spec before = db
   var room_ids = Map<Text, Text>()  // by name
   for room in sample_rooms {
+    invariant only_adds_places(before, db)
+
     room_ids[room.name] = tx.new_id()
     db.rooms.insert(room_ids[room.name], Room { name: room.name, kind: room.kind })
   }
 
   var jobs = List<Details>()
   for room in sample_rooms {
+    invariant only_adds_places(before, db) and every details in jobs { has_surfaces(db, details) }
+
     for sample in room.jobs {
+      invariant only_adds_places(before, db) and every details in jobs { has_surfaces(db, details) }
+
       jobs.push(details_of(edit db, edit tx, room_ids, room.name, sample))
     }
   }
@@ -53,16 +69,45 @@ fn details_of(
   room: Str,
   sample: SampleJob,
 ) -> Details {
+  claim only_adds_places(old db, db)
+  claim if succeeds { has_surfaces(db, result) }
+
+  spec before = db
   SampleJob { title, note, drying_minutes, needs_adult, .. } = sample
   cleans = find_or_add_surface(edit db, edit tx, room_ids[room], sample.cleans)
   var dirties = List<Text>()
   for surface in sample.dirties {
+    invariant only_adds_places(before, db) and db.surfaces.has(cleans)
+    invariant every id in dirties { db.surfaces.has(id) }
+
     dirties.push(find_or_add_surface(edit db, edit tx, room_ids[room], surface))
   }
 
   for (other_room, surface) in sample.dirties_elsewhere {
+    invariant only_adds_places(before, db) and db.surfaces.has(cleans)
+    invariant every id in dirties { db.surfaces.has(id) }
+
     dirties.push(find_or_add_surface(edit db, edit tx, room_ids[other_room], surface))
   }
 
   Details { title, note, cleans, dirties, drying_minutes, needs_adult }
+}
+
+spec fn has_surfaces(db: State, details: Details) -> Bool {
+  db.surfaces.has(details.cleans) and every id in details.dirties { db.surfaces.has(id) }
+}
+
+spec fn only_adds_places(before: State, after: State) -> Bool {
+  identical(after, State { ..before, rooms: after.rooms, surfaces: after.surfaces })
+    and (every id: Text {
+      if before.rooms.has(id) { after.rooms.has(id) }
+    })
+    and every id: Text {
+      (was, now) = (before.surfaces.row(id), after.surfaces.row(id))
+      identical(was, now)
+        or (was is none
+          and now is some(added)
+          and added.dry_at is none
+          and after.rooms.has(added.room_id))
+    }
 }

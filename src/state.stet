@@ -132,10 +132,11 @@ pub State is saved_state.Stored {
     )
     proved require kept_children_safe
 
-    checks.guard_rule(
+    kept_references = checks.keeps_rule(
       "a job's surfaces, and their rooms, exist",
       rules.has_no_loose_ends(before, after),
     )
+    proved require kept_references
   }
 }
 
@@ -154,6 +155,13 @@ pub const store_options: saved_state.Options = saved_state.Options {
 pub fn State.age_of(self, person_id: Str) -> Age { @ages.get(person_id) else :child }
 
 pub fn State.surfaces_in(self, room_id: Str) -> Map<Text, Surface> {
+  claim every id: Text {
+    identical(
+      result.get(id),
+      if @surfaces.row(id)?.room_id == room_id { @surfaces.row(id) } else { none },
+    )
+  }
+
   @surfaces.all_with_key(it => it.room, room_id).to_map()
 }
 
