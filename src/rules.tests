@@ -125,6 +125,11 @@ test "no jobs wait on each other forever" {
   expect Rule.loops.allows("yuki", db => db.jobs.put("beat", job("door", ["lamp"])))
   expect not Rule.loops.allows("yuki", db => db.jobs.put("beat", job("floor", ["lamp"])))
   expect not Rule.loops.allows("yuki", db => db.save_job("mop", job("floor", ["lamp"])))
+  expect not Rule.loops.allows_after(
+    db => db.jobs.put("beat", job("door", ["lamp"])),
+    "yuki",
+    db => db.save_job("beat", job("floor", ["lamp"])),
+  )
 }
 
 test "a job's surfaces, and their rooms, exist" {

@@ -11,6 +11,7 @@ import ./job { Job }
 import ./order
 import ./rules
 import ./schedule { Schedule }
+import ./valid
 
 pub data Room { name: Label, kind: RoomKind }
 
@@ -120,23 +121,37 @@ pub State is saved_state.Stored {
 
   // A new release also tests these on the rows that it starts with.
   fn invariants(before: State, after: State, edit checks: saved_state.Checks) {
+    is_dirt_as_before = rules.has_no_new_dirt(before, after)
     kept_order = checks.keeps_rule(
       "no jobs wait on each other forever",
-      rules.has_no_new_dirt(before, after) or not order.has_loop(after.all_jobs()),
+      is_dirt_as_before or not order.has_loop(after.all_jobs()),
     )
     proved require kept_order
 
-    kept_children_safe = checks.keeps_rule(
-      "a child never holds an adult's job",
-      rules.keeps_children_safe(before, after),
-    )
+    are_children_safe = rules.keeps_children_safe(before, after)
+    kept_children_safe = checks.keeps_rule("a child never holds an adult's job", are_children_safe)
     proved require kept_children_safe
 
-    kept_references = checks.keeps_rule(
-      "a job's surfaces, and their rooms, exist",
-      rules.has_no_loose_ends(before, after),
-    )
-    proved require kept_references
+    do_places_exist = rules.has_no_loose_ends(before, after)
+    kept_places = checks.keeps_rule("a job's surfaces, and their rooms, exist", do_places_exist)
+    proved require kept_places
+
+    // Those tests only look at the rows that changed. These say what that shows of every row. The
+    // first leaves out a home with no rooms, since a proof can't follow it through the sample's
+    // loop.
+    proved require if checks.have_passed() and is_dirt_as_before and before.rooms.size() > 0 {
+      valid.has_only_old_dirt(before, after)
+    }
+
+    proved require if checks.have_passed()
+        and are_children_safe
+        and valid.has_children_safe(before) {
+      valid.has_children_safe(after)
+    }
+
+    proved require if checks.have_passed() and do_places_exist and valid.has_every_place(before) {
+      valid.has_every_place(after)
+    }
   }
 }
 

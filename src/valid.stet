@@ -1,0 +1,62 @@
+// What's true of all the saved rows. `State.invariants` proves that each change keeps it so, and a
+// start counts as a change from an empty home.
+import ./order
+import ./state { State }
+
+pub spec fn has_every_place(db: State) -> Bool {
+  (every id: Text {
+    if db.jobs.row(id) is some(job) {
+      db.surfaces.has(job.details.cleans)
+        and every it in job.details.dirties { db.surfaces.has(it) }
+    }
+  })
+    and every id: Text {
+      if db.surfaces.row(id) is some(surface) { db.rooms.has(surface.room_id) }
+    }
+}
+
+pub spec fn has_children_safe(db: State) -> Bool {
+  every id: Text {
+    if db.jobs.row(id) is some(job) and job.details.needs_adult and job.progress is :held(turn) {
+      db.ages.row(turn.person_id) is some(:adult)
+    }
+  }
+}
+
+pub proof fn empty_home_is_valid() {
+  claim has_every_place(State {}) and has_children_safe(State {})
+}
+
+pub spec fn has_only_old_dirt(before: State, after: State) -> Bool {
+  every id: Text {
+    if after.jobs.row(id) is some(job) {
+      before.jobs.row(id) is some(was)
+        and was.details.cleans == job.details.cleans
+        and was.details.dirties == job.details.dirties
+    }
+  }
+}
+
+// This is why most changes needn't look for a loop.
+pub proof fn old_dirt_makes_no_loop(before: State, after: State) {
+  require has_only_old_dirt(before, after) and not order.has_loop(before.all_jobs())
+  claim not order.has_loop(after.all_jobs())
+
+  // Of the jobs that could never start, the one that used to come first waits for none of the rest.
+  (was, now) = (before.all_jobs(), after.all_jobs())
+  (old_steps, new_steps) = (order.steps(was), order.steps(now))
+  prove every id, job in now {
+    was.get(id) is some(it)
+      and it.details.cleans == job.details.cleans
+      and it.details.dirties == job.details.dirties
+  }
+
+  stuck = now.keys().filter(id => not new_steps.has(id))
+  prove every id, _ in now { new_steps.has(id) or stuck.has(id) }
+  if stuck.min_by(id => old_steps.get(id) else 0) is some(first) {
+    prove every id in stuck { old_steps.has(id) and old_steps[first] <= old_steps[id] }
+    prove every id in stuck { not was[id].spoils(was[first]) }
+    prove every id in stuck { not now[id].spoils(now[first]) }
+    prove every id, other in now { new_steps.has(id) or not other.spoils(now[first]) }
+  }
+}
