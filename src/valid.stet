@@ -1,6 +1,7 @@
 // What's true of all the saved rows. `State.invariants` proves that each change keeps it so, and a
 // start counts as a change from an empty home.
 import ./order
+import ./rooms
 import ./state { State }
 
 pub spec fn has_every_place(db: State) -> Bool {
@@ -59,4 +60,11 @@ pub proof fn old_dirt_makes_no_loop(before: State, after: State) {
     prove every id in stuck { not now[id].spoils(now[first]) }
     prove every id, other in now { new_steps.has(id) or not other.spoils(now[first]) }
   }
+}
+
+// The screens panic if they can't find where a job is. With valid rows, they always can.
+pub proof fn a_jobs_places_are_found(db: State, job_id: Text, surface_id: Text) {
+  require has_every_place(db)
+  require db.jobs.row(job_id) is some(job) and job.touches(surface_id)
+  claim rooms.place_of(db, surface_id) returns _
 }
