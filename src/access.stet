@@ -78,6 +78,22 @@ pub fn refusal(action: Action, db: State, viewer: Viewer, saved: Job) -> Text? {
 // The screens ask this too, so they offer only what the server would allow. Whether a job is ready
 // to start is the same for everyone, and is up to schedule.stet.
 pub fn may(viewer: Viewer, action: Action, saved: Job) -> Bool {
+  // The table in NOTES.md, a row at a time.
+  spec is_free = saved.progress is :open
+  spec is_holder = saved.progress is :held(turn) and turn.person_id == viewer.id
+  spec is_held = saved.progress is :held(_)
+  spec is_finisher = saved.progress is :done(turn) and turn.person_id == viewer.id
+  spec is_fresh_find = is_free and saved.found_by == viewer.id and saved.revision == 0
+  spec by_parent = viewer.role is :parent
+  claim result == match action {
+    :start => is_free and (viewer.age is :adult or not saved.details.needs_adult)
+    :finish | :hand_back => is_holder
+    :take_back => by_parent and is_held and not is_holder
+    :reopen => is_finisher or (by_parent and saved.progress is :done(_))
+    :change => by_parent and is_free
+    :remove => is_fresh_find or (by_parent and not is_held)
+  }
+
   is_parent = viewer.role is :parent
   match (action, saved.progress) {
     (:start, :open) => saved.suits(viewer.age)

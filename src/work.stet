@@ -5,12 +5,20 @@ import server/jobs
 import ../share/words { Note }
 import ./access
 import ./job { HandBack, Job, Turn, Version }
+import ./offers
 import ./redo
 import ./rooms
 import ./schedule { Schedule }
 import ./state { database, State }
 
 export mutation start(user: User, edit db: State, edit tx: Tx, seen: Seen<Version>) {
+  // A server that refused everyone would keep every rule, so this says that an offer is honored.
+  claim if is_current(old db, seen) and (old db).schedule(old tx.now) returns at_now {
+    succeeds == offers.may_take(old db, at_now, user.id, seen.value.id)
+  }
+
+  claim if succeeds { holds(db, user.id, seen.value.id) }
+
   var job = access.job_to(:start, db, access.viewer_for(db, user), seen)
   if db.job_held_by(user.id) is some((_, in_hand)) {
     fail calls.invalid("Finish “{in_hand.details.title}” first, or hand it back.")
@@ -37,6 +45,11 @@ fn why_not_ready(db: State, schedule: Schedule, job: Job) -> Text {
 
 // Returns the finished job, so that a slip of the finger can be undone.
 export mutation finish(user: User, edit db: State, edit tx: Tx, seen: Seen<Version>) -> Version {
+  claim if is_current(old db, seen) and holds(old db, user.id, seen.value.id) { succeeds }
+  claim if succeeds {
+    db.jobs.row(seen.value.id)?.progress is some(:done(turn)) and turn.person_id == user.id
+  }
+
   var job = access.job_to(:finish, db, access.viewer_for(db, user), seen)
   if job.details.drying_minutes > 0 {
     start_drying(edit db, job.details.cleans, tx.now + 1m * job.details.drying_minutes)
@@ -56,6 +69,9 @@ fn start_drying(edit db: State, surface_id: Str, dry_at: Moment) {
 }
 
 export mutation hand_back(user: User, edit db: State, seen: Seen<Version>, note: Note) {
+  claim if is_current(old db, seen) and holds(old db, user.id, seen.value.id) { succeeds }
+  claim if succeeds { db.jobs.row(seen.value.id)?.progress is some(:open) }
+
   var job = access.job_to(:hand_back, db, access.viewer_for(db, user), seen)
   job.progress = :open
   job.handed_back = HandBack { person_id: user.id, note }
@@ -78,6 +94,14 @@ export mutation reopen(user: User, edit db: State, seen: Seen<Version>) {
 pub fn free_hands(edit db: State, person_id: Str) {
   (id, job) = db.job_held_by(person_id) else return
   db.save_job(id, Job { ..job, progress: :open })
+}
+
+spec fn is_current(db: State, seen: Seen<Version>) -> Bool {
+  db.jobs.row(seen.value.id)?.revision == seen.value.revision
+}
+
+spec fn holds(db: State, person_id: Text, job_id: Text) -> Bool {
+  db.jobs.row(job_id)?.progress is some(:held(turn)) and turn.person_id == person_id
 }
 
 // ## Drying
