@@ -3,6 +3,12 @@
 import ./job { Details, Job }
 import ./state { State }
 
+pub fn leaves_all_but_drying_alone(before: State, after: State) -> Bool {
+  leaves_household_alone(before, after)
+    and after.surfaces.all_changes(before.surfaces, (_, was, _) => was is not none)
+    and after.jobs.all_changes(before.jobs, (_, _, _) => false)
+}
+
 pub fn leaves_household_alone(before: State, after: State) -> Bool {
   after.names.all_changes(before.names, (_, _, _) => false)
     and after.ages.all_changes(before.ages, (_, _, _) => false)

@@ -25,6 +25,7 @@ fn sample_state() -> State {
 const start = Moment.epoch()
 
 table Rule | wording: Str {
+  visitors | "nobody outside the family changes anything"
   family   | "only a parent changes the family or the rooms"
   plan     | "only a parent changes the plan, apart from discoveries"
   turns    | "people take and finish jobs for themselves, one holder at a time"
@@ -59,6 +60,22 @@ fn Rule.allows_after(
   broken = tx.broken_rule else return true
   expect broken.text() == @wording
   false
+}
+
+test "a change that nobody is signed in for can only end a drying time that's over" {
+  var found = Job { ..job("door"), found_by: "" }
+  found.details.needs_adult = true
+  nook = Surface { room_id: "hall", name: "Nook" }
+  expect not Rule.visitors.allows("", db => db.jobs.put("mold", found))
+  expect not Rule.visitors.allows("", db => db.surfaces.put("nook", nook))
+  expect not Rule.visitors.allows("", db => db.set("dust", held_by("")))
+
+  left = each(0s, 1ms)
+  expect Rule.drying.allows_after(
+    db => db.wet("floor", start + left),
+    "",
+    db => db.wet("floor", none),
+  ) == (left == 0s)
 }
 
 test "only a parent changes the family or the rooms" {

@@ -62,6 +62,13 @@ pub State is saved_state.Stored {
 
     is_parent = tx.role >= parent_rank
 
+    // A visitor's change has no user, and nor does the one that ends a drying time. This is only
+    // checked, since a proof doesn't know that a signed-in user's id is never empty.
+    tx.guard_rule(
+      "nobody outside the family changes anything",
+      tx.user_id != "" or rules.leaves_all_but_drying_alone(before, after),
+    )
+
     kept_family = tx.keeps_rule(
       "only a parent changes the family or the rooms",
       is_parent or rules.leaves_household_alone(before, after),
