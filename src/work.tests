@@ -19,6 +19,79 @@ test "of four people who reach for a job at once, one gets it" with scenarios {
   })
 }
 
+test "someone who reaches for two jobs at once gets one" with scenarios {
+  play(() => {
+    home = new_home()
+    jobs = [("Dust", "Ceiling"), ("Wash", "Windows")].map(
+      ((title, surface)) => home.seen(home.list_job(title, surface))
+    )
+    simulate(only: [], () => {
+      replies = tasks.map_index(2, i => home.yuki.post_call(Server.work.start(jobs[i])))
+      expect replies.count(reply => reply.status() == 200) == 1
+      expect replies.count(reply => reply.contains("first, or hand it back.")) == 1
+    })
+  })
+}
+
+test "of two jobs on one surface that are reached for at once, one waits" with scenarios {
+  play(() => {
+    home = new_home()
+    people = [copy home.yuki, added("Hana", :child)]
+    jobs = [home.seen(home.list_job("Mop", "Floor")), home.seen(home.list_job("Wax", "Floor"))]
+    simulate(only: [], () => {
+      replies = tasks.map_index(2, i => people[i].post_call(Server.work.start(jobs[i])))
+      expect replies.count(reply => reply.status() == 200) == 1
+      expect replies.count(reply => reply.contains("someone is cleaning there")) == 1
+    })
+  })
+}
+
+test "someone who takes an adult's job as they're made a child, or locked out, doesn't keep it"
+    with scenarios {
+  play(() => {
+    (home, ken) = (new_home(), added("Ken", :adult))
+    taking = Server.work.start(home.seen(home.list_job("Bleach", "Ceiling", needs_adult: true)))
+    change = each(
+      Server.family.set_role(id_of("Ken"), :child),
+      Server.family.set_locked_out(id_of("Ken"), true),
+    )
+    simulate(only: [], () => {
+      replies = tasks.map_index(2, i => if i == 0 {
+        home.yuki.post_call(change)
+      } else {
+        ken.post_call(taking)
+      })
+
+      expect replies[0].status() == 200 and replies[1].status() is 200 | 401 | 403
+      expect offered_to(home.yuki) == ["Bleach"]
+    })
+  })
+}
+
+test "a child who takes a job as it's changed to an adult's gets it unchanged, or not at all"
+    with scenarios {
+  play(() => {
+    (home, hana) = (new_home(), added("Hana", :child))
+    id = home.list_job("Dust", "Ceiling")
+    taking = Server.work.start(home.seen(id))
+    change = Server.plan.update(
+      id,
+      calls.Edit.of(home.form("Dust", "Ceiling"), home.form("Dust", "Ceiling", needs_adult: true)),
+    )
+    simulate(only: [], () => {
+      replies = tasks.map_index(2, i => if i == 0 {
+        home.yuki.post_call(change)
+      } else {
+        hana.post_call(taking)
+      })
+
+      expect replies.map(reply => reply.status()).sorted() == [200, 403]
+      expect hana.send(Server.my_job.get()).in_hand?.needs_adult
+        == if replies[1].status() == 200 { some(false) } else { none }
+    })
+  })
+}
+
 test "a person holds one job at a time, and only they can finish it or hand it back"
     with scenarios {
   play(() => {
