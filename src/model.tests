@@ -15,6 +15,7 @@ import ./work
 const surfaces: List<Text> = ["Ceiling", "Windows", "Shelves", "Floor"]
 
 // People go by their place in `Game.people`.
+const names: List<Text> = ["Yuki", "Ken", "Hana"]
 const parent = 0
 const child = 2
 
@@ -26,6 +27,8 @@ data ModelJob {
   needs_adult: Bool,
   holder: Int? = none,
   is_done: Bool = false,
+  finishers: List<Int> = [],       // If it's done, the last of these did it.
+  may_be_removed_by: Int? = none,  // its finder, until it's been taken
 }
 
 // Every drying time is an hour, and time only passes when the family rests for longer.
@@ -56,13 +59,29 @@ fn Model.may_take(self, person: Int, job: ModelJob) -> Bool {
     )
 }
 
-fn Model.finish(edit self, at: Int) {
+fn Model.count_waits(self, job: ModelJob) -> Int {
+  dirt = @jobs.count(other => other.dirties.has(job.cleans) and @is_unfinished(other))
+  if job.is_done or job.holder is not none { return dirt }
+
+  touched = job.dirties + [job.cleans]
+  dirt
+    + touched.count(surface => @wet.has(surface))
+    + @jobs.count(other => other.holder is not none and touched.has(other.cleans))
+}
+
+fn Model.finish(edit self, person: Int, at: Int) {
   finished = copy @jobs[at]
   for edit other in @jobs {
     if finished.dirties.has(other.cleans) { other.is_done = false }
   }
 
-  @jobs[at] = ModelJob { ..finished, holder: none, is_done: true }
+  @jobs[at] = ModelJob {
+    ..finished,
+    holder: none,
+    is_done: true,
+    finishers: finished.finishers + [person],
+  }
+
   if finished.dries { @wet.push(finished.cleans) }
 }
 
@@ -87,13 +106,16 @@ fn Game.discover(edit self, person: Int, take job: ModelJob) {
     ..job,
     id: found.id,
     needs_adult: job.needs_adult or person == child,
+    may_be_removed_by: person,
   })
 }
 
 fn Game.try_to_take(edit self, person: Int, at: Int) {
   is_taken = @is_accepted(person, Server.work.start(@home.seen(@model.jobs[at].id)))
   expect is_taken == @model.may_take(person, @model.jobs[at])
-  if is_taken { @model.jobs[at].holder = person }
+  if is_taken {
+    @model.jobs[at] = ModelJob { ..@model.jobs[at], holder: person, may_be_removed_by: none }
+  }
 }
 
 fn Game.put_down(edit self, person: Int, is_done: Bool) {
@@ -101,22 +123,35 @@ fn Game.put_down(edit self, person: Int, is_done: Bool) {
   seen = @home.seen(@model.jobs[at].id)
   if is_done {
     expect @is_accepted(person, Server.work.finish(seen))
-    @model.finish(at)
+    @model.finish(person, at)
   } else {
     expect @is_accepted(person, Server.work.hand_back(seen, ""))
     @model.jobs[at].holder = none
   }
 }
 
-fn Game.try_to_reopen(edit self, at: Int) {
-  expect @is_accepted(parent, Server.work.reopen(@home.seen(@model.jobs[at].id)))
-    == @model.jobs[at].is_done
-  @model.jobs[at].is_done = false
+fn Game.try_to_reopen(edit self, person: Int, at: Int) {
+  is_reopened = @is_accepted(person, Server.work.reopen(@home.seen(@model.jobs[at].id)))
+  edit job = @model.jobs[at]
+  expect is_reopened == (job.is_done and (person == parent or job.finishers.last() == person))
+  if is_reopened {
+    job.is_done = false
+    _ = job.finishers.pop()
+  }
 }
 
-fn Game.try_to_remove(edit self, at: Int) {
-  is_removed = @is_accepted(parent, Server.plan.remove(@home.seen(@model.jobs[at].id)))
-  expect is_removed == (@model.jobs[at].holder is none)
+fn Game.try_to_take_back(edit self, person: Int, at: Int) {
+  is_taken_back = @is_accepted(person, Server.work.take_back(@home.seen(@model.jobs[at].id)))
+  holder = @model.jobs[at].holder
+  expect is_taken_back == (person == parent and holder is not none and holder != parent)
+  if is_taken_back { @model.jobs[at].holder = none }
+}
+
+fn Game.try_to_remove(edit self, person: Int, at: Int) {
+  job = @model.jobs[at]
+  is_removed = @is_accepted(person, Server.plan.remove(@home.seen(job.id)))
+  expect is_removed
+    == (job.holder is none and (person == parent or job.may_be_removed_by == person))
   if is_removed { _ = @model.jobs.remove(at) }
 }
 
@@ -134,7 +169,19 @@ fn Game.compare(self, person: Int) {
   expect mine.job_count - mine.finished_count == left
   is_finished = not @model.jobs.is_empty() and left == 0 and @model.wet.is_empty()
   expect (@people[person].send(Server.board.home())[0].state is :finished) == is_finished
-  expect @people[person].send(Server.board.waiting()).all(job => not job.waits.is_empty())
+
+  waiting = @people[person].send(Server.board.waiting())
+  expect waiting.all(job => not job.waits.is_empty())
+  expect waiting.map(card => (card.id, Int(card.waits.size))).sorted()
+    == @model.jobs
+      .filter(job => job.holder is none and @model.count_waits(job) > 0)
+      .map(job => (job.id, @model.count_waits(job)))
+      .sorted()
+
+  for who, name in names {
+    score = mine.helpers.first_where(it => it.name == name)?.done_count else 0
+    expect score == @model.jobs.sum(job => job.finishers.count(it => it == who))
+  }
 }
 
 // Dirt mostly falls downward, or nearly every job would be refused.
@@ -156,13 +203,14 @@ fn random_job(edit rng: random.Rng) -> ModelJob {
 
 fn Game.take_a_step(edit self, edit rng: random.Rng) {
   (person, count) = (rng.below(3), @model.jobs.size)
-  match if count < 2 { 0 } else { rng.below(20) } {
+  match if count < 2 { 0 } else { rng.below(24) } {
     0..=1 => @discover(person, random_job(edit rng))
     2..=10 => @try_to_take(person, rng.below(count))
     11..=15 => @put_down(person, is_done: true)
     16 => @put_down(person, is_done: false)
-    17 => @try_to_reopen(rng.below(count))
-    18 => @try_to_remove(rng.below(count))
+    17..=19 => @try_to_reopen(person, rng.below(count))
+    20..=21 => @try_to_remove(person, rng.below(count))
+    22 => @try_to_take_back(person, rng.below(count))
     else => @rest()
   }
 
@@ -190,7 +238,7 @@ test "the server agrees with a plain model, and the cleaning always ends" with s
   play(() => {
     home = new_home()
     var game = Game { people: [copy home.yuki, added("Ken", :adult), added("Hana", :child)], home }
-    for _ in 0..150 { game.take_a_step(edit rng) }
+    for _ in 0..180 { game.take_a_step(edit rng) }
     game.finish_everything()
   })
 }
