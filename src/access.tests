@@ -1,12 +1,17 @@
+import calls { Seen }
 import server/access_test { Customer }
 import server/scenarios { anonymous }
 import server/two_worlds
 import ./account { signed_in }
 import ./family { added, id_of }
-import ./helpers { Home }
+import ./helpers { Home, new_home }
+import ./job { Version }
 import ./main { play }
 import ./rooms
 import ./discoveries
+import ./plan
+import ./next_year
+import ./sample
 
 // The family shares one home, so what this tests is their roles. It finds each export by itself,
 // and fails if one lets in someone who isn't listed for it below.
@@ -27,6 +32,26 @@ test "a visitor can't tell who is in the family" with scenarios {
       () => yuki.post_call(Server.family.add("Hana", :child)),
       () => yuki.post_call(Server.family.add("Sora", :child)),
     )
+  })
+}
+
+test "a visitor, or someone who is locked out, can't tell what the family is doing" with scenarios {
+  set_time_limit(5m)
+  two_worlds.run(play, worlds => {
+    (home, leaver) = (new_home(), added("Ken", :parent))
+    home.yuki.send(Server.family.set_locked_out(id_of("Ken"), true))
+    _ = worlds.secretly(
+      owner: home.yuki,
+      outsiders: [anonymous(), copy leaver],
+      () => home.yuki.post_call(Server.plan.add(home.form("Mold", "Wall", ["Floor"]))),
+    )
+
+    // The test can't make up a working call of these by itself.
+    for outsider in [anonymous(), copy leaver] {
+      expect outsider.post_call(Server.family.withdraw(id_of("Ken"))).status() == 401
+      expect outsider.post_call(Server.next_year.start(Seen.of(List<Version>()))).status() == 401
+      expect outsider.post_call(Server.sample.load()).status() == 401
+    }
   })
 }
 

@@ -78,6 +78,22 @@ test "a discovery that was taken and handed back can't be removed by its finder"
   })
 }
 
+test "a finder removes their discovery from its menu, which nobody else but a parent has"
+    with scenarios, test_tabs {
+  play(() => {
+    (home, hana) = (new_home(), added("Hana", :child))
+    _ = hana.send(Server.discoveries.add(home.form("Mold", "Wall")))
+    expect not added("Ken", :adult).open_tab("/rooms/{home.room_id}").is_visible("More for Mold")
+
+    tab = hana.open_tab("/rooms/{home.room_id}")
+    tab.click("More for Mold")
+    expect not tab.is_visible("Edit")
+    tab.click("Remove")
+    tab.click(css("dialog button", text: "Remove"))
+    expect home.yuki.send(Server.plan.overview()).jobs.is_empty()
+  })
+}
+
 test "nobody but a parent removes a job that was listed" with scenarios {
   play(() => {
     (home, ken) = (new_home(), added("Ken", :adult))

@@ -76,6 +76,19 @@ test "a parent changes someone's role, and locks them out" with scenarios, test_
   })
 }
 
+test "someone who is locked out can't sign in or get a link until they're let back in"
+    with scenarios {
+  play(() => {
+    (yuki, _) = (signed_in("Yuki"), added("Hana", :child))
+    yuki.send(Server.family.set_locked_out(id_of("Hana"), true))
+    expect anonymous().send(Server.account.sign_in("Hana", "a-password")) fails _
+    expect yuki.send(Server.family.new_link(id_of("Hana"))) fails e
+      and e.message == "Let them back in first."
+    yuki.send(Server.family.set_locked_out(id_of("Hana"), false))
+    expect signed_in("Hana").send(Server.account.me()).role is :child
+  })
+}
+
 test "a new link replaces a forgotten password, but not a parent's" with scenarios {
   play(() => {
     (yuki, hana, _) = (signed_in("Yuki"), added("Hana", :child), added("Ken", :parent))

@@ -4,6 +4,7 @@ import ./account { signed_in }
 import ./helpers { Home, new_home }
 import ./main { play }
 import ./plan
+import ./discoveries
 
 fn surface_names(parent: TestClient, room_id: Str) -> List<Text> {
   parent.send(Server.rooms.one(room_id)).form.surfaces.map(surface => Text(surface.name))
@@ -72,6 +73,17 @@ test "two rooms can't share a name, and a home has up to 40" with scenarios {
     _ = yuki.send(Server.rooms.add("Room 40", :other))
     expect yuki.send(Server.rooms.add("Attic", :other)) fails e
       and e.message == "A home can have up to 40 rooms."
+  })
+}
+
+test "a room has up to 30 surfaces, even when a discovery would add one" with scenarios {
+  play(() => {
+    home = new_home()
+    for number in 5..=30 { _ = home.list_job("Wipe", "Shelf {number}") }
+    expect home.yuki.send(Server.discoveries.add(home.form("Mold", "Nook"))) fails e
+      and e.message == "A room can have up to 30 surfaces."
+    _ = home.yuki.send(Server.discoveries.add(home.form("Mold", "Shelf 30")))
+    expect surface_names(home.yuki, home.room_id).size == 30
   })
 }
 

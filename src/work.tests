@@ -195,6 +195,19 @@ test "a drying time that ends while the server is down is over" with scenarios {
   })
 }
 
+test "a surface goes on drying when its job is marked as not done" with scenarios {
+  play(() => {
+    home = new_home()
+    wax = home.list_job("Wax", "Floor", drying_minutes: 60)
+    home.do_job(home.yuki, wax)
+    home.yuki.send(Server.work.reopen(home.seen(wax)))
+    wait(59m)
+    expect offered_to(home.yuki).is_empty()
+    wait(1m)
+    expect offered_to(home.yuki) == ["Wax"]
+  })
+}
+
 test "only its finisher or a parent can say that a job isn't done" with scenarios {
   play(() => {
     (home, hana, ken) = (new_home(), added("Hana", :child), added("Ken", :adult))
