@@ -18,7 +18,8 @@ pub spec fn are_explained(db: State, schedule: Schedule, card: JobCard) -> Bool 
       :waiting => job.progress is :open and not card.waits.is_empty()
       :held(_) => job.progress is :held(_)
       :done(_) => schedule.is_finished(job) and card.waits.is_empty()
-      :to_redo(_) => job.progress is :done(_) and not card.waits.is_empty()
+      :to_redo(_) =>
+        job.progress is :done(_) and not schedule.is_finished(job) and not card.waits.is_empty()
     }
 }
 
@@ -77,7 +78,7 @@ pub spec fn is_surface(db: State, shown: WetSurface, surface_id: Text) -> Bool {
     and is_place(db, shown.place, surface_id)
 }
 
-pub spec fn is_place(db: State, place: Place, surface_id: Text) -> Bool {
+spec fn is_place(db: State, place: Place, surface_id: Text) -> Bool {
   db.surfaces.row(surface_id) is some(surface)
     and place.surface == surface.name
     and place.room_id == surface.room_id
