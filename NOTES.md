@@ -31,8 +31,11 @@ The brief is silent on these. Each says what the app does today.
 4. Two people never hold the same job.
 5. A child is never offered an adult's job, and never holds one.
 6. Nobody takes or finishes a job in someone else's name.
-7. A room is never called finished while it has work left, is still drying, or would be dirtied by unfinished work.
+7. A room is never called finished while it has work left, is still drying, or would be dirtied by unfinished work. Otherwise it is, if it has a job.
 8. Nobody outside the family sees or changes anything.
+9. A waiting job shows all that it waits for, which is at least one thing.
+10. A surface dries for as long as its job says, and no longer.
+11. The surfaces that a job cleans and dirties exist, and so do their rooms.
 
 ## Other rules that people will notice
 
