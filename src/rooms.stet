@@ -48,7 +48,13 @@ export mutation add(_: Staff, edit db: State, edit tx: Tx, name: Label, kind: Ro
 
   id = tx.new_id()
   save_room(edit db, id, Room { name, kind })
-  for surface in kind.usual_surfaces { _ = add_surface(edit db, edit tx, id, surface) }
+  spec before = db
+  for surface in kind.usual_surfaces {
+    invariant only_refits(id, before, db)
+
+    _ = add_surface(edit db, edit tx, id, surface)
+  }
+
   id
 }
 
@@ -63,8 +69,11 @@ export mutation update(
   check_names_differ(form.surfaces)
   save_room(edit db, id, Room { name: form.name, kind: form.kind })
 
+  spec before = db
   existing = db.surfaces_in(id)
   for surface_id, _ in existing {
+    invariant only_refits(id, before, db)
+
     if form.surfaces.first_where(row => row.id == surface_id) is some(row) {
       _ = db.surfaces.update(surface_id, surface => { surface.name = row.name })
     } else {
@@ -73,6 +82,8 @@ export mutation update(
   }
 
   for row in form.surfaces {
+    invariant only_refits(id, before, db)
+
     if not existing.has(row.id) { _ = add_surface(edit db, edit tx, id, row.name) }
   }
 
@@ -89,8 +100,7 @@ export mutation remove(_: Staff, edit db: State, seen: Seen<RoomToEdit>) {
 }
 
 fn remove_surfaces_in(edit db: State, room_id: Str) {
-  claim identical(db, State { ..old db, surfaces: db.surfaces })
-  claim only_loses_unused_surfaces(old db, db)
+  claim only_refits(room_id, old db, db)
   claim if succeeds {
     every id: Text { db.surfaces.row(id)?.room_id != room_id }
   }
@@ -98,20 +108,27 @@ fn remove_surfaces_in(edit db: State, room_id: Str) {
   spec before = db
   ids = db.surfaces_in(room_id).keys()
   for done, id in ids {
-    invariant identical(db, State { ..before, surfaces: db.surfaces })
-    invariant only_loses_unused_surfaces(before, db)
-    invariant every gone in ids[..done] { db.surfaces.row(gone) is none }
+    invariant only_refits(room_id, before, db)
+    invariant every left: Text {
+      if db.surfaces.row(left)?.room_id == room_id { ids[done..].has(left) }
+    }
 
     remove_surface(edit db, id)
   }
 }
 
-spec fn only_loses_unused_surfaces(before: State, after: State) -> Bool {
-  every id: Text {
-    identical(before.surfaces.row(id), after.surfaces.row(id))
-      or (after.surfaces.row(id) is none and every job_id: Text {
-        if before.jobs.row(job_id) is some(job) { not job.touches(id) }
-      })
+// Surfaces may be added to this room or renamed in it, and removed if no job uses them.
+spec fn only_refits(room_id: Text, before: State, after: State) -> Bool {
+  identical(after, State { ..before, surfaces: after.surfaces }) and every id: Text {
+    (was, now) = (before.surfaces.row(id), after.surfaces.row(id))
+    identical(was, now)
+      or if now is some(surface) {
+        surface.room_id == room_id and (surface.dry_at is none or surface.dry_at == was?.dry_at)
+      } else {
+        every job_id: Text {
+          if before.jobs.row(job_id) is some(job) { not job.touches(id) }
+        }
+      }
   }
 }
 

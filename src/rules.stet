@@ -180,11 +180,25 @@ pub fn has_no_loose_ends(before: State, after: State) -> Bool {
   )
     and surfaces.all_changes(
       before.surfaces,
-      (id, _, now) => now is not none or not jobs.all().values().any(job => job.touches(id)),
+      (id, _, now) => now is not none or is_unused(after, id),
     )
     and surfaces.all_new_values(before.surfaces, surface => surface.room_id, id => rooms.has(id))
     and rooms.all_changes(
       before.rooms,
-      (id, _, now) => now is not none or after.surfaces_in(id).is_empty(),
+      (id, _, now) => now is not none or has_no_surfaces(after, id),
     )
+}
+
+fn is_unused(db: State, surface_id: Text) -> Bool {
+  claim result == every id: Text {
+    if db.jobs.row(id) is some(job) { not job.touches(surface_id) }
+  }
+
+  not db.jobs.all().values().any(job => job.touches(surface_id))
+}
+
+fn has_no_surfaces(db: State, room_id: Text) -> Bool {
+  claim result == every id: Text { db.surfaces.row(id)?.room_id != room_id }
+
+  db.surfaces_in(room_id).is_empty()
 }
