@@ -54,6 +54,7 @@ The brief is silent on these. Each says what the app does today.
 ### Planning
 - A job can only be changed while it's still to do, and can't be removed while someone has it.
 - A surface that a job cleans is added to its room if the name is new. Names that differ only in case are the same.
+- The surfaces that a job dirties are chosen from a list. A job isn't saved while a name is typed there but not chosen.
 - A surface can't be removed while a job cleans or dirties it. Removing a room removes its jobs, unless someone has one, or another room's job dirties that room.
 - A surface that's dirtied and has no job doesn't keep its room from finishing once the dirtying is done. The plan warns the parent of it.
 - A home has up to 40 rooms, 30 surfaces in each, and 300 jobs. A job dirties up to 20 surfaces.

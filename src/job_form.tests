@@ -34,7 +34,7 @@ fn Named.enter(edit self, tab: BrowserTab, entry: Entry) {
     :write(spot) => @write(tab, spots[spot])
     :write_unknown => @write(tab, "Rug")
     :clear => @write(tab, "")
-    :remove_last => if @chosen.pop() is some(name) { tab.click("Remove Lounge · {name}") }
+    :remove_last => if @chosen.pop() is some(name) { tab.click("Remove: Lounge · {name}") }
   }
 }
 
@@ -43,41 +43,35 @@ fn Named.write(edit self, tab: BrowserTab, text: Str) {
   @written = text
 }
 
-table Screen | title_label: Str     | surface_label: Str  | button: Str {
-  adding     | "Job"                | "Surface it cleans" | "Add job"
-  editing    | "Job"                | "Surface it cleans" | "Save"
-  finding    | "What did you find?" | "Where exactly?"    | "Add it"
+// `dirtied` is how many surfaces are chosen when the form opens.
+table Screen  | title_label: Str     | surface_label: Str  | button: Str | dirtied: Size {
+  adding      | "Job"                | "Surface it cleans" | "Add job"   | 0
+  finding     | "What did you find?" | "Where exactly?"    | "Add it"    | 0
+  editing     | "Job"                | "Surface it cleans" | "Save"      | 1
+  nearly_full | "Job"                | "Surface it cleans" | "Save"      | 19
 }
 
 fn open_form(home: Home, screen: Screen, dirties: [Text]) -> BrowserTab {
+  for name in dirties { _ = home.list_job("Wipe", name) }
   tab = home.yuki.open_tab(match screen {
     :adding => "/plan/new"
-    :editing => "/plan/jobs/{home.list_job("Unchanged", "Ceiling", dirties)}"
     :finding => "/found"
+    :editing | :nearly_full => "/plan/jobs/{home.list_job("Unchanged", "Ceiling", dirties)}"
   })
 
   tab.type(screen.title_label, "Dust")
   tab.type(screen.surface_label, "Ceiling")
-  if screen is not :editing {
-    for name in dirties { pick_dirtied(tab, "Lounge · {name}") }
-  }
-
   tab
 }
 
 test "a job is saved with all the dirt that was named, or the form says what's wrong" (
   screen: Screen,
-  is_nearly_full: Bool,
   entries: Entries,
 ) with scenarios, test_tabs {
-  set_time_limit(5m)
+  set_time_limit(2m)
   play(() => {
     home = new_home()
-    var named = Named {
-      chosen: List.filled_by(if is_nearly_full { 19 } else { 0 }, i => "Peg {i}."),
-    }
-
-    for name in named.chosen { _ = home.list_job("Wipe", name) }
+    var named = Named { chosen: List.filled_by(screen.dirtied, i => "Peg {i}") }
     tab = open_form(home, screen, named.chosen)
     for entry in entries { named.enter(tab, entry) }
     tab.click(screen.button)

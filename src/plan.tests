@@ -180,7 +180,7 @@ test "a job isn't saved without the 21st surface that it dirties" with scenarios
     tab.click("Save")
     expect tab.texts(css(".field-error")) == ["Choose up to 20 surfaces."]
 
-    tab.click("Remove Lounge · Shelf 7")
+    tab.click("Remove: Lounge · Shelf 7")
     tab.click("Save")
     dust = home.yuki.send(Server.plan.overview()).jobs[20].card
     expect dust.dirties.size == 20 and dust.dirties.last()?.surface == "Floor"

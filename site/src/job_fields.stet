@@ -2,7 +2,6 @@
 import editing { Draft }
 import text_search
 import widgets/combobox { Combobox, MultiSelect, Option }
-import ../../src/job { Dirtied }
 import ../../src/plan { JobForm }
 import ../../src/rooms { ListedRoom }
 import ./layout { Field }
@@ -60,9 +59,11 @@ view SurfaceField(label: Str, edit job: Draft<JobForm>, names: [Text]) {
   </div>
 }
 
+// A surface that was left out would be cleaned too soon. So the form is stopped by a name that's
+// typed but not chosen, and by too many.
 view DirtiesField(edit job: Draft<JobForm>, choices: [Option]) {
   var search = ""
-  live chosen = @job.dirties.filter_map(id => id.value()).map(id => choice_for(choices, id))
+  live chosen = @job.dirties.map(id => choice_for(choices, id.text()))
 
   <div class="field">
     <label for="dirties">"Surfaces it dirties"</label>
@@ -71,8 +72,13 @@ view DirtiesField(edit job: Draft<JobForm>, choices: [Option]) {
       placeholder={if @chosen.is_empty() { "None" }}
       chosen={@chosen}
       options={choices.filter(it => text_search.contains(it.label, @search))}
+      form-part={edit @job.dirties}
+      form-problem={if not @search.is_blank() { "Choose “{@search}” from the list, or clear it." }}
       on.search={@search = value}
-      on.change={if Dirtied.of(value.map(it => it.value)) is some(ids) { @job.dirties.set(ids) }}
+      on.change={
+        @job.dirties.clear()
+        for option in value { @job.dirties.add().set(option.value) }
+      }
     />
     <small class="muted">
       "Where does its dust or water end up? Jobs there will wait for this one."
