@@ -152,3 +152,14 @@ test "a job that will be redone is waiting too, and names the other room"
     expect tab.texts(css(".waits li")) == ["Hose (Porch) would dirty it."]
   })
 }
+
+test "a floor that dries until tomorrow doesn't seem to have dried this morning"
+    with scenarios, test_tabs {
+  play(() => {
+    home = new_home()
+    home.do_job(home.yuki, home.list_job("Wax", "Floor", drying_minutes: 1_440))
+    wait(10m)
+    tab = home.yuki.open_tab("/rooms/{home.room_id}")
+    expect tab.texts(css(".surfaces small")).last() == "Keep off: drying until Tue 9:00 AM"
+  })
+}
