@@ -49,7 +49,7 @@ The brief is silent on these. Each says what the app does today.
 - A person's score counts each time that they finished a job, even if it was dirtied again. Marking it as not done, or removing it, takes that away.
 
 ### Drying
-- Drying starts when a job is marked done, and can last up to a day. It goes on if that job is then marked as not done, or removed.
+- Drying starts when a job is marked done, and can last up to a day, so every time is shown with its weekday. It goes on if that job is then marked as not done, or removed.
 
 ### Planning
 - A job can only be changed while it's still to do, and can't be removed while someone has it.

@@ -26,7 +26,10 @@ test "a room is finished only once it's done and dry, and nothing would dirty it
     home.do_job(home.yuki, wax)
     expect becomes_true(5s, () => summaries(tab)[0] == "Work elsewhere will dirty it")
     home.do_job(home.yuki, hose)
-    expect becomes_true(5s, () => summaries(tab) == ["Drying until 9:10 AM", "Finished", "No jobs"])
+    expect becomes_true(
+      5s,
+      () => summaries(tab) == ["Drying until Mon 9:10 AM", "Finished", "No jobs"],
+    )
     expect tab.is_visible("1 of 2 rooms finished") and tab.count(css(".hanko")) == 1
     wait(10m)
     expect becomes_true(5s, () => tab.is_visible("2 of 2 rooms finished"))
@@ -46,7 +49,7 @@ test "each waiting job says what it's waiting for" with scenarios, test_tabs {
     expect tab.texts(css(".job h3")) == ["Buff", "Oil", "Mop"]
       and tab.is_visible("3 jobs can't be started yet.")
     expect tab.texts(css(".waits li")) == [
-      "Windows is drying until 9:30 AM.",
+      "Windows is drying until Mon 9:30 AM.",
       "Hana is cleaning Shelves.",
       "Sort would dirty it. Hana is on it.",
       "Dust would dirty it.",
@@ -69,7 +72,7 @@ test "a room lists its jobs in order, with the buttons that suit each person"
       == ["To be cleaned", "Clean", "No job cleans it", "More dirt is on its way", "To be cleaned"]
     expect tab.count(css("main button")) == 1
     tab.click("Take Sort")
-    expect tab.is_visible("Hana is on it, since 9:00 AM") and tab.count(css("main button")) == 0
+    expect tab.is_visible("Hana is on it, since Mon 9:00 AM") and tab.count(css("main button")) == 0
 
     parent = home.yuki.open_tab("/rooms/{home.room_id}")
     parent.click("More for Sort")
@@ -93,7 +96,7 @@ test "a parent says that a surface has dried early" with scenarios, test_tabs {
     expect home.yuki.send(Server.work.mark_dry(Seen.of(long_ago))) fails e
       and e.code == "changed_elsewhere"
     tab = home.yuki.open_tab("/rooms/{home.room_id}")
-    expect tab.is_visible("Keep off: drying until 7:00 PM") and not tab.is_visible("Take Buff")
+    expect tab.is_visible("Keep off: drying until Mon 7:00 PM") and not tab.is_visible("Take Buff")
     tab.click("Floor is dry already")
     expect tab.is_visible("Take Buff")
   })
@@ -116,9 +119,9 @@ test "a room isn't dry, and nor is the home, until its last surface is" with sce
     home.do_job(home.yuki, home.list_job("Wax", "Floor", drying_minutes: 40))
     home.do_job(home.yuki, home.list_job("Wash", "Windows", drying_minutes: 10))
     tab = home.yuki.open_tab("/")
-    expect tab.is_visible("Everything will be dry at 9:40 AM.")
+    expect tab.is_visible("Everything will be dry by Mon 9:40 AM.")
     tab.click("Rooms")
-    expect summaries(tab) == ["Drying until 9:40 AM"]
+    expect summaries(tab) == ["Drying until Mon 9:40 AM"]
   })
 }
 

@@ -80,7 +80,7 @@ test "the next job appears by itself once its surface is dry" with scenarios, te
       and tab.is_visible("Dries for 10 min")
 
     home.do_job(home.yuki, buff)
-    expect becomes_true(5s, () => tab.screen().contains("Everything will be dry at 9:30"))
+    expect becomes_true(5s, () => tab.screen().contains("Everything will be dry by Mon 9:30"))
     wait(601s)
     expect heading(tab) == "Ready for the New Year"
   })

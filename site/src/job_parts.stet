@@ -1,9 +1,9 @@
 // The pieces that a job is drawn from, on any screen.
 import icons { Icon }
-import locale
 import ../../share/room_kind { RoomKind }
 import ../../src/cards { JobCard, Status, Wait }
 import ../../src/rooms { Place }
+import ./times { day_and_time }
 
 pub view RoomIcon(kind: RoomKind) {
   <Icon
@@ -96,7 +96,7 @@ view WaitReason(wait: Wait, here: Place) {
       :wet(wet) => {
         <Icon name={icons.droplets}/>
         <span>
-          "{name_from(here, wet.place)} is drying until {locale.moment_time(wet.drying.until)}."
+          "{name_from(here, wet.place)} is drying until {day_and_time(wet.drying.until)}."
         </span>
       }
       :worker(other) => {

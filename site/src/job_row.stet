@@ -1,13 +1,13 @@
 // A job in a list, with whatever the viewer may do to it.
 import calls
 import icons { Icon }
-import locale
 import widgets/dialog
 import widgets/menus
 import ../../src/cards { JobCard, Status }
 import ../../src/plan
 import ../../src/work
 import ./job_parts { JobBadges, JobNotes, status_class, status_label, WaitList }
+import ./times { day_and_time }
 
 pub view JobRow(job: JobCard, place: Str) {
   live decision = calls.deciding_on(job.version)
@@ -49,7 +49,7 @@ fn status_icon(status: Status) -> icons.Drawing {
 
 fn status_text(job: JobCard) -> Text {
   match job.status {
-    :held(by) => "{by.name} is on it, since {locale.moment_time(by.at)}"
+    :held(by) => "{by.name} is on it, since {day_and_time(by.at)}"
     :done(by) => "Done by {by.name}"
     :to_redo(by) => "Done by {by.name}, but will need doing again"
     else => status_label(job.status)

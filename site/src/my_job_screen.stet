@@ -2,7 +2,6 @@
 import avatar { Avatar }
 import calls
 import icons { Icon }
-import locale
 import ../../src/cards { JobCard }
 import ../../src/my_job { Helper, MyJob, Offer }
 import ./job_parts { place_name, RoomIcon, StatusMark }
@@ -11,6 +10,7 @@ import ./layout { Shell }
 import ./sunrise { Sunrise }
 import ../../src/work
 import ../../src/account
+import ./times { day_and_time }
 
 const other_offers_shown = 4
 
@@ -86,7 +86,7 @@ view NothingToDo(mine: MyJob, is_parent: Bool) {
     } else if mine.all_dry_at is some(dry_at) {
       <Icon name={icons.droplets}/>
       <h1>"Only the drying is left"</h1>
-      <p>"Everything will be dry at {locale.moment_time(dry_at)}."</p>
+      <p>"Everything will be dry by {day_and_time(dry_at)}."</p>
     } else {
       <span class="hanko"><Icon name={icons.sparkles}/></span>
       <h1>"Ready for the New Year"</h1>

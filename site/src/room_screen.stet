@@ -1,13 +1,13 @@
 // One room, with its jobs and its surfaces.
 import calls
 import icons { Icon }
-import locale
 import ../../src/account
 import ../../src/board { SurfaceTile }
 import ../../src/work { Drying }
 import ./job_row { JobRow }
 import ./layout { Shell }
 import ./rooms_screen { summary }
+import ./times { day_and_time }
 
 view RoomScreen(id: Text) at "/rooms/{id}" in Shell {
   live me = await Server.account.me()
@@ -66,7 +66,7 @@ view DryButton(name: Str, drying: Drying) {
 
 fn condition(surface: SurfaceTile) -> Text {
   if surface.drying is some(drying) {
-    return "Keep off: drying until {locale.moment_time(drying.until)}"
+    return "Keep off: drying until {day_and_time(drying.until)}"
   }
 
   if surface.will_be_dirtied { return "More dirt is on its way" }

@@ -1,11 +1,11 @@
 // The whole home at a glance, drawn as a house.
 import icons { Icon }
-import locale
 import ../../src/account
 import ../../src/board { RoomTile }
 import ../../src/cards { Status }
 import ./job_parts { RoomIcon, status_class }
 import ./layout { Shell }
+import ./times { day_and_time }
 
 view RoomsScreen() at "/rooms" in Shell {
   live me = await Server.account.me()
@@ -64,7 +64,7 @@ pub fn summary(room: RoomTile) -> Text {
     :no_jobs => "No jobs"
     :work_left => "{room.statuses.count(it => it is :done(_))} of {room.statuses.size} done"
     :dirt_coming => "Work elsewhere will dirty it"
-    :drying(until) => "Drying until {locale.moment_time(until)}"
+    :drying(until) => "Drying until {day_and_time(until)}"
     :finished => "Finished"
   }
 }
