@@ -129,3 +129,13 @@ test "only someone who has never signed in can be removed" with scenarios {
     expect yuki.send(Server.family.list()).map(it => it.name).sorted() == ["Hana", "Yuki"]
   })
 }
+
+test "someone whose password was reset isn't offered for removal" with scenarios, test_tabs {
+  play(() => {
+    (yuki, _) = (signed_in("Yuki"), added("Hana", :child))
+    _ = yuki.send(Server.family.new_link(id_of("Hana")))
+    tab = yuki.open_tab("/family")
+    tab.click("Change Hana")
+    expect tab.is_visible("Lock out") and not tab.is_visible("Remove")
+  })
+}
