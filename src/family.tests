@@ -139,3 +139,38 @@ test "someone whose password was reset isn't offered for removal" with scenarios
     expect tab.is_visible("Lock out") and not tab.is_visible("Remove")
   })
 }
+
+type AccountStep = use_link | new_link | make(Role) | lock_out | let_back_in | wait_a_week
+type AccountSteps = List<AccountStep> where it.size <= 6
+
+test "Remove is offered, and works, just for someone who has never chosen a password" (
+  role: Role,
+  steps: AccountSteps,
+) with scenarios, test_tabs {
+  set_time_limit(2m)
+  play(() => {
+    var code = signed_in("Yuki").send(Server.family.add("Hana", role)), has_joined = false
+    id = id_of("Hana")
+    for step in steps {
+      yuki = signed_in("Yuki")
+      match step {
+        :use_link => {
+          reply = anonymous().post_call(Server.account.choose_password(code, "a-password"))
+          if reply.status() == 200 { has_joined = true }
+        }
+        :new_link => code = yuki.send(Server.family.new_link(id)) catch _ { continue }
+        :make(new_role) => yuki.send(Server.family.set_role(id, new_role))
+        :lock_out => yuki.send(Server.family.set_locked_out(id, true))
+        :let_back_in => yuki.send(Server.family.set_locked_out(id, false))
+        :wait_a_week => wait(169h)
+      }
+    }
+
+    parent = signed_in("Yuki")
+    tab = parent.open_tab("/family")
+    tab.click("Change Hana")
+    expect tab.is_visible("Remove") == not has_joined
+    expect parent.post_call(Server.family.withdraw(id)).status()
+      == if has_joined { 409 } else { 200 }
+  })
+}
