@@ -64,4 +64,4 @@ The brief is silent on these. Each says what the app does today.
 ### Accounts
 - A person signs in with their name, which can't be changed. Their link works once, within a week.
 - A new link ends a person's old password. To give one to a parent who has a password, another parent first makes them an adult.
-- Nobody changes their own role. Only someone who has never signed in can be removed, and anyone else is locked out instead.
+- Nobody changes their own role. Only someone who has never chosen a password can be removed, and anyone else is locked out instead.

@@ -34,6 +34,7 @@ pub data Relative {
   is_me: Bool,
   needs_password: Bool,
   is_locked_out: Bool,
+  can_be_removed: Bool,
 }
 
 export query list(parent: Staff) -> List<Relative> {
@@ -44,6 +45,7 @@ export query list(parent: Staff) -> List<Relative> {
     is_me: member.id == parent.id,
     needs_password: member.invited,
     is_locked_out: member.disabled,
+    can_be_removed: member.invited and not database.state().password_resets.has(member.id),
   })
 }
 
@@ -67,7 +69,7 @@ export mutation add(
 }
 
 // For someone who has lost their link or their password. It signs them out everywhere.
-export mutation new_link(parent: Staff, edit _db: State, edit tx: Tx, id: Text) -> ShownOnce {
+export mutation new_link(parent: Staff, edit db: State, edit tx: Tx, id: Text) -> ShownOnce {
   member = someone_else(parent, tx, id)
   if member.disabled { fail calls.invalid("Let them back in first.") }
   if member.role >= parent_rank and not member.invited {
@@ -79,6 +81,7 @@ export mutation new_link(parent: Staff, edit _db: State, edit tx: Tx, id: Text) 
   members.set_role(edit tx, id, Role.adult.rank, permission, database)
   if not member.invited {
     members.set_password(edit tx, id, members.no_password(), permission, database)
+    db.password_resets.put(id, tx.now)
   }
 
   (_, code) = password_reset.invite_by_hand(edit tx, member.name, permission, database)
@@ -108,7 +111,7 @@ export mutation set_locked_out(
   }
 }
 
-// Removes someone who has never signed in, as when their name was mistyped.
+// Removes someone who has never chosen a password, as when their name was mistyped.
 export mutation withdraw(parent: Staff, edit db: State, edit tx: Tx, id: Text) {
   members.withdraw_invitation(edit tx, id, members.as_staff(parent), database)
   work.free_hands(edit db, id)

@@ -48,6 +48,9 @@ pub type State {
   pub rooms: store.Table<Text, Room> = store.Table(),
   pub surfaces: store.Table<Text, Surface, store.InMemory, SurfaceIndexes> = store.Table(),
   pub jobs: store.Table<Text, Job, store.InMemory, JobIndexes> = store.Table(),
+
+  // When a parent last ended each person's password. Their account then looks like a new one.
+  pub password_resets: store.Table<Text, Moment> = store.Table(),
 }
 
 pub State is store.Tables
@@ -58,7 +61,7 @@ pub State is saved_state.Stored {
 
   fn rules(before: State, after: State, edit tx: saved_state.Tx) {
     // A new table won't compile until it's listed here, as a reminder to give it a rule.
-    State { names: _, ages: _, rooms: _, surfaces: _, jobs: _ } = after
+    State { names: _, ages: _, rooms: _, surfaces: _, jobs: _, password_resets: _ } = after
 
     is_parent = tx.role >= parent_rank
 

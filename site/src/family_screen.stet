@@ -106,7 +106,7 @@ view RelativeMenu(relative: Relative, on.link: Invitation) {
     >
       if relative.is_locked_out { "Let back in" } else { "Lock out" }
     </menus.MenuItem>
-    if relative.needs_password {
+    if relative.can_be_removed {
       <menus.MenuItem on.click={await Server.family.withdraw(relative.id)}>"Remove"</menus.MenuItem>
     }
   </menus.Menu>

@@ -65,9 +65,7 @@ view DryButton(name: Str, drying: Drying) {
 }
 
 fn condition(surface: SurfaceTile) -> Text {
-  if surface.drying is some(drying) {
-    return "Keep off: drying until {day_and_time(drying.until)}"
-  }
+  if surface.drying is some(drying) { return "Keep off: drying until {day_and_time(drying.until)}" }
 
   if surface.will_be_dirtied { return "More dirt is on its way" }
   if surface.has_work_left { return "To be cleaned" }
