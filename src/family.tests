@@ -1,6 +1,6 @@
 import test_tabs { css, open_tab }
 import server/scenarios { TestClient, anonymous, wait }
-import ./account { signed_in }
+import ./account { sign_in_by_form, signed_in }
 import ./main { play }
 
 // Has Yuki add someone, who then chooses a password and signs in.
@@ -172,5 +172,21 @@ test "Remove is offered, and works, just for someone who has never chosen a pass
     expect tab.is_visible("Remove") == not has_joined
     expect parent.post_call(Server.family.withdraw(id)).status()
       == if has_joined { 409 } else { 200 }
+  })
+}
+
+test "someone who opens their used link again can sign in from there" with scenarios, test_tabs {
+  play(() => {
+    code = signed_in("Yuki").send(Server.family.add("Hana", :child))
+    anonymous().send(Server.account.choose_password(code, "a-password"))
+    wait(24h)
+    tablet = open_tab("/welcome?name=Hana#{code}", browser: "tablet")
+    tablet.type("Choose a password", "a-password")
+    tablet.click("Start cleaning")
+    expect tablet.is_visible("This link has been used or has expired.")
+
+    tablet.click("Sign in")
+    sign_in_by_form(tablet, "Hana", "a-password")
+    expect tablet.is_visible("No jobs yet")
   })
 }
