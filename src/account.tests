@@ -34,3 +34,33 @@ test "signing in takes the right password, which its owner can change" with scen
 test "a server with no settings starts, and says how to add a parent" with scenarios, test_tabs {
   scenarios.run(main.main, () => { expect open_tab("/").has_text(css(".alert"), "ADMIN_NAME") })
 }
+
+test "wherever a visitor lands, the form for signing in is there or one link away"
+    with scenarios, test_tabs {
+  play(() => {
+    tab = open_tab(
+      each(
+        "/",
+        "/account",
+        "/family",
+        "/found",
+        "/waiting",
+        "/nowhere",
+        "/plan",
+        "/plan/new",
+        "/plan/jobs/gone",
+        "/rooms",
+        "/rooms/new",
+        "/rooms/gone",
+        "/rooms/gone/edit",
+        "/welcome",
+        "/welcome?name=Hana#abcd-efgh-jkmn-pqrs",
+      )
+    )
+
+    if not tab.is_visible("Welcome home") { tab.click(css("main a")) }
+    sign_in_by_form(tab, "Yuki", "a-password")
+    tab.visit("/")
+    expect tab.is_visible("No jobs yet")
+  })
+}
