@@ -54,6 +54,7 @@ view Welcome(name: Text = "") at "/welcome" in Layout {
         autocomplete="new-password"
       />
       <button class="primary">"Start cleaning"</button>
+      <small class="muted">"Already chosen a password? " <a href="/">"Sign in"</a></small>
     </form>
   </Doorstep>
 }
