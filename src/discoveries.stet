@@ -8,6 +8,11 @@ import ./state { State }
 pub data Added { id: Text, room_id: Text, redo_count: Int }
 
 export mutation add(user: User, edit db: State, edit tx: Tx, form: JobForm) -> Added {
+  spec needs_adult = form.needs_adult or (old db).ages.row(user.id) is not some(:adult)
+  claim if succeeds {
+    plan.is_saved_as(old db, db, result.id, JobForm { ..form, needs_adult })
+  }
+
   finished_before = db.schedule(tx.now).finished_count()
   var details = plan.details_from(edit db, edit tx, form)
 

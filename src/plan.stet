@@ -24,6 +24,17 @@ pub data JobForm {
   needs_adult: Bool,
 }
 
+// For claims that a job was saved as its form said, since the order of the work rests on that.
+pub spec fn is_saved_as(before: State, after: State, id: Text, form: JobForm) -> Bool {
+  after.jobs.row(id) is some(Job { details, .. })
+    and details.title == form.title
+    and details.note == form.note
+    and details.dirties == form.dirties
+    and details.drying_minutes == form.drying_minutes
+    and details.needs_adult == form.needs_adult
+    and rooms.is_named(before, after, details.cleans, form.room_id, form.surface)
+}
+
 // Jobs with the same step can be done side by side.
 pub data PlannedJob { card: JobCard, step: Int }
 
@@ -61,6 +72,8 @@ export query one(parent: Staff, db: State, id: Text) -> JobToEdit {
 
 // Returns the new job's id.
 export mutation add(_: Staff, edit db: State, edit tx: Tx, form: JobForm) -> Text {
+  claim if succeeds { is_saved_as(old db, db, result, form) }
+
   add_job(edit db, edit tx, Job { details: details_from(edit db, edit tx, form) })
 }
 
@@ -71,6 +84,12 @@ export mutation update(
   id: Text,
   change: Edit<JobForm>,
 ) -> JobForm {
+  claim if succeeds and (old db).jobs.row(id) is some(was) {
+    if form_for(old db, was.details) returns shown {
+      change.over(shown) returns typed and is_saved_as(old db, db, id, typed)
+    }
+  }
+
   var saved = access.job(db, id)
   access.permit(:change, db, access.viewer_for(db, User.of_staff(parent)), saved)
   form = change.over(form_for(db, saved.details))

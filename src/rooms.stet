@@ -200,12 +200,28 @@ fn remove_surface(edit db: State, id: Str) {
 
 // Returns the id of the room's surface that has this name, and adds one if there's none.
 pub fn find_or_add_surface(edit db: State, edit tx: Tx, room_id: Str, name: Label) -> Text {
+  claim if succeeds { is_named(old db, db, result, room_id, name) }
+
   _ = access.room(db, room_id)
   for id, surface in db.surfaces_in(room_id) {
     if is_same_name(surface.name, name) { return id }
   }
 
   add_surface(edit db, edit tx, room_id, name)
+}
+
+// This is the room's surface of that name. It's only new if there was none, since a job on a second
+// "Floor" wouldn't wait for the dirt on the first.
+pub spec fn is_named(before: State, after: State, id: Text, room_id: Text, name: Text) -> Bool {
+  has_name(after, id, room_id, name)
+    and (has_name(before, id, room_id, name)
+      or every other: Text { not has_name(before, other, room_id, name) })
+}
+
+spec fn has_name(db: State, id: Text, room_id: Text, name: Text) -> Bool {
+  db.surfaces.row(id) is some(surface)
+    and surface.room_id == room_id
+    and unicode.name_key(surface.name) == unicode.name_key(name)
 }
 
 // A surface as it's shown.
