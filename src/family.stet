@@ -57,6 +57,11 @@ export mutation add(
   name: PersonName,
   role: Role,
 ) -> ShownOnce {
+  // Adding a child makes nobody an adult.
+  claim every id: Text {
+    db.ages.row(id) == (old db).ages.row(id) or db.ages.row(id) == role.age
+  }
+
   if tx.members.by_name(tidy_name(name)) is not none {
     fail calls.invalid("Someone in the family already has that name.", field: "name")
   }
@@ -90,6 +95,11 @@ export mutation new_link(parent: Staff, edit db: State, edit tx: Tx, id: Text) -
 }
 
 export mutation set_role(parent: Staff, edit db: State, edit tx: Tx, id: Text, role: Role) {
+  claim if succeeds { db.ages.row(id) == role.age }
+  claim every other: Text {
+    other == id or db.ages.row(other) == (old db).ages.row(other)
+  }
+
   _ = someone_else(parent, tx, id)
   give_role(parent, edit db, edit tx, id, role)
 }
