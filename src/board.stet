@@ -61,6 +61,13 @@ export query inside(user: User, db: State, now: Now, room_id: Text) -> RoomInsid
     every card in result.jobs { card.is_right(db, schedule, user.id) }
   }
 
+  claim if succeeds {
+    every id, job in schedule.jobs {
+      (any card in result.jobs { card.id == id })
+        == (db.surfaces.row(job.details.cleans)?.room_id == room_id)
+    }
+  }
+
   outlook = Outlook(db, user, now)
   surfaces = db.surfaces_in(room_id)
   jobs = outlook.schedule.jobs

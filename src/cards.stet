@@ -41,6 +41,7 @@ pub spec fn JobCard.is_right(self, db: State, schedule: Schedule, person_id: Tex
 
   schedule.jobs.get(@id) is some(job)
     and @title == job.details.title
+    and waits.is_place(db, @place, job.details.cleans)
     and @needs_adult == job.details.needs_adult
     and @version == Version { id: @id, revision: job.revision }
     and @actions.has(:start) == offers.may_take(db, schedule, person_id, @id)

@@ -45,6 +45,9 @@ export query overview(parent: Staff, db: State, now: Now) -> Overview {
   spec schedule = db.schedule(now)
   claim succeeds
     and every it in result.jobs { it.card.is_right(db, schedule, User.of_staff(parent).id) }
+  claim succeeds and every id, _ in schedule.jobs {
+    any it in result.jobs { it.card.id == id }
+  }
 
   outlook = Outlook(db, User.of_staff(parent), now)
   jobs = outlook.schedule.jobs

@@ -78,7 +78,7 @@ pub spec fn is_surface(db: State, shown: WetSurface, surface_id: Text) -> Bool {
     and is_place(db, shown.place, surface_id)
 }
 
-spec fn is_place(db: State, place: Place, surface_id: Text) -> Bool {
+pub spec fn is_place(db: State, place: Place, surface_id: Text) -> Bool {
   db.surfaces.row(surface_id) is some(surface)
     and place.surface == surface.name
     and place.room_id == surface.room_id
