@@ -42,7 +42,7 @@ The brief is silent on these. Each says what the app does today.
 ### Taking jobs
 - A person holds one job at a time. They can choose any ready job that suits them, and not only the first.
 - A job also waits while someone is cleaning its surface or one that it would dirty, and while one that it would dirty is drying.
-- The first job offered is chosen by these, in order: not one that this person handed back; not one that would wet a surface that has other work left; an adult's job, for an adult; the one that most jobs wait for; the one that dries longest; the one that was listed first.
+- The first job offered is chosen by these, in order: not one that this person handed back; not one that would wet a surface that has another job left which dries sooner; an adult's job, for an adult; the one that most jobs wait for directly; the one that dries longest; the one that was listed first.
 - If new work would dirty what someone is cleaning, they're warned. They may hand the job back, or finish it and have it redone later.
 - A note that's left with a handed-back job stays until the job is done.
 - Someone who is locked out loses the job that they hold. Someone who is made a child loses it if it's an adult's.
@@ -62,6 +62,6 @@ The brief is silent on these. Each says what the app does today.
 - Starting the next year undoes every job, and removes the discoveries and the scores. It's refused while someone has a job.
 
 ### Accounts
-- A person signs in with their name, which can't be changed. Their link works once, within a week.
+- A person signs in with their name, which can't be changed. Their link works once, within a week, and locking them out ends it.
 - A new link ends a person's old password. To give one to a parent who has a password, another parent first makes them an adult.
 - Nobody changes their own role. Only someone who has never chosen a password can be removed, and anyone else is locked out instead.

@@ -1,5 +1,6 @@
+import tasks
 import test_tabs { css, open_tab }
-import server/scenarios { TestClient, anonymous, wait }
+import server/scenarios { TestClient, anonymous, kill, start, wait }
 import ./account { sign_in_by_form, signed_in }
 import ./main { play }
 
@@ -188,5 +189,54 @@ test "someone who opens their used link again can sign in from there" with scena
     tablet.click("Sign in")
     sign_in_by_form(tablet, "Hana", "a-password")
     expect tablet.is_visible("No jobs yet")
+  })
+}
+
+test "of two parents who each shut the other out at once, one is left" with scenarios {
+  play(() => {
+    parents = [signed_in("Yuki"), added("Ken", :parent)]
+    is_lock_out = each(false, true)
+    changes = [id_of("Ken"), id_of("Yuki")].map(id => if is_lock_out {
+      Server.family.set_locked_out(id, true)
+    } else {
+      Server.family.set_role(id, :adult)
+    })
+
+    simulate(only: [], () => {
+      replies = tasks.map_index(2, i => parents[i].post_call(changes[i]))
+      expect replies.count(reply => reply.status() == 200) == 1
+      expect parents.count(it => it.post_call(Server.family.list()).status() == 200) == 1
+    })
+  })
+}
+
+test "locking someone out ends their unused link for good" with scenarios {
+  play(() => {
+    yuki = signed_in("Yuki")
+    code = yuki.send(Server.family.add("Hana", :child))
+    for is_locked_out in [true, false] {
+      yuki.send(Server.family.set_locked_out(id_of("Hana"), is_locked_out))
+      expect anonymous().send(Server.account.choose_password(code, "a-password")) fails e
+        and e.code == "bad-link"
+    }
+  })
+}
+
+test "a new ADMIN_NAME adds a parent who can let the first back in, but promotes nobody"
+    with scenarios {
+  play(() => {
+    (id, _) = (id_of("Yuki"), added("Hana", :child))
+    for name in ["Hana", "Ken"] {
+      kill()
+      start(["ADMIN_NAME={name}", "ADMIN_PASSWORD=a-password"])
+    }
+
+    expect signed_in("Hana").send(Server.account.me()).role is :child
+    ken = signed_in("Ken")
+    ken.send(Server.family.set_role(id, :adult))
+    code = ken.send(Server.family.new_link(id))
+    anonymous().send(Server.account.choose_password(code, "a-password"))
+    ken.send(Server.family.set_role(id, :parent))
+    expect signed_in("Yuki").send(Server.account.me()).role is :parent
   })
 }

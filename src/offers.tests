@@ -44,3 +44,8 @@ test "a job goes last for the person who handed it back, and for nobody else" {
   expect offered([returned, job("floor"), job("door")])
     == if who == "ken" { ["2", "0"] } else { ["0", "2"] }
 }
+
+test "of the jobs that wet one surface, the quickest to dry goes first" {
+  expect offered([drying("floor", 60), drying("floor", 10), job("door")]) == ["1", "2", "0"]
+  expect offered([job("door"), drying("floor", 30), drying("floor", 30)]) == ["1", "2", "0"]
+}
