@@ -3,6 +3,12 @@
 ## Open questions
 The brief is silent on these. Each says what the app does today.
 
+- **Should locking a parent out end the links that they handed out?** It doesn't. One who has kept an unused link, such as for a parent whom they added, can still get in with it that week. They could also have used it already, so check the Family list afterward.
+- **Should a job that's handed back count as partly done?** It counts as not begun. So a half-waxed floor doesn't start drying, and its next job is offered. If a half-done job is then removed, what it dirtied counts as finished again. The alternative is to ask when it's handed back.
+- **Is a room finished if a surface was dirtied, and no job cleans it?** Yes, once the dirtying is done. The plan warns the parent of it. The alternative is to keep the room unfinished until someone lists a job for it.
+- **Should a new surface need confirming?** It doesn't. A job on "床", or on "Floor" after that was renamed, gets a new surface, and doesn't wait for the dirt on the old one.
+- **Should a removed discovery take its new surface with it?** The surface stays until a parent removes it, even into the next year. So anyone can use up a room's 30.
+- **Should a waiting job list only its first few reasons?** It lists them all. If 300 jobs nearly all wait for each other, which anyone can bring about with discoveries, that's 40,000 lines, and the Waiting screen takes over 15 seconds to open.
 - **What if new work would dirty something that's already clean?** The clean job has to be done again afterward, and so do any finished jobs that it would dirty in turn. If the new work is removed before it's done, they count as finished again.
 - **Can a finished job be part of a loop?** Yes. It would have to be done again, so such a loop would never end either, and it's refused.
 - **Who says whether a child's discovery needs an adult?** It needs one until a parent changes it, since a child may not know that mold takes bleach.
@@ -56,12 +62,12 @@ The brief is silent on these. Each says what the app does today.
 - A surface that a job cleans is added to its room if the name is new. Names that differ only in case are the same.
 - The surfaces that a job dirties are chosen from a list. A job isn't saved while a name is typed there but not chosen.
 - A surface can't be removed while a job cleans or dirties it. Removing a room removes its jobs, unless someone has one, or another room's job dirties that room.
-- A surface that's dirtied and has no job doesn't keep its room from finishing once the dirtying is done. The plan warns the parent of it.
 - A home has up to 40 rooms, 30 surfaces in each, and 300 jobs. A job dirties up to 20 surfaces.
 - The sample only goes in a home that has no rooms.
 - Starting the next year undoes every job, and removes the discoveries and the scores. It's refused while someone has a job.
 
 ### Accounts
 - A person signs in with their name, which can't be changed. Their link works once, within a week, and locking them out ends it.
+- A person's name can't have a slash or an invisible character, and some emoji and rare forms of kanji have one.
 - A new link ends a person's old password. To give one to a parent who has a password, another parent first makes them an adult.
 - Nobody changes their own role. Only someone who has never chosen a password can be removed, and anyone else is locked out instead.

@@ -9,7 +9,7 @@ import ./order
 import ./rooms { Place }
 import ./state { State }
 
-// This is far more than a home needs. It keeps every screen quick.
+// This is far more than a home needs. The lists of what jobs wait for can grow as its square.
 const max_jobs = 300
 
 // The surface that it cleans goes by its name, and is added to the room if it's new. The ones that
