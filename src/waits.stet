@@ -82,4 +82,5 @@ pub spec fn is_place(db: State, place: Place, surface_id: Text) -> Bool {
   db.surfaces.row(surface_id) is some(surface)
     and place.surface == surface.name
     and place.room_id == surface.room_id
+    and db.rooms.row(surface.room_id)?.name == place.room
 }
