@@ -18,6 +18,12 @@ pub fn new_home() -> Home {
   Home { room_id: yuki.send(Server.rooms.add("Lounge", :living)), yuki }
 }
 
+// A home with one room, whose surfaces are Door, Shoe cupboard and Floor.
+pub fn new_hall() -> Home {
+  yuki = signed_in("Yuki")
+  Home { room_id: yuki.send(Server.rooms.add("Hall", :entrance)), yuki }
+}
+
 // Finds a surface of the first room that has one by that name.
 pub fn Home.surface_id(self, name: Str) -> Text {
   surfaces = @yuki.send(Server.rooms.list()).flat_map(room => room.form.surfaces)

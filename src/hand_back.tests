@@ -1,0 +1,88 @@
+// A job that's put back half done may have left its surface wet.
+import test_tabs { BrowserTab, css }
+import server/scenarios { TestClient, wait }
+import ./family { added }
+import ./helpers { Home, new_hall, offered_to }
+import ./main { play }
+import ./my_job
+
+// Wax dries for an hour, Buff doesn't, and both clean the hall's floor. Ken is a child.
+data Hall { home: Home, ken: TestClient, wax: Text, buff: Text }
+
+fn hall_to_wax() -> Hall {
+  home = new_hall()
+  (wax, buff) = (home.list_job("Wax", "Floor", drying_minutes: 60), home.list_job("Buff", "Floor"))
+  Hall { home, ken: added("Ken", :child), wax, buff }
+}
+
+fn waits(tab: BrowserTab) -> List<Text> { tab.texts(css(".waits li")) }
+
+test "a floor that's handed back wet dries for the job's whole time" with scenarios, test_tabs {
+  play(() => {
+    Hall { home, ken, wax, .. } = hall_to_wax()
+    home.start(home.yuki, wax)
+    wait(10m)
+    tab = home.yuki.open_tab("/")
+    tab.click("Hand it back")
+    tab.click("Yes")
+    tab.type("A note for the next person (optional)", "half done")
+    tab.click("Hand back")
+    expect offered_to(ken).is_empty()
+    expect home.yuki.send(Server.my_job.get()).helpers.all(it => it.done_count == 0)
+    expect waits(ken.open_tab("/waiting")) == List.filled(2, "Floor is drying until Mon 10:10 AM.")
+
+    wait(59m)
+    expect offered_to(ken).is_empty()
+    wait(1m)
+    expect offered_to(ken) == ["Buff", "Wax"]
+    expect ken.send(Server.my_job.get()).offers[1].card.handed_back?.note == "half done"
+  })
+}
+
+test "a job that dries isn't handed back without an answer, and No starts nothing"
+    with scenarios, test_tabs {
+  play(() => {
+    Hall { home, ken, wax, buff } = hall_to_wax()
+    home.start(home.yuki, wax)
+    tab = home.yuki.open_tab("/")
+    tab.click("Hand it back")
+    tab.click("Hand back")
+    expect offered_to(ken) == []
+    expect tab.is_visible("Is Floor wet?") and tab.count(css("dialog .field-error")) == 1
+
+    tab.click("No")
+    tab.click("Hand back")
+    expect offered_to(ken) == ["Buff", "Wax"]
+
+    home.start(home.yuki, buff)
+    tab.reload()
+    tab.click("Hand it back")
+    expect tab.count(css("dialog input")) == 1
+    tab.click("Hand back")
+    expect offered_to(ken) == ["Buff", "Wax"]
+  })
+}
+
+test "a parent takes a job back wet, and later says that it has dried" with scenarios, test_tabs {
+  play(() => {
+    Hall { home, ken, wax, .. } = hall_to_wax()
+    home.start(ken, wax)
+    wait(30m)
+    tab = home.yuki.open_tab("/rooms/{home.room_id}")
+    tab.click("More for Wax")
+    tab.click("Take it back")
+    expect ken.send(Server.my_job.get()).in_hand?.title == "Wax"
+    tab.click("Take back")
+    expect ken.send(Server.my_job.get()).in_hand?.title == "Wax"
+    expect tab.is_visible("Is Floor wet?") and tab.count(css("dialog .field-error")) == 1
+
+    tab.click("Yes")
+    tab.click("Take back")
+    expect tab.is_visible("Keep off: drying until Mon 10:30 AM") and tab.count(css("dialog")) == 0
+    expect offered_to(ken).is_empty()
+
+    wait(15m)
+    tab.click("Floor is dry already")
+    expect tab.texts(css(".job .standing")) == ["Ready", "Ready"]
+  })
+}
