@@ -72,7 +72,7 @@ test "a discovery that was taken and handed back can't be removed by its finder"
     (home, ken) = (new_home(), added("Ken", :adult))
     id = ken.send(Server.discoveries.add(home.form("Mold", "Wall"))).id
     home.start(ken, id)
-    ken.send(Server.work.hand_back(home.seen(id), ""))
+    ken.send(Server.work.hand_back(home.seen(id), "", none))
     expect ken.send(Server.plan.remove(home.seen(id))) fails e
       and e.message == "Only a parent can remove that job."
   })

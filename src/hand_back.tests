@@ -5,6 +5,7 @@ import ./family { added }
 import ./helpers { Home, new_hall, offered_to }
 import ./main { play }
 import ./my_job
+import ./work
 
 // Wax dries for an hour, Buff doesn't, and both clean the hall's floor. Ken is a child.
 data Hall { home: Home, ken: TestClient, wax: Text, buff: Text }
@@ -84,5 +85,24 @@ test "a parent takes a job back wet, and later says that it has dried" with scen
     wait(15m)
     tab.click("Floor is dry already")
     expect tab.texts(css(".job .standing")) == ["Ready", "Ready"]
+  })
+}
+
+test "only a job that dries, and is put back wet, keeps others off its surface" with scenarios {
+  play(() => {
+    Hall { home, ken, wax, buff } = hall_to_wax()
+    (id, is_wet) = (each(copy wax, copy buff), each(none, some(false), some(true)))
+    home.start(ken, id)
+    reply = if each(true, false) {
+      ken.post_call(Server.work.hand_back(home.seen(id), "", is_wet))
+    } else {
+      home.yuki.post_call(Server.work.take_back(home.seen(id), is_wet))
+    }
+
+    is_refused = id == wax and is_wet is none
+    expect reply.status() == if is_refused { 400 } else { 200 }
+    expect (ken.send(Server.my_job.get()).in_hand is not none) == is_refused
+    expect home.yuki.post_call(Server.work.start(home.seen(buff))).status()
+      == if id == wax and is_wet != false { 400 } else { 200 }
   })
 }

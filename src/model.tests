@@ -85,6 +85,17 @@ fn Model.finish(edit self, person: Int, at: Int) {
   if finished.dries { @wet.push(finished.cleans) }
 }
 
+// Returns false if that takes an answer, and there's none.
+fn Model.put_back(edit self, at: Int, is_wet: Bool?) -> Bool {
+  if @jobs[at].dries {
+    answer = is_wet else return false
+    if answer { @wet.push(@jobs[at].cleans) }
+  }
+
+  @jobs[at].holder = none
+  true
+}
+
 data Game { home: Home, people: List<TestClient>, model: Model = Model {} }
 
 fn Game.is_accepted<T: Owned>(self, person: Int, call: ExportCall<T>) -> Bool {
@@ -118,16 +129,17 @@ fn Game.try_to_take(edit self, person: Int, at: Int) {
   }
 }
 
-fn Game.put_down(edit self, person: Int, is_done: Bool) {
+fn Game.finish(edit self, person: Int) {
+  at = @model.jobs.find_where(job => job.holder == person) else return
+  expect @is_accepted(person, Server.work.finish(@home.seen(@model.jobs[at].id)))
+  @model.finish(person, at)
+}
+
+fn Game.try_to_hand_back(edit self, person: Int, is_wet: Bool?) {
   at = @model.jobs.find_where(job => job.holder == person) else return
   seen = @home.seen(@model.jobs[at].id)
-  if is_done {
-    expect @is_accepted(person, Server.work.finish(seen))
-    @model.finish(person, at)
-  } else {
-    expect @is_accepted(person, Server.work.hand_back(seen, ""))
-    @model.jobs[at].holder = none
-  }
+  is_handed_back = @is_accepted(person, Server.work.hand_back(seen, "", is_wet))
+  expect is_handed_back == @model.put_back(at, is_wet)
 }
 
 fn Game.try_to_reopen(edit self, person: Int, at: Int) {
@@ -140,11 +152,12 @@ fn Game.try_to_reopen(edit self, person: Int, at: Int) {
   }
 }
 
-fn Game.try_to_take_back(edit self, person: Int, at: Int) {
-  is_taken_back = @is_accepted(person, Server.work.take_back(@home.seen(@model.jobs[at].id)))
+fn Game.try_to_take_back(edit self, person: Int, at: Int, is_wet: Bool?) {
+  seen = @home.seen(@model.jobs[at].id)
+  is_taken_back = @is_accepted(person, Server.work.take_back(seen, is_wet))
   holder = @model.jobs[at].holder
-  expect is_taken_back == (person == parent and holder is not none and holder != parent)
-  if is_taken_back { @model.jobs[at].holder = none }
+  may = person == parent and holder is not none and holder != parent
+  expect is_taken_back == (may and @model.put_back(at, is_wet))
 }
 
 fn Game.try_to_remove(edit self, person: Int, at: Int) {
@@ -196,21 +209,23 @@ fn random_job(edit rng: random.Rng) -> ModelJob {
     id: "",
     cleans: surfaces[height],
     dirties,
-    dries: rng.below(4) == 0,
+    dries: rng.below(2) == 0,
     needs_adult: rng.below(4) == 0,
   }
 }
 
+fn random_answer(edit rng: random.Rng) -> Bool? { [none, some(false), some(true)][rng.below(3)] }
+
 fn Game.take_a_step(edit self, edit rng: random.Rng) {
   (person, count) = (rng.below(3), @model.jobs.size)
-  match if count < 2 { 0 } else { rng.below(24) } {
+  match if count < 2 { 0 } else { rng.below(26) } {
     0..=1 => @discover(person, random_job(edit rng))
     2..=10 => @try_to_take(person, rng.below(count))
-    11..=15 => @put_down(person, is_done: true)
-    16 => @put_down(person, is_done: false)
-    17..=19 => @try_to_reopen(person, rng.below(count))
-    20..=21 => @try_to_remove(person, rng.below(count))
-    22 => @try_to_take_back(person, rng.below(count))
+    11..=15 => @finish(person)
+    16..=17 => @try_to_hand_back(person, random_answer(edit rng))
+    18..=20 => @try_to_reopen(person, rng.below(count))
+    21..=22 => @try_to_remove(person, rng.below(count))
+    23..=24 => @try_to_take_back(person, rng.below(count), random_answer(edit rng))
     else => @rest()
   }
 
@@ -219,12 +234,12 @@ fn Game.take_a_step(edit self, edit rng: random.Rng) {
 
 // Nothing is ever stuck, so one adult can always do the rest, with each job done at most once more.
 fn Game.finish_everything(edit self) {
-  for person in 0..3 { @put_down(person, is_done: true) }
+  for person in 0..3 { @finish(person) }
   for _ in 0..@model.jobs.size {
     @rest()
     at = @model.jobs.find_where(job => @model.may_take(parent, job)) else break
     @try_to_take(parent, at)
-    @put_down(parent, is_done: true)
+    @finish(parent)
   }
 
   @rest()

@@ -68,9 +68,13 @@ fn start_drying(edit db: State, surface_id: Str, dry_at: Moment) {
   db.surfaces.put(surface_id, surface)
 }
 
-export mutation hand_back(user: User, edit db: State, seen: Seen<Version>, note: Note) {
-  claim if is_current(old db, seen) and holds(old db, user.id, seen.value.id) { succeeds }
-  claim if succeeds { db.jobs.row(seen.value.id)?.progress is some(:open) }
+// `is_wet` says whether the job's surface is. It's none if they weren't asked.
+export mutation hand_back(user: User, edit db: State, edit tx: Tx, seen: Seen<Version>, note: Note, is_wet: Bool?) {
+  claim if is_current(old db, seen) and holds(old db, user.id, seen.value.id) {
+    succeeds == is_answered(old db, seen.value.id, is_wet)
+  }
+
+  claim if succeeds { is_put_back(old db, db, seen.value.id, is_wet, old tx.now) }
 
   var job = access.job_to(:hand_back, db, access.viewer_for(db, user), seen)
   job.progress = :open
@@ -79,7 +83,10 @@ export mutation hand_back(user: User, edit db: State, seen: Seen<Version>, note:
 }
 
 // For a job whose holder has wandered off.
-export mutation take_back(parent: Staff, edit db: State, seen: Seen<Version>) {
+export mutation take_back(parent: Staff, edit db: State, edit tx: Tx, seen: Seen<Version>, is_wet: Bool?) {
+  claim if succeeds { is_answered(old db, seen.value.id, is_wet) }
+  claim if succeeds { is_put_back(old db, db, seen.value.id, is_wet, old tx.now) }
+
   job = access.job_to(:take_back, db, access.viewer_for(db, User.of_staff(parent)), seen)
   db.save_job(seen.value.id, Job { ..job, progress: :open })
 }
@@ -102,6 +109,27 @@ spec fn is_current(db: State, seen: Seen<Version>) -> Bool {
 
 spec fn holds(db: State, person_id: Text, job_id: Text) -> Bool {
   db.jobs.row(job_id)?.progress is some(:held(turn)) and turn.person_id == person_id
+}
+
+spec fn is_answered(db: State, job_id: Text, is_wet: Bool?) -> Bool {
+  is_wet is not none or db.jobs.row(job_id)?.details.drying_minutes == 0
+}
+
+// The job is still to do, scores nothing and undoes no other. If it dries and was left wet, its
+// surface gets the whole time. No other surface changes.
+spec fn is_put_back(before: State, after: State, job_id: Text, is_wet: Bool?, now: Moment) -> Bool {
+  before.jobs.row(job_id) is some(was)
+    and after.jobs.row(job_id) is some(job)
+    and job.progress is :open
+    and job.done_before_by == was.done_before_by
+    and after.jobs.differs_only_at(before.jobs, job_id)
+    and if is_wet == true and was.details.drying_minutes > 0 {
+      after.surfaces.differs_only_at(before.surfaces, was.details.cleans)
+        and after.surfaces.row(was.details.cleans)?.dry_at is some(dry_at)
+        and dry_at >= now + 1m * was.details.drying_minutes
+    } else {
+      identical(after.surfaces, before.surfaces)
+    }
 }
 
 // ## Drying

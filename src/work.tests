@@ -102,10 +102,10 @@ test "a person holds one job at a time, and only they can finish it or hand it b
     for other in [copy sora, copy home.yuki] {
       expect other.send(Server.work.finish(home.seen(dust))) fails e
         and e.message == "Hana is doing that job."
-      expect other.send(Server.work.hand_back(home.seen(dust), "")) fails e and e.kind is :forbidden
+      expect other.send(Server.work.hand_back(home.seen(dust), "", none)) fails e and e.kind is :forbidden
     }
 
-    hana.send(Server.work.hand_back(home.seen(dust), "Too high"))
+    hana.send(Server.work.hand_back(home.seen(dust), "Too high", none))
     home.start(sora, dust)
     home.start(hana, wash)
   })
@@ -124,7 +124,7 @@ test "a job that's in hand can't be changed or removed until a parent takes it b
       and e.message.contains("Take it back first.")
     expect home.yuki.send(Server.plan.remove(as_held)) fails e and e.kind is :forbidden
 
-    home.yuki.send(Server.work.take_back(as_held))
+    home.yuki.send(Server.work.take_back(as_held, none))
     expect hana.send(Server.work.finish(as_held)) fails e and e.message.contains("back on the list")
     _ = home.yuki.send(Server.plan.update(id, for_adults))
     expect home.start(hana, id) fails e and e.message == "That job needs an adult."
@@ -137,9 +137,9 @@ test "a late press doesn't act on a job that has since gone round again" with sc
     id = home.list_job("Dust", "Ceiling")
     home.start(hana, id)
     with_hana = home.seen(id)
-    hana.send(Server.work.hand_back(with_hana, ""))
+    hana.send(Server.work.hand_back(with_hana, "", none))
     home.start(sora, id)
-    expect home.yuki.send(Server.work.take_back(with_hana)) fails e
+    expect home.yuki.send(Server.work.take_back(with_hana, none)) fails e
       and e.code == "changed_elsewhere"
   })
 }
@@ -246,7 +246,7 @@ test "a note from handing a job back lasts until it's done" with scenarios {
     home = new_home()
     id = home.list_job("Dust", "Ceiling")
     home.start(home.yuki, id)
-    home.yuki.send(Server.work.hand_back(home.seen(id), "No cloth"))
+    home.yuki.send(Server.work.hand_back(home.seen(id), "No cloth", none))
     home.start(home.yuki, id)
     expect home.yuki.send(Server.my_job.get()).in_hand?.handed_back?.note == "No cloth"
 

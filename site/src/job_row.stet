@@ -68,7 +68,7 @@ view JobMenu(job: JobCard) {
   <menus.Menu class="ghost icon" aria-label="More for {job.title}">
     view label() { <Icon name={icons.ellipsis}/> }
     if job.actions.has(:take_back) {
-      <menus.MenuItem on.click={await Server.work.take_back(@decision.seen)}>
+      <menus.MenuItem on.click={await Server.work.take_back(@decision.seen, none)}>
         "Take it back"
       </menus.MenuItem>
     }
