@@ -4,7 +4,6 @@
 The brief is silent on these. Each says what the app does today.
 
 - **Should locking a parent out end the links that they handed out?** It doesn't. One who has kept an unused link, such as for a parent whom they added, can still get in with it that week. They could also have used it already, so check the Family list afterward.
-- **Should a job that's handed back count as partly done?** It counts as not begun. So a half-waxed floor doesn't start drying, and its next job is offered. If a half-done job is then removed, what it dirtied counts as finished again. The alternative is to ask when it's handed back.
 - **Is a room finished if a surface was dirtied, and no job cleans it?** Yes, once the dirtying is done. The plan warns the parent of it. The alternative is to keep the room unfinished until someone lists a job for it.
 - **Should a new surface need confirming?** It doesn't. A job on "床", or on "Floor" after that was renamed, gets a new surface, and doesn't wait for the dirt on the old one.
 - **Should a removed discovery take its new surface with it?** The surface stays until a parent removes it, even into the next year. So anyone can use up a room's 30.
@@ -31,7 +30,7 @@ The brief is silent on these. Each says what the app does today.
 | Add people, give roles, and start the next year | | | | yes |
 
 ### The work
-1. Nobody is offered a job, or can take it, while its surface is drying.
+1. Nobody is offered a job, or can take it, while its surface is drying. That includes a surface that was handed back or taken back wet, until its time is over or a parent ends it.
 2. Nobody is offered a job, or can take it, while unfinished work would dirty its surface again.
 3. Jobs that would wait on each other forever are refused, and so is one that dirties the surface it cleans.
 4. Two people never hold the same job.
@@ -40,7 +39,7 @@ The brief is silent on these. Each says what the app does today.
 7. A room is never called finished while it has work left, is still drying, or would be dirtied by unfinished work. Otherwise it is, if it has a job.
 8. Nobody outside the family sees or changes anything.
 9. A waiting job shows all that it waits for, which is at least one thing.
-10. A surface dries for as long as its job says, and no longer.
+10. A surface only starts drying when a job on it is finished, or is handed back or taken back wet, and then for just that job's time.
 11. The surfaces that a job cleans and dirties exist, and so do their rooms.
 
 ## Other rules that people will notice
@@ -50,12 +49,14 @@ The brief is silent on these. Each says what the app does today.
 - A job also waits while someone is cleaning its surface or one that it would dirty, and while one that it would dirty is drying.
 - The first job offered is chosen by these, in order: not one that this person handed back; not one that would wet a surface that has another job left which dries sooner; an adult's job, for an adult; the one that most jobs wait for directly; the one that dries longest; the one that was listed first.
 - If new work would dirty what someone is cleaning, they're warned. They may hand the job back, or finish it and have it redone later.
+- A job that's handed back or taken back is still to do, scores nothing, and undoes no other job. If it's then removed, what it dirtied counts as finished again.
 - A note that's left with a handed-back job stays until the job is done.
 - Someone who is locked out loses the job that they hold. Someone who is made a child loses it if it's an adult's.
 - A person's score counts each time that they finished a job, even if it was dirtied again. Marking it as not done, or removing it, takes that away.
 
 ### Drying
-- Drying starts when a job is marked done, and can last up to a day, so every time is shown with its weekday. It goes on if that job is then marked as not done, or removed.
+- Drying can last up to a day, so every time is shown with its weekday. It goes on if its job is then marked as not done, or removed.
+- A job that has a drying time can't be handed back or taken back without saying whether its surface is wet. Yes starts the whole time from that moment, and the job itself waits too. A job with no drying time asks nothing, and starts none.
 
 ### Planning
 - A job can only be changed while it's still to do, and can't be removed while someone has it.

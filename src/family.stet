@@ -100,6 +100,8 @@ export mutation set_role(parent: Staff, edit db: State, edit tx: Tx, id: Text, r
     other == id or db.ages.row(other) == (old db).ages.row(other)
   }
 
+  claim identical(db.surfaces, old db.surfaces)  // A job that they lose starts no drying.
+
   _ = someone_else(parent, tx, id)
   give_role(parent, edit db, edit tx, id, role)
 }
@@ -112,6 +114,8 @@ export mutation set_locked_out(
   id: Text,
   is_locked_out: Bool,
 ) {
+  claim identical(db.surfaces, old db.surfaces)  // A job that they lose starts no drying.
+
   _ = someone_else(parent, tx, id)
   if is_locked_out {
     members.disable(edit tx, id, members.as_staff(parent), database)

@@ -1,7 +1,8 @@
 // A job that's put back half done may have left its surface wet.
+import tasks
 import test_tabs { BrowserTab, css }
 import server/scenarios { TestClient, wait }
-import ./family { added }
+import ./family { added, id_of }
 import ./helpers { Home, new_hall, offered_to }
 import ./main { play }
 import ./my_job
@@ -104,5 +105,59 @@ test "only a job that dries, and is put back wet, keeps others off its surface" 
     expect (ken.send(Server.my_job.get()).in_hand is not none) == is_refused
     expect home.yuki.post_call(Server.work.start(home.seen(buff))).status()
       == if id == wax and is_wet != false { 400 } else { 200 }
+  })
+}
+
+test "someone who reaches for a floor as it's handed back wet doesn't get it" with scenarios {
+  play(() => {
+    Hall { home, ken, wax, buff } = hall_to_wax()
+    home.start(home.yuki, wax)
+    (handing_back, taking) =
+      (Server.work.hand_back(home.seen(wax), "", true), Server.work.start(home.seen(buff)))
+    simulate(only: [], () => {
+      replies = tasks.map_index(2, i => if i == 0 {
+        home.yuki.post_call(handing_back)
+      } else {
+        ken.post_call(taking)
+      })
+
+      expect replies.map(reply => reply.status()) == [200, 400]
+    })
+  })
+}
+
+test "a parent isn't left to answer for a job that has since gone to someone else"
+    with scenarios, test_tabs {
+  play(() => {
+    Hall { home, ken, wax, .. } = hall_to_wax()
+    hana = added("Hana", :child)
+    home.start(ken, wax)
+    tab = home.yuki.open_tab("/rooms/{home.room_id}")
+    tab.click("More for Wax")
+    tab.click("Take it back")
+    tab.click("No")
+    ken.send(Server.work.hand_back(home.seen(wax), "", false))
+    home.start(hana, wax)
+    wait(5s)
+    tab.click("Take back")
+    expect hana.send(Server.my_job.get()).in_hand?.title == "Wax"
+    expect tab.count(css("dialog .form-error")) == 1
+  })
+}
+
+test "a job that's lost by a lock-out or a change of role counts as not begun" with scenarios {
+  play(() => {
+    home = new_hall()
+    home.start(
+      added("Aki", :adult),
+      home.list_job("Wax", "Floor", drying_minutes: 60, needs_adult: true),
+    )
+    home.yuki.send(
+      each(
+        Server.family.set_role(id_of("Aki"), :child),
+        Server.family.set_locked_out(id_of("Aki"), true),
+      )
+    )
+    expect offered_to(home.yuki) == ["Wax"]
   })
 }

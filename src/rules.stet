@@ -117,15 +117,19 @@ pub fn starts_drying(before: State, after: State, now: Moment) -> Bool {
   })
 }
 
-// With `starts_drying`, this makes the time exact. Not even a parent can start one or add to it.
-pub fn dries_no_longer(before: State, after: State, person_id: Str, now: Moment) -> Bool {
-  finished = finished_by(before, after, person_id)
+// With `starts_drying`, this makes the time exact. Only finishing a job or putting it back starts
+// one or adds to it. A rule can't see whether it was put back wet, so the mutations claim that.
+pub fn dries_no_longer(before: State, after: State, now: Moment) -> Bool {
   after.surfaces.all_changes(before.surfaces, (id, was, changed) => {
     dry_at = changed?.dry_at else return true
-    (was?.dry_at is some(earlier) and dry_at <= earlier)
-      or (finished is some(details)
-        and details.cleans == id
-        and dry_at == now + 1m * details.drying_minutes)
+    if was?.dry_at is some(earlier) and dry_at <= earlier { return true }
+
+    before.all_jobs().any((job_id, job) => {
+      job.progress is :held(_)
+        and after.jobs.get(job_id)?.progress is some(:open | :done(_))
+        and job.details.cleans == id
+        and dry_at == now + 1m * job.details.drying_minutes
+    })
   })
 }
 

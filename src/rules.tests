@@ -301,15 +301,17 @@ test "a surface dries for as long as its job says" {
   var wax = job("door", [], held_by("hana"))
   wax.details.drying_minutes = 30
   dry_at = each(none, some(start + 30m - 1ms), some(start + 30m), some(start + 30m + 1ms))
-  is_accepted = Rule.drying.allows_after(db => db.jobs.put("wax", wax), "hana", db => {
-    db.set("wax", done_by("hana"))
+  (who, progress) =
+    each(("hana", done_by("hana")), ("hana", Progress.open), ("yuki", Progress.open))
+  is_accepted = Rule.drying.allows_after(db => db.jobs.put("wax", wax), who, db => {
+    db.set("wax", progress)
     db.wet("door", dry_at)
   })
 
-  expect is_accepted == (dry_at == start + 30m)
+  expect is_accepted == (dry_at == start + 30m or (dry_at is none and progress is :open))
 }
 
-test "a surface only gets wet from a job that's finished on it" {
+test "a surface only gets wet from a job on it that's finished or put back" {
   who = each("yuki", "jiro")
   expect not Rule.drying.allows(who, db => db.wet("floor", start + 1m))
   expect not Rule.drying.allows_after(
@@ -320,13 +322,23 @@ test "a surface only gets wet from a job that's finished on it" {
 
   var wax = job("door", [], held_by(who))
   wax.details.drying_minutes = 30
-  expect not Rule.drying.allows_after(db => db.jobs.put("wax", wax), who, db => {
-    db.set("wax", :open)
-    db.wet("door", start + 30m)
-  })
+  (was, now) = each(
+    (Progress.open, Progress.open),
+    (Progress.open, held_by(who)),
+    (held_by(who), held_by(who)),
+    (done_by(who), Progress.open),
+  )
+  expect not Rule.drying.allows_after(
+    db => db.jobs.put("wax", Job { ..wax, progress: was }),
+    who,
+    db => {
+      db.set("wax", now)
+      db.wet("door", start + 30m)
+    },
+  )
 
   expect not Rule.drying.allows_after(db => db.jobs.put("wax", wax), who, db => {
-    db.set("wax", done_by(who))
+    db.set("wax", each(done_by(who), Progress.open))
     for id in ["door", "floor"] { db.wet(id, start + 30m) }
   })
 }

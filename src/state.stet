@@ -111,7 +111,7 @@ pub State is saved_state.Stored {
     kept_drying = tx.keeps_rule(
       "a surface dries for as long as its job says, unless a parent says that it's dry",
       rules.starts_drying(before, after, tx.now)
-        and rules.dries_no_longer(before, after, tx.user_id, tx.now)
+        and rules.dries_no_longer(before, after, tx.now)
         and (is_parent or rules.goes_on_drying(before, after, tx.now)),
     )
     proved require kept_drying

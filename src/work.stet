@@ -4,7 +4,7 @@ import server/backend { Staff, Tx, User }
 import server/jobs
 import ../share/words { Note }
 import ./access
-import ./job { HandBack, Job, Turn, Version }
+import ./job { Details, HandBack, Job, Turn, Version }
 import ./offers
 import ./redo
 import ./rooms
@@ -51,10 +51,7 @@ export mutation finish(user: User, edit db: State, edit tx: Tx, seen: Seen<Versi
   }
 
   var job = access.job_to(:finish, db, access.viewer_for(db, user), seen)
-  if job.details.drying_minutes > 0 {
-    start_drying(edit db, job.details.cleans, tx.now + 1m * job.details.drying_minutes)
-  }
-
+  start_drying(edit db, job.details, tx.now)
   job.progress = :done(Turn { person_id: user.id, at: tx.now })
   job.handed_back = none
   db.save_job(seen.value.id, job)
@@ -62,14 +59,24 @@ export mutation finish(user: User, edit db: State, edit tx: Tx, seen: Seen<Versi
   Version { id: seen.value.id, revision: access.job(db, seen.value.id).revision }
 }
 
-fn start_drying(edit db: State, surface_id: Str, dry_at: Moment) {
-  var surface = db.surfaces.get(surface_id) else panic("a job's surfaces exist")
+fn start_drying(edit db: State, details: Details, now: Moment) {
+  if details.drying_minutes == 0 { return }
+
+  dry_at = now + 1m * details.drying_minutes
+  var surface = db.surfaces.get(details.cleans) else panic("a job's surfaces exist")
   surface.dry_at = max(dry_at, surface.dry_at else dry_at)
-  db.surfaces.put(surface_id, surface)
+  db.surfaces.put(details.cleans, surface)
 }
 
 // `is_wet` says whether the job's surface is. It's none if they weren't asked.
-export mutation hand_back(user: User, edit db: State, edit tx: Tx, seen: Seen<Version>, note: Note, is_wet: Bool?) {
+export mutation hand_back(
+  user: User,
+  edit db: State,
+  edit tx: Tx,
+  seen: Seen<Version>,
+  note: Note,
+  is_wet: Bool?,
+) {
   claim if is_current(old db, seen) and holds(old db, user.id, seen.value.id) {
     succeeds == is_answered(old db, seen.value.id, is_wet)
   }
@@ -77,18 +84,34 @@ export mutation hand_back(user: User, edit db: State, edit tx: Tx, seen: Seen<Ve
   claim if succeeds { is_put_back(old db, db, seen.value.id, is_wet, old tx.now) }
 
   var job = access.job_to(:hand_back, db, access.viewer_for(db, user), seen)
+  start_drying_if_wet(edit db, job.details, is_wet, tx.now)
   job.progress = :open
   job.handed_back = HandBack { person_id: user.id, note }
   db.save_job(seen.value.id, job)
 }
 
 // For a job whose holder has wandered off.
-export mutation take_back(parent: Staff, edit db: State, edit tx: Tx, seen: Seen<Version>, is_wet: Bool?) {
+export mutation take_back(
+  parent: Staff,
+  edit db: State,
+  edit tx: Tx,
+  seen: Seen<Version>,
+  is_wet: Bool?,
+) {
   claim if succeeds { is_answered(old db, seen.value.id, is_wet) }
   claim if succeeds { is_put_back(old db, db, seen.value.id, is_wet, old tx.now) }
 
   job = access.job_to(:take_back, db, access.viewer_for(db, User.of_staff(parent)), seen)
+  start_drying_if_wet(edit db, job.details, is_wet, tx.now)
   db.save_job(seen.value.id, Job { ..job, progress: :open })
+}
+
+fn start_drying_if_wet(edit db: State, details: Details, is_wet: Bool?, now: Moment) {
+  if details.drying_minutes > 0 and is_wet is none {
+    fail calls.invalid("Say whether it's wet.", field: "is_wet")
+  }
+
+  if is_wet == true { start_drying(edit db, details, now) }
 }
 
 // For a job that isn't done after all. Its surface may really be wet, so that goes on drying.
@@ -97,7 +120,8 @@ export mutation reopen(user: User, edit db: State, seen: Seen<Version>) {
   db.save_job(seen.value.id, Job { ..job, progress: :open })
 }
 
-// Puts back whatever job this person has.
+// Puts back whatever job this person has. Nobody is asked whether it's wet, so it counts as not
+// begun.
 pub fn free_hands(edit db: State, person_id: Str) {
   (id, job) = db.job_held_by(person_id) else return
   db.save_job(id, Job { ..job, progress: :open })

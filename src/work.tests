@@ -102,7 +102,8 @@ test "a person holds one job at a time, and only they can finish it or hand it b
     for other in [copy sora, copy home.yuki] {
       expect other.send(Server.work.finish(home.seen(dust))) fails e
         and e.message == "Hana is doing that job."
-      expect other.send(Server.work.hand_back(home.seen(dust), "", none)) fails e and e.kind is :forbidden
+      expect other.send(Server.work.hand_back(home.seen(dust), "", none)) fails e
+        and e.kind is :forbidden
     }
 
     hana.send(Server.work.hand_back(home.seen(dust), "Too high", none))

@@ -75,6 +75,18 @@ pub view JobNotes(job: JobCard) {
   }
 }
 
+// For a form that puts a job back. Neither answer starts out chosen, so one has to be given.
+pub view WetQuestion(job: JobCard) {
+  <fieldset name="is_wet">
+    <legend>"Is {job.place.surface} wet?"</legend>
+    <label><input type="radio" name="is_wet" value="true"/>"Yes"</label>
+    <label><input type="radio" name="is_wet" value="false"/>"No"</label>
+    <small class="muted">
+      "If it is, its jobs wait {drying_time(job.drying_minutes)} for it to dry."
+    </small>
+  </fieldset>
+}
+
 pub view WaitList(job: JobCard) {
   <ul class="waits">
     for i, wait in job.waits key i { <WaitReason wait={wait} here={job.place}/> }

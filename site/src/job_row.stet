@@ -6,7 +6,7 @@ import widgets/menus
 import ../../src/cards { JobCard, Status }
 import ../../src/plan
 import ../../src/work
-import ./job_parts { JobBadges, JobNotes, status_class, status_label, WaitList }
+import ./job_parts { JobBadges, JobNotes, status_class, status_label, WaitList, WetQuestion }
 import ./times { day_and_time }
 
 pub view JobRow(job: JobCard, place: Str) {
@@ -58,6 +58,15 @@ fn status_text(job: JobCard) -> Text {
 
 view JobMenu(job: JobCard) {
   live decision = calls.deciding_on(job.version)
+  var is_taking_back = false
+
+  fn take_back() {
+    if job.drying_minutes > 0 {
+      @is_taking_back = true
+    } else {
+      await Server.work.take_back(@decision.seen, none)
+    }
+  }
 
   fn remove() {
     if await dialog.confirm("Remove “{job.title}”?", accept: "Remove", is_destructive: true) {
@@ -68,9 +77,7 @@ view JobMenu(job: JobCard) {
   <menus.Menu class="ghost icon" aria-label="More for {job.title}">
     view label() { <Icon name={icons.ellipsis}/> }
     if job.actions.has(:take_back) {
-      <menus.MenuItem on.click={await Server.work.take_back(@decision.seen, none)}>
-        "Take it back"
-      </menus.MenuItem>
+      <menus.MenuItem on.click={await take_back()}>"Take it back"</menus.MenuItem>
     }
     if job.actions.has(:reopen) {
       <menus.MenuItem on.click={await Server.work.reopen(@decision.seen)}>
@@ -84,4 +91,21 @@ view JobMenu(job: JobCard) {
       <menus.MenuItem on.click={await remove()}>"Remove"</menus.MenuItem>
     }
   </menus.Menu>
+  if @is_taking_back {
+    <dialog.Dialog aria-label="Take this job back" on.close={@is_taking_back = false}>
+      <form
+        on.submit={
+          await Server.work.take_back(@decision.seen, form)
+          @is_taking_back = false
+        }
+      >
+        <h2>"Take “{job.title}” back?"</h2>
+        <WetQuestion job={job}/>
+        <footer>
+          <button class="primary">"Take back"</button>
+          <button type="button" on.click={@is_taking_back = false}>"Cancel"</button>
+        </footer>
+      </form>
+    </dialog.Dialog>
+  }
 }

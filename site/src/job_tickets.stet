@@ -8,7 +8,7 @@ import ../../src/cards { JobCard }
 import ../../src/job { Version }
 import ../../src/my_job { Offer }
 import ../../src/work
-import ./job_parts { JobBadges, JobNotes, name_from, place_name, RoomIcon, WaitList }
+import ./job_parts { JobBadges, JobNotes, name_from, place_name, RoomIcon, WaitList, WetQuestion }
 import ./layout { Field }
 
 pub view NextJob(offer: Offer) {
@@ -111,6 +111,7 @@ view HandBackDialog(job: JobCard, on.close) {
   <dialog.Dialog aria-label="Hand this job back" on.close={on.close()}>
     <form on.submit={await Server.work.hand_back(@decision.seen, form)}>
       <h2>"Hand this job back?"</h2>
+      if job.drying_minutes > 0 { <WetQuestion job={job}/> }
       <Field
         label="A note for the next person (optional)"
         name="note"
