@@ -1,5 +1,6 @@
 // Whoever hands out a link can use it themselves, so it mustn't outlast their own way in.
-import server/scenarios { anonymous }
+import server/scenarios { anonymous, kill, start }
+import ../share/roles { Role }
 import ./account { signed_in }
 import ./family { added, id_of }
 import ./main { play }
@@ -33,5 +34,118 @@ test "locking someone out ends the unused links that they handed out, and no oth
     expect use_link(sora)
     expect use_link(yuki.send(Server.family.new_link(id_of("Ren"))))
     expect signed_in("Ren").send(Server.account.me()).role is :parent
+  })
+}
+
+// Yuki, who stays a parent, makes every change but the links.
+type Someone = aki | ren | mio
+
+type Step =
+  | link_from(Someone, to: Someone)
+  | link_from_yuki(Someone)
+  | join(Someone)
+  | make(Someone, Role)
+  | lock_out(Someone)
+  | let_back_in(Someone)
+  | restart
+
+type Steps = List<Step> where it.size <= 8
+
+// `giver` is none for Yuki.
+data Link { code: Text, giver: Someone? }
+
+// One who has no password and no link that works is waiting for a new one.
+data Account {
+  id: Text,
+  role: Role,
+  link: Link? = none,
+  has_password: Bool = false,
+  is_locked_out: Bool = false,
+}
+
+// What NOTES.md says of each account, and the codes that must never work again.
+data Household { accounts: Map<Someone, Account>, ended: List<Text> = [] }
+
+fn Household.end_link(edit self, who: Someone) {
+  if @accounts[who].link.take() is some(link) { @ended.push(link.code) }
+}
+
+fn Household.give_link(edit self, giver: Someone?, to: Someone) {
+  if giver is some(it) and (@accounts[it].is_locked_out or not @accounts[it].has_password) {
+    return
+  }
+
+  client = signed_in(giver?.name else "Yuki")
+  code = client.send(Server.family.new_link(@accounts[to].id)) catch _ { return }
+  @end_link(to)
+  @accounts[to].link = Link { code, giver }
+  @accounts[to].has_password = false
+}
+
+fn Household.join(edit self, who: Someone) {
+  code = copy (@accounts[who].link?.code else return)
+  expect use_link(code)
+  @end_link(who)
+  @accounts[who].has_password = true
+}
+
+fn Household.set_locked_out(edit self, who: Someone, is_locked_out: Bool) {
+  signed_in("Yuki").send(Server.family.set_locked_out(@accounts[who].id, is_locked_out))
+  @accounts[who].is_locked_out = is_locked_out
+  for other in Someone.all {
+    if is_locked_out and (other == who or @accounts[other].link?.giver == who) { @end_link(other) }
+  }
+}
+
+fn Household.take_step(edit self, step: Step) {
+  match step {
+    :link_from(giver, to) => @give_link(giver, to)
+    :link_from_yuki(to) => @give_link(none, to)
+    :join(who) => @join(who)
+    :make(who, role) => {
+      signed_in("Yuki").send(Server.family.set_role(@accounts[who].id, role))
+      @accounts[who].role = role
+    }
+    :lock_out(who) => @set_locked_out(who, true)
+    :let_back_in(who) => @set_locked_out(who, false)
+    :restart => {
+      kill()
+      start([])
+    }
+  }
+}
+
+// Aki is a parent, who has added Ren as another, and Mio as a child.
+fn new_household() -> Household {
+  (aki, id) = (added("aki", :parent), id_of("aki"))
+  var accounts = Map<Someone, Account>()
+  accounts[:aki] = Account { id, role: :parent, has_password: true }
+  for (who, role) in [(Someone.ren, Role.parent), (Someone.mio, Role.child)] {
+    link = Link { code: aki.send(Server.family.add(who.name, role)), giver: :aki }
+    accounts[who] = Account { id: id_of(who.name), role, link }
+  }
+
+  Household { accounts }
+}
+
+test "after any history, a link works just if nothing has ended it, and no account is harmed" (
+  before: Steps,
+  locked_out: Someone,
+  after: Steps,
+) with scenarios {
+  set_time_limit(2m)
+  play(() => {
+    var home = new_household()
+    for step in before + [Step.lock_out(locked_out)] + after { home.take_step(step) }
+    for code in home.ended { expect not use_link(code) }
+    for who in Someone.all { home.join(who) }
+
+    listed = signed_in("Yuki").send(Server.family.list())
+    for who, account in home.accounts {
+      expect listed.first_where(it => it.id == account.id).map(it => (it.role, it.is_locked_out))
+        == (account.role, account.is_locked_out)
+      reply = anonymous().post_call(Server.account.sign_in(who.name, "a-password"))
+      expect (reply.status() == 200) == (account.has_password and not account.is_locked_out)
+    }
   })
 }
