@@ -3,7 +3,6 @@
 ## Open questions
 The brief is silent on these. Each says what the app does today.
 
-- **Should locking a parent out end the links that they handed out?** It doesn't. One who has kept an unused link, such as for a parent whom they added, can still get in with it that week. They could also have used it already, so check the Family list afterward.
 - **Is a room finished if a surface was dirtied, and no job cleans it?** Yes, once the dirtying is done. The plan warns the parent of it. The alternative is to keep the room unfinished until someone lists a job for it.
 - **Should a new surface need confirming?** It doesn't. A job on "床", or on "Floor" after that was renamed, gets a new surface, and doesn't wait for the dirt on the old one.
 - **Should a removed discovery take its new surface with it?** The surface stays until a parent removes it, even into the next year. So anyone can use up a room's 30.
@@ -42,6 +41,9 @@ The brief is silent on these. Each says what the app does today.
 10. A surface only starts drying when a job on it is finished, or is handed back or taken back wet, and then for just that job's time.
 11. The surfaces that a job cleans and dirties exist, and so do their rooms.
 
+### Links
+12. Locking someone out ends, for good, every unused link that they handed out, whatever their role is by then. The exception is a link from a release that didn't record its giver, which may run out its week.
+
 ## Other rules that people will notice
 
 ### Taking jobs
@@ -69,6 +71,7 @@ The brief is silent on these. Each says what the app does today.
 
 ### Accounts
 - A person signs in with their name, which can't be changed. Their link works once, within a week, and locking them out ends it.
+- Someone whose link ends because its giver is locked out stays in the family with their role, and can be given a new one. The Family list shows them as not having used their link. Links that others gave, and accounts that have a password, are untouched.
 - A person's name can't have a slash or an invisible character, and some emoji and rare forms of kanji have one.
 - A new link ends a person's old password. To give one to a parent who has a password, another parent first makes them an adult.
 - Nobody changes their own role. Only someone who has never chosen a password can be removed, and anyone else is locked out instead.

@@ -66,11 +66,10 @@ export mutation add(
     fail calls.invalid("Someone in the family already has that name.", field: "name")
   }
 
-  (member, code) =
-    password_reset.invite_by_hand(edit tx, tidy_name(name), members.as_staff(parent), database)
+  (member, code) = hand_out_link(parent, edit db, edit tx, tidy_name(name))
   db.names.put(member.id, Private(whole_family, member.name))
   give_role(parent, edit db, edit tx, member.id, role)
-  backend.show_once(code)
+  code
 }
 
 // For someone who has lost their link or their password. It signs them out everywhere.
@@ -89,9 +88,36 @@ export mutation new_link(parent: Staff, edit db: State, edit tx: Tx, id: Text) -
     db.password_resets.put(id, tx.now)
   }
 
-  (_, code) = password_reset.invite_by_hand(edit tx, member.name, permission, database)
+  (_, code) = hand_out_link(parent, edit db, edit tx, member.name)
   members.set_role(edit tx, id, member.role, permission, database)
-  backend.show_once(code)
+  code
+}
+
+// Returns the person who has this name, who is added if there's none, and the code for their link.
+pub fn hand_out_link(
+  parent: Staff,
+  edit db: State,
+  edit tx: Tx,
+  name: Str,
+) -> (members.Member, ShownOnce) {
+  claim if succeeds { db.link_givers.row(result.0.id) == parent.id }
+
+  (member, code) = password_reset.invite_by_hand(edit tx, name, members.as_staff(parent), database)
+  db.link_givers.put(member.id, parent.id)
+  (member, backend.show_once(code))
+}
+
+// Whoever hands out a link could use it themselves, and so get back in as someone else.
+fn end_links_from(parent: Staff, db: State, edit tx: Tx, giver_id: Str) {
+  ids = db.link_givers.all()
+    .keys()
+    .filter(id => db.link_givers.get(id) == giver_id and tx.members.get(id)?.invited == true)
+  for done, id in ids {
+    invariant every earlier in ids[..done] { members.end_sessions(id: earlier) returned _ }
+
+    // This ends their link too. Clearing their password would, but then they couldn't be removed.
+    members.end_sessions(edit tx, id, members.as_staff(parent), database)
+  }
 }
 
 export mutation set_role(parent: Staff, edit db: State, edit tx: Tx, id: Text, role: Role) {
@@ -115,14 +141,25 @@ export mutation set_locked_out(
   is_locked_out: Bool,
 ) {
   claim identical(db.surfaces, old db.surfaces)  // A job that they lose starts no drying.
+  claim before members.end_sessions(_, other, _, _) { has_link_from(old db, old tx, other, id) }
+  claim if succeeds and is_locked_out {
+    every other: Text {
+      if has_link_from(old db, old tx, other, id) { members.end_sessions(id: other) returned _ }
+    }
+  }
 
   _ = someone_else(parent, tx, id)
   if is_locked_out {
+    end_links_from(parent, db, edit tx, id)
     members.disable(edit tx, id, members.as_staff(parent), database)
     work.free_hands(edit db, id)
   } else {
     members.enable(edit tx, id, members.as_staff(parent), database)
   }
+}
+
+spec fn has_link_from(db: State, tx: Tx, id: Text, giver_id: Text) -> Bool {
+  db.link_givers.row(id) == giver_id and tx.members.get(id)?.invited == true
 }
 
 // Removes someone who has never chosen a password, as when their name was mistyped.
@@ -131,6 +168,7 @@ export mutation withdraw(parent: Staff, edit db: State, edit tx: Tx, id: Text) {
   work.free_hands(edit db, id)
   db.names.remove(id)
   db.ages.remove(id)
+  db.link_givers.remove(id)
 }
 
 fn someone_else(parent: Staff, tx: Tx, id: Str) -> members.Member {

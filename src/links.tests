@@ -1,4 +1,6 @@
 // Whoever hands out a link can use it themselves, so it mustn't outlast their own way in.
+import json
+import tasks
 import server/scenarios { anonymous, kill, start }
 import ../share/roles { Role }
 import ./account { signed_in }
@@ -34,6 +36,36 @@ test "locking someone out ends the unused links that they handed out, and no oth
     expect use_link(sora)
     expect use_link(yuki.send(Server.family.new_link(id_of("Ren"))))
     expect signed_in("Ren").send(Server.account.me()).role is :parent
+  })
+}
+
+test "a link that's handed out just as its giver is locked out doesn't work" with scenarios {
+  play(() => {
+    (yuki, aki) = (signed_in("Yuki"), added("Aki", :parent))
+    _ = yuki.send(Server.family.add("Mio", :parent))
+    locking = Server.family.set_locked_out(id_of("Aki"), true)
+    giving = each(Server.family.add("Ren", :parent), Server.family.new_link(id_of("Mio")))
+    simulate(only: [], () => {
+      replies = tasks.map_index(2, i => if i == 0 {
+        yuki.post_call(locking)
+      } else {
+        aki.post_call(giving)
+      })
+
+      expect replies[0].status() == 200 and replies[1].status() is 200 | 401
+      if replies[1].status() == 200 { expect not use_link(json.decode<Text>(replies[1].body)) }
+    })
+  })
+}
+
+test "someone whose link was ended that way can still be removed" with scenarios {
+  play(() => {
+    yuki = signed_in("Yuki")
+    _ = added("Aki", :parent).send(Server.family.add("Ren", :parent))
+    yuki.send(Server.family.set_locked_out(id_of("Aki"), true))
+    expect yuki.send(Server.family.list()).filter(it => it.can_be_removed).map(it => it.name)
+      == ["Ren"]
+    yuki.send(Server.family.withdraw(id_of("Ren")))
   })
 }
 

@@ -10,6 +10,7 @@ import server/compression
 import server/config
 import server/earlier_pages
 import server/http
+import server/password_reset
 import server/private_rows
 import server/saved_state
 import ./access
@@ -20,6 +21,9 @@ import ./state { database }
 // Only a Viewer, which takes a signed-in member of the family, can look inside the table of names.
 // This doesn't cover the accounts, which have those names too.
 claim never uses private_rows.read_as except [access.viewer_for]
+
+// A link whose giver wasn't recorded would outlast their being locked out.
+claim never uses password_reset.invite_by_hand except [family.hand_out_link]
 
 fn main() {
   system.private_file_modes()  // so that this machine's other users can't read what it saves

@@ -13,6 +13,7 @@ pub fn leaves_household_alone(before: State, after: State) -> Bool {
   after.names.all_changes(before.names, (_, _, _) => false)
     and after.ages.all_changes(before.ages, (_, _, _) => false)
     and after.password_resets.all_changes(before.password_resets, (_, _, _) => false)
+    and after.link_givers.all_changes(before.link_givers, (_, _, _) => false)
     and after.rooms.all_changes(before.rooms, (_, _, _) => false)
     // Anyone may add a surface, since a discovery may be on one that nobody had thought of.
     and after.surfaces.all_changes(before.surfaces, (_, was, now) => {

@@ -85,6 +85,7 @@ test "only a parent changes the family or the rooms" {
   expect Rule.family.allows(who, db => db.names.put(who, Private(whole_family, Text("Ken"))))
     == is_parent
   expect Rule.family.allows(who, db => db.password_resets.put("hana", start)) == is_parent
+  expect Rule.family.allows(who, db => db.link_givers.put("hana", who)) == is_parent
   expect Rule.family.allows(who, db => db.rooms.put("bath", Room { name: "Bath", kind: :bath }))
     == is_parent
 }

@@ -51,6 +51,9 @@ pub type State {
 
   // When a parent last ended each person's password. Their account then looks like a new one.
   pub password_resets: store.Table<Text, Moment> = store.Table(),
+
+  // The id of whoever handed out each person's latest link, which may have been used since.
+  pub link_givers: store.Table<Text, Text> = store.Table(),
 }
 
 pub State is store.Tables
@@ -61,7 +64,15 @@ pub State is saved_state.Stored {
 
   fn rules(before: State, after: State, edit tx: saved_state.Tx) {
     // A new table won't compile until it's listed here, as a reminder to give it a rule.
-    State { names: _, ages: _, rooms: _, surfaces: _, jobs: _, password_resets: _ } = after
+    State {
+      names: _,
+      ages: _,
+      rooms: _,
+      surfaces: _,
+      jobs: _,
+      password_resets: _,
+      link_givers: _,
+    } = after
 
     is_parent = tx.role >= parent_rank
 
