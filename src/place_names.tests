@@ -1,5 +1,6 @@
 // A job on a second "Floor" wouldn't wait for the dirt on the first. So however a room's or a
 // surface's name is typed, it has to mean the same place.
+import calls { Edit }
 import test_tabs { css }
 import server/scenarios
 import ./family { added }
@@ -7,7 +8,7 @@ import ./helpers { Home, new_hall, offered_to }
 import ./main { play }
 import ./discoveries
 import ./plan
-import ./rooms
+import ./rooms { NamedSurface, RoomForm }
 
 fn surface_count(home: Home) -> Int {
   home.yuki.send(Server.rooms.one(home.room_id)).form.surfaces.size
@@ -53,5 +54,72 @@ test "a job's form finds a surface that's typed in another width" with scenarios
       and not tab.is_visible("This will be added to the room.")
     tab.type("Surfaces it dirties", typed)
     expect tab.texts(css("[role=option]")) == ["Hall · {name}"]
+  })
+}
+
+// Each row is one letter, in the ways that it can be typed. No two rows are the same letter, though
+// some look alike.
+table Letter | spellings: [Str] {
+  f          | ["f", "F", "ｆ", "Ｆ"]
+  one        | ["1", "１"]
+  circled    | ["①"]
+  space      | [" ", "\u{3000}"]
+  ka         | ["カ", "ｶ"]
+  ga         | ["ガ", "ｶﾞ", "カ\u{3099}"]
+  hiragana   | ["か"]
+  small_ka   | ["ヵ"]
+  long_vowel | ["ー", "ｰ"]
+  yen        | ["¥", "￥"]
+  floor      | ["床"]
+}
+
+data Keystroke { letter: Letter, first_way: u8, second_way: u8 }
+type Keystrokes = List<Keystroke> where it.size <= 6
+
+fn Letter.spelled(self, way: u8) -> Text { @spellings[way % @spellings.size] }
+
+// Every way of giving a room or a surface its name.
+type Naming = listing | editing | finding | new_surface | renamed_surface | new_room | renamed_room
+
+// Returns whether the name made a second place beside the room or the surface that's there.
+fn is_second_place(home: Home, naming: Naming, name: Text) -> Bool {
+  (yuki, form) = (home.yuki, home.form("Mop", name))
+  (was, count) = (yuki.send(Server.rooms.one(home.room_id)).form, surface_count(home))
+  var room = copy was
+  match naming {
+    :listing => _ = yuki.send(Server.plan.add(form))
+    :finding => _ = yuki.send(Server.discoveries.add(form))
+    :editing => {
+      id = home.list_job("Mop", "Floor")
+      _ = yuki.send(Server.plan.update(id, Edit.of(home.form("Mop", "Floor"), form)))
+    }
+    :new_room => return yuki.post_call(Server.rooms.add(name, :other)).status() == 200
+    :new_surface => room.surfaces.push(NamedSurface { id: "new", name })
+    :renamed_surface => room.surfaces[0].name = name
+    :renamed_room => room.name = name
+  }
+
+  if room == was { return surface_count(home) > count }
+  yuki.post_call(Server.rooms.update(home.room_id, Edit.of(was, room))).status() == 200
+}
+
+test "two names are one place just if they differ only in width or case, wherever they're given" (
+  keystrokes: Keystrokes,
+  first_end: Letter,
+  other_end: Letter?,
+) with scenarios {
+  set_time_limit(2m)
+  second_end = other_end else first_end
+  first = "({keystrokes.map(it => it.letter.spelled(it.first_way)).join("")}{first_end.spelled(0)})"
+  second =
+    "({keystrokes.map(it => it.letter.spelled(it.second_way)).join("")}{second_end.spelled(1)})"
+  play(() => {
+    yuki = new_hall().yuki
+    for naming in Naming.all {
+      home = Home { yuki: copy yuki, room_id: yuki.send(Server.rooms.add(naming.name, :other)) }
+      _ = home.list_job("Wipe", "{naming.name} {first}")
+      _ = yuki.send(Server.rooms.add("{naming.name} {first}", :other))
+      expect is_second_place(home, naming, "{naming.name} {second}") == (first_end != second_end)
+    }
   })
 }
