@@ -62,7 +62,9 @@ The brief is silent on these. Each says what the app does today.
 
 ### Planning
 - A job can only be changed while it's still to do, and can't be removed while someone has it.
-- A surface that a job cleans is added to its room if the name is new. Names that differ only in case are the same.
+- A surface that a job cleans is added to its room if the name is new.
+- Names of rooms, and of a room's surfaces, are the same if they differ only in width or case, as "Ｆｌｏｏｒ" and "floor" do, or "トイレ" and "ﾄｲﾚ". "①" and "1" aren't, and nor are hiragana and katakana.
+- A home that already has such a pair keeps both, with their jobs. A name that's typed exactly as one of them, or differs from it only in case, means that one, and any other spelling means the older. Either can be kept as it is, or renamed to a name that's free.
 - The surfaces that a job dirties are chosen from a list. A job isn't saved while a name is typed there but not chosen.
 - A surface can't be removed while a job cleans or dirties it. Removing a room removes its jobs, unless someone has one, or another room's job dirties that room.
 - A home has up to 40 rooms, 30 surfaces in each, and 300 jobs. A job dirties up to 20 surfaces.

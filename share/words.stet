@@ -18,7 +18,28 @@ fn has_words(text: Str) -> Bool { not unicode.trim(text).is_empty() }
 // An account's name has only plain spaces, and none at its ends.
 pub fn tidy_name(name: Str) -> Text { unicode.trim(name).replace("\u{3000}", " ") }
 
-pub fn is_same_name(a: Str, b: Str) -> Bool { unicode.name_key(a) == unicode.name_key(b) }
+// Rooms, or a room's surfaces, have the same name if they have the same key.
+pub fn place_key(name: Str) -> Text { unicode.name_key(in_usual_width(name)) }
+
+// Makes "Ｆ" an "F", and "ｶﾞ" a "ガ". NFKC of the whole text would also make "①" a "1".
+pub fn in_usual_width(text: Str) -> Text {
+  var usual = ""
+  for letter in text.chars {
+    if has_other_width(letter) {
+      usual.add(unicode.nfkc("{letter}"))
+    } else {
+      usual.push_char(letter)
+    }
+  }
+
+  unicode.nfc(usual)
+}
+
+// The wide space, and the wide and narrow forms. NFKC takes the forms of the macron and of Korean's
+// letters past their usual ones, so those go the same way.
+fn has_other_width(letter: Char) -> Bool {
+  letter is '\u{3000}' | '\u{ff01}'..='\u{ffee}' | '\u{af}' | '\u{3131}'..='\u{3164}'
+}
 
 expect not has_words(each("", "  ", "\u{3000}")) and has_words("台所")
-expect is_same_name("Floor", " floor ") and not is_same_name("Floor", "Floors")
+expect place_key("Floor") == place_key(" floor ") and place_key("Floor") != place_key("Floors")

@@ -3,7 +3,7 @@ import calls { Edit, Seen }
 import unicode
 import server/backend { Staff, Tx, User }
 import ../share/room_kind { RoomKind }
-import ../share/words { Label, is_same_name }
+import ../share/words { Label, place_key }
 import ./access
 import ./job { Version }
 import ./state { Room, State, Surface }
@@ -65,8 +65,9 @@ export mutation update(
   id: Text,
   change: Edit<RoomForm>,
 ) -> RoomForm {
-  form = change.over(listed(db, id).form)
-  check_names_differ(form.surfaces)
+  saved = listed(db, id).form
+  form = change.over(saved)
+  check_names_differ(form.surfaces, saved.surfaces)
   save_room(edit db, id, Room { name: form.name, kind: form.kind })
 
   spec before = db
@@ -156,24 +157,26 @@ spec fn only_loses_free_jobs(before: State, after: State) -> Bool {
   }
 }
 
+// An earlier release told names apart by their width, so a home may have two that are now the same.
+// Those stay, and so this and `check_names_differ` only test a name that's new or changed.
 fn save_room(edit db: State, id: Str, room: Room) {
-  if db.rooms.all()
-      .to_map()
-      .any((other_id, other) => other_id != id and is_same_name(other.name, room.name)) {
+  key = place_key(room.name)
+  if db.rooms.get(id)?.name != room.name
+      and db.rooms.all()
+        .to_map()
+        .any((other_id, other) => other_id != id and place_key(other.name) == key) {
     fail calls.invalid("There's already a room with that name.", field: "name")
   }
 
   db.rooms.put(id, room)
 }
 
-fn check_names_differ(surfaces: [NamedSurface]) {
-  var names = Set<Text>()
+fn check_names_differ(surfaces: [NamedSurface], saved: [NamedSurface]) {
+  var keys = Set.of(saved.filter(it => surfaces.has(it)).map(it => place_key(it.name)))
   for surface in surfaces {
-    if names.has(unicode.name_key(surface.name)) {
+    if not saved.has(surface) and not keys.add(place_key(surface.name)) {
       fail calls.invalid("“{surface.name}” is listed twice.")
     }
-
-    names.add(unicode.name_key(surface.name))
   }
 }
 
@@ -203,25 +206,34 @@ pub fn find_or_add_surface(edit db: State, edit tx: Tx, room_id: Str, name: Labe
   claim if succeeds { is_named(old db, db, result, room_id, name) }
 
   _ = access.room(db, room_id)
-  for id, surface in db.surfaces_in(room_id) {
-    if is_same_name(surface.name, name) { return id }
-  }
+  (surfaces, key) = (db.surfaces_in(room_id), place_key(name))
+  ids = surfaces.keys().filter(id => place_key(surfaces[id].name) == key)
 
-  add_surface(edit db, edit tx, room_id, name)
+  // If the room has this name in two widths, it means the one that it was typed in.
+  found = ids.first_where(id => surfaces[id].name == name)
+    else ids.first_where(id => unicode.name_key(surfaces[id].name) == unicode.name_key(name))
+    else ids.first()
+  found else add_surface(edit db, edit tx, room_id, name)
 }
 
 // This is the room's surface of that name. It's only new if there was none, since a job on a second
-// "Floor" wouldn't wait for the dirt on the first.
+// "Floor" wouldn't wait for the dirt on the first. One that's spelled just so comes before any
+// other.
 pub spec fn is_named(before: State, after: State, id: Text, room_id: Text, name: Text) -> Bool {
   has_name(after, id, room_id, name)
     and (has_name(before, id, room_id, name)
       or every other: Text { not has_name(before, other, room_id, name) })
+    and every other: Text {
+      if before.surfaces.row(other) is some(it) and it.room_id == room_id and it.name == name {
+        after.surfaces.row(id)?.name == name
+      }
+    }
 }
 
 spec fn has_name(db: State, id: Text, room_id: Text, name: Text) -> Bool {
   db.surfaces.row(id) is some(surface)
     and surface.room_id == room_id
-    and unicode.name_key(surface.name) == unicode.name_key(name)
+    and place_key(surface.name) == place_key(name)
 }
 
 // A surface as it's shown.

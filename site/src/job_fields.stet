@@ -2,8 +2,9 @@
 import editing { Draft }
 import text_search
 import widgets/combobox { Combobox, MultiSelect, Option }
+import ../../share/words { in_usual_width }
 import ../../src/plan { JobForm }
-import ../../src/rooms { ListedRoom }
+import ../../src/rooms { ListedRoom, NamedSurface, RoomForm }
 import ./layout { Field }
 
 // A new job starts in the room that was asked for, or else in the first.
@@ -27,7 +28,7 @@ pub view JobFields(
     </label>
     <SurfaceField label={surface_label} job={edit @job} names={surface_names(home, @room_id)}/>
   </div>
-  <DirtiesField job={edit @job} choices={surface_choices(home, @room_id)}/>
+  <DirtiesField job={edit @job} home={home} room_id={@room_id}/>
   <div class="field-pair">
     <Field
       label="Minutes to dry afterward"
@@ -49,7 +50,7 @@ view SurfaceField(label: Str, edit job: Draft<JobForm>, names: [Text]) {
       placeholder="Pick one, or type a new one"
       form-part={edit @job.surface}
       text={@typed}
-      options={names.filter(name => names.has(@typed) or text_search.contains(name, @typed))}
+      options={names.filter(name => names.has(@typed) or is_found(name, @typed))}
       no_options="This will be added to the room."
       on.input={editing.enter(edit @job.surface, value)}
       on.pick={editing.enter(edit @job.surface, value)}
@@ -61,9 +62,10 @@ view SurfaceField(label: Str, edit job: Draft<JobForm>, names: [Text]) {
 
 // A surface that was left out would be cleaned too soon. So the form is stopped by a name that's
 // typed but not chosen, and by too many.
-view DirtiesField(edit job: Draft<JobForm>, choices: [Option]) {
+view DirtiesField(edit job: Draft<JobForm>, home: [ListedRoom], room_id: Str) {
   var search = ""
-  live chosen = @job.dirties.map(id => choice_for(choices, id.text()))
+  live choices = surface_choices(home, room_id, @search)
+  live chosen = @job.dirties.map(id => choice_for(@choices, id.text()))
 
   <div class="field">
     <label for="dirties">"Surfaces it dirties"</label>
@@ -71,7 +73,7 @@ view DirtiesField(edit job: Draft<JobForm>, choices: [Option]) {
       id="dirties"
       placeholder={if @chosen.is_empty() { "None" }}
       chosen={@chosen}
-      options={choices.filter(it => text_search.contains(it.label, @search))}
+      options={@choices.filter(it => is_found(it.label, @search))}
       form-part={edit @job.dirties}
       form-problem={if not @search.is_blank() { "Choose “{@search}” from the list, or clear it." }}
       on.search={@search = value}
@@ -86,17 +88,31 @@ view DirtiesField(edit job: Draft<JobForm>, choices: [Option]) {
   </div>
 }
 
+fn is_found(name: Str, typed: Str) -> Bool {
+  text_search.contains(in_usual_width(name), in_usual_width(typed))
+}
+
 fn surface_names(home: [ListedRoom], room_id: Str) -> List<Text> {
   home
     .filter(room => room.id == room_id)
     .flat_map(room => room.form.surfaces.map(it => Text(it.name)))
 }
 
-// Dirt mostly stays in the job's own room, so that comes first.
-fn surface_choices(home: [ListedRoom], room_id: Str) -> List<Option> {
+// Dirt mostly stays in the job's own room, so that comes first. Enter picks the first match, so in
+// a room that has a name in two widths, that has to be the one that was typed.
+fn surface_choices(home: [ListedRoom], room_id: Str, typed: Str) -> List<Option> {
   home.sorted_by(room => room.id != room_id).flat_map(room => {
-    room.form.surfaces.map(it => Option { value: it.id, label: "{room.form.name} · {it.name}" })
+    room.form.surfaces
+      .sorted_by(it => it.name != typed)
+      .map(it => Option { value: it.id, label: "{room.form.name} · {it.name}" })
   })
+}
+
+test "of a name's two widths, the one that was typed is offered first" {
+  surfaces = ["Floor", "Ｆｌｏｏｒ"].map(name => NamedSurface { id: name, name })
+  hall = ListedRoom { id: "hall", form: RoomForm { name: "Hall", kind: :entrance, surfaces } }
+  typed = each("Floor", "Ｆｌｏｏｒ")
+  expect surface_choices([hall], "hall", typed)[0].value == typed
 }
 
 fn choice_for(choices: [Option], id: Str) -> Option {
