@@ -3,8 +3,9 @@ import server/scenarios { becomes_true, kill, start, wait }
 import ../share/roles { Role }
 import ./account { signed_in }
 import ./family { added }
-import ./helpers { new_home }
+import ./helpers { new_home, offered_to }
 import ./main { play }
+import ./plan
 import ./sample
 
 pub fn heading(tab: BrowserTab) -> Text { tab.texts(css("h1")).join(" | ") }
@@ -153,5 +154,25 @@ test "a child who presses things at random breaks nothing" with scenarios, test_
     hana = added("Hana", :child)
     hana.open_tab("/").run_random_steps(60)
     expect signed_in("Yuki").send(Server.my_job.get()).job_count >= 26
+  })
+}
+
+test "Not done yet outlasts its screen, is for the latest job, and says if it's too late"
+    with scenarios, test_tabs {
+  play(() => {
+    home = new_home()
+    (_, wash) = (home.list_job("Dust", "Ceiling"), home.list_job("Wash", "Windows"))
+    tab = added("Hana", :child).open_tab("/")
+    for press in ["I'll do it", "It's done", "I'll do it", "It's done", "Rooms"] {
+      tab.click(press)
+      wait(1s)
+    }
+
+    expect tab.is_visible("“Wash” is done. Thank you!") and not tab.screen().contains("“Dust”")
+    is_too_late = each(false, true)
+    if is_too_late { home.yuki.send(Server.plan.remove(home.seen(wash))) }
+    tab.click("Not done yet")
+    expect tab.screen().contains("That job has been removed.") == is_too_late
+    expect offered_to(home.yuki) == if is_too_late { [] } else { ["Wash"] }
   })
 }

@@ -21,3 +21,56 @@ test "a reload during the thank-you casts no doubt on the job" with scenarios, t
     expect tab.browser_messages().is_empty()
   })
 }
+
+// The presses that take each from start to end, many of them by way of a question or a notice.
+table Errand    | presses: [Str] {
+  finishing     | ["My job", "It's done", "Not done yet", "I'll do it"]
+  handing_back  | ["My job", "Hand it back", "Yes", "Hand back"]
+  taking_back   | ["More for Oil", "Take it back", "Yes", "Take back", "Door is dry already"]
+  removing_job  | ["More for Dust", "Remove", "Remove"]
+  editing_job   | ["More for Dust", "Edit", "Remove job", "Remove"]
+  removing_room | ["Edit room", "Remove room", "Remove"]
+  next_year     | ["Plan", "Start the next year", "Start again"]
+  new_link      | ["Family", "Change Ken", "New sign-in link", "Make a link", "Copy the link"]
+  locking_out   | ["Family", "Change Ken", "Lock out"]
+}
+
+test "wherever someone stops and reloads, there's no warning if every reply has come"
+    with scenarios, test_tabs {
+  set_time_limit(2m)
+  errand = each(Errand.all)
+  count = each(1..=errand.presses.size)
+  play(() => {
+    (home, ken) = (new_hall(), added("Ken", :child))
+    home.do_job(ken, home.list_job("Sort", "Shoe cupboard"))
+    home.start(ken, home.list_job("Oil", "Door", drying_minutes: 60))
+    home.start(home.yuki, home.list_job("Wax", "Floor", drying_minutes: 60))
+    _ = home.list_job("Dust", "Lamp")
+    tab = home.yuki.open_tab("/rooms/{home.room_id}")
+    for press in errand.presses[..count] {
+      tab.click(press)
+      wait(1s)
+    }
+
+    tab.reload()
+    expect not is_warned(tab) and tab.browser_messages().is_empty()
+  })
+}
+
+test "a reload does warn of a change whose reply hadn't come" with scenarios, test_tabs {
+  play(() => {
+    home = new_hall()
+    home.start(home.yuki, home.list_job("Buff", "Floor"))
+    tab = home.yuki.open_tab("/")
+    wait(1s)
+    unanswered = each("It's done", "Not done yet")
+    if unanswered == "Not done yet" { tab.click("It's done") }
+    wait(1s)
+    tab.set_network(:late_request(5s))
+    tab.click(unanswered)
+    tab.reload()
+    expect tab.browser_messages() == ["Leave site?"]
+    expect is_warned(tab)
+    wait(5s)  // for the late request
+  })
+}
