@@ -54,6 +54,7 @@ The brief is silent on these. Each says what the app does today.
 - A job that's handed back or taken back is still to do, scores nothing, and undoes no other job. If it's then removed, what it dirtied counts as finished again.
 - A note that's left with a handed-back job stays until the job is done.
 - Someone who is locked out loses the job that they hold. Someone who is made a child loses it if it's an adult's.
+- After a reload, the page only warns that a change may not have been saved if its reply hadn't come.
 - A person's score counts each time that they finished a job, even if it was dirtied again. Marking it as not done, or removing it, takes that away.
 
 ### Drying

@@ -55,7 +55,10 @@ pub view JobInHand(job: JobCard) {
       <button
         class="primary"
         disabled={@is_new}
-        on.click={cheer(job.title, await Server.work.finish(@decision.seen))}
+        on.click={
+          version = await Server.work.finish(@decision.seen)
+          @last_finished = Finished { title: job.title, version }
+        }
       >
         <Icon name={icons.check}/>"It's done"
       </button>
@@ -67,17 +70,24 @@ pub view JobInHand(job: JobCard) {
   }
 }
 
-// This is outside the view, which is gone by the time that its job is done.
-action cheer(title: Text, finished: Version) {
-  restart if running
+data Finished { title: Text, version: Version }
 
+// This is outside the view, which is gone by the time that its job is done.
+var last_finished: Finished? = none
+
+// It's a task, since the page takes an action that's waiting, with a save ahead, for an unsaved
+// change.
+task cheer {
+  restart on @last_finished
+
+  Finished { title, version } = copy (@last_finished else return)
   if await toasts.show_with_button(
     "“{title}” is done. Thank you!",
     "Not done yet",
     kind: :success,
   ) {
     // allow(unchecked-edit): this is the job as their own save left it, which no refresh changes.
-    await Server.work.reopen(Seen.of(finished))
+    await Server.work.reopen(Seen.of(version))
   }
 }
 
