@@ -62,6 +62,28 @@ test "a name may have spaces or kanji, but can't be someone else's" with scenari
   })
 }
 
+test "a name with a slash or an invisible character is refused at its field"
+    with scenarios, test_tabs {
+  play(() => {
+    yuki = signed_in("Yuki")
+    tab = yuki.open_tab("/family")
+    for name in ["❤\u{fe0f}はな", "はな/"] {
+      tab.type("Their name", name)
+      tab.click("Add to the family")
+      expect not tab.screen().contains("mail")
+      expect tab.texts(css(".field-error")) == [
+        "A name can't have a slash or an invisible character, and some emoji and rare kanji have one.",
+      ]
+      expect tab.attribute("Their name", "aria-invalid") == "true"
+      expect yuki.send(Server.family.list()).size == 1
+    }
+
+    tab.type("Their name", "はな🌸")
+    tab.click("Add to the family")
+    expect tab.is_visible("はな🌸's link")
+  })
+}
+
 test "a parent changes someone's role, and locks them out" with scenarios, test_tabs {
   play(() => {
     (ken, tab) = (added("Ken", :parent), signed_in("Yuki").open_tab("/family"))
