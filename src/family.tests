@@ -84,6 +84,56 @@ test "a name with a slash or an invisible character is refused at its field"
   })
 }
 
+// Each is forbidden if it has a slash or an invisible character.
+table NamePiece | text: Str          | is_forbidden: Bool {
+  kana          | "は"               | false
+  dot           | "."                | false
+  at_sign       | "@"                | false
+  wide_slash    | "\u{ff0f}"         | false
+  flowers       | "🌸🌸🌸🌸🌸🌸🌸🌸" | false
+  slash         | "/"                | true
+  heart         | "❤\u{fe0f}"        | true
+  rare_kanji    | "葛\u{e0100}"      | true
+  zero_width    | "\u{200b}"         | true
+}
+
+type NamePieces = List<NamePiece> where 1 <= it.size <= 4
+
+fn check_adding(pieces: [NamePiece]) {
+  name = PersonName.of(pieces.map(it => Text(it.text)).join("")) else return
+  reason = if pieces.any(it => it.is_forbidden) {
+    some("a slash or an invisible character")
+  } else if name.size > 64 {
+    some("too long")
+  } else if name == "." or name == ".." {
+    some("dots")
+  } else {
+    none
+  }
+
+  play(() => {
+    yuki = signed_in("Yuki")
+    if reason is some(words) {
+      expect yuki.send(Server.family.add(name, :child)) fails e
+        and e.field == "name"
+        and e.message.contains(words)
+        and not e.message.contains("mail")
+    } else {
+      expect yuki.send(Server.family.add(name, :child)) succeeds
+    }
+  })
+}
+
+test "any name is accepted, or else its field says what's wrong with it" (pieces: NamePieces)
+    with scenarios {
+  check_adding(pieces)
+}
+
+test "that holds for a name of only dots, and at the limit of 64 bytes" with scenarios {
+  (dots, flowers) = each((1, 0), (2, 0), (3, 0), (0, 2), (1, 2))
+  check_adding(List.filled(dots, NamePiece.dot) + List.filled(flowers, NamePiece.flowers))
+}
+
 test "a parent changes someone's role, and locks them out" with scenarios, test_tabs {
   play(() => {
     (ken, tab) = (added("Ken", :parent), signed_in("Yuki").open_tab("/family"))
