@@ -75,6 +75,6 @@ The brief is silent on these. Each says what the app does today.
 ### Accounts
 - A person signs in with their name, which can't be changed. Their link works once, within a week, and locking them out ends it.
 - Someone whose link ends because its giver is locked out stays in the family with their role, and can be given a new one. The Family list shows them as not having used their link. Links that others gave, and accounts that have a password, are untouched.
-- A person's name can't have a slash or an invisible character, and some emoji and rare forms of kanji have one.
+- A person's name can't have a slash or an invisible character, and some emoji and rare forms of kanji have one. Nor can it be "." or "..", or take over 64 bytes, as 17 emoji do. The name's field says which is wrong.
 - A new link ends a person's old password. To give one to a parent who has a password, another parent first makes them an adult.
 - Nobody changes their own role. Only someone who has never chosen a password can be removed, and anyone else is locked out instead.

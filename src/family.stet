@@ -3,6 +3,7 @@
 //
 // The app sends no mail. A parent hands each person a link, with which they choose a password.
 import calls
+import server/account as accounts
 import server/backend { ShownOnce, Staff, Tx, User }
 import server/members
 import server/password_reset
@@ -66,10 +67,25 @@ export mutation add(
     fail calls.invalid("Someone in the family already has that name.", field: "name")
   }
 
-  (member, code) = hand_out_link(parent, edit db, edit tx, tidy_name(name))
+  (member, code) = hand_out_link(parent, edit db, edit tx, tidy_name(name)) catch refusal {
+    if refusal.code != "bad_name" { fail refusal }
+    fail calls.invalid(why_name_is_refused(tidy_name(name)), field: "name")
+  }
+
   db.names.put(member.id, Private(whole_family, member.name))
   give_role(parent, edit db, edit tx, member.id, role)
   code
+}
+
+// The accounts library decides which names it takes, but its own words are about email.
+fn why_name_is_refused(name: Str) -> Text {
+  if name.has('/') or not accounts.is_visible_name(name) {
+    "A name can't have a slash or an invisible character, and some emoji and rare kanji have one."
+  } else if name is "." | ".." {
+    "A name can't be just one or two dots."
+  } else {
+    "That name is too long. Use fewer emoji or rare kanji."
+  }
 }
 
 // For someone who has lost their link or their password. It signs them out everywhere.
