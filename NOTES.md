@@ -1,18 +1,7 @@
 # Notes
 
 ## Open questions
-The brief is silent on these. Each says what the app does today.
-
-- **Is a room finished if a surface was dirtied, and no job cleans it?** Yes, once the dirtying is done. The plan warns the parent of it. The alternative is to keep the room unfinished until someone lists a job for it.
-- **Should a new surface need confirming?** It doesn't. A job on "床", or on "Floor" after that was renamed, gets a new surface, and doesn't wait for the dirt on the old one.
-- **Should a removed discovery take its new surface with it?** The surface stays until a parent removes it, even into the next year. So anyone can use up a room's 30.
-- **Should a waiting job list only its first few reasons?** It lists them all. If 300 jobs nearly all wait for each other, which anyone can bring about with discoveries, that's 40,000 lines, and the Waiting screen takes over 15 seconds to open.
-- **What if new work would dirty something that's already clean?** The clean job has to be done again afterward, and so do any finished jobs that it would dirty in turn. If the new work is removed before it's done, they count as finished again.
-- **Can a finished job be part of a loop?** Yes. It would have to be done again, so such a loop would never end either, and it's refused.
-- **Who says whether a child's discovery needs an adult?** It needs one until a parent changes it, since a child may not know that mold takes bleach.
-- **May a parent end a drying time early?** Yes, since a futon dries sooner in the sun, and a time can be mistyped. Nobody else can.
-- **Is it for one family or many?** One server is one home.
-- **Should it be in Japanese?** The screens are in English, as the brief is. Names and jobs can be written in any language.
+None.
 
 ## Rules that must always hold
 
@@ -46,10 +35,17 @@ The brief is silent on these. Each says what the app does today.
 
 ## Other rules that people will notice
 
+### The home
+- One server is one home.
+- The screens are in English. Names and jobs can be written in any language.
+- A room is finished even if a surface was dirtied and no job cleans it, once the dirtying is done. The plan warns the parent of such a surface.
+
 ### Taking jobs
 - A person holds one job at a time. They can choose any ready job that suits them, and not only the first.
 - A job also waits while someone is cleaning its surface or one that it would dirty, and while one that it would dirty is drying.
 - The first job offered is chosen by these, in order: not one that this person handed back; not one that would wet a surface that has another job left which dries sooner; an adult's job, for an adult; the one that most jobs wait for directly; the one that dries longest; the one that was listed first.
+- A waiting job lists every reason, however many. If 300 jobs nearly all wait for each other, that's 40,000 lines, and the Waiting screen takes over 15 seconds to open.
+- If new work would dirty something that's already clean, the clean job has to be done again afterward, and so do any finished jobs that it would dirty in turn. If the new work is removed before it's done, they count as finished again.
 - If new work would dirty what someone is cleaning, they're warned. They may hand the job back, or finish it and have it redone later.
 - A job that's handed back or taken back is still to do, scores nothing, and undoes no other job. If it's then removed, what it dirtied counts as finished again.
 - A note that's left with a handed-back job stays until the job is done.
@@ -60,10 +56,14 @@ The brief is silent on these. Each says what the app does today.
 ### Drying
 - Drying can last up to a day, so every time is shown with its weekday. It goes on if its job is then marked as not done, or removed.
 - A job that has a drying time can't be handed back or taken back without saying whether its surface is wet. Yes starts the whole time from that moment, and the job itself waits too. A job with no drying time asks nothing, and starts none.
+- A parent may end a drying time early, and nobody else can.
 
 ### Planning
 - A job can only be changed while it's still to do, and can't be removed while someone has it.
-- A surface that a job cleans is added to its room if the name is new.
+- A surface that a job cleans is added to its room if the name is new, with no confirming. So a job on "床", or on "Floor" after that was renamed, gets a new surface, and doesn't wait for the dirt on the old one.
+- A removed discovery leaves its surface, until a parent removes that, even into the next year. So anyone can use up a room's 30.
+- A child's discovery needs an adult until a parent changes it.
+- A loop is refused even if one of its jobs is finished, since that would have to be done again.
 - Names of rooms, and of a room's surfaces, are the same if they differ only in width or case, as "Ｆｌｏｏｒ" and "floor" do, or "トイレ" and "ﾄｲﾚ". "①" and "1" aren't, and nor are hiragana and katakana.
 - A home that already has such a pair keeps both, with their jobs. A name that's typed exactly as one of them, or differs from it only in case, means that one, and any other spelling means the older. Either can be kept as it is, or renamed to a name that's free.
 - The surfaces that a job dirties are chosen from a list. A job isn't saved while a name is typed there but not chosen.
