@@ -13,7 +13,7 @@ None.
 | Add a discovery, or remove their own until it's been taken or changed | | yes | yes | yes |
 | Say that a job isn't done after all | | their own | their own | any |
 | Take a job back from someone else | | | | yes |
-| List, change and remove rooms, surfaces and jobs | | | | yes |
+| List, change and remove rooms, surfaces and jobs, and change the layout | | | | yes |
 | Say that a surface has dried early | | | | yes |
 | Add people, give roles, and start the next year | | | | yes |
 
@@ -33,6 +33,13 @@ None.
 ### Links
 12. Locking someone out ends, for good, every unused link that they handed out, whatever their role is by then. The exception is a link from a release that didn't record its giver, which may run out its week.
 
+### Closed rooms
+A room is *behind* the one that it's reached through, and behind every room which that one is behind. A job is in the room whose surface it cleans, and *wets a floor* if it cleans that room's floor and has a drying time. A room, with every room behind it, is *closed* while its floor is drying, or while someone holds a job that wets it.
+
+13. Nobody is offered a job in a closed room, or ever holds one there, unless only their own job closes it.
+14. No room is behind itself, or behind one that doesn't exist. A room's floor is one of its own surfaces.
+15. While work is left, nobody is busy and nothing is drying, some job is ready.
+
 ## Other rules that people will notice
 
 ### The home
@@ -40,10 +47,29 @@ None.
 - The screens are in English. Names and jobs can be written in any language.
 - A room is finished even if a surface was dirtied and no job cleans it, once the dirtying is done. The plan warns the parent of such a surface.
 
+### The layout
+- A parent chooses a room's floor, or none, and the one room that it's reached through, or none. Renaming the floor keeps it the floor, and removing it leaves none. A surface can be added and made the floor in one edit.
+- A new room's floor is the Floor, Tatami or Ground that it starts with, and it's behind nothing. Changing its kind later doesn't change its floor.
+- Each sample room has its Floor or Tatami as its floor, and the Kitchen, Tatami room and Balcony are reached through the Living room.
+- A room from before there were layouts has neither choice made. Plan names the rooms that have no floor. Such a room is still closed by one that it's behind.
+- A choice that would put a room behind itself is refused, naming the rooms. So is one that would leave someone holding a job in a room that's closed, other than by that job, naming them all. Nothing else in a refused edit is saved.
+- Any other change takes effect at once. So a room opens if its wet floor stops being its floor.
+- A room with another behind it can't be removed, and the refusal names one.
+- Starting the next year keeps the layout.
+
+### Keeping out
+- A job in a closed room waits. Discoveries can still be added there, and wait too.
+- A job that wets a floor waits while anyone holds a job in that room or behind it. It doesn't wait for a floor that's drying behind it.
+- Handing or taking such a job back wet keeps the rooms closed while it dries. They open by themselves once nothing closes them.
+- Being closed doesn't change whether a room is finished.
+- The house and a closed room's own page say "Keep out", with who is wetting a floor on the way in, or else when the last such floor will be dry.
+- A job that wets a floor names the rooms that it closes, from its own room inward, until it's done.
+
 ### Taking jobs
 - A person holds one job at a time. They can choose any ready job that suits them, and not only the first.
 - A job also waits while someone is cleaning its surface or one that it would dirty, and while one that it would dirty is drying.
-- The first job offered is chosen by these, in order: not one that this person handed back; not one that would wet a surface that has another job left which dries sooner; an adult's job, for an adult; the one that most jobs wait for directly; the one that dries longest; the one that was listed first.
+- The first job offered is chosen by these, in order: not one that this person handed back; the one that would close off the fewest other unfinished jobs, which is those in its room and behind it if it wets a floor, and otherwise none; not one that would wet a surface that has another job left which dries sooner; an adult's job, for an adult; the one that most jobs wait for directly; the one that dries longest; the one that was listed first.
+- A waiting job says which room's floor is drying and until when, or who is doing which job and where. Each wet surface, and each person in the way, is listed once. A job that would dirty it is a separate reason, even if its holder is in the way too. A job that's waiting to be redone lists only the dirt.
 - A waiting job lists every reason, however many. If 300 jobs nearly all wait for each other, that's 40,000 lines, and the Waiting screen takes over 15 seconds to open.
 - If new work would dirty something that's already clean, the clean job has to be done again afterward, and so do any finished jobs that it would dirty in turn. If the new work is removed before it's done, they count as finished again.
 - If new work would dirty what someone is cleaning, they're warned. They may hand the job back, or finish it and have it redone later.
