@@ -39,7 +39,12 @@ pub spec fn is_saved_as(before: State, after: State, id: Text, form: JobForm) ->
 pub data PlannedJob { card: JobCard, step: Int }
 
 // `never_cleaned` has the surfaces that some job dirties and none cleans.
-pub data Overview { jobs: List<PlannedJob>, never_cleaned: List<Place>, has_rooms: Bool }
+pub data Overview {
+  jobs: List<PlannedJob>,
+  never_cleaned: List<Place>,
+  rooms_without_floor: List<Text>,  // their names
+  has_rooms: Bool,
+}
 
 export query overview(parent: Staff, db: State, now: Now) -> Overview {
   spec schedule = db.schedule(now)
@@ -58,6 +63,10 @@ export query overview(parent: Staff, db: State, now: Now) -> Overview {
   Overview {
     jobs: jobs.keys().map(id => PlannedJob { card: outlook.card(id), step: steps[id] }),
     never_cleaned: never_cleaned.map(id => rooms.place_of(db, id)),
+    rooms_without_floor: db.rooms.all()
+      .values()
+      .filter(it => it.floor_id is none)
+      .map(it => Text(it.name)),
     has_rooms: db.rooms.size() > 0,
   }
 }

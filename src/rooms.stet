@@ -14,7 +14,14 @@ const max_surfaces_in_room = 30
 
 // A row whose id isn't one of the room's surfaces is a new one.
 pub data NamedSurface { key id: Text, name: Label }
-pub data RoomForm { name: Label, kind: RoomKind, surfaces: List<NamedSurface> }
+
+pub data RoomForm {
+  name: Label,
+  kind: RoomKind,
+  surfaces: List<NamedSurface>,
+  floor_id: Text? = none,  // the id of one of those rows, which may be a new one
+}
+
 pub data ListedRoom { key id: Text, form: RoomForm }
 
 export query list(_user: User, db: State) -> List<ListedRoom> {
@@ -34,10 +41,10 @@ fn to_edit(db: State, id: Str) -> RoomToEdit {
 }
 
 fn listed(db: State, id: Str) -> ListedRoom {
-  room = access.room(db, id)
+  Room { name, kind, floor_id } = access.room(db, id)
   surfaces =
     db.surfaces_in(id).map((surface_id, it) => NamedSurface { id: surface_id, name: it.name })
-  ListedRoom { id, form: RoomForm { name: room.name, kind: room.kind, surfaces } }
+  ListedRoom { id, form: RoomForm { name, kind, surfaces, floor_id } }
 }
 
 // Returns the new room's id.
@@ -55,7 +62,16 @@ export mutation add(_: Staff, edit db: State, edit tx: Tx, name: Label, kind: Ro
     _ = add_surface(edit db, edit tx, id, surface)
   }
 
+  db.rooms.put(id, Room { name, kind, floor_id: usual_floor(db, id) })
   id
+}
+
+// The id of the surface that a new room has as its floor.
+pub fn usual_floor(db: State, room_id: Str) -> Text? {
+  claim if result is some(id) { db.surfaces.row(id)?.room_id == room_id }
+
+  surfaces = db.surfaces_in(room_id)
+  surfaces.keys().first_where(id => surfaces[id].name is "Floor" | "Tatami" | "Ground")
 }
 
 export mutation update(
@@ -68,10 +84,26 @@ export mutation update(
   saved = listed(db, id).form
   form = change.over(saved)
   check_names_differ(form.surfaces, saved.surfaces)
-  save_room(edit db, id, Room { name: form.name, kind: form.kind })
+  var room = Room { ..access.room(db, id), name: form.name, kind: form.kind }
+  save_room(edit db, id, room)
+  room.floor_id = refit(edit db, edit tx, id, form)
+  db.rooms.put(id, room)
+  listed(db, id).form
+}
+
+// Gives the room the form's surfaces, and returns the id of the one that's now its floor.
+fn refit(edit db: State, edit tx: Tx, id: Str, form: RoomForm) -> Text? {
+  claim only_refits(id, old db, db)
+  claim if succeeds and result is some(floor_id) { db.surfaces.row(floor_id)?.room_id == id }
 
   spec before = db
   existing = db.surfaces_in(id)
+  if form.floor_id is some(chosen)
+      and not existing.has(chosen)
+      and not form.surfaces.any(row => row.id == chosen) {
+    fail calls.invalid("Choose one of this room's surfaces.", field: "floor_id")
+  }
+
   for surface_id, _ in existing {
     invariant only_refits(id, before, db)
 
@@ -82,13 +114,17 @@ export mutation update(
     }
   }
 
+  var floor_id = form.floor_id
   for row in form.surfaces {
     invariant only_refits(id, before, db)
 
-    if not existing.has(row.id) { _ = add_surface(edit db, edit tx, id, row.name) }
+    if existing.has(row.id) { continue }
+    added_id = add_surface(edit db, edit tx, id, row.name)
+    if form.floor_id == row.id { floor_id = added_id }
   }
 
-  listed(db, id).form
+  // A floor that has just been removed leaves none.
+  if db.surfaces_in(id).has(try floor_id) { floor_id } else { none }
 }
 
 export mutation remove(_: Staff, edit db: State, seen: Seen<RoomToEdit>) {
@@ -123,13 +159,14 @@ spec fn only_refits(room_id: Text, before: State, after: State) -> Bool {
   identical(after, State { ..before, surfaces: after.surfaces }) and every id: Text {
     (was, now) = (before.surfaces.row(id), after.surfaces.row(id))
     identical(was, now)
-      or if now is some(surface) {
-        surface.room_id == room_id and (surface.dry_at is none or surface.dry_at == was?.dry_at)
-      } else {
-        every job_id: Text {
-          if before.jobs.row(job_id) is some(job) { not job.touches(id) }
-        }
-      }
+      or ((was is none or was?.room_id == room_id)
+        and if now is some(surface) {
+          surface.room_id == room_id and (surface.dry_at is none or surface.dry_at == was?.dry_at)
+        } else {
+          every job_id: Text {
+            if before.jobs.row(job_id) is some(job) { not job.touches(id) }
+          }
+        })
   }
 }
 

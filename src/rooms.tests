@@ -131,3 +131,69 @@ test "a pair of names from an earlier release can be kept, but not added to or m
     saved,
   ) fails _
 }
+
+fn floor_name(parent: TestClient, room_id: Str) -> Text? {
+  form = parent.send(Server.rooms.one(room_id)).form
+  form.surfaces.first_where(it => form.floor_id == it.id).map(it => Text(it.name))
+}
+
+test "a new room's floor is the Floor, Tatami or Ground that it starts with" with scenarios {
+  play(() => {
+    yuki = signed_in("Yuki")
+    for kind in RoomKind.all {
+      expected = match kind {
+        :tatami => "Tatami"
+        :outside => "Ground"
+        else => "Floor"
+      }
+
+      expect floor_name(yuki, yuki.send(Server.rooms.add(kind.label, kind))) == expected
+    }
+  })
+}
+
+test "a floor can be renamed, removed, added and unchosen, and Plan names a room that has none"
+    with scenarios, test_tabs {
+  play(() => {
+    Home { yuki, room_id } = new_home()
+    tab = yuki.open_tab("/rooms/{room_id}/edit")
+    tab.type("Surface 4", "床")
+    tab.click("Save")
+    expect floor_name(yuki, room_id) == "床"
+    tab.click("Plan")
+    expect tab.count(css(".no-floor")) == 0
+
+    tab.visit("/rooms/{room_id}/edit")
+    tab.click("Remove 床")
+    tab.click("Save")
+    tab.click("Plan")
+    expect tab.texts(css(".no-floor"))[0].starts_with("Lounge has no floor.")
+
+    tab.visit("/rooms/{room_id}/edit")
+    tab.click("Add a surface")
+    tab.type("Surface 4", "Rug")
+    tab.type("Its floor", "Rug")
+    tab.click("Save")
+    expect floor_name(yuki, room_id) == "Rug"
+
+    tab.click("Edit room")
+    tab.type("Its floor", "None")
+    tab.click("Save")
+    expect floor_name(yuki, room_id) is none and surface_names(yuki, room_id).has("Rug")
+  })
+}
+
+test "another room's surface isn't a floor, and nor is one that the same edit removes"
+    with scenarios {
+  play(() => {
+    home = new_home()
+    _ = home.yuki.send(Server.rooms.add("Porch", :outside))
+    form = home.yuki.send(Server.rooms.one(home.room_id)).form
+    stray = Edit.of(form, RoomForm { ..form, floor_id: home.surface_id("Ground") })
+    expect home.yuki.send(Server.rooms.update(home.room_id, stray)) fails e
+      and e.message == "Choose one of this room's surfaces."
+
+    removed = Edit.of(form, RoomForm { ..form, surfaces: form.surfaces[..3] })
+    expect home.yuki.send(Server.rooms.update(home.room_id, removed)).floor_id is none
+  })
+}

@@ -208,3 +208,14 @@ fn has_no_surfaces(db: State, room_id: Text) -> Bool {
 
   db.surfaces_in(room_id).is_empty()
 }
+
+pub fn has_no_stray_floor(before: State, after: State) -> Bool {
+  after.rooms.all_changes(before.rooms, (id, _, now) => {
+    floor_id = now?.floor_id else return true
+    after.surfaces.get(floor_id)?.room_id == id
+  })
+    and after.surfaces.all_changes(before.surfaces, (id, was, now) => {
+      room_id = was?.room_id else return true
+      now?.room_id == room_id or after.rooms.get(room_id)?.floor_id != id
+    })
+}

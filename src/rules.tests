@@ -38,6 +38,7 @@ table Rule | wording: Str {
   loops    | "no jobs wait on each other forever"
   children | "a child never holds an adult's job"
   exists   | "a job's surfaces, and their rooms, exist"
+  floors   | "a room's floor is one of its surfaces"
 }
 
 fn Rule.allows(self, person_id: Str, make_edit: fn(edit State)) -> Bool {
@@ -163,6 +164,35 @@ test "a job's surfaces, and their rooms, exist" {
     room_id: "attic",
     name: "Roof",
   }))
+}
+
+fn State.set_floor(edit self, id: Str, floor_id: Text?) {
+  _ = @rooms.update(id, it => { it.floor_id = floor_id })
+}
+
+fn State.add_bath(edit self) {
+  @rooms.put("bath", Room { name: "Bath", kind: :bath })
+  @surfaces.put("tub", Surface { room_id: "bath", name: "Tub" })
+}
+
+test "a room's floor is one of its surfaces" {
+  floor_id = each("door", "tub", "roof")
+  expect Rule.floors.allows_after(db => db.add_bath(), "yuki", db => db.set_floor("hall", floor_id))
+    == (floor_id == "door")
+
+  is_moved = each(false, true)
+  expect not Rule.floors.allows_after(
+    db => {
+      db.add_bath()
+      db.set_floor("bath", "tub")
+    },
+    "yuki",
+    db => if is_moved {
+      db.surfaces.put("tub", Surface { room_id: "hall", name: "Tub" })
+    } else {
+      db.surfaces.remove("tub")
+    },
+  )
 }
 
 fn held_by(person_id: Str) -> Progress { :held(Turn { person_id, at: start }) }

@@ -13,7 +13,8 @@ import ./rules
 import ./schedule { Schedule }
 import ./valid
 
-pub data Room { name: Label, kind: RoomKind }
+// `floor_id` is one of its surfaces.
+pub data Room { name: Label, kind: RoomKind, floor_id: Text? = none }
 
 // Something in a room that gets cleaned or dirtied, such as its floor. The time that it will be dry
 // is kept here and not with a job, since removing the job wouldn't dry it.
@@ -157,6 +158,10 @@ pub State is saved_state.Stored {
     kept_places = checks.keeps_rule("a job's surfaces, and their rooms, exist", do_places_exist)
     proved require kept_places
 
+    are_floors_own = rules.has_no_stray_floor(before, after)
+    kept_floors = checks.keeps_rule("a room's floor is one of its surfaces", are_floors_own)
+    proved require kept_floors
+
     // Those tests only look at the rows that changed. These say what that shows of every row.
     proved require if checks.have_passed() and is_dirt_as_before {
       valid.has_only_old_dirt(before, after) or not order.has_loop(after.all_jobs())
@@ -170,6 +175,10 @@ pub State is saved_state.Stored {
 
     proved require if checks.have_passed() and do_places_exist and valid.has_every_place(before) {
       valid.has_every_place(after)
+    }
+
+    proved require if checks.have_passed() and are_floors_own and valid.has_own_floors(before) {
+      valid.has_own_floors(after)
     }
   }
 }

@@ -16,6 +16,12 @@ pub spec fn has_every_place(db: State) -> Bool {
     }
 }
 
+pub spec fn has_own_floors(db: State) -> Bool {
+  every id: Text {
+    if db.rooms.row(id)?.floor_id is some(floor_id) { db.surfaces.row(floor_id)?.room_id == id }
+  }
+}
+
 pub spec fn has_children_safe(db: State) -> Bool {
   every id: Text {
     if db.jobs.row(id) is some(job) and job.details.needs_adult and job.progress is :held(turn) {
@@ -25,7 +31,7 @@ pub spec fn has_children_safe(db: State) -> Bool {
 }
 
 pub proof fn empty_home_is_valid() {
-  claim has_every_place(State {}) and has_children_safe(State {})
+  claim has_every_place(State {}) and has_own_floors(State {}) and has_children_safe(State {})
 }
 
 pub spec fn has_only_old_dirt(before: State, after: State) -> Bool {

@@ -32,6 +32,9 @@ view PlanScreen() at "/plan" in Shell {
         "No job cleans {locale.list(@overview.never_cleaned.map(place_name))}, which other jobs will dirty."
       </p>
     }
+    if not @overview.rooms_without_floor.is_empty() {
+      <NoFloor names={@overview.rooms_without_floor}/>
+    }
     if not @overview.has_rooms {
       <EmptyHome/>
     } else {
@@ -41,6 +44,13 @@ view PlanScreen() at "/plan" in Shell {
       <NextYear versions={@overview.jobs.map(it => it.card.version)}/>
     }
   </main>
+}
+
+view NoFloor(names: [Text]) {
+  <p class="alert warning no-floor">
+    "{locale.list(names)} {if names.size == 1 { "has" } else { "have" }} no floor. "
+    "Edit a room to choose its floor, and people will be kept off it while it's wet."
+  </p>
 }
 
 view EmptyHome() {

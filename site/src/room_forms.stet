@@ -5,7 +5,7 @@ import icons { Icon }
 import router
 import widgets/dialog
 import ../../share/room_kind { RoomKind }
-import ../../src/rooms { NamedSurface, RoomToEdit }
+import ../../src/rooms { RoomForm, RoomToEdit }
 import ./layout { Field, Shell }
 
 view NewRoom() at "/rooms/new" in Shell {
@@ -50,7 +50,8 @@ view EditRoom(id: Text) at "/rooms/{id}/edit" in Shell {
     >
       <Field label="Name" value={edit @draft.name} required/>
       <label>"Kind of room" <select value={edit @draft.kind}><KindOptions/></select></label>
-      <SurfaceFields surfaces={edit @draft.surfaces}/>
+      <SurfaceFields room={edit @draft}/>
+      <FloorField room={edit @draft}/>
       <footer>
         <button class="primary">"Save"</button>
         <button type="button" on.click={router.return_to("/rooms/{id}")}>"Cancel"</button>
@@ -63,28 +64,48 @@ view KindOptions() {
   for kind in RoomKind.all { <option value={kind.name}>{kind.label}</option> }
 }
 
-view SurfaceFields(edit surfaces: Draft<List<NamedSurface>>) {
+view SurfaceFields(edit room: Draft<RoomForm>) {
+  fn remove(at: Int) {
+    removed = @room.surfaces.remove(at)
+    if @room.floor_id.text() == removed.id.text() { @room.floor_id.set(none) }
+  }
+
   <fieldset>
     <legend>"Surfaces that get cleaned or dirtied"</legend>
-    for i, surface in @surfaces {
+    for i, surface in @room.surfaces {
       <div class="surface-field">
-        <div><input aria-label="Surface {i + 1}" value={edit @surfaces[i].name} required/></div>
+        <div>
+          <input aria-label="Surface {i + 1}" value={edit @room.surfaces[i].name} required/>
+        </div>
         <button
           type="button"
           class="ghost icon"
           aria-label="Remove {surface.name.text()}"
-          on.click={_ = @surfaces.remove(i)}
+          on.click={remove(i)}
         >
           <Icon name={icons.x}/>
         </button>
       </div>
     }
     <div>
-      <button type="button" on.click={@surfaces.add().id.set("new-{Random.below(1 << 50)}")}>
+      <button type="button" on.click={@room.surfaces.add().id.set("new-{Random.below(1 << 50)}")}>
         <Icon name={icons.plus}/>"Add a surface"
       </button>
     </div>
   </fieldset>
+}
+
+view FloorField(edit room: Draft<RoomForm>) {
+  <div class="field">
+    <label for="floor">"Its floor"</label>
+    <select id="floor" value={edit @room.floor_id}>
+      <option value="">"None"</option>
+      for surface in @room.surfaces {
+        <option value={surface.id.text()}>{surface.name.text()}</option>
+      }
+    </select>
+    <small class="muted">"While this is wet, everyone keeps out of the room."</small>
+  </div>
 }
 
 view RemoveRoomButton(room: RoomToEdit) {
