@@ -1,4 +1,4 @@
-// How a parent lays out the home: its rooms, and the surfaces in each.
+// How a parent lays out the home: its rooms, the surfaces in each, and how each is reached.
 import calls { Edit, Seen }
 import unicode
 import server/backend { Staff, Tx, User }
@@ -6,6 +6,7 @@ import ../share/room_kind { RoomKind }
 import ../share/words { Label, place_key }
 import ./access
 import ./job { Version }
+import ./layout
 import ./state { Room, State, Surface }
 
 // These are far more than a home has. They keep every screen quick.
@@ -20,6 +21,7 @@ pub data RoomForm {
   kind: RoomKind,
   surfaces: List<NamedSurface>,
   floor_id: Text? = none,  // the id of one of those rows, which may be a new one
+  reached_through: Text? = none,
 }
 
 pub data ListedRoom { key id: Text, form: RoomForm }
@@ -41,10 +43,10 @@ fn to_edit(db: State, id: Str) -> RoomToEdit {
 }
 
 fn listed(db: State, id: Str) -> ListedRoom {
-  Room { name, kind, floor_id } = access.room(db, id)
+  Room { name, kind, floor_id, reached_through } = access.room(db, id)
   surfaces =
     db.surfaces_in(id).map((surface_id, it) => NamedSurface { id: surface_id, name: it.name })
-  ListedRoom { id, form: RoomForm { name, kind, surfaces, floor_id } }
+  ListedRoom { id, form: RoomForm { name, kind, surfaces, floor_id, reached_through } }
 }
 
 // Returns the new room's id.
@@ -84,11 +86,30 @@ export mutation update(
   saved = listed(db, id).form
   form = change.over(saved)
   check_names_differ(form.surfaces, saved.surfaces)
-  var room = Room { ..access.room(db, id), name: form.name, kind: form.kind }
+  var room = Room { name: form.name, kind: form.kind, reached_through: form.reached_through }
   save_room(edit db, id, room)
+  refuse_bad_door(db, id, saved.name)
   room.floor_id = refit(edit db, edit tx, id, form)
   db.rooms.put(id, room)
   listed(db, id).form
+}
+
+// Failing undoes the whole change, and with it any new name. There was no loop before it, so any
+// loop goes through this room.
+fn refuse_bad_door(db: State, id: Str, old_name: Str) {
+  if db.rooms.get(id)?.reached_through is some(outer_id) and not db.rooms.has(outer_id) {
+    fail calls.invalid("That room has been removed. Choose another.", field: "reached_through")
+  }
+
+  if not layout.has_loop(db.rooms) { return }
+
+  names = layout.way_out(db.rooms, id)
+    .map(it => if it == id { Text(old_name) } else { Text(access.room(db, it).name) })
+  chain = names.join(", which is reached through ")
+  fail calls.invalid(
+    "{old_name} would be behind itself. It would be reached through {chain}.",
+    field: "reached_through",
+  )
 }
 
 // Gives the room the form's surfaces, and returns the id of the one that's now its floor.
@@ -131,6 +152,10 @@ export mutation remove(_: Staff, edit db: State, seen: Seen<RoomToEdit>) {
   id = seen.value.id
   room = to_edit(db, id)
   seen.check_unchanged(room)
+  if db.rooms.all().values().first_where(it => it.reached_through == id) is some(inner) {
+    fail calls.invalid("{inner.name} is reached through {room.form.name}. Change that first.")
+  }
+
   remove_jobs(edit db, room.jobs)
   remove_surfaces_in(edit db, id)
   db.rooms.remove(id)

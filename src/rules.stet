@@ -219,3 +219,16 @@ pub fn has_no_stray_floor(before: State, after: State) -> Bool {
       now?.room_id == room_id or after.rooms.get(room_id)?.floor_id != id
     })
 }
+
+// Only a room that's reached in a new way can close a loop.
+pub fn has_no_new_doors(before: State, after: State) -> Bool {
+  after.rooms.all_new_values(before.rooms, room => room.reached_through, id => id is none)
+}
+
+pub fn has_no_loose_doors(before: State, after: State) -> Bool {
+  after.rooms.all_changes(before.rooms, (id, _, now) => {
+    room = now else return after.rooms.all().values().all(it => it.reached_through != id)
+    outer_id = room.reached_through else return true
+    after.rooms.has(outer_id)
+  })
+}

@@ -39,6 +39,7 @@ table Rule | wording: Str {
   children | "a child never holds an adult's job"
   exists   | "a job's surfaces, and their rooms, exist"
   floors   | "a room's floor is one of its surfaces"
+  doors    | "no room is behind itself, or behind one that doesn't exist"
 }
 
 fn Rule.allows(self, person_id: Str, make_edit: fn(edit State)) -> Bool {
@@ -193,6 +194,33 @@ test "a room's floor is one of its surfaces" {
       db.surfaces.remove("tub")
     },
   )
+}
+
+fn State.reach(edit self, id: Str, through: Text?) {
+  _ = @rooms.update(id, it => { it.reached_through = through })
+}
+
+test "no room is behind itself, or behind one that doesn't exist" {
+  (bath_through, hall_through) = (each(none, some(Text("hall"))), each("bath", "hall", "attic"))
+  is_accepted = Rule.doors.allows_after(
+    db => {
+      db.add_bath()
+      db.reach("bath", bath_through)
+    },
+    "yuki",
+    db => db.reach("hall", hall_through),
+  )
+  expect is_accepted == (bath_through is none and hall_through == "bath")
+
+  is_way_in = each(false, true)
+  expect Rule.doors.allows_after(
+    db => {
+      db.rooms.put("porch", Room { name: "Porch", kind: :outside })
+      if is_way_in { db.reach("hall", "porch") }
+    },
+    "yuki",
+    db => db.rooms.remove("porch"),
+  ) == not is_way_in
 }
 
 fn held_by(person_id: Str) -> Progress { :held(Turn { person_id, at: start }) }

@@ -8,13 +8,18 @@ import ../share/roles { Age, parent_rank }
 import ../share/room_kind { RoomKind }
 import ../share/words { Label }
 import ./job { Job }
+import ./layout
 import ./order
 import ./rules
 import ./schedule { Schedule }
 import ./valid
 
-// `floor_id` is one of its surfaces.
-pub data Room { name: Label, kind: RoomKind, floor_id: Text? = none }
+pub data Room {
+  name: Label,
+  kind: RoomKind,
+  floor_id: Text? = none,         // one of its surfaces
+  reached_through: Text? = none,  // another room's id
+}
 
 // Something in a room that gets cleaned or dirtied, such as its floor. The time that it will be dry
 // is kept here and not with a job, since removing the job wouldn't dry it.
@@ -161,6 +166,14 @@ pub State is saved_state.Stored {
     are_floors_own = rules.has_no_stray_floor(before, after)
     kept_floors = checks.keeps_rule("a room's floor is one of its surfaces", are_floors_own)
     proved require kept_floors
+
+    are_doors_as_before = rules.has_no_new_doors(before, after)
+    do_doors_lead_in = rules.has_no_loose_doors(before, after)
+    kept_doors = checks.keeps_rule(
+      "no room is behind itself, or behind one that doesn't exist",
+      do_doors_lead_in and (are_doors_as_before or not layout.has_loop(after.rooms)),
+    )
+    proved require kept_doors
 
     // Those tests only look at the rows that changed. These say what that shows of every row.
     proved require if checks.have_passed() and is_dirt_as_before {

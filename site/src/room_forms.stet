@@ -5,7 +5,7 @@ import icons { Icon }
 import router
 import widgets/dialog
 import ../../share/room_kind { RoomKind }
-import ../../src/rooms { RoomForm, RoomToEdit }
+import ../../src/rooms { ListedRoom, RoomForm, RoomToEdit }
 import ./layout { Field, Shell }
 
 view NewRoom() at "/rooms/new" in Shell {
@@ -34,6 +34,7 @@ view NewRoom() at "/rooms/new" in Shell {
 
 view EditRoom(id: Text) at "/rooms/{id}/edit" in Shell {
   live room = await Server.rooms.one(id)
+  live home = await Server.rooms.list()
   var draft = Draft.of(@room.form)
 
   <title>"Edit a room"</title>
@@ -52,6 +53,7 @@ view EditRoom(id: Text) at "/rooms/{id}/edit" in Shell {
       <label>"Kind of room" <select value={edit @draft.kind}><KindOptions/></select></label>
       <SurfaceFields room={edit @draft}/>
       <FloorField room={edit @draft}/>
+      <DoorField room={edit @draft} others={@home.filter(it => it.id != id)}/>
       <footer>
         <button class="primary">"Save"</button>
         <button type="button" on.click={router.return_to("/rooms/{id}")}>"Cancel"</button>
@@ -105,6 +107,17 @@ view FloorField(edit room: Draft<RoomForm>) {
       }
     </select>
     <small class="muted">"While this is wet, everyone keeps out of the room."</small>
+  </div>
+}
+
+view DoorField(edit room: Draft<RoomForm>, others: [ListedRoom]) {
+  <div class="field">
+    <label for="door">"Reached through"</label>
+    <select id="door" value={edit @room.reached_through}>
+      <option value="">"None"</option>
+      for other in others { <option value={other.id}>{other.form.name}</option> }
+    </select>
+    <small class="muted">"Whenever that room is closed, so is this one."</small>
   </div>
 }
 
