@@ -116,8 +116,8 @@ test "an empty home says so on each screen" with scenarios, test_tabs {
 test "a room isn't dry, and nor is the home, until its last surface is" with scenarios, test_tabs {
   play(() => {
     home = new_home()
-    home.do_job(home.yuki, home.list_job("Wax", "Floor", drying_minutes: 40))
     home.do_job(home.yuki, home.list_job("Wash", "Windows", drying_minutes: 10))
+    home.do_job(home.yuki, home.list_job("Wax", "Floor", drying_minutes: 40))
     tab = home.yuki.open_tab("/")
     expect tab.is_visible("Everything will be dry by Mon 9:40 AM.")
     tab.click("Rooms")

@@ -31,7 +31,11 @@ pub type Status = ready | waiting | held(Stamp) | done(Stamp) | to_redo(Stamp)
 pub data Stamp { name: Text, at: Moment }
 pub data Remark { name: Text, note: Text }
 
-pub type Wait = dirt(OtherJob) | wet(WetSurface) | worker(OtherJob)
+pub type Wait = dirt(OtherJob) | wet(WetSurface, closes_room: Bool) | worker(OtherJob, Clash)
+
+// Why the job that someone has is in this one's way.
+pub type Clash = closes_room | would_be_shut_in | same_surface
+
 pub data OtherJob { title: Text, place: Place, holder: Text? }
 pub data WetSurface { place: Place, drying: Drying }
 
@@ -136,14 +140,22 @@ fn Outlook.wet_waits(self, job: Job) -> List<Wait> {
   claim waits.shows_all_wet(@db, @schedule, job, result)
   claim every wait in result { waits.is_real(@db, @schedule, job, wait) }
 
-  @schedule.wet_surfaces(job).filter_map(id => @wet_surface(id)).map(it => Wait.wet(it))
+  floors = @schedule.floors_under(job)
+  @schedule.wet_surfaces(job)
+    .filter_map(id => @wet_surface(id))
+    .map(it => Wait.wet(it, floors.has(it.drying.surface_id)))
 }
 
 fn Outlook.worker_waits(self, job: Job) -> List<Wait> {
   claim waits.shows_all_workers(@db, @schedule, job, result)
   claim every wait in result { waits.is_real(@db, @schedule, job, wait) }
 
-  @schedule.in_the_way(job).map(id => Wait.worker(@other_job(id)))
+  @schedule.in_the_way(job).map(id => Wait.worker(@other_job(id), @clash(@schedule.jobs[id], job)))
+}
+
+fn Outlook.clash(self, other: Job, job: Job) -> Clash {
+  if @schedule.closes_off(other, job) { return :closes_room }
+  if @schedule.closes_off(job, other) { :would_be_shut_in } else { :same_surface }
 }
 
 fn Outlook.other_job(self, id: Str) -> OtherJob {

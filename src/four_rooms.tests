@@ -5,10 +5,12 @@ import server/scenarios { TestClient }
 import ../share/room_kind { RoomKind }
 import ../share/words { Label, Title }
 import ./account { signed_in }
+import ./cards { JobCard }
 import ./family { added }
-import ./job { DryingMinutes }
+import ./job { DryingMinutes, Version }
 import ./plan { JobForm }
 import ./rooms { RoomForm }
+import ./work
 
 // Yuki is a parent, Aki an adult and Ken a child.
 pub data FourRooms { yuki: TestClient, aki: TestClient, ken: TestClient }
@@ -66,4 +68,19 @@ pub fn FourRooms.list_job(
 ) {
   form = JobForm { title, room_id: @room_id(room), surface, drying_minutes, needs_adult: false }
   _ = @yuki.send(Server.plan.add(form))
+}
+
+pub fn FourRooms.card(self, title: Str) -> JobCard {
+  jobs = @yuki.send(Server.plan.overview()).jobs
+  copy (jobs.first_where(it => it.card.title == title) else panic("no such job")).card
+}
+
+pub fn FourRooms.seen(self, title: Str) -> Seen<Version> { Seen.of(@card(title).version) }
+
+pub fn FourRooms.start(self, who: TestClient, title: Str) {
+  who.send(Server.work.start(@seen(title)))
+}
+
+pub fn FourRooms.finish(self, who: TestClient, title: Str) {
+  _ = who.send(Server.work.finish(@seen(title)))
 }

@@ -31,7 +31,8 @@ test "a floor that's handed back wet dries for the job's whole time" with scenar
     tab.click("Hand back")
     expect offered_to(ken).is_empty()
     expect home.yuki.send(Server.my_job.get()).helpers.all(it => it.done_count == 0)
-    expect waits(ken.open_tab("/waiting")) == List.filled(2, "Floor is drying until Mon 10:10 AM.")
+    expect waits(ken.open_tab("/waiting"))
+      == List.filled(2, "Hall's floor is drying until Mon 10:10 AM.")
 
     wait(59m)
     expect offered_to(ken).is_empty()

@@ -13,6 +13,16 @@ pub spec fn is_behind(rooms: Rooms, id: Text, outer_id: Text) -> Bool {
   any doors: Count { is_behind_by(rooms, id, outer_id, doors.count) }
 }
 
+// It's this room's floor, or that of one which this room is behind. If it's wet, the room is
+// closed.
+pub spec fn is_floor_on_way(rooms: Rooms, floor_id: Text, id: Text) -> Bool {
+  opaque
+
+  any outer_id: Text {
+    rooms.row(outer_id)?.floor_id == floor_id and (outer_id == id or is_behind(rooms, id, outer_id))
+  }
+}
+
 spec data Count { count: Int }
 
 // There are just this many doors between them.
@@ -40,6 +50,24 @@ pub fn way_out(rooms: Rooms, id: Str) -> List<Text> {
   }
 
   way
+}
+
+// Gives each room, by id, the floors that are crossed to work in it, with its own first.
+pub fn floors_on_ways(rooms: Rooms) -> Map<Text, List<Text>> {
+  claim every id: Text {
+    every floor_id: Text {
+      (result.get(id) is some(floors) and floors.has(floor_id))
+        == is_floor_on_way(rooms, floor_id, id)
+    }
+  }
+
+  Map.of(rooms.all().keys(), id => (id, floors_on_way(rooms, id)))
+}
+
+fn floors_on_way(rooms: Rooms, id: Text) -> List<Text> {
+  claim every floor_id: Text { result.has(floor_id) == is_floor_on_way(rooms, floor_id, id) }
+
+  ([id] + way_out(rooms, id)).filter_map(it => rooms.get(it)?.floor_id)
 }
 
 pub fn has_loop(rooms: Rooms) -> Bool {

@@ -1,8 +1,10 @@
 // A family does things at random, and after each one the server has to agree with a slow, plain
 // model that's written from NOTES.md. At the end they finish whatever is left.
-import calls { ExportCall }
+import calls { Edit, ExportCall }
 import random
 import server/scenarios { TestClient, wait }
+import ../share/room_kind { RoomKind }
+import ../share/words { Label }
 import ./board
 import ./discoveries
 import ./family { added }
@@ -10,9 +12,11 @@ import ./helpers { Home, new_home }
 import ./main { play }
 import ./my_job
 import ./plan
+import ./rooms { RoomForm }
 import ./work
 
-const surfaces: List<Text> = ["Ceiling", "Windows", "Shelves", "Floor"]
+// Surfaces go by their names, and rooms by their place in `Model.rooms`.
+data ModelRoom { id: Text, name: Text, surfaces: List<Text>, floor: Text?, through: Int? = none }
 
 // People go by their place in `Game.people`.
 const names: List<Text> = ["Yuki", "Ken", "Hana"]
@@ -32,7 +36,43 @@ data ModelJob {
 }
 
 // Every drying time is an hour, and time only passes when the family rests for longer.
-data Model { jobs: List<ModelJob> = [], wet: List<Text> = [] }
+data Model { rooms: List<ModelRoom>, jobs: List<ModelJob> = [], wet: List<Text> = [] }
+
+fn Model.room_of(self, job: ModelJob) -> Int {
+  @rooms.find_where(room => room.surfaces.has(job.cleans)) else panic("no such surface")
+}
+
+fn Model.is_in_or_behind(self, room: Int, outer: Int) -> Bool {
+  room == outer or (@rooms[room].through is some(next) and @is_in_or_behind(next, outer))
+}
+
+fn Model.wets_a_floor(self, job: ModelJob) -> Bool {
+  job.dries and @rooms[@room_of(job)].floor == job.cleans
+}
+
+fn Model.would_close(self, job: ModelJob, room: Int) -> Bool {
+  @wets_a_floor(job) and @is_in_or_behind(room, @room_of(job))
+}
+
+fn Model.closes_by_drying(self, surface: Str, room: Int) -> Bool {
+  @wet.has(surface)
+    and @rooms.find_where(it => it.floor == surface) is some(outer)
+    and @is_in_or_behind(room, outer)
+}
+
+// Leaves out what the job itself closes.
+fn Model.is_in_closed_room(self, job: ModelJob) -> Bool {
+  @wet.any(surface => @closes_by_drying(surface, @room_of(job)))
+    or @jobs.any(
+      other => other.id != job.id
+        and other.holder is not none
+        and @would_close(other, @room_of(job))
+    )
+}
+
+fn Model.would_shut_in(self, job: ModelJob, other: ModelJob) -> Bool {
+  other.holder is not none and @would_close(job, @room_of(other))
+}
 
 fn Model.is_unfinished(self, job: ModelJob) -> Bool {
   not job.is_done or @will_be_dirtied(job.cleans)
@@ -40,6 +80,13 @@ fn Model.is_unfinished(self, job: ModelJob) -> Bool {
 
 fn Model.will_be_dirtied(self, surface: Str) -> Bool {
   @jobs.any(job => job.dirties.has(surface) and @is_unfinished(job))
+}
+
+fn Model.is_finished(self, room: Int) -> Bool {
+  jobs = @jobs.filter(job => @room_of(job) == room)
+  not jobs.is_empty()
+    and not jobs.any(job => @is_unfinished(job))
+    and not @rooms[room].surfaces.any(it => @wet.has(it) or @will_be_dirtied(it))
 }
 
 fn Model.leads_to(self, from: Str, to: Str) -> Bool {
@@ -54,6 +101,8 @@ fn Model.may_take(self, person: Int, job: ModelJob) -> Bool {
     and not (person == child and job.needs_adult)
     and not @will_be_dirtied(job.cleans)
     and not touched.any(surface => @wet.has(surface))
+    and not @is_in_closed_room(job)
+    and not @jobs.any(other => @would_shut_in(job, other))
     and not @jobs.any(
       other => other.holder == person or (other.holder is not none and touched.has(other.cleans))
     )
@@ -65,8 +114,13 @@ fn Model.count_waits(self, job: ModelJob) -> Int {
 
   touched = job.dirties + [job.cleans]
   dirt
-    + touched.count(surface => @wet.has(surface))
-    + @jobs.count(other => other.holder is not none and touched.has(other.cleans))
+    + @wet.count(surface => touched.has(surface) or @closes_by_drying(surface, @room_of(job)))
+    + @jobs.count(other => {
+      other.holder is not none
+        and (touched.has(other.cleans)
+          or @would_close(other, @room_of(job))
+          or @would_shut_in(job, other))
+    })
 }
 
 fn Model.finish(edit self, person: Int, at: Int) {
@@ -96,7 +150,7 @@ fn Model.put_back(edit self, at: Int, is_wet: Bool?) -> Bool {
   true
 }
 
-data Game { home: Home, people: List<TestClient>, model: Model = Model {} }
+data Game { home: Home, people: List<TestClient>, model: Model }
 
 fn Game.is_accepted<T: Owned>(self, person: Int, call: ExportCall<T>) -> Bool {
   status = @people[person].post_call(call).status()
@@ -105,7 +159,8 @@ fn Game.is_accepted<T: Owned>(self, person: Int, call: ExportCall<T>) -> Bool {
 }
 
 fn Game.discover(edit self, person: Int, take job: ModelJob) {
-  form = @home.form("Job", job.cleans, job.dirties, if job.dries { 60 } else { 0 }, job.needs_adult)
+  room = Home { ..@home, room_id: @model.rooms[@model.room_of(job)].id }
+  form = room.form("Job", job.cleans, job.dirties, if job.dries { 60 } else { 0 }, job.needs_adult)
   is_loop = job.dirties.any(surface => @model.leads_to(surface, job.cleans))
   found = @people[person].send(Server.discoveries.add(form)) catch refusal {
     expect is_loop and refusal.message.contains("forever")
@@ -180,8 +235,9 @@ fn Game.compare(self, person: Int) {
 
   left = @model.jobs.count(job => @model.is_unfinished(job))
   expect mine.job_count - mine.finished_count == left
-  is_finished = not @model.jobs.is_empty() and left == 0 and @model.wet.is_empty()
-  expect (@people[person].send(Server.board.home())[0].state is :finished) == is_finished
+  for room, tile in @people[person].send(Server.board.home()) {
+    expect (tile.state is :finished) == @model.is_finished(room)
+  }
 
   waiting = @people[person].send(Server.board.waiting())
   expect waiting.all(job => not job.waits.is_empty())
@@ -197,12 +253,16 @@ fn Game.compare(self, person: Int) {
   }
 }
 
-// Dirt mostly falls downward, or nearly every job would be refused.
-fn random_job(edit rng: random.Rng) -> ModelJob {
+// Dirt mostly falls downward, or nearly every job would be refused. There's less of it in a larger
+// home, or few people would be at work at once.
+fn random_job(edit rng: random.Rng, home: [ModelRoom]) -> ModelJob {
+  surfaces = home.flat_map(room => room.surfaces)
   height = rng.below(surfaces.size)
   var dirties = List<Text>()
   for other, surface in surfaces {
-    if rng.below(if other > height { 2 } else { 12 }) == 0 { dirties.push(surface) }
+    if rng.below(home.size * home.size * if other > height { 2 } else { 12 }) == 0 {
+      dirties.push(surface)
+    }
   }
 
   ModelJob {
@@ -218,8 +278,8 @@ fn random_answer(edit rng: random.Rng) -> Bool? { [none, some(false), some(true)
 
 fn Game.take_a_step(edit self, edit rng: random.Rng) {
   (person, count) = (rng.below(3), @model.jobs.size)
-  match if count < 2 { 0 } else { rng.below(26) } {
-    0..=1 => @discover(person, random_job(edit rng))
+  match if count < 2 * @model.rooms.size { 0 } else { rng.below(26) } {
+    0..=1 => @discover(person, random_job(edit rng, @model.rooms))
     2..=10 => @try_to_take(person, rng.below(count))
     11..=15 => @finish(person)
     16..=17 => @try_to_hand_back(person, random_answer(edit rng))
@@ -247,12 +307,40 @@ fn Game.finish_everything(edit self) {
   expect @model.jobs.all(job => job.is_done)
 }
 
+// Adds a room that's reached through the last one.
+fn Game.add_room(edit self, name: Label, kind: RoomKind, surfaces: List<Text>) {
+  id = @home.yuki.send(Server.rooms.add(name, kind))
+  (form, last) = (@home.yuki.send(Server.rooms.one(id)).form, @model.rooms.size - 1)
+  change = Edit.of(form, RoomForm { ..form, reached_through: @model.rooms[last].id })
+  _ = @home.yuki.send(Server.rooms.update(id, change))
+  @model.rooms.push(ModelRoom { id, name, floor: surfaces.last(), surfaces, through: last })
+}
+
+fn new_game() -> Game {
+  home = new_home()
+  surfaces: List<Text> = ["Ceiling", "Windows", "Shelves", "Floor"]
+  lounge = ModelRoom { id: home.room_id, name: "Lounge", surfaces, floor: "Floor" }
+  people: List<TestClient> = [copy home.yuki, added("Ken", :adult), added("Hana", :child)]
+  Game { people, home, model: Model { rooms: [lounge] } }
+}
+
 test "the server agrees with a plain model, and the cleaning always ends" with scenarios {
   set_time_limit(3m)
   var rng = random.new(each(1..=8))
   play(() => {
-    home = new_home()
-    var game = Game { people: [copy home.yuki, added("Ken", :adult), added("Hana", :child)], home }
+    var game = new_game()
+    for _ in 0..180 { game.take_a_step(edit rng) }
+    game.finish_everything()
+  })
+}
+
+test "so it does in a home whose rooms are behind one another" with scenarios {
+  set_time_limit(3m)
+  var rng = random.new(each(1..=8))
+  play(() => {
+    var game = new_game()
+    game.add_room("Washitsu", :tatami, ["Shoji", "Tatami"])
+    game.add_room("Porch", :outside, ["Railing", "Ground"])
     for _ in 0..180 { game.take_a_step(edit rng) }
     game.finish_everything()
   })

@@ -44,7 +44,7 @@ test "wherever someone stops and reloads, there's no warning if every reply has 
     (home, ken) = (new_hall(), added("Ken", :child))
     home.do_job(ken, home.list_job("Sort", "Shoe cupboard"))
     home.start(ken, home.list_job("Oil", "Door", drying_minutes: 60))
-    home.start(home.yuki, home.list_job("Wax", "Floor", drying_minutes: 60))
+    home.start(home.yuki, home.list_job("Wax", "Bench", drying_minutes: 60))
     _ = home.list_job("Dust", "Lamp")
     tab = home.yuki.open_tab("/rooms/{home.room_id}")
     for press in errand.presses[..count] {

@@ -1,17 +1,27 @@
 // Which jobs can be done now, and what the others are waiting for.
 import ./job { Job }
+import ./layout { Rooms }
 import ./order
 import ./state { Surface }
 
-// The home at one moment. `dirt` has the surfaces that unfinished work would dirty.
+// The home at one moment. `dirt` has the surfaces that unfinished work would dirty, and `floors`
+// has those that would close each room if they were wet.
 pub type Schedule {
   pub readonly jobs: Map<Text, Job>,
   pub readonly surfaces: Map<Text, Surface>,
+  pub readonly rooms: Rooms,
   pub readonly now: Moment,
   dirt: Set<Text>,
+  floors: Map<Text, List<Text>>,
 }
   claim every surface_id: Text {
     @dirt.has(surface_id) == is_dirtied(@jobs, @dirt, surface_id)
+  }
+  claim every room_id: Text {
+    every floor_id: Text {
+      (@floors.get(room_id) is some(ids) and ids.has(floor_id))
+        == layout.is_floor_on_way(@rooms, floor_id, room_id)
+    }
   }
 
 // A job that's done but would be dirtied has to be done again, and then spreads its own dirt again.
@@ -25,16 +35,19 @@ spec fn is_dirtied(jobs: Map<Text, Job>, dirt: Set<Text>, surface_id: Text) -> B
 pub fn Schedule.new(
   take jobs: Map<Text, Job>,
   take surfaces: Map<Text, Surface>,
+  take rooms: Rooms,
   now: Moment,
 ) -> Schedule {
   claim identical(result.jobs, old jobs)
     and identical(result.surfaces, old surfaces)
+    and identical(result.rooms, old rooms)
     and result.now == now
 
+  floors = layout.floors_on_ways(rooms)
   var dirt = Set<Text>()
   loop {
     wider = spread(jobs, dirt)
-    if wider == dirt { return Schedule { jobs, surfaces, now, dirt } }
+    if wider == dirt { return Schedule { jobs, surfaces, rooms, now, dirt, floors } }
     dirt = wider
   }
 }
@@ -66,8 +79,26 @@ pub spec fn is_in_reach(job: Job, surface_id: Text) -> Bool {
   surface_id == job.details.cleans or job.details.dirties.has(surface_id)
 }
 
-pub spec fn is_in_the_way(other: Job, job: Job) -> Bool {
-  other.progress is :held(_) and is_in_reach(job, other.details.cleans)
+// It's the floor of the job's room, or of one which that is behind.
+pub spec fn Schedule.is_underfoot(self, job: Job, surface_id: Text) -> Bool {
+  @surfaces.get(job.details.cleans) is some(surface)
+    and layout.is_floor_on_way(@rooms, surface_id, surface.room_id)
+}
+
+pub spec fn Schedule.has_to_be_dry(self, job: Job, surface_id: Text) -> Bool {
+  is_in_reach(job, surface_id) or @is_underfoot(job, surface_id)
+}
+
+// The job wets a floor, and `other` is in that room or behind it.
+pub spec fn Schedule.wets_way_to(self, job: Job, other: Job) -> Bool {
+  job.details.drying_minutes > 0 and @is_underfoot(other, job.details.cleans)
+}
+
+pub spec fn Schedule.is_in_the_way(self, other: Job, job: Job) -> Bool {
+  other.progress is :held(_)
+    and (is_in_reach(job, other.details.cleans)
+      or @wets_way_to(other, job)
+      or @wets_way_to(job, other))
 }
 
 // ## Working it out
@@ -94,15 +125,42 @@ pub fn Schedule.spoilers(self, job: Job) -> List<Text> {
   @jobs.keys().filter(id => @jobs[id].spoils(job) and not @is_finished(@jobs[id]))
 }
 
-// A job also waits for the surfaces that it would dirty, since dust sticks to wet wax.
-pub fn Schedule.wet_surfaces(self, job: Job) -> List<Text> {
-  ([job.details.cleans] + job.details.dirties).filter(id => @drying_until(id) is not none)
+// The ids of the floors that someone would cross or stand on to do this job.
+pub fn Schedule.floors_under(self, job: Job) -> [Text] {
+  claim every id: Text { result.has(id) == @is_underfoot(job, id) }
+
+  surface = @surfaces.get(job.details.cleans) else return []
+  @floors.get(surface.room_id) else []
 }
 
-// The ids of the jobs that someone is doing on this one's surface, or where its dirt would fall.
+// Whether doing this job would close the room that `other` is in.
+pub fn Schedule.closes_off(self, job: Job, other: Job) -> Bool {
+  claim result == @wets_way_to(job, other)
+
+  job.details.drying_minutes > 0 and @floors_under(other).has(job.details.cleans)
+}
+
+// A job also waits for the surfaces that it would dirty, since dust sticks to wet wax, and for the
+// floors on the way to it. One that's both comes once.
+pub fn Schedule.wet_surfaces(self, job: Job) -> List<Text> {
+  claim every id: Text { result.has(id) == (@has_to_be_dry(job, id) and @is_wet(id)) }
+
+  ([job.details.cleans] + job.details.dirties).filter(id => @drying_until(id) is not none)
+    + @floors_under(job).filter(id => @drying_until(id) is not none and not job.touches(id))
+}
+
+// The ids of the jobs that someone is doing on this one's surface, or where its dirt would fall, or
+// that close its room, or whose room it would close.
 pub fn Schedule.in_the_way(self, job: Job) -> List<Text> {
-  @jobs.keys()
-    .filter(id => @jobs[id].progress is :held(_) and job.touches(@jobs[id].details.cleans))
+  claim every id: Text {
+    result.has(id) == (@jobs.get(id) is some(other) and @is_in_the_way(other, job))
+  }
+
+  @jobs.keys().filter(id => {
+    other = @jobs[id]
+    other.progress is :held(_)
+      and (job.touches(other.details.cleans) or @closes_off(other, job) or @closes_off(job, other))
+  })
 }
 
 pub fn Schedule.is_ready(self, job: Job) -> Bool {
@@ -115,18 +173,18 @@ pub fn Schedule.is_ready(self, job: Job) -> Bool {
     }
   }
 
-  // Nothing that it would dirty is wet, and nobody is cleaning there or on its own surface.
-  claim every id in job.details.dirties { not (result and @is_wet(id)) }
-  claim every _, other in @jobs { not (result and is_in_the_way(other, job)) }
+  // Nothing that it would dirty is wet, and nobody is cleaning there or on its own surface. Its
+  // room isn't closed, and it would shut nobody in.
+  claim every id: Text { not (result and @has_to_be_dry(job, id) and @is_wet(id)) }
+  claim every _, other in @jobs { not (result and @is_in_the_way(other, job)) }
 
   // It waits for nothing else.
   claim result
     or job.progress is not :open
     or (any _, other in @jobs {
-      @would_dirty(other, job.details.cleans) or is_in_the_way(other, job)
+      @would_dirty(other, job.details.cleans) or @is_in_the_way(other, job)
     })
-    or @is_wet(job.details.cleans)
-    or any id in job.details.dirties { @is_wet(id) }
+    or any id: Text { @has_to_be_dry(job, id) and @is_wet(id) }
 
   job.progress is :open
     and @spoilers(job).is_empty()

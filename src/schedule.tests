@@ -11,7 +11,7 @@ pub fn schedule_of(jobs: [Job], wet: [(Text, Duration)] = []) -> Schedule {
   for number, one in jobs { numbered["{number}"] = one }
   surfaces =
     Map.of(wet, ((id, left)) => (id, Surface { room_id: "", name: "Any", dry_at: noon + left }))
-  Schedule(numbered, surfaces, noon)
+  Schedule(numbered, surfaces, Rooms(), noon)
 }
 
 fn ready(jobs: [Job], wet: [(Text, Duration)] = []) -> List<Text> {

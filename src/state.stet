@@ -230,13 +230,13 @@ pub fn State.all_jobs(self) -> Map<Text, Job> {
 
 pub fn State.schedule(self, now: Moment) -> Schedule {
   // As with `all_jobs`, the rules would share a mistake in this.
-  claim result.now == now
+  claim result.now == now and identical(result.rooms, @rooms)
   claim every id: Text {
     identical(result.jobs.get(id), @jobs.row(id))
       and identical(result.surfaces.get(id), @surfaces.row(id))
   }
 
-  Schedule(@all_jobs(), @surfaces.all().to_map(), now)
+  Schedule(@all_jobs(), @surfaces.all().to_map(), copy @rooms, now)
 }
 
 // The job that this person has in hand, and its id.

@@ -2,7 +2,7 @@
 import ./cards { JobCard, OtherJob, Wait, WetSurface }
 import ./job { Job }
 import ./rooms { Place }
-import ./schedule { is_in_reach, is_in_the_way, Schedule }
+import ./schedule { Schedule }
 import ./state { State }
 
 // The card lists all that its job waits for, and nothing else. If it says "waiting" or "to redo",
@@ -40,16 +40,16 @@ pub spec fn shows_all_dirt(db: State, schedule: Schedule, job: Job, waits: [Wait
 
 pub spec fn shows_all_wet(db: State, schedule: Schedule, job: Job, waits: [Wait]) -> Bool {
   every surface_id: Text {
-    if is_in_reach(job, surface_id) and schedule.is_wet(surface_id) {
-      any wait in waits { wait is :wet(shown) and is_surface(db, shown, surface_id) }
+    if schedule.has_to_be_dry(job, surface_id) and schedule.is_wet(surface_id) {
+      any wait in waits { wait is :wet(shown, _) and is_surface(db, shown, surface_id) }
     }
   }
 }
 
 pub spec fn shows_all_workers(db: State, schedule: Schedule, job: Job, waits: [Wait]) -> Bool {
   every _, other in schedule.jobs {
-    if is_in_the_way(other, job) {
-      any wait in waits { wait is :worker(shown) and is_job(db, shown, other) }
+    if schedule.is_in_the_way(other, job) {
+      any wait in waits { wait is :worker(shown, _) and is_job(db, shown, other) }
     }
   }
 }
@@ -59,11 +59,16 @@ pub spec fn is_real(db: State, schedule: Schedule, job: Job, wait: Wait) -> Bool
     :dirt(shown) => any _, other in schedule.jobs {
       schedule.would_dirty(other, job.details.cleans) and is_job(db, shown, other)
     }
-    :wet(shown) => is_in_reach(job, shown.drying.surface_id)
+    :wet(shown, closes_room) => schedule.has_to_be_dry(job, shown.drying.surface_id)
+      and closes_room == schedule.is_underfoot(job, shown.drying.surface_id)
       and schedule.is_wet(shown.drying.surface_id)
       and is_surface(db, shown, shown.drying.surface_id)
-    :worker(shown) => any _, other in schedule.jobs {
-      is_in_the_way(other, job) and is_job(db, shown, other)
+    :worker(shown, clash) => any _, other in schedule.jobs {
+      schedule.is_in_the_way(other, job)
+        and is_job(db, shown, other)
+        and (clash is :same_surface)
+          == not (schedule.wets_way_to(other, job) or schedule.wets_way_to(job, other))
+        and (clash is :closes_room) == schedule.wets_way_to(other, job)
     }
   }
 }

@@ -37,7 +37,17 @@ fn why_not_ready(db: State, schedule: Schedule, job: Job) -> Text {
   }
 
   if schedule.wet_surfaces(job).first() is some(id) {
-    return "That job has to wait for {rooms.place_of(db, id).surface} to dry."
+    place = rooms.place_of(db, id)
+    name = if job.touches(id) { Text(place.surface) } else { "{place.room}'s floor" }
+    return "That job has to wait for {name} to dry."
+  }
+
+  for id in schedule.in_the_way(job) {
+    other = schedule.jobs[id]
+    if schedule.closes_off(other, job) or schedule.closes_off(job, other) {
+      room = rooms.place_of(db, other.details.cleans).room
+      return "That job has to wait, since someone is doing “{other.details.title}” in {room}."
+    }
   }
 
   "That job has to wait, since someone is cleaning there."

@@ -1,7 +1,7 @@
 // The pieces that a job is drawn from, on any screen.
 import icons { Icon }
 import ../../share/room_kind { RoomKind }
-import ../../src/cards { JobCard, Status, Wait }
+import ../../src/cards { JobCard, OtherJob, Status, Wait }
 import ../../src/rooms { Place }
 import ./times { day_and_time }
 
@@ -105,16 +105,25 @@ view WaitReason(wait: Wait, here: Place) {
           if other.holder is some(name) { " {name} is on it." }
         </span>
       }
-      :wet(wet) => {
+      :wet(wet, closes_room) => {
+        name = if closes_room { "{wet.place.room}'s floor" } else { name_from(here, wet.place) }
         <Icon name={icons.droplets}/>
-        <span>
-          "{name_from(here, wet.place)} is drying until {day_and_time(wet.drying.until)}."
-        </span>
+        <span>"{name} is drying until {day_and_time(wet.drying.until)}."</span>
       }
-      :worker(other) => {
+      :worker(other, clash) => {
         <Icon name={icons.user}/>
-        <span>"{other.holder else "Someone"} is cleaning {name_from(here, other.place)}."</span>
+        <span>
+          match clash {
+            :closes_room => "{who_is_doing(other)}, which closes this room."
+            :would_be_shut_in => "{who_is_doing(other)}, and would be shut in."
+            :same_surface => "{other.holder else "Someone"} is cleaning {name_from(here, other.place)}."
+          }
+        </span>
       }
     }
   </li>
+}
+
+pub fn who_is_doing(job: OtherJob) -> Text {
+  "{job.holder else "Someone"} is doing “{job.title}” in {job.place.room}"
 }

@@ -1,0 +1,134 @@
+// Nobody is sent onto a wet floor, or across one, and nobody is shut in behind one.
+import tasks
+import test_tabs { css }
+import server/scenarios { wait }
+import ./discoveries
+import ./four_rooms { four_rooms, FourRooms }
+import ./helpers { offered_to }
+import ./main { play }
+import ./plan { JobForm }
+import ./work
+
+// Each line of the Waiting screen, after the title of the job that it's under.
+fn waiting(home: FourRooms) -> List<Text> {
+  tab = home.ken.open_tab("/waiting")
+  var lines = List<Text>()
+  for at, title in tab.texts(css(".job h3")) {
+    for reason in tab.texts(css(".job:nth-child({at + 1}) .waits li")) {
+      lines.push("{title}: {reason}")
+    }
+  }
+
+  tab.close()
+  lines
+}
+
+fn all_wait(titles: [Str], reason: Str) -> List<Text> { titles.map(title => "{title}: {reason}") }
+
+test "a job on a floor that doesn't wet it closes nothing" with scenarios, test_tabs {
+  play(() => {
+    home = four_rooms()
+    home.list_job("Sweep", "Hall", "Floor")
+    home.start(home.aki, "Sweep")
+    expect waiting(home) == ["Wax: Aki is doing “Sweep” in Hall, and would be shut in."]
+  })
+}
+
+test "a floor closes its room and those behind it, while it's waxed and while it dries"
+    with scenarios, test_tabs {
+  play(() => {
+    home = four_rooms()
+    home.start(home.yuki, "Wax")
+    expect offered_to(home.ken) == ["Tub"]
+    expect waiting(home) == all_wait(
+      ["Door", "Mop", "Sink", "Jars"],
+      "Yuki is doing “Wax” in Hall, which closes this room.",
+    )
+    expect home.start(home.ken, "Jars") fails e
+      and e.message == "That job has to wait, since someone is doing “Wax” in Hall."
+
+    wait(10m)
+    home.finish(home.yuki, "Wax")
+    mold = JobForm {
+      title: "Mold",
+      room_id: home.room_id("Pantry"),
+      surface: "Ceiling",
+      needs_adult: false,
+    }
+
+    _ = home.ken.send(Server.discoveries.add(mold))
+    expect waiting(home) == all_wait(
+      ["Door", "Mop", "Sink", "Jars", "Mold"],
+      "Hall's floor is drying until Mon 10:10 AM.",
+    )
+    expect home.start(home.ken, "Jars") fails e
+      and e.message == "That job has to wait for Hall's floor to dry."
+
+    wait(59m)
+    expect offered_to(home.ken) == ["Tub"]
+    wait(1m)
+    expect offered_to(home.ken).sorted() == ["Door", "Jars", "Mop", "Sink", "Tub"]
+  })
+}
+
+test "a floor isn't wetted while someone is behind it" with scenarios, test_tabs {
+  play(() => {
+    home = four_rooms()
+    older = home.seen("Wax")
+    home.start(home.aki, "Jars")
+    expect offered_to(home.ken) == ["Tub", "Door", "Sink"]
+    expect waiting(home)
+      == all_wait(["Wax", "Mop"], "Aki is doing “Jars” in Pantry, and would be shut in.")
+    expect home.yuki.send(Server.work.start(older)) fails e
+      and e.message == "That job has to wait, since someone is doing “Jars” in Pantry."
+
+    home.finish(home.aki, "Jars")
+    expect home.card("Wax").status is :ready and home.card("Mop").status is :ready
+  })
+}
+
+test "if one person reaches for a floor as another reaches past it, just one gets a job"
+    with scenarios {
+  play(() => {
+    home = four_rooms()
+    (people, jobs) = ([copy home.yuki, copy home.ken], [home.seen("Wax"), home.seen("Sink")])
+    simulate(only: [], () => {
+      replies = tasks.map_index(2, i => people[i].post_call(Server.work.start(jobs[i])))
+      expect replies.map(reply => reply.status()).sorted() == [200, 400]
+      expect ["Wax", "Sink"].count(title => home.card(title).status is :held(_)) == 1
+    })
+  })
+}
+
+test "a floor that's put back wet keeps its rooms closed, and each wet floor is listed once"
+    with scenarios, test_tabs {
+  play(() => {
+    home = four_rooms()
+    home.start(home.aki, "Jars")
+    home.finish(home.aki, "Jars")
+    is_taken_back = each(false, true)
+    home.start(if is_taken_back { home.aki } else { home.yuki }, "Mop")
+    wait(5m)
+    mop = home.seen("Mop")
+    home.yuki.send(
+      if is_taken_back {
+        Server.work.take_back(mop, true)
+      } else {
+        Server.work.hand_back(mop, "", true)
+      }
+    )
+    kitchen = "Kitchen's floor is drying until Mon 9:25 AM."
+    expect offered_to(home.ken).sorted() == ["Door", "Tub", "Wax"]
+    expect waiting(home) == all_wait(["Mop", "Sink"], kitchen)
+
+    home.start(home.aki, "Wax")
+    wait(5m)
+    home.finish(home.aki, "Wax")
+    expect waiting(home).filter(it => it.starts_with("Sink"))
+      == ["Sink: {kitchen}", "Sink: Hall's floor is drying until Mon 10:10 AM."]
+
+    wait(5m)
+    home.yuki.open_tab("/rooms/{home.room_id("Hall")}").click("Floor is dry already")
+    expect offered_to(home.ken) == ["Tub", "Door"]
+  })
+}
