@@ -132,3 +132,84 @@ test "a floor that's put back wet keeps its rooms closed, and each wet floor is 
     expect offered_to(home.ken) == ["Tub", "Door"]
   })
 }
+
+test "a change of layout shuts nobody in, and any other takes effect at once"
+    with scenarios, test_tabs {
+  play(() => {
+    home = four_rooms()
+    home.start(home.yuki, "Wax")
+    home.start(home.ken, "Tub")
+    refusal = "That would leave someone in a closed room. Ken is doing “Tub” in Bath."
+    tab = home.yuki.open_tab("/rooms/{home.room_id("Bath")}/edit")
+    tab.type("Reached through", "Hall")
+    tab.click("Save")
+    expect tab.is_visible(refusal) and home.form("Bath").reached_through is none
+
+    wait(10m)
+    home.finish(home.yuki, "Wax")
+    expect home.reach("Bath", "Hall") fails e and e.message == refusal
+    wait(10m)
+    home.finish(home.ken, "Tub")
+    home.reach("Bath", "Hall")
+
+    home.reach("Kitchen", none)
+    expect offered_to(home.ken).sorted() == ["Jars", "Mop", "Sink"]
+    expect waiting(home) == ["Door: Hall's floor is drying until Mon 10:10 AM."]
+  })
+}
+
+test "a refused change of layout names everyone whom it would shut in" with scenarios {
+  play(() => {
+    home = four_rooms()
+    home.reach("Kitchen", none)
+    for (who, title) in [(home.yuki, "Wax"), (home.aki, "Sink"), (home.ken, "Jars")] {
+      home.start(who, title)
+    }
+
+    expect home.reach("Kitchen", "Hall") fails e
+      and e.message.ends_with(
+        "room. Aki is doing “Sink” in Kitchen. Ken is doing “Jars” in Pantry."
+      )
+  })
+}
+
+test "someone who takes a job as its room is put behind a wet floor isn't shut in" with scenarios {
+  play(() => {
+    home = four_rooms()
+    home.start(home.aki, "Wax")
+    (change, taking) = (home.reaching("Bath", "Hall"), Server.work.start(home.seen("Tub")))
+    simulate(only: [], () => {
+      replies = tasks.map_index(2, i => if i == 0 {
+        home.yuki.post_call(change)
+      } else {
+        home.ken.post_call(taking)
+      })
+
+      expect replies.map(reply => reply.status()).sorted() == [200, 400]
+    })
+  })
+}
+
+test "rooms with neither choice made work as they did, until a floor is chosen"
+    with scenarios, test_tabs {
+  play(() => {
+    // This is how the rooms that an earlier release saved are read.
+    home = four_rooms()
+    for room in ["Hall", "Kitchen", "Pantry", "Bath"] {
+      home.reach(room, none)
+      home.set_floor(room, false)
+    }
+
+    home.start(home.yuki, "Wax")
+    home.start(home.ken, "Door")
+    expect offered_to(home.aki) == ["Tub", "Mop", "Sink", "Jars"]
+    expect home.yuki.open_tab("/plan")
+      .texts(css(".no-floor"))[0]
+      .starts_with("Hall, Kitchen, Pantry, and Bath have no floor.")
+    expect home.set_floor("Hall", true) fails e
+      and e.message == "That would leave someone in a closed room. Ken is doing “Door” in Hall."
+
+    home.finish(home.ken, "Door")
+    home.set_floor("Hall", true)
+  })
+}

@@ -84,3 +84,10 @@ pub fn FourRooms.start(self, who: TestClient, title: Str) {
 pub fn FourRooms.finish(self, who: TestClient, title: Str) {
   _ = who.send(Server.work.finish(@seen(title)))
 }
+
+// Has Yuki make the room's Floor its floor, or leave it with none.
+pub fn FourRooms.set_floor(self, room: Str, has_floor: Bool) {
+  _ = @yuki.send(@editing(room, form => {
+    form.floor_id = form.surfaces.first_where(it => has_floor and it.name == "Floor")?.id
+  }))
+}

@@ -223,6 +223,29 @@ fn Game.try_to_remove(edit self, person: Int, at: Int) {
   if is_removed { _ = @model.jobs.remove(at) }
 }
 
+// Gives a room a floor or none, and a way in or none.
+fn Game.try_to_lay_out(edit self, edit rng: random.Rng) {
+  (at, through) = (rng.below(@model.rooms.size), rng.below(@model.rooms.size + 1))
+  var changed = copy @model
+  edit room = changed.rooms[at]
+  room.floor = room.surfaces.get(rng.below(room.surfaces.size + 1))
+  room.through = if through < @model.rooms.size { through } else { none }
+
+  was = @home.yuki.send(Server.rooms.one(room.id)).form
+  form = RoomForm {
+    ..was,
+    floor_id: room.floor.map(name => @home.surface_id(name)),
+    reached_through: @model.rooms.get(through)?.id,
+  }
+
+  is_changed = @is_accepted(parent, Server.rooms.update(room.id, Edit.of(was, form)))
+  is_loop = through < @model.rooms.size and @model.is_in_or_behind(through, at)
+  expect is_changed
+    == (not is_loop
+      and not changed.jobs.any(job => job.holder is not none and changed.is_in_closed_room(job)))
+  if is_changed { @model = changed }
+}
+
 fn Game.rest(edit self) {
   wait(61m)
   @model.wet.clear()
@@ -232,6 +255,8 @@ fn Game.compare(self, person: Int) {
   mine = @people[person].send(Server.my_job.get())
   expected = @model.jobs.filter(job => @model.may_take(person, job)).map(job => job.id)
   expect mine.offers.map(offer => offer.card.id).sorted() == expected.sorted()
+
+  expect not @model.jobs.any(job => job.holder is not none and @model.is_in_closed_room(job))
 
   left = @model.jobs.count(job => @model.is_unfinished(job))
   expect mine.job_count - mine.finished_count == left
@@ -334,14 +359,19 @@ test "the server agrees with a plain model, and the cleaning always ends" with s
   })
 }
 
-test "so it does in a home whose rooms are behind one another" with scenarios {
+test "so it does in a home whose rooms are behind one another, in ways that keep changing"
+    with scenarios {
   set_time_limit(3m)
   var rng = random.new(each(1..=8))
   play(() => {
     var game = new_game()
     game.add_room("Washitsu", :tatami, ["Shoji", "Tatami"])
     game.add_room("Porch", :outside, ["Railing", "Ground"])
-    for _ in 0..180 { game.take_a_step(edit rng) }
+    for _ in 0..180 {
+      if rng.below(6) == 0 { game.try_to_lay_out(edit rng) }
+      game.take_a_step(edit rng)
+    }
+
     game.finish_everything()
   })
 }

@@ -77,7 +77,7 @@ pub fn usual_floor(db: State, room_id: Str) -> Text? {
 }
 
 export mutation update(
-  _: Staff,
+  parent: Staff,
   edit db: State,
   edit tx: Tx,
   id: Text,
@@ -91,7 +91,23 @@ export mutation update(
   refuse_bad_door(db, id, saved.name)
   room.floor_id = refit(edit db, edit tx, id, form)
   db.rooms.put(id, room)
+  refuse_shutting_in(db, User.of_staff(parent), tx.now)
   listed(db, id).form
+}
+
+fn refuse_shutting_in(db: State, user: User, now: Moment) {
+  schedule = db.schedule(now)
+  ids = schedule.shut_in()
+  if ids.is_empty() { return }
+
+  viewer = access.viewer_for(db, user)
+  sentences = ids.map(id => {
+    job = schedule.jobs[id]
+    name = access.name_of(db, viewer, job.holder_id() else panic("someone has this job"))
+    "{name} is doing “{job.details.title}” in {place_of(db, job.details.cleans).room}."
+  })
+
+  fail calls.invalid("That would leave someone in a closed room. {sentences.join(" ")}")
 }
 
 // Failing undoes the whole change, and with it any new name. There was no loop before it, so any

@@ -101,6 +101,15 @@ pub fn takes_only_ready_jobs(before: State, after: State, now: Moment) -> Bool {
   })
 }
 
+// Apart from adding and removing rooms.
+pub fn leaves_layout_alone(before: State, after: State) -> Bool {
+  after.rooms.all_changes(before.rooms, (_, was, now) => {
+    was is none
+      or now is none
+      or (was?.floor_id == now?.floor_id and was?.reached_through == now?.reached_through)
+  })
+}
+
 fn just_taken(was: Job?, changed: Job?) -> Job? {
   if changed?.progress is some(:held(_)) and was?.progress is not some(:held(_)) {
     was

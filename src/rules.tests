@@ -32,6 +32,7 @@ table Rule | wording: Str {
   finished | "a finished job is only undone by its finisher, by a parent or by new dirt"
   waiting  | "a job is only taken once its surface is dry and will stay clean"
   ready    | "only a job that's ready is taken"
+  layout   | "a change of layout leaves nobody in a closed room"
   drying   | "a surface dries for as long as its job says, unless a parent says that it's dry"
   dirt     | "what a job dirties is no longer done"
   revision | "a job starts at revision 0, and each change to it is a later one"
@@ -354,6 +355,49 @@ test "a job isn't taken while one that dirties it has to be done again" {
     db => db.set("mop", held_by("hana")),
   )
   expect is_accepted == (cobweb is :done(_))
+}
+
+fn waxing(progress: Progress) -> Job {
+  var wax = job("door", [], progress)
+  wax.details.drying_minutes = 30
+  wax
+}
+
+// The bath has a job for its tub. The hall's door stands in for a floor, since no job dirties it.
+fn State.add_wax_and_bath(edit self, wax: Progress, scrub: Progress) {
+  @add_bath()
+  @jobs.put("wax", waxing(wax))
+  @jobs.put("scrub", job("tub", [], scrub))
+}
+
+test "a job isn't taken in a closed room, or if it would shut someone in" {
+  (is_behind, first) = (each(false, true), each("wax", "scrub", "drying"))
+  is_accepted = Rule.ready.allows_after(
+    db => {
+      db.add_wax_and_bath(:open, :open)
+      db.set_floor("hall", "door")
+      if is_behind { db.reach("bath", "hall") }
+      if first == "drying" { db.wet("door", start + 1ms) } else { db.set(first, held_by("jiro")) }
+    },
+    "hana",
+    db => db.set(if first == "scrub" { "wax" } else { "scrub" }, held_by("hana")),
+  )
+  expect is_accepted == not is_behind
+}
+
+test "a change of layout leaves nobody in a closed room" {
+  (wax, scrub) = (each(Progress.open, held_by("jiro")), each(Progress.open, held_by("hana")))
+  (left, is_floor_last) = (if wax is :open { each(0s, 1ms) } else { 0s }, each(false, true))
+  is_accepted = Rule.layout.allows_after(
+    db => {
+      db.add_wax_and_bath(wax, scrub)
+      db.wet("door", start + left)
+      if is_floor_last { db.reach("bath", "hall") } else { db.set_floor("hall", "door") }
+    },
+    "yuki",
+    db => if is_floor_last { db.set_floor("hall", "door") } else { db.reach("bath", "hall") },
+  )
+  expect is_accepted == (scrub is :open or (wax is :open and left == 0s))
 }
 
 test "a surface dries for as long as its job says" {

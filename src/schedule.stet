@@ -101,6 +101,16 @@ pub spec fn Schedule.is_in_the_way(self, other: Job, job: Job) -> Bool {
       or @wets_way_to(job, other))
 }
 
+// Someone has this job, and its room is closed by something other than the job itself.
+pub spec fn Schedule.is_shut_in(self, id: Text) -> Bool {
+  @jobs.get(id) is some(job)
+    and job.progress is :held(_)
+    and ((any floor_id: Text { @is_underfoot(job, floor_id) and @is_wet(floor_id) })
+      or any other_id, other in @jobs {
+        other_id != id and other.progress is :held(_) and @wets_way_to(other, job)
+      })
+}
+
 // ## Working it out
 
 pub fn Schedule.will_be_dirtied(self, surface_id: Str) -> Bool { @dirt.has(surface_id) }
@@ -160,6 +170,17 @@ pub fn Schedule.in_the_way(self, job: Job) -> List<Text> {
     other = @jobs[id]
     other.progress is :held(_)
       and (job.touches(other.details.cleans) or @closes_off(other, job) or @closes_off(job, other))
+  })
+}
+
+// The ids of the jobs in hand whose rooms are closed, other than by themselves.
+pub fn Schedule.shut_in(self) -> List<Text> {
+  claim every id: Text { result.has(id) == @is_shut_in(id) }
+
+  held = @jobs.keys().filter(id => @jobs[id].progress is :held(_))
+  held.filter(id => {
+    @floors_under(@jobs[id]).any(floor_id => @drying_until(floor_id) is not none)
+      or held.any(other_id => other_id != id and @closes_off(@jobs[other_id], @jobs[id]))
   })
 }
 

@@ -125,6 +125,12 @@ pub State is saved_state.Stored {
     )
     proved require kept_readiness
 
+    kept_way_out = tx.keeps_rule(
+      "a change of layout leaves nobody in a closed room",
+      rules.leaves_layout_alone(before, after) or after.schedule(tx.now).shut_in().is_empty(),
+    )
+    proved require kept_way_out
+
     kept_drying = tx.keeps_rule(
       "a surface dries for as long as its job says, unless a parent says that it's dry",
       rules.starts_drying(before, after, tx.now)
