@@ -67,7 +67,7 @@ test "a floor closes its room and those behind it, while it's waxed and while it
     wait(59m)
     expect offered_to(home.ken) == ["Tub"]
     wait(1m)
-    expect offered_to(home.ken).sorted() == ["Door", "Jars", "Mop", "Sink", "Tub"]
+    expect offered_to(home.ken) == ["Tub", "Door", "Sink", "Jars", "Mop"]
   })
 }
 
@@ -118,7 +118,7 @@ test "a floor that's put back wet keeps its rooms closed, and each wet floor is 
       }
     )
     kitchen = "Kitchen's floor is drying until Mon 9:25 AM."
-    expect offered_to(home.ken).sorted() == ["Door", "Tub", "Wax"]
+    expect offered_to(home.ken) == ["Tub", "Door", "Wax"]
     expect waiting(home) == all_wait(["Mop", "Sink"], kitchen)
 
     home.start(home.aki, "Wax")
@@ -153,7 +153,7 @@ test "a change of layout shuts nobody in, and any other takes effect at once"
     home.reach("Bath", "Hall")
 
     home.reach("Kitchen", none)
-    expect offered_to(home.ken).sorted() == ["Jars", "Mop", "Sink"]
+    expect offered_to(home.ken) == ["Sink", "Jars", "Mop"]
     expect waiting(home) == ["Door: Hall's floor is drying until Mon 10:10 AM."]
   })
 }
@@ -211,5 +211,42 @@ test "rooms with neither choice made work as they did, until a floor is chosen"
 
     home.finish(home.ken, "Door")
     home.set_floor("Hall", true)
+  })
+}
+
+test "the family works its way out, unless it's a job that this person handed back" with scenarios {
+  play(() => {
+    home = four_rooms()
+    expect offered_to(home.ken) == ["Tub", "Door", "Sink", "Jars", "Mop", "Wax"]
+    home.start(home.ken, "Door")
+    home.ken.send(Server.work.hand_back(home.seen("Door"), "", none))
+    expect offered_to(home.ken) == ["Tub", "Sink", "Jars", "Mop", "Wax", "Door"]
+  })
+}
+
+test "a floor counts the jobs that it would close off, if they're to be done or redone"
+    with scenarios {
+  play(() => {
+    home = four_rooms()
+    for title in ["Sink", "Jars"] {
+      home.start(home.aki, title)
+      home.finish(home.aki, title)
+    }
+
+    // Mop closes off no other job now, so it goes by how long it dries.
+    expect offered_to(home.ken) == ["Tub", "Mop", "Door", "Wax"]
+
+    sink = copy (home.form("Kitchen").surfaces.first_where(it => it.name == "Sink")
+      else panic("no sink"))
+    brush = JobForm {
+      title: "Brush",
+      room_id: home.room_id("Bath"),
+      surface: "Walls",
+      dirties: [sink.id],
+      needs_adult: false,
+    }
+
+    _ = home.yuki.send(Server.plan.add(brush))
+    expect offered_to(home.ken) == ["Brush", "Tub", "Door", "Mop", "Wax"]
   })
 }

@@ -123,6 +123,13 @@ fn Model.count_waits(self, job: ModelJob) -> Int {
     })
 }
 
+fn Model.count_closed_off(self, id: Str) -> Int {
+  job = @jobs.first_where(it => it.id == id) else panic("no such job")
+  @jobs.count(
+    other => other.id != id and @is_unfinished(other) and @would_close(job, @room_of(other))
+  )
+}
+
 fn Model.finish(edit self, person: Int, at: Int) {
   finished = copy @jobs[at]
   for edit other in @jobs {
@@ -257,6 +264,12 @@ fn Game.compare(self, person: Int) {
   expect mine.offers.map(offer => offer.card.id).sorted() == expected.sorted()
 
   expect not @model.jobs.any(job => job.holder is not none and @model.is_in_closed_room(job))
+
+  // Apart from what this person handed back, none is offered before one that closes off fewer.
+  closed_off = mine.offers
+    .filter(offer => offer.card.handed_back?.name != names[person])
+    .map(offer => @model.count_closed_off(offer.card.id))
+  expect closed_off == closed_off.sorted()
 
   left = @model.jobs.count(job => @model.is_unfinished(job))
   expect mine.job_count - mine.finished_count == left

@@ -23,19 +23,29 @@ pub fn for_person(schedule: Schedule, person_id: Str, age: Age) -> List<Text> {
 
   suitable = schedule.jobs.keys()
     .filter(id => schedule.is_ready(schedule.jobs[id]) and schedule.jobs[id].suits(age))
-  ranks = Map.of(suitable, id => (id, rank(schedule, schedule.jobs[id], person_id)))
+  ranks = Map.of(suitable, id => (id, rank(schedule, id, person_id)))
   suitable.sorted_by(id => ranks[id])
 }
 
 // The lowest goes first, and ties go in the order that they were listed.
-fn rank(schedule: Schedule, job: Job, person_id: Str) -> (Bool, Bool, Bool, Int, Int) {
+fn rank(schedule: Schedule, id: Str, person_id: Str) -> (Bool, Int, Bool, Bool, Int, Int) {
+  job = schedule.jobs[id]
   (
     job.handed_back?.person_id == person_id,
+    closed_off_by(schedule, id),  // The family works its way out.
     would_wet_other_work(schedule, job),
     not job.details.needs_adult,  // An adult leaves the children the jobs that they can do.
     -held_up_by(schedule, job),
     -job.details.drying_minutes,  // It can dry while the rest is done.
   )
+}
+
+// How many other unfinished jobs are in the rooms that this one would close.
+fn closed_off_by(schedule: Schedule, id: Str) -> Int {
+  job = schedule.jobs[id]
+  schedule.jobs.count((other_id, other) => {
+    schedule.closes_off(job, other) and other_id != id and not schedule.is_finished(other)
+  })
 }
 
 // A floor is vacuumed before it's waxed.
