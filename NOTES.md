@@ -63,7 +63,7 @@ A room is *behind* the one that it's reached through, and behind every room whic
 - Handing or taking such a job back wet keeps the rooms closed while it dries. They open by themselves once nothing closes them.
 - Being closed doesn't change whether a room is finished.
 - The house and a closed room's own page say "Keep out", with who is wetting a floor on the way in, or else when the last such floor will be dry.
-- A job that wets a floor names the rooms that it closes, from its own room inward, until it's done.
+- A job that wets a floor names the rooms that it closes, with its own first, while it's ready or someone has it.
 
 ### Taking jobs
 - A person holds one job at a time. They can choose any ready job that suits them, and not only the first.

@@ -8,6 +8,7 @@
   --font-size: 0.9375rem;
   --font-heading: "Hiragino Mincho ProN", "Yu Mincho", Georgia, "Liberation Serif", serif;
   --vermilion: light-dark(#c23a1e, #ff8a6b);
+  --keep-out: #b3261e;
   --ready: light-dark(#2b4a7e, #8fb2ee);
   --held: light-dark(#d9a02b, #e8b94f);
   --done: light-dark(#4c8a55, #6fba7b);
@@ -62,6 +63,8 @@
 .note { overflow-wrap: anywhere; white-space: pre-line }
 .fact, .waits li { display: flex; gap: 0.5rem; align-items: start; color: var(--muted-foreground) }
 .fact svg, .waits svg { flex: none; width: 1.1em; height: 1lh }
+.closes { overflow-wrap: anywhere }
+:is(.job, .other-offers) .closes { margin: 0; font-size: 0.9em; white-space: normal }
 .waits { display: grid; gap: 0.125rem; margin: 0; padding: 0; font-size: 0.9em }
 
 .jobs { display: grid; gap: 0.75rem; margin: 0; padding: 0; list-style: none }
@@ -156,6 +159,12 @@
 .room h2 { margin: 0; overflow-wrap: anywhere }
 .room small { margin-bottom: 0.75rem; color: var(--muted-foreground) }
 .room.finished { background: light-dark(#fff3d6, #3a3220) }
+.room.closed { outline: 0.25rem solid var(--keep-out); outline-offset: -0.25rem }
+.room.closed:focus-visible { outline-style: dashed }
+.keep-out { max-width: none; padding: 0.75rem 1rem; border-radius: var(--radius); background: var(--keep-out); color: #fff; overflow-wrap: anywhere }
+.keep-out svg { display: inline; width: 1.1em; height: 1.1em; margin-inline-end: 0.35em; vertical-align: -0.2em }
+.room .keep-out { margin: 0 -1rem 0.75rem; padding-block: 0.5rem; border-radius: 0; font-size: 0.85em }
+.room .keep-out strong { display: block; font-size: 1.2em }
 .marks { display: flex; gap: 2px; height: 0.5rem; margin-top: auto }
 .marks span { flex: 1; border-radius: 2px; background: var(--status) }
 .legend { justify-content: center; --gap: 0.5rem 1.25rem }

@@ -4,6 +4,7 @@ import ../share/room_kind { RoomKind }
 import ./access
 import ./cards { JobCard, Outlook, Status }
 import ./job { Job }
+import ./keep_out { KeepOut }
 import ./order
 import ./room_state { RoomState }
 import ./state { Room, State }
@@ -15,6 +16,7 @@ pub data RoomTile {
   name: Text,
   kind: RoomKind,
   state: RoomState,
+  keep_out: KeepOut?,  // none unless it's closed
   statuses: List<Status>,
 }
 
@@ -25,6 +27,7 @@ export query home(user: User, db: State, now: Now) -> List<RoomTile> {
   }
 
   claim succeeds and every it in result { room_state.is_state_of(schedule, it.id, it.state) }
+  claim succeeds and every it in result { keep_out.is_right(db, schedule, it.id, it.keep_out) }
 
   outlook = Outlook(db, user, now)
   db.rooms.all().to_map().map((id, it) => tile(outlook, id, it))
@@ -32,12 +35,14 @@ export query home(user: User, db: State, now: Now) -> List<RoomTile> {
 
 fn tile(outlook: Outlook, id: Str, room: Room) -> RoomTile {
   claim result.id == id and room_state.is_state_of(outlook.schedule, id, result.state)
+  claim keep_out.is_right(outlook.db, outlook.schedule, id, result.keep_out)
 
   RoomTile {
     id,
     name: room.name,
     kind: room.kind,
     state: room_state.of(outlook.schedule, id),
+    keep_out: keep_out.of(outlook, id),
     statuses: room_state.jobs_in(outlook.schedule, id).map(job => outlook.status(job)),
   }
 }
@@ -57,6 +62,10 @@ pub data RoomInside { tile: RoomTile, surfaces: List<SurfaceTile>, jobs: List<Jo
 export query inside(user: User, db: State, now: Now, room_id: Text) -> RoomInside {
   spec schedule = db.schedule(now)
   claim if succeeds { room_state.is_state_of(schedule, room_id, result.tile.state) }
+  claim if succeeds {
+    keep_out.is_right(db, schedule, room_id, result.tile.keep_out)
+  }
+
   claim if succeeds {
     every card in result.jobs { card.is_right(db, schedule, user.id) }
   }

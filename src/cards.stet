@@ -17,6 +17,7 @@ pub data JobCard {
   place: Place,
   dirties: List<Place>,
   drying_minutes: Int,
+  closes: List<Text>,  // the names of the rooms, with its own first
   needs_adult: Bool,
   found_by: Text?,
   status: Status,
@@ -46,6 +47,7 @@ pub spec fn JobCard.is_right(self, db: State, schedule: Schedule, person_id: Tex
   schedule.jobs.get(@id) is some(job)
     and @title == job.details.title
     and waits.is_place(db, @place, job.details.cleans)
+    and waits.are_closed_by(schedule, job, @closes)
     and @needs_adult == job.details.needs_adult
     and @version == Version { id: @id, revision: job.revision }
     and @actions.has(:start) == offers.may_take(db, schedule, person_id, @id)
@@ -53,7 +55,11 @@ pub spec fn JobCard.is_right(self, db: State, schedule: Schedule, person_id: Tex
 }
 
 // The home as one person sees it at one moment.
-pub type Outlook { db: read State, pub readonly viewer: Viewer, pub readonly schedule: Schedule }
+pub type Outlook {
+  pub readonly db: read State,
+  pub readonly viewer: Viewer,
+  pub readonly schedule: Schedule,
+}
   claim every id: Text { identical(@schedule.surfaces.get(id), @db.surfaces.row(id)) }
   claim (@viewer.age is :adult) == (@db.ages.row(@viewer.id) is some(:adult))
 
@@ -73,6 +79,7 @@ pub fn Outlook.card(self, id: Str) -> JobCard {
     place: rooms.place_of(@db, job.details.cleans),
     dirties: job.details.dirties.map(surface_id => rooms.place_of(@db, surface_id)),
     drying_minutes: job.details.drying_minutes,
+    closes: @rooms_closed_by(job),
     needs_adult: job.details.needs_adult,
     found_by: job.found_by.map(person_id => @name_of(person_id)),
     status: @status(job),
@@ -108,6 +115,18 @@ pub fn Outlook.wet_surface(self, surface_id: Str) -> WetSurface? {
 
   until = try @schedule.drying_until(surface_id)
   WetSurface { place: rooms.place_of(@db, surface_id), drying: Drying { surface_id, until } }
+}
+
+fn Outlook.rooms_closed_by(self, job: Job) -> List<Text> {
+  claim waits.are_closed_by(@schedule, job, result)
+
+  if job.details.drying_minutes == 0 { return [] }
+
+  all = @schedule.rooms.all().to_map()
+  all.keys()
+    .filter(id => @schedule.closes(job, id))
+    .sorted_by(id => all[id].floor_id != job.details.cleans)
+    .map(id => Text(all[id].name))
 }
 
 fn Outlook.stamp(self, turn: Turn) -> Stamp {
@@ -158,7 +177,7 @@ fn Outlook.clash(self, other: Job, job: Job) -> Clash {
   if @schedule.closes_off(job, other) { :would_be_shut_in } else { :same_surface }
 }
 
-fn Outlook.other_job(self, id: Str) -> OtherJob {
+pub fn Outlook.other_job(self, id: Str) -> OtherJob {
   claim @schedule.jobs.get(id) is some(job) and waits.is_job(@db, result, job)
 
   job = @schedule.jobs[id]

@@ -1,11 +1,13 @@
 // Nobody is sent onto a wet floor, or across one, and nobody is shut in behind one.
+import calls { Seen }
 import tasks
 import test_tabs { css }
-import server/scenarios { wait }
+import server/scenarios { becomes_true, wait }
 import ./discoveries
 import ./four_rooms { four_rooms, FourRooms }
 import ./helpers { offered_to }
 import ./main { play }
+import ./next_year
 import ./plan { JobForm }
 import ./work
 
@@ -23,7 +25,24 @@ fn waiting(home: FourRooms) -> List<Text> {
   lines
 }
 
-fn all_wait(titles: [Str], reason: Str) -> List<Text> { titles.map(title => "{title}: {reason}") }
+// Each closed room's sign, which has to be the same on the house and on the room's own page.
+fn signs(home: FourRooms) -> List<Text> {
+  tab = home.ken.open_tab("/rooms")
+  names = tab.texts(css(".room.closed h2"))
+  on_house = tab.texts(css(".room .keep-out"))
+  var on_pages = List<Text>()
+  for name in tab.texts(css(".room h2")) {
+    tab.visit("/rooms/{home.room_id(name)}")
+    on_pages.append(tab.texts(css(".keep-out")).map(sign => "{name}: {sign}"))
+  }
+
+  tab.close()
+  expect on_pages.size == names.size
+  for at, name in names { expect on_pages[at] == "{name}: {on_house[at]}" }
+  on_pages
+}
+
+fn each_with(names: [Str], line: Str) -> List<Text> { names.map(name => "{name}: {line}") }
 
 test "a job on a floor that doesn't wet it closes nothing" with scenarios, test_tabs {
   play(() => {
@@ -31,19 +50,23 @@ test "a job on a floor that doesn't wet it closes nothing" with scenarios, test_
     home.list_job("Sweep", "Hall", "Floor")
     home.start(home.aki, "Sweep")
     expect waiting(home) == ["Wax: Aki is doing “Sweep” in Hall, and would be shut in."]
+    expect signs(home).is_empty()
   })
 }
 
 test "a floor closes its room and those behind it, while it's waxed and while it dries"
     with scenarios, test_tabs {
+  set_time_limit(2m)
   play(() => {
     home = four_rooms()
     home.start(home.yuki, "Wax")
     expect offered_to(home.ken) == ["Tub"]
-    expect waiting(home) == all_wait(
+    expect waiting(home) == each_with(
       ["Door", "Mop", "Sink", "Jars"],
       "Yuki is doing “Wax” in Hall, which closes this room.",
     )
+    expect signs(home)
+      == each_with(["Hall", "Kitchen", "Pantry"], "Keep out while Yuki is doing “Wax” in Hall")
     expect home.start(home.ken, "Jars") fails e
       and e.message == "That job has to wait, since someone is doing “Wax” in Hall."
 
@@ -57,16 +80,20 @@ test "a floor closes its room and those behind it, while it's waxed and while it
     }
 
     _ = home.ken.send(Server.discoveries.add(mold))
-    expect waiting(home) == all_wait(
+    expect waiting(home) == each_with(
       ["Door", "Mop", "Sink", "Jars", "Mold"],
       "Hall's floor is drying until Mon 10:10 AM.",
     )
     expect home.start(home.ken, "Jars") fails e
       and e.message == "That job has to wait for Hall's floor to dry."
 
+    expect signs(home) == each_with(["Hall", "Kitchen", "Pantry"], "Keep out until Mon 10:10 AM")
+
     wait(59m)
-    expect offered_to(home.ken) == ["Tub"]
+    house = home.ken.open_tab("/rooms")
+    expect offered_to(home.ken) == ["Tub"] and house.count(css(".keep-out")) == 3
     wait(1m)
+    expect becomes_true(5s, () => house.count(css(".keep-out")) == 0)
     expect offered_to(home.ken) == ["Tub", "Door", "Sink", "Jars", "Mop"]
   })
 }
@@ -78,7 +105,7 @@ test "a floor isn't wetted while someone is behind it" with scenarios, test_tabs
     home.start(home.aki, "Jars")
     expect offered_to(home.ken) == ["Tub", "Door", "Sink"]
     expect waiting(home)
-      == all_wait(["Wax", "Mop"], "Aki is doing “Jars” in Pantry, and would be shut in.")
+      == each_with(["Wax", "Mop"], "Aki is doing “Jars” in Pantry, and would be shut in.")
     expect home.yuki.send(Server.work.start(older)) fails e
       and e.message == "That job has to wait, since someone is doing “Jars” in Pantry."
 
@@ -102,6 +129,7 @@ test "if one person reaches for a floor as another reaches past it, just one get
 
 test "a floor that's put back wet keeps its rooms closed, and each wet floor is listed once"
     with scenarios, test_tabs {
+  set_time_limit(2m)
   play(() => {
     home = four_rooms()
     home.start(home.aki, "Jars")
@@ -119,17 +147,22 @@ test "a floor that's put back wet keeps its rooms closed, and each wet floor is 
     )
     kitchen = "Kitchen's floor is drying until Mon 9:25 AM."
     expect offered_to(home.ken) == ["Tub", "Door", "Wax"]
-    expect waiting(home) == all_wait(["Mop", "Sink"], kitchen)
+    expect waiting(home) == each_with(["Mop", "Sink"], kitchen)
+    expect signs(home) == each_with(["Kitchen", "Pantry"], "Keep out until Mon 9:25 AM")
+    expect home.ken.open_tab("/rooms").texts(css(".room.finished.closed h2")) == ["Pantry"]
 
     home.start(home.aki, "Wax")
+    expect signs(home).last() == "Pantry: Keep out while Aki is doing “Wax” in Hall"
     wait(5m)
     home.finish(home.aki, "Wax")
+    expect signs(home).last() == "Pantry: Keep out until Mon 10:10 AM"
     expect waiting(home).filter(it => it.starts_with("Sink"))
       == ["Sink: {kitchen}", "Sink: Hall's floor is drying until Mon 10:10 AM."]
 
     wait(5m)
     home.yuki.open_tab("/rooms/{home.room_id("Hall")}").click("Floor is dry already")
     expect offered_to(home.ken) == ["Tub", "Door"]
+    expect signs(home) == each_with(["Kitchen", "Pantry"], "Keep out until Mon 9:25 AM")
   })
 }
 
@@ -151,6 +184,7 @@ test "a change of layout shuts nobody in, and any other takes effect at once"
     wait(10m)
     home.finish(home.ken, "Tub")
     home.reach("Bath", "Hall")
+    expect signs(home).last() == "Bath: Keep out until Mon 10:10 AM"
 
     home.reach("Kitchen", none)
     expect offered_to(home.ken) == ["Sink", "Jars", "Mop"]
@@ -202,7 +236,7 @@ test "rooms with neither choice made work as they did, until a floor is chosen"
 
     home.start(home.yuki, "Wax")
     home.start(home.ken, "Door")
-    expect offered_to(home.aki) == ["Tub", "Mop", "Sink", "Jars"]
+    expect offered_to(home.aki) == ["Tub", "Mop", "Sink", "Jars"] and signs(home).is_empty()
     expect home.yuki.open_tab("/plan")
       .texts(css(".no-floor"))[0]
       .starts_with("Hall, Kitchen, Pantry, and Bath have no floor.")
@@ -211,6 +245,7 @@ test "rooms with neither choice made work as they did, until a floor is chosen"
 
     home.finish(home.ken, "Door")
     home.set_floor("Hall", true)
+    expect signs(home) == ["Hall: Keep out while Yuki is doing “Wax” in Hall"]
   })
 }
 
@@ -248,5 +283,42 @@ test "a floor counts the jobs that it would close off, if they're to be done or 
 
     _ = home.yuki.send(Server.plan.add(brush))
     expect offered_to(home.ken) == ["Brush", "Tub", "Door", "Mop", "Wax"]
+  })
+}
+
+test "a job that wets a floor names the rooms that it closes, when offered and while held"
+    with scenarios, test_tabs {
+  play(() => {
+    home = four_rooms()
+    (by_mop, by_wax) = ("Closes Kitchen and Pantry.", "Closes Hall, Kitchen, and Pantry.")
+    tab = home.ken.open_tab("/")
+    tab.click("Show 1 more")
+    expect tab.texts(css(".ticket h1")) == ["Tub"] and tab.texts(css(".closes")) == [by_mop, by_wax]
+    tab.click("Take Wax")
+    expect tab.texts(css(".in-hand .closes")) == [by_wax]
+    tab.click("Hand it back")
+    expect tab.screen().contains("Everyone keeps out of Hall, Kitchen, and Pantry until then.")
+    tab.click("No")
+    tab.click("Hand back")
+
+    tab.visit("/rooms/{home.room_id("Kitchen")}")
+    expect tab.is_visible("Take Mop") and tab.texts(css(".closes")) == [by_mop]
+    home.reach("Hall", "Bath")
+    home.list_job("Rinse", "Bath", "Floor", 5)
+    expect home.card("Rinse").closes == ["Bath", "Hall", "Kitchen", "Pantry"]
+  })
+}
+
+test "the layout outlasts a floor's name, and the year" with scenarios, test_tabs {
+  play(() => {
+    home = four_rooms()
+    _ = home.yuki.send(home.editing("Hall", form => { form.surfaces[2].name = "床" }))
+    versions = home.yuki.send(Server.plan.overview()).jobs.map(it => it.card.version)
+    home.yuki.send(Server.next_year.start(Seen.of(versions)))
+    wax = home.card("Wax")
+    expect wax.place.surface == "床" and wax.closes == ["Hall", "Kitchen", "Pantry"]
+
+    _ = home.yuki.send(home.editing("Bath", form => form.surfaces.retain(it => it.name != "Floor")))
+    expect home.yuki.open_tab("/plan").texts(css(".no-floor"))[0].starts_with("Bath has no floor.")
   })
 }

@@ -60,6 +60,14 @@ fn Model.closes_by_drying(self, surface: Str, room: Int) -> Bool {
     and @is_in_or_behind(room, outer)
 }
 
+fn Model.is_being_wetted(self, room: Int) -> Bool {
+  @jobs.any(job => job.holder is not none and @would_close(job, room))
+}
+
+fn Model.is_closed(self, room: Int) -> Bool {
+  @is_being_wetted(room) or @wet.any(surface => @closes_by_drying(surface, room))
+}
+
 // Leaves out what the job itself closes.
 fn Model.is_in_closed_room(self, job: ModelJob) -> Bool {
   @wet.any(surface => @closes_by_drying(surface, @room_of(job)))
@@ -275,6 +283,8 @@ fn Game.compare(self, person: Int) {
   expect mine.job_count - mine.finished_count == left
   for room, tile in @people[person].send(Server.board.home()) {
     expect (tile.state is :finished) == @model.is_finished(room)
+    expect (tile.keep_out is not none) == @model.is_closed(room)
+    expect (tile.keep_out is some(:being_wetted(_))) == @model.is_being_wetted(room)
   }
 
   waiting = @people[person].send(Server.board.waiting())

@@ -89,6 +89,11 @@ pub spec fn Schedule.has_to_be_dry(self, job: Job, surface_id: Text) -> Bool {
   is_in_reach(job, surface_id) or @is_underfoot(job, surface_id)
 }
 
+// The job wets this room's floor, or that of one which it's behind.
+pub spec fn Schedule.would_close(self, job: Job, room_id: Text) -> Bool {
+  job.details.drying_minutes > 0 and layout.is_floor_on_way(@rooms, job.details.cleans, room_id)
+}
+
 // The job wets a floor, and `other` is in that room or behind it.
 pub spec fn Schedule.wets_way_to(self, job: Job, other: Job) -> Bool {
   job.details.drying_minutes > 0 and @is_underfoot(other, job.details.cleans)
@@ -135,12 +140,27 @@ pub fn Schedule.spoilers(self, job: Job) -> List<Text> {
   @jobs.keys().filter(id => @jobs[id].spoils(job) and not @is_finished(@jobs[id]))
 }
 
-// The ids of the floors that someone would cross or stand on to do this job.
+// The ids of the floors that someone would cross or stand on to work in this room.
+pub fn Schedule.floors_to(self, room_id: Str) -> [Text] {
+  claim every id: Text {
+    result.has(id) == layout.is_floor_on_way(@rooms, id, room_id)
+  }
+
+  @floors.get(room_id) else []
+}
+
 pub fn Schedule.floors_under(self, job: Job) -> [Text] {
   claim every id: Text { result.has(id) == @is_underfoot(job, id) }
 
   surface = @surfaces.get(job.details.cleans) else return []
-  @floors.get(surface.room_id) else []
+  @floors_to(surface.room_id)
+}
+
+// Whether doing this job would close that room.
+pub fn Schedule.closes(self, job: Job, room_id: Str) -> Bool {
+  claim result == @would_close(job, room_id)
+
+  job.details.drying_minutes > 0 and @floors_to(room_id).has(job.details.cleans)
 }
 
 // Whether doing this job would close the room that `other` is in.

@@ -1,4 +1,5 @@
-// What a card has to say about why its job can't be started. Only claims use this.
+// What a card has to say about why its job can't be started, and what it closes. Only claims use
+// this.
 import ./cards { JobCard, OtherJob, Wait, WetSurface }
 import ./job { Job }
 import ./rooms { Place }
@@ -71,6 +72,20 @@ pub spec fn is_real(db: State, schedule: Schedule, job: Job, wait: Wait) -> Bool
         and (clash is :closes_room) == schedule.wets_way_to(other, job)
     }
   }
+}
+
+// These name every room that the job would close, and no other.
+pub spec fn are_closed_by(schedule: Schedule, job: Job, names: [Text]) -> Bool {
+  (every id: Text {
+    if schedule.rooms.row(id) is some(room) and schedule.would_close(job, id) {
+      names.has(room.name)
+    }
+  })
+    and every name in names {
+      any id: Text {
+        schedule.rooms.row(id)?.name == name and schedule.would_close(job, id)
+      }
+    }
 }
 
 pub spec fn is_job(db: State, shown: OtherJob, job: Job) -> Bool {

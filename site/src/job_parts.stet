@@ -1,5 +1,6 @@
 // The pieces that a job is drawn from, on any screen.
 import icons { Icon }
+import locale
 import ../../share/room_kind { RoomKind }
 import ../../src/cards { JobCard, OtherJob, Status, Wait }
 import ../../src/rooms { Place }
@@ -75,6 +76,12 @@ pub view JobNotes(job: JobCard) {
   }
 }
 
+pub view ClosedRooms(job: JobCard) {
+  if not job.closes.is_empty() {
+    <p class="fact closes"><Icon name={icons.door_closed}/>"Closes {locale.list(job.closes)}."</p>
+  }
+}
+
 // For a form that puts a job back. Neither answer starts out chosen, so one has to be given.
 pub view WetQuestion(job: JobCard) {
   <fieldset name="is_wet">
@@ -83,6 +90,9 @@ pub view WetQuestion(job: JobCard) {
     <label><input type="radio" name="is_wet" value="false"/>"No"</label>
     <small class="muted">
       "If it is, its jobs wait {drying_time(job.drying_minutes)} for it to dry."
+      if not job.closes.is_empty() {
+        " Everyone keeps out of {locale.list(job.closes)} until then."
+      }
     </small>
   </fieldset>
 }

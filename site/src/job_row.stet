@@ -6,7 +6,9 @@ import widgets/menus
 import ../../src/cards { JobCard, Status }
 import ../../src/plan
 import ../../src/work
-import ./job_parts { JobBadges, JobNotes, status_class, status_label, WaitList, WetQuestion }
+import ./job_parts {
+  ClosedRooms, JobBadges, JobNotes, status_class, status_label, WaitList, WetQuestion,
+}
 import ./times { day_and_time }
 
 pub view JobRow(job: JobCard, place: Str) {
@@ -23,6 +25,7 @@ pub view JobRow(job: JobCard, place: Str) {
         <div class="row badges"><JobBadges job={job}/></div>
         <JobNotes job={job}/>
       }
+      if job.status is :ready | :held(_) { <ClosedRooms job={job}/> }
       if not job.waits.is_empty() { <WaitList job={job}/> }
     </div>
     if job.actions.has(:start) {

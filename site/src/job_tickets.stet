@@ -8,7 +8,9 @@ import ../../src/cards { JobCard }
 import ../../src/job { Version }
 import ../../src/my_job { Offer }
 import ../../src/work
-import ./job_parts { JobBadges, JobNotes, name_from, place_name, RoomIcon, WaitList, WetQuestion }
+import ./job_parts {
+  ClosedRooms, JobBadges, JobNotes, name_from, place_name, RoomIcon, WaitList, WetQuestion,
+}
 import ./layout { Field }
 
 pub view NextJob(offer: Offer) {
@@ -104,6 +106,7 @@ view Ticket(job: JobCard, heading: Str, children: view(), ...div) {
     <div class="stack">
       <div class="row badges"><JobBadges job={job}/></div>
       <JobNotes job={job}/>
+      <ClosedRooms job={job}/>
       if not job.dirties.is_empty() {
         <p class="fact">
           <Icon name={icons.wind}/>

@@ -4,7 +4,7 @@ import calls
 import icons { Icon }
 import ../../src/cards { JobCard }
 import ../../src/my_job { Helper, MyJob, Offer }
-import ./job_parts { place_name, RoomIcon, StatusMark }
+import ./job_parts { ClosedRooms, place_name, RoomIcon, StatusMark }
 import ./job_tickets { JobInHand, NextJob }
 import ./layout { Shell }
 import ./sunrise { Sunrise }
@@ -55,7 +55,9 @@ view OtherOffer(job: JobCard) {
 
   <li>
     <RoomIcon kind={job.place.room_kind}/>
-    <div><span>{job.title}</span><small>{place_name(job.place)}</small></div>
+    <div>
+      <span>{job.title}</span><small>{place_name(job.place)}</small><ClosedRooms job={job}/>
+    </div>
     <button aria-label="Take {job.title}" on.click={await Server.work.start(@decision.seen)}>
       "Take"
     </button>

@@ -6,7 +6,7 @@ import ../../src/board { SurfaceTile }
 import ../../src/work { Drying }
 import ./job_row { JobRow }
 import ./layout { Shell }
-import ./rooms_screen { summary }
+import ./rooms_screen { KeepOutSign, summary }
 import ./times { day_and_time }
 
 view RoomScreen(id: Text) at "/rooms/{id}" in Shell {
@@ -25,6 +25,7 @@ view RoomScreen(id: Text) at "/rooms/{id}" in Shell {
         <a class="button" href="/found?room={id}"><Icon name={icons.search}/>"I found something"</a>
       }
     </header>
+    if @room.tile.keep_out is some(sign) { <KeepOutSign sign={sign}/> }
     <div class="with-aside">
       if @room.jobs.is_empty() {
         <p class="empty">"This room has no jobs yet."</p>

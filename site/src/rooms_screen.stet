@@ -3,7 +3,8 @@ import icons { Icon }
 import ../../src/account
 import ../../src/board { RoomTile }
 import ../../src/cards { Status }
-import ./job_parts { RoomIcon, status_class }
+import ../../src/keep_out { KeepOut }
+import ./job_parts { RoomIcon, status_class, who_is_doing }
 import ./layout { Shell }
 import ./times { day_and_time }
 
@@ -41,10 +42,16 @@ view RoomsScreen() at "/rooms" in Shell {
 }
 
 view RoomLink(room: RoomTile) {
-  <a class="room" class.finished={room.state is :finished} href="/rooms/{room.id}">
+  <a
+    class="room"
+    class.finished={room.state is :finished}
+    class.closed={room.keep_out is not none}
+    href="/rooms/{room.id}"
+  >
     <RoomIcon kind={room.kind}/>
     <h2>{room.name}</h2>
     <small>{summary(room)}</small>
+    if room.keep_out is some(sign) { <KeepOutSign sign={sign}/> }
     <div class="marks" aria-hidden="true">
       for i, status in room.statuses.sorted_by(place_in_bar) key i {
         <span class={status_class(status)}></span>
@@ -57,6 +64,16 @@ view RoomLink(room: RoomTile) {
       <span class="hanko" aria-hidden="true"><Icon name={icons.sparkles}/></span>
     }
   </a>
+}
+
+pub view KeepOutSign(sign: KeepOut) {
+  <p class="keep-out">
+    <strong><Icon name={icons.ban}/>"Keep out"</strong>
+    match sign {
+      :being_wetted(job) => " while {who_is_doing(job)}"
+      :drying(until) => " until {day_and_time(until)}"
+    }
+  </p>
 }
 
 pub fn summary(room: RoomTile) -> Text {

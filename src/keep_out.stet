@@ -1,0 +1,55 @@
+// The sign on a closed room.
+import ./cards { OtherJob, Outlook }
+import ./layout
+import ./schedule { Schedule }
+import ./state { State }
+import ./waits
+
+// Who is wetting a floor on the way in, or else when the last such floor will be dry.
+pub type KeepOut = being_wetted(OtherJob) | drying(until: Moment)
+
+// Returns none if the room is open.
+pub fn of(outlook: Outlook, room_id: Str) -> KeepOut? {
+  claim is_right(outlook.db, outlook.schedule, room_id, result)
+
+  schedule = outlook.schedule
+  wetting = schedule.jobs.keys().first_where(
+    id => schedule.jobs[id].progress is :held(_) and schedule.closes(schedule.jobs[id], room_id)
+  )
+  if wetting is some(id) { return :being_wetted(outlook.other_job(id)) }
+
+  :drying(try schedule.floors_to(room_id).filter_map(id => schedule.drying_until(id)).max())
+}
+
+pub spec fn is_right(db: State, schedule: Schedule, room_id: Text, sign: KeepOut?) -> Bool {
+  opaque
+
+  is_being_wetted = any _, job in schedule.jobs {
+    job.progress is :held(_) and schedule.would_close(job, room_id)
+  }
+
+  match sign {
+    none => not is_being_wetted and is_way_dry_by(schedule, room_id, schedule.now)
+    some(:being_wetted(shown)) => any _, job in schedule.jobs {
+      job.progress is :held(_)
+        and schedule.would_close(job, room_id)
+        and waits.is_job(db, shown, job)
+    }
+    some(:drying(until)) => not is_being_wetted
+      and schedule.now < until
+      and is_way_dry_by(schedule, room_id, until)
+      and any id: Text {
+        layout.is_floor_on_way(schedule.rooms, id, room_id)
+          and schedule.surfaces.get(id)?.dry_at == until
+      }
+  }
+}
+
+spec fn is_way_dry_by(schedule: Schedule, room_id: Text, time: Moment) -> Bool {
+  every id: Text {
+    if layout.is_floor_on_way(schedule.rooms, id, room_id)
+        and schedule.surfaces.get(id)?.dry_at is some(dry_at) {
+      dry_at <= time
+    }
+  }
+}
