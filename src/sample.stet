@@ -2,8 +2,9 @@
 import calls
 import server/backend { Staff, Tx }
 import ./job { Details, Job }
+import ./layout
 import ./order
-import ./rooms { find_or_add_surface }
+import ./rooms { find_or_add_surface, usual_floor }
 import ./sample_home { sample_rooms, SampleJob }
 import ./state { Room, State }
 
@@ -29,7 +30,7 @@ export mutation load(_: Staff, edit db: State, edit tx: Tx) {
     db.jobs.insert(tx.new_id(), Job { details })
   }
 
-  if order.has_loop(db.all_jobs()) { panic("the sample has no loop") }
+  if order.has_loop(db.all_jobs()) or layout.has_loop(db.rooms) { panic("the sample has no loop") }
 }
 
 // Adds the rooms and their surfaces, and returns the jobs for them.
@@ -57,6 +58,18 @@ fn lay_out(edit db: State, edit tx: Tx) -> List<Details> {
 
       jobs.push(details_of(edit db, edit tx, room_ids, room.name, sample))
     }
+  }
+
+  for room in sample_rooms {
+    invariant only_adds_places(before, db) and every details in jobs { has_surfaces(db, details) }
+
+    id = room_ids[room.name]
+    db.rooms.put(id, Room {
+      name: room.name,
+      kind: room.kind,
+      floor_id: usual_floor(db, id),
+      reached_through: room.reached_through.map(name => room_ids[name]),
+    })
   }
 
   jobs

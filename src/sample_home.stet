@@ -3,7 +3,12 @@ import ../share/room_kind { RoomKind }
 import ../share/words { Label, Note, Title }
 import ./job { DryingMinutes }
 
-pub data SampleRoom { name: Label, kind: RoomKind, jobs: List<SampleJob> }
+pub data SampleRoom {
+  name: Label,
+  kind: RoomKind,
+  jobs: List<SampleJob>,
+  reached_through: Label? = none,
+}
 
 // `dirties` has surfaces in the job's own room. `dirties_elsewhere` names a room and a surface.
 pub data SampleJob {
@@ -17,11 +22,26 @@ pub data SampleJob {
 }
 
 pub const sample_rooms: List<SampleRoom> = [
-  SampleRoom { name: "Tatami room", kind: :tatami, jobs: tatami_jobs },
+  SampleRoom {
+    name: "Tatami room",
+    kind: :tatami,
+    jobs: tatami_jobs,
+    reached_through: "Living room",
+  },
   SampleRoom { name: "Bedroom", kind: :bedroom, jobs: bedroom_jobs },
-  SampleRoom { name: "Balcony", kind: :outside, jobs: balcony_jobs },
+  SampleRoom {
+    name: "Balcony",
+    kind: :outside,
+    jobs: balcony_jobs,
+    reached_through: "Living room",
+  },
   SampleRoom { name: "Living room", kind: :living, jobs: living_jobs },
-  SampleRoom { name: "Kitchen", kind: :kitchen, jobs: kitchen_jobs },
+  SampleRoom {
+    name: "Kitchen",
+    kind: :kitchen,
+    jobs: kitchen_jobs,
+    reached_through: "Living room",
+  },
   SampleRoom { name: "Bath", kind: :bath, jobs: bath_jobs },
   SampleRoom { name: "Toilet", kind: :toilet, jobs: toilet_jobs },
   SampleRoom { name: "Genkan", kind: :entrance, jobs: genkan_jobs },
