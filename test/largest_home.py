@@ -1,5 +1,5 @@
 #!/usr/bin/env python3
-"""Fills the built server with the 300 jobs that a home may have, in the two shapes that cost the
+"""Fills the built server with the 300 jobs that a home may have, in the three shapes that cost the
 most, and checks that every screen's query still answers, with the right counts."""
 import contextlib
 import http.cookiejar
@@ -89,3 +89,33 @@ with new_server("crowd"):
         add_job(surfaces[at % 20], [])
         add_job(surfaces[100 + at], surfaces[:20])
     check_screens(ready=150, last_step=2)
+
+# Forty rooms of 30 surfaces, each behind the last, and every job wets a floor.
+with new_server("corridor"):
+    rooms = []
+    for number in range(40):
+        room_id = call("rooms/add", name=f"Room {number}".ljust(40, "x"), kind="other")
+        was = call("rooms/one", id=room_id)["form"]
+        rows = was["surfaces"] + [{"id": f"new-{i}", "name": f"Surface {i}"} for i in range(27)]
+        now = was | {"surfaces": rows, "reached_through": rooms[-1] if rooms else None}
+        call("rooms/update", id=room_id, change={"was": was, "now": now})
+        rooms.append(room_id)
+    for at in range(300):
+        form = {"title": "Scrub " * 13, "room_id": rooms[at % 40], "surface": "Floor", "needs_adult": False}
+        call("plan/add", form=form | {"drying_minutes": 60})
+    check_screens(ready=300, last_step=1)
+
+    # The first offer is always in the innermost room that's open, so every floor ends up wet.
+    for number in reversed(range(40)):
+        card = call("my_job/get")["offers"][0]["card"]
+        assert card["place"]["room_id"] == rooms[number] and len(card["closes"]) == 40 - number
+        send = timed if number == 0 else call
+        send("work/start", seen=card["version"])
+        send("work/finish", seen=call("my_job/get")["in_hand"]["version"])
+    waiting = timed("board/waiting")
+    assert len(waiting) == 260 and max(len(card["waits"]) for card in waiting) == 40
+    assert all(room["keep_out"] for room in timed("board/home"))
+
+    was = call("rooms/one", id=rooms[20])["form"]
+    timed("rooms/update", id=rooms[20], change={"was": was, "now": was | {"reached_through": None}})
+    assert max(len(card["waits"]) for card in call("board/waiting")) == 20
