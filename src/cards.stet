@@ -123,10 +123,14 @@ fn Outlook.rooms_closed_by(self, job: Job) -> List<Text> {
   if job.details.drying_minutes == 0 { return [] }
 
   all = @schedule.rooms.all().to_map()
-  all.keys()
+  ids = all.keys()
     .filter(id => @schedule.closes(job, id))
     .sorted_by(id => all[id].floor_id != job.details.cleans)
-    .map(id => Text(all[id].name))
+  prove every id: Text {
+    ids.has(id) == (@schedule.rooms.row(id) is not none and @schedule.would_close(job, id))
+  }
+
+  ids.map(id => Text(all[id].name))
 }
 
 fn Outlook.stamp(self, turn: Turn) -> Stamp {
@@ -159,10 +163,14 @@ fn Outlook.wet_waits(self, job: Job) -> List<Wait> {
   claim waits.shows_all_wet(@db, @schedule, job, result)
   claim every wait in result { waits.is_real(@db, @schedule, job, wait) }
 
-  floors = @schedule.floors_under(job)
-  @schedule.wet_surfaces(job)
-    .filter_map(id => @wet_surface(id))
-    .map(it => Wait.wet(it, floors.has(it.drying.surface_id)))
+  // A floor that the job also cleans or dirties is one reason.
+  floors = @schedule.wet_floors(job)
+  ids = @schedule.wet_surfaces(job).filter(id => not floors.has(id)) + floors
+  prove every id: Text {
+    ids.has(id) == (@schedule.has_to_be_dry(job, id) and @schedule.is_wet(id))
+  }
+
+  ids.filter_map(id => @wet_surface(id)).map(it => Wait.wet(it, floors.has(it.drying.surface_id)))
 }
 
 fn Outlook.worker_waits(self, job: Job) -> List<Wait> {

@@ -3,6 +3,7 @@ import server/backend { Now, User }
 import ./cards { JobCard, Outlook }
 import ./offers
 import ./state { State }
+import ./valid
 
 // `holds_up` is how many jobs are waiting for it.
 pub data Offer { card: JobCard, holds_up: Int }
@@ -49,6 +50,9 @@ export query get(user: User, db: State, now: Now) -> MyJob {
         }
       }
   }
+
+  // Nobody is sent onto a wet floor, or across one.
+  claim succeeds and every offer in result.offers { valid.has_dry_way_to(db, offer.card.id, now) }
 
   outlook = Outlook(db, user, now)
   schedule = outlook.schedule

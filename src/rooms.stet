@@ -56,6 +56,7 @@ export mutation add(_: Staff, edit db: State, edit tx: Tx, name: Label, kind: Ro
   }
 
   id = tx.new_id()
+  if db.rooms.has(id) { panic("a new id isn't in use") }
   save_room(edit db, id, Room { name, kind })
   spec before = db
   for surface in kind.usual_surfaces {
@@ -65,6 +66,7 @@ export mutation add(_: Staff, edit db: State, edit tx: Tx, name: Label, kind: Ro
   }
 
   db.rooms.put(id, Room { name, kind, floor_id: usual_floor(db, id) })
+  proof layout.old_doors_cross_no_more_floors(old db.rooms, db.rooms)
   id
 }
 
@@ -88,9 +90,9 @@ export mutation update(
   check_names_differ(form.surfaces, saved.surfaces)
   var room = Room { name: form.name, kind: form.kind, reached_through: form.reached_through }
   save_room(edit db, id, room)
-  refuse_bad_door(db, id, saved.name)
   room.floor_id = refit(edit db, edit tx, id, form)
   db.rooms.put(id, room)
+  refuse_bad_door(db, id, saved.name)
   refuse_shutting_in(db, User.of_staff(parent), tx.now)
   listed(db, id).form
 }
@@ -175,6 +177,7 @@ export mutation remove(_: Staff, edit db: State, seen: Seen<RoomToEdit>) {
   remove_jobs(edit db, room.jobs)
   remove_surfaces_in(edit db, id)
   db.rooms.remove(id)
+  proof layout.old_doors_cross_no_more_floors(old db.rooms, db.rooms)
 }
 
 fn remove_surfaces_in(edit db: State, room_id: Str) {

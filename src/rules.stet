@@ -235,9 +235,19 @@ pub fn has_no_new_doors(before: State, after: State) -> Bool {
 }
 
 pub fn has_no_loose_doors(before: State, after: State) -> Bool {
-  after.rooms.all_changes(before.rooms, (id, _, now) => {
-    room = now else return after.rooms.all().values().all(it => it.reached_through != id)
-    outer_id = room.reached_through else return true
-    after.rooms.has(outer_id)
-  })
+  after.rooms.all_new_values(
+    before.rooms,
+    room => room.reached_through,
+    door => if door is some(id) { after.rooms.has(id) } else { true },
+  )
+    and after.rooms.all_changes(
+      before.rooms,
+      (id, _, now) => now is not none or leads_nowhere(after, id),
+    )
+}
+
+fn leads_nowhere(db: State, room_id: Text) -> Bool {
+  claim result == every id: Text { db.rooms.row(id)?.reached_through != room_id }
+
+  db.rooms.all().values().all(it => it.reached_through != room_id)
 }

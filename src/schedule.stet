@@ -149,7 +149,7 @@ pub fn Schedule.floors_to(self, room_id: Str) -> [Text] {
   @floors.get(room_id) else []
 }
 
-pub fn Schedule.floors_under(self, job: Job) -> [Text] {
+fn Schedule.floors_under(self, job: Job) -> [Text] {
   claim every id: Text { result.has(id) == @is_underfoot(job, id) }
 
   surface = @surfaces.get(job.details.cleans) else return []
@@ -170,13 +170,16 @@ pub fn Schedule.closes_off(self, job: Job, other: Job) -> Bool {
   job.details.drying_minutes > 0 and @floors_under(other).has(job.details.cleans)
 }
 
-// A job also waits for the surfaces that it would dirty, since dust sticks to wet wax, and for the
-// floors on the way to it. One that's both comes once.
+// A job also waits for the surfaces that it would dirty, since dust sticks to wet wax.
 pub fn Schedule.wet_surfaces(self, job: Job) -> List<Text> {
-  claim every id: Text { result.has(id) == (@has_to_be_dry(job, id) and @is_wet(id)) }
-
   ([job.details.cleans] + job.details.dirties).filter(id => @drying_until(id) is not none)
-    + @floors_under(job).filter(id => @drying_until(id) is not none and not job.touches(id))
+}
+
+// The ids of the drying floors that close this job's room.
+pub fn Schedule.wet_floors(self, job: Job) -> List<Text> {
+  claim every id: Text { result.has(id) == (@is_underfoot(job, id) and @is_wet(id)) }
+
+  @floors_under(job).filter(id => @drying_until(id) is not none)
 }
 
 // The ids of the jobs that someone is doing on this one's surface, or where its dirt would fall, or
@@ -197,11 +200,17 @@ pub fn Schedule.in_the_way(self, job: Job) -> List<Text> {
 pub fn Schedule.shut_in(self) -> List<Text> {
   claim every id: Text { result.has(id) == @is_shut_in(id) }
 
-  held = @jobs.keys().filter(id => @jobs[id].progress is :held(_))
-  held.filter(id => {
-    @floors_under(@jobs[id]).any(floor_id => @drying_until(floor_id) is not none)
-      or held.any(other_id => other_id != id and @closes_off(@jobs[other_id], @jobs[id]))
-  })
+  @jobs.keys().filter(id => @jobs[id].progress is :held(_) and @is_closed_to(id))
+}
+
+fn Schedule.is_closed_to(self, id: Text) -> Bool {
+  claim if @jobs.get(id)?.progress is some(:held(_)) { result == @is_shut_in(id) }
+
+  job = @jobs[id]
+  not @wet_floors(job).is_empty()
+    or @jobs.any(
+      (other_id, other) => other_id != id and other.progress is :held(_) and @closes_off(other, job)
+    )
 }
 
 pub fn Schedule.is_ready(self, job: Job) -> Bool {
@@ -230,6 +239,7 @@ pub fn Schedule.is_ready(self, job: Job) -> Bool {
   job.progress is :open
     and @spoilers(job).is_empty()
     and @wet_surfaces(job).is_empty()
+    and @wet_floors(job).is_empty()
     and @in_the_way(job).is_empty()
 }
 

@@ -150,6 +150,14 @@ pub State is saved_state.Stored {
       rules.counts_revisions(before, after),
     )
     proved require kept_revisions
+
+    // The rules above only stop a job from being taken, and a layout from being changed. This says
+    // that nothing else can shut anyone in.
+    if not tx.skips_proof {
+      proved require if valid.has_every_place(before) and valid.has_nobody_shut_in(before, tx.now) {
+        valid.has_nobody_shut_in(after, tx.now)
+      }
+    }
   }
 
   // A new release also tests these on the rows that it starts with.
@@ -198,6 +206,16 @@ pub State is saved_state.Stored {
 
     proved require if checks.have_passed() and are_floors_own and valid.has_own_floors(before) {
       valid.has_own_floors(after)
+    }
+
+    proved require if checks.have_passed()
+        and do_doors_lead_in
+        and layout.has_every_door(before.rooms) {
+      layout.has_every_door(after.rooms)
+    }
+
+    proved require if checks.have_passed() and are_doors_as_before {
+      layout.has_only_old_doors(before.rooms, after.rooms)
     }
   }
 }

@@ -1,5 +1,6 @@
 // What's true of all the saved rows. `State.invariants` proves that each change keeps it so, and a
 // start counts as a change from an empty home.
+import ./layout
 import ./order
 import ./rooms
 import ./state { State }
@@ -30,7 +31,44 @@ pub spec fn has_children_safe(db: State) -> Bool {
   }
 }
 
+pub spec fn has_nobody_shut_in(db: State, now: Moment) -> Bool {
+  every id: Text {
+    if db.jobs.row(id)?.progress is some(:held(_)) { has_dry_way_to(db, id, now) }
+  }
+}
+
+// No floor on the way to this job is drying, or being wetted by another.
+pub spec fn has_dry_way_to(db: State, job_id: Text, now: Moment) -> Bool {
+  every floor_id: Text {
+    if db.jobs.row(job_id) is some(job)
+        and db.surfaces.row(job.details.cleans) is some(surface)
+        and layout.is_floor_on_way(db.rooms, floor_id, surface.room_id) {
+      (db.surfaces.row(floor_id)?.dry_at else now) <= now
+        and every other_id: Text { other_id == job_id or not is_wetting(db, other_id, floor_id) }
+    }
+  }
+}
+
+spec fn is_wetting(db: State, job_id: Text, surface_id: Text) -> Bool {
+  db.jobs.row(job_id) is some(job)
+    and job.progress is :held(_)
+    and job.details.cleans == surface_id
+    and job.details.drying_minutes > 0
+}
+
+// So it's true of a new home, and of one from before there were floors.
+pub proof fn no_floors_shut_nobody_in(db: State, now: Moment) {
+  require every id: Text { db.rooms.row(id)?.floor_id is none }
+  claim has_nobody_shut_in(db, now)
+}
+
+pub proof fn waiting_shuts_nobody_in(db: State, now: Moment, later: Moment) {
+  require has_nobody_shut_in(db, now) and now <= later
+  claim has_nobody_shut_in(db, later)
+}
+
 pub proof fn empty_home_is_valid() {
+  claim layout.has_every_door(State {}.rooms) and not layout.has_loop(State {}.rooms)
   claim has_every_place(State {}) and has_own_floors(State {}) and has_children_safe(State {})
 }
 

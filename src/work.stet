@@ -37,9 +37,11 @@ fn why_not_ready(db: State, schedule: Schedule, job: Job) -> Text {
   }
 
   if schedule.wet_surfaces(job).first() is some(id) {
-    place = rooms.place_of(db, id)
-    name = if job.touches(id) { Text(place.surface) } else { "{place.room}'s floor" }
-    return "That job has to wait for {name} to dry."
+    return "That job has to wait for {rooms.place_of(db, id).surface} to dry."
+  }
+
+  if schedule.wet_floors(job).first() is some(id) {
+    return "That job has to wait for {rooms.place_of(db, id).room}'s floor to dry."
   }
 
   for id in schedule.in_the_way(job) {
