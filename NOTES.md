@@ -1,7 +1,7 @@
 # Notes
 
 ## Open questions
-None.
+- **What should "Still wet" do once someone has taken a job in the floor's room, or behind it?** The ticket says that a press starts the floor drying again, but that would leave them holding a job in a closed room, which rule 13 forbids. So that press is refused, naming them, and the floor counts as dry until they've finished or handed back and someone presses again. The other ways are to take their job away, which only a parent may do, or to let them stay, which loosens rule 13.
 
 ## Rules that must always hold
 
@@ -14,6 +14,7 @@ None.
 | Say that a job isn't done after all | | their own | their own | any |
 | Take a job back from someone else | | | | yes |
 | List, change and remove rooms, surfaces and jobs, and change the layout | | | | yes |
+| Say that a surface is still wet | | yes | yes | yes |
 | Say that a surface has dried early | | | | yes |
 | Add people, give roles, and start the next year | | | | yes |
 
@@ -27,7 +28,7 @@ None.
 7. A room is never called finished while it has work left, is still drying, or would be dirtied by unfinished work. Otherwise it is, if it has a job.
 8. Nobody outside the family sees or changes anything.
 9. A waiting job shows all that it waits for, which is at least one thing.
-10. A surface only starts drying when a job on it is finished, or is handed back or taken back wet, and then for just that job's time.
+10. A surface only starts drying, or dries for longer, in two ways. A job on it is finished, or is handed back or taken back wet, which gives just that job's time. Or someone presses "Still wet", which gives just 15 minutes.
 11. The surfaces that a job cleans and dirties exist, and so do their rooms.
 
 ### Links
@@ -39,6 +40,9 @@ A room is *behind* the one that it's reached through, and behind every room whic
 13. Nobody is offered a job in a closed room, or ever holds one there, unless only their own job closes it.
 14. No room is behind itself, or behind one that doesn't exist. A room's floor is one of its own surfaces.
 15. While work is left, nobody is busy and nothing is drying, some job is ready.
+
+### Dry already
+16. Only a parent cuts a drying time short, and no press of "Still wet" undoes that.
 
 ## Other rules that people will notice
 
@@ -82,7 +86,16 @@ A room is *behind* the one that it's reached through, and behind every room whic
 ### Drying
 - Drying can last up to a day, so every time is shown with its weekday. It goes on if its job is then marked as not done, or removed.
 - A job that has a drying time can't be handed back or taken back without saying whether its surface is wet. Yes starts the whole time from that moment, and the job itself waits too. A job with no drying time asks nothing, and starts none.
-- A parent may end a drying time early, and nobody else can.
+- A parent's "Dry already" is final. The surface has no "Still wet" button, and a press is refused, until a job wets it again. That's so even if it arrives just after the time ran out. It's refused if the time has changed since their screen showed it.
+
+### Still wet
+- A room's page has the button beside each surface that's drying, and for 30 minutes after its time runs out, also over a restart. From then on it's gone, and a press is refused. A surface that dried under a release with no such button has none.
+- While the surface is drying, a press adds 15 minutes. After that, it dries again for 15 minutes from the press, and the button's 30 minutes count from the new end.
+- That's drying like any other. Finished jobs stay finished, and no score changes.
+- A press is refused, saying so, if the time has changed since the presser's screen showed it. A time that has only run out hasn't changed.
+- A press that would put the end more than 24 hours away is refused.
+- So is one that would close a room in which someone has a job, even if it's the presser, or the job is on that floor. The refusal names them all, and the button stays.
+- Anyone else keeps their job and isn't warned, even if it cleans the surface or would dirty it.
 
 ### Planning
 - A job can only be changed while it's still to do, and can't be removed while someone has it.
