@@ -124,6 +124,11 @@
 .helpers small, .surfaces small { white-space: normal }
 .helpers:empty { display: none }
 
+/* ## A room */
+.surfaces > li { flex-wrap: wrap }
+.surfaces > li > :first-child { flex: 1 1 9rem }
+.surfaces > li > .drying-buttons { --gap: 0.5rem; display: flex; flex: none; max-width: 100% }
+
 /* ## The house */
 .house { --timber: light-dark(#6b5442, #54463a) }
 .roof {

@@ -5,7 +5,7 @@ import server/backend { User }
 import server/private_rows { Reader }
 import ../share/roles { Age, parent_rank, Role, role_of }
 import ./job { Job, Version }
-import ./state { Room, State, whole_family }
+import ./state { Room, State, Surface, whole_family }
 
 // A member of the family. Only this module can make one, so a query can't ask as someone else.
 pub check Viewer {
@@ -36,6 +36,10 @@ pub fn name_of(db: State, viewer: Viewer, person_id: Str) -> Text {
 
 pub fn room(db: State, id: Str) -> Room {
   db.rooms.get(id) else fail calls.not_found("That room has been removed.")
+}
+
+pub fn surface(db: State, id: Str) -> Surface {
+  db.surfaces.get(id) else fail calls.not_found("That surface has been removed.")
 }
 
 pub fn job(db: State, id: Str) -> Job {

@@ -60,7 +60,7 @@ const only_for_parents = """
   /_calls/* except /_calls/account/* /_calls/session /_calls/sign_out /_calls/rooms/list
   /_calls/my_job/get /_calls/board/home /_calls/board/inside /_calls/board/waiting
   /_calls/work/start /_calls/work/finish /_calls/work/hand_back /_calls/work/reopen
-  /_calls/discoveries/add /_calls/plan/remove
+  /_calls/work/mark_still_wet /_calls/discoveries/add /_calls/plan/remove
   """
 
 const only_for_family = """

@@ -4,45 +4,12 @@ import tasks
 import test_tabs { css }
 import server/scenarios { becomes_true, wait }
 import ./discoveries
-import ./four_rooms { four_rooms, FourRooms }
+import ./four_rooms { each_with, four_rooms, signs, waiting }
 import ./helpers { offered_to }
 import ./main { play }
 import ./next_year
 import ./plan { JobForm }
 import ./work
-
-// Each line of the Waiting screen, after the title of the job that it's under.
-fn waiting(home: FourRooms) -> List<Text> {
-  tab = home.ken.open_tab("/waiting")
-  var lines = List<Text>()
-  for at, title in tab.texts(css(".job h3")) {
-    for reason in tab.texts(css(".job:nth-child({at + 1}) .waits li")) {
-      lines.push("{title}: {reason}")
-    }
-  }
-
-  tab.close()
-  lines
-}
-
-// Each closed room's sign, which has to be the same on the house and on the room's own page.
-fn signs(home: FourRooms) -> List<Text> {
-  tab = home.ken.open_tab("/rooms")
-  names = tab.texts(css(".room.closed h2"))
-  on_house = tab.texts(css(".room .keep-out"))
-  var on_pages = List<Text>()
-  for name in tab.texts(css(".room h2")) {
-    tab.visit("/rooms/{home.room_id(name)}")
-    on_pages.append(tab.texts(css(".keep-out")).map(sign => "{name}: {sign}"))
-  }
-
-  tab.close()
-  expect on_pages.size == names.size
-  for at, name in names { expect on_pages[at] == "{name}: {on_house[at]}" }
-  on_pages
-}
-
-fn each_with(names: [Str], line: Str) -> List<Text> { names.map(name => "{name}: {line}") }
 
 test "a job on a floor that doesn't wet it closes nothing" with scenarios, test_tabs {
   play(() => {

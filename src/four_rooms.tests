@@ -1,6 +1,7 @@
 // A home for the tests of the layout and of closed rooms. Kitchen is reached through Hall, and
 // Pantry through Kitchen. Bath is behind nothing. Rooms and jobs go by their names here.
 import calls { Edit, ExportCall, Seen }
+import test_tabs { css }
 import server/scenarios { TestClient }
 import ../share/room_kind { RoomKind }
 import ../share/words { Label, Title }
@@ -91,3 +92,36 @@ pub fn FourRooms.set_floor(self, room: Str, has_floor: Bool) {
     form.floor_id = form.surfaces.first_where(it => has_floor and it.name == "Floor")?.id
   }))
 }
+
+// Each line of the Waiting screen, after the title of the job that it's under.
+pub fn waiting(home: FourRooms) -> List<Text> {
+  tab = home.ken.open_tab("/waiting")
+  var lines = List<Text>()
+  for at, title in tab.texts(css(".job h3")) {
+    for reason in tab.texts(css(".job:nth-child({at + 1}) .waits li")) {
+      lines.push("{title}: {reason}")
+    }
+  }
+
+  tab.close()
+  lines
+}
+
+// Each closed room's sign, which has to be the same on the house and on the room's own page.
+pub fn signs(home: FourRooms) -> List<Text> {
+  tab = home.ken.open_tab("/rooms")
+  names = tab.texts(css(".room.closed h2"))
+  on_house = tab.texts(css(".room .keep-out"))
+  var on_pages = List<Text>()
+  for name in tab.texts(css(".room h2")) {
+    tab.visit("/rooms/{home.room_id(name)}")
+    on_pages.append(tab.texts(css(".keep-out")).map(sign => "{name}: {sign}"))
+  }
+
+  tab.close()
+  expect on_pages.size == names.size
+  for at, name in names { expect on_pages[at] == "{name}: {on_house[at]}" }
+  on_pages
+}
+
+pub fn each_with(names: [Str], line: Str) -> List<Text> { names.map(name => "{name}: {line}") }

@@ -5,7 +5,9 @@ import ./state { State }
 
 pub fn leaves_all_but_drying_alone(before: State, after: State) -> Bool {
   leaves_household_alone(before, after)
-    and after.surfaces.all_changes(before.surfaces, (_, was, _) => was is not none)
+    and after.surfaces.all_changes(before.surfaces, (_, was, now) => {
+      was is not none and now?.dry_at is none
+    })
     and after.jobs.all_changes(before.jobs, (_, _, _) => false)
 }
 
@@ -127,12 +129,14 @@ pub fn starts_drying(before: State, after: State, now: Moment) -> Bool {
   })
 }
 
-// With `starts_drying`, this makes the time exact. Only finishing a job or putting it back starts
-// one or adds to it. A rule can't see whether it was put back wet, so the mutations claim that.
+// With `starts_drying`, this makes the time exact. Only finishing a job, putting it back or a press
+// of "Still wet" starts one or adds to it. A rule can't see whether it was put back wet, so the
+// mutations claim that.
 pub fn dries_no_longer(before: State, after: State, now: Moment) -> Bool {
   after.surfaces.all_changes(before.surfaces, (id, was, changed) => {
     dry_at = changed?.dry_at else return true
     if was?.dry_at is some(earlier) and dry_at <= earlier { return true }
+    if is_one_press(before, after, id, now) { return true }
 
     before.all_jobs().any((job_id, job) => {
       job.progress is :held(_)
@@ -141,6 +145,17 @@ pub fn dries_no_longer(before: State, after: State, now: Moment) -> Bool {
         and dry_at == now + 1m * job.details.drying_minutes
     })
   })
+}
+
+// The surface gets just 15 minutes more, and no job or other surface changes.
+fn is_one_press(before: State, after: State, surface_id: Text, now: Moment) -> Bool {
+  until = before.surfaces.get(surface_id)?.dry_at else return false
+  dry_at = after.surfaces.get(surface_id)?.dry_at else return false
+  now < until
+    and dry_at == until + 15m
+    and dry_at <= now + 24h
+    and after.surfaces.all_changes(before.surfaces, (id, _, _) => id == surface_id)
+    and after.jobs.all_changes(before.jobs, (_, _, _) => false)
 }
 
 pub fn goes_on_drying(before: State, after: State, now: Moment) -> Bool {

@@ -33,7 +33,7 @@ table Rule | wording: Str {
   waiting  | "a job is only taken once its surface is dry and will stay clean"
   ready    | "only a job that's ready is taken"
   layout   | "a change of layout leaves nobody in a closed room"
-  drying   | "a surface dries for as long as its job says, unless a parent says that it's dry"
+  drying   | "a surface dries as long as its job says, unless it's still wet or a parent says it's dry"
   dirt     | "what a job dirties is no longer done"
   revision | "a job starts at revision 0, and each change to it is a later one"
   loops    | "no jobs wait on each other forever"
@@ -79,6 +79,11 @@ test "a change that nobody is signed in for can only end a drying time that's ov
     "",
     db => db.wet("floor", none),
   ) == (left == 0s)
+  expect not Rule.visitors.allows_after(
+    db => db.wet("floor", start + 1m),
+    "",
+    db => db.wet("floor", start + 16m),
+  )
 }
 
 test "only a parent changes the family or the rooms" {
@@ -444,6 +449,33 @@ test "a surface only gets wet from a job on it that's finished or put back" {
     db.set("wax", each(done_by(who), Progress.open))
     for id in ["door", "floor"] { db.wet(id, start + 30m) }
   })
+}
+
+test "a press gives just 15 minutes, and never more than a day from now" {
+  who = each("yuki", "hana")
+  (left, more) = (each(1ms, 24h - 15m, 24h - 15m + 1ms), each(15m - 1ms, 15m, 15m + 1ms, 30m))
+  expect Rule.drying.allows_after(
+    db => db.wet("floor", start + left),
+    who,
+    db => db.wet("floor", start + left + more),
+  ) == (more == 15m and left <= 24h - 15m)
+  expect not Rule.drying.allows(who, db => db.wet("floor", start + 15m))
+}
+
+test "a press changes no job, and no other surface" {
+  also = each("nothing", "job", "surface")
+  is_accepted = Rule.drying.allows_after(
+    db => {
+      for id in ["floor", "door"] { db.wet(id, start + 1m) }
+    },
+    "yuki",
+    db => {
+      db.wet("floor", start + 16m)
+      if also == "job" { db.set("mop", :open) }
+      if also == "surface" { db.wet("door", start + 16m) }
+    },
+  )
+  expect is_accepted == (also == "nothing")
 }
 
 test "only a parent cuts a drying time short" {

@@ -132,7 +132,7 @@ pub State is saved_state.Stored {
     proved require kept_way_out
 
     kept_drying = tx.keeps_rule(
-      "a surface dries for as long as its job says, unless a parent says that it's dry",
+      "a surface dries as long as its job says, unless it's still wet or a parent says it's dry",
       rules.starts_drying(before, after, tx.now)
         and rules.dries_no_longer(before, after, tx.now)
         and (is_parent or rules.goes_on_drying(before, after, tx.now)),

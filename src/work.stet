@@ -1,4 +1,4 @@
-// Taking a job, finishing it and handing it back.
+// Taking a job, finishing it and handing it back, and the drying that follows.
 import calls { Seen }
 import server/backend { Staff, Tx, User }
 import server/jobs
@@ -170,14 +170,36 @@ spec fn is_put_back(before: State, after: State, job_id: Text, is_wet: Bool?, no
 
 // ## Drying
 
+const time_per_press = 15m
+const longest_drying = 24h
+
 pub data Drying { surface_id: Text, until: Moment }
+
+export mutation mark_still_wet(_user: User, edit db: State, edit tx: Tx, seen: Seen<Drying>) {
+  surface_id = seen.value.surface_id
+  var surface = access.surface(db, surface_id)
+  until = surface.dry_at else fail calls.invalid("That surface isn't drying any more.")
+  seen.check_unchanged(
+    Drying { surface_id, until },
+    "That drying time has changed since you saw it. Have another look.",
+  )
+
+  if until <= tx.now { fail calls.invalid("That surface isn't drying any more.") }
+  dry_at = until + time_per_press
+  if dry_at > tx.now + longest_drying {
+    fail calls.invalid("A drying time can't end more than 24 hours from now. Try again later.")
+  }
+
+  surface.dry_at = dry_at
+  db.surfaces.put(surface_id, surface)
+}
 
 export mutation mark_dry(_: Staff, edit db: State, seen: Seen<Drying>) {
   surface_id = seen.value.surface_id
   until = db.surfaces.get(surface_id)?.dry_at else return
   seen.check_unchanged(
     Drying { surface_id, until },
-    "That surface has been wetted again since you saw it.",
+    "That surface has been wetted again, or found still wet, since you saw it.",
   )
   _ = db.surfaces.update(surface_id, surface => { surface.dry_at = none })
 }

@@ -47,22 +47,33 @@ view RoomScreen(id: Text) at "/rooms/{id}" in Shell {
 view SurfaceRow(surface: SurfaceTile, is_parent: Bool) {
   <li>
     <div><span>{surface.name}</span><small>{condition(surface)}</small></div>
-    if is_parent and surface.drying is some(drying) {
-      <DryButton name={surface.name} drying={drying}/>
+    if surface.drying is some(drying) {
+      <DryingButtons name={surface.name} drying={drying} can_end={is_parent}/>
     }
   </li>
 }
 
-view DryButton(name: Str, drying: Drying) {
+view DryingButtons(name: Str, drying: Drying, can_end: Bool) {
   live decision = calls.deciding_on(drying)
 
-  <button
-    class="small"
-    aria-label="{name} is dry already"
-    on.click={await Server.work.mark_dry(@decision.seen)}
-  >
-    "Dry already"
-  </button>
+  <div class="row drying-buttons">
+    <button
+      class="small"
+      aria-label="{name} is still wet"
+      on.click={await Server.work.mark_still_wet(@decision.seen)}
+    >
+      "Still wet"
+    </button>
+    if can_end {
+      <button
+        class="small"
+        aria-label="{name} is dry already"
+        on.click={await Server.work.mark_dry(@decision.seen)}
+      >
+        "Dry already"
+      </button>
+    }
+  </div>
 }
 
 fn condition(surface: SurfaceTile) -> Text {

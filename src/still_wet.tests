@@ -1,0 +1,167 @@
+// Anyone can say that a surface is still wet, which gives it 15 minutes more.
+import calls { Edit, ExportCall, Seen }
+import tasks
+import test_tabs { BrowserTab, css }
+import server/scenarios { anonymous, becomes_true, TestClient, wait }
+import ./board
+import ./four_rooms { each_with, four_rooms, FourRooms, signs, waiting }
+import ./helpers { offered_to }
+import ./main { play }
+import ./my_job
+import ./plan { JobForm }
+import ./work { Drying }
+
+const changed = "That drying time has changed since you saw it. Have another look."
+
+fn do_job(home: FourRooms, who: TestClient, title: Str, taking: Duration = 0s) {
+  home.start(who, title)
+  wait(taking)
+  home.finish(who, title)
+}
+
+fn page_of(home: FourRooms, who: TestClient, room: Str) -> BrowserTab {
+  who.open_tab("/rooms/{home.room_id(room)}")
+}
+
+// What a press would send from the room's page as it is now, for the first surface with a button.
+fn shown(home: FourRooms, room: Str) -> Seen<Drying> {
+  surfaces = home.ken.send(Server.board.inside(home.room_id(room))).surfaces
+  Seen.of(surfaces.filter_map(it => it.drying).first() else panic("no button"))
+}
+
+fn press(seen: Seen<Drying>) -> ExportCall<()> { Server.work.mark_still_wet(seen) }
+
+fn buttons(tab: BrowserTab) -> List<Text> { tab.texts(css(".surfaces button")) }
+
+fn is_drying_until(tab: BrowserTab, time: Str) -> Bool {
+  becomes_true(5s, () => tab.is_visible("Keep off: drying until {time}"))
+}
+
+test "each press adds 15 minutes, for everyone, and undoes no job" with scenarios, test_tabs {
+  set_time_limit(2m)
+  play(() => {
+    home = four_rooms()
+    do_job(home, home.yuki, "Wax", taking: 10m)
+    wait(50m)
+    (ken, house) = (page_of(home, home.ken, "Hall"), home.aki.open_tab("/rooms"))
+    expect buttons(ken) == ["Still wet"]
+    ken.click("Floor is still wet")
+    sign = "Keep out until Mon 10:25 AM"
+    expect becomes_true(5s, () => house.texts(css(".keep-out")) == [sign, sign, sign])
+    expect signs(home) == each_with(["Hall", "Kitchen", "Pantry"], sign)
+    expect waiting(home)
+      == each_with(["Door", "Mop", "Sink", "Jars"], "Hall's floor is drying until Mon 10:25 AM.")
+
+    wait(5m)
+    ken.click("Floor is still wet")
+    expect is_drying_until(ken, "Mon 10:40 AM")
+    wait(34m)
+    expect offered_to(home.ken) == ["Tub"] and home.card("Wax").status is :done(_)
+    wait(1m)
+    expect offered_to(home.ken) == ["Tub", "Door", "Sink", "Jars", "Mop"]
+    expect home.card("Wax").status is :done(_)
+    expect home.ken.send(Server.my_job.get()).helpers.map(it => "{it.name} {it.done_count}")
+      == ["Yuki 1"]
+  })
+}
+
+test "two people who press together add 15 minutes once" with scenarios {
+  play(() => {
+    home = four_rooms()
+    do_job(home, home.yuki, "Wax", taking: 10m)
+    wait(50m)
+    (people, seen) = ([copy home.aki, copy home.ken], shown(home, "Hall"))
+    simulate(only: [], () => {
+      replies = tasks.map_index(2, i => people[i].post_call(press(seen)))
+      expect replies.count(reply => reply.status() == 200) == 1
+      expect replies.count(reply => reply.contains(changed)) == 1
+      expect shown(home, "Hall").value.until == seen.value.until + 15m
+    })
+  })
+}
+
+test "of a press and a parent's Dry already that cross, the later is refused" with scenarios {
+  play(() => {
+    home = four_rooms()
+    do_job(home, home.yuki, "Wax")
+    seen = shown(home, "Hall")
+    simulate(only: [], () => {
+      replies = tasks.map_index(2, i => if i == 0 {
+        home.yuki.post_call(Server.work.mark_dry(seen))
+      } else {
+        home.ken.post_call(press(seen))
+      })
+
+      expect replies.count(reply => reply.status() == 200) == 1
+      expect home.ken.send(Server.my_job.get()).all_dry_at
+        == if replies[0].status() == 200 { none } else { some(seen.value.until + 15m) }
+    })
+  })
+}
+
+test "a press counts once, even if the server crashes or its disk fails" with scenarios {
+  play(() => {
+    home = four_rooms()
+    do_job(home, home.yuki, "Wax")
+    (same_call, seen) = (home.ken.with_header("idempotency-key", "pressing"), shown(home, "Hall"))
+    _ = simulate(() => same_call.post_call(press(seen)))
+    same_call.send(press(seen))
+    expect shown(home, "Hall").value.until == seen.value.until + 15m
+  })
+}
+
+test "no press puts the end over a day away, and a visitor's is refused" with scenarios, test_tabs {
+  play(() => {
+    home = four_rooms()
+    was = JobForm {
+      title: "Tub",
+      room_id: home.room_id("Bath"),
+      surface: "Tub",
+      drying_minutes: 30,
+      needs_adult: false,
+    }
+
+    change = Edit.of(was, JobForm { ..was, drying_minutes: 1_440 })
+    _ = home.yuki.send(Server.plan.update(home.card("Tub").id, change))
+    do_job(home, home.aki, "Tub")
+    ken = page_of(home, home.ken, "Bath")
+    wait(14m)
+    ken.click("Tub is still wet")
+    expect ken.is_visible("A drying time can't end more than 24 hours from now. Try again later.")
+    wait(1m)
+    expect anonymous().post_call(press(shown(home, "Bath"))).status() == 401
+    expect is_drying_until(ken, "Tue 9:00 AM")
+    ken.click("Tub is still wet")
+    expect is_drying_until(ken, "Tue 9:15 AM")
+  })
+}
+
+test "a surface that no job has wetted has no button, and a press is refused"
+    with scenarios, test_tabs {
+  play(() => {
+    home = four_rooms()
+    do_job(home, home.ken, "Door")
+    expect buttons(page_of(home, home.ken, "Hall")).is_empty()
+
+    door = Drying { surface_id: home.form("Hall").surfaces[0].id, until: Moment.epoch() }
+    expect home.ken.send(press(Seen.of(door))) fails e and e.kind is :invalid
+    expect home.ken.send(press(Seen.of(Drying { ..door, surface_id: "gone" }))) fails e
+      and e.message == "That surface has been removed."
+  })
+}
+
+test "on a phone, a parent's two buttons fit beside or under the time" with scenarios, test_tabs {
+  play(() => {
+    home = four_rooms()
+    do_job(home, home.aki, "Tub")
+    (tab, width) = (page_of(home, home.yuki, "Bath"), each(320, 390))
+    tab.resize(width, 800)
+    expect buttons(tab) == ["Still wet", "Dry already"]
+    time = tab.bounding_box(css(".surfaces li:has(button) small"))
+    (wet, dry) = (tab.bounding_box("Tub is still wet"), tab.bounding_box("Tub is dry already"))
+    expect not wet.overlaps(dry) and not tab.overflows_horizontally(css(".surfaces"))
+    for button in [wet, dry] {
+      expect not button.overlaps(time) and button.x >= 0 and button.x + button.width <= F64(width)
+    }
+  })
+}
