@@ -51,6 +51,7 @@ pub data SurfaceTile {
   key id: Text,
   name: Text,
   drying: Drying?,
+  can_lengthen: Drying?,  // the same, but it stays for a while after the time has run out
   will_be_dirtied: Bool,
   has_jobs: Bool,
   has_work_left: Bool,
@@ -93,6 +94,7 @@ fn surface_tile(outlook: Outlook, id: Str, name: Str) -> SurfaceTile {
     id,
     name,
     drying: outlook.wet_surface(id)?.drying,
+    can_lengthen: work.time_to_lengthen(outlook.db, id, outlook.schedule.now),
     will_be_dirtied: outlook.schedule.will_be_dirtied(id),
     has_jobs: not jobs.is_empty(),
     has_work_left: not jobs.all(job => outlook.schedule.is_finished(job)),

@@ -97,7 +97,7 @@ export mutation update(
   listed(db, id).form
 }
 
-fn refuse_shutting_in(db: State, user: User, now: Moment) {
+pub fn refuse_shutting_in(db: State, user: User, now: Moment) {
   schedule = db.schedule(now)
   ids = schedule.shut_in()
   if ids.is_empty() { return }
@@ -205,7 +205,9 @@ spec fn only_refits(room_id: Text, before: State, after: State) -> Bool {
     identical(was, now)
       or ((was is none or was?.room_id == room_id)
         and if now is some(surface) {
-          surface.room_id == room_id and (surface.dry_at is none or surface.dry_at == was?.dry_at)
+          surface.room_id == room_id
+            and ((surface.dry_at is none and surface.ran_out_at is none)
+              or (surface.dry_at == was?.dry_at and surface.ran_out_at == was?.ran_out_at))
         } else {
           every job_id: Text {
             if before.jobs.row(job_id) is some(job) { not job.touches(id) }

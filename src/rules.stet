@@ -112,6 +112,12 @@ pub fn leaves_layout_alone(before: State, after: State) -> Bool {
   })
 }
 
+// Only "Still wet" gives a surface a new time and changes no job.
+pub fn is_a_press(before: State, after: State) -> Bool {
+  after.jobs.all_changes(before.jobs, (_, _, _) => false)
+    and not after.surfaces.all_new_values(before.surfaces, it => it.dry_at, at => at is none)
+}
+
 fn just_taken(was: Job?, changed: Job?) -> Job? {
   if changed?.progress is some(:held(_)) and was?.progress is not some(:held(_)) {
     was
@@ -149,10 +155,11 @@ pub fn dries_no_longer(before: State, after: State, now: Moment) -> Bool {
 
 // The surface gets just 15 minutes more, and no job or other surface changes.
 fn is_one_press(before: State, after: State, surface_id: Text, now: Moment) -> Bool {
-  until = before.surfaces.get(surface_id)?.dry_at else return false
+  was = before.surfaces.get(surface_id) else return false
+  until = was.dry_at else was.ran_out_at else return false
   dry_at = after.surfaces.get(surface_id)?.dry_at else return false
-  now < until
-    and dry_at == until + 15m
+  now < until + 30m
+    and dry_at == max(was.dry_at else now, now) + 15m
     and dry_at <= now + 24h
     and after.surfaces.all_changes(before.surfaces, (id, _, _) => id == surface_id)
     and after.jobs.all_changes(before.jobs, (_, _, _) => false)
@@ -162,6 +169,18 @@ pub fn goes_on_drying(before: State, after: State, now: Moment) -> Bool {
   after.surfaces.all_changes(before.surfaces, (_, was, changed) => {
     dry_at = was?.dry_at else return true
     dry_at <= now or (changed?.dry_at is some(later) and later >= dry_at)
+  })
+}
+
+// A press needs a time to go by. So once a parent has cut one short, only a job can give another.
+pub fn keeps_only_times_that_ran_out(before: State, after: State, now: Moment) -> Bool {
+  after.surfaces.all_changes(before.surfaces, (_, was, changed) => {
+    ran_out_at = changed?.ran_out_at else return true
+    if was?.dry_at == changed?.dry_at {
+      was?.ran_out_at == ran_out_at
+    } else {
+      was?.dry_at == ran_out_at and ran_out_at <= now
+    }
   })
 }
 

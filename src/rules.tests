@@ -32,8 +32,9 @@ table Rule | wording: Str {
   finished | "a finished job is only undone by its finisher, by a parent or by new dirt"
   waiting  | "a job is only taken once its surface is dry and will stay clean"
   ready    | "only a job that's ready is taken"
-  layout   | "a change of layout leaves nobody in a closed room"
+  layout   | "a change of layout, or a floor that's still wet, leaves nobody in a closed room"
   drying   | "a surface dries as long as its job says, unless it's still wet or a parent says it's dry"
+  final    | "only a drying time that ran out by itself can be started again"
   dirt     | "what a job dirties is no longer done"
   revision | "a job starts at revision 0, and each change to it is a later one"
   loops    | "no jobs wait on each other forever"
@@ -460,6 +461,53 @@ test "a press gives just 15 minutes, and never more than a day from now" {
     db => db.wet("floor", start + left + more),
   ) == (more == 15m and left <= 24h - 15m)
   expect not Rule.drying.allows(who, db => db.wet("floor", start + 15m))
+}
+
+fn State.run_out(edit self, id: Str, ran_out_at: Moment?) {
+  _ = @surfaces.update(id, it => { it.ran_out_at = ran_out_at })
+}
+
+test "a time that ran out less than 30 minutes ago starts again, for 15 minutes from now" {
+  (ago, more, is_noted) = (each(0s, 30m - 1ms, 30m), each(15m - 1ms, 15m, 30m), each(false, true))
+  is_accepted = Rule.drying.allows_after(
+    db => if is_noted { db.run_out("floor", start - ago) } else { db.wet("floor", start - ago) },
+    "hana",
+    db => {
+      db.wet("floor", start + more)
+      db.run_out("floor", none)
+    },
+  )
+  expect is_accepted == (ago < 30m and more == 15m)
+}
+
+test "only a drying time that ran out by itself can be started again" {
+  (was, kept) = (each(none, some(start), some(start + 1ms)), each(start - 1ms, start, start + 1ms))
+  is_accepted = Rule.final.allows_after(db => db.wet("floor", was), "yuki", db => {
+    db.wet("floor", none)
+    db.run_out("floor", kept)
+  })
+
+  expect is_accepted == (was == start and kept == start)
+  expect not Rule.final.allows_after(
+    db => db.run_out("floor", start - 1m),
+    "hana",
+    db => db.run_out("floor", start),
+  )
+}
+
+test "a press leaves nobody in a closed room" {
+  (is_behind, scrub) = (each(false, true), each(Progress.open, held_by("jiro")))
+  is_accepted = Rule.layout.allows_after(
+    db => {
+      db.add_wax_and_bath(done_by("jiro"), scrub)
+      db.set_floor("hall", "door")
+      if is_behind { db.reach("bath", "hall") }
+      db.wet("door", start)
+    },
+    "hana",
+    db => db.wet("door", start + 15m),
+  )
+  expect is_accepted == (scrub is :open or not is_behind)
 }
 
 test "a press changes no job, and no other surface" {

@@ -120,7 +120,7 @@ spec fn only_adds_places(before: State, after: State) -> Bool {
       identical(was, now)
         or (was is none
           and now is some(added)
-          and added.dry_at is none
+          and added.drying_end() is none
           and after.rooms.has(added.room_id))
     }
 }

@@ -23,14 +23,28 @@ pub data Room {
 
 // Something in a room that gets cleaned or dirtied, such as its floor. The time that it will be dry
 // is kept here and not with a job, since removing the job wouldn't dry it.
-pub data Surface { room_id: Text, name: Label, dry_at: Moment? = none }
+pub data Surface {
+  room_id: Text,
+  name: Label,
+  dry_at: Moment? = none,
+
+  // A time that runs out moves here, for as long as anyone may say that it's still wet. One that a
+  // parent ends doesn't.
+  ran_out_at: Moment? = none,
+}
+
+// How long after its time has run out anyone may say that a surface is still wet.
+pub const time_to_notice = 30m
+
+// When its drying time ends, or lately ended.
+pub fn Surface.drying_end(self) -> Moment? { @dry_at else @ran_out_at }
 
 pub data SurfaceIndexes { room: store.Index<Text>, dries: store.Due }
 
 pub SurfaceIndexes is store.Indexes<Text, Surface> {
   fn add_keys(edit self, _id: Text, surface: Surface) {
     @room.add(surface.room_id)
-    @dries.add(surface.dry_at)
+    @dries.add(surface.dry_at else surface.ran_out_at.map(at => at + time_to_notice))
   }
 }
 
@@ -126,8 +140,9 @@ pub State is saved_state.Stored {
     proved require kept_readiness
 
     kept_way_out = tx.keeps_rule(
-      "a change of layout leaves nobody in a closed room",
-      rules.leaves_layout_alone(before, after) or after.schedule(tx.now).shut_in().is_empty(),
+      "a change of layout, or a floor that's still wet, leaves nobody in a closed room",
+      (rules.leaves_layout_alone(before, after) and not rules.is_a_press(before, after))
+        or after.schedule(tx.now).shut_in().is_empty(),
     )
     proved require kept_way_out
 
@@ -138,6 +153,12 @@ pub State is saved_state.Stored {
         and (is_parent or rules.goes_on_drying(before, after, tx.now)),
     )
     proved require kept_drying
+
+    kept_dry = tx.keeps_rule(
+      "only a drying time that ran out by itself can be started again",
+      rules.keeps_only_times_that_ran_out(before, after, tx.now),
+    )
+    proved require kept_dry
 
     kept_dirt = tx.keeps_rule(
       "what a job dirties is no longer done",
@@ -151,8 +172,8 @@ pub State is saved_state.Stored {
     )
     proved require kept_revisions
 
-    // The rules above only stop a job from being taken, and a layout from being changed. This says
-    // that nothing else can shut anyone in.
+    // The rules above only stop a job from being taken, a layout from being changed, and a press of
+    // "Still wet". This says that nothing else can shut anyone in.
     if not tx.skips_proof {
       proved require if valid.has_every_place(before) and valid.has_nobody_shut_in(before, tx.now) {
         valid.has_nobody_shut_in(after, tx.now)

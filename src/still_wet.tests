@@ -2,7 +2,7 @@
 import calls { Edit, ExportCall, Seen }
 import tasks
 import test_tabs { BrowserTab, css }
-import server/scenarios { anonymous, becomes_true, TestClient, wait }
+import server/scenarios { anonymous, becomes_true, kill, move_clock, TestClient, wait }
 import ./board
 import ./four_rooms { each_with, four_rooms, FourRooms, signs, waiting }
 import ./helpers { offered_to }
@@ -26,7 +26,7 @@ fn page_of(home: FourRooms, who: TestClient, room: Str) -> BrowserTab {
 // What a press would send from the room's page as it is now, for the first surface with a button.
 fn shown(home: FourRooms, room: Str) -> Seen<Drying> {
   surfaces = home.ken.send(Server.board.inside(home.room_id(room))).surfaces
-  Seen.of(surfaces.filter_map(it => it.drying).first() else panic("no button"))
+  Seen.of(surfaces.filter_map(it => it.can_lengthen).first() else panic("no button"))
 }
 
 fn press(seen: Seen<Drying>) -> ExportCall<()> { Server.work.mark_still_wet(seen) }
@@ -163,5 +163,196 @@ test "on a phone, a parent's two buttons fit beside or under the time" with scen
     for button in [wet, dry] {
       expect not button.overlaps(time) and button.x >= 0 and button.x + button.width <= F64(width)
     }
+  })
+}
+
+// ## After the time has run out
+
+const too_late = "That drying time ran out 30 minutes ago or more, so it's too late to add to it."
+
+const said_dry =
+  "That drying time has changed since you saw it. A parent has said that it's dry already."
+
+fn standing(tab: BrowserTab) -> Text { tab.texts(css("main hgroup p")).join("") }
+
+test "a press starts a surface drying again, and the button goes 30 minutes after that ends"
+    with scenarios, test_tabs {
+  set_time_limit(3m)
+  play(() => {
+    home = four_rooms()
+    do_job(home, home.aki, "Tub")
+    (ken, yuki) = (page_of(home, home.ken, "Bath"), page_of(home, home.yuki, "Bath"))
+    wait(30m)
+    expect becomes_true(5s, () => standing(ken) == "Finished" and buttons(yuki) == ["Still wet"])
+
+    wait(10m)
+    ken.click("Tub is still wet")
+    expect is_drying_until(yuki, "Mon 9:55 AM") and standing(ken) == "Drying until Mon 9:55 AM"
+    expect signs(home).is_empty()
+    older = shown(home, "Bath")
+    wait(15m)
+    expect becomes_true(5s, () => standing(ken) == "Finished")
+
+    wait(29m)
+    expect buttons(ken) == ["Still wet"]
+    wait(1m)
+    expect home.ken.send(press(older)) fails e and e.message == too_late
+    expect becomes_true(5s, () => buttons(ken).is_empty() and buttons(yuki).is_empty())
+  })
+}
+
+test "a floor that's wet again closes the rooms behind it, and not those before it"
+    with scenarios, test_tabs {
+  play(() => {
+    home = four_rooms()
+    do_job(home, home.aki, "Mop")
+    home.start(home.aki, "Door")
+    wait(30m)
+    page_of(home, home.ken, "Kitchen").click("Floor is still wet")
+    expect waiting(home).filter(it => not it.starts_with("Wax"))
+      == each_with(["Sink", "Jars"], "Kitchen's floor is drying until Mon 9:45 AM.")
+    expect offered_to(home.ken) == ["Tub"]
+    wait(5m)
+    home.finish(home.aki, "Door")
+    expect offered_to(home.ken) == ["Tub", "Wax"]
+  })
+}
+
+test "a press that would shut someone in is refused until they've left" with scenarios, test_tabs {
+  play(() => {
+    home = four_rooms()
+    home.list_job("Buff", "Hall", "Floor", 5)
+    do_job(home, home.yuki, "Wax")
+    wait(61m)
+    (title, room) = each(("Door", "Hall"), ("Jars", "Pantry"), ("Buff", "Hall"))
+    home.start(home.aki, title)
+    (ken, seen) = (page_of(home, home.ken, "Hall"), shown(home, "Hall"))
+    ken.click("Floor is still wet")
+    expect ken.is_visible(
+      "That would leave someone in a closed room. Aki is doing “{title}” in {room}."
+    )
+    expect shown(home, "Hall").value == seen.value and home.card(title).status is :held(_)
+
+    home.aki.send(Server.work.hand_back(home.seen(title), "", false))
+    ken.click("Floor is still wet")
+    expect is_drying_until(ken, "Mon 10:16 AM")
+  })
+}
+
+test "of a press and someone who reaches past that floor, just one succeeds" with scenarios {
+  play(() => {
+    home = four_rooms()
+    do_job(home, home.yuki, "Wax")
+    wait(61m)
+    (people, sent) = (
+      [copy home.ken, copy home.aki],
+      [press(shown(home, "Hall")), Server.work.start(home.seen("Jars"))],
+    )
+    simulate(only: [], () => {
+      replies = tasks.map_index(2, i => people[i].post_call(sent[i]))
+      expect replies.map(reply => reply.status()).sorted() == [200, 400]
+    })
+  })
+}
+
+test "someone who is cleaning a surface that closes nothing keeps the job, and can't shorten it"
+    with scenarios {
+  play(() => {
+    home = four_rooms()
+    home.list_job("Rinse", "Bath", "Tub", 5)
+    do_job(home, home.aki, "Tub")
+    wait(31m)
+    home.start(home.aki, "Rinse")
+    home.ken.send(press(shown(home, "Bath")))
+    pressed = shown(home, "Bath").value
+    home.finish(home.aki, "Rinse")
+    expect shown(home, "Bath").value == pressed
+  })
+}
+
+test "Dry already is final, until a job wets the surface again" with scenarios, test_tabs {
+  play(() => {
+    home = four_rooms()
+    do_job(home, home.yuki, "Wax", taking: 10m)
+    wait(20m)
+    ken = page_of(home, home.ken, "Hall")
+    ken.click("Floor is still wet")
+    expect is_drying_until(ken, "Mon 10:25 AM")
+    older = shown(home, "Hall")
+
+    wait(10m)
+    page_of(home, home.yuki, "Hall").click("Floor is dry already")
+    for later in [0s, 50m] {
+      wait(later)
+      expect becomes_true(5s, () => buttons(ken).is_empty())
+      expect home.ken.send(press(older)) fails e and e.message == said_dry
+    }
+
+    wait(5m)
+    home.yuki.send(Server.work.reopen(home.seen("Wax")))
+    home.start(home.yuki, "Wax")
+    expect buttons(page_of(home, home.ken, "Hall")).is_empty()
+    home.yuki.send(Server.work.hand_back(home.seen("Wax"), "", true))
+    expect home.ken.send(press(older)) fails e and e.message == changed
+    expect is_drying_until(ken, "Mon 11:35 AM")
+    ken.click("Floor is still wet")
+    expect is_drying_until(ken, "Mon 11:50 AM")
+  })
+}
+
+test "Dry already is final even if it arrives after the time has run out" with scenarios {
+  play(() => {
+    home = four_rooms()
+    do_job(home, home.aki, "Tub")
+    seen = shown(home, "Bath")
+    wait(31m)
+    older = Seen.of(Drying { ..seen.value, until: seen.value.until - 15m })
+    expect home.yuki.send(Server.work.mark_dry(older)) fails e and e.code == "changed_elsewhere"
+    home.yuki.send(Server.work.mark_dry(seen))
+    expect home.ken.send(press(seen)) fails e and e.message == said_dry
+  })
+}
+
+fn stop_for(time: Duration) {
+  kill()
+  move_clock(time)
+  scenarios.start([])
+}
+
+test "the button's 30 minutes go by the drying time, whenever the server was down"
+    with scenarios, test_tabs {
+  play(() => {
+    home = four_rooms()
+    do_job(home, home.aki, "Tub")
+    wait(10m)
+    stop_for(5m)
+    home.ken.send(press(shown(home, "Bath")))
+    expect is_drying_until(page_of(home, home.ken, "Bath"), "Mon 9:45 AM")
+
+    wait(25m)
+    stop_for(20m)
+    expect buttons(page_of(home, home.ken, "Bath")) == ["Still wet"]
+    stop_for(14m)
+    (ken, seen) = (page_of(home, home.ken, "Bath"), shown(home, "Bath"))
+    if each(true, false) {
+      ken.click("Tub is still wet")
+      expect is_drying_until(ken, "Mon 10:29 AM")
+    } else {
+      wait(1m)
+      expect home.ken.send(press(seen)) fails e and e.message == too_late
+      expect becomes_true(5s, () => buttons(ken).is_empty())
+    }
+  })
+}
+
+test "the button outlasts a change of the surface's name" with scenarios, test_tabs {
+  play(() => {
+    home = four_rooms()
+    do_job(home, home.aki, "Tub")
+    wait(31m)
+    _ = home.yuki.send(home.editing("Bath", form => { form.surfaces[2].name = "浴槽" }))
+    ken = page_of(home, home.ken, "Bath")
+    ken.click("浴槽 is still wet")
+    expect is_drying_until(ken, "Mon 9:46 AM")
   })
 }

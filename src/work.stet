@@ -9,7 +9,7 @@ import ./offers
 import ./redo
 import ./rooms
 import ./schedule { Schedule }
-import ./state { database, State }
+import ./state { database, State, time_to_notice }
 
 export mutation start(user: User, edit db: State, edit tx: Tx, seen: Seen<Version>) {
   // A server that refused everyone would keep every rule, so this says that an offer is honored.
@@ -77,6 +77,7 @@ fn start_drying(edit db: State, details: Details, now: Moment) {
   dry_at = now + 1m * details.drying_minutes
   var surface = db.surfaces.get(details.cleans) else panic("a job's surfaces exist")
   surface.dry_at = max(dry_at, surface.dry_at else dry_at)
+  surface.ran_out_at = none
   db.surfaces.put(details.cleans, surface)
 }
 
@@ -175,45 +176,65 @@ const longest_drying = 24h
 
 pub data Drying { surface_id: Text, until: Moment }
 
-export mutation mark_still_wet(_user: User, edit db: State, edit tx: Tx, seen: Seen<Drying>) {
+// Returns the time that "Still wet" would go by, or none if the surface has no such button.
+pub fn time_to_lengthen(db: State, surface_id: Str, now: Moment) -> Drying? {
+  until = try db.surfaces.get(surface_id)?.drying_end()
+  if now < until + time_to_notice { Drying { surface_id, until } } else { none }
+}
+
+export mutation mark_still_wet(user: User, edit db: State, edit tx: Tx, seen: Seen<Drying>) {
   surface_id = seen.value.surface_id
   var surface = access.surface(db, surface_id)
-  until = surface.dry_at else fail calls.invalid("That surface isn't drying any more.")
-  seen.check_unchanged(
-    Drying { surface_id, until },
-    "That drying time has changed since you saw it. Have another look.",
-  )
+  drying = time_to_lengthen(db, surface_id, tx.now)
+    else fail calls.invalid(why_no_button(seen.value, tx.now))
+  seen.check_unchanged(drying, "That drying time has changed since you saw it. Have another look.")
 
-  if until <= tx.now { fail calls.invalid("That surface isn't drying any more.") }
-  dry_at = until + time_per_press
+  dry_at = max(surface.dry_at else tx.now, tx.now) + time_per_press
   if dry_at > tx.now + longest_drying {
     fail calls.invalid("A drying time can't end more than 24 hours from now. Try again later.")
   }
 
   surface.dry_at = dry_at
+  surface.ran_out_at = none
   db.surfaces.put(surface_id, surface)
+
+  // Once a floor's time has run out, someone may have taken a job on it or behind it.
+  rooms.refuse_shutting_in(db, user, tx.now)
 }
 
+fn why_no_button(seen: Drying, now: Moment) -> Text {
+  if now < seen.until + time_to_notice {
+    "That drying time has changed since you saw it. A parent has said that it's dry already."
+  } else {
+    "That drying time ran out 30 minutes ago or more, so it's too late to add to it."
+  }
+}
+
+// This is final even if the time ran out while it was on its way.
 export mutation mark_dry(_: Staff, edit db: State, seen: Seen<Drying>) {
   surface_id = seen.value.surface_id
-  until = db.surfaces.get(surface_id)?.dry_at else return
+  until = db.surfaces.get(surface_id)?.drying_end() else return
   seen.check_unchanged(
     Drying { surface_id, until },
     "That surface has been wetted again, or found still wet, since you saw it.",
   )
-  _ = db.surfaces.update(surface_id, surface => { surface.dry_at = none })
+  _ = db.surfaces.update(surface_id, surface => {
+    surface.dry_at = none
+    surface.ran_out_at = none
+  })
 }
 
-// The schedule goes by the clock, and doesn't depend on this. Saving the end of each drying time is
-// what makes everyone's screen show it.
+// The schedule and the button go by the clock, and don't depend on this. Saving the end of each
+// drying time, and then of its button, is what makes everyone's screen show it.
 pub fn watch_drying() {
   jobs.when_due(database, db => db.surfaces.times(it => it.dries), end_drying)
 }
 
 fn end_drying(edit db: State, edit tx: Tx, surface_id: Str) {
   var surface = db.surfaces.get(surface_id) else return
-  if surface.dry_at is some(dry_at) and dry_at <= tx.now {
+  if surface.drying_end() is some(until) and until <= tx.now {
     surface.dry_at = none
+    surface.ran_out_at = if tx.now < until + time_to_notice { until } else { none }
     db.surfaces.put(surface_id, surface)
   }
 }

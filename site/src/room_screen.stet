@@ -47,8 +47,9 @@ view RoomScreen(id: Text) at "/rooms/{id}" in Shell {
 view SurfaceRow(surface: SurfaceTile, is_parent: Bool) {
   <li>
     <div><span>{surface.name}</span><small>{condition(surface)}</small></div>
-    if surface.drying is some(drying) {
-      <DryingButtons name={surface.name} drying={drying} can_end={is_parent}/>
+    if surface.can_lengthen is some(drying) {
+      can_end = is_parent and surface.drying is not none
+      <DryingButtons name={surface.name} drying={drying} can_end={can_end}/>
     }
   </li>
 }
