@@ -92,7 +92,7 @@ A room is *behind* the one that it's reached through, and behind every room whic
 - A room's page has the button beside each surface that's drying, and for 30 minutes after its time runs out, also over a restart. From then on it's gone, and a press is refused. A surface that dried under a release with no such button has none.
 - While the surface is drying, a press adds 15 minutes. After that, it dries again for 15 minutes from the press, and the button's 30 minutes count from the new end.
 - That's drying like any other. Finished jobs stay finished, and no score changes.
-- A press is refused, saying so, if the time has changed since the presser's screen showed it. A time that has only run out hasn't changed.
+- A press is refused, saying so, if the time has changed since the presser's screen showed it. A time that has only run out hasn't changed. A time that changes on the screen counts as shown after 5 seconds, or at once for someone who has just pressed. That goes for "Dry already" too.
 - A press that would put the end more than 24 hours away is refused.
 - So is one that would close a room in which someone has a job, even if it's the presser, or the job is on that floor. The refusal names them all, and the button stays.
 - Anyone else keeps their job and isn't warned, even if it cleans the surface or would dirty it.

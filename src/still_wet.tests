@@ -188,7 +188,7 @@ test "a press starts a surface drying again, and the button goes 30 minutes afte
     wait(10m)
     ken.click("Tub is still wet")
     expect is_drying_until(yuki, "Mon 9:55 AM") and standing(ken) == "Drying until Mon 9:55 AM"
-    expect signs(home).is_empty()
+    expect home.ken.send(Server.board.home()).all(room => room.keep_out is none)
     older = shown(home, "Bath")
     wait(15m)
     expect becomes_true(5s, () => standing(ken) == "Finished")
@@ -354,5 +354,103 @@ test "the button outlasts a change of the surface's name" with scenarios, test_t
     ken = page_of(home, home.ken, "Bath")
     ken.click("浴槽 is still wet")
     expect is_drying_until(ken, "Mon 9:46 AM")
+  })
+}
+
+// ## Screens that change as people look at them
+
+test "of two who press together one is told, and a press that's only late is accepted"
+    with scenarios, test_tabs {
+  set_time_limit(2m)
+  play(() => {
+    home = four_rooms()
+    do_job(home, home.yuki, "Wax", taking: 10m)
+    wait(50m)
+    (aki, ken) = (page_of(home, home.aki, "Hall"), page_of(home, home.ken, "Hall"))
+
+    // Their presses may cross, or Aki's may reach Ken's screen while his finger is on its way down.
+    if each(true, false) {
+      ken.set_network(:late_request(1s), only: "/_calls/work/mark_still_wet")
+      ken.click("Floor is still wet")
+      aki.click("Floor is still wet")
+      wait(2s)
+    } else {
+      aki.click("Floor is still wet")
+      wait(2s)
+      ken.click("Floor is still wet")
+    }
+
+    expect ken.is_visible(changed) and not aki.is_visible(changed)
+    expect is_drying_until(aki, "Mon 10:25 AM") and is_drying_until(ken, "Mon 10:25 AM")
+
+    // Now that he's been told, he can press again at once, or just as the time is running out.
+    if each(true, false) {
+      wait(24m + 50s)
+      ken.set_network(:late_request(20s), only: "/_calls/work/mark_still_wet")
+    }
+
+    ken.click("Floor is still wet")
+    wait(30s)
+    expect is_drying_until(ken, "Mon 10:40 AM")
+  })
+}
+
+test "a press that arrives two minutes after the end counts from then" with scenarios {
+  play(() => {
+    home = four_rooms()
+    do_job(home, home.yuki, "Wax", taking: 10m)
+    home.aki.send(press(shown(home, "Hall")))
+    seen = shown(home, "Hall")
+    wait(77m)
+    home.ken.send(press(seen))
+    expect "{shown(home, "Hall").value.until}".starts_with("2027-03-01T10:42:0")
+  })
+}
+
+test "a time that someone else gave a while ago doesn't stop a press of either button"
+    with scenarios, test_tabs {
+  play(() => {
+    home = four_rooms()
+    do_job(home, home.yuki, "Wax", taking: 10m)
+    (yuki, ken) = (page_of(home, home.yuki, "Hall"), page_of(home, home.ken, "Hall"))
+    ken.click("Floor is still wet")
+    wait(10s)
+    yuki.click("Floor is still wet")
+    expect is_drying_until(yuki, "Mon 10:40 AM")
+    yuki.click("Floor is still wet")
+    expect is_drying_until(yuki, "Mon 10:55 AM")
+
+    wait(10s)
+    ken.click("Floor is still wet")
+    expect is_drying_until(yuki, "Mon 11:10 AM")
+    wait(10s)
+    yuki.click("Floor is dry already")
+    expect buttons(yuki).is_empty()
+  })
+}
+
+test "a time that runs out just before a press hasn't changed" with scenarios, test_tabs {
+  play(() => {
+    home = four_rooms()
+    do_job(home, home.yuki, "Wax")
+    ken = page_of(home, home.ken, "Hall")
+    wait(60m + 1s)
+    expect ken.count(css(".keep-out")) == 0
+    ken.click("Floor is still wet")
+    expect is_drying_until(ken, "Mon 10:15 AM")
+  })
+}
+
+test "someone whose press is overtaken by Dry already is told, though the button has gone"
+    with scenarios, test_tabs {
+  play(() => {
+    home = four_rooms()
+    do_job(home, home.yuki, "Wax")
+    ken = page_of(home, home.ken, "Hall")
+    ken.set_network(:late_request(1s), only: "/_calls/work/mark_still_wet")
+    ken.click("Floor is still wet")
+    home.yuki.send(Server.work.mark_dry(shown(home, "Hall")))
+    wait(2s)
+    expect buttons(ken).is_empty() and ken.is_visible(said_dry)
   })
 }

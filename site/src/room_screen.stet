@@ -1,5 +1,5 @@
 // One room, with its jobs and its surfaces.
-import calls
+import calls { Seen }
 import icons { Icon }
 import ../../src/account
 import ../../src/board { SurfaceTile }
@@ -55,13 +55,25 @@ view SurfaceRow(surface: SurfaceTile, is_parent: Bool) {
 }
 
 view DryingButtons(name: Str, drying: Drying, can_end: Bool) {
-  live decision = calls.deciding_on(drying)
+  // Of two people who press together, the slower may be shown the other's time too late to read it,
+  // so a new time only counts as seen after a few seconds. Whoever has just pressed is looking for
+  // it, and this is none. `calls.deciding_on` would stop a press however long ago the time changed.
+  var noticed: Drying? = drying
+
+  task notice {
+    restart on drying, @noticed
+
+    await sleep(5s)
+    @noticed = drying
+  }
+
+  fn seen() -> Seen<Drying> { Seen.of(@noticed.take() else drying) }
 
   <div class="row drying-buttons">
     <button
       class="small"
       aria-label="{name} is still wet"
-      on.click={await Server.work.mark_still_wet(@decision.seen)}
+      on.click={await Server.work.mark_still_wet(seen())}
     >
       "Still wet"
     </button>
@@ -69,7 +81,7 @@ view DryingButtons(name: Str, drying: Drying, can_end: Bool) {
       <button
         class="small"
         aria-label="{name} is dry already"
-        on.click={await Server.work.mark_dry(@decision.seen)}
+        on.click={await Server.work.mark_dry(seen())}
       >
         "Dry already"
       </button>
