@@ -1,7 +1,8 @@
 // A family does things at random, and after each one the server has to agree with a slow, plain
 // model that's written from NOTES.md. At the end they finish whatever is left.
-import calls { Edit, ExportCall }
+import calls { Edit, ExportCall, Seen }
 import random
+import time
 import server/scenarios { TestClient, wait }
 import ../share/room_kind { RoomKind }
 import ../share/words { Label }
@@ -13,7 +14,7 @@ import ./main { play }
 import ./my_job
 import ./plan
 import ./rooms { RoomForm }
-import ./work
+import ./work { Drying }
 
 // Surfaces go by their names, and rooms by their place in `Model.rooms`.
 data ModelRoom { id: Text, name: Text, surfaces: List<Text>, floor: Text?, through: Int? = none }
@@ -35,8 +36,23 @@ data ModelJob {
   may_be_removed_by: Int? = none,  // its finder, until it's been taken
 }
 
-// Every drying time is an hour, and time only passes when the family rests for longer.
-data Model { rooms: List<ModelRoom>, jobs: List<ModelJob> = [], wet: List<Text> = [] }
+// Every job's drying time is an hour. Times are in minutes, and only pass when the family rests.
+data Model {
+  rooms: List<ModelRoom>,
+  jobs: List<ModelJob> = [],
+  now: Int = 0,
+  ends: Map<Text, Int> = Map(),  // each surface's last drying time, unless a parent ended it
+}
+
+fn Model.wet(self) -> List<Text> { @ends.keys().filter(surface => @now < @ends[surface]) }
+
+fn Model.has_button(self, surface: Str) -> Bool {
+  @ends.get(surface) is some(end) and @now < end + 30
+}
+
+fn Model.start_drying(edit self, surface: Str) {
+  @ends[surface] = max(@ends.get(surface) else 0, @now + 60)
+}
 
 fn Model.room_of(self, job: ModelJob) -> Int {
   @rooms.find_where(room => room.surfaces.has(job.cleans)) else panic("no such surface")
@@ -55,7 +71,7 @@ fn Model.would_close(self, job: ModelJob, room: Int) -> Bool {
 }
 
 fn Model.closes_by_drying(self, surface: Str, room: Int) -> Bool {
-  @wet.has(surface)
+  @wet().has(surface)
     and @rooms.find_where(it => it.floor == surface) is some(outer)
     and @is_in_or_behind(room, outer)
 }
@@ -65,12 +81,12 @@ fn Model.is_being_wetted(self, room: Int) -> Bool {
 }
 
 fn Model.is_closed(self, room: Int) -> Bool {
-  @is_being_wetted(room) or @wet.any(surface => @closes_by_drying(surface, room))
+  @is_being_wetted(room) or @wet().any(surface => @closes_by_drying(surface, room))
 }
 
 // Leaves out what the job itself closes.
 fn Model.is_in_closed_room(self, job: ModelJob) -> Bool {
-  @wet.any(surface => @closes_by_drying(surface, @room_of(job)))
+  @wet().any(surface => @closes_by_drying(surface, @room_of(job)))
     or @jobs.any(
       other => other.id != job.id
         and other.holder is not none
@@ -94,7 +110,7 @@ fn Model.is_finished(self, room: Int) -> Bool {
   jobs = @jobs.filter(job => @room_of(job) == room)
   not jobs.is_empty()
     and not jobs.any(job => @is_unfinished(job))
-    and not @rooms[room].surfaces.any(it => @wet.has(it) or @will_be_dirtied(it))
+    and not @rooms[room].surfaces.any(it => @wet().has(it) or @will_be_dirtied(it))
 }
 
 fn Model.leads_to(self, from: Str, to: Str) -> Bool {
@@ -108,7 +124,7 @@ fn Model.may_take(self, person: Int, job: ModelJob) -> Bool {
     and job.holder is none
     and not (person == child and job.needs_adult)
     and not @will_be_dirtied(job.cleans)
-    and not touched.any(surface => @wet.has(surface))
+    and not touched.any(surface => @wet().has(surface))
     and not @is_in_closed_room(job)
     and not @jobs.any(other => @would_shut_in(job, other))
     and not @jobs.any(
@@ -122,7 +138,7 @@ fn Model.count_waits(self, job: ModelJob) -> Int {
 
   touched = job.dirties + [job.cleans]
   dirt
-    + @wet.count(surface => touched.has(surface) or @closes_by_drying(surface, @room_of(job)))
+    + @wet().count(surface => touched.has(surface) or @closes_by_drying(surface, @room_of(job)))
     + @jobs.count(other => {
       other.holder is not none
         and (touched.has(other.cleans)
@@ -151,21 +167,39 @@ fn Model.finish(edit self, person: Int, at: Int) {
     finishers: finished.finishers + [person],
   }
 
-  if finished.dries { @wet.push(finished.cleans) }
+  if finished.dries { @start_drying(finished.cleans) }
 }
 
 // Returns false if that takes an answer, and there's none.
 fn Model.put_back(edit self, at: Int, is_wet: Bool?) -> Bool {
   if @jobs[at].dries {
     answer = is_wet else return false
-    if answer { @wet.push(@jobs[at].cleans) }
+    if answer { @start_drying(@jobs[at].cleans) }
   }
 
   @jobs[at].holder = none
   true
 }
 
-data Game { home: Home, people: List<TestClient>, model: Model }
+// Returns false if the press is refused.
+fn Model.say_still_wet(edit self, surface: Str, seen_end: Int) -> Bool {
+  if not @has_button(surface) or @ends[surface] != seen_end { return false }
+
+  var pressed = copy self
+  pressed.ends[surface] = if @now < seen_end { seen_end + 15 } else { @now + 15 }
+  if pressed.ends[surface] > @now + 24 * 60
+      or pressed.jobs.any(job => job.holder is not none and pressed.is_in_closed_room(job)) {
+    return false
+  }
+
+  @ends = pressed.ends
+  true
+}
+
+// A "Still wet" button as a screen once showed it, with the model's time for it then.
+data Button { surface: Text, drying: Drying, end: Int }
+
+data Game { home: Home, people: List<TestClient>, model: Model, buttons: List<Button> = [] }
 
 fn Game.is_accepted<T: Owned>(self, person: Int, call: ExportCall<T>) -> Bool {
   status = @people[person].post_call(call).status()
@@ -261,9 +295,46 @@ fn Game.try_to_lay_out(edit self, edit rng: random.Rng) {
   if is_changed { @model = changed }
 }
 
-fn Game.rest(edit self) {
-  wait(61m)
-  @model.wet.clear()
+fn Game.rest(edit self, minutes: Int = 61) {
+  wait(1m * minutes)
+  @model.now += minutes
+}
+
+// Checks each surface's time and button, and remembers the buttons that are new.
+fn Game.look_at_surfaces(edit self, person: Int) {
+  for room in copy @model.rooms {
+    for tile in @people[person].send(Server.board.inside(room.id)).surfaces {
+      if not room.surfaces.has(tile.name) { continue }
+      expect (tile.drying is not none) == @model.wet().has(tile.name)
+      expect (tile.can_lengthen is not none) == @model.has_button(tile.name)
+      drying = tile.can_lengthen else continue
+      end = @model.ends[tile.name]
+      expect (drying.until - scene_start()).ms() / 60_000 == end
+      button = Button { surface: tile.name, drying, end }
+      if not @buttons.has(button) { @buttons.push(button) }
+    }
+  }
+}
+
+fn scene_start() -> Moment {
+  time.parse("2027-03-01T09:00:00Z") else panic("that's a time")
+}
+
+// Presses one of the last few buttons to be shown, which may have changed or gone since.
+fn Game.try_a_button(edit self, edit rng: random.Rng) {
+  if @buttons.is_empty() { return }
+
+  Button { surface, drying, end } =
+    copy @buttons[@buttons.size - 1 - rng.below(min(@buttons.size, 3))]
+  person = rng.below(3)
+  if rng.below(4) > 0 {
+    is_accepted = @is_accepted(person, Server.work.mark_still_wet(Seen.of(drying)))
+    expect is_accepted == @model.say_still_wet(surface, end)
+  } else if @model.has_button(surface) {
+    is_accepted = @is_accepted(person, Server.work.mark_dry(Seen.of(drying)))
+    expect is_accepted == (person == parent and @model.ends[surface] == end)
+    if is_accepted { _ = @model.ends.swap_remove(surface) }
+  }
 }
 
 fn Game.compare(self, person: Int) {
@@ -343,6 +414,7 @@ fn Game.take_a_step(edit self, edit rng: random.Rng) {
 // Nothing is ever stuck, so one adult can always do the rest, with each job done at most once more.
 fn Game.finish_everything(edit self) {
   for person in 0..3 { @finish(person) }
+  while not @model.wet().is_empty() { @rest() }
   for _ in 0..@model.jobs.size {
     @rest()
     at = @model.jobs.find_where(job => @model.may_take(parent, job)) else break
@@ -392,6 +464,27 @@ test "so it does in a home whose rooms are behind one another, in ways that keep
     game.add_room("Porch", :outside, ["Railing", "Ground"])
     for _ in 0..180 {
       if rng.below(6) == 0 { game.try_to_lay_out(edit rng) }
+      game.take_a_step(edit rng)
+    }
+
+    game.finish_everything()
+  })
+}
+
+test "so it does when people say that surfaces are still wet, or dry already" with scenarios {
+  set_time_limit(3m)
+  var rng = random.new(each(1..=8))
+  play(() => {
+    var game = new_game()
+    game.add_room("Washitsu", :tatami, ["Shoji", "Tatami"])
+    for _ in 0..240 {
+      match rng.below(6) {
+        0..=1 => game.try_a_button(edit rng)
+        2 => game.rest([1, 14, 15, 30][rng.below(4)])
+        else => {}
+      }
+
+      game.look_at_surfaces(rng.below(3))
       game.take_a_step(edit rng)
     }
 
