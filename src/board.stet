@@ -78,6 +78,16 @@ export query inside(user: User, db: State, now: Now, room_id: Text) -> RoomInsid
     }
   }
 
+  claim if succeeds {
+    every id: Text {
+      (any it in result.surfaces { it.id == id }) == (db.surfaces.row(id)?.room_id == room_id)
+    }
+  }
+
+  claim if succeeds {
+    every it in result.surfaces { work.is_button_right(db, it.id, now, it.can_lengthen) }
+  }
+
   outlook = Outlook(db, user, now)
   surfaces = db.surfaces_in(room_id)
   jobs = outlook.schedule.jobs

@@ -8,6 +8,7 @@ import ./access
 import ./job { Version }
 import ./layout
 import ./state { Room, State, Surface }
+import ./valid
 
 // These are far more than a home has. They keep every screen quick.
 const max_rooms = 40
@@ -98,10 +99,13 @@ export mutation update(
 }
 
 pub fn refuse_shutting_in(db: State, user: User, now: Moment) {
+  claim succeeds == valid.has_nobody_shut_in(db, now)
+
   schedule = db.schedule(now)
   ids = schedule.shut_in()
   if ids.is_empty() { return }
 
+  proof valid.someone_is_shut_in(db, schedule, ids[0])
   viewer = access.viewer_for(db, user)
   sentences = ids.map(id => {
     job = schedule.jobs[id]

@@ -112,10 +112,10 @@ pub fn leaves_layout_alone(before: State, after: State) -> Bool {
   })
 }
 
-// Only "Still wet" gives a surface a new time and changes no job.
+// Only "Still wet" gives a surface a new time with no job being finished or put back.
 pub fn is_a_press(before: State, after: State) -> Bool {
-  after.jobs.all_changes(before.jobs, (_, _, _) => false)
-    and not after.surfaces.all_new_values(before.surfaces, it => it.dry_at, at => at is none)
+  not after.surfaces.all_new_values(before.surfaces, it => it.dry_at, at => at is none)
+    and before.all_jobs().all((id, job) => after.jobs.get(id)?.progress == job.progress)
 }
 
 fn just_taken(was: Job?, changed: Job?) -> Job? {

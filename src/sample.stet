@@ -36,6 +36,7 @@ export mutation load(_: Staff, edit db: State, edit tx: Tx) {
 // Adds the rooms and their surfaces, and returns the jobs for them.
 fn lay_out(edit db: State, edit tx: Tx) -> List<Details> {
   claim only_adds_places(old db, db)
+  claim if succeeds and layout.has_every_door(old db.rooms) { layout.has_every_door(db.rooms) }
   claim if succeeds {
     every details in result { has_surfaces(db, details) }
   }
@@ -43,18 +44,22 @@ fn lay_out(edit db: State, edit tx: Tx) -> List<Details> {
   spec before = db
   var room_ids = Map<Text, Text>()  // by name
   for room in sample_rooms {
-    invariant only_adds_places(before, db)
+    invariant only_adds_places(before, db) and every _, id in room_ids { db.rooms.has(id) }
+    invariant if layout.has_every_door(before.rooms) { layout.has_every_door(db.rooms) }
 
     room_ids[room.name] = tx.new_id()
     db.rooms.insert(room_ids[room.name], Room { name: room.name, kind: room.kind })
   }
 
+  spec bare_rooms = db.rooms
   var jobs = List<Details>()
   for room in sample_rooms {
     invariant only_adds_places(before, db) and every details in jobs { has_surfaces(db, details) }
+    invariant identical(db.rooms, bare_rooms)
 
     for sample in room.jobs {
       invariant only_adds_places(before, db) and every details in jobs { has_surfaces(db, details) }
+      invariant identical(db.rooms, bare_rooms)
 
       jobs.push(details_of(edit db, edit tx, room_ids, room.name, sample))
     }
@@ -62,6 +67,8 @@ fn lay_out(edit db: State, edit tx: Tx) -> List<Details> {
 
   for room in sample_rooms {
     invariant only_adds_places(before, db) and every details in jobs { has_surfaces(db, details) }
+    invariant every _, id in room_ids { db.rooms.has(id) }
+    invariant if layout.has_every_door(before.rooms) { layout.has_every_door(db.rooms) }
 
     id = room_ids[room.name]
     db.rooms.put(id, Room {
@@ -82,7 +89,7 @@ fn details_of(
   room: Str,
   sample: SampleJob,
 ) -> Details {
-  claim only_adds_places(old db, db)
+  claim only_adds_places(old db, db) and identical(db.rooms, old db.rooms)
   claim if succeeds { has_surfaces(db, result) }
 
   spec before = db
@@ -91,14 +98,14 @@ fn details_of(
   var dirties = List<Text>()
   for surface in sample.dirties {
     invariant only_adds_places(before, db) and db.surfaces.has(cleans)
-    invariant every id in dirties { db.surfaces.has(id) }
+    invariant identical(db.rooms, before.rooms) and every id in dirties { db.surfaces.has(id) }
 
     dirties.push(find_or_add_surface(edit db, edit tx, room_ids[room], surface))
   }
 
   for (other_room, surface) in sample.dirties_elsewhere {
     invariant only_adds_places(before, db) and db.surfaces.has(cleans)
-    invariant every id in dirties { db.surfaces.has(id) }
+    invariant identical(db.rooms, before.rooms) and every id in dirties { db.surfaces.has(id) }
 
     dirties.push(find_or_add_surface(edit db, edit tx, room_ids[other_room], surface))
   }
@@ -112,6 +119,7 @@ spec fn has_surfaces(db: State, details: Details) -> Bool {
 
 spec fn only_adds_places(before: State, after: State) -> Bool {
   identical(after, State { ..before, rooms: after.rooms, surfaces: after.surfaces })
+    and after.rooms.has_same_origin(before.rooms)
     and (every id: Text {
       if before.rooms.has(id) { after.rooms.has(id) }
     })

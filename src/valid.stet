@@ -3,6 +3,7 @@
 import ./layout
 import ./order
 import ./rooms
+import ./schedule { Schedule }
 import ./state { State }
 
 pub spec fn has_every_place(db: State) -> Bool {
@@ -54,6 +55,18 @@ spec fn is_wetting(db: State, job_id: Text, surface_id: Text) -> Bool {
     and job.progress is :held(_)
     and job.details.cleans == surface_id
     and job.details.drying_minutes > 0
+}
+
+pub proof fn someone_is_shut_in(db: State, schedule: Schedule, job_id: Text) {
+  require identical(schedule.rooms, db.rooms) and schedule.is_shut_in(job_id)
+  require every id: Text {
+    identical(schedule.jobs.get(id), db.jobs.row(id))
+      and identical(schedule.surfaces.get(id), db.surfaces.row(id))
+  }
+
+  claim not has_nobody_shut_in(db, schedule.now)
+
+  prove not has_dry_way_to(db, job_id, schedule.now)
 }
 
 // So it's true of a new home, and of one from before there were floors.

@@ -5,11 +5,13 @@ import server/jobs
 import ../share/words { Note }
 import ./access
 import ./job { Details, HandBack, Job, Turn, Version }
+import ./layout
 import ./offers
 import ./redo
 import ./rooms
 import ./schedule { Schedule }
 import ./state { database, State, time_to_notice }
+import ./valid
 
 export mutation start(user: User, edit db: State, edit tx: Tx, seen: Seen<Version>) {
   // A server that refused everyone would keep every rule, so this says that an offer is honored.
@@ -178,11 +180,47 @@ pub data Drying { surface_id: Text, until: Moment }
 
 // Returns the time that "Still wet" would go by, or none if the surface has no such button.
 pub fn time_to_lengthen(db: State, surface_id: Str, now: Moment) -> Drying? {
+  claim is_button_right(db, surface_id, now, result)
+
   until = try db.surfaces.get(surface_id)?.drying_end()
   if now < until + time_to_notice { Drying { surface_id, until } } else { none }
 }
 
+pub spec fn is_button_right(db: State, surface_id: Text, now: Moment, button: Drying?) -> Bool {
+  match saved_time(db, surface_id) {
+    some(until) if now < until + 30m => button == Drying { surface_id, until }
+    else => button is none
+  }
+}
+
+spec fn saved_time(db: State, surface_id: Text) -> Moment? {
+  db.surfaces.row(surface_id)?.dry_at else db.surfaces.row(surface_id)?.ran_out_at
+}
+
 export mutation mark_still_wet(user: User, edit db: State, edit tx: Tx, seen: Seen<Drying>) {
+  spec id = seen.value.surface_id
+  spec now = old tx.now
+  spec new_end = if now < ((old db).surfaces.row(id)?.dry_at else now) {
+    seen.value.until + 15m
+  } else {
+    now + 15m
+  }
+
+  spec is_fair = saved_time(old db, id) == seen.value.until
+    and now < seen.value.until + 30m
+    and new_end <= now + 24h
+
+  claim if succeeds { is_fair and db.surfaces.row(id)?.dry_at == new_end }
+  claim if is_fair and valid.has_nobody_shut_in(old db, now) {
+    succeeds == not is_someone_past(old db, id)
+  }
+
+  // No job changes, and so no score does.
+  claim if succeeds {
+    identical(db, State { ..old db, surfaces: db.surfaces })
+      and db.surfaces.differs_only_at((old db).surfaces, id)
+  }
+
   surface_id = seen.value.surface_id
   var surface = access.surface(db, surface_id)
   drying = time_to_lengthen(db, surface_id, tx.now)
@@ -202,6 +240,16 @@ export mutation mark_still_wet(user: User, edit db: State, edit tx: Tx, seen: Se
   rooms.refuse_shutting_in(db, user, tx.now)
 }
 
+// It's a floor, and someone has a job in its room or behind it.
+spec fn is_someone_past(db: State, floor_id: Text) -> Bool {
+  any id: Text {
+    db.jobs.row(id) is some(job)
+      and job.progress is :held(_)
+      and db.surfaces.row(job.details.cleans) is some(surface)
+      and layout.is_floor_on_way(db.rooms, floor_id, surface.room_id)
+  }
+}
+
 fn why_no_button(seen: Drying, now: Moment) -> Text {
   if now < seen.until + time_to_notice {
     "That drying time has changed since you saw it. A parent has said that it's dry already."
@@ -212,6 +260,8 @@ fn why_no_button(seen: Drying, now: Moment) -> Text {
 
 // This is final even if the time ran out while it was on its way.
 export mutation mark_dry(_: Staff, edit db: State, seen: Seen<Drying>) {
+  claim if succeeds { saved_time(db, seen.value.surface_id) is none }
+
   surface_id = seen.value.surface_id
   until = db.surfaces.get(surface_id)?.drying_end() else return
   seen.check_unchanged(
@@ -231,6 +281,11 @@ pub fn watch_drying() {
 }
 
 fn end_drying(edit db: State, edit tx: Tx, surface_id: Str) {
+  // A time that has only run out hasn't changed, and keeps its button.
+  claim if saved_time(old db, surface_id) is some(until) and old tx.now < until + 30m {
+    saved_time(db, surface_id) == until
+  }
+
   var surface = db.surfaces.get(surface_id) else return
   if surface.drying_end() is some(until) and until <= tx.now {
     surface.dry_at = none

@@ -67,6 +67,7 @@ view DryingButtons(name: Str, drying: Drying, can_end: Bool) {
     @noticed = drying
   }
 
+  // allow(unchecked-edit): `noticed` lags behind a refresh, until they've had time to read it.
   fn seen() -> Seen<Drying> { Seen.of(@noticed.take() else drying) }
 
   <div class="row drying-buttons">
