@@ -116,6 +116,22 @@ with new_server("corridor"):
     assert len(waiting) == 260 and max(len(card["waits"]) for card in waiting) == 40
     assert all(room["keep_out"] for room in timed("board/home"))
 
+    # The outermost floor is given 15 minutes at a time, until it would end over a day away.
+    def wet_floor():
+        return next(it["can_lengthen"] for it in call("board/inside", room_id=rooms[0])["surfaces"] if it.get("drying"))
+
+    for _ in range(91):
+        call("work/mark_still_wet", seen=wet_floor())
+    timed("work/mark_still_wet", seen=wet_floor())
+    try:
+        call("work/mark_still_wet", seen=wet_floor())
+        raise AssertionError("a drying time of over a day was accepted")
+    except urllib.error.HTTPError as refusal:
+        assert "24 hours" in json.load(refusal)["message"]
+    assert all(room["keep_out"] == {"drying": wet_floor()["until"]} for room in call("board/home"))
+
     was = call("rooms/one", id=rooms[20])["form"]
     timed("rooms/update", id=rooms[20], change={"was": was, "now": was | {"reached_through": None}})
     assert max(len(card["waits"]) for card in call("board/waiting")) == 20
+    timed("work/mark_dry", seen=wet_floor())
+    assert not call("board/home")[0].get("keep_out")
