@@ -25,3 +25,34 @@ I saw each of these. They're deliberate, or NOTES.md or README.md names them, bu
 5. **Someone who is working on a surface isn't told that it's still wet.** Tub's time runs out, and Aki takes another job on it. Ken's press is accepted, and Aki's screen shows no warning.
 6. **A screen that's up to date can have its first press refused.** Ken has Bath's page open while Aki takes Tub and hands it back. Ten minutes later Ken presses Take, and gets "That wasn't saved, because this has changed since you opened it." A second press works. "Take it back" and "Start the next year" are stopped the same way. "Still wet" is only stopped for 5 seconds, but those start when a hidden tab is shown again, so a press 2 seconds after that is refused if the time changed 20 minutes before.
 7. **A very tangled plan is slow to draw.** With 300 jobs in one room and 42,855 reasons to wait, the server sends 6 MB in 0.1 seconds, and Waiting took 6 seconds to open in a desktop Chromium. A real home is unlikely to get near that.
+
+## 2027-01-09, a second review, at fbdcc4d
+I found two bugs, both when a job is handed back a second time, and one of them loses what someone wrote. I found no panic, and no break of the numbered rules in NOTES.md. The examples use the same four rooms and people.
+
+### What I tried
+I looked where the review above didn't.
+- **The other rules in NOTES.md:** handing a job back several times, removing a job that was handed back or undone, removing a wet floor, and removing someone whose password was reset.
+- **The page, in Chromium:** Enter, Tab, wide digits and Japanese composition in a job's form, leaving that form with dirt chosen, two parents in one form, Plan's search, filter and sorting, markup and control characters in names, a 320 px screen in dark mode, and starting the next year or removing a room with 300 jobs.
+- **A home network, over plain HTTP:** copying a link, opening it where a parent is signed in, eight tabs, and being locked out or demoted with a screen open.
+- **The built server:** 135 people, a restart while ADMIN_NAME's account has a new link, a second server on the same data, data behind a symbolic link, and a journal that's damaged, missing or cut short. A cut one was refused after a clean stop. After a kill it started without its last changes, and said so in the log.
+- **Scenes:** the server's clock set forward and back, and a lost reply while a link is made or used.
+
+I didn't try `stet release`, the Dockerfile or out/backup.
+
+### Bugs
+1. **Handing a job back erases the note that's already on it.**
+   - *Input:* Ken takes Tub, and hands it back dry with the note "I poured bleach in. Do not use the acid cleaner!" Aki takes it, and hands it back dry, leaving the optional note empty. Yuki opens My job.
+   - *Right answer:* Tub still shows Ken's note. NOTES.md says "A note that's left with a handed-back job stays until the job is done", and it isn't done.
+   - *What it did:* Yuki was offered Tub with only "Aki handed this back." Ken's note was gone from Bath's page too, and Aki hadn't been told that it would go. It's also lost if the second hand-back is Ken's own.
+2. **A job that someone handed back is their first offer again, once another person hands it back too.**
+   - *Input:* The same two hand-backs. Ken then looks at My job.
+   - *Right answer:* Door comes first and Tub last, as they did after his own hand-back. The first test in NOTES.md for the first offer is "not one that this person handed back", and five other jobs are ready.
+   - *What it did:* "Next for you" was Tub, the job that he had just given up.
+
+### For the owner to decide
+I saw each of these. They could be meant, or NOTES.md names them, but they could hurt someone. The worst is first.
+
+1. **Enter saves a job on a half-typed surface.** Yuki lists a 60-minute job in Hall, types "Flo" in "Surface it cleans", sees Floor as the only suggestion, and presses Enter. The job is saved at once on a new surface, "Flo". When Aki finishes it, Ken is still offered Door, Mop and Jars across the wet floor. In the next field, "Surfaces it dirties", the same key picks the suggestion. This is an easy way into item 4 above. Should Enter pick it here too?
+2. **Of two parents who change a job's dirt, the later has to choose without seeing the other's change.** A job dirties Stove. Yuki adds Sink, while another edit adds Kitchen's Floor. Her form says only "This changed while you were editing", with "Keep mine" and "Use theirs". "Keep mine" drops Floor, which the form hadn't shown as chosen, and Mop is offered before the job is done. A clash over "Reached through" does name the other value. Should this one?
+3. **Removing a half-done job calls what it dirtied clean.** Door is done. Aki takes a discovery that dirties it, and hands that back. Yuki removes the discovery, and Door is done again. Should the parent be asked, if the job had been started?
+4. **Undoing a finish doesn't give back the jobs that it undid.** Aki finishes that discovery by mistake, and marks it as not done. Yuki removes it. Door stays "Dirtied again", and someone has to take it and finish it once more.
