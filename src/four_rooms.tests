@@ -4,7 +4,7 @@ import calls { Edit, ExportCall, Seen }
 import test_tabs { css }
 import server/scenarios { TestClient }
 import ../share/room_kind { RoomKind }
-import ../share/words { Label, Title }
+import ../share/words { Label, Note, Title }
 import ./account { signed_in }
 import ./cards { JobCard }
 import ./family { added }
@@ -84,6 +84,12 @@ pub fn FourRooms.start(self, who: TestClient, title: Str) {
 
 pub fn FourRooms.finish(self, who: TestClient, title: Str) {
   _ = who.send(Server.work.finish(@seen(title)))
+}
+
+// Has them take the job, and hand it back dry.
+pub fn FourRooms.give_up(self, who: TestClient, title: Str, note: Note = "") {
+  @start(who, title)
+  who.send(Server.work.hand_back(@seen(title), note, false))
 }
 
 // Has Yuki make the room's Floor its floor, or leave it with none.

@@ -1,0 +1,43 @@
+// A job may be handed back many times, by several people, before anyone finishes it.
+import calls { Seen }
+import test_tabs { BrowserTab, css }
+import server/scenarios { kill, start }
+import ./four_rooms { four_rooms }
+import ./main { play }
+import ./work
+
+fn notes(tab: BrowserTab) -> List<Text> { tab.texts(css(".note")) }
+
+test "every note stays until the job is finished" with scenarios, test_tabs {
+  play(() => {
+    home = four_rooms()
+    home.give_up(home.ken, "Tub", "I poured bleach in")
+    home.give_up(home.aki, "Tub")
+    home.give_up(home.ken, "Tub", "Rinsed once")
+    home.give_up(home.aki, "Tub")
+    home.give_up(home.ken, "Tub")
+    expected: List<Text> = [
+      "Ken handed this back: “I poured bleach in”",
+      "Aki handed this back.",
+      "Ken handed this back: “Rinsed once”",
+    ]
+
+    (tab, bath) = (home.yuki.open_tab("/"), "/rooms/{home.room_id("Bath")}")
+    expect tab.texts(css(".ticket h1")) == ["Tub"] and notes(tab) == expected
+    tab.visit(bath)
+    expect notes(tab) == expected
+
+    kill()
+    start([])
+    tab.reload()
+    expect notes(tab) == expected
+    tab.click("Take Tub")
+    tab.visit("/")
+    expect tab.is_visible("You're doing") and notes(tab) == expected
+
+    home.finish(home.yuki, "Tub")
+    home.yuki.send(Server.work.reopen(home.seen("Tub")))
+    tab.visit(bath)
+    expect tab.texts(css(".job .standing")) == ["Waiting"] and notes(tab) == []
+  })
+}
