@@ -45,6 +45,9 @@ spec fn is_fresh_or_gone(was: Job?, now: Job?) -> Bool {
   if now is some(fresh) {
     was is some(job)
       and fresh.progress is :open
+      and fresh.found_by is none
+      and fresh.handed_back is none
+      and fresh.done_before_by.is_empty()
       and identical(fresh.details, job.details)
       and fresh.revision > job.revision
   }

@@ -79,6 +79,26 @@ pub fn leaves_finished_work_alone(before: State, after: State, person_id: Str) -
   })
 }
 
+// A note may be a warning, so it's never erased or changed while it could still matter.
+pub fn keeps_hand_backs(before: State, after: State, is_parent: Bool) -> Bool {
+  after.jobs.all_changes(before.jobs, (_, was, changed) => {
+    (some(earlier), some(job)) = (was, changed) else return true
+    earlier.handed_back is none
+      or job.handed_back == earlier.handed_back
+      or job.progress is :done(_)
+      or (is_parent and is_new_year(after))
+  })
+}
+
+fn is_new_year(db: State) -> Bool {
+  db.all_jobs().all((_, job) => {
+    job.progress is :open
+      and job.found_by is none
+      and job.handed_back is none
+      and job.done_before_by.is_empty()
+  })
+}
+
 // The job that this person had in hand before the change, if it's now done.
 fn finished_by(before: State, after: State, person_id: Str) -> Details? {
   (id, job) = try before.job_held_by(person_id)

@@ -3,7 +3,7 @@
 import server/private_rows { Private }
 import server/saved_state
 import ../share/roles { parent_rank }
-import ./job { job, Progress, Turn }
+import ./job { HandBack, job, Progress, Turn }
 import ./state { Room, Surface, whole_family }
 
 // Yuki is a parent, Jiro is another adult, and Hana is a child. The hall has a job for its lamp,
@@ -30,6 +30,7 @@ table Rule | wording: Str {
   plan     | "only a parent changes the plan, apart from discoveries"
   turns    | "people take and finish jobs for themselves, one holder at a time"
   finished | "a finished job is only undone by its finisher, by a parent or by new dirt"
+  notes    | "a hand-back stays until its job is finished or the next year starts"
   waiting  | "a job is only taken once its surface is dry and will stay clean"
   ready    | "only a job that's ready is taken"
   layout   | "a change of layout, or a floor that's still wet, leaves nobody in a closed room"
@@ -572,4 +573,33 @@ test "a child never holds an adult's job" {
     "yuki",
     db => db.ages.remove("jiro"),
   )
+}
+
+const warning = HandBack { person_id: "hana", note: "Bleach" }
+
+fn State.set_notes(edit self, id: Str, progress: Progress, handed_back: HandBack?) {
+  @save_job(id, Job { ..(@jobs.get(id) else panic("no such job")), progress, handed_back })
+}
+
+test "a hand-back isn't erased or changed by a later one, but goes when the job is finished" {
+  (who, is_finished) = (each("yuki", "jiro"), each(false, true))
+  left = each(some(warning), none, some(HandBack { ..warning, note: "" }))
+  expect Rule.notes.allows_after(
+    db => {
+      db.set_notes("dust", held_by(who), warning)
+      db.set_notes("mop", :open, warning)
+    },
+    who,
+    db => db.set_notes("dust", if is_finished { done_by(who) } else { :open }, left),
+  ) == (is_finished or left == warning)
+}
+
+test "only a parent clears hand-backs, and only all of them at once" {
+  (who, cleared) = (each("yuki", "hana"), each(1, 2))
+  ids = ["dust", "mop"]
+  expect Rule.notes.allows_after(
+    db => for id in ids { db.set_notes(id, :open, warning) },
+    who,
+    db => for id in ids[..cleared] { db.set_notes(id, :open, none) },
+  ) == (who == "yuki" and cleared == 2)
 }

@@ -127,6 +127,12 @@ pub State is saved_state.Stored {
     )
     proved require kept_finished
 
+    kept_hand_backs = tx.keeps_rule(
+      "a hand-back stays until its job is finished or the next year starts",
+      rules.keeps_hand_backs(before, after, is_parent),
+    )
+    proved require kept_hand_backs
+
     kept_waiting = tx.keeps_rule(
       "a job is only taken once its surface is dry and will stay clean",
       rules.waits_for_its_surface(before, after, tx.now),
