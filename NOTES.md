@@ -44,6 +44,9 @@ A room is *behind* the one that it's reached through, and behind every room whic
 ### Dry already
 16. Only a parent cuts a drying time short, and no press of "Still wet" undoes that.
 
+### Handing back
+17. No hand-back erases or changes an earlier one's note. Each stays until the job is finished or the next year starts.
+
 ## Other rules that people will notice
 
 ### The home
@@ -78,7 +81,7 @@ A room is *behind* the one that it's reached through, and behind every room whic
 - If new work would dirty something that's already clean, the clean job has to be done again afterward, and so do any finished jobs that it would dirty in turn. If the new work is removed before it's done, they count as finished again.
 - If new work would dirty what someone is cleaning, they're warned. They may hand the job back, or finish it and have it redone later.
 - A job that's handed back or taken back is still to do, scores nothing, and undoes no other job. If it's then removed, what it dirtied counts as finished again.
-- A note that's left with a handed-back job stays until the job is done.
+- A job shows every note that it was handed back with, oldest first, each with its writer's name. Someone who left no note at all is named once, where they first handed it back. Marking a finished job as not done doesn't bring them back.
 - Someone who is locked out loses the job that they hold. Someone who is made a child loses it if it's an adult's.
 - After a reload, the page only warns that a change may not have been saved if its reply hadn't come.
 - A person's score counts each time that they finished a job, even if it was dirtied again. Marking it as not done, or removing it, takes that away.

@@ -22,7 +22,7 @@ pub data JobCard {
   found_by: Text?,
   status: Status,
   waits: List<Wait>,
-  handed_back: Remark?,
+  remarks: List<Remark>,
   was_dirtied_again: Bool,
   actions: List<Action>,  // what the viewer may do to it now
 }
@@ -30,7 +30,9 @@ pub data JobCard {
 // `to_redo` is a job that was done, but whose surface unfinished work would dirty.
 pub type Status = ready | waiting | held(Stamp) | done(Stamp) | to_redo(Stamp)
 pub data Stamp { name: Text, at: Moment }
-pub data Remark { name: Text, note: Text }
+
+// From someone who handed the job back. The note is none if they've never left one.
+pub data Remark { name: Text, note: Text? }
 
 pub type Wait = dirt(OtherJob) | wet(WetSurface, closes_room: Bool) | worker(OtherJob, Clash)
 
@@ -84,7 +86,7 @@ pub fn Outlook.card(self, id: Str) -> JobCard {
     found_by: job.found_by.map(person_id => @name_of(person_id)),
     status: @status(job),
     waits: @waits(job),
-    handed_back: job.handed_back.map(it => Remark { name: @name_of(it.person_id), note: it.note }),
+    remarks: @remarks(job),
     was_dirtied_again: job.progress is not :done(_) and not job.done_before_by.is_empty(),
     actions: Action.all.filter(action => @can(action, job)),
   }
@@ -131,6 +133,21 @@ fn Outlook.rooms_closed_by(self, job: Job) -> List<Text> {
   }
 
   ids.map(id => Text(all[id].name))
+}
+
+// Every note is shown. Someone who left none is named once, where they first handed it back.
+fn Outlook.remarks(self, job: Job) -> List<Remark> {
+  var named = Set.of(job.hand_backs.filter(it => it.has_note()).map(it => it.person_id))
+  var remarks = List<Remark>()
+  for it in job.hand_backs {
+    if it.has_note() {
+      remarks.push(Remark { name: @name_of(it.person_id), note: it.note })
+    } else if named.add(it.person_id) {
+      remarks.push(Remark { name: @name_of(it.person_id), note: none })
+    }
+  }
+
+  remarks
 }
 
 fn Outlook.stamp(self, turn: Turn) -> Stamp {

@@ -38,7 +38,7 @@ test "a floor that's handed back wet dries for the job's whole time" with scenar
     expect offered_to(ken).is_empty()
     wait(1m)
     expect offered_to(ken) == ["Buff", "Wax"]
-    expect ken.send(Server.my_job.get()).offers[1].card.handed_back?.note == "half done"
+    expect ken.send(Server.my_job.get()).offers[1].card.remarks.map(it => it.note) == ["half done"]
   })
 }
 

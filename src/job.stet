@@ -1,4 +1,5 @@
 // A job, as it's saved.
+import server/store
 import ../share/roles { Age }
 import ../share/words { Note, Title }
 
@@ -26,11 +27,13 @@ pub type Progress = open | held(Turn) | done(Turn)
 
 pub data HandBack { person_id: Text, note: Note }
 
+pub fn HandBack.has_note(self) -> Bool { not @note.is_blank() }
+
 pub data Job {
   details: Details,
   found_by: Text? = none,  // who added it, if it's a discovery
   progress: Progress = :open,
-  handed_back: HandBack? = none,
+  hand_backs: List<HandBack> = [],  // the oldest first, since it was last finished
 
   // Those who finished it before its surface was dirtied again. They keep the credit.
   done_before_by: List<Text> = [],
@@ -38,6 +41,33 @@ pub data Job {
   // This goes up with each change, so that a screen that's out of date can be noticed.
   revision: Int = 0,
 }
+
+pub Job is store.Row {
+  version = 2
+
+  fn upgrade(take old: JobV1) -> Job {
+    Job {
+      details: old.details,
+      found_by: old.found_by,
+      progress: old.progress,
+      hand_backs: if old.handed_back is some(last) { [last] } else { [] },
+      done_before_by: old.done_before_by,
+      revision: old.revision,
+    }
+  }
+}
+
+// A job as it was saved by releases that kept only its last hand-back.
+data JobV1 {
+  details: Details,
+  found_by: Text? = none,
+  progress: Progress = :open,
+  handed_back: HandBack? = none,
+  done_before_by: List<Text> = [],
+  revision: Int = 0,
+}
+
+pub JobV1 is store.Row
 
 // Says which job someone was looking at when they pressed a button, and how it stood then.
 pub data Version { key id: Text, revision: Int }

@@ -5,7 +5,7 @@ import random
 import time
 import server/scenarios { TestClient, wait }
 import ../share/room_kind { RoomKind }
-import ../share/words { Label }
+import ../share/words { Label, Note }
 import ./board
 import ./discoveries
 import ./family { added }
@@ -32,8 +32,9 @@ data ModelJob {
   needs_adult: Bool,
   holder: Int? = none,
   is_done: Bool = false,
-  finishers: List<Int> = [],       // If it's done, the last of these did it.
-  may_be_removed_by: Int? = none,  // its finder, until it's been taken
+  finishers: List<Int> = [],           // If it's done, the last of these did it.
+  may_be_removed_by: Int? = none,      // its finder, until it's been taken
+  hand_backs: List<(Int, Text)> = [],  // who, and their note
 }
 
 // Every job's drying time is an hour. Times are in minutes, and only pass when the family rests.
@@ -42,6 +43,10 @@ data Model {
   jobs: List<ModelJob> = [],
   now: Int = 0,
   ends: Map<Text, Int> = Map(),  // each surface's last drying time, unless a parent ended it
+}
+
+fn Model.job(self, id: Str) -> ModelJob {
+  @jobs.first_where(it => it.id == id) else panic("no such job")
 }
 
 fn Model.wet(self) -> List<Text> { @ends.keys().filter(surface => @now < @ends[surface]) }
@@ -148,10 +153,25 @@ fn Model.count_waits(self, job: ModelJob) -> Int {
 }
 
 fn Model.count_closed_off(self, id: Str) -> Int {
-  job = @jobs.first_where(it => it.id == id) else panic("no such job")
+  job = @job(id)
   @jobs.count(
     other => other.id != id and @is_unfinished(other) and @would_close(job, @room_of(other))
   )
+}
+
+// Each name that the job shows, with its note.
+fn ModelJob.remarks(self) -> List<(Text, Text?)> {
+  var shown = List<(Text, Text?)>()
+  for (person, note) in @hand_backs {
+    if note != "" {
+      shown.push((names[person], note))
+    } else if @hand_backs.all(it => it.0 != person or it.1 == "")
+        and not shown.has((names[person], none)) {
+      shown.push((names[person], none))
+    }
+  }
+
+  shown
 }
 
 fn Model.finish(edit self, person: Int, at: Int) {
@@ -165,6 +185,7 @@ fn Model.finish(edit self, person: Int, at: Int) {
     holder: none,
     is_done: true,
     finishers: finished.finishers + [person],
+    hand_backs: [],
   }
 
   if finished.dries { @start_drying(finished.cleans) }
@@ -239,11 +260,12 @@ fn Game.finish(edit self, person: Int) {
   @model.finish(person, at)
 }
 
-fn Game.try_to_hand_back(edit self, person: Int, is_wet: Bool?) {
+fn Game.try_to_hand_back(edit self, person: Int, note: Note, is_wet: Bool?) {
   at = @model.jobs.find_where(job => job.holder == person) else return
   seen = @home.seen(@model.jobs[at].id)
-  is_handed_back = @is_accepted(person, Server.work.hand_back(seen, "", is_wet))
+  is_handed_back = @is_accepted(person, Server.work.hand_back(seen, note, is_wet))
   expect is_handed_back == @model.put_back(at, is_wet)
+  if is_handed_back { @model.jobs[at].hand_backs.push((person, note)) }
 }
 
 fn Game.try_to_reopen(edit self, person: Int, at: Int) {
@@ -346,7 +368,7 @@ fn Game.compare(self, person: Int) {
 
   // Apart from what this person handed back, none is offered before one that closes off fewer.
   closed_off = mine.offers
-    .filter(offer => offer.card.handed_back?.name != names[person])
+    .filter(offer => not offer.card.remarks.any(it => it.name == names[person]))
     .map(offer => @model.count_closed_off(offer.card.id))
   expect closed_off == closed_off.sorted()
 
@@ -365,6 +387,10 @@ fn Game.compare(self, person: Int) {
       .filter(job => job.holder is none and @model.count_waits(job) > 0)
       .map(job => (job.id, @model.count_waits(job)))
       .sorted()
+
+  for card in mine.offers.map(offer => offer.card) + waiting {
+    expect card.remarks.map(it => (it.name, it.note)) == @model.job(card.id).remarks()
+  }
 
   for who, name in names {
     score = mine.helpers.first_where(it => it.name == name)?.done_count else 0
@@ -393,6 +419,11 @@ fn random_job(edit rng: random.Rng, home: [ModelRoom]) -> ModelJob {
   }
 }
 
+fn random_note(edit rng: random.Rng) -> Note {
+  notes: List<Note> = ["", "", "Too high", "No cloth"]
+  notes[rng.below(notes.size)]
+}
+
 fn random_answer(edit rng: random.Rng) -> Bool? { [none, some(false), some(true)][rng.below(3)] }
 
 fn Game.take_a_step(edit self, edit rng: random.Rng) {
@@ -401,7 +432,7 @@ fn Game.take_a_step(edit self, edit rng: random.Rng) {
     0..=1 => @discover(person, random_job(edit rng, @model.rooms))
     2..=10 => @try_to_take(person, rng.below(count))
     11..=15 => @finish(person)
-    16..=17 => @try_to_hand_back(person, random_answer(edit rng))
+    16..=17 => @try_to_hand_back(person, random_note(edit rng), random_answer(edit rng))
     18..=20 => @try_to_reopen(person, rng.below(count))
     21..=22 => @try_to_remove(person, rng.below(count))
     23..=24 => @try_to_take_back(person, rng.below(count), random_answer(edit rng))

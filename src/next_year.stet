@@ -46,7 +46,7 @@ spec fn is_fresh_or_gone(was: Job?, now: Job?) -> Bool {
     was is some(job)
       and fresh.progress is :open
       and fresh.found_by is none
-      and fresh.handed_back is none
+      and fresh.hand_backs.is_empty()
       and fresh.done_before_by.is_empty()
       and identical(fresh.details, job.details)
       and fresh.revision > job.revision

@@ -40,7 +40,7 @@ test "a floor is vacuumed before it's waxed, even if the waxing is an adult's jo
 
 test "a job goes last for the person who handed it back, and for nobody else" {
   who = each("ken", "hana")
-  returned = Job { ..job("lamp", ["floor"]), handed_back: HandBack { person_id: who, note: "" } }
+  returned = Job { ..job("lamp", ["floor"]), hand_backs: [HandBack { person_id: who, note: "" }] }
   expect offered([returned, job("floor"), job("door")])
     == if who == "ken" { ["2", "0"] } else { ["0", "2"] }
 }

@@ -41,7 +41,7 @@ spec fn is_reopened_if_spoiled(finished: Job, was: Job?, now: Job?) -> Bool {
       and reopened.progress is :open
       and identical(reopened.details, job.details)
       and reopened.found_by == job.found_by
-      and reopened.handed_back == job.handed_back
+      and reopened.hand_backs == job.hand_backs
       and reopened.done_before_by == job.done_before_by + [turn.person_id]
       and reopened.revision > job.revision
   } else {

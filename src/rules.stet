@@ -83,8 +83,8 @@ pub fn leaves_finished_work_alone(before: State, after: State, person_id: Str) -
 pub fn keeps_hand_backs(before: State, after: State, is_parent: Bool) -> Bool {
   after.jobs.all_changes(before.jobs, (_, was, changed) => {
     (some(earlier), some(job)) = (was, changed) else return true
-    earlier.handed_back is none
-      or job.handed_back == earlier.handed_back
+    count = earlier.hand_backs.size
+    (count <= job.hand_backs.size and job.hand_backs[..count] == earlier.hand_backs)
       or job.progress is :done(_)
       or (is_parent and is_new_year(after))
   })
@@ -94,7 +94,7 @@ fn is_new_year(db: State) -> Bool {
   db.all_jobs().all((_, job) => {
     job.progress is :open
       and job.found_by is none
-      and job.handed_back is none
+      and job.hand_backs.is_empty()
       and job.done_before_by.is_empty()
   })
 }

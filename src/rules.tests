@@ -577,29 +577,31 @@ test "a child never holds an adult's job" {
 
 const warning = HandBack { person_id: "hana", note: "Bleach" }
 
-fn State.set_notes(edit self, id: Str, progress: Progress, handed_back: HandBack?) {
-  @save_job(id, Job { ..(@jobs.get(id) else panic("no such job")), progress, handed_back })
+fn State.set_notes(edit self, id: Str, progress: Progress, hand_backs: List<HandBack>) {
+  @save_job(id, Job { ..(@jobs.get(id) else panic("no such job")), progress, hand_backs })
 }
 
 test "a hand-back isn't erased or changed by a later one, but goes when the job is finished" {
   (who, is_finished) = (each("yuki", "jiro"), each(false, true))
-  left = each(some(warning), none, some(HandBack { ..warning, note: "" }))
+  later = HandBack { person_id: who, note: "" }
+  left: List<HandBack> =
+    each([warning, later], [], [later], [later, warning], [HandBack { ..warning, note: "" }, later])
   expect Rule.notes.allows_after(
     db => {
-      db.set_notes("dust", held_by(who), warning)
-      db.set_notes("mop", :open, warning)
+      db.set_notes("dust", held_by(who), [warning])
+      db.set_notes("mop", :open, [warning])
     },
     who,
     db => db.set_notes("dust", if is_finished { done_by(who) } else { :open }, left),
-  ) == (is_finished or left == warning)
+  ) == (is_finished or left == [warning, later])
 }
 
 test "only a parent clears hand-backs, and only all of them at once" {
   (who, cleared) = (each("yuki", "hana"), each(1, 2))
   ids = ["dust", "mop"]
   expect Rule.notes.allows_after(
-    db => for id in ids { db.set_notes(id, :open, warning) },
+    db => for id in ids { db.set_notes(id, :open, [warning]) },
     who,
-    db => for id in ids[..cleared] { db.set_notes(id, :open, none) },
+    db => for id in ids[..cleared] { db.set_notes(id, :open, []) },
   ) == (who == "yuki" and cleared == 2)
 }

@@ -67,7 +67,7 @@ export mutation finish(user: User, edit db: State, edit tx: Tx, seen: Seen<Versi
   var job = access.job_to(:finish, db, access.viewer_for(db, user), seen)
   start_drying(edit db, job.details, tx.now)
   job.progress = :done(Turn { person_id: user.id, at: tx.now })
-  job.handed_back = none
+  job.hand_backs = []
   db.save_job(seen.value.id, job)
   redo.reopen_spoiled_by(edit db, job)
   Version { id: seen.value.id, revision: access.job(db, seen.value.id).revision }
@@ -97,11 +97,15 @@ export mutation hand_back(
   }
 
   claim if succeeds { is_put_back(old db, db, seen.value.id, is_wet, old tx.now) }
+  claim if succeeds {
+    hand_backs_of(db, seen.value.id)
+      == hand_backs_of(old db, seen.value.id) + [HandBack { person_id: user.id, note }]
+  }
 
   var job = access.job_to(:hand_back, db, access.viewer_for(db, user), seen)
   start_drying_if_wet(edit db, job.details, is_wet, tx.now)
   job.progress = :open
-  job.handed_back = HandBack { person_id: user.id, note }
+  job.hand_backs.push(HandBack { person_id: user.id, note })
   db.save_job(seen.value.id, job)
 }
 
@@ -148,6 +152,10 @@ spec fn is_current(db: State, seen: Seen<Version>) -> Bool {
 
 spec fn holds(db: State, person_id: Text, job_id: Text) -> Bool {
   db.jobs.row(job_id)?.progress is some(:held(turn)) and turn.person_id == person_id
+}
+
+spec fn hand_backs_of(db: State, job_id: Text) -> [HandBack] {
+  db.jobs.row(job_id)?.hand_backs else []
 }
 
 spec fn is_answered(db: State, job_id: Text, is_wet: Bool?) -> Bool {

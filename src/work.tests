@@ -249,10 +249,10 @@ test "a note from handing a job back lasts until it's done" with scenarios {
     home.start(home.yuki, id)
     home.yuki.send(Server.work.hand_back(home.seen(id), "No cloth", none))
     home.start(home.yuki, id)
-    expect home.yuki.send(Server.my_job.get()).in_hand?.handed_back?.note == "No cloth"
+    expect home.yuki.send(Server.my_job.get()).in_hand?.remarks.map(it => it.note) == ["No cloth"]
 
     finished = home.yuki.send(Server.work.finish(home.seen(id)))
     home.yuki.send(Server.work.reopen(Seen.of(finished)))
-    expect home.yuki.send(Server.my_job.get()).offers[0].card.handed_back is none
+    expect home.yuki.send(Server.my_job.get()).offers[0].card.remarks.is_empty()
   })
 }

@@ -65,13 +65,13 @@ pub view JobBadges(job: JobCard) {
   if job.was_dirtied_again { <span class="badge warning">"Dirtied again"</span> }
 }
 
-// What the person who listed a job wrote about it, and the person who handed it back.
+// What the person who listed a job wrote about it, and those who handed it back.
 pub view JobNotes(job: JobCard) {
   if not job.note.is_blank() { <p class="note">{job.note}</p> }
-  if job.handed_back is some(remark) {
+  for i, remark in job.remarks key i {
     <p class="note muted">
       "{remark.name} handed this back"
-      if remark.note.is_blank() { "." } else { ": “{remark.note}”" }
+      if remark.note is some(note) { ": “{note}”" } else { "." }
     </p>
   }
 }
