@@ -10,6 +10,7 @@ import test_tabs { css }
 import server/scenarios
 import ./account { signed_in }
 import ./four_rooms { FourRooms }
+import ./helpers { offered_to }
 import ./main
 
 const state_0: [u8] = embed "../test/earlier_home/state.0"
@@ -29,10 +30,11 @@ fn play_in_earlier_home(scene: fn(FourRooms)) {
   })
 }
 
-test "a note from an earlier release stays when another is added" with scenarios, test_tabs {
+test "a hand-back from an earlier release still counts when another is added" with scenarios, test_tabs {
   play_in_earlier_home(home => {
     home.give_up(home.aki, "Tub", "It smells")
     expect home.yuki.open_tab("/rooms/{home.room_id("Bath")}").texts(css(".note"))
       == ["Ken handed this back: “I poured bleach in”", "Aki handed this back: “It smells”"]
+    expect offered_to(home.ken).last() == "Tub"
   })
 }

@@ -3,7 +3,10 @@ import calls { Seen }
 import test_tabs { BrowserTab, css }
 import server/scenarios { kill, start }
 import ./four_rooms { four_rooms }
+import ./helpers { offered_to }
 import ./main { play }
+import ./next_year
+import ./plan
 import ./work
 
 fn notes(tab: BrowserTab) -> List<Text> { tab.texts(css(".note")) }
@@ -39,5 +42,28 @@ test "every note stays until the job is finished" with scenarios, test_tabs {
     home.yuki.send(Server.work.reopen(home.seen("Tub")))
     tab.visit(bath)
     expect tab.texts(css(".job .standing")) == ["Waiting"] and notes(tab) == []
+  })
+}
+
+test "a job goes last for everyone who handed it back, until the next year"
+    with scenarios, test_tabs {
+  play(() => {
+    home = four_rooms()
+    home.give_up(home.ken, "Tub", "Too slippery")
+    home.give_up(home.aki, "Tub")
+    for who in [home.ken, home.aki] {
+      expect offered_to(who) == ["Door", "Sink", "Jars", "Mop", "Wax", "Tub"]
+    }
+
+    home.start(home.ken, "Door")
+    home.yuki.send(Server.work.take_back(home.seen("Door"), none))
+    expect offered_to(home.ken)[0] == "Door"
+
+    versions = home.yuki.send(Server.plan.overview()).jobs.map(it => it.card.version)
+    home.yuki.send(Server.next_year.start(Seen.of(versions)))
+    for who in [home.yuki, home.aki, home.ken] {
+      tab = who.open_tab("/")
+      expect tab.texts(css(".ticket h1")) == ["Tub"] and notes(tab) == []
+    }
   })
 }
