@@ -366,11 +366,14 @@ fn Game.compare(self, person: Int) {
 
   expect not @model.jobs.any(job => job.holder is not none and @model.is_in_closed_room(job))
 
-  // Apart from what this person handed back, none is offered before one that closes off fewer.
-  closed_off = mine.offers
-    .filter(offer => not offer.card.remarks.any(it => it.name == names[person]))
-    .map(offer => @model.count_closed_off(offer.card.id))
-  expect closed_off == closed_off.sorted()
+  // What this person handed back goes last. Otherwise none is before one that closes off fewer.
+  ranks = mine.offers.map(
+    offer => (
+      @model.job(offer.card.id).hand_backs.any(it => it.0 == person),
+      @model.count_closed_off(offer.card.id),
+    )
+  )
+  expect ranks == ranks.sorted()
 
   left = @model.jobs.count(job => @model.is_unfinished(job))
   expect mine.job_count - mine.finished_count == left

@@ -54,6 +54,14 @@ export query get(user: User, db: State, now: Now) -> MyJob {
   // Nobody is sent onto a wet floor, or across one.
   claim succeeds and every offer in result.offers { valid.has_dry_way_to(db, offer.card.id, now) }
 
+  // A job that they handed back only comes first if they've handed back all that they could take.
+  claim succeeds
+    and if result.offers.first() is some(best) and offers.gave_up(at_now, user.id, best.card.id) {
+      every id: Text {
+        if offers.may_take(db, at_now, user.id, id) { offers.gave_up(at_now, user.id, id) }
+      }
+    }
+
   outlook = Outlook(db, user, now)
   schedule = outlook.schedule
   in_hand = db.job_held_by(user.id).map(((id, _)) => outlook.card(id))

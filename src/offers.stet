@@ -12,6 +12,11 @@ pub spec fn may_take(db: State, schedule: Schedule, person_id: Text, job_id: Tex
     and db.job_held_by(person_id) is none
 }
 
+// This person has handed the job back since it was last finished, whoever else has too.
+pub spec fn gave_up(schedule: Schedule, person_id: Text, job_id: Text) -> Bool {
+  schedule.jobs.get(job_id) is some(job) and any it in job.hand_backs { it.person_id == person_id }
+}
+
 // Returns the ids of the jobs that this person may take, with the best first.
 pub fn for_person(schedule: Schedule, person_id: Str, age: Age) -> List<Text> {
   claim every id: Text {
@@ -19,6 +24,12 @@ pub fn for_person(schedule: Schedule, person_id: Str, age: Age) -> List<Text> {
       == (schedule.jobs.get(id) is some(job)
         and schedule.is_ready(job)
         and (age is :adult or not job.details.needs_adult))
+  }
+
+  claim every i in 0..result.size {
+    every j in i..result.size {
+      if gave_up(schedule, person_id, result[i]) { gave_up(schedule, person_id, result[j]) }
+    }
   }
 
   suitable = schedule.jobs.keys()

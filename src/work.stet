@@ -119,6 +119,7 @@ export mutation take_back(
 ) {
   claim if succeeds { is_answered(old db, seen.value.id, is_wet) }
   claim if succeeds { is_put_back(old db, db, seen.value.id, is_wet, old tx.now) }
+  claim hand_backs_of(db, seen.value.id) == hand_backs_of(old db, seen.value.id)
 
   job = access.job_to(:take_back, db, access.viewer_for(db, User.of_staff(parent)), seen)
   start_drying_if_wet(edit db, job.details, is_wet, tx.now)
