@@ -46,6 +46,7 @@ A room is *behind* the one that it's reached through, and behind every room whic
 
 ### Handing back
 17. No hand-back erases or changes an earlier one's note. Each stays until the job is finished or the next year starts.
+18. A job that someone handed back is never their first offer while they could take one that they haven't.
 
 ## Other rules that people will notice
 
@@ -75,7 +76,7 @@ A room is *behind* the one that it's reached through, and behind every room whic
 ### Taking jobs
 - A person holds one job at a time. They can choose any ready job that suits them, and not only the first.
 - A job also waits while someone is cleaning its surface or one that it would dirty, and while one that it would dirty is drying.
-- The first job offered is chosen by these, in order: not one that this person handed back; the one that would close off the fewest other unfinished jobs, which is those in its room and behind it if it wets a floor, and otherwise none; not one that would wet a surface that has another job left which dries sooner; an adult's job, for an adult; the one that most jobs wait for directly; the one that dries longest; the one that was listed first.
+- The first job offered is chosen by these, in order: not one that this person has handed back since it was last finished or the year began, which leaves out one that was taken back from them; the one that would close off the fewest other unfinished jobs, which is those in its room and behind it if it wets a floor, and otherwise none; not one that would wet a surface that has another job left which dries sooner; an adult's job, for an adult; the one that most jobs wait for directly; the one that dries longest; the one that was listed first.
 - A waiting job says which room's floor is drying and until when, or who is doing which job and where. Each wet surface, and each person in the way, is listed once. A job that would dirty it is a separate reason, even if its holder is in the way too. A job that's waiting to be redone lists only the dirt.
 - A waiting job lists every reason, however many. If 300 jobs nearly all wait for each other, that's 40,000 lines, and the Waiting screen takes over 15 seconds to open.
 - If new work would dirty something that's already clean, the clean job has to be done again afterward, and so do any finished jobs that it would dirty in turn. If the new work is removed before it's done, they count as finished again.

@@ -30,7 +30,8 @@ fn play_in_earlier_home(scene: fn(FourRooms)) {
   })
 }
 
-test "a hand-back from an earlier release still counts when another is added" with scenarios, test_tabs {
+test "a hand-back from an earlier release still counts when another is added"
+    with scenarios, test_tabs {
   play_in_earlier_home(home => {
     home.give_up(home.aki, "Tub", "It smells")
     expect home.yuki.open_tab("/rooms/{home.room_id("Bath")}").texts(css(".note"))

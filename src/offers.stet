@@ -42,7 +42,7 @@ pub fn for_person(schedule: Schedule, person_id: Str, age: Age) -> List<Text> {
 fn rank(schedule: Schedule, id: Str, person_id: Str) -> (Bool, Int, Bool, Bool, Int, Int) {
   job = schedule.jobs[id]
   (
-    job.hand_backs.last()?.person_id == person_id,
+    job.hand_backs.any(it => it.person_id == person_id),
     closed_off_by(schedule, id),  // The family works its way out.
     would_wet_other_work(schedule, job),
     not job.details.needs_adult,  // An adult leaves the children the jobs that they can do.
