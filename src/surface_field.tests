@@ -1,0 +1,86 @@
+// A job on a half-typed surface waits for no dirt, and its drying closes no room. So Enter mustn't
+// save one while the field is suggesting the whole name.
+import test_tabs { BrowserTab, css }
+import server/scenarios
+import ./four_rooms { four_rooms, FourRooms }
+import ./helpers { offered_to }
+import ./main { play }
+import ./plan
+import ./rooms { NamedSurface }
+
+fn surfaces(home: FourRooms, room: Str) -> List<Text> {
+  home.form(room).surfaces.map(it => Text(it.name))
+}
+
+// The surface of each job that has this title.
+fn saved_on(home: FourRooms, title: Str) -> List<Text> {
+  jobs = home.yuki.send(Server.plan.overview()).jobs
+  jobs.filter(it => it.card.title == title).map(it => Text(it.card.place.surface))
+}
+
+fn type_and_enter(tab: BrowserTab, text: Str, label: Str = "Surface it cleans") {
+  tab.type(label, text)
+  tab.press("enter")
+}
+
+test "Enter picks Floor for Flo, and a second one saves the job" with scenarios, test_tabs {
+  play(() => {
+    home = four_rooms()
+    hall = home.room_id("Hall")
+    tab = home.yuki.open_tab("/plan/new?room={hall}")
+    tab.type("Job", "Polish")
+    tab.type("Minutes to dry afterward", "60")
+    type_and_enter(tab, "Flo")
+    expect saved_on(home, "Polish") == [] and tab.value("Surface it cleans") == "Floor"
+    tab.press("enter")
+    expect saved_on(home, "Polish") == ["Floor"]
+
+    home.start(home.aki, "Polish")
+    home.finish(home.aki, "Polish")
+    expect offered_to(home.ken) == ["Tub"]
+
+    phone = home.ken.open_tab("/found?room={hall}")
+    phone.type("What did you find?", "Stain")
+    type_and_enter(phone, "flo", "Where exactly?")
+    expect saved_on(home, "Stain") == [] and phone.value("Where exactly?") == "Floor"
+
+    tab.visit("/plan/jobs/{home.card("Door").id}")
+    type_and_enter(tab, "flo")
+    expect saved_on(home, "Door") == ["Door"] and tab.value("Surface it cleans") == "Floor"
+    expect surfaces(home, "Hall") == ["Door", "Shoe cupboard", "Floor"]
+  })
+}
+
+fn with_mirrors() -> FourRooms {
+  home = four_rooms()
+  _ = home.yuki.send(home.editing("Bath", form => {
+    form.surfaces.push(NamedSurface { id: "frame", name: "Mirror frame" })
+    form.surfaces.push(NamedSurface { id: "mirror", name: "Mirror" })
+  }))
+
+  home
+}
+
+test "Enter saves a whole name or a new one, and the button saves anything"
+    with scenarios, test_tabs {
+  play(() => {
+    home = with_mirrors()
+    tab = home.yuki.open_tab("/plan/new?room={home.room_id("Bath")}")
+    tab.type("Job", "Wipe")
+    type_and_enter(tab, "mirror")
+    expect saved_on(home, "Wipe") == ["Mirror"]
+
+    tab.type("Job", "Wipe")
+    type_and_enter(tab, "Mir")
+    expect saved_on(home, "Wipe") == ["Mirror"] and tab.value("Surface it cleans") == "Mirror frame"
+    tab.press("enter")
+
+    tab.type("Job", "Wipe")
+    type_and_enter(tab, "Fan")
+    tab.type("Job", "Wipe")
+    tab.type("Surface it cleans", "Mir")
+    tab.click("Add job")
+    expect saved_on(home, "Wipe") == ["Mirror", "Mirror frame", "Fan", "Mir"]
+    expect surfaces(home, "Bath")[4..] == ["Mirror frame", "Mirror", "Fan", "Mir"]
+  })
+}
