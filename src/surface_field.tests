@@ -1,5 +1,6 @@
 // A job on a half-typed surface waits for no dirt, and its drying closes no room. So Enter mustn't
 // save one while the field is suggesting the whole name.
+import random
 import test_tabs { BrowserTab, css }
 import server/scenarios
 import ./four_rooms { four_rooms, FourRooms }
@@ -82,5 +83,74 @@ test "Enter saves a whole name or a new one, and the button saves anything"
     tab.click("Add job")
     expect saved_on(home, "Wipe") == ["Mirror", "Mirror frame", "Fan", "Mir"]
     expect surfaces(home, "Bath")[4..] == ["Mirror frame", "Mirror", "Fan", "Mir"]
+  })
+}
+
+table Form | title_label: Str     | surface_label: Str {
+  listing  | "Job"                | "Surface it cleans"
+  editing  | "Job"                | "Surface it cleans"
+  finding  | "What did you find?" | "Where exactly?"
+}
+
+// Opens the form for a job in Bath.
+fn Form.open(self, home: FourRooms) -> BrowserTab {
+  match self {
+    :listing => home.yuki.open_tab("/plan/new?room={home.room_id("Bath")}")
+    :editing => home.yuki.open_tab("/plan/jobs/{home.card("Tub").id}")
+    :finding => home.ken.open_tab("/found?room={home.room_id("Bath")}")
+  }
+}
+
+type Spelling = lower | upper | wide
+
+fn Spelling.of(self, lower: Str) -> Text {
+  match self {
+    :lower => lower
+    :upper => Text(lower.upper_ascii())
+    :wide => lower.bytes
+      .map(c => if c == ' ' {
+        "\u{3000}"
+      } else {
+        "{Char.of(Int(c) + 0xfee0) else panic("a wide letter")}"
+      })
+      .join("")
+  }
+}
+
+// Any stretch of one of the names, which is often all of it, and now and then with a slip after it.
+fn random_part(edit rng: random.Rng, names: [Text]) -> Text {
+  name = names[rng.below(names.size)].lower_ascii()
+  from = rng.below(2) * rng.below(name.size)
+  to = name.size - rng.below(2) * rng.below(name.size - from)
+  "{name[from..to].trim()}{if rng.below(6) == 0 { "z" } else { "" }}"
+}
+
+test "on any form, Enter picks a suggestion for part of a name, and otherwise saves"
+    with scenarios, test_tabs {
+  set_time_limit(2m)
+  var rng = random.new(each(1..=40))
+  form = Form.all[rng.below(Form.all.size)]
+  play(() => {
+    home = with_mirrors()
+    names = surfaces(home, "Bath")
+    part = random_part(edit rng, names)
+    typed = Spelling.all[rng.below(Spelling.all.size)].of(part)
+    whole = names.first_where(it => it.lower_ascii() == part)
+    suggested = names.filter(it => part != "" and it.lower_ascii().contains(part))
+
+    tab = form.open(home)
+    tab.type(form.title_label, "Wipe")
+    tab.type(form.surface_label, typed)
+    if whole is none and not suggested.is_empty() {
+      expect tab.texts(css("[role=option]")) == suggested
+      chosen = rng.below(suggested.size)
+      for _ in 0..chosen { tab.press("down") }
+      tab.press("enter")
+      expect saved_on(home, "Wipe") == [] and tab.value(form.surface_label) == suggested[chosen]
+      expect surfaces(home, "Bath") == names
+    } else {
+      tab.press("enter")
+      expect saved_on(home, "Wipe") == if part == "" { [] } else { [whole else typed] }
+    }
   })
 }
