@@ -104,6 +104,7 @@ A room is *behind* the one that it's reached through, and behind every room whic
 ### Planning
 - A job can only be changed while it's still to do, and can't be removed while someone has it.
 - A surface that a job cleans is added to its room if the name is new, with no confirming. So a job on "床", or on "Floor" after that was renamed, gets a new surface, and doesn't wait for the dirt on the old one.
+- While the surface's field is suggesting surfaces for part of a name, Enter picks the first, or the one that the arrows chose, and saves nothing. It saves if the room has the typed name, or if nothing is suggested, as after Escape has closed the list.
 - A removed discovery leaves its surface, until a parent removes that, even into the next year. So anyone can use up a room's 30.
 - A child's discovery needs an adult until a parent changes it.
 - A loop is refused even if one of its jobs is finished, since that would have to be done again.

@@ -86,6 +86,20 @@ test "Enter saves a whole name or a new one, and the button saves anything"
   })
 }
 
+test "Enter completes a name that has lost a letter, unless Escape has closed the list"
+    with scenarios, test_tabs {
+  play(() => {
+    (home, is_closed) = (four_rooms(), each(false, true))
+    tab = home.yuki.open_tab("/plan/jobs/{home.card("Wax").id}")
+    tab.type("Surface it cleans", "Door")
+    tab.press("backspace")
+    if is_closed { tab.press("escape") }
+    tab.press("enter")
+    expect saved_on(home, "Wax") == if is_closed { ["Doo"] } else { ["Floor"] }
+    expect is_closed or tab.value("Surface it cleans") == "Door"
+  })
+}
+
 table Form | title_label: Str     | surface_label: Str {
   listing  | "Job"                | "Surface it cleans"
   editing  | "Job"                | "Surface it cleans"

@@ -2,7 +2,7 @@
 import editing { Draft }
 import text_search
 import widgets/combobox { Combobox, MultiSelect, Option }
-import ../../share/words { in_usual_width }
+import ../../share/words { in_usual_width, place_key }
 import ../../src/plan { JobForm }
 import ../../src/rooms { ListedRoom, NamedSurface, RoomForm }
 import ./layout { Field }
@@ -43,6 +43,10 @@ pub view JobFields(
 view SurfaceField(label: Str, edit job: Draft<JobForm>, names: [Text]) {
   live typed = Text(@job.surface.text())
 
+  // A job on a half-typed surface would wait for no dirt and close no room, so Enter completes it.
+  live key = place_key(@typed)
+  live is_new_name = @key != "" and not names.any(name => place_key(name) == @key)
+
   <div class="field">
     <label for="surface">{label}</label>
     <Combobox
@@ -51,6 +55,7 @@ view SurfaceField(label: Str, edit job: Draft<JobForm>, names: [Text]) {
       form-part={edit @job.surface}
       text={@typed}
       options={names.filter(name => names.has(@typed) or is_found(name, @typed))}
+      mode={if @is_new_name { :auto_highlight } else { :suggest }}
       no_options="This will be added to the room."
       on.input={editing.enter(edit @job.surface, value)}
       on.pick={editing.enter(edit @job.surface, value)}
