@@ -53,6 +53,7 @@ A room is *behind* the one that it's reached through, and behind every room whic
 ### The home
 - One server is one home.
 - The screens are in English. Names and jobs can be written in any language.
+- From 320 px up, any text within its limit fits every screen, with every button in view. A long word is broken across lines. Only Plan's table scrolls sideways, though a field of one line shows just as much as fits in it.
 - A room is finished even if a surface was dirtied and no job cleans it, once the dirtying is done. The plan warns the parent of such a surface.
 
 ### The layout

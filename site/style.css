@@ -15,7 +15,18 @@
   --waiting: light-dark(#d9d3c9, #4a453f);
 }
 
-.me { color: inherit; text-decoration: none; font-weight: 500 }
+/* Any text may be one long word, such as a web address. So it breaks wherever it has to, and
+   nothing that holds it keeps to one line. Plan's table scrolls instead. */
+body { overflow-wrap: anywhere }
+table { overflow-wrap: normal }
+.me, .badge, .list > li > div > *, [role="option"] { white-space: normal }
+.badge, [role="listbox"] { max-width: 100% }
+.badge, [role="option"] { height: auto }
+
+/* A name that has no room beside the rest gets a row of its own. */
+.shell > header { flex-wrap: wrap; height: auto; min-height: 3.25rem; padding-block: 0.375rem; row-gap: 0.25rem }
+.brand { flex: 100 1 8rem; max-width: max-content }
+.me { flex: 0 1 auto; flex-wrap: nowrap; min-width: 0; color: inherit; text-decoration: none; font-weight: 500 }
 
 .with-aside { display: grid; grid-template-columns: minmax(0, 1fr); gap: 2rem; align-items: start }
 @media (min-width: 56rem) {
@@ -39,7 +50,7 @@
 .sign-in-again[open] { display: grid; gap: 1rem }
 .sign-in-again > .row { order: -1 }
 .sign-in-again::backdrop { background: var(--background) }
-.link-text { padding: 0.75rem; overflow-wrap: anywhere; user-select: all }
+.link-text { padding: 0.75rem; user-select: all }
 
 /* ## Forms */
 .form-page { width: 100%; max-width: 38rem; margin-inline: auto; padding-inline: 1rem }
@@ -60,18 +71,16 @@
 .badge.for-adults { background: light-dark(#efe4f7, #3b2a4a); color: light-dark(#63318c, #dcbcf5) }
 .badges { --gap: 0.375rem }
 .badges:empty { display: none }
-.note { overflow-wrap: anywhere; white-space: pre-line }
+.note { white-space: pre-line }
 .fact, .waits li { display: flex; gap: 0.5rem; align-items: start; color: var(--muted-foreground) }
 .fact svg, .waits svg { flex: none; width: 1.1em; height: 1lh }
-.closes { overflow-wrap: anywhere }
-:is(.job, .other-offers) .closes { margin: 0; font-size: 0.9em; white-space: normal }
+:is(.job, .other-offers) .closes { margin: 0; font-size: 0.9em }
 .waits { display: grid; gap: 0.125rem; margin: 0; padding: 0; font-size: 0.9em }
 
 .jobs { display: grid; gap: 0.75rem; margin: 0; padding: 0; list-style: none }
 .jobs.in-columns { grid-template-columns: repeat(auto-fill, minmax(min(26rem, 100%), 1fr)) }
 .job { display: flex; gap: 0.75rem; align-items: start; padding: 1rem }
 .job > .stack { --gap: 0.375rem; flex: 1; min-width: 0 }
-.job h3 { overflow-wrap: anywhere }
 .job .about { --gap: 0 0.75rem; color: var(--muted-foreground); font-size: 0.9em }
 .job .about > :first-child { font-weight: 600 }
 .job-mark {
@@ -107,7 +116,7 @@
   color: #fff;
 }
 .ticket > header > svg { flex: none; width: clamp(2.5rem, 9vw, 5rem); height: auto; stroke-width: 1.1 }
-.ticket hgroup { display: grid; gap: 0.5rem; min-width: 0; overflow-wrap: anywhere }
+.ticket hgroup { display: grid; gap: 0.5rem; min-width: 0 }
 .ticket hgroup > * { margin: 0; color: inherit }
 .ticket h1 { font-size: clamp(1.75rem, 5vw, 2.5rem); line-height: 1.1 }
 .ticket .eyebrow { color: #ffe3b3; font-size: 0.8rem; font-weight: 700; letter-spacing: 0.12em; text-transform: uppercase }
@@ -121,7 +130,8 @@
 .other-offers > li { gap: 0.75rem }
 .other-offers > li > svg { width: 1.5rem; height: 1.5rem; color: var(--ready); stroke-width: 1.5 }
 .helpers > li, .relatives > li { gap: 0.75rem; align-items: center }
-.helpers small, .surfaces small { white-space: normal }
+.relatives > li { justify-content: end }
+.relatives > li > div { min-width: 4rem }
 .helpers:empty { display: none }
 
 /* ## A room */
@@ -161,16 +171,17 @@
 }
 .room:hover { background: var(--muted) }
 .room > svg { width: 2rem; height: 2rem; margin-bottom: 0.5rem; color: var(--ready); stroke-width: 1.5 }
-.room h2 { margin: 0; overflow-wrap: anywhere }
+.room h2 { margin: 0 }
 .room small { margin-bottom: 0.75rem; color: var(--muted-foreground) }
 .room.finished { background: light-dark(#fff3d6, #3a3220) }
 .room.closed { outline: 0.25rem solid var(--keep-out); outline-offset: -0.25rem }
 .room.closed:focus-visible { outline-style: dashed }
-.keep-out { max-width: none; padding: 0.75rem 1rem; border-radius: var(--radius); background: var(--keep-out); color: #fff; overflow-wrap: anywhere }
+.keep-out { max-width: none; padding: 0.75rem 1rem; border-radius: var(--radius); background: var(--keep-out); color: #fff }
 .keep-out svg { display: inline; width: 1.1em; height: 1.1em; margin-inline-end: 0.35em; vertical-align: -0.2em }
 .room .keep-out { margin: 0 -1rem 0.75rem; padding-block: 0.5rem; border-radius: 0; font-size: 0.85em }
 .room .keep-out strong { display: block; font-size: 1.2em }
-.marks { display: flex; gap: 2px; height: 0.5rem; margin-top: auto }
+/* With very many jobs, the gaps alone are wider than the room. */
+.marks { display: flex; gap: 2px; height: 0.5rem; margin-top: auto; overflow: hidden }
 .marks span { flex: 1; border-radius: 2px; background: var(--status) }
 .legend { justify-content: center; --gap: 0.5rem 1.25rem }
 
