@@ -1,9 +1,10 @@
 // A job on a second "Floor" wouldn't wait for the dirt on the first. So however a room's or a
 // surface's name is typed, it has to mean the same place.
 import calls { Edit }
-import test_tabs { css }
+import test_tabs { css, role }
 import server/scenarios
 import ./family { added }
+import ./four_rooms { four_rooms }
 import ./helpers { Home, new_hall, offered_to }
 import ./main { play }
 import ./discoveries
@@ -54,6 +55,64 @@ test "a job's form finds a surface that's typed in another width" with scenarios
       and not tab.is_visible("This will be added to the room.")
     tab.type("Surfaces it dirties", typed)
     expect tab.texts(css("[role=option]")) == ["Hall · {name}"]
+  })
+}
+
+test "a title or a name of one zero-width space is refused at its field" with scenarios, test_tabs {
+  play(() => {
+    home = four_rooms()
+    (hall, wax) = (home.room_id("Hall"), home.card("Wax").id)
+    (title, name) =
+      ("Say what the job is, in up to 80 characters.", "Enter a name of up to 40 characters.")
+    (page, field, button, message) = each(
+      ("/plan/new", "Job", "Add job", title),
+      ("/plan/new", "Surface it cleans", "Add job", name),
+      ("/plan/jobs/{wax}", "Job", "Save", title),
+      ("/plan/jobs/{wax}", "Surface it cleans", "Save", name),
+      ("/found", "What did you find?", "Add it", title),
+      ("/found", "Where exactly?", "Add it", name),
+      ("/rooms/new", "Name", "Add room", name),
+      ("/rooms/{hall}/edit", "Name", "Save", name),
+      ("/rooms/{hall}/edit", "Surface 2", "Save", name),
+    )
+    before = (home.yuki.send(Server.plan.overview()), home.yuki.send(Server.rooms.list()))
+
+    tab = home.yuki.open_tab(page)
+    for other in ["Job", "Surface it cleans", "What did you find?", "Where exactly?"] {
+      if tab.count(role(:field, other)) > 0 { tab.type(other, "Nook") }
+    }
+
+    tab.type(field, "\u{200b}")
+    tab.click(button)
+    expect tab.texts(css(".field-error")) == [message]
+      and tab.attribute(role(:field, field), "aria-invalid") == "true"
+    expect (home.yuki.send(Server.plan.overview()), home.yuki.send(Server.rooms.list())) == before
+  })
+}
+
+test "invisible characters and more spaces make no new place" with scenarios, test_tabs {
+  play(() => {
+    home = four_rooms()
+    expect home.yuki.send(Server.rooms.add("Hall\u{200b}", :other)) fails e
+      and e.message == "There's already a room with that name."
+
+    for typed in ["Floor\u{200b}", "Flo\u{ad}or", "Sink top", "Sink  top", "Sinktop"] {
+      home.list_job(typed, "Hall", typed)
+    }
+
+    expect home.yuki.send(Server.plan.overview()).jobs[6..].map(it => Text(it.card.place.surface))
+      == ["Floor", "Floor", "Sink top", "Sink top", "Sinktop"]
+    expect home.form("Hall").surfaces.size == 5
+  })
+}
+
+test "emoji and rare kanji are accepted, and shown as typed" with scenarios, test_tabs {
+  play(() => {
+    home = new_hall()
+    (title, surface) = each(("👨\u{200d}👩\u{200d}👧", "❤\u{fe0f}"), ("𠮷", "葛\u{e0100}"))
+    _ = home.list_job(title, surface)
+    tab = home.yuki.open_tab("/")
+    expect tab.texts(css(".ticket h1")) == [title] and tab.is_visible("Hall · {surface}")
   })
 }
 
