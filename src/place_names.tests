@@ -3,6 +3,7 @@
 import calls { Edit }
 import test_tabs { css, role }
 import server/scenarios
+import ../share/words { Label, Title }
 import ./family { added }
 import ./four_rooms { four_rooms }
 import ./helpers { Home, new_hall, offered_to }
@@ -122,7 +123,7 @@ table Letter | spellings: [Str] {
   f          | ["f", "F", "ｆ", "Ｆ"]
   one        | ["1", "１"]
   circled    | ["①"]
-  space      | [" ", "\u{3000}"]
+  space      | [" ", "\u{3000}", "  ", "\u{a0}", " \u{3000}", "\t"]
   ka         | ["カ", "ｶ"]
   ga         | ["ガ", "ｶﾞ", "カ\u{3099}"]
   hiragana   | ["か"]
@@ -132,10 +133,33 @@ table Letter | spellings: [Str] {
   floor      | ["床"]
 }
 
-data Keystroke { letter: Letter, first_way: u8, second_way: u8 }
+// Characters that come along with pasted text, and that nobody can see.
+table Unseen           | text: Str {
+  zero_width_space     | "\u{200b}"
+  soft_hyphen          | "\u{ad}"
+  joiner               | "\u{200d}"
+  word_joiner          | "\u{2060}"
+  byte_order_mark      | "\u{feff}"
+  direction_mark       | "\u{200e}"
+  direction_isolate    | "\u{2066}"
+  emoji_selector       | "\u{fe0f}"
+  kanji_selector       | "\u{e0100}"
+  tag                  | "\u{e0061}"
+  hangul_filler        | "\u{3164}"
+  narrow_hangul_filler | "\u{ffa0}"
+  control              | "\u{1}"
+  delete               | "\u{7f}"
+  annotation_anchor    | "\u{fff9}"
+  lost_picture         | "\u{fffc}"
+}
+
+// A way of spelling a letter, and what's pasted after it.
+data Way { spelling: u8, unseen: Unseen? }
+data Keystroke { letter: Letter, first_way: Way, second_way: Way }
 type Keystrokes = List<Keystroke> where it.size <= 6
 
 fn Letter.spelled(self, way: u8) -> Text { @spellings[way % @spellings.size] }
+fn Letter.typed(self, way: Way) -> Text { "{@spelled(way.spelling)}{way.unseen?.text else ""}" }
 
 // Every way of giving a room or a surface its name.
 type Naming = listing | editing | finding | new_surface | renamed_surface | new_room | renamed_room
@@ -162,16 +186,16 @@ fn is_second_place(home: Home, naming: Naming, name: Text) -> Bool {
   yuki.post_call(Server.rooms.update(home.room_id, Edit.of(was, room))).status() == 200
 }
 
-test "two names are one place just if they differ only in width or case, wherever they're given" (
+test "two names are one place just if they differ only in width, case, spacing or what's unseen" (
   keystrokes: Keystrokes,
   first_end: Letter,
   other_end: Letter?,
 ) with scenarios {
   set_time_limit(2m)
   second_end = other_end else first_end
-  first = "({keystrokes.map(it => it.letter.spelled(it.first_way)).join("")}{first_end.spelled(0)})"
+  first = "({keystrokes.map(it => it.letter.typed(it.first_way)).join("")}{first_end.spelled(0)})"
   second =
-    "({keystrokes.map(it => it.letter.spelled(it.second_way)).join("")}{second_end.spelled(1)})"
+    "({keystrokes.map(it => it.letter.typed(it.second_way)).join("")}{second_end.spelled(1)})"
   play(() => {
     yuki = new_hall().yuki
     for naming in Naming.all {
@@ -179,6 +203,45 @@ test "two names are one place just if they differ only in width or case, whereve
       _ = home.list_job("Wipe", "{naming.name} {first}")
       _ = yuki.send(Server.rooms.add("{naming.name} {first}", :other))
       expect is_second_place(home, naming, "{naming.name} {second}") == (first_end != second_end)
+    }
+  })
+}
+
+type Gap = space | wide_space | empty_braille_cell | unseen(Unseen)
+type Gaps = List<Gap> where 1 <= it.size <= 4
+
+table Gap.text(self) -> Str {
+  :space              => " "
+  :wide_space         => "\u{3000}"
+  :empty_braille_cell => "\u{2800}"
+  :unseen(it)         => it.text
+}
+
+test "a title or a name is accepted just if some of it can be seen, wherever it's given" (
+  gaps: Gaps,
+  is_seen: Bool,
+) with scenarios {
+  set_time_limit(2m)
+  blank = gaps.map(it => Text(it.text())).join("")
+  text = if is_seen { "{blank}床{blank}" } else { blank }
+
+  // Plain spaces don't even fit the types.
+  (title, name) = (Title.of(text) else return, Label.of(text) else return)
+  play(() => {
+    home = new_hall()
+    (yuki, mop) = (home.yuki, home.form("Mop", "Floor"))
+    status = if is_seen { 200 } else { 400 }
+    for form in [home.form(title, "Floor"), home.form("Mop", name)] {
+      change = Server.plan.update(home.list_job("Mop", "Floor"), Edit.of(mop, form))
+      expect yuki.post_call(change).status() == status
+      expect yuki.post_call(Server.plan.add(form)).status() == status
+      expect yuki.post_call(Server.discoveries.add(form)).status() == status
+    }
+
+    for naming in [Naming.new_surface, :renamed_surface, :new_room, :renamed_room] {
+      room = Home { yuki: copy yuki, room_id: yuki.send(Server.rooms.add(naming.name, :other)) }
+      expect is_second_place(room, naming, if is_seen { "{text}{Int(naming)}" } else { text })
+        == is_seen
     }
   })
 }
