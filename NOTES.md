@@ -83,7 +83,7 @@ A room is *behind* the one that it's reached through, and behind every room whic
 - If new work would dirty something that's already clean, the clean job has to be done again afterward, and so do any finished jobs that it would dirty in turn. If the new work is removed before it's done, they count as finished again.
 - If new work would dirty what someone is cleaning, they're warned. They may hand the job back, or finish it and have it redone later.
 - A job that's handed back or taken back is still to do, scores nothing, and undoes no other job. If it's then removed, what it dirtied counts as finished again.
-- A job shows every note that it was handed back with, oldest first, each with its writer's name. Someone who left no note at all is named once, where they first handed it back. Marking a finished job as not done doesn't bring them back.
+- A job shows every note that it was handed back with, oldest first, each with its writer's name. Someone who left no note at all, or none with anything visible, is named once, where they first handed it back. Marking a finished job as not done doesn't bring them back.
 - Someone who is locked out loses the job that they hold. Someone who is made a child loses it if it's an adult's.
 - After a reload, the page only warns that a change may not have been saved if its reply hadn't come.
 - A person's score counts each time that they finished a job, even if it was dirtied again. Marking it as not done, or removing it, takes that away.
@@ -109,8 +109,10 @@ A room is *behind* the one that it's reached through, and behind every room whic
 - A removed discovery leaves its surface, until a parent removes that, even into the next year. So anyone can use up a room's 30.
 - A child's discovery needs an adult until a parent changes it.
 - A loop is refused even if one of its jobs is finished, since that would have to be done again.
-- Names of rooms, and of a room's surfaces, are the same if they differ only in width or case, as "Ｆｌｏｏｒ" and "floor" do, or "トイレ" and "ﾄｲﾚ". "①" and "1" aren't, and nor are hiragana and katakana.
+- Names of rooms, and of a room's surfaces, are the same if they differ only in width or case, as "Ｆｌｏｏｒ" and "floor" do, or "トイレ" and "ﾄｲﾚ". So are those that differ only in invisible characters, or in the spaces between their words. "①" and "1" aren't, and nor are "Sinktop" and "Sink top", or hiragana and katakana.
+- The invisible characters include those that join emoji, or choose the form of an emoji or a kanji. So "❤️" and "❤" are one name, which is shown as it was first typed.
 - A home that already has such a pair keeps both, with their jobs. A name that's typed exactly as one of them, or differs from it only in case, means that one, and any other spelling means the older. Either can be kept as it is, or renamed to a name that's free.
+- A title, or a name of a room or surface, that has nothing visible is refused as an empty one is. One that a home already has can be kept through an edit, but no other job can be put on a surface with such a name.
 - The surfaces that a job dirties are chosen from a list. A job isn't saved while a name is typed there but not chosen.
 - A surface can't be removed while a job cleans or dirties it. Removing a room removes its jobs, unless someone has one, or another room's job dirties that room.
 - A home has up to 40 rooms, 30 surfaces in each, and 300 jobs. A job dirties up to 20 surfaces.

@@ -15,14 +15,44 @@ pub type Note = Text where it.char_count() <= 300, "Keep the note to 300 charact
 // A Japanese keyboard types a wide space, which `is_blank` would take for a letter.
 fn has_words(text: Str) -> Bool { not unicode.trim(text).is_empty() }
 
+// A Title or a Label may still look blank, since an earlier release saved such ones. So the server
+// tests each that's new or changed, and refuses it in the words that an empty one gets.
+pub fn looks_blank(text: Str) -> Bool { not has_words(as_seen(text)) }
+
+pub const blank_title = "Say what the job is, in up to 80 characters."
+pub const blank_label = "Enter a name of up to 40 characters."
+
+// Leaves out the characters that show nothing. Braille's empty cell shows as a space.
+fn as_seen(text: Str) -> Text {
+  var seen = ""
+  for letter in text.chars {
+    if letter.is_space() or letter is '\u{2800}' {
+      seen.push(' ')
+    } else if not is_invisible(letter) {
+      seen.push_char(letter)
+    }
+  }
+
+  seen
+}
+
+// The last are the marks around a copied reading aid, and what's left of a copied picture.
+fn is_invisible(letter: Char) -> Bool {
+  unicode.is_default_ignorable(letter)
+    or unicode.category(letter) is :control
+    or letter is '\u{fff9}'..='\u{fffc}'
+}
+
 // An account's name has only plain spaces, and none at its ends.
 pub fn tidy_name(name: Str) -> Text { unicode.trim(name).replace("\u{3000}", " ") }
 
 // Rooms, or a room's surfaces, have the same name if they have the same key.
-pub fn place_key(name: Str) -> Text { unicode.name_key(in_usual_width(name)) }
+pub fn place_key(name: Str) -> Text {
+  unicode.name_key(unicode.words(in_usual_width(as_seen(name))).join(" "))
+}
 
 // Makes "Ｆ" an "F", and "ｶﾞ" a "ガ". NFKC of the whole text would also make "①" a "1".
-pub fn in_usual_width(text: Str) -> Text {
+fn in_usual_width(text: Str) -> Text {
   var usual = ""
   for letter in text.chars {
     if has_other_width(letter) {
@@ -43,3 +73,5 @@ fn has_other_width(letter: Char) -> Bool {
 
 expect not has_words(each("", "  ", "\u{3000}")) and has_words("台所")
 expect place_key("Floor") == place_key(" floor ") and place_key("Floor") != place_key("Floors")
+expect place_key("Sink \u{200b} top") == place_key("Sink top")
+expect place_key("カ\u{200b}\u{3099}") == place_key("ガ")

@@ -45,6 +45,14 @@ test "every note stays until the job is finished" with scenarios, test_tabs {
   })
 }
 
+test "a note with nothing visible counts as none" with scenarios, test_tabs {
+  play(() => {
+    home = four_rooms()
+    for note in ["\u{200b}", "\u{3000}", ""] { home.give_up(home.ken, "Tub", note) }
+    expect notes(home.yuki.open_tab("/")) == ["Ken handed this back."]
+  })
+}
+
 test "a job goes last for everyone who handed it back, until the next year"
     with scenarios, test_tabs {
   play(() => {

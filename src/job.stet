@@ -1,7 +1,7 @@
 // A job, as it's saved.
 import server/store
 import ../share/roles { Age }
-import ../share/words { Note, Title }
+import ../share/words { looks_blank, Note, Title }
 
 pub type DryingMinutes = Int
   where 0 <= it <= 1_440, "Enter from 0 to 1,440 minutes, which is a day."
@@ -27,7 +27,7 @@ pub type Progress = open | held(Turn) | done(Turn)
 
 pub data HandBack { person_id: Text, note: Note }
 
-pub fn HandBack.has_note(self) -> Bool { not @note.is_blank() }
+pub fn HandBack.has_note(self) -> Bool { not looks_blank(@note) }
 
 pub data Job {
   details: Details,

@@ -45,12 +45,17 @@ test "a room's name is taken in any width" with scenarios {
   })
 }
 
-test "a job's form finds a surface that's typed in another width" with scenarios, test_tabs {
+test "a job's form finds a surface that's spelled another way" with scenarios, test_tabs {
   play(() => {
     home = new_hall()
     _ = home.list_job("Wash", "ガラス")
     tab = home.yuki.open_tab("/plan/new")
-    (typed, name) = each(("ｶﾞﾗｽ", "ガラス"), ("ｆｌｏｏｒ", "Floor"))
+    (typed, name) = each(
+      ("ｶﾞﾗｽ", "ガラス"),
+      ("ｆｌｏｏｒ", "Floor"),
+      ("Flo\u{ad}or\u{200b}", "Floor"),
+      ("Shoe  cupboard", "Shoe cupboard"),
+    )
     tab.type("Surface it cleans", typed)
     expect tab.texts(css("[role=option]")) == [name]
       and not tab.is_visible("This will be added to the room.")

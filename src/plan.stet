@@ -1,7 +1,7 @@
 // How a parent lists the jobs.
 import calls { Edit, Seen }
 import server/backend { Now, Staff, Tx, User }
-import ../share/words { Label, Note, Title }
+import ../share/words { blank_label, blank_title, Label, looks_blank, Note, Title }
 import ./access
 import ./cards { JobCard, Outlook }
 import ./job { Details, Dirtied, DryingMinutes, Job, Version }
@@ -104,8 +104,8 @@ export mutation update(
 
   var saved = access.job(db, id)
   access.permit(:change, db, access.viewer_for(db, User.of_staff(parent)), saved)
-  form = change.over(form_for(db, saved.details))
-  saved.details = details_from(edit db, edit tx, form)
+  was = form_for(db, saved.details)
+  saved.details = details_from(edit db, edit tx, change.over(was), was: was)
   db.save_job(id, saved)
   refuse_loop(db, id)
   form_for(db, saved.details)
@@ -139,8 +139,14 @@ fn refuse_loop(db: State, changed_id: Str) {
   )
 }
 
-pub fn details_from(edit db: State, edit tx: Tx, form: JobForm) -> Details {
+// `was` is the job that's being edited. It may keep a blank that an earlier release saved.
+pub fn details_from(edit db: State, edit tx: Tx, form: JobForm, was: JobForm? = none) -> Details {
   JobForm { title, note, room_id, surface, dirties, drying_minutes, needs_adult } = form
+  if looks_blank(title) and was?.title != title { fail calls.invalid(blank_title, field: "title") }
+  if looks_blank(surface) and (was?.room_id != room_id or was?.surface != surface) {
+    fail calls.invalid(blank_label, field: "surface")
+  }
+
   cleans = rooms.find_or_add_surface(edit db, edit tx, room_id, surface)
   if not dirties.all(id => db.surfaces.has(id)) {
     fail calls.invalid("One of the surfaces that it dirties has been removed. Choose them again.")

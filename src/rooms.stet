@@ -3,7 +3,7 @@ import calls { Edit, Seen }
 import unicode
 import server/backend { Staff, Tx, User }
 import ../share/room_kind { RoomKind }
-import ../share/words { Label, place_key }
+import ../share/words { blank_label, Label, looks_blank, place_key }
 import ./access
 import ./job { Version }
 import ./layout
@@ -88,7 +88,7 @@ export mutation update(
 ) -> RoomForm {
   saved = listed(db, id).form
   form = change.over(saved)
-  check_names_differ(form.surfaces, saved.surfaces)
+  check_surface_names(form.surfaces, saved.surfaces)
   var room = Room { name: form.name, kind: form.kind, reached_through: form.reached_through }
   save_room(edit db, id, room)
   room.floor_id = refit(edit db, edit tx, id, form)
@@ -244,24 +244,32 @@ spec fn only_loses_free_jobs(before: State, after: State) -> Bool {
   }
 }
 
-// An earlier release told names apart by their width, so a home may have two that are now the same.
-// Those stay, and so this and `check_names_differ` only test a name that's new or changed.
+// An earlier release may have saved a name that looks blank, or two that are now the same. Those
+// stay, and so this and `check_surface_names` only test a name that's new or changed.
 fn save_room(edit db: State, id: Str, room: Room) {
-  key = place_key(room.name)
-  if db.rooms.get(id)?.name != room.name
-      and db.rooms.all()
+  if db.rooms.get(id)?.name != room.name {
+    if looks_blank(room.name) { fail calls.invalid(blank_label, field: "name") }
+
+    key = place_key(room.name)
+    if db.rooms.all()
         .to_map()
         .any((other_id, other) => other_id != id and place_key(other.name) == key) {
-    fail calls.invalid("There's already a room with that name.", field: "name")
+      fail calls.invalid("There's already a room with that name.", field: "name")
+    }
   }
 
   db.rooms.put(id, room)
 }
 
-fn check_names_differ(surfaces: [NamedSurface], saved: [NamedSurface]) {
+fn check_surface_names(surfaces: [NamedSurface], saved: [NamedSurface]) {
   var keys = Set.of(saved.filter(it => surfaces.has(it)).map(it => place_key(it.name)))
-  for surface in surfaces {
-    if not saved.has(surface) and not keys.add(place_key(surface.name)) {
+  for at, surface in surfaces {
+    if saved.has(surface) { continue }
+    if looks_blank(surface.name) {
+      fail calls.invalid(blank_label, field: "surfaces[{at}].name")
+    }
+
+    if not keys.add(place_key(surface.name)) {
       fail calls.invalid("“{surface.name}” is listed twice.")
     }
   }
@@ -296,7 +304,7 @@ pub fn find_or_add_surface(edit db: State, edit tx: Tx, room_id: Str, name: Labe
   (surfaces, key) = (db.surfaces_in(room_id), place_key(name))
   ids = surfaces.keys().filter(id => place_key(surfaces[id].name) == key)
 
-  // If the room has this name in two widths, it means the one that it was typed in.
+  // If the room has this name in two spellings, it means the one that was typed.
   found = ids.first_where(id => surfaces[id].name == name)
     else ids.first_where(id => unicode.name_key(surfaces[id].name) == unicode.name_key(name))
     else ids.first()

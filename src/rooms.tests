@@ -124,9 +124,12 @@ test "a pair of names from an earlier release can be kept, but not added to or m
   expect save_room(edit db, "new", Room { name: each("トイレ", "ﾄイレ"), kind: :toilet }) fails _
 
   saved = listed(db, "トイレ").form.surfaces
-  check_names_differ(saved + [NamedSurface { id: "new", name: "Bowl" }], saved)
-  expect check_names_differ(saved + [NamedSurface { id: "new", name: "Ｆｌｏｏｒ" }], saved) fails _
-  expect check_names_differ(
+  check_surface_names(saved + [NamedSurface { id: "new", name: "Bowl" }], saved)
+  expect check_surface_names(
+    saved + [NamedSurface { id: "new", name: "Ｆｌｏｏｒ" }],
+    saved,
+  ) fails _
+  expect check_surface_names(
     [copy saved[0], NamedSurface { ..saved[1], name: "Floor" }],
     saved,
   ) fails _

@@ -115,12 +115,13 @@ fn Form.open(self, home: FourRooms) -> BrowserTab {
   }
 }
 
-type Spelling = lower | upper | wide
+type Spelling = lower | upper | wide | pasted
 
 fn Spelling.of(self, lower: Str) -> Text {
   match self {
     :lower => lower
     :upper => Text(lower.upper_ascii())
+    :pasted => "{lower.replace(" ", "  ").replace("o", "o\u{ad}")}\u{200b}"
     :wide => lower.bytes
       .map(c => if c == ' ' {
         "\u{3000}"

@@ -2,7 +2,7 @@
 import editing { Draft }
 import text_search
 import widgets/combobox { Combobox, MultiSelect, Option }
-import ../../share/words { in_usual_width, place_key }
+import ../../share/words { place_key }
 import ../../src/plan { JobForm }
 import ../../src/rooms { ListedRoom, NamedSurface, RoomForm }
 import ./layout { Field }
@@ -93,9 +93,7 @@ view DirtiesField(edit job: Draft<JobForm>, home: [ListedRoom], room_id: Str) {
   </div>
 }
 
-fn is_found(name: Str, typed: Str) -> Bool {
-  text_search.contains(in_usual_width(name), in_usual_width(typed))
-}
+fn is_found(name: Str, typed: Str) -> Bool { text_search.contains(place_key(name), place_key(typed)) }
 
 fn surface_names(home: [ListedRoom], room_id: Str) -> List<Text> {
   home
