@@ -48,6 +48,10 @@ A room is *behind* the one that it's reached through, and behind every room whic
 17. No hand-back erases or changes an earlier one's note. Each stays until the job is finished or the next year starts.
 18. A job that someone handed back is never their first offer while they could take one that they haven't.
 
+### Names
+19. A room never gets a second surface whose name differs only in width, case, spacing or invisible characters, and a home never gets such a second room.
+20. No job, room or surface is given a title or name that has nothing visible.
+
 ## Other rules that people will notice
 
 ### The home

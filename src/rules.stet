@@ -1,5 +1,6 @@
 // The tests behind `State.rules`, each of which compares the State before a change and after it.
 // They don't ask access.stet, so that one slip can't get into both a mutation and its rule.
+import ../share/words { looks_blank, place_key }
 import ./job { Details, Job }
 import ./state { State }
 
@@ -304,4 +305,36 @@ fn leads_nowhere(db: State, room_id: Text) -> Bool {
   claim result == every id: Text { db.rooms.row(id)?.reached_through != room_id }
 
   db.rooms.all().values().all(it => it.reached_through != room_id)
+}
+
+// These two only test what's new or changed, since an earlier release saved blanks and twins.
+pub fn has_no_new_blanks(before: State, after: State) -> Bool {
+  after.jobs.all_new_values(before.jobs, job => job.details.title, it => not looks_blank(it))
+    and after.rooms.all_new_values(before.rooms, room => room.name, it => not looks_blank(it))
+    and after.surfaces.all_new_values(
+      before.surfaces,
+      surface => surface.name,
+      it => not looks_blank(it),
+    )
+}
+
+pub fn has_no_new_twins(before: State, after: State) -> Bool {
+  after.rooms.all_new_values(
+    before.rooms,
+    room => room.name,
+    name => is_only_one(name, after.rooms.all().values().map(it => Text(it.name))),
+  )
+    and after.surfaces.all_new_values(
+      before.surfaces,
+      surface => (surface.room_id, surface.name),
+      ((room_id, name)) => is_only_one(
+        name,
+        after.surfaces_in(room_id).map((_, it) => Text(it.name)),
+      ),
+    )
+}
+
+fn is_only_one(name: Str, names: [Text]) -> Bool {
+  key = place_key(name)
+  names.count(it => place_key(it) == key) == 1
 }

@@ -3,6 +3,7 @@
 import server/private_rows { Private }
 import server/saved_state
 import ../share/roles { parent_rank }
+import ../share/words { Label }
 import ./job { HandBack, job, Progress, Turn }
 import ./state { Room, Surface, whole_family }
 
@@ -26,6 +27,8 @@ const start = Moment.epoch()
 
 table Rule | wording: Str {
   visitors | "nobody outside the family changes anything"
+  blanks   | "a new title or name can be seen"
+  twins    | "no room, or surface of a room, is given a name that another has"
   family   | "only a parent changes the family or the rooms"
   plan     | "only a parent changes the plan, apart from discoveries"
   turns    | "people take and finish jobs for themselves, one holder at a time"
@@ -604,4 +607,43 @@ test "only a parent clears hand-backs, and only all of them at once" {
     who,
     db => for id in ids[..cleared] { db.set_notes(id, :open, []) },
   ) == (who == "yuki" and cleared == 2)
+}
+
+fn State.name_room(edit self, id: Str, name: Label) { @rooms.put(id, Room { name, kind: :other }) }
+
+fn State.name_surface(edit self, id: Str, name: Label) {
+  @surfaces.put(id, Surface { room_id: "hall", name })
+}
+
+test "a new title or name can be seen" {
+  (text, is_new) = (each("\u{200b}", "\u{200b}Nook"), each(false, true))
+  is_seen = text != "\u{200b}"
+  var titled = job("door")
+  titled.details.title = text
+  expect Rule.blanks.allows("yuki", db => if is_new {
+    db.jobs.put("new", titled)
+  } else {
+    db.save_job("mop", titled)
+  }) == is_seen
+
+  expect Rule.blanks.allows("yuki", db => db.name_room(if is_new { "new" } else { "hall" }, text))
+    == is_seen
+  expect Rule.blanks.allows(
+    "yuki",
+    db => db.name_surface(if is_new { "new" } else { "door" }, text),
+  ) == is_seen
+}
+
+test "no room, or surface of a room, is given a name that another has" {
+  (name, is_new) = (each("Big bath", "ｂｉｇ  ba\u{ad}th", "Bigbath"), each(false, true))
+  expect Rule.twins.allows_after(
+    db => db.name_room("bath", "Big bath"),
+    "yuki",
+    db => db.name_room(if is_new { "new" } else { "hall" }, name),
+  ) == (name == "Bigbath")
+  expect Rule.twins.allows_after(
+    db => db.name_surface("bath", "Big bath"),
+    "yuki",
+    db => db.name_surface(if is_new { "new" } else { "door" }, name),
+  ) == (name == "Bigbath")
 }

@@ -103,6 +103,13 @@ pub State is saved_state.Stored {
       tx.user_id != "" or rules.leaves_all_but_drying_alone(before, after),
     )
 
+    // The two rules about names are only checked as well.
+    tx.guard_rule("a new title or name can be seen", rules.has_no_new_blanks(before, after))
+    tx.guard_rule(
+      "no room, or surface of a room, is given a name that another has",
+      rules.has_no_new_twins(before, after),
+    )
+
     kept_family = tx.keeps_rule(
       "only a parent changes the family or the rooms",
       is_parent or rules.leaves_household_alone(before, after),
