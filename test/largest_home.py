@@ -1,5 +1,5 @@
 #!/usr/bin/env python3
-"""Fills the built server with the 300 jobs that a home may have, in the three shapes that cost the
+"""Fills the built server with the 300 jobs that a home may have, in the four shapes that cost the
 most, and checks that every screen's query still answers, with the right counts."""
 import contextlib
 import http.cookiejar
@@ -135,3 +135,24 @@ with new_server("corridor"):
     assert max(len(card["waits"]) for card in call("board/waiting")) == 20
     timed("work/mark_dry", seen=wet_floor())
     assert not call("board/home")[0].get("keep_out")
+
+# Every job is handed back with the longest note, and one of them 500 times more.
+with new_server("notes"):
+    surfaces = add_surfaces()
+    for surface in surfaces:
+        add_job(surface, [])
+    versions = [offer["card"]["version"] for offer in call("my_job/get")["offers"]]
+    notes = [f"{number:03}".ljust(300, "床") for number in range(501)]
+
+    def hand_back(version, note, send=call):
+        call("work/start", seen=version)
+        send("work/hand_back", seen=version | {"revision": version["revision"] + 1}, note=note)
+        version["revision"] += 2
+
+    for version in versions[1:]:
+        hand_back(version, notes[0])
+    for note in notes[:-1]:
+        hand_back(versions[0], note)
+    hand_back(versions[0], notes[-1], send=timed)
+    check_screens(ready=300, last_step=1)
+    assert [remark["note"] for remark in call("my_job/get")["offers"][0]["card"]["remarks"]] == notes
