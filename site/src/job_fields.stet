@@ -54,7 +54,7 @@ view SurfaceField(label: Str, edit job: Draft<JobForm>, names: [Text]) {
       placeholder="Pick one, or type a new one"
       form-part={edit @job.surface}
       text={@typed}
-      options={names.filter(name => names.has(@typed) or is_found(name, @typed))}
+      options={names.filter(name => names.has(@typed) or is_found(name, @key))}
       mode={if @is_new_name { :auto_highlight } else { :suggest }}
       no_options="This will be added to the room."
       on.input={editing.enter(edit @job.surface, value)}
@@ -69,6 +69,7 @@ view SurfaceField(label: Str, edit job: Draft<JobForm>, names: [Text]) {
 // typed but not chosen, and by too many.
 view DirtiesField(edit job: Draft<JobForm>, home: [ListedRoom], room_id: Str) {
   var search = ""
+  live key = place_key(@search)
   live choices = surface_choices(home, room_id, @search)
   live chosen = @job.dirties.map(id => choice_for(@choices, id.text()))
 
@@ -78,7 +79,7 @@ view DirtiesField(edit job: Draft<JobForm>, home: [ListedRoom], room_id: Str) {
       id="dirties"
       placeholder={if @chosen.is_empty() { "None" }}
       chosen={@chosen}
-      options={@choices.filter(it => is_found(it.label, @search))}
+      options={@choices.filter(it => is_found(it.label, @key))}
       form-part={edit @job.dirties}
       form-problem={if not @search.is_blank() { "Choose “{@search}” from the list, or clear it." }}
       on.search={@search = value}
@@ -93,7 +94,7 @@ view DirtiesField(edit job: Draft<JobForm>, home: [ListedRoom], room_id: Str) {
   </div>
 }
 
-fn is_found(name: Str, typed: Str) -> Bool { text_search.contains(place_key(name), place_key(typed)) }
+fn is_found(name: Str, key: Str) -> Bool { text_search.contains(place_key(name), key) }
 
 fn surface_names(home: [ListedRoom], room_id: Str) -> List<Text> {
   home
