@@ -1,7 +1,7 @@
 # Notes
 
 ## Open questions
-- **What should "Still wet" do once someone has taken a job in the floor's room, or behind it?** The ticket says that a press starts the floor drying again, but that would leave them holding a job in a closed room, which rule 13 forbids. So that press is refused, naming them, and the floor counts as dry until they've finished or handed back and someone presses again. The other ways are to take their job away, which only a parent may do, or to let them stay, which loosens rule 13.
+None.
 
 ## Rules that must always hold
 
@@ -89,6 +89,8 @@ A room is *behind* the one that it's reached through, and behind every room whic
 - A job that's handed back or taken back is still to do, scores nothing, and undoes no other job. If it's then removed, what it dirtied counts as finished again.
 - A job shows every note that it was handed back with, oldest first, each with its writer's name. Someone who left no note at all, or none with anything visible, is named once, where they first handed it back. Marking a finished job as not done doesn't bring them back.
 - Someone who is locked out loses the job that they hold. Someone who is made a child loses it if it's an adult's.
+- Marking a job as not done doesn't give back the jobs that finishing it undid.
+- If a job has changed since a screen was opened, the first press of Take, "Take it back" or "Start the next year" there may be stopped, even though the screen is up to date. A second press works.
 - After a reload, the page only warns that a change may not have been saved if its reply hadn't come.
 - A person's score counts each time that they finished a job, even if it was dirtied again. Marking it as not done, or removing it, takes that away.
 
@@ -101,9 +103,9 @@ A room is *behind* the one that it's reached through, and behind every room whic
 - A room's page has the button beside each surface that's drying, and for 30 minutes after its time runs out, also over a restart. From then on it's gone, and a press is refused. A surface that dried under a release with no such button has none.
 - While the surface is drying, a press adds 15 minutes. After that, it dries again for 15 minutes from the press, and the button's 30 minutes count from the new end.
 - That's drying like any other. Finished jobs stay finished, and no score changes.
-- A press is refused, saying so, if the time has changed since the presser's screen showed it. A time that has only run out hasn't changed. A time that changes on the screen counts as shown after 5 seconds, or at once for someone who has just pressed. That goes for "Dry already" too.
+- A press is refused, saying so, if the time has changed since the presser's screen showed it. A time that has only run out hasn't changed. A time that changes on the screen counts as shown after 5 seconds in view, or at once for someone who has just pressed. That goes for "Dry already" too.
 - A press that would put the end more than 24 hours away is refused.
-- So is one that would close a room in which someone has a job, even if it's the presser, or the job is on that floor. The refusal names them all, and the button stays.
+- So is one that would close a room in which someone has a job, even if it's the presser, or the job is on that floor. The refusal names them all, and doesn't tell them. The floor goes on counting as dry, and the button stays for what's left of its 30 minutes.
 - Anyone else keeps their job and isn't warned, even if it cleans the surface or would dirty it.
 
 ### Planning
@@ -118,6 +120,7 @@ A room is *behind* the one that it's reached through, and behind every room whic
 - A home that already has such a pair keeps both, with their jobs. A name that's typed exactly as one of them, or differs from it only in case, means that one, and any other spelling means the older. Either can be kept as it is, or renamed to a name that's free.
 - A title, or a name of a room or surface, that has nothing visible is refused as an empty one is. One that a home already has can be kept through an edit, but no other job can be put on a surface with such a name.
 - The surfaces that a job dirties are chosen from a list. A job isn't saved while a name is typed there but not chosen.
+- If two parents change a job's dirt at once, the later chooses between their list and the other's, without being shown the other's.
 - A surface can't be removed while a job cleans or dirties it. Removing a room removes its jobs, unless someone has one, or another room's job dirties that room.
 - A home has up to 40 rooms, 30 surfaces in each, and 300 jobs. A job dirties up to 20 surfaces.
 - The sample only goes in a home that has no rooms.
@@ -126,6 +129,7 @@ A room is *behind* the one that it's reached through, and behind every room whic
 ### Accounts
 - A person signs in with their name, which can't be changed. Their link works once, within a week, and locking them out ends it.
 - Someone whose link ends because its giver is locked out stays in the family with their role, and can be given a new one. The Family list shows them as not having used their link. Links that others gave, and accounts that have a password, are untouched.
+- A change of role ends none of the links that the person handed out.
 - A person's name can't have a slash or an invisible character, and some emoji and rare forms of kanji have one. Nor can it be "." or "..", or take over 64 bytes, as 17 emoji do. The name's field says which is wrong.
 - A new link ends a person's old password. To give one to a parent who has a password, another parent first makes them an adult.
 - Nobody changes their own role. Only someone who has never chosen a password can be removed, and anyone else is locked out instead.

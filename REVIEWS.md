@@ -56,3 +56,6 @@ I saw each of these. They could be meant, or NOTES.md names them, but they could
 2. **Of two parents who change a job's dirt, the later has to choose without seeing the other's change.** A job dirties Stove. Yuki adds Sink, while another edit adds Kitchen's Floor. Her form says only "This changed while you were editing", with "Keep mine" and "Use theirs". "Keep mine" drops Floor, which the form hadn't shown as chosen, and Mop is offered before the job is done. A clash over "Reached through" does name the other value. Should this one?
 3. **Removing a half-done job calls what it dirtied clean.** Door is done. Aki takes a discovery that dirties it, and hands that back. Yuki removes the discovery, and Door is done again. Should the parent be asked, if the job had been started?
 4. **Undoing a finish doesn't give back the jobs that it undid.** Aki finishes that discovery by mistake, and marks it as not done. Yuki removes it. Door stays "Dirtied again", and someone has to take it and finish it once more.
+
+## 2027-01-09, what became of those
+Nothing above is still open. The three bugs are fixed, and so are Enter on a half-typed surface, and the twins that invisible characters and spaces made. The owner has settled every other question as the app has it, and NOTES.md gives those rules.
