@@ -36,11 +36,11 @@ fn as_seen(text: Str) -> Text {
   seen
 }
 
-// The last are the marks around a copied reading aid, and what's left of a copied picture.
+// The ranges are the control characters, and then the marks that a copied reading aid or picture
+// leaves behind.
 fn is_invisible(letter: Char) -> Bool {
   unicode.is_default_ignorable(letter)
-    or unicode.category(letter) is :control
-    or letter is '\u{fff9}'..='\u{fffc}'
+    or letter is '\u{0}'..='\u{1f}' | '\u{7f}'..='\u{9f}' | '\u{fff9}'..='\u{fffc}'
 }
 
 // An account's name has only plain spaces, and none at its ends.
