@@ -4,11 +4,9 @@ import tasks
 import test_tabs { css }
 import server/scenarios { becomes_true, wait }
 import ./discoveries
-import ./four_rooms { each_with, four_rooms, signs, waiting }
-import ./helpers { offered_to }
+import ./kit { each_with, four_rooms, Home, offered_to, pick_dirtied, signs, waiting }
 import ./main { play }
 import ./next_year
-import ./plan { JobForm }
 import ./work
 
 test "a job on a floor that doesn't wet it closes nothing" with scenarios, test_tabs {
@@ -39,14 +37,7 @@ test "a floor closes its room and those behind it, while it's waxed and while it
 
     wait(10m)
     home.finish(home.yuki, "Wax")
-    mold = JobForm {
-      title: "Mold",
-      room_id: home.room_id("Pantry"),
-      surface: "Ceiling",
-      needs_adult: false,
-    }
-
-    _ = home.ken.send(Server.discoveries.add(mold))
+    _ = home.ken.send(Server.discoveries.add(home.job_form("Mold", "Pantry", "Ceiling")))
     expect waiting(home) == each_with(
       ["Door", "Mop", "Sink", "Jars", "Mold"],
       "Hall's floor is drying until Mon 10:10 AM.",
@@ -99,8 +90,7 @@ test "a floor that's put back wet keeps its rooms closed, and each wet floor is 
   set_time_limit(2m)
   play(() => {
     home = four_rooms()
-    home.start(home.aki, "Jars")
-    home.finish(home.aki, "Jars")
+    home.do_job(home.aki, "Jars")
     is_taken_back = each(false, true)
     home.start(if is_taken_back { home.aki } else { home.yuki }, "Mop")
     wait(5m)
@@ -127,7 +117,7 @@ test "a floor that's put back wet keeps its rooms closed, and each wet floor is 
       == ["Sink: {kitchen}", "Sink: Hall's floor is drying until Mon 10:10 AM."]
 
     wait(5m)
-    home.yuki.open_tab("/rooms/{home.room_id("Hall")}").click("Floor is dry already")
+    home.open_room(home.yuki, "Hall").click("Floor is dry already")
     expect offered_to(home.ken) == ["Tub", "Door"]
     expect signs(home) == each_with(["Kitchen", "Pantry"], "Keep out until Mon 9:25 AM")
   })
@@ -143,7 +133,7 @@ test "a change of layout shuts nobody in, and any other takes effect at once"
     tab = home.yuki.open_tab("/rooms/{home.room_id("Bath")}/edit")
     tab.type("Reached through", "Hall")
     tab.click("Save")
-    expect tab.is_visible(refusal) and home.form("Bath").reached_through is none
+    expect tab.is_visible(refusal) and home.room_form("Bath").reached_through is none
 
     wait(10m)
     home.finish(home.yuki, "Wax")
@@ -230,25 +220,12 @@ test "a floor counts the jobs that it would close off, if they're to be done or 
     with scenarios {
   play(() => {
     home = four_rooms()
-    for title in ["Sink", "Jars"] {
-      home.start(home.aki, title)
-      home.finish(home.aki, title)
-    }
+    for title in ["Sink", "Jars"] { home.do_job(home.aki, title) }
 
     // Mop closes off no other job now, so it goes by how long it dries.
     expect offered_to(home.ken) == ["Tub", "Mop", "Door", "Wax"]
 
-    sink = copy (home.form("Kitchen").surfaces.first_where(it => it.name == "Sink")
-      else panic("no sink"))
-    brush = JobForm {
-      title: "Brush",
-      room_id: home.room_id("Bath"),
-      surface: "Walls",
-      dirties: [sink.id],
-      needs_adult: false,
-    }
-
-    _ = home.yuki.send(Server.plan.add(brush))
+    home.list_job("Brush", "Bath", "Walls", ["Kitchen · Sink"])
     expect offered_to(home.ken) == ["Brush", "Tub", "Door", "Mop", "Wax"]
   })
 }
@@ -271,7 +248,7 @@ test "a job that wets a floor names the rooms that it closes, when offered and w
     tab.visit("/rooms/{home.room_id("Kitchen")}")
     expect tab.is_visible("Take Mop") and tab.texts(css(".closes")) == [by_mop]
     home.reach("Hall", "Bath")
-    home.list_job("Rinse", "Bath", "Floor", 5)
+    home.list_job("Rinse", "Bath", "Floor", drying_minutes: 5)
     expect home.card("Rinse").closes == ["Bath", "Hall", "Kitchen", "Pantry"]
   })
 }
@@ -280,8 +257,7 @@ test "the layout outlasts a floor's name, and the year" with scenarios, test_tab
   play(() => {
     home = four_rooms()
     _ = home.yuki.send(home.editing("Hall", form => { form.surfaces[2].name = "床" }))
-    versions = home.yuki.send(Server.plan.overview()).jobs.map(it => it.card.version)
-    home.yuki.send(Server.next_year.start(Seen.of(versions)))
+    home.yuki.send(Server.next_year.start(home.seen_plan()))
     wax = home.card("Wax")
     expect wax.place.surface == "床" and wax.closes == ["Hall", "Kitchen", "Pantry"]
 

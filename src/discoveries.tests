@@ -1,11 +1,12 @@
 import calls { Edit }
 import test_tabs { css }
 import server/scenarios { becomes_true, wait }
+import ./board
 import ./family { added }
-import ./helpers { new_home, offered_to, pick_dirtied }
+import ./helpers { new_home }
+import ./kit { offered_to, pick_dirtied }
 import ./main { play }
 import ./my_job
-import ./board
 import ./rooms
 import ./work
 

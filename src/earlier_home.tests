@@ -10,8 +10,7 @@ import calls { Edit }
 import test_tabs { css }
 import server/scenarios { wait }
 import ./account { signed_in }
-import ./four_rooms { FourRooms }
-import ./helpers { offered_to }
+import ./kit { each_with, four_rooms, Home, offered_to, pick_dirtied, signs, waiting }
 import ./main
 import ./plan { JobForm }
 import ./rooms { NamedSurface }
@@ -21,7 +20,7 @@ const state_1: [u8] = embed "../test/earlier_home/state.1"
 const state_end: [u8] = embed "../test/earlier_home/state.end"
 const state_repeats: [u8] = embed "../test/earlier_home/state.repeats"
 
-fn play_in_earlier_home(scene: fn(FourRooms)) {
+fn play_in_earlier_home(scene: fn(Home)) {
   files = [
     ("data/state.0", state_0),
     ("data/state.1", state_1),
@@ -32,7 +31,7 @@ fn play_in_earlier_home(scene: fn(FourRooms)) {
     // Every scene numbers its calls alike, so until it forgets those, the server takes ours for
     // repeats.
     wait(48h)
-    scene(FourRooms { yuki: signed_in("Yuki"), aki: signed_in("Aki"), ken: signed_in("Ken") })
+    scene(Home { yuki: signed_in("Yuki"), aki: signed_in("Aki"), ken: signed_in("Ken") })
   })
 }
 
@@ -40,7 +39,7 @@ test "a hand-back from an earlier release still counts when another is added"
     with scenarios, test_tabs {
   play_in_earlier_home(home => {
     home.give_up(home.aki, "Tub", "It smells")
-    expect home.yuki.open_tab("/rooms/{home.room_id("Bath")}").texts(css(".note"))
+    expect home.open_room(home.yuki, "Bath").texts(css(".note"))
       == ["Ken handed this back: “I poured bleach in”", "Aki handed this back: “It smells”"]
     expect offered_to(home.ken).last() == "Tub"
   })
@@ -49,8 +48,7 @@ test "a hand-back from an earlier release still counts when another is added"
 test "a blank job, and one on a twin surface, can still be done" with scenarios {
   play_in_earlier_home(home => {
     for title in ["\u{200b}", "Polish", "Nook"] {
-      home.start(home.ken, title)
-      home.finish(home.ken, title)
+      home.do_job(home.ken, title)
       expect home.card(title).status is :done(_)
     }
   })
@@ -68,15 +66,14 @@ test "a twin is meant by its own spelling, in either case, and any other means t
     )
     home.list_job("Buff", "Hall", typed)
     expect home.card("Buff").place == home.card(like).place
-    expect home.form("Hall").surfaces.map(it => Text(it.name))
-      == ["Door", "Shoe cupboard", "Floor", "Floor\u{200b}"]
+    expect home.surface_names("Hall") == ["Door", "Shoe cupboard", "Floor", "Floor\u{200b}"]
   })
 }
 
 test "blanks and twins are kept through an edit, but not added to" with scenarios {
   play_in_earlier_home(home => {
     for room in ["Hall", "\u{200b}", "Bath\u{200b}"] {
-      was = home.form(room)
+      was = home.room_form(room)
       now = home.yuki.send(home.editing(room, form => { form.kind = :living }))
       expect now.name == room and now.surfaces == was.surfaces
     }

@@ -3,7 +3,8 @@ import tasks
 import test_tabs { BrowserTab, css }
 import server/scenarios { TestClient, wait }
 import ./family { added, id_of }
-import ./helpers { Home, new_hall, offered_to }
+import ./helpers { Home, new_hall }
+import ./kit { offered_to, pick_dirtied }
 import ./main { play }
 import ./my_job
 import ./work

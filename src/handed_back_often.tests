@@ -2,11 +2,9 @@
 import calls { Seen }
 import test_tabs { BrowserTab, css }
 import server/scenarios { kill, start }
-import ./four_rooms { four_rooms }
-import ./helpers { offered_to }
+import ./kit { each_with, four_rooms, Home, offered_to, pick_dirtied, signs, waiting }
 import ./main { play }
 import ./next_year
-import ./plan
 import ./work
 
 fn notes(tab: BrowserTab) -> List<Text> { tab.texts(css(".note")) }
@@ -67,8 +65,7 @@ test "a job goes last for everyone who handed it back, until the next year"
     home.yuki.send(Server.work.take_back(home.seen("Door"), none))
     expect offered_to(home.ken)[0] == "Door"
 
-    versions = home.yuki.send(Server.plan.overview()).jobs.map(it => it.card.version)
-    home.yuki.send(Server.next_year.start(Seen.of(versions)))
+    home.yuki.send(Server.next_year.start(home.seen_plan()))
     for who in [home.yuki, home.aki, home.ken] {
       tab = who.open_tab("/")
       expect tab.texts(css(".ticket h1")) == ["Tub"] and notes(tab) == []

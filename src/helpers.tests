@@ -1,6 +1,5 @@
 // What the scenes share.
 import calls { Seen }
-import test_tabs { BrowserTab, role }
 import server/scenarios { TestClient }
 import ../share/words { Label, Title }
 import ./account { signed_in }
@@ -8,7 +7,6 @@ import ./job { DryingMinutes, Version }
 import ./plan { JobForm }
 import ./rooms
 import ./work
-import ./my_job
 
 // A home with one room, whose surfaces are Ceiling, Windows, Shelves and Floor.
 pub data Home { yuki: TestClient, room_id: Text }
@@ -64,14 +62,4 @@ pub fn Home.start(self, who: TestClient, id: Str) { who.send(Server.work.start(@
 pub fn Home.do_job(self, who: TestClient, id: Str) {
   @start(who, id)
   _ = who.send(Server.work.finish(@seen(id)))
-}
-
-pub fn offered_to(who: TestClient) -> List<Text> {
-  who.send(Server.my_job.get()).offers.map(offer => offer.card.title)
-}
-
-// Adds a surface to those that the job in the form dirties.
-pub fn pick_dirtied(tab: BrowserTab, label: Str) {
-  tab.type("Surfaces it dirties", label)
-  tab.click(role(:option, label))
 }

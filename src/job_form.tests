@@ -2,7 +2,8 @@
 // field for it, on any form, the job is saved with all that they named, or they're told why not.
 import test_tabs { BrowserTab, css }
 import server/scenarios
-import ./helpers { Home, new_home, pick_dirtied }
+import ./helpers { Home, new_home }
+import ./kit { offered_to, pick_dirtied }
 import ./main { play }
 import ./plan
 

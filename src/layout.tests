@@ -3,7 +3,7 @@ import tasks
 import test_tabs { css }
 import server/scenarios
 import ./family { added }
-import ./four_rooms { four_rooms }
+import ./kit { each_with, four_rooms, Home, offered_to, pick_dirtied, signs, waiting }
 import ./main { play }
 import ./rooms { RoomForm }
 
@@ -36,7 +36,7 @@ test "a choice that would put a room behind itself is refused, with the rest of 
     with scenarios, test_tabs {
   play(() => {
     home = four_rooms()
-    before = home.form("Hall")
+    before = home.room_form("Hall")
     tab = home.yuki.open_tab("/rooms/{home.room_id("Hall")}/edit")
     expect tab.texts(css("#door option")) == ["None", "Kitchen", "Pantry", "Bath"]
     tab.type("Name", "Lobby")
@@ -46,17 +46,17 @@ test "a choice that would put a room behind itself is refused, with the rest of 
     expect tab.texts(css(".field-error")) == [
       "Hall would be behind itself. It would be reached through Pantry, which is reached through Kitchen, which is reached through Hall.",
     ]
-    expect home.form("Hall") == before
+    expect home.room_form("Hall") == before
     expect home.reach("Hall", "Hall") fails e
       and e.message.starts_with("Hall would be behind itself.")
 
     tab.type("Reached through", "Bath")
     tab.click("Save")
-    expect home.form("Lobby").reached_through == home.room_id("Bath")
+    expect home.room_form("Lobby").reached_through == home.room_id("Bath")
     tab.click("Edit room")
     tab.type("Reached through", "None")
     tab.click("Save")
-    expect home.form("Lobby").reached_through is none
+    expect home.room_form("Lobby").reached_through is none
   })
 }
 
@@ -64,12 +64,12 @@ test "a room with another behind it isn't removed, and one that's removed leads 
     with scenarios {
   play(() => {
     home = four_rooms()
-    expect home.remove("Kitchen") fails e
+    expect home.remove_room("Kitchen") fails e
       and e.message == "Pantry is reached through Kitchen. Change that first."
 
-    (bath, pantry_id) = (home.form("Bath"), home.room_id("Pantry"))
-    home.remove("Pantry")
-    home.remove("Kitchen")
+    (bath, pantry_id) = (home.room_form("Bath"), home.room_id("Pantry"))
+    home.remove_room("Pantry")
+    home.remove_room("Kitchen")
     late = Edit.of(bath, RoomForm { ..bath, reached_through: pantry_id })
     expect home.yuki.send(Server.rooms.update(home.room_id("Bath"), late)) fails e
       and e.message == "That room has been removed. Choose another."
@@ -80,7 +80,7 @@ test "only a parent changes the layout" with scenarios {
   play(() => {
     home = four_rooms()
     expect home.aki.send(home.reaching("Bath", "Hall")) fails e and e.kind is :forbidden
-    expect home.form("Bath").reached_through is none
+    expect home.room_form("Bath").reached_through is none
   })
 }
 

@@ -1,11 +1,10 @@
 // The family works from phones, and any text may be one long word, such as a web address.
 import test_tabs { BrowserTab, css, role }
 import server/scenarios { TestClient, wait }
-import ./family { added }
-import ./four_rooms { four_rooms, FourRooms }
 import ../share/words { Label, Title }
 import ./discoveries
-import ./helpers { pick_dirtied }
+import ./family { added }
+import ./kit { each_with, four_rooms, Home, offered_to, pick_dirtied, signs, waiting }
 import ./main { play }
 import ./plan { JobForm }
 import ./rooms
@@ -13,13 +12,13 @@ import ./rooms
 fn long(size: Int) -> Text { "W".repeat(size) }
 
 // Returns the adult who handed the long job back.
-fn add_long_words(home: FourRooms) -> TestClient {
+fn add_long_words(home: Home) -> TestClient {
   home.list_job("Scrub the floor", "Bath", "Floor")
   _ = home.yuki.send(Server.plan.add(JobForm {
     title: "Clean the fan, see https://www.example.com/manuals/fan/cleaning_instructions.pdf",
     room_id: home.room_id("Bath"),
     surface: "Fan",
-    dirties: [home.form("Bath").floor_id else panic("Bath has a floor")],
+    dirties: [home.room_form("Bath").floor_id else panic("Bath has a floor")],
     needs_adult: false,
   }))
 
@@ -48,7 +47,7 @@ fn expect_to_fit(tab: BrowserTab, width: Int) {
   }
 }
 
-fn pages(home: FourRooms, is_parent: Bool) -> List<Text> {
+fn pages(home: Home, is_parent: Bool) -> List<Text> {
   (bath, room) = (home.room_id("Bath"), home.room_id(long(40)))
   var all: List<Text> = [
     "/rooms/{bath}",
@@ -100,8 +99,8 @@ const wipe: Title = word(80, "E")
 
 // `wax` wets the outer room's floor and dirties the inner room, whose floor `wipe` cleans. There's
 // also a discovery, a room with no floor, and dirt that no job cleans.
-fn crammed_home() -> FourRooms {
-  home = FourRooms {
+fn crammed_home() -> Home {
+  home = Home {
     yuki: added(word(20, "F"), :parent),
     aki: added(word(20, "G"), :adult),
     ken: added(word(20, "H"), :child),
@@ -117,7 +116,7 @@ fn crammed_home() -> FourRooms {
   }
 
   home.reach(inner, outer)
-  dirties = home.form(inner).surfaces.map(it => it.id)
+  dirties = home.room_form(inner).surfaces.map(it => it.id)
   form = JobForm {
     title: wax,
     note,
@@ -170,7 +169,7 @@ test "it fits as a job is taken back, handed back and finished" with scenarios, 
   play(() => {
     home = crammed_home()
     home.start(home.aki, wax)
-    (tab, phone) = (home.yuki.open_tab("/rooms/{home.room_id(outer)}"), home.aki.open_tab("/"))
+    (tab, phone) = (home.open_room(home.yuki, outer), home.aki.open_tab("/"))
     for button in ["More for {wax}", "Take it back"] {
       tab.click(button)
       expect_all_to_fit(tab)

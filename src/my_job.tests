@@ -3,7 +3,8 @@ import server/scenarios { becomes_true, kill, start, wait }
 import ../share/roles { Role }
 import ./account { signed_in }
 import ./family { added }
-import ./helpers { new_home, offered_to }
+import ./helpers { new_home }
+import ./kit { offered_to, pick_dirtied }
 import ./main { play }
 import ./plan
 import ./sample

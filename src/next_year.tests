@@ -1,11 +1,12 @@
 import test_tabs { css }
 import server/scenarios
-import ./family { added }
-import ./helpers { Home, new_home, offered_to }
-import ./main { play }
-import ./plan
 import ./discoveries
+import ./family { added }
+import ./helpers { Home, new_home }
+import ./kit { offered_to, pick_dirtied }
+import ./main { play }
 import ./my_job
+import ./plan
 
 fn seen_plan(home: Home) -> Seen<List<Version>> {
   Seen.of(home.yuki.send(Server.plan.overview()).jobs.map(it => it.card.version))

@@ -4,11 +4,11 @@ import calls { Edit }
 import test_tabs { css, role }
 import server/scenarios
 import ../share/words { Label, Title }
-import ./family { added }
-import ./four_rooms { four_rooms }
-import ./helpers { Home, new_hall, offered_to }
-import ./main { play }
 import ./discoveries
+import ./family { added }
+import ./helpers { Home, new_hall }
+import ./kit { four_rooms, offered_to, pick_dirtied }
+import ./main { play }
 import ./plan
 import ./rooms { NamedSurface, RoomForm }
 
@@ -108,7 +108,7 @@ test "invisible characters and more spaces make no new place" with scenarios, te
 
     expect home.yuki.send(Server.plan.overview()).jobs[6..].map(it => Text(it.card.place.surface))
       == ["Floor", "Floor", "Sink top", "Sink top", "Sinktop"]
-    expect home.form("Hall").surfaces.size == 5
+    expect home.room_form("Hall").surfaces.size == 5
   })
 }
 

@@ -2,7 +2,8 @@ import tasks
 import test_tabs { css }
 import server/scenarios { stored_rows }
 import ./family { added }
-import ./helpers { new_home, offered_to, pick_dirtied }
+import ./helpers { new_home }
+import ./kit { offered_to, pick_dirtied }
 import ./main { play }
 import ./rooms { RoomForm }
 

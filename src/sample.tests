@@ -1,10 +1,10 @@
 import calls { Seen }
 import test_tabs
 import server/scenarios { wait }
+import ./account { signed_in }
 import ./board
 import ./family { added }
-import ./account { signed_in }
-import ./helpers { offered_to }
+import ./kit { offered_to, pick_dirtied }
 import ./main { play }
 import ./my_job
 import ./plan

@@ -4,8 +4,7 @@ import tasks
 import test_tabs { BrowserTab, css }
 import server/scenarios { anonymous, becomes_true, kill, move_clock, TestClient, wait }
 import ./board
-import ./four_rooms { each_with, four_rooms, FourRooms, signs, waiting }
-import ./helpers { offered_to }
+import ./kit { each_with, four_rooms, Home, offered_to, pick_dirtied, signs, waiting }
 import ./main { play }
 import ./my_job
 import ./plan { JobForm }
@@ -13,18 +12,8 @@ import ./work { Drying }
 
 const changed = "That drying time has changed since you saw it. Have another look."
 
-fn do_job(home: FourRooms, who: TestClient, title: Str, taking: Duration = 0s) {
-  home.start(who, title)
-  wait(taking)
-  home.finish(who, title)
-}
-
-fn page_of(home: FourRooms, who: TestClient, room: Str) -> BrowserTab {
-  who.open_tab("/rooms/{home.room_id(room)}")
-}
-
 // What a press would send from the room's page as it is now, for the first surface with a button.
-fn shown(home: FourRooms, room: Str) -> Seen<Drying> {
+fn shown(home: Home, room: Str) -> Seen<Drying> {
   surfaces = home.ken.send(Server.board.inside(home.room_id(room))).surfaces
   Seen.of(surfaces.filter_map(it => it.can_lengthen).first() else panic("no button"))
 }
@@ -41,9 +30,9 @@ test "each press adds 15 minutes, for everyone, and undoes no job" with scenario
   set_time_limit(2m)
   play(() => {
     home = four_rooms()
-    do_job(home, home.yuki, "Wax", taking: 10m)
+    home.do_job(home.yuki, "Wax", taking: 10m)
     wait(50m)
-    (ken, house) = (page_of(home, home.ken, "Hall"), home.aki.open_tab("/rooms"))
+    (ken, house) = (home.open_room(home.ken, "Hall"), home.aki.open_tab("/rooms"))
     expect buttons(ken) == ["Still wet"]
     ken.click("Floor is still wet")
     sign = "Keep out until Mon 10:25 AM"
@@ -68,7 +57,7 @@ test "each press adds 15 minutes, for everyone, and undoes no job" with scenario
 test "two people who press together add 15 minutes once" with scenarios {
   play(() => {
     home = four_rooms()
-    do_job(home, home.yuki, "Wax", taking: 10m)
+    home.do_job(home.yuki, "Wax", taking: 10m)
     wait(50m)
     (people, seen) = ([copy home.aki, copy home.ken], shown(home, "Hall"))
     simulate(only: [], () => {
@@ -83,7 +72,7 @@ test "two people who press together add 15 minutes once" with scenarios {
 test "of a press and a parent's Dry already that cross, the later is refused" with scenarios {
   play(() => {
     home = four_rooms()
-    do_job(home, home.yuki, "Wax")
+    home.do_job(home.yuki, "Wax")
     seen = shown(home, "Hall")
     simulate(only: [], () => {
       replies = tasks.map_index(2, i => if i == 0 {
@@ -102,7 +91,7 @@ test "of a press and a parent's Dry already that cross, the later is refused" wi
 test "a press counts once, even if the server crashes or its disk fails" with scenarios {
   play(() => {
     home = four_rooms()
-    do_job(home, home.yuki, "Wax")
+    home.do_job(home.yuki, "Wax")
     (same_call, seen) = (home.ken.with_header("idempotency-key", "pressing"), shown(home, "Hall"))
     _ = simulate(() => same_call.post_call(press(seen)))
     same_call.send(press(seen))
@@ -113,18 +102,11 @@ test "a press counts once, even if the server crashes or its disk fails" with sc
 test "no press puts the end over a day away, and a visitor's is refused" with scenarios, test_tabs {
   play(() => {
     home = four_rooms()
-    was = JobForm {
-      title: "Tub",
-      room_id: home.room_id("Bath"),
-      surface: "Tub",
-      drying_minutes: 30,
-      needs_adult: false,
-    }
-
+    was = home.job_form("Tub", "Bath", "Tub", drying_minutes: 30)
     change = Edit.of(was, JobForm { ..was, drying_minutes: 1_440 })
     _ = home.yuki.send(Server.plan.update(home.card("Tub").id, change))
-    do_job(home, home.aki, "Tub")
-    ken = page_of(home, home.ken, "Bath")
+    home.do_job(home.aki, "Tub")
+    ken = home.open_room(home.ken, "Bath")
     wait(14m)
     ken.click("Tub is still wet")
     expect ken.is_visible("A drying time can't end more than 24 hours from now. Try again later.")
@@ -140,10 +122,10 @@ test "a surface that no job has wetted has no button, and a press is refused"
     with scenarios, test_tabs {
   play(() => {
     home = four_rooms()
-    do_job(home, home.ken, "Door")
-    expect buttons(page_of(home, home.ken, "Hall")).is_empty()
+    home.do_job(home.ken, "Door")
+    expect buttons(home.open_room(home.ken, "Hall")).is_empty()
 
-    door = Drying { surface_id: home.form("Hall").surfaces[0].id, until: Moment.epoch() }
+    door = Drying { surface_id: home.surface_id("Hall", "Door"), until: Moment.epoch() }
     expect home.ken.send(press(Seen.of(door))) fails e and e.kind is :invalid
     expect home.ken.send(press(Seen.of(Drying { ..door, surface_id: "gone" }))) fails e
       and e.message == "That surface has been removed."
@@ -153,8 +135,8 @@ test "a surface that no job has wetted has no button, and a press is refused"
 test "on a phone, a parent's two buttons fit beside or under the time" with scenarios, test_tabs {
   play(() => {
     home = four_rooms()
-    do_job(home, home.aki, "Tub")
-    (tab, width) = (page_of(home, home.yuki, "Bath"), each(320, 390))
+    home.do_job(home.aki, "Tub")
+    (tab, width) = (home.open_room(home.yuki, "Bath"), each(320, 390))
     tab.resize(width, 800)
     expect buttons(tab) == ["Still wet", "Dry already"]
     time = tab.bounding_box(css(".surfaces li:has(button) small"))
@@ -180,8 +162,8 @@ test "a press starts a surface drying again, and the button goes 30 minutes afte
   set_time_limit(3m)
   play(() => {
     home = four_rooms()
-    do_job(home, home.aki, "Tub")
-    (ken, yuki) = (page_of(home, home.ken, "Bath"), page_of(home, home.yuki, "Bath"))
+    home.do_job(home.aki, "Tub")
+    (ken, yuki) = (home.open_room(home.ken, "Bath"), home.open_room(home.yuki, "Bath"))
     wait(30m)
     expect becomes_true(5s, () => standing(ken) == "Finished" and buttons(yuki) == ["Still wet"])
 
@@ -205,10 +187,10 @@ test "a floor that's wet again closes the rooms behind it, and not those before 
     with scenarios, test_tabs {
   play(() => {
     home = four_rooms()
-    do_job(home, home.aki, "Mop")
+    home.do_job(home.aki, "Mop")
     home.start(home.aki, "Door")
     wait(30m)
-    page_of(home, home.ken, "Kitchen").click("Floor is still wet")
+    home.open_room(home.ken, "Kitchen").click("Floor is still wet")
     expect waiting(home).filter(it => not it.starts_with("Wax"))
       == each_with(["Sink", "Jars"], "Kitchen's floor is drying until Mon 9:45 AM.")
     expect offered_to(home.ken) == ["Tub"]
@@ -221,12 +203,12 @@ test "a floor that's wet again closes the rooms behind it, and not those before 
 test "a press that would shut someone in is refused until they've left" with scenarios, test_tabs {
   play(() => {
     home = four_rooms()
-    home.list_job("Buff", "Hall", "Floor", 5)
-    do_job(home, home.yuki, "Wax")
+    home.list_job("Buff", "Hall", "Floor", drying_minutes: 5)
+    home.do_job(home.yuki, "Wax")
     wait(61m)
     (title, room) = each(("Door", "Hall"), ("Jars", "Pantry"), ("Buff", "Hall"))
     home.start(home.aki, title)
-    (ken, seen) = (page_of(home, home.ken, "Hall"), shown(home, "Hall"))
+    (ken, seen) = (home.open_room(home.ken, "Hall"), shown(home, "Hall"))
     ken.click("Floor is still wet")
     expect ken.is_visible(
       "That would leave someone in a closed room. Aki is doing “{title}” in {room}."
@@ -242,7 +224,7 @@ test "a press that would shut someone in is refused until they've left" with sce
 test "of a press and someone who reaches past that floor, just one succeeds" with scenarios {
   play(() => {
     home = four_rooms()
-    do_job(home, home.yuki, "Wax")
+    home.do_job(home.yuki, "Wax")
     wait(61m)
     (people, sent) = (
       [copy home.ken, copy home.aki],
@@ -259,8 +241,8 @@ test "someone who is cleaning a surface that closes nothing keeps the job, and c
     with scenarios {
   play(() => {
     home = four_rooms()
-    home.list_job("Rinse", "Bath", "Tub", 5)
-    do_job(home, home.aki, "Tub")
+    home.list_job("Rinse", "Bath", "Tub", drying_minutes: 5)
+    home.do_job(home.aki, "Tub")
     wait(31m)
     home.start(home.aki, "Rinse")
     home.ken.send(press(shown(home, "Bath")))
@@ -273,15 +255,15 @@ test "someone who is cleaning a surface that closes nothing keeps the job, and c
 test "Dry already is final, until a job wets the surface again" with scenarios, test_tabs {
   play(() => {
     home = four_rooms()
-    do_job(home, home.yuki, "Wax", taking: 10m)
+    home.do_job(home.yuki, "Wax", taking: 10m)
     wait(20m)
-    ken = page_of(home, home.ken, "Hall")
+    ken = home.open_room(home.ken, "Hall")
     ken.click("Floor is still wet")
     expect is_drying_until(ken, "Mon 10:25 AM")
     older = shown(home, "Hall")
 
     wait(10m)
-    page_of(home, home.yuki, "Hall").click("Floor is dry already")
+    home.open_room(home.yuki, "Hall").click("Floor is dry already")
     for later in [0s, 50m] {
       wait(later)
       expect becomes_true(5s, () => buttons(ken).is_empty())
@@ -291,7 +273,7 @@ test "Dry already is final, until a job wets the surface again" with scenarios, 
     wait(5m)
     home.yuki.send(Server.work.reopen(home.seen("Wax")))
     home.start(home.yuki, "Wax")
-    expect buttons(page_of(home, home.ken, "Hall")).is_empty()
+    expect buttons(home.open_room(home.ken, "Hall")).is_empty()
     home.yuki.send(Server.work.hand_back(home.seen("Wax"), "", true))
     expect home.ken.send(press(older)) fails e and e.message == changed
     expect is_drying_until(ken, "Mon 11:35 AM")
@@ -303,7 +285,7 @@ test "Dry already is final, until a job wets the surface again" with scenarios, 
 test "Dry already is final even if it arrives after the time has run out" with scenarios {
   play(() => {
     home = four_rooms()
-    do_job(home, home.aki, "Tub")
+    home.do_job(home.aki, "Tub")
     seen = shown(home, "Bath")
     wait(31m)
     older = Seen.of(Drying { ..seen.value, until: seen.value.until - 15m })
@@ -323,17 +305,17 @@ test "the button's 30 minutes go by the drying time, whenever the server was dow
     with scenarios, test_tabs {
   play(() => {
     home = four_rooms()
-    do_job(home, home.aki, "Tub")
+    home.do_job(home.aki, "Tub")
     wait(10m)
     stop_for(5m)
     home.ken.send(press(shown(home, "Bath")))
-    expect is_drying_until(page_of(home, home.ken, "Bath"), "Mon 9:45 AM")
+    expect is_drying_until(home.open_room(home.ken, "Bath"), "Mon 9:45 AM")
 
     wait(25m)
     stop_for(20m)
-    expect buttons(page_of(home, home.ken, "Bath")) == ["Still wet"]
+    expect buttons(home.open_room(home.ken, "Bath")) == ["Still wet"]
     stop_for(14m)
-    (ken, seen) = (page_of(home, home.ken, "Bath"), shown(home, "Bath"))
+    (ken, seen) = (home.open_room(home.ken, "Bath"), shown(home, "Bath"))
     if each(true, false) {
       ken.click("Tub is still wet")
       expect is_drying_until(ken, "Mon 10:29 AM")
@@ -348,10 +330,10 @@ test "the button's 30 minutes go by the drying time, whenever the server was dow
 test "the button outlasts a change of the surface's name" with scenarios, test_tabs {
   play(() => {
     home = four_rooms()
-    do_job(home, home.aki, "Tub")
+    home.do_job(home.aki, "Tub")
     wait(31m)
     _ = home.yuki.send(home.editing("Bath", form => { form.surfaces[2].name = "浴槽" }))
-    ken = page_of(home, home.ken, "Bath")
+    ken = home.open_room(home.ken, "Bath")
     ken.click("浴槽 is still wet")
     expect is_drying_until(ken, "Mon 9:46 AM")
   })
@@ -364,9 +346,9 @@ test "of two who press together one is told, and a press that's only late is acc
   set_time_limit(2m)
   play(() => {
     home = four_rooms()
-    do_job(home, home.yuki, "Wax", taking: 10m)
+    home.do_job(home.yuki, "Wax", taking: 10m)
     wait(50m)
-    (aki, ken) = (page_of(home, home.aki, "Hall"), page_of(home, home.ken, "Hall"))
+    (aki, ken) = (home.open_room(home.aki, "Hall"), home.open_room(home.ken, "Hall"))
 
     // Their presses may cross, or Aki's may reach Ken's screen while his finger is on its way down.
     if each(true, false) {
@@ -398,7 +380,7 @@ test "of two who press together one is told, and a press that's only late is acc
 test "a press that arrives two minutes after the end counts from then" with scenarios {
   play(() => {
     home = four_rooms()
-    do_job(home, home.yuki, "Wax", taking: 10m)
+    home.do_job(home.yuki, "Wax", taking: 10m)
     home.aki.send(press(shown(home, "Hall")))
     seen = shown(home, "Hall")
     wait(77m)
@@ -411,8 +393,8 @@ test "a time that someone else gave a while ago doesn't stop a press of either b
     with scenarios, test_tabs {
   play(() => {
     home = four_rooms()
-    do_job(home, home.yuki, "Wax", taking: 10m)
-    (yuki, ken) = (page_of(home, home.yuki, "Hall"), page_of(home, home.ken, "Hall"))
+    home.do_job(home.yuki, "Wax", taking: 10m)
+    (yuki, ken) = (home.open_room(home.yuki, "Hall"), home.open_room(home.ken, "Hall"))
     ken.click("Floor is still wet")
     wait(10s)
     yuki.click("Floor is still wet")
@@ -432,8 +414,8 @@ test "a time that someone else gave a while ago doesn't stop a press of either b
 test "a time that runs out just before a press hasn't changed" with scenarios, test_tabs {
   play(() => {
     home = four_rooms()
-    do_job(home, home.yuki, "Wax")
-    ken = page_of(home, home.ken, "Hall")
+    home.do_job(home.yuki, "Wax")
+    ken = home.open_room(home.ken, "Hall")
     wait(60m + 1s)
     expect ken.count(css(".keep-out")) == 0
     ken.click("Floor is still wet")
@@ -445,8 +427,8 @@ test "someone whose press is overtaken by Dry already is told, though the button
     with scenarios, test_tabs {
   play(() => {
     home = four_rooms()
-    do_job(home, home.yuki, "Wax")
-    ken = page_of(home, home.ken, "Hall")
+    home.do_job(home.yuki, "Wax")
+    ken = home.open_room(home.ken, "Hall")
     ken.set_network(:late_request(1s), only: "/_calls/work/mark_still_wet")
     ken.click("Floor is still wet")
     home.yuki.send(Server.work.mark_dry(shown(home, "Hall")))

@@ -3,20 +3,13 @@
 import random
 import test_tabs { BrowserTab, css }
 import server/scenarios
-import ./four_rooms { four_rooms, FourRooms }
-import ./helpers { offered_to }
+import ./kit { each_with, four_rooms, Home, offered_to, pick_dirtied, signs, waiting }
 import ./main { play }
-import ./plan
 import ./rooms { NamedSurface }
 
-fn surfaces(home: FourRooms, room: Str) -> List<Text> {
-  home.form(room).surfaces.map(it => Text(it.name))
-}
-
 // The surface of each job that has this title.
-fn saved_on(home: FourRooms, title: Str) -> List<Text> {
-  jobs = home.yuki.send(Server.plan.overview()).jobs
-  jobs.filter(it => it.card.title == title).map(it => Text(it.card.place.surface))
+fn saved_on(home: Home, title: Str) -> List<Text> {
+  home.cards().filter(it => it.title == title).map(it => Text(it.place.surface))
 }
 
 fn type_and_enter(tab: BrowserTab, text: Str, label: Str = "Surface it cleans") {
@@ -36,8 +29,7 @@ test "Enter picks Floor for Flo, and a second one saves the job" with scenarios,
     tab.press("enter")
     expect saved_on(home, "Polish") == ["Floor"]
 
-    home.start(home.aki, "Polish")
-    home.finish(home.aki, "Polish")
+    home.do_job(home.aki, "Polish")
     expect offered_to(home.ken) == ["Tub"]
 
     phone = home.ken.open_tab("/found?room={hall}")
@@ -48,11 +40,11 @@ test "Enter picks Floor for Flo, and a second one saves the job" with scenarios,
     tab.visit("/plan/jobs/{home.card("Door").id}")
     type_and_enter(tab, "flo")
     expect saved_on(home, "Door") == ["Door"] and tab.value("Surface it cleans") == "Floor"
-    expect surfaces(home, "Hall") == ["Door", "Shoe cupboard", "Floor"]
+    expect home.surface_names("Hall") == ["Door", "Shoe cupboard", "Floor"]
   })
 }
 
-fn with_mirrors() -> FourRooms {
+fn with_mirrors() -> Home {
   home = four_rooms()
   _ = home.yuki.send(home.editing("Bath", form => {
     form.surfaces.push(NamedSurface { id: "frame", name: "Mirror frame" })
@@ -82,7 +74,7 @@ test "Enter saves a whole name or a new one, and the button saves anything"
     tab.type("Surface it cleans", "Mir")
     tab.click("Add job")
     expect saved_on(home, "Wipe") == ["Mirror", "Mirror frame", "Fan", "Mir"]
-    expect surfaces(home, "Bath")[4..] == ["Mirror frame", "Mirror", "Fan", "Mir"]
+    expect home.surface_names("Bath")[4..] == ["Mirror frame", "Mirror", "Fan", "Mir"]
   })
 }
 
@@ -107,7 +99,7 @@ table Form | title_label: Str     | surface_label: Str {
 }
 
 // Opens the form for a job in Bath.
-fn Form.open(self, home: FourRooms) -> BrowserTab {
+fn Form.open(self, home: Home) -> BrowserTab {
   match self {
     :listing => home.yuki.open_tab("/plan/new?room={home.room_id("Bath")}")
     :editing => home.yuki.open_tab("/plan/jobs/{home.card("Tub").id}")
@@ -147,7 +139,7 @@ test "on any form, Enter picks a suggestion for part of a name, and otherwise sa
   form = Form.all[rng.below(Form.all.size)]
   play(() => {
     home = with_mirrors()
-    names = surfaces(home, "Bath")
+    names = home.surface_names("Bath")
     part = random_part(edit rng, names)
     typed = Spelling.all[rng.below(Spelling.all.size)].of(part)
     whole = names.first_where(it => it.lower_ascii() == part)
@@ -162,7 +154,7 @@ test "on any form, Enter picks a suggestion for part of a name, and otherwise sa
       for _ in 0..chosen { tab.press("down") }
       tab.press("enter")
       expect saved_on(home, "Wipe") == [] and tab.value(form.surface_label) == suggested[chosen]
-      expect surfaces(home, "Bath") == names
+      expect home.surface_names("Bath") == names
     } else {
       tab.press("enter")
       expect saved_on(home, "Wipe") == if part == "" { [] } else { [whole else typed] }

@@ -1,10 +1,11 @@
 import tasks
 import server/scenarios { kill, move_clock, wait }
 import ./family { added, id_of }
-import ./helpers { new_home, offered_to }
+import ./helpers { new_home }
+import ./kit { offered_to, pick_dirtied }
 import ./main { play }
-import ./plan
 import ./my_job
+import ./plan
 
 test "of four people who reach for a job at once, one gets it" with scenarios {
   play(() => {
