@@ -2,30 +2,29 @@ import calls { Seen }
 import test_tabs { BrowserTab, css }
 import server/scenarios { becomes_true, wait }
 import ./family { added }
-import ./helpers { new_home }
+import ./kit { lounge }
 import ./main { play }
-import ./rooms
 
 fn summaries(tab: BrowserTab) -> List<Text> { tab.texts(css(".room small")) }
 
 test "a room is finished only once it's done and dry, and nothing would dirty it"
     with scenarios, test_tabs {
   play(() => {
-    home = new_home()
-    porch = helpers.Home { ..home, room_id: home.yuki.send(Server.rooms.add("Porch", :outside)) }
-    _ = home.yuki.send(Server.rooms.add("Attic", :other))
-    (dust, wax) =
-      (home.list_job("Dust", "Ceiling"), home.list_job("Wax", "Floor", drying_minutes: 10))
-    hose = porch.list_job("Hose", "Railing", ["Windows"])
-    home.do_job(home.yuki, dust)
-    tab = added("Hana", :child).open_tab("/rooms")
+    home = lounge()
+    home.add_room("Porch", :outside)
+    home.add_room("Attic", :other)
+    home.list_job("Dust", "Lounge", "Ceiling")
+    home.list_job("Wax", "Lounge", "Floor", drying_minutes: 10)
+    home.list_job("Hose", "Porch", "Railing", ["Lounge · Windows"])
+    home.do_job(home.yuki, "Dust")
+    tab = home.ken.open_tab("/rooms")
     expect summaries(tab) == ["1 of 2 done", "0 of 1 done", "No jobs"]
     expect tab.count(css(".marks .is-done")) == 1 and tab.count(css(".marks .is-ready")) == 2
     expect tab.is_visible("0 of 2 rooms finished") and not tab.is_visible("Add a room")
 
-    home.do_job(home.yuki, wax)
+    home.do_job(home.yuki, "Wax")
     expect becomes_true(5s, () => summaries(tab)[0] == "Work elsewhere will dirty it")
-    home.do_job(home.yuki, hose)
+    home.do_job(home.yuki, "Hose")
     expect becomes_true(
       5s,
       () => summaries(tab) == ["Drying until Mon 9:10 AM", "Finished", "No jobs"],
@@ -38,20 +37,22 @@ test "a room is finished only once it's done and dry, and nothing would dirty it
 
 test "each waiting job says what it's waiting for" with scenarios, test_tabs {
   play(() => {
-    (home, hana) = (new_home(), added("Hana", :child))
-    _ = home.list_job("Mop", "Floor")
-    _ = home.list_job("Buff", "Windows")
-    home.do_job(hana, home.list_job("Wash", "Windows", drying_minutes: 30))
-    home.start(hana, home.list_job("Sort", "Shelves", ["Floor"]))
-    _ = home.list_job("Oil", "Shelves")
-    _ = home.list_job("Dust", "Ceiling", ["Floor"])
-    tab = hana.open_tab("/waiting")
+    home = lounge()
+    home.list_job("Mop", "Lounge", "Floor")
+    home.list_job("Buff", "Lounge", "Windows")
+    home.list_job("Wash", "Lounge", "Windows", drying_minutes: 30)
+    home.do_job(home.ken, "Wash")
+    home.list_job("Sort", "Lounge", "Shelves", ["Floor"])
+    home.start(home.ken, "Sort")
+    home.list_job("Oil", "Lounge", "Shelves")
+    home.list_job("Dust", "Lounge", "Ceiling", ["Floor"])
+    tab = home.ken.open_tab("/waiting")
     expect tab.texts(css(".job h3")) == ["Buff", "Oil", "Mop"]
       and tab.is_visible("3 jobs can't be started yet.")
     expect tab.texts(css(".waits li")) == [
       "Windows is drying until Mon 9:30 AM.",
-      "Hana is cleaning Shelves.",
-      "Sort would dirty it. Hana is on it.",
+      "Ken is cleaning Shelves.",
+      "Sort would dirty it. Ken is on it.",
       "Dust would dirty it.",
     ]
   })
@@ -60,21 +61,22 @@ test "each waiting job says what it's waiting for" with scenarios, test_tabs {
 test "a room lists its jobs in order, with the buttons that suit each person"
     with scenarios, test_tabs {
   play(() => {
-    (home, hana) = (new_home(), added("Hana", :child))
-    _ = home.list_job("Mop", "Floor")
-    _ = home.list_job("Dust", "Ceiling", ["Floor"], needs_adult: true)
-    home.do_job(home.yuki, home.list_job("Wash", "Windows"))
-    _ = home.list_job("Sort", "Toy box")
-    tab = hana.open_tab("/rooms/{home.room_id}")
+    home = lounge()
+    home.list_job("Mop", "Lounge", "Floor")
+    home.list_job("Dust", "Lounge", "Ceiling", ["Floor"], needs_adult: true)
+    home.list_job("Wash", "Lounge", "Windows")
+    home.do_job(home.yuki, "Wash")
+    home.list_job("Sort", "Lounge", "Toy box")
+    tab = home.open_room(home.ken, "Lounge")
     expect tab.texts(css(".job h3")) == ["Dust", "Wash", "Sort", "Mop"]
     expect tab.texts(css(".job .standing")) == ["Ready", "Done by Yuki", "Ready", "Waiting"]
     expect tab.texts(css(".surfaces small"))
       == ["To be cleaned", "Clean", "No job cleans it", "More dirt is on its way", "To be cleaned"]
     expect tab.count(css("main button")) == 1
     tab.click("Take Sort")
-    expect tab.is_visible("Hana is on it, since Mon 9:00 AM") and tab.count(css("main button")) == 0
+    expect tab.is_visible("Ken is on it, since Mon 9:00 AM") and tab.count(css("main button")) == 0
 
-    parent = home.yuki.open_tab("/rooms/{home.room_id}")
+    parent = home.open_room(home.yuki, "Lounge")
     parent.click("More for Sort")
     parent.click("Take it back")
     parent.click("More for Wash")
@@ -85,17 +87,16 @@ test "a room lists its jobs in order, with the buttons that suit each person"
 
 test "a parent says that a surface has dried early" with scenarios, test_tabs {
   play(() => {
-    home = new_home()
-    home.do_job(home.yuki, home.list_job("Wax", "Floor", drying_minutes: 600))
-    _ = home.list_job("Buff", "Floor")
-    expect not added("Ken", :adult)
-      .open_tab("/rooms/{home.room_id}")
-      .is_visible("Floor is dry already")
+    home = lounge()
+    home.list_job("Wax", "Lounge", "Floor", drying_minutes: 600)
+    home.do_job(home.yuki, "Wax")
+    home.list_job("Buff", "Lounge", "Floor")
+    expect not home.open_room(home.aki, "Lounge").is_visible("Floor is dry already")
 
-    long_ago = Drying { surface_id: home.surface_id("Floor"), until: Moment.epoch() }
+    long_ago = Drying { surface_id: home.surface_id("Lounge", "Floor"), until: Moment.epoch() }
     expect home.yuki.send(Server.work.mark_dry(Seen.of(long_ago))) fails e
       and e.code == "changed_elsewhere"
-    tab = home.yuki.open_tab("/rooms/{home.room_id}")
+    tab = home.open_room(home.yuki, "Lounge")
     expect tab.is_visible("Keep off: drying until Mon 7:00 PM") and not tab.is_visible("Take Buff")
     tab.click("Floor is dry already")
     expect tab.is_visible("Take Buff")
@@ -115,9 +116,11 @@ test "an empty home says so on each screen" with scenarios, test_tabs {
 
 test "a room isn't dry, and nor is the home, until its last surface is" with scenarios, test_tabs {
   play(() => {
-    home = new_home()
-    home.do_job(home.yuki, home.list_job("Wash", "Windows", drying_minutes: 10))
-    home.do_job(home.yuki, home.list_job("Wax", "Floor", drying_minutes: 40))
+    home = lounge()
+    home.list_job("Wash", "Lounge", "Windows", drying_minutes: 10)
+    home.do_job(home.yuki, "Wash")
+    home.list_job("Wax", "Lounge", "Floor", drying_minutes: 40)
+    home.do_job(home.yuki, "Wax")
     tab = home.yuki.open_tab("/")
     expect tab.is_visible("Everything will be dry by Mon 9:40 AM.")
     tab.click("Rooms")
@@ -128,17 +131,20 @@ test "a room isn't dry, and nor is the home, until its last surface is" with sce
 test "a job in hand isn't counted as done, and its holder is offered no other"
     with scenarios, test_tabs {
   play(() => {
-    home = new_home()
-    (_, _) = (home.list_job("Mop", "Floor"), home.list_job("Wash", "Windows"))
-    home.start(home.yuki, home.list_job("Dust", "Ceiling", ["Floor"]))
-    home.do_job(added("Hana", :child), home.list_job("Sort", "Shelves"))
+    home = lounge()
+    home.list_job("Mop", "Lounge", "Floor")
+    home.list_job("Wash", "Lounge", "Windows")
+    home.list_job("Dust", "Lounge", "Ceiling", ["Floor"])
+    home.start(home.yuki, "Dust")
+    home.list_job("Sort", "Lounge", "Shelves")
+    home.do_job(home.ken, "Sort")
     tab = home.yuki.open_tab("/rooms")
     expect summaries(tab) == ["1 of 4 done"]
     for at, color in ["is-done", "is-held", "is-ready", "is-waiting"] {
       expect tab.count(css(".marks span:nth-child({at + 1}).{color}")) == 1
     }
 
-    tab.visit("/rooms/{home.room_id}")
+    tab.visit("/rooms/{home.room_id("Lounge")}")
     expect tab.is_visible("Your job") and not tab.is_visible("Take Wash")
   })
 }
@@ -146,10 +152,11 @@ test "a job in hand isn't counted as done, and its holder is offered no other"
 test "a job that will be redone is waiting too, and names the other room"
     with scenarios, test_tabs {
   play(() => {
-    home = new_home()
-    porch = helpers.Home { ..home, room_id: home.yuki.send(Server.rooms.add("Porch", :outside)) }
-    home.do_job(home.yuki, home.list_job("Polish", "Windows"))
-    _ = porch.list_job("Hose", "Railing", ["Windows"])
+    home = lounge()
+    home.add_room("Porch", :outside)
+    home.list_job("Polish", "Lounge", "Windows")
+    home.do_job(home.yuki, "Polish")
+    home.list_job("Hose", "Porch", "Railing", ["Lounge · Windows"])
     tab = home.yuki.open_tab("/waiting")
     expect tab.texts(css(".job h3")) == ["Polish"]
     expect tab.texts(css(".waits li")) == ["Hose (Porch) would dirty it."]
@@ -159,10 +166,11 @@ test "a job that will be redone is waiting too, and names the other room"
 test "a floor that dries until tomorrow doesn't seem to have dried this morning"
     with scenarios, test_tabs {
   play(() => {
-    home = new_home()
-    home.do_job(home.yuki, home.list_job("Wax", "Floor", drying_minutes: 1_440))
+    home = lounge()
+    home.list_job("Wax", "Lounge", "Floor", drying_minutes: 1_440)
+    home.do_job(home.yuki, "Wax")
     wait(10m)
-    tab = home.yuki.open_tab("/rooms/{home.room_id}")
+    tab = home.open_room(home.yuki, "Lounge")
     expect tab.texts(css(".surfaces small")).last() == "Keep off: drying until Tue 9:00 AM"
   })
 }

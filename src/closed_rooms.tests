@@ -1,10 +1,9 @@
 // Nobody is sent onto a wet floor, or across one, and nobody is shut in behind one.
-import calls { Seen }
 import tasks
 import test_tabs { css }
 import server/scenarios { becomes_true, wait }
 import ./discoveries
-import ./kit { each_with, four_rooms, Home, offered_to, pick_dirtied, signs, waiting }
+import ./kit { each_with, four_rooms, offered_to, signs, waiting }
 import ./main { play }
 import ./next_year
 import ./work
@@ -256,12 +255,14 @@ test "a job that wets a floor names the rooms that it closes, when offered and w
 test "the layout outlasts a floor's name, and the year" with scenarios, test_tabs {
   play(() => {
     home = four_rooms()
-    _ = home.yuki.send(home.editing("Hall", form => { form.surfaces[2].name = "床" }))
+    _ = home.yuki.send(home.editing_room("Hall", form => { form.surfaces[2].name = "床" }))
     home.yuki.send(Server.next_year.start(home.seen_plan()))
     wax = home.card("Wax")
     expect wax.place.surface == "床" and wax.closes == ["Hall", "Kitchen", "Pantry"]
 
-    _ = home.yuki.send(home.editing("Bath", form => form.surfaces.retain(it => it.name != "Floor")))
+    _ = home.yuki.send(
+      home.editing_room("Bath", form => form.surfaces.retain(it => it.name != "Floor"))
+    )
     expect home.yuki.open_tab("/plan").texts(css(".no-floor"))[0].starts_with("Bath has no floor.")
   })
 }

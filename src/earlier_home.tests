@@ -10,7 +10,7 @@ import calls { Edit }
 import test_tabs { css }
 import server/scenarios { wait }
 import ./account { signed_in }
-import ./kit { each_with, four_rooms, Home, offered_to, pick_dirtied, signs, waiting }
+import ./kit { Home, offered_to }
 import ./main
 import ./plan { JobForm }
 import ./rooms { NamedSurface }
@@ -74,7 +74,7 @@ test "blanks and twins are kept through an edit, but not added to" with scenario
   play_in_earlier_home(home => {
     for room in ["Hall", "\u{200b}", "Bath\u{200b}"] {
       was = home.room_form(room)
-      now = home.yuki.send(home.editing(room, form => { form.kind = :living }))
+      now = home.yuki.send(home.editing_room(room, form => { form.kind = :living }))
       expect now.name == room and now.surfaces == was.surfaces
     }
 
@@ -88,7 +88,8 @@ test "blanks and twins are kept through an edit, but not added to" with scenario
     }
 
     third = NamedSurface { id: "new", name: "Flo\u{ad}or" }
-    expect home.yuki.post_call(home.editing("Hall", form => form.surfaces.push(third))).status()
+    expect home.yuki.post_call(home.editing_room("Hall", form => form.surfaces.push(third)))
+        .status()
       == 400
   })
 }

@@ -1,89 +1,88 @@
 // A job that's put back half done may have left its surface wet.
 import tasks
 import test_tabs { BrowserTab, css }
-import server/scenarios { TestClient, wait }
-import ./family { added, id_of }
-import ./helpers { Home, new_hall }
-import ./kit { offered_to, pick_dirtied }
+import server/scenarios { wait }
+import ./family { id_of }
+import ./kit { hall, Home, offered_to }
 import ./main { play }
 import ./my_job
 import ./work
 
-// Wax dries for an hour, Buff doesn't, and both clean the hall's floor. Ken is a child.
-data Hall { home: Home, ken: TestClient, wax: Text, buff: Text }
-
-fn hall_to_wax() -> Hall {
-  home = new_hall()
-  (wax, buff) = (home.list_job("Wax", "Floor", drying_minutes: 60), home.list_job("Buff", "Floor"))
-  Hall { home, ken: added("Ken", :child), wax, buff }
+// Wax dries for an hour, Buff doesn't, and both clean the hall's floor.
+fn hall_to_wax() -> Home {
+  home = hall()
+  home.list_job("Wax", "Hall", "Floor", drying_minutes: 60)
+  home.list_job("Buff", "Hall", "Floor")
+  home
 }
 
 fn waits(tab: BrowserTab) -> List<Text> { tab.texts(css(".waits li")) }
 
 test "a floor that's handed back wet dries for the job's whole time" with scenarios, test_tabs {
   play(() => {
-    Hall { home, ken, wax, .. } = hall_to_wax()
-    home.start(home.yuki, wax)
+    home = hall_to_wax()
+    home.start(home.yuki, "Wax")
     wait(10m)
     tab = home.yuki.open_tab("/")
     tab.click("Hand it back")
     tab.click("Yes")
     tab.type("A note for the next person (optional)", "half done")
     tab.click("Hand back")
-    expect offered_to(ken).is_empty()
+    expect offered_to(home.ken).is_empty()
     expect home.yuki.send(Server.my_job.get()).helpers.all(it => it.done_count == 0)
-    expect waits(ken.open_tab("/waiting"))
+    expect waits(home.ken.open_tab("/waiting"))
       == List.filled(2, "Hall's floor is drying until Mon 10:10 AM.")
 
     wait(59m)
-    expect offered_to(ken).is_empty()
+    expect offered_to(home.ken).is_empty()
     wait(1m)
-    expect offered_to(ken) == ["Buff", "Wax"]
-    expect ken.send(Server.my_job.get()).offers[1].card.remarks.map(it => it.note) == ["half done"]
+    expect offered_to(home.ken) == ["Buff", "Wax"]
+    expect home.ken.send(Server.my_job.get()).offers[1].card.remarks.map(it => it.note)
+      == ["half done"]
   })
 }
 
 test "a job that dries isn't handed back without an answer, and No starts nothing"
     with scenarios, test_tabs {
   play(() => {
-    Hall { home, ken, wax, buff } = hall_to_wax()
-    home.start(home.yuki, wax)
+    home = hall_to_wax()
+    home.start(home.yuki, "Wax")
     tab = home.yuki.open_tab("/")
     tab.click("Hand it back")
     tab.click("Hand back")
-    expect offered_to(ken) == []
+    expect offered_to(home.ken) == []
     expect tab.is_visible("Is Floor wet?") and tab.count(css("dialog .field-error")) == 1
 
     tab.click("No")
     tab.click("Hand back")
-    expect offered_to(ken) == ["Buff", "Wax"]
+    expect offered_to(home.ken) == ["Buff", "Wax"]
 
-    home.start(home.yuki, buff)
+    home.start(home.yuki, "Buff")
     tab.reload()
     tab.click("Hand it back")
     expect tab.count(css("dialog input")) == 1
     tab.click("Hand back")
-    expect offered_to(ken) == ["Buff", "Wax"]
+    expect offered_to(home.ken) == ["Buff", "Wax"]
   })
 }
 
 test "a parent takes a job back wet, and later says that it has dried" with scenarios, test_tabs {
   play(() => {
-    Hall { home, ken, wax, .. } = hall_to_wax()
-    home.start(ken, wax)
+    home = hall_to_wax()
+    home.start(home.ken, "Wax")
     wait(30m)
-    tab = home.yuki.open_tab("/rooms/{home.room_id}")
+    tab = home.open_room(home.yuki, "Hall")
     tab.click("More for Wax")
     tab.click("Take it back")
-    expect ken.send(Server.my_job.get()).in_hand?.title == "Wax"
+    expect home.ken.send(Server.my_job.get()).in_hand?.title == "Wax"
     tab.click("Take back")
-    expect ken.send(Server.my_job.get()).in_hand?.title == "Wax"
+    expect home.ken.send(Server.my_job.get()).in_hand?.title == "Wax"
     expect tab.is_visible("Is Floor wet?") and tab.count(css("dialog .field-error")) == 1
 
     tab.click("Yes")
     tab.click("Take back")
     expect tab.is_visible("Keep off: drying until Mon 10:30 AM") and tab.count(css("dialog")) == 0
-    expect offered_to(ken).is_empty()
+    expect offered_to(home.ken).is_empty()
 
     wait(15m)
     tab.click("Floor is dry already")
@@ -93,34 +92,34 @@ test "a parent takes a job back wet, and later says that it has dried" with scen
 
 test "only a job that dries, and is put back wet, keeps others off its surface" with scenarios {
   play(() => {
-    Hall { home, ken, wax, buff } = hall_to_wax()
-    (id, is_wet) = (each(copy wax, copy buff), each(none, some(false), some(true)))
-    home.start(ken, id)
+    home = hall_to_wax()
+    (title, is_wet) = (each("Wax", "Buff"), each(none, some(false), some(true)))
+    home.start(home.ken, title)
     reply = if each(true, false) {
-      ken.post_call(Server.work.hand_back(home.seen(id), "", is_wet))
+      home.ken.post_call(Server.work.hand_back(home.seen(title), "", is_wet))
     } else {
-      home.yuki.post_call(Server.work.take_back(home.seen(id), is_wet))
+      home.yuki.post_call(Server.work.take_back(home.seen(title), is_wet))
     }
 
-    is_refused = id == wax and is_wet is none
+    is_refused = title == "Wax" and is_wet is none
     expect reply.status() == if is_refused { 400 } else { 200 }
-    expect (ken.send(Server.my_job.get()).in_hand is not none) == is_refused
-    expect home.yuki.post_call(Server.work.start(home.seen(buff))).status()
-      == if id == wax and is_wet != false { 400 } else { 200 }
+    expect (home.ken.send(Server.my_job.get()).in_hand is not none) == is_refused
+    expect home.yuki.post_call(Server.work.start(home.seen("Buff"))).status()
+      == if title == "Wax" and is_wet != false { 400 } else { 200 }
   })
 }
 
 test "someone who reaches for a floor as it's handed back wet doesn't get it" with scenarios {
   play(() => {
-    Hall { home, ken, wax, buff } = hall_to_wax()
-    home.start(home.yuki, wax)
+    home = hall_to_wax()
+    home.start(home.yuki, "Wax")
     (handing_back, taking) =
-      (Server.work.hand_back(home.seen(wax), "", true), Server.work.start(home.seen(buff)))
+      (Server.work.hand_back(home.seen("Wax"), "", true), Server.work.start(home.seen("Buff")))
     simulate(only: [], () => {
       replies = tasks.map_index(2, i => if i == 0 {
         home.yuki.post_call(handing_back)
       } else {
-        ken.post_call(taking)
+        home.ken.post_call(taking)
       })
 
       expect replies.map(reply => reply.status()) == [200, 400]
@@ -131,29 +130,26 @@ test "someone who reaches for a floor as it's handed back wet doesn't get it" wi
 test "a parent isn't left to answer for a job that has since gone to someone else"
     with scenarios, test_tabs {
   play(() => {
-    Hall { home, ken, wax, .. } = hall_to_wax()
-    hana = added("Hana", :child)
-    home.start(ken, wax)
-    tab = home.yuki.open_tab("/rooms/{home.room_id}")
+    home = hall_to_wax()
+    home.start(home.ken, "Wax")
+    tab = home.open_room(home.yuki, "Hall")
     tab.click("More for Wax")
     tab.click("Take it back")
     tab.click("No")
-    ken.send(Server.work.hand_back(home.seen(wax), "", false))
-    home.start(hana, wax)
+    home.ken.send(Server.work.hand_back(home.seen("Wax"), "", false))
+    home.start(home.aki, "Wax")
     wait(5s)
     tab.click("Take back")
-    expect hana.send(Server.my_job.get()).in_hand?.title == "Wax"
+    expect home.aki.send(Server.my_job.get()).in_hand?.title == "Wax"
     expect tab.count(css("dialog .form-error")) == 1
   })
 }
 
 test "a job that's lost by a lock-out or a change of role counts as not begun" with scenarios {
   play(() => {
-    home = new_hall()
-    home.start(
-      added("Aki", :adult),
-      home.list_job("Wax", "Floor", drying_minutes: 60, needs_adult: true),
-    )
+    home = hall()
+    home.list_job("Wax", "Hall", "Floor", drying_minutes: 60, needs_adult: true)
+    home.start(home.aki, "Wax")
     home.yuki.send(
       each(
         Server.family.set_role(id_of("Aki"), :child),

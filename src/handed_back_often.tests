@@ -1,8 +1,7 @@
 // A job may be handed back many times, by several people, before anyone finishes it.
-import calls { Seen }
 import test_tabs { BrowserTab, css }
 import server/scenarios { kill, start }
-import ./kit { each_with, four_rooms, Home, offered_to, pick_dirtied, signs, waiting }
+import ./kit { four_rooms, offered_to }
 import ./main { play }
 import ./next_year
 import ./work

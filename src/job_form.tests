@@ -3,7 +3,7 @@
 import test_tabs { BrowserTab, css }
 import server/scenarios
 import ./helpers { Home, new_home }
-import ./kit { offered_to, pick_dirtied }
+import ./kit { pick_dirtied }
 import ./main { play }
 import ./plan
 

@@ -22,6 +22,20 @@ pub fn empty_home() -> Home {
   Home { yuki: signed_in("Yuki"), aki: added("Aki", :adult), ken: added("Ken", :child) }
 }
 
+// The one room's surfaces are Ceiling, Windows, Shelves and Floor.
+pub fn lounge() -> Home {
+  home = empty_home()
+  home.add_room("Lounge", :living)
+  home
+}
+
+// The one room's surfaces are Door, Shoe cupboard and Floor.
+pub fn hall() -> Home {
+  home = empty_home()
+  home.add_room("Hall", :entrance)
+  home
+}
+
 // Kitchen is reached through Hall, and Pantry through Kitchen. Bath is behind nothing.
 pub fn four_rooms() -> Home {
   home = empty_home()
@@ -65,7 +79,7 @@ pub fn Home.surface_id(self, room: Str, name: Str) -> Text {
 }
 
 // The call that would make this change to a room.
-pub fn Home.editing(self, room: Str, change: fn(edit RoomForm)) -> ExportCall<RoomForm> {
+pub fn Home.editing_room(self, room: Str, change: fn(edit RoomForm)) -> ExportCall<RoomForm> {
   was = @room_form(room)
   var form = copy was
   change(edit form)
@@ -74,14 +88,14 @@ pub fn Home.editing(self, room: Str, change: fn(edit RoomForm)) -> ExportCall<Ro
 
 pub fn Home.reaching(self, room: Str, through: Text?) -> ExportCall<RoomForm> {
   through_id = through.map(name => @room_id(name))
-  @editing(room, form => { form.reached_through = through_id })
+  @editing_room(room, form => { form.reached_through = through_id })
 }
 
 pub fn Home.reach(self, room: Str, through: Text?) { _ = @yuki.send(@reaching(room, through)) }
 
 // Makes the room's Floor its floor, or leaves it with none.
 pub fn Home.set_floor(self, room: Str, has_floor: Bool) {
-  _ = @yuki.send(@editing(room, form => {
+  _ = @yuki.send(@editing_room(room, form => {
     form.floor_id = form.surfaces.first_where(it => has_floor and it.name == "Floor")?.id
   }))
 }
@@ -131,6 +145,18 @@ pub fn Home.cards(self) -> List<JobCard> {
 pub fn Home.card(self, title: Str) -> JobCard {
   [card] = @cards().filter(it => it.title == title) else panic("just one job has that title")
   card
+}
+
+pub fn Home.saved_job(self, title: Str) -> JobForm {
+  @yuki.send(Server.plan.one(@card(title).id)).form
+}
+
+// The call that would make this change to a job.
+pub fn Home.editing_job(self, title: Str, change: fn(edit JobForm)) -> ExportCall<JobForm> {
+  was = @saved_job(title)
+  var form = copy was
+  change(edit form)
+  Server.plan.update(@card(title).id, Edit.of(was, form))
 }
 
 // The job as it stands now, as a screen that's up to date would send it.

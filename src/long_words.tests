@@ -4,7 +4,7 @@ import server/scenarios { TestClient, wait }
 import ../share/words { Label, Title }
 import ./discoveries
 import ./family { added }
-import ./kit { each_with, four_rooms, Home, offered_to, pick_dirtied, signs, waiting }
+import ./kit { four_rooms, Home, pick_dirtied }
 import ./main { play }
 import ./plan { JobForm }
 import ./rooms
@@ -24,7 +24,7 @@ fn add_long_words(home: Home) -> TestClient {
 
   room_id = home.yuki.send(Server.rooms.add(long(40), :other))
   home.reach(long(40), "Hall")
-  _ = home.yuki.send(home.editing(long(40), form => { form.surfaces[2].name = long(40) }))
+  _ = home.yuki.send(home.editing_room(long(40), form => { form.surfaces[2].name = long(40) }))
   _ = home.yuki.send(Server.plan.add(JobForm {
     title: long(80),
     note: long(300),
@@ -109,7 +109,7 @@ fn crammed_home() -> Home {
   (bare, ledge, wall, note) = (word(40, "I"), word(40, "J"), word(40, "K"), long(300))
   for room in [Text(outer), Text(inner), bare] {
     _ = home.yuki.send(Server.rooms.add(room, :other))
-    _ = home.yuki.send(home.editing(room, form => {
+    _ = home.yuki.send(home.editing_room(room, form => {
       for at, name in [ledge, wall, Text(floor)] { form.surfaces[at].name = name }
       if room == bare { form.floor_id = none }
     }))
@@ -233,7 +233,7 @@ test "it fits a room's form, with a refusal and with someone else's change"
 
     tab.visit("/rooms/{home.room_id(inner)}/edit")
     tab.type("Name", word(40, "N"))
-    _ = home.yuki.send(home.editing(inner, form => { form.name = word(40, "O") }))
+    _ = home.yuki.send(home.editing_room(inner, form => { form.name = word(40, "O") }))
     wait(5s)
     tab.click("Save")
     expect tab.is_visible("Keep mine")

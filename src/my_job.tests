@@ -4,7 +4,7 @@ import ../share/roles { Role }
 import ./account { signed_in }
 import ./family { added }
 import ./helpers { new_home }
-import ./kit { offered_to, pick_dirtied }
+import ./kit { offered_to }
 import ./main { play }
 import ./plan
 import ./sample

@@ -3,7 +3,7 @@ import server/scenarios
 import ./discoveries
 import ./family { added }
 import ./helpers { Home, new_home }
-import ./kit { offered_to, pick_dirtied }
+import ./kit { offered_to }
 import ./main { play }
 import ./my_job
 import ./plan

@@ -7,10 +7,10 @@ import ../share/words { Label, Title }
 import ./discoveries
 import ./family { added }
 import ./helpers { Home, new_hall }
-import ./kit { four_rooms, offered_to, pick_dirtied }
+import ./kit { four_rooms, offered_to }
 import ./main { play }
 import ./plan
-import ./rooms { NamedSurface, RoomForm }
+import ./rooms { NamedSurface }
 
 fn surface_count(home: Home) -> Int {
   home.yuki.send(Server.rooms.one(home.room_id)).form.surfaces.size

@@ -4,7 +4,7 @@ import server/scenarios { wait }
 import ./account { signed_in }
 import ./board
 import ./family { added }
-import ./kit { offered_to, pick_dirtied }
+import ./kit { offered_to }
 import ./main { play }
 import ./my_job
 import ./plan

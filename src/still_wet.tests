@@ -1,13 +1,12 @@
 // Anyone can say that a surface is still wet, which gives it 15 minutes more.
-import calls { Edit, ExportCall, Seen }
+import calls { ExportCall, Seen }
 import tasks
 import test_tabs { BrowserTab, css }
-import server/scenarios { anonymous, becomes_true, kill, move_clock, TestClient, wait }
+import server/scenarios { anonymous, becomes_true, kill, move_clock, wait }
 import ./board
-import ./kit { each_with, four_rooms, Home, offered_to, pick_dirtied, signs, waiting }
+import ./kit { each_with, four_rooms, Home, offered_to, signs, waiting }
 import ./main { play }
 import ./my_job
-import ./plan { JobForm }
 import ./work { Drying }
 
 const changed = "That drying time has changed since you saw it. Have another look."
@@ -102,9 +101,7 @@ test "a press counts once, even if the server crashes or its disk fails" with sc
 test "no press puts the end over a day away, and a visitor's is refused" with scenarios, test_tabs {
   play(() => {
     home = four_rooms()
-    was = home.job_form("Tub", "Bath", "Tub", drying_minutes: 30)
-    change = Edit.of(was, JobForm { ..was, drying_minutes: 1_440 })
-    _ = home.yuki.send(Server.plan.update(home.card("Tub").id, change))
+    _ = home.yuki.send(home.editing_job("Tub", form => { form.drying_minutes = 1_440 }))
     home.do_job(home.aki, "Tub")
     ken = home.open_room(home.ken, "Bath")
     wait(14m)
@@ -332,7 +329,7 @@ test "the button outlasts a change of the surface's name" with scenarios, test_t
     home = four_rooms()
     home.do_job(home.aki, "Tub")
     wait(31m)
-    _ = home.yuki.send(home.editing("Bath", form => { form.surfaces[2].name = "浴槽" }))
+    _ = home.yuki.send(home.editing_room("Bath", form => { form.surfaces[2].name = "浴槽" }))
     ken = home.open_room(home.ken, "Bath")
     ken.click("浴槽 is still wet")
     expect is_drying_until(ken, "Mon 9:46 AM")

@@ -3,7 +3,7 @@
 import random
 import test_tabs { BrowserTab, css }
 import server/scenarios
-import ./kit { each_with, four_rooms, Home, offered_to, pick_dirtied, signs, waiting }
+import ./kit { four_rooms, Home, offered_to }
 import ./main { play }
 import ./rooms { NamedSurface }
 
@@ -46,7 +46,7 @@ test "Enter picks Floor for Flo, and a second one saves the job" with scenarios,
 
 fn with_mirrors() -> Home {
   home = four_rooms()
-  _ = home.yuki.send(home.editing("Bath", form => {
+  _ = home.yuki.send(home.editing_room("Bath", form => {
     form.surfaces.push(NamedSurface { id: "frame", name: "Mirror frame" })
     form.surfaces.push(NamedSurface { id: "mirror", name: "Mirror" })
   }))
