@@ -2,7 +2,6 @@
 import tasks
 import test_tabs { css }
 import server/scenarios { becomes_true, wait }
-import ./discoveries
 import ./kit { each_with, four_rooms, offered_to, signs, waiting }
 import ./main { play }
 import ./next_year
@@ -36,7 +35,7 @@ test "a floor closes its room and those behind it, while it's waxed and while it
 
     wait(10m)
     home.finish(home.yuki, "Wax")
-    _ = home.ken.send(Server.discoveries.add(home.job_form("Mold", "Pantry", "Ceiling")))
+    _ = home.discover(home.ken, "Mold", "Pantry", "Ceiling")
     expect waiting(home) == each_with(
       ["Door", "Mop", "Sink", "Jars", "Mold"],
       "Hall's floor is drying until Mon 10:10 AM.",

@@ -2,20 +2,16 @@ import calls { Edit }
 import test_tabs { css }
 import server/scenarios { becomes_true, wait }
 import ./board
-import ./family { added }
-import ./helpers { new_home }
-import ./kit { offered_to, pick_dirtied }
+import ./kit { lounge, offered_to, pick_dirtied }
 import ./main { play }
-import ./my_job
-import ./rooms
-import ./work
 
 test "a child finds mold, which an adult removes, and the floor is mopped again"
     with scenarios, test_tabs {
   play(() => {
-    (home, hana) = (new_home(), added("Hana", :child))
-    home.do_job(hana, home.list_job("Mop", "Floor"))
-    tab = hana.open_tab("/")
+    home = lounge()
+    home.list_job("Mop", "Lounge", "Floor")
+    home.do_job(home.ken, "Mop")
+    tab = home.ken.open_tab("/")
     expect tab.is_visible("Ready for the New Year")
     tab.click("I found something")
     tab.type("What did you find?", "Mold")
@@ -23,15 +19,16 @@ test "a child finds mold, which an adult removes, and the floor is mopped again"
     pick_dirtied(tab, "Lounge · Floor")
     tab.click("Add it")
     expect tab.is_visible("Well spotted! 1 finished job will need doing again after it.")
-    expect tab.texts(css(".job .standing")) == ["Ready", "Done by Hana, but will need doing again"]
-    expect tab.texts(css(".job .badge")) == ["Found by Hana", "Needs an adult"]
+    expect tab.texts(css(".job .standing")) == ["Ready", "Done by Ken, but will need doing again"]
+    expect tab.texts(css(".job .badge")) == ["Found by Ken", "Needs an adult"]
       and tab.is_visible("0 of 2 done")
-    expect offered_to(hana).is_empty()
+    expect offered_to(home.ken).is_empty()
 
     tab.click("My job")
     expect tab.texts(css(".discoveries a")) == ["Mold"]
-    home.do_job(home.yuki, home.yuki.send(Server.my_job.get()).offers[0].card.id)
-    expect becomes_true(5s, () => tab.is_visible("Dirtied again")) and offered_to(hana) == ["Mop"]
+    home.do_job(home.yuki, offered_to(home.yuki)[0])
+    expect becomes_true(5s, () => tab.is_visible("Dirtied again"))
+      and offered_to(home.ken) == ["Mop"]
     expect tab.count(css(".discoveries")) == 0
     tab.click("I'll do it")
     wait(1s)
@@ -42,39 +39,41 @@ test "a child finds mold, which an adult removes, and the floor is mopped again"
 
 test "removing a discovery makes what it would have dirtied finished again" with scenarios {
   play(() => {
-    (home, hana, ken) = (new_home(), added("Hana", :child), added("Ken", :adult))
-    home.do_job(ken, home.list_job("Wipe", "Shelves", ["Floor"]))
-    home.do_job(ken, home.list_job("Mop", "Floor"))
-    found = hana.send(Server.discoveries.add(home.form("Cobweb", "Ceiling", ["Shelves"])))
-    expect found.redo_count == 2 and hana.send(Server.board.home())[0].state is :work_left
+    home = lounge()
+    home.list_job("Wipe", "Lounge", "Shelves", ["Floor"])
+    home.do_job(home.aki, "Wipe")
+    home.list_job("Mop", "Lounge", "Floor")
+    home.do_job(home.aki, "Mop")
+    found = home.discover(home.ken, "Cobweb", "Lounge", "Ceiling", ["Shelves"])
+    expect found.redo_count == 2 and home.ken.send(Server.board.home())[0].state is :work_left
 
-    removal = Server.plan.remove(home.seen(found.id))
-    expect ken.send(removal) fails e and e.message == "Only a parent can remove that job."
-    hana.send(removal)
-    expect hana.send(Server.board.home())[0].state is :finished
+    removal = Server.plan.remove(home.seen("Cobweb"))
+    expect home.aki.send(removal) fails e and e.message == "Only a parent can remove that job."
+    home.ken.send(removal)
+    expect home.ken.send(Server.board.home())[0].state is :finished
   })
 }
 
 test "once a parent has changed a child's discovery, the child may take it but not remove it"
     with scenarios {
   play(() => {
-    (home, hana) = (new_home(), added("Hana", :child))
-    form = home.form("Crumbs", "Sofa")
-    id = hana.send(Server.discoveries.add(form)).id
-    expect home.start(hana, id) fails e and e.message == "That job needs an adult."
-    _ = home.yuki.send(Server.plan.update(id, Edit.of(JobForm { ..form, needs_adult: true }, form)))
-    expect hana.send(Server.plan.remove(home.seen(id))) fails e and e.kind is :forbidden
-    expect offered_to(hana) == ["Crumbs"]
+    home = lounge()
+    form = home.job_form("Crumbs", "Lounge", "Sofa")
+    _ = home.ken.send(Server.discoveries.add(form))
+    expect home.start(home.ken, "Crumbs") fails e and e.message == "That job needs an adult."
+    expect home.saved_job("Crumbs") == JobForm { ..form, needs_adult: true }
+    _ = home.yuki.send(home.editing_job("Crumbs", it => { it.needs_adult = false }))
+    expect home.ken.send(Server.plan.remove(home.seen("Crumbs"))) fails e and e.kind is :forbidden
+    expect offered_to(home.ken) == ["Crumbs"]
   })
 }
 
 test "a discovery that was taken and handed back can't be removed by its finder" with scenarios {
   play(() => {
-    (home, ken) = (new_home(), added("Ken", :adult))
-    id = ken.send(Server.discoveries.add(home.form("Mold", "Wall"))).id
-    home.start(ken, id)
-    ken.send(Server.work.hand_back(home.seen(id), "", none))
-    expect ken.send(Server.plan.remove(home.seen(id))) fails e
+    home = lounge()
+    _ = home.discover(home.aki, "Mold", "Lounge", "Wall")
+    home.give_up(home.aki, "Mold")
+    expect home.aki.send(Server.plan.remove(home.seen("Mold"))) fails e
       and e.message == "Only a parent can remove that job."
   })
 }
@@ -82,36 +81,39 @@ test "a discovery that was taken and handed back can't be removed by its finder"
 test "a finder removes their discovery from its menu, which nobody else but a parent has"
     with scenarios, test_tabs {
   play(() => {
-    (home, hana) = (new_home(), added("Hana", :child))
-    _ = hana.send(Server.discoveries.add(home.form("Mold", "Wall")))
-    expect not added("Ken", :adult).open_tab("/rooms/{home.room_id}").is_visible("More for Mold")
+    home = lounge()
+    _ = home.discover(home.ken, "Mold", "Lounge", "Wall")
+    expect not home.open_room(home.aki, "Lounge").is_visible("More for Mold")
 
-    tab = hana.open_tab("/rooms/{home.room_id}")
+    tab = home.open_room(home.ken, "Lounge")
     tab.click("More for Mold")
     expect not tab.is_visible("Edit")
     tab.click("Remove")
     tab.click(css("dialog button", text: "Remove"))
-    expect home.yuki.send(Server.plan.overview()).jobs.is_empty()
+    expect home.cards().is_empty()
   })
 }
 
 test "nobody but a parent removes a job that was listed" with scenarios {
   play(() => {
-    (home, ken) = (new_home(), added("Ken", :adult))
-    removal = Server.plan.remove(home.seen(home.list_job("Mop", "Floor")))
-    expect ken.send(removal) fails e and e.kind is :forbidden
+    home = lounge()
+    home.list_job("Mop", "Lounge", "Floor")
+    removal = Server.plan.remove(home.seen("Mop"))
+    expect home.aki.send(removal) fails e and e.kind is :forbidden
   })
 }
 
 test "someone is warned if a discovery would dirty what they're cleaning"
     with scenarios, test_tabs {
   play(() => {
-    (home, hana) = (new_home(), added("Hana", :child))
-    home.start(hana, home.list_job("Mop", "Floor"))
-    tab = hana.open_tab("/")
-    id = home.yuki.send(Server.discoveries.add(home.form("Cobweb", "Ceiling", ["Floor"]))).id
+    home = lounge()
+    home.list_job("Mop", "Lounge", "Floor")
+    home.start(home.ken, "Mop")
+    tab = home.ken.open_tab("/")
+    _ = home.discover(home.yuki, "Cobweb", "Lounge", "Ceiling", ["Floor"])
     expect becomes_true(5s, () => tab.texts(css(".alert .waits li")) == ["Cobweb would dirty it."])
-    expect home.start(home.yuki, id) fails e and e.message.contains("someone is cleaning there")
+    expect home.start(home.yuki, "Cobweb") fails e
+      and e.message.contains("someone is cleaning there")
 
     tab.click("Hand it back")
     tab.click("Hand back")
@@ -121,21 +123,23 @@ test "someone is warned if a discovery would dirty what they're cleaning"
 
 test "a discovery that would loop through a finished job is refused" with scenarios {
   play(() => {
-    home = new_home()
-    home.do_job(home.yuki, home.list_job("Dust", "Ceiling", ["Floor"]))
-    finding = Server.discoveries.add(home.form("Stain", "Floor", ["Ceiling"]))
-    expect added("Ken", :adult).send(finding) fails e and e.message.contains("forever")
+    home = lounge()
+    home.list_job("Dust", "Lounge", "Ceiling", ["Floor"])
+    home.do_job(home.yuki, "Dust")
+    expect home.discover(home.aki, "Stain", "Lounge", "Floor", ["Ceiling"]) fails e
+      and e.message.contains("forever")
   })
 }
 
 test "the form for a discovery starts in the room where its finder is working"
     with scenarios, test_tabs {
   play(() => {
-    home = new_home()
-    porch = helpers.Home { ..home, room_id: home.yuki.send(Server.rooms.add("Porch", :outside)) }
-    home.start(home.yuki, porch.list_job("Hose", "Railing"))
+    home = lounge()
+    home.add_room("Porch", :outside)
+    home.list_job("Hose", "Porch", "Railing")
+    home.start(home.yuki, "Hose")
     tab = home.yuki.open_tab("/")
     tab.click("I found something")
-    expect tab.value("Room") == porch.room_id
+    expect tab.value("Room") == home.room_id("Porch")
   })
 }

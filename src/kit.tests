@@ -6,6 +6,7 @@ import ../share/room_kind { RoomKind }
 import ../share/words { Label, Note, Title }
 import ./account { signed_in }
 import ./cards { JobCard }
+import ./discoveries { Added }
 import ./family { added }
 import ./job { DryingMinutes, Version }
 import ./my_job
@@ -135,6 +136,17 @@ pub fn Home.list_job(
 ) {
   form = @job_form(title, room, surface, dirties, drying_minutes, needs_adult)
   _ = @yuki.send(Server.plan.add(form))
+}
+
+pub fn Home.discover(
+  self,
+  who: TestClient,
+  title: Title,
+  room: Str,
+  surface: Label,
+  dirties: [Text] = [],
+) -> Added {
+  who.send(Server.discoveries.add(@job_form(title, room, surface, dirties)))
 }
 
 // Every job, in the order that they were listed.

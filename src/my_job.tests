@@ -3,8 +3,7 @@ import server/scenarios { becomes_true, kill, start, wait }
 import ../share/roles { Role }
 import ./account { signed_in }
 import ./family { added }
-import ./helpers { new_home }
-import ./kit { offered_to }
+import ./kit { lounge, offered_to }
 import ./main { play }
 import ./plan
 import ./sample
@@ -14,12 +13,12 @@ pub fn heading(tab: BrowserTab) -> Text { tab.texts(css("h1")).join(" | ") }
 test "a child works down from the ceiling, and is never shown the adult's job"
     with scenarios, test_tabs {
   play(() => {
-    home = new_home()
-    _ = home.list_job("Mop", "Floor")
-    _ = home.list_job("Wipe", "Shelves", ["Floor"])
-    _ = home.list_job("Dust", "Ceiling", ["Shelves", "Floor"])
-    _ = home.list_job("Wash outside", "Windows", needs_adult: true)
-    tab = added("Hana", :child).open_tab("/")
+    home = lounge()
+    home.list_job("Mop", "Lounge", "Floor")
+    home.list_job("Wipe", "Lounge", "Shelves", ["Floor"])
+    home.list_job("Dust", "Lounge", "Ceiling", ["Shelves", "Floor"])
+    home.list_job("Wash outside", "Lounge", "Windows", needs_adult: true)
+    tab = home.ken.open_tab("/")
     expect tab.is_visible("2 jobs are waiting for this one.")
       and tab.is_visible("Fine to dirty: Shelves and Floor")
     for done, title in ["Dust", "Wipe", "Mop"] {
@@ -40,40 +39,42 @@ test "a child works down from the ceiling, and is never shown the adult's job"
 
 test "a job that's handed back goes to someone else, with its note" with scenarios, test_tabs {
   play(() => {
-    home = new_home()
-    (_, _) = (home.list_job("Dust", "Ceiling"), home.list_job("Wash", "Windows"))
-    (hana, yuki) = (added("Hana", :child).open_tab("/"), home.yuki.open_tab("/"))
-    hana.click("I'll do it")
+    home = lounge()
+    home.list_job("Dust", "Lounge", "Ceiling")
+    home.list_job("Wash", "Lounge", "Windows")
+    (ken, yuki) = (home.ken.open_tab("/"), home.yuki.open_tab("/"))
+    ken.click("I'll do it")
     expect becomes_true(5s, () => heading(yuki) == "Wash")
 
-    hana.click("Hand it back")
-    hana.type("A note for the next person (optional)", "Too high")
-    hana.click("Hand back")
-    expect heading(hana) == "Wash" and hana.texts(css(".other-offers li span")) == ["Dust"]
-    expect becomes_true(5s, () => yuki.is_visible("Hana handed this back: “Too high”"))
+    ken.click("Hand it back")
+    ken.type("A note for the next person (optional)", "Too high")
+    ken.click("Hand back")
+    expect heading(ken) == "Wash" and ken.texts(css(".other-offers li span")) == ["Dust"]
+    expect becomes_true(5s, () => yuki.is_visible("Ken handed this back: “Too high”"))
   })
 }
 
 test "the slower of two people is told who got the job, and is offered another"
     with scenarios, test_tabs {
   play(() => {
-    home = new_home()
-    (_, _) = (home.list_job("Dust", "Ceiling"), home.list_job("Wash", "Windows"))
-    (hana, sora) = (added("Hana", :child).open_tab("/"), added("Sora", :child).open_tab("/"))
+    home = lounge()
+    home.list_job("Dust", "Lounge", "Ceiling")
+    home.list_job("Wash", "Lounge", "Windows")
+    (ken, sora) = (home.ken.open_tab("/"), added("Sora", :child).open_tab("/"))
     sora.set_network(:late_request(2s))
     sora.click("I'll do it")
-    hana.click("I'll do it")
-    expect becomes_true(10s, () => sora.screen().contains("Hana is doing that job."))
+    ken.click("I'll do it")
+    expect becomes_true(10s, () => sora.screen().contains("Ken is doing that job."))
     expect becomes_true(10s, () => heading(sora) == "Wash") and sora.is_visible("Next for you")
   })
 }
 
 test "the next job appears by itself once its surface is dry" with scenarios, test_tabs {
   play(() => {
-    home = new_home()
-    wax = home.list_job("Wax", "Floor", drying_minutes: 20)
-    buff = home.list_job("Wax again", "Floor", drying_minutes: 10)
-    home.do_job(home.yuki, wax)
+    home = lounge()
+    home.list_job("Wax", "Lounge", "Floor", drying_minutes: 20)
+    home.list_job("Wax again", "Lounge", "Floor", drying_minutes: 10)
+    home.do_job(home.yuki, "Wax")
     tab = home.yuki.open_tab("/")
     wait(19m)
     expect heading(tab) == "Time for a cup of tea"
@@ -81,7 +82,7 @@ test "the next job appears by itself once its surface is dry" with scenarios, te
     expect becomes_true(70s, () => heading(tab) == "Wax again")
       and tab.is_visible("Dries for 10 min")
 
-    home.do_job(home.yuki, buff)
+    home.do_job(home.yuki, "Wax again")
     expect becomes_true(5s, () => tab.screen().contains("Everything will be dry by Mon 9:30"))
     wait(601s)
     expect heading(tab) == "Ready for the New Year"
@@ -91,8 +92,9 @@ test "the next job appears by itself once its surface is dry" with scenarios, te
 test "a job is finished once, whatever the network does, and a slip can be undone"
     with scenarios, test_tabs {
   play(() => {
-    home = new_home()
-    home.start(home.yuki, home.list_job("Dust", "Ceiling"))
+    home = lounge()
+    home.list_job("Dust", "Lounge", "Ceiling")
+    home.start(home.yuki, "Dust")
     tab = home.yuki.open_tab("/")
     wait(1s)
     tab.set_network(each(:lost_request(1), :lost_reply(1)))
@@ -106,8 +108,8 @@ test "a job is finished once, whatever the network does, and a slip can be undon
 
 test "a long list of other jobs starts folded" with scenarios, test_tabs {
   play(() => {
-    home = new_home()
-    for number in 1..=7 { _ = home.list_job("Job {number}", "Shelf {number}") }
+    home = lounge()
+    for number in 1..=7 { home.list_job("Job {number}", "Lounge", "Shelf {number}") }
     tab = home.yuki.open_tab("/")
     expect tab.texts(css(".other-offers li span")) == ["Job 2", "Job 3", "Job 4", "Job 5"]
     tab.click("Show 2 more")
@@ -120,8 +122,9 @@ test "a long list of other jobs starts folded" with scenarios, test_tabs {
 
 test "a job stays in hand through a restart, and an outage is explained" with scenarios, test_tabs {
   play(() => {
-    home = new_home()
-    home.start(home.yuki, home.list_job("Dust", "Ceiling"))
+    home = lounge()
+    home.list_job("Dust", "Lounge", "Ceiling")
+    home.start(home.yuki, "Dust")
     tab = home.yuki.open_tab("/")
     wait(1s)
     kill()
@@ -161,9 +164,10 @@ test "a child who presses things at random breaks nothing" with scenarios, test_
 test "Not done yet outlasts its screen, is for the latest job, and says if it's too late"
     with scenarios, test_tabs {
   play(() => {
-    home = new_home()
-    (_, wash) = (home.list_job("Dust", "Ceiling"), home.list_job("Wash", "Windows"))
-    tab = added("Hana", :child).open_tab("/")
+    home = lounge()
+    home.list_job("Dust", "Lounge", "Ceiling")
+    home.list_job("Wash", "Lounge", "Windows")
+    tab = home.ken.open_tab("/")
     for press in ["I'll do it", "It's done", "I'll do it", "It's done", "Rooms"] {
       tab.click(press)
       wait(1s)
@@ -171,7 +175,7 @@ test "Not done yet outlasts its screen, is for the latest job, and says if it's 
 
     expect tab.is_visible("“Wash” is done. Thank you!") and not tab.screen().contains("“Dust”")
     is_too_late = each(false, true)
-    if is_too_late { home.yuki.send(Server.plan.remove(home.seen(wash))) }
+    if is_too_late { home.yuki.send(Server.plan.remove(home.seen("Wash"))) }
     tab.click("Not done yet")
     expect tab.screen().contains("That job has been removed.") == is_too_late
     expect offered_to(home.yuki) == if is_too_late { [] } else { ["Wash"] }

@@ -2,22 +2,21 @@ import tasks
 import test_tabs { css }
 import server/scenarios { stored_rows }
 import ./family { added }
-import ./helpers { new_home }
-import ./kit { offered_to, pick_dirtied }
+import ./kit { lounge, offered_to, pick_dirtied }
 import ./main { play }
 import ./rooms { RoomForm }
 
 test "a loop is refused, by name, and leaves nothing behind" with scenarios {
   play(() => {
-    home = new_home()
-    _ = home.list_job("Dust", "Ceiling", ["Shelves"])
-    _ = home.list_job("Wipe", "Shelves", ["Floor"])
-    expect home.list_job("Sweep", "Floor", ["Ceiling"]) fails e
+    home = lounge()
+    home.list_job("Dust", "Lounge", "Ceiling", ["Shelves"])
+    home.list_job("Wipe", "Lounge", "Shelves", ["Floor"])
+    expect home.list_job("Sweep", "Lounge", "Floor", ["Ceiling"]) fails e
       and e.message
         == "These jobs would wait on each other forever: “Sweep” would wait for “Wipe”, which waits for “Dust”, which waits for “Sweep”. Change what one of them dirties."
-    expect home.list_job("Sweep", "floor", ["Floor"]) fails e
+    expect home.list_job("Sweep", "Lounge", "floor", ["Floor"]) fails e
       and e.message.contains("would wait for itself")
-    expect home.list_job("Wash", "Windows", ["Floor", "Floor"]) fails e
+    expect home.list_job("Wash", "Lounge", "Windows", ["Floor", "Floor"]) fails e
       and e.message == "Choose each surface only once."
     expect stored_rows("jobs").size == 2
   })
@@ -25,21 +24,24 @@ test "a loop is refused, by name, and leaves nothing behind" with scenarios {
 
 test "an edit can't close a loop either" with scenarios {
   play(() => {
-    home = new_home()
-    _ = home.list_job("Dust", "Ceiling", ["Floor"])
-    sweep = home.list_job("Sweep", "Floor")
-    change = Edit.of(home.form("Sweep", "Floor"), home.form("Sweep", "Floor", ["Ceiling"]))
-    expect home.yuki.send(Server.plan.update(sweep, change)) fails e
+    home = lounge()
+    home.list_job("Dust", "Lounge", "Ceiling", ["Floor"])
+    home.list_job("Sweep", "Lounge", "Floor")
+    ceiling = home.surface_id("Lounge", "Ceiling")
+    expect home.yuki.send(home.editing_job("Sweep", form => form.dirties.push(ceiling))) fails e
       and e.message.contains("forever")
-    expect home.yuki.send(Server.plan.one(sweep)).form.dirties.is_empty()
+    expect home.saved_job("Sweep").dirties.is_empty()
   })
 }
 
 test "of two parents who each add half of a loop at once, one is refused" with scenarios {
   play(() => {
-    home = new_home()
-    parents = [copy home.yuki, added("Ken", :parent)]
-    halves = [home.form("Dust", "Ceiling", ["Floor"]), home.form("Sweep", "Floor", ["Ceiling"])]
+    home = lounge()
+    parents = [copy home.yuki, added("Mei", :parent)]
+    halves = [
+      home.job_form("Dust", "Lounge", "Ceiling", ["Floor"]),
+      home.job_form("Sweep", "Lounge", "Floor", ["Ceiling"]),
+    ]
     replies = tasks.map_index(2, i => parents[i].post_call(Server.plan.add(halves[i])))
     expect replies.count(reply => reply.status() == 200) == 1
     expect replies.count(reply => reply.contains("forever")) == 1
@@ -48,25 +50,25 @@ test "of two parents who each add half of a loop at once, one is refused" with s
 
 test "a job's new surface joins its room, and can't be removed before the job is" with scenarios {
   play(() => {
-    home = new_home()
-    id = home.list_job("Beat", "Rug")
-    room = home.yuki.send(Server.rooms.one(home.room_id))
+    home = lounge()
+    home.list_job("Beat", "Lounge", "Rug")
+    room = home.yuki.send(Server.rooms.one(home.room_id("Lounge")))
     expect room.form.surfaces.last()?.name == "Rug"
 
     without_rug = RoomForm { ..room.form, surfaces: room.form.surfaces[..4] }
     removal = Server.rooms.update(room.id, Edit.of(room.form, without_rug))
     expect home.yuki.send(removal) fails e
       and e.message == "Rug is part of the job “Beat”. Change or remove that first."
-    home.yuki.send(Server.plan.remove(home.seen(id)))
+    home.yuki.send(Server.plan.remove(home.seen("Beat")))
     expect home.yuki.send(removal) == without_rug
   })
 }
 
 test "a form that names a removed room or surface is refused" with scenarios {
   play(() => {
-    home = new_home()
-    form = home.form("Dust", "Ceiling", ["Floor"])
-    home.yuki.send(Server.rooms.remove(Seen.of(home.yuki.send(Server.rooms.one(home.room_id)))))
+    home = lounge()
+    form = home.job_form("Dust", "Lounge", "Ceiling", ["Floor"])
+    home.remove_room("Lounge")
     expect home.yuki.send(Server.plan.add(form)) fails e
       and e.message == "That room has been removed."
 
@@ -78,11 +80,19 @@ test "a form that names a removed room or surface is refused" with scenarios {
 
 test "the table has each job at its step, and says what nothing cleans" with scenarios, test_tabs {
   play(() => {
-    home = new_home()
-    _ = home.yuki.send(Server.rooms.add("Porch", :outside))
-    _ = home.list_job("Wax", "Floor", ["Ground"], drying_minutes: 90, needs_adult: true)
-    _ = home.list_job("Wipe", "Shelves", ["Floor"])
-    home.do_job(home.yuki, home.list_job("Dust", "Ceiling", ["Shelves", "Floor"]))
+    home = lounge()
+    home.add_room("Porch", :outside)
+    home.list_job(
+      "Wax",
+      "Lounge",
+      "Floor",
+      ["Porch · Ground"],
+      drying_minutes: 90,
+      needs_adult: true,
+    )
+    home.list_job("Wipe", "Lounge", "Shelves", ["Floor"])
+    home.list_job("Dust", "Lounge", "Ceiling", ["Shelves", "Floor"])
+    home.do_job(home.yuki, "Dust")
     tab = home.yuki.open_tab("/plan")
     expect tab.texts(css("tbody tr > *")).chunks(8).map(cells => cells.join("|")) == [
       "Dust|1|Lounge|Ceiling|Shelves, Floor||Anyone|Done",
@@ -96,7 +106,7 @@ test "the table has each job at its step, and says what nothing cleans" with sce
 
 test "a parent lists jobs one after another, and is told of a loop" with scenarios, test_tabs {
   play(() => {
-    home = new_home()
+    home = lounge()
     porch_id = home.yuki.send(Server.rooms.add("Porch", :outside))
     tab = home.yuki.open_tab("/plan")
     tab.click("Add a job")
@@ -108,7 +118,7 @@ test "a parent lists jobs one after another, and is told of a loop" with scenari
     tab.type("Minutes to dry afterward", "45")
     tab.click("Needs an adult")
     tab.click("Add job")
-    hose = copy home.yuki.send(Server.plan.overview()).jobs[0].card
+    hose = home.card("Hose")
     expect hose.place.room == "Porch" and hose.place.surface == "Railing"
     expect hose.dirties.map(it => Text(it.surface)) == ["Ground", "Windows"]
       and hose.drying_minutes == 45
@@ -131,8 +141,8 @@ test "a parent lists jobs one after another, and is told of a loop" with scenari
 
 test "a parent edits a job, and then removes it" with scenarios, test_tabs {
   play(() => {
-    home = new_home()
-    id = home.list_job("Dust", "Ceiling", ["Floor"])
+    home = lounge()
+    home.list_job("Dust", "Lounge", "Ceiling", ["Floor"])
     tab = home.yuki.open_tab("/plan")
     tab.click("Dust")
     tab.type("Minutes to dry afterward", "2000")
@@ -141,8 +151,8 @@ test "a parent edits a job, and then removes it" with scenarios, test_tabs {
     tab.type("Minutes to dry afterward", "5")
     tab.type("Surface it cleans", "Lamp")
     tab.click("Save")
-    expect home.yuki.send(Server.plan.one(id)).form
-      == home.form("Dust", "Lamp", ["Floor"], drying_minutes: 5)
+    expect home.saved_job("Dust")
+      == home.job_form("Dust", "Lounge", "Lamp", ["Floor"], drying_minutes: 5)
 
     tab.click("Dust")
     tab.click("Remove job")
@@ -154,8 +164,8 @@ test "a parent edits a job, and then removes it" with scenarios, test_tabs {
 test "a job isn't saved while a surface that it dirties is typed but not chosen"
     with scenarios, test_tabs {
   play(() => {
-    home = new_home()
-    _ = home.list_job("Mop", "Floor")
+    home = lounge()
+    home.list_job("Mop", "Lounge", "Floor")
     tab = home.yuki.open_tab("/plan/new")
     tab.type("Job", "Dust")
     tab.type("Surface it cleans", "Ceiling")
@@ -173,17 +183,18 @@ test "a job isn't saved while a surface that it dirties is typed but not chosen"
 test "a job isn't saved without the 21st surface that it dirties" with scenarios, test_tabs {
   set_time_limit(2m)
   play(() => {
-    home = new_home()
+    home = lounge()
     shelves = List.filled_by(20, i => "Shelf {i}")
-    for shelf in shelves { _ = home.list_job("Wipe", shelf) }
-    tab = home.yuki.open_tab("/plan/jobs/{home.list_job("Dust", "Ceiling", shelves)}")
+    for shelf in shelves { home.list_job("Wipe", "Lounge", shelf) }
+    home.list_job("Dust", "Lounge", "Ceiling", shelves)
+    tab = home.yuki.open_tab("/plan/jobs/{home.card("Dust").id}")
     pick_dirtied(tab, "Lounge · Floor")
     tab.click("Save")
     expect tab.texts(css(".field-error")) == ["Choose up to 20 surfaces."]
 
     tab.click("Remove: Lounge · Shelf 7")
     tab.click("Save")
-    dust = home.yuki.send(Server.plan.overview()).jobs[20].card
+    dust = home.card("Dust")
     expect dust.dirties.size == 20 and dust.dirties.last()?.surface == "Floor"
   })
 }

@@ -1,17 +1,17 @@
 // After a reload, the page warns of a change only if its reply hadn't come.
-import test_tabs { BrowserTab, css }
+import test_tabs { BrowserTab }
 import server/scenarios { wait }
-import ./family { added }
-import ./helpers { new_hall }
+import ./kit { hall }
 import ./main { play }
 
 fn is_warned(tab: BrowserTab) -> Bool { tab.screen().contains("may not have been saved") }
 
 test "a reload during the thank-you casts no doubt on the job" with scenarios, test_tabs {
   play(() => {
-    (home, ken) = (new_hall(), added("Ken", :child))
-    home.start(ken, home.list_job("Buff", "Floor"))
-    tab = ken.open_tab("/")
+    home = hall()
+    home.list_job("Buff", "Hall", "Floor")
+    home.start(home.ken, "Buff")
+    tab = home.ken.open_tab("/")
     wait(1s)
     tab.click("It's done")
     wait(2s)
@@ -41,12 +41,15 @@ test "wherever someone stops and reloads, there's no warning if every reply has 
   errand = each(Errand.all)
   count = each(1..=errand.presses.size)
   play(() => {
-    (home, ken) = (new_hall(), added("Ken", :child))
-    home.do_job(ken, home.list_job("Sort", "Shoe cupboard"))
-    home.start(ken, home.list_job("Oil", "Door", drying_minutes: 60))
-    home.start(home.yuki, home.list_job("Wax", "Bench", drying_minutes: 60))
-    _ = home.list_job("Dust", "Lamp")
-    tab = home.yuki.open_tab("/rooms/{home.room_id}")
+    home = hall()
+    home.list_job("Sort", "Hall", "Shoe cupboard")
+    home.do_job(home.ken, "Sort")
+    home.list_job("Oil", "Hall", "Door", drying_minutes: 60)
+    home.start(home.ken, "Oil")
+    home.list_job("Wax", "Hall", "Bench", drying_minutes: 60)
+    home.start(home.yuki, "Wax")
+    home.list_job("Dust", "Hall", "Lamp")
+    tab = home.open_room(home.yuki, "Hall")
     for press in errand.presses[..count] {
       tab.click(press)
       wait(1s)
@@ -59,8 +62,9 @@ test "wherever someone stops and reloads, there's no warning if every reply has 
 
 test "a reload does warn of a change whose reply hadn't come" with scenarios, test_tabs {
   play(() => {
-    home = new_hall()
-    home.start(home.yuki, home.list_job("Buff", "Floor"))
+    home = hall()
+    home.list_job("Buff", "Hall", "Floor")
+    home.start(home.yuki, "Buff")
     tab = home.yuki.open_tab("/")
     wait(1s)
     unanswered = each("It's done", "Not done yet")
