@@ -4,13 +4,11 @@ import server/scenarios { anonymous }
 import server/two_worlds
 import ./account { signed_in }
 import ./family { added, id_of }
-import ./helpers { Home, new_home }
 import ./job { Version }
+import ./kit { Home, lounge }
 import ./main { play }
-import ./rooms
-import ./discoveries
-import ./plan
 import ./next_year
+import ./plan
 import ./sample
 
 // The family shares one home, so what this tests is their roles. It finds each export by itself,
@@ -38,17 +36,18 @@ test "a visitor can't tell who is in the family" with scenarios {
 test "a visitor, or someone who is locked out, can't tell what the family is doing" with scenarios {
   set_time_limit(5m)
   two_worlds.run(play, worlds => {
-    (home, leaver) = (new_home(), added("Ken", :parent))
-    home.yuki.send(Server.family.set_locked_out(id_of("Ken"), true))
+    (home, leaver) = (lounge(), added("Mei", :parent))
+    home.yuki.send(Server.family.set_locked_out(id_of("Mei"), true))
+    mold = home.job_form("Mold", "Lounge", "Wall", ["Floor"])
     _ = worlds.secretly(
       owner: home.yuki,
       outsiders: [anonymous(), copy leaver],
-      () => home.yuki.post_call(Server.plan.add(home.form("Mold", "Wall", ["Floor"]))),
+      () => home.yuki.post_call(Server.plan.add(mold)),
     )
 
     // The test can't make up a working call of these by itself.
     for outsider in [anonymous(), copy leaver] {
-      expect outsider.post_call(Server.family.withdraw(id_of("Ken"))).status() == 401
+      expect outsider.post_call(Server.family.withdraw(id_of("Mei"))).status() == 401
       expect outsider.post_call(Server.next_year.start(Seen.of(List<Version>()))).status() == 401
       expect outsider.post_call(Server.sample.load()).status() == 401
     }
@@ -73,9 +72,10 @@ fn set_up_family(name: Str) -> Customer {
   (adult, child, leaver) =
     (added(name, :adult), added("little-{name}", :child), added("left-{name}", :parent))
   yuki.send(Server.family.set_locked_out(id_of("left-{name}"), true))
-  home = Home { yuki: copy yuki, room_id: yuki.send(Server.rooms.add("Room of {name}", :living)) }
-  _ = home.list_job("Dust for {name}", "Ceiling", ["Shelves", "Floor"])
-  _ = child.send(Server.discoveries.add(home.form("Mold of {name}", "Wall", ["Shelves", "Floor"])))
+  (home, room) = (Home { yuki: copy yuki, aki: copy adult, ken: copy child }, "Room of {name}")
+  home.add_room(room, :living)
+  home.list_job("Dust for {name}", room, "Ceiling", ["Shelves", "Floor"])
+  _ = home.discover(child, "Mold of {name}", room, "Wall", ["Shelves", "Floor"])
   Customer {
     people: [yuki, copy adult, copy child],
     refused: [(adult, only_for_parents), (child, only_for_parents), (leaver, only_for_family)],

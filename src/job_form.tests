@@ -2,10 +2,8 @@
 // field for it, on any form, the job is saved with all that they named, or they're told why not.
 import test_tabs { BrowserTab, css }
 import server/scenarios
-import ./helpers { Home, new_home }
-import ./kit { pick_dirtied }
+import ./kit { Home, lounge, pick_dirtied }
 import ./main { play }
-import ./plan
 
 type Spot = Int where 0 <= it <= 2
 
@@ -53,11 +51,12 @@ table Screen  | title_label: Str     | surface_label: Str  | button: Str | dirti
 }
 
 fn open_form(home: Home, screen: Screen, dirties: [Text]) -> BrowserTab {
-  for name in dirties { _ = home.list_job("Wipe", name) }
+  for name in dirties { home.list_job("Wipe", "Lounge", name) }
+  if screen is :editing | :nearly_full { home.list_job("Unchanged", "Lounge", "Ceiling", dirties) }
   tab = home.yuki.open_tab(match screen {
     :adding => "/plan/new"
     :finding => "/found"
-    :editing | :nearly_full => "/plan/jobs/{home.list_job("Unchanged", "Ceiling", dirties)}"
+    :editing | :nearly_full => "/plan/jobs/{home.card("Unchanged").id}"
   })
 
   tab.type(screen.title_label, "Dust")
@@ -71,15 +70,15 @@ test "a job is saved with all the dirt that was named, or the form says what's w
 ) with scenarios, test_tabs {
   set_time_limit(2m)
   play(() => {
-    home = new_home()
+    home = lounge()
     var named = Named { chosen: List.filled_by(screen.dirtied, i => "Peg {i}") }
     tab = open_form(home, screen, named.chosen)
     for entry in entries { named.enter(tab, entry) }
     tab.click(screen.button)
 
-    saved = home.yuki.send(Server.plan.overview()).jobs.first_where(it => it.card.title == "Dust")
+    saved = home.cards().first_where(it => it.title == "Dust")
     if named.written == "" and named.chosen.size <= 20 {
-      expect saved?.card.dirties.map(place => Text(place.surface)) == named.chosen
+      expect saved?.dirties.map(place => Text(place.surface)) == named.chosen
     } else {
       expect saved is none and tab.count(css(".field-error")) == 1
     }

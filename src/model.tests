@@ -8,8 +8,7 @@ import ../share/room_kind { RoomKind }
 import ../share/words { Label, Note }
 import ./board
 import ./discoveries
-import ./family { added }
-import ./helpers { Home, new_home }
+import ./kit { Home, lounge }
 import ./main { play }
 import ./my_job
 import ./plan
@@ -20,12 +19,13 @@ import ./work { Drying }
 data ModelRoom { id: Text, name: Text, surfaces: List<Text>, floor: Text?, through: Int? = none }
 
 // People go by their place in `Game.people`.
-const names: List<Text> = ["Yuki", "Ken", "Hana"]
+const names: List<Text> = ["Yuki", "Aki", "Ken"]
 const parent = 0
 const child = 2
 
 data ModelJob {
   id: Text,
+  title: Text,
   cleans: Text,
   dirties: List<Text>,
   dries: Bool,
@@ -61,6 +61,10 @@ fn Model.start_drying(edit self, surface: Str) {
 
 fn Model.room_of(self, job: ModelJob) -> Int {
   @rooms.find_where(room => room.surfaces.has(job.cleans)) else panic("no such surface")
+}
+
+fn Model.room_with(self, surface: Str) -> Text {
+  @rooms.first_where(room => room.surfaces.has(surface))?.name else panic("no such surface")
 }
 
 fn Model.is_in_or_behind(self, room: Int, outer: Int) -> Bool {
@@ -220,7 +224,13 @@ fn Model.say_still_wet(edit self, surface: Str, seen_end: Int) -> Bool {
 // A "Still wet" button as a screen once showed it, with the model's time for it then.
 data Button { surface: Text, drying: Drying, end: Int }
 
-data Game { home: Home, people: List<TestClient>, model: Model, buttons: List<Button> = [] }
+data Game {
+  home: Home,
+  people: List<TestClient>,
+  model: Model,
+  buttons: List<Button> = [],
+  discovery_count: Int = 0,
+}
 
 fn Game.is_accepted<T: Owned>(self, person: Int, call: ExportCall<T>) -> Bool {
   status = @people[person].post_call(call).status()
@@ -229,8 +239,11 @@ fn Game.is_accepted<T: Owned>(self, person: Int, call: ExportCall<T>) -> Bool {
 }
 
 fn Game.discover(edit self, person: Int, take job: ModelJob) {
-  room = Home { ..@home, room_id: @model.rooms[@model.room_of(job)].id }
-  form = room.form("Job", job.cleans, job.dirties, if job.dries { 60 } else { 0 }, job.needs_adult)
+  @discovery_count += 1
+  (title, room) = ("Job {@discovery_count}", @model.room_with(job.cleans))
+  dirties = job.dirties.map(surface => "{@model.room_with(surface)} · {surface}")
+  minutes = if job.dries { 60 } else { 0 }
+  form = @home.job_form(title, room, job.cleans, dirties, minutes, job.needs_adult)
   is_loop = job.dirties.any(surface => @model.leads_to(surface, job.cleans))
   found = @people[person].send(Server.discoveries.add(form)) catch refusal {
     expect is_loop and refusal.message.contains("forever")
@@ -241,13 +254,14 @@ fn Game.discover(edit self, person: Int, take job: ModelJob) {
   @model.jobs.push(ModelJob {
     ..job,
     id: found.id,
+    title,
     needs_adult: job.needs_adult or person == child,
     may_be_removed_by: person,
   })
 }
 
 fn Game.try_to_take(edit self, person: Int, at: Int) {
-  is_taken = @is_accepted(person, Server.work.start(@home.seen(@model.jobs[at].id)))
+  is_taken = @is_accepted(person, Server.work.start(@home.seen(@model.jobs[at].title)))
   expect is_taken == @model.may_take(person, @model.jobs[at])
   if is_taken {
     @model.jobs[at] = ModelJob { ..@model.jobs[at], holder: person, may_be_removed_by: none }
@@ -256,20 +270,20 @@ fn Game.try_to_take(edit self, person: Int, at: Int) {
 
 fn Game.finish(edit self, person: Int) {
   at = @model.jobs.find_where(job => job.holder == person) else return
-  expect @is_accepted(person, Server.work.finish(@home.seen(@model.jobs[at].id)))
+  expect @is_accepted(person, Server.work.finish(@home.seen(@model.jobs[at].title)))
   @model.finish(person, at)
 }
 
 fn Game.try_to_hand_back(edit self, person: Int, note: Note, is_wet: Bool?) {
   at = @model.jobs.find_where(job => job.holder == person) else return
-  seen = @home.seen(@model.jobs[at].id)
+  seen = @home.seen(@model.jobs[at].title)
   is_handed_back = @is_accepted(person, Server.work.hand_back(seen, note, is_wet))
   expect is_handed_back == @model.put_back(at, is_wet)
   if is_handed_back { @model.jobs[at].hand_backs.push((person, note)) }
 }
 
 fn Game.try_to_reopen(edit self, person: Int, at: Int) {
-  is_reopened = @is_accepted(person, Server.work.reopen(@home.seen(@model.jobs[at].id)))
+  is_reopened = @is_accepted(person, Server.work.reopen(@home.seen(@model.jobs[at].title)))
   edit job = @model.jobs[at]
   expect is_reopened == (job.is_done and (person == parent or job.finishers.last() == person))
   if is_reopened {
@@ -279,7 +293,7 @@ fn Game.try_to_reopen(edit self, person: Int, at: Int) {
 }
 
 fn Game.try_to_take_back(edit self, person: Int, at: Int, is_wet: Bool?) {
-  seen = @home.seen(@model.jobs[at].id)
+  seen = @home.seen(@model.jobs[at].title)
   is_taken_back = @is_accepted(person, Server.work.take_back(seen, is_wet))
   holder = @model.jobs[at].holder
   may = person == parent and holder is not none and holder != parent
@@ -288,7 +302,7 @@ fn Game.try_to_take_back(edit self, person: Int, at: Int, is_wet: Bool?) {
 
 fn Game.try_to_remove(edit self, person: Int, at: Int) {
   job = @model.jobs[at]
-  is_removed = @is_accepted(person, Server.plan.remove(@home.seen(job.id)))
+  is_removed = @is_accepted(person, Server.plan.remove(@home.seen(job.title)))
   expect is_removed
     == (job.holder is none and (person == parent or job.may_be_removed_by == person))
   if is_removed { _ = @model.jobs.remove(at) }
@@ -302,10 +316,10 @@ fn Game.try_to_lay_out(edit self, edit rng: random.Rng) {
   room.floor = room.surfaces.get(rng.below(room.surfaces.size + 1))
   room.through = if through < @model.rooms.size { through } else { none }
 
-  was = @home.yuki.send(Server.rooms.one(room.id)).form
+  was = @home.room_form(room.name)
   form = RoomForm {
     ..was,
-    floor_id: room.floor.map(name => @home.surface_id(name)),
+    floor_id: room.floor.map(name => @home.surface_id(room.name, name)),
     reached_through: @model.rooms.get(through)?.id,
   }
 
@@ -415,6 +429,7 @@ fn random_job(edit rng: random.Rng, home: [ModelRoom]) -> ModelJob {
 
   ModelJob {
     id: "",
+    title: "",
     cleans: surfaces[height],
     dirties,
     dries: rng.below(2) == 0,
@@ -463,19 +478,18 @@ fn Game.finish_everything(edit self) {
 
 // Adds a room that's reached through the last one.
 fn Game.add_room(edit self, name: Label, kind: RoomKind, surfaces: List<Text>) {
-  id = @home.yuki.send(Server.rooms.add(name, kind))
-  (form, last) = (@home.yuki.send(Server.rooms.one(id)).form, @model.rooms.size - 1)
-  change = Edit.of(form, RoomForm { ..form, reached_through: @model.rooms[last].id })
-  _ = @home.yuki.send(Server.rooms.update(id, change))
+  @home.add_room(name, kind)
+  (id, last) = (@home.room_id(name), @model.rooms.size - 1)
+  @home.reach(name, @model.rooms[last].name)
   @model.rooms.push(ModelRoom { id, name, floor: surfaces.last(), surfaces, through: last })
 }
 
 fn new_game() -> Game {
-  home = new_home()
+  home = lounge()
   surfaces: List<Text> = ["Ceiling", "Windows", "Shelves", "Floor"]
-  lounge = ModelRoom { id: home.room_id, name: "Lounge", surfaces, floor: "Floor" }
-  people: List<TestClient> = [copy home.yuki, added("Ken", :adult), added("Hana", :child)]
-  Game { people, home, model: Model { rooms: [lounge] } }
+  room = ModelRoom { id: home.room_id("Lounge"), name: "Lounge", surfaces, floor: "Floor" }
+  people: List<TestClient> = [copy home.yuki, copy home.aki, copy home.ken]
+  Game { people, home, model: Model { rooms: [room] } }
 }
 
 test "the server agrees with a plain model, and the cleaning always ends" with scenarios {

@@ -5,50 +5,45 @@ import test_tabs { css, role }
 import server/scenarios
 import ../share/words { Label, Title }
 import ./discoveries
-import ./family { added }
-import ./helpers { Home, new_hall }
-import ./kit { four_rooms, offered_to }
+import ./kit { empty_home, four_rooms, hall, Home, offered_to }
 import ./main { play }
 import ./plan
 import ./rooms { NamedSurface }
 
-fn surface_count(home: Home) -> Int {
-  home.yuki.send(Server.rooms.one(home.room_id)).form.surfaces.size
-}
-
 test "a job on a surface that's typed in wide letters waits for its dirt"
     with scenarios, test_tabs {
   play(() => {
-    (home, ken) = (new_hall(), added("Ken", :child))
-    _ = home.list_job("Dust the lamp", "Lamp", ["Floor"])
-    _ = home.list_job("Mop", "Ｆｌｏｏｒ")
-    _ = ken.send(Server.discoveries.add(home.form("Stain", "ｆｌｏｏｒ")))
-    expect offered_to(home.yuki) == ["Dust the lamp"] and surface_count(home) == 4
-    expect ken.open_tab("/waiting").texts(css(".waits li"))
+    home = hall()
+    home.list_job("Dust the lamp", "Hall", "Lamp", ["Floor"])
+    home.list_job("Mop", "Hall", "Ｆｌｏｏｒ")
+    _ = home.discover(home.ken, "Stain", "Hall", "ｆｌｏｏｒ")
+    expect offered_to(home.yuki) == ["Dust the lamp"] and home.surface_names("Hall").size == 4
+    expect home.ken.open_tab("/waiting").texts(css(".waits li"))
       == List.filled(2, "Dust the lamp would dirty it.")
 
-    _ = home.list_job("Sweep", "床")
-    expect offered_to(home.yuki) == ["Dust the lamp", "Sweep"] and surface_count(home) == 5
+    home.list_job("Sweep", "Hall", "床")
+    expect offered_to(home.yuki) == ["Dust the lamp", "Sweep"]
+      and home.surface_names("Hall").size == 5
   })
 }
 
 test "a room's name is taken in any width" with scenarios {
   play(() => {
-    yuki = new_hall().yuki
-    _ = yuki.send(Server.rooms.add("トイレ2", :toilet))
+    home = hall()
+    home.add_room("トイレ2", :toilet)
     for name in ["ﾄｲﾚ２", "Ｈａｌｌ"] {
-      expect yuki.send(Server.rooms.add(name, :other)) fails e
+      expect home.add_room(name, :other) fails e
         and e.message == "There's already a room with that name."
     }
 
-    _ = yuki.send(Server.rooms.add("トイレ3", :toilet))
+    home.add_room("トイレ3", :toilet)
   })
 }
 
 test "a job's form finds a surface that's spelled another way" with scenarios, test_tabs {
   play(() => {
-    home = new_hall()
-    _ = home.list_job("Wash", "ガラス")
+    home = hall()
+    home.list_job("Wash", "Hall", "ガラス")
     tab = home.yuki.open_tab("/plan/new")
     (typed, name) = each(
       ("ｶﾞﾗｽ", "ガラス"),
@@ -99,14 +94,14 @@ test "a title or a name of one zero-width space is refused at its field" with sc
 test "invisible characters and more spaces make no new place" with scenarios, test_tabs {
   play(() => {
     home = four_rooms()
-    expect home.yuki.send(Server.rooms.add("Hall\u{200b}", :other)) fails e
+    expect home.add_room("Hall\u{200b}", :other) fails e
       and e.message == "There's already a room with that name."
 
     for typed in ["Floor\u{200b}", "Flo\u{ad}or", "Sink top", "Sink  top", "Sinktop"] {
       home.list_job(typed, "Hall", typed)
     }
 
-    expect home.yuki.send(Server.plan.overview()).jobs[6..].map(it => Text(it.card.place.surface))
+    expect home.cards()[6..].map(it => Text(it.place.surface))
       == ["Floor", "Floor", "Sink top", "Sink top", "Sinktop"]
     expect home.room_form("Hall").surfaces.size == 5
   })
@@ -114,9 +109,9 @@ test "invisible characters and more spaces make no new place" with scenarios, te
 
 test "emoji and rare kanji are accepted, and shown as typed" with scenarios, test_tabs {
   play(() => {
-    home = new_hall()
+    home = hall()
     (title, surface) = each(("👨\u{200d}👩\u{200d}👧", "❤\u{fe0f}"), ("𠮷", "葛\u{e0100}"))
-    _ = home.list_job(title, surface)
+    home.list_job(title, "Hall", surface)
     tab = home.yuki.open_tab("/")
     expect tab.texts(css(".ticket h1")) == [title] and tab.is_visible("Hall · {surface}")
   })
@@ -169,26 +164,31 @@ fn Letter.typed(self, way: Way) -> Text { "{@spelled(way.spelling)}{way.unseen?.
 // Every way of giving a room or a surface its name.
 type Naming = listing | editing | finding | new_surface | renamed_surface | new_room | renamed_room
 
-// Returns whether the name made a second place beside the room or the surface that's there.
+// Gives the name in the room that's called after `naming`. Returns whether that made a second place
+// beside the room or the surface that's there.
 fn is_second_place(home: Home, naming: Naming, name: Text) -> Bool {
-  (yuki, form) = (home.yuki, home.form("Mop", name))
-  (was, count) = (yuki.send(Server.rooms.one(home.room_id)).form, surface_count(home))
-  var room = copy was
+  room = naming.name
+  count = home.surface_names(room).size
   match naming {
-    :listing => _ = yuki.send(Server.plan.add(form))
-    :finding => _ = yuki.send(Server.discoveries.add(form))
+    :listing => home.list_job("Mop", room, name)
+    :finding => _ = home.discover(home.yuki, "Mop", room, name)
     :editing => {
-      id = home.list_job("Mop", "Floor")
-      _ = yuki.send(Server.plan.update(id, Edit.of(home.form("Mop", "Floor"), form)))
+      home.list_job("Sweep", room, "Floor")
+      _ = home.yuki.send(home.editing_job("Sweep", form => { form.surface = name }))
     }
-    :new_room => return yuki.post_call(Server.rooms.add(name, :other)).status() == 200
-    :new_surface => room.surfaces.push(NamedSurface { id: "new", name })
-    :renamed_surface => room.surfaces[0].name = name
-    :renamed_room => room.name = name
+    :new_room => return home.yuki.post_call(Server.rooms.add(name, :other)).status() == 200
+    :new_surface | :renamed_surface | :renamed_room => {
+      change = home.editing_room(room, form => match naming {
+        :new_surface => form.surfaces.push(NamedSurface { id: "new", name })
+        :renamed_surface => form.surfaces[0].name = name
+        else => form.name = name
+      })
+
+      return home.yuki.post_call(change).status() == 200
+    }
   }
 
-  if room == was { return surface_count(home) > count }
-  yuki.post_call(Server.rooms.update(home.room_id, Edit.of(was, room))).status() == 200
+  home.surface_names(room).size > count
 }
 
 test "two names are one place just if they differ only in width, case, spacing or what's unseen" (
@@ -202,11 +202,11 @@ test "two names are one place just if they differ only in width, case, spacing o
   second =
     "({keystrokes.map(it => it.letter.typed(it.second_way)).join("")}{second_end.spelled(1)})"
   play(() => {
-    yuki = new_hall().yuki
+    home = empty_home()
     for naming in Naming.all {
-      home = Home { yuki: copy yuki, room_id: yuki.send(Server.rooms.add(naming.name, :other)) }
-      _ = home.list_job("Wipe", "{naming.name} {first}")
-      _ = yuki.send(Server.rooms.add("{naming.name} {first}", :other))
+      home.add_room(naming.name, :other)
+      home.list_job("Wipe", naming.name, "{naming.name} {first}")
+      home.add_room("{naming.name} {first}", :other)
       expect is_second_place(home, naming, "{naming.name} {second}") == (first_end != second_end)
     }
   })
@@ -233,19 +233,19 @@ test "a title or a name is accepted just if some of it can be seen, wherever it'
   // Plain spaces don't even fit the types.
   (title, name) = (Title.of(text) else return, Label.of(text) else return)
   play(() => {
-    home = new_hall()
-    (yuki, mop) = (home.yuki, home.form("Mop", "Floor"))
+    home = hall()
+    (yuki, mop) = (home.yuki, home.job_form("Mop", "Hall", "Floor"))
     status = if is_seen { 200 } else { 400 }
-    for form in [home.form(title, "Floor"), home.form("Mop", name)] {
-      change = Server.plan.update(home.list_job("Mop", "Floor"), Edit.of(mop, form))
+    for form in [home.job_form(title, "Hall", "Floor"), home.job_form("Mop", "Hall", name)] {
+      change = Server.plan.update(yuki.send(Server.plan.add(mop)), Edit.of(mop, form))
       expect yuki.post_call(change).status() == status
       expect yuki.post_call(Server.plan.add(form)).status() == status
       expect yuki.post_call(Server.discoveries.add(form)).status() == status
     }
 
     for naming in [Naming.new_surface, :renamed_surface, :new_room, :renamed_room] {
-      room = Home { yuki: copy yuki, room_id: yuki.send(Server.rooms.add(naming.name, :other)) }
-      expect is_second_place(room, naming, if is_seen { "{text}{Int(naming)}" } else { text })
+      home.add_room(naming.name, :other)
+      expect is_second_place(home, naming, if is_seen { "{text}{Int(naming)}" } else { text })
         == is_seen
     }
   })
