@@ -2,7 +2,7 @@
 import tasks
 import test_tabs { css }
 import server/scenarios { becomes_true, wait }
-import ./kit { each_with, four_rooms, offered_to, signs, waiting }
+import ./kit { each_with, four_rooms, offered_to, race, signs, statuses, waiting }
 import ./main { play }
 import ./next_year
 import ./work
@@ -74,10 +74,10 @@ test "if one person reaches for a floor as another reaches past it, just one get
     with scenarios {
   play(() => {
     home = four_rooms()
-    (people, jobs) = ([copy home.yuki, copy home.ken], [home.seen("Wax"), home.seen("Sink")])
+    (wax, sink) = (home.seen("Wax"), home.seen("Sink"))
     simulate(only: [], () => {
-      replies = tasks.map_index(2, i => people[i].post_call(Server.work.start(jobs[i])))
-      expect replies.map(reply => reply.status()).sorted() == [200, 400]
+      replies = race(home.yuki, Server.work.start(wax), home.ken, Server.work.start(sink))
+      expect statuses(replies).sorted() == [200, 400]
       expect ["Wax", "Sink"].count(title => home.card(title).status is :held(_)) == 1
     })
   })
@@ -168,13 +168,8 @@ test "someone who takes a job as its room is put behind a wet floor isn't shut i
     home.start(home.aki, "Wax")
     (change, taking) = (home.reaching("Bath", "Hall"), Server.work.start(home.seen("Tub")))
     simulate(only: [], () => {
-      replies = tasks.map_index(2, i => if i == 0 {
-        home.yuki.post_call(change)
-      } else {
-        home.ken.post_call(taking)
-      })
-
-      expect replies.map(reply => reply.status()).sorted() == [200, 400]
+      replies = race(home.yuki, change, home.ken, taking)
+      expect statuses(replies).sorted() == [200, 400]
     })
   })
 }

@@ -1,7 +1,8 @@
 import tasks
 import test_tabs { css, open_tab }
-import server/scenarios { TestClient, anonymous, kill, start, wait }
+import server/scenarios { anonymous, kill, start, TestClient, wait }
 import ./account { sign_in_by_form, signed_in }
+import ./kit { race }
 import ./main { play }
 
 // Has Yuki add someone, who then chooses a password and signs in.
@@ -275,7 +276,7 @@ test "of two parents who each shut the other out at once, one is left" with scen
     })
 
     simulate(only: [], () => {
-      replies = tasks.map_index(2, i => parents[i].post_call(changes[i]))
+      replies = race(parents[0], changes[0], parents[1], changes[1])
       expect replies.count(reply => reply.status() == 200) == 1
       expect parents.count(it => it.post_call(Server.family.list()).status() == 200) == 1
     })

@@ -3,7 +3,7 @@ import tasks
 import test_tabs { BrowserTab, css }
 import server/scenarios { wait }
 import ./family { id_of }
-import ./kit { hall, Home, offered_to }
+import ./kit { hall, Home, offered_to, race, statuses }
 import ./main { play }
 import ./my_job
 import ./work
@@ -116,13 +116,8 @@ test "someone who reaches for a floor as it's handed back wet doesn't get it" wi
     (handing_back, taking) =
       (Server.work.hand_back(home.seen("Wax"), "", true), Server.work.start(home.seen("Buff")))
     simulate(only: [], () => {
-      replies = tasks.map_index(2, i => if i == 0 {
-        home.yuki.post_call(handing_back)
-      } else {
-        home.ken.post_call(taking)
-      })
-
-      expect replies.map(reply => reply.status()) == [200, 400]
+      replies = race(home.yuki, handing_back, home.ken, taking)
+      expect statuses(replies) == [200, 400]
     })
   })
 }

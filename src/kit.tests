@@ -1,7 +1,8 @@
 // What the scenes share. Rooms and surfaces go by their names here, and jobs by their titles.
 import calls { Edit, ExportCall, Seen }
+import tasks
 import test_tabs { BrowserTab, css, role }
-import server/scenarios { TestClient, wait }
+import server/scenarios { Reply, TestClient, wait }
 import ../share/room_kind { RoomKind }
 import ../share/words { Label, Note, Title }
 import ./account { signed_in }
@@ -197,6 +198,21 @@ pub fn Home.give_up(self, who: TestClient, title: Str, note: Note = "") {
 pub fn offered_to(who: TestClient) -> List<Text> {
   who.send(Server.my_job.get()).offers.map(offer => offer.card.title)
 }
+
+// ## Races
+
+// Sends two calls at once, and returns their replies in that order. Call it inside `simulate`,
+// which tries the ways that they could cross.
+pub fn race<A: Owned, B: Owned>(
+  one: TestClient,
+  call: ExportCall<A>,
+  other: TestClient,
+  other_call: ExportCall<B>,
+) -> List<Reply> {
+  tasks.map_index(2, i => if i == 0 { one.post_call(call) } else { other.post_call(other_call) })
+}
+
+pub fn statuses(replies: [Reply]) -> List<Int> { replies.map(reply => reply.status()) }
 
 // ## Screens
 

@@ -3,7 +3,7 @@ import tasks
 import test_tabs { css }
 import server/scenarios
 import ./family { added }
-import ./kit { four_rooms }
+import ./kit { four_rooms, race, statuses }
 import ./main { play }
 import ./rooms { RoomForm }
 
@@ -92,15 +92,13 @@ test "of two changes at once that would make a loop, or lead to no room, one is 
     removal = Server.rooms.remove(Seen.of(home.yuki.send(Server.rooms.one(home.room_id("Bath")))))
     is_removal = each(false, true)
     simulate(only: [], () => {
-      replies = tasks.map_index(2, i => if i == 0 {
-        home.yuki.post_call(first)
-      } else if is_removal {
-        mei.post_call(removal)
+      replies = if is_removal {
+        race(home.yuki, first, mei, removal)
       } else {
-        mei.post_call(second)
-      })
+        race(home.yuki, first, mei, second)
+      }
 
-      expect replies.map(reply => reply.status()).sorted() == [200, 400]
+      expect statuses(replies).sorted() == [200, 400]
     })
   })
 }

@@ -5,6 +5,7 @@ import server/scenarios { anonymous, kill, start }
 import ../share/roles { Role }
 import ./account { signed_in }
 import ./family { added, id_of }
+import ./kit { race }
 import ./main { play }
 
 // Returns false if the link is refused.
@@ -46,12 +47,7 @@ test "a link that's handed out just as its giver is locked out doesn't work" wit
     locking = Server.family.set_locked_out(id_of("Aki"), true)
     giving = each(Server.family.add("Ren", :parent), Server.family.new_link(id_of("Mio")))
     simulate(only: [], () => {
-      replies = tasks.map_index(2, i => if i == 0 {
-        yuki.post_call(locking)
-      } else {
-        aki.post_call(giving)
-      })
-
+      replies = race(yuki, locking, aki, giving)
       expect replies[0].status() == 200 and replies[1].status() is 200 | 401
       if replies[1].status() == 200 { expect not use_link(json.decode<Text>(replies[1].body)) }
     })

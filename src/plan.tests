@@ -2,7 +2,7 @@ import tasks
 import test_tabs { css }
 import server/scenarios { stored_rows }
 import ./family { added }
-import ./kit { lounge, offered_to, pick_dirtied }
+import ./kit { lounge, offered_to, pick_dirtied, race }
 import ./main { play }
 import ./rooms { RoomForm }
 
@@ -37,12 +37,10 @@ test "an edit can't close a loop either" with scenarios {
 test "of two parents who each add half of a loop at once, one is refused" with scenarios {
   play(() => {
     home = lounge()
-    parents = [copy home.yuki, added("Mei", :parent)]
-    halves = [
-      home.job_form("Dust", "Lounge", "Ceiling", ["Floor"]),
-      home.job_form("Sweep", "Lounge", "Floor", ["Ceiling"]),
-    ]
-    replies = tasks.map_index(2, i => parents[i].post_call(Server.plan.add(halves[i])))
+    mei = added("Mei", :parent)
+    dust = home.job_form("Dust", "Lounge", "Ceiling", ["Floor"])
+    sweep = home.job_form("Sweep", "Lounge", "Floor", ["Ceiling"])
+    replies = race(home.yuki, Server.plan.add(dust), mei, Server.plan.add(sweep))
     expect replies.count(reply => reply.status() == 200) == 1
     expect replies.count(reply => reply.contains("forever")) == 1
   })

@@ -4,7 +4,7 @@ import tasks
 import test_tabs { BrowserTab, css }
 import server/scenarios { anonymous, becomes_true, kill, move_clock, wait }
 import ./board
-import ./kit { each_with, four_rooms, Home, offered_to, signs, waiting }
+import ./kit { each_with, four_rooms, Home, offered_to, race, signs, statuses, waiting }
 import ./main { play }
 import ./my_job
 import ./work { Drying }
@@ -58,9 +58,9 @@ test "two people who press together add 15 minutes once" with scenarios {
     home = four_rooms()
     home.do_job(home.yuki, "Wax", taking: 10m)
     wait(50m)
-    (people, seen) = ([copy home.aki, copy home.ken], shown(home, "Hall"))
+    seen = shown(home, "Hall")
     simulate(only: [], () => {
-      replies = tasks.map_index(2, i => people[i].post_call(press(seen)))
+      replies = race(home.aki, press(seen), home.ken, press(seen))
       expect replies.count(reply => reply.status() == 200) == 1
       expect replies.count(reply => reply.contains(changed)) == 1
       expect shown(home, "Hall").value.until == seen.value.until + 15m
@@ -74,12 +74,7 @@ test "of a press and a parent's Dry already that cross, the later is refused" wi
     home.do_job(home.yuki, "Wax")
     seen = shown(home, "Hall")
     simulate(only: [], () => {
-      replies = tasks.map_index(2, i => if i == 0 {
-        home.yuki.post_call(Server.work.mark_dry(seen))
-      } else {
-        home.ken.post_call(press(seen))
-      })
-
+      replies = race(home.yuki, Server.work.mark_dry(seen), home.ken, press(seen))
       expect replies.count(reply => reply.status() == 200) == 1
       expect home.ken.send(Server.my_job.get()).all_dry_at
         == if replies[0].status() == 200 { none } else { some(seen.value.until + 15m) }
@@ -223,13 +218,10 @@ test "of a press and someone who reaches past that floor, just one succeeds" wit
     home = four_rooms()
     home.do_job(home.yuki, "Wax")
     wait(61m)
-    (people, sent) = (
-      [copy home.ken, copy home.aki],
-      [press(shown(home, "Hall")), Server.work.start(home.seen("Jars"))],
-    )
+    (pressing, taking) = (press(shown(home, "Hall")), Server.work.start(home.seen("Jars")))
     simulate(only: [], () => {
-      replies = tasks.map_index(2, i => people[i].post_call(sent[i]))
-      expect replies.map(reply => reply.status()).sorted() == [200, 400]
+      replies = race(home.ken, pressing, home.aki, taking)
+      expect statuses(replies).sorted() == [200, 400]
     })
   })
 }

@@ -1,7 +1,7 @@
 import tasks
 import server/scenarios { kill, move_clock, wait }
 import ./family { added, id_of }
-import ./kit { lounge, offered_to }
+import ./kit { lounge, offered_to, race, statuses }
 import ./main { play }
 import ./my_job
 import ./plan
@@ -25,9 +25,9 @@ test "someone who reaches for two jobs at once gets one" with scenarios {
     home = lounge()
     home.list_job("Dust", "Lounge", "Ceiling")
     home.list_job("Wash", "Lounge", "Windows")
-    jobs = [home.seen("Dust"), home.seen("Wash")]
+    (dust, wash) = (home.seen("Dust"), home.seen("Wash"))
     simulate(only: [], () => {
-      replies = tasks.map_index(2, i => home.yuki.post_call(Server.work.start(jobs[i])))
+      replies = race(home.yuki, Server.work.start(dust), home.yuki, Server.work.start(wash))
       expect replies.count(reply => reply.status() == 200) == 1
       expect replies.count(reply => reply.contains("first, or hand it back.")) == 1
     })
@@ -37,11 +37,10 @@ test "someone who reaches for two jobs at once gets one" with scenarios {
 test "of two jobs on one surface that are reached for at once, one waits" with scenarios {
   play(() => {
     home = lounge()
-    people = [copy home.yuki, home.ken]
     for title in ["Mop", "Wax"] { home.list_job(title, "Lounge", "Floor") }
-    jobs = [home.seen("Mop"), home.seen("Wax")]
+    (mop, wax) = (home.seen("Mop"), home.seen("Wax"))
     simulate(only: [], () => {
-      replies = tasks.map_index(2, i => people[i].post_call(Server.work.start(jobs[i])))
+      replies = race(home.yuki, Server.work.start(mop), home.ken, Server.work.start(wax))
       expect replies.count(reply => reply.status() == 200) == 1
       expect replies.count(reply => reply.contains("someone is cleaning there")) == 1
     })
@@ -59,12 +58,7 @@ test "someone who takes an adult's job as they're made a child, or locked out, d
       Server.family.set_locked_out(id_of("Aki"), true),
     )
     simulate(only: [], () => {
-      replies = tasks.map_index(2, i => if i == 0 {
-        home.yuki.post_call(change)
-      } else {
-        home.aki.post_call(taking)
-      })
-
+      replies = race(home.yuki, change, home.aki, taking)
       expect replies[0].status() == 200 and replies[1].status() is 200 | 401 | 403
       expect offered_to(home.yuki) == ["Bleach"]
     })
@@ -79,13 +73,8 @@ test "a child who takes a job as it's changed to an adult's gets it unchanged, o
     taking = Server.work.start(home.seen("Dust"))
     change = home.editing_job("Dust", form => { form.needs_adult = true })
     simulate(only: [], () => {
-      replies = tasks.map_index(2, i => if i == 0 {
-        home.yuki.post_call(change)
-      } else {
-        home.ken.post_call(taking)
-      })
-
-      expect replies.map(reply => reply.status()).sorted() == [200, 403]
+      replies = race(home.yuki, change, home.ken, taking)
+      expect statuses(replies).sorted() == [200, 403]
       expect home.ken.send(Server.my_job.get()).in_hand?.needs_adult
         == if replies[1].status() == 200 { some(false) } else { none }
     })
