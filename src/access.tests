@@ -2,6 +2,7 @@ import calls { Seen }
 import server/access_test { Customer }
 import server/scenarios { anonymous }
 import server/two_worlds
+import ../share/room_kind { RoomKind }
 import ./account { signed_in }
 import ./family { added, id_of }
 import ./job { Version }
@@ -48,6 +49,7 @@ test "a visitor, or someone who is locked out, can't tell what the family is doi
     // The test can't make up a working call of these by itself.
     for outsider in [anonymous(), copy leaver] {
       expect outsider.post_call(Server.family.withdraw(id_of("Mei"))).status() == 401
+      expect outsider.post_call(Server.family.new_link(id_of("Aki"))).status() == 401
       expect outsider.post_call(Server.next_year.start(Seen.of(List<Version>()))).status() == 401
       expect outsider.post_call(Server.sample.load()).status() == 401
     }
@@ -74,6 +76,12 @@ fn set_up_family(name: Str) -> Customer {
   yuki.send(Server.family.set_locked_out(id_of("left-{name}"), true))
   (home, room) = (Home { yuki: copy yuki, aki: copy adult, ken: copy child }, "Room of {name}")
   home.add_room(room, :living)
+  home.add_room("Porch of {name}", :outside)
+  home.reach("Porch of {name}", room)
+  for kind in RoomKind.all {
+    _ = yuki.send(home.editing_room("Porch of {name}", form => { form.kind = kind }))
+  }
+
   home.list_job("Dust for {name}", room, "Ceiling", ["Shelves", "Floor"])
   _ = home.discover(child, "Mold of {name}", room, "Wall", ["Shelves", "Floor"])
   Customer {

@@ -6,8 +6,10 @@ import ./kit { race }
 import ./main { play }
 
 // Has Yuki add someone, who then chooses a password and signs in.
-pub fn added(name: Str, role: Role) -> TestClient {
-  code = signed_in("Yuki").send(Server.family.add(name, role))
+pub fn added(name: Str, role: Role) -> TestClient { added_by(signed_in("Yuki"), name, role) }
+
+pub fn added_by(parent: TestClient, name: Str, role: Role) -> TestClient {
+  code = parent.send(Server.family.add(name, role))
   anonymous().send(Server.account.choose_password(code, "a-password"))
   signed_in(name)
 }

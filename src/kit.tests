@@ -8,7 +8,7 @@ import ../share/words { Label, Note, Title }
 import ./account { signed_in }
 import ./cards { JobCard }
 import ./discoveries { Added }
-import ./family { added }
+import ./family { added_by }
 import ./job { DryingMinutes, Version }
 import ./my_job
 import ./plan { JobForm }
@@ -21,7 +21,8 @@ import ./work
 pub data Home { yuki: TestClient, aki: TestClient, ken: TestClient }
 
 pub fn empty_home() -> Home {
-  Home { yuki: signed_in("Yuki"), aki: added("Aki", :adult), ken: added("Ken", :child) }
+  yuki = signed_in("Yuki")
+  Home { aki: added_by(yuki, "Aki", :adult), ken: added_by(yuki, "Ken", :child), yuki }
 }
 
 // The one room's surfaces are Ceiling, Windows, Shelves and Floor.

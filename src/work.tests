@@ -11,7 +11,7 @@ test "of four people who reach for a job at once, one gets it" with scenarios {
     home = lounge()
     home.list_job("Dust", "Lounge", "Ceiling")
     seen = home.seen("Dust")
-    people = ["Mio", "Hana", "Sora", "Jiro"].map(name => added(name, :adult))
+    people = [copy home.yuki, copy home.aki, copy home.ken, added("Sora", :adult)]
     simulate(only: [], () => {
       replies = tasks.map_index(people.size, i => people[i].post_call(Server.work.start(seen)))
       expect replies.count(reply => reply.status() == 200) == 1
