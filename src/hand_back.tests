@@ -1,12 +1,100 @@
-// A job that's put back half done may have left its surface wet.
+// Handing a job back, having it taken back, and losing it.
 import tasks
 import test_tabs { BrowserTab, css }
-import server/scenarios { wait }
+import server/scenarios { becomes_true, kill, start, wait }
 import ./family { id_of }
-import ./kit { hall, Home, offered_to, race, statuses }
+import ./kit { four_rooms, hall, Home, lounge, offered_to, race, statuses }
 import ./main { play }
-import ./my_job
+import ./my_job { heading }
+import ./next_year
 import ./work
+
+// ## Notes, and who is offered it next
+
+fn notes(tab: BrowserTab) -> List<Text> { tab.texts(css(".note")) }
+
+test "a job that's handed back goes to someone else, with its note" with scenarios, test_tabs {
+  play(() => {
+    home = lounge()
+    home.list_job("Dust", "Lounge", "Ceiling")
+    home.list_job("Wash", "Lounge", "Windows")
+    (ken, yuki) = (home.ken.open_tab("/"), home.yuki.open_tab("/"))
+    ken.click("I'll do it")
+    expect becomes_true(5s, () => heading(yuki) == "Wash")
+
+    ken.click("Hand it back")
+    ken.type("A note for the next person (optional)", "Too high")
+    ken.click("Hand back")
+    expect heading(ken) == "Wash" and ken.texts(css(".other-offers li span")) == ["Dust"]
+    expect becomes_true(5s, () => yuki.is_visible("Ken handed this back: “Too high”"))
+  })
+}
+
+test "every note stays until the job is finished" with scenarios, test_tabs {
+  play(() => {
+    home = four_rooms()
+    home.give_up(home.ken, "Tub", "I poured bleach in")
+    home.give_up(home.aki, "Tub")
+    home.give_up(home.ken, "Tub", "Rinsed once")
+    home.give_up(home.aki, "Tub")
+    home.give_up(home.ken, "Tub")
+    expected: List<Text> = [
+      "Ken handed this back: “I poured bleach in”",
+      "Aki handed this back.",
+      "Ken handed this back: “Rinsed once”",
+    ]
+
+    (tab, bath) = (home.yuki.open_tab("/"), "/rooms/{home.room_id("Bath")}")
+    expect tab.texts(css(".ticket h1")) == ["Tub"] and notes(tab) == expected
+    tab.visit(bath)
+    expect notes(tab) == expected
+
+    kill()
+    start([])
+    tab.reload()
+    expect notes(tab) == expected
+    tab.click("Take Tub")
+    tab.visit("/")
+    expect tab.is_visible("You're doing") and notes(tab) == expected
+
+    home.finish(home.yuki, "Tub")
+    home.yuki.send(Server.work.reopen(home.seen("Tub")))
+    tab.visit(bath)
+    expect tab.texts(css(".job .standing")) == ["Waiting"] and notes(tab) == []
+  })
+}
+
+test "a note with nothing visible counts as none" with scenarios, test_tabs {
+  play(() => {
+    home = four_rooms()
+    for note in ["\u{200b}", "\u{3000}", ""] { home.give_up(home.ken, "Tub", note) }
+    expect notes(home.yuki.open_tab("/")) == ["Ken handed this back."]
+  })
+}
+
+test "a job goes last for everyone who handed it back, until the next year"
+    with scenarios, test_tabs {
+  play(() => {
+    home = four_rooms()
+    home.give_up(home.ken, "Tub", "Too slippery")
+    home.give_up(home.aki, "Tub")
+    for who in [home.ken, home.aki] {
+      expect offered_to(who) == ["Door", "Sink", "Jars", "Mop", "Wax", "Tub"]
+    }
+
+    home.start(home.ken, "Door")
+    home.yuki.send(Server.work.take_back(home.seen("Door"), none))
+    expect offered_to(home.ken)[0] == "Door"
+
+    home.yuki.send(Server.next_year.start(home.seen_plan()))
+    for who in [home.yuki, home.aki, home.ken] {
+      tab = who.open_tab("/")
+      expect tab.texts(css(".ticket h1")) == ["Tub"] and notes(tab) == []
+    }
+  })
+}
+
+// ## A job that's half done may have left its surface wet
 
 // Wax dries for an hour, Buff doesn't, and both clean the hall's floor.
 fn hall_to_wax() -> Home {
@@ -140,6 +228,8 @@ test "a parent isn't left to answer for a job that has since gone to someone els
   })
 }
 
+// ## Losing a job
+
 test "a job that's lost by a lock-out or a change of role counts as not begun" with scenarios {
   play(() => {
     home = hall()
@@ -152,5 +242,15 @@ test "a job that's lost by a lock-out or a change of role counts as not begun" w
       )
     )
     expect offered_to(home.yuki) == ["Wax"]
+  })
+}
+
+test "a job that a child may do stays with someone who is made a child" with scenarios {
+  play(() => {
+    home = lounge()
+    home.list_job("Dust", "Lounge", "Ceiling")
+    home.start(home.aki, "Dust")
+    home.yuki.send(Server.family.set_role(id_of("Aki"), :child))
+    expect home.aki.send(Server.my_job.get()).in_hand?.title == "Dust"
   })
 }

@@ -37,23 +37,6 @@ test "a child works down from the ceiling, and is never shown the adult's job"
   })
 }
 
-test "a job that's handed back goes to someone else, with its note" with scenarios, test_tabs {
-  play(() => {
-    home = lounge()
-    home.list_job("Dust", "Lounge", "Ceiling")
-    home.list_job("Wash", "Lounge", "Windows")
-    (ken, yuki) = (home.ken.open_tab("/"), home.yuki.open_tab("/"))
-    ken.click("I'll do it")
-    expect becomes_true(5s, () => heading(yuki) == "Wash")
-
-    ken.click("Hand it back")
-    ken.type("A note for the next person (optional)", "Too high")
-    ken.click("Hand back")
-    expect heading(ken) == "Wash" and ken.texts(css(".other-offers li span")) == ["Dust"]
-    expect becomes_true(5s, () => yuki.is_visible("Ken handed this back: “Too high”"))
-  })
-}
-
 test "the slower of two people is told who got the job, and is offered another"
     with scenarios, test_tabs {
   play(() => {

@@ -137,21 +137,6 @@ test "a late press doesn't act on a job that has since gone round again" with sc
   })
 }
 
-test "an adult's job goes back if its holder is made a child, or is locked out" with scenarios {
-  play(() => {
-    home = lounge()
-    home.list_job("Dust", "Lounge", "Ceiling", needs_adult: true)
-    home.start(home.aki, "Dust")
-    home.yuki.send(
-      each(
-        Server.family.set_role(id_of("Aki"), :child),
-        Server.family.set_locked_out(id_of("Aki"), true),
-      )
-    )
-    expect offered_to(home.yuki) == ["Dust"]
-  })
-}
-
 test "a job waits for dirt and then for drying, through a restart and a removal" with scenarios {
   play(() => {
     home = lounge()
@@ -222,30 +207,5 @@ test "a job is finished once, even if the server crashes or its disk fails" with
     _ = simulate(() => same_call.post_call(Server.work.finish(seen)))
     _ = same_call.send(Server.work.finish(seen))
     expect home.seen("Dust").value.revision == seen.value.revision + 1
-  })
-}
-
-test "a job that a child may do stays with someone who is made a child" with scenarios {
-  play(() => {
-    home = lounge()
-    home.list_job("Dust", "Lounge", "Ceiling")
-    home.start(home.aki, "Dust")
-    home.yuki.send(Server.family.set_role(id_of("Aki"), :child))
-    expect home.aki.send(Server.my_job.get()).in_hand?.title == "Dust"
-  })
-}
-
-test "a note from handing a job back lasts until it's done" with scenarios {
-  play(() => {
-    home = lounge()
-    home.list_job("Dust", "Lounge", "Ceiling")
-    home.start(home.yuki, "Dust")
-    home.yuki.send(Server.work.hand_back(home.seen("Dust"), "No cloth", none))
-    home.start(home.yuki, "Dust")
-    expect home.yuki.send(Server.my_job.get()).in_hand?.remarks.map(it => it.note) == ["No cloth"]
-
-    finished = home.yuki.send(Server.work.finish(home.seen("Dust")))
-    home.yuki.send(Server.work.reopen(Seen.of(finished)))
-    expect home.yuki.send(Server.my_job.get()).offers[0].card.remarks.is_empty()
   })
 }
