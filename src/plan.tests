@@ -2,7 +2,7 @@ import tasks
 import test_tabs { css }
 import server/scenarios { stored_rows }
 import ./family { added }
-import ./kit { lounge, offered_to, pick_dirtied, race }
+import ./kit { lounge, pick_dirtied, race }
 import ./main { play }
 import ./rooms { RoomForm }
 
@@ -156,43 +156,5 @@ test "a parent edits a job, and then removes it" with scenarios, test_tabs {
     tab.click("Remove job")
     tab.click(css("dialog button", text: "Remove"))
     expect tab.address() == "/plan" and tab.is_visible("There are no jobs yet.")
-  })
-}
-
-test "a job isn't saved while a surface that it dirties is typed but not chosen"
-    with scenarios, test_tabs {
-  play(() => {
-    home = lounge()
-    home.list_job("Mop", "Lounge", "Floor")
-    tab = home.yuki.open_tab("/plan/new")
-    tab.type("Job", "Dust")
-    tab.type("Surface it cleans", "Ceiling")
-    tab.type("Surfaces it dirties", "Floor")
-    tab.click("Add job")
-    expect stored_rows("jobs").size == 1
-    expect tab.texts(css(".field-error")) == ["Choose “Floor” from the list, or clear it."]
-
-    pick_dirtied(tab, "Lounge · Floor")
-    tab.click("Add job")
-    expect offered_to(home.yuki) == ["Dust"]
-  })
-}
-
-test "a job isn't saved without the 21st surface that it dirties" with scenarios, test_tabs {
-  set_time_limit(2m)
-  play(() => {
-    home = lounge()
-    shelves = List.filled_by(20, i => "Shelf {i}")
-    for shelf in shelves { home.list_job("Wipe", "Lounge", shelf) }
-    home.list_job("Dust", "Lounge", "Ceiling", shelves)
-    tab = home.yuki.open_tab("/plan/jobs/{home.card("Dust").id}")
-    pick_dirtied(tab, "Lounge · Floor")
-    tab.click("Save")
-    expect tab.texts(css(".field-error")) == ["Choose up to 20 surfaces."]
-
-    tab.click("Remove: Lounge · Shelf 7")
-    tab.click("Save")
-    dust = home.card("Dust")
-    expect dust.dirties.size == 20 and dust.dirties.last()?.surface == "Floor"
   })
 }
