@@ -1,4 +1,3 @@
-import calls { Seen }
 import test_tabs { BrowserTab, css }
 import server/scenarios { becomes_true, wait }
 import ./family { added }
@@ -85,24 +84,6 @@ test "a room lists its jobs in order, with the buttons that suit each person"
   })
 }
 
-test "a parent says that a surface has dried early" with scenarios, test_tabs {
-  play(() => {
-    home = lounge()
-    home.list_job("Wax", "Lounge", "Floor", drying_minutes: 600)
-    home.do_job(home.yuki, "Wax")
-    home.list_job("Buff", "Lounge", "Floor")
-    expect not home.open_room(home.aki, "Lounge").is_visible("Floor is dry already")
-
-    long_ago = Drying { surface_id: home.surface_id("Lounge", "Floor"), until: Moment.epoch() }
-    expect home.yuki.send(Server.work.mark_dry(Seen.of(long_ago))) fails e
-      and e.code == "changed_elsewhere"
-    tab = home.open_room(home.yuki, "Lounge")
-    expect tab.is_visible("Keep off: drying until Mon 7:00 PM") and not tab.is_visible("Take Buff")
-    tab.click("Floor is dry already")
-    expect tab.is_visible("Take Buff")
-  })
-}
-
 test "an empty home says so on each screen" with scenarios, test_tabs {
   play(() => {
     tab = added("Hana", :child).open_tab("/")
@@ -160,17 +141,5 @@ test "a job that will be redone is waiting too, and names the other room"
     tab = home.yuki.open_tab("/waiting")
     expect tab.texts(css(".job h3")) == ["Polish"]
     expect tab.texts(css(".waits li")) == ["Hose (Porch) would dirty it."]
-  })
-}
-
-test "a floor that dries until tomorrow doesn't seem to have dried this morning"
-    with scenarios, test_tabs {
-  play(() => {
-    home = lounge()
-    home.list_job("Wax", "Lounge", "Floor", drying_minutes: 1_440)
-    home.do_job(home.yuki, "Wax")
-    wait(10m)
-    tab = home.open_room(home.yuki, "Lounge")
-    expect tab.texts(css(".surfaces small")).last() == "Keep off: drying until Tue 9:00 AM"
   })
 }

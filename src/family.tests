@@ -1,7 +1,7 @@
 import tasks
-import test_tabs { css, open_tab }
+import test_tabs { css }
 import server/scenarios { anonymous, kill, start, TestClient, wait }
-import ./account { sign_in_by_form, signed_in }
+import ./account { signed_in }
 import ./kit { race }
 import ./main { play }
 
@@ -17,36 +17,6 @@ pub fn added_by(parent: TestClient, name: Str, role: Role) -> TestClient {
 pub fn id_of(name: Str) -> Text {
   everyone = signed_in("Yuki").send(Server.family.list())
   copy (everyone.first_where(it => it.name == name) else panic("not listed")).id
-}
-
-test "a parent adds a child, whose link signs them in and works once" with scenarios, test_tabs {
-  play(() => {
-    tab = signed_in("Yuki").open_tab("/family")
-    tab.type("Their name", "Hana")
-    tab.click("Add to the family")
-    tab.click("Copy the link")
-    link = "/welcome{(tab.copied() else "").cut_text("/welcome").1 else ""}"
-
-    phone = open_tab(link, browser: "phone")
-    phone.type("Choose a password", "a-password")
-    phone.click("Start cleaning")
-    expect phone.address() == "/" and phone.has_text(css("header"), "Hana")
-    expect signed_in("Hana").send(Server.account.me()).role is :child
-
-    stranger = open_tab(link, browser: "stranger")
-    stranger.type("Choose a password", "another-password")
-    stranger.click("Start cleaning")
-    expect stranger.count(css(".form-error")) == 1 and stranger.address() != "/"
-  })
-}
-
-test "a link stops working after a week" with scenarios {
-  play(() => {
-    code = signed_in("Yuki").send(Server.family.add("Hana", :child))
-    wait(169h)
-    expect anonymous().send(Server.account.choose_password(code, "a-password")) fails e
-      and e.code == "bad-link"
-  })
 }
 
 test "a name may have spaces or kanji, but can't be someone else's" with scenarios {
@@ -132,7 +102,7 @@ test "any name is accepted, or else its field says what's wrong with it" (pieces
   check_adding(pieces)
 }
 
-test "that holds for a name of only dots, and at the limit of 64 bytes" with scenarios {
+test "a person's name may be three dots or 64 bytes, but not two dots or 65 bytes" with scenarios {
   (dots, flowers) = each((1, 0), (2, 0), (3, 0), (0, 2), (1, 2))
   check_adding(List.filled(dots, NamePiece.dot) + List.filled(flowers, NamePiece.flowers))
 }
@@ -162,29 +132,6 @@ test "someone who is locked out can't sign in or get a link until they're let ba
       and e.message == "Let them back in first."
     yuki.send(Server.family.set_locked_out(id_of("Hana"), false))
     expect signed_in("Hana").send(Server.account.me()).role is :child
-  })
-}
-
-test "a new link replaces a forgotten password, but not a parent's" with scenarios {
-  play(() => {
-    (yuki, hana, _) = (signed_in("Yuki"), added("Hana", :child), added("Ken", :parent))
-    code = yuki.send(Server.family.new_link(id_of("Hana")))
-    expect hana.send(Server.account.me()) fails e and e.kind is :signed_out
-    anonymous().send(Server.account.choose_password(code, "a-password"))
-    expect signed_in("Hana").send(Server.account.me()).role is :child
-    expect yuki.send(Server.family.new_link(id_of("Ken"))) fails e and e.kind is :forbidden
-  })
-}
-
-test "a parent who has lost their first link gets another, and the old one ends" with scenarios {
-  play(() => {
-    yuki = signed_in("Yuki")
-    lost = yuki.send(Server.family.add("Ken", :parent))
-    code = yuki.send(Server.family.new_link(id_of("Ken")))
-    expect anonymous().send(Server.account.choose_password(lost, "a-password")) fails e
-      and e.code == "bad-link"
-    anonymous().send(Server.account.choose_password(code, "a-password"))
-    expect signed_in("Ken").send(Server.account.me()).role is :parent
   })
 }
 
@@ -251,22 +198,6 @@ test "Remove is offered, and works, just for someone who has never chosen a pass
   })
 }
 
-test "someone who opens their used link again can sign in from there" with scenarios, test_tabs {
-  play(() => {
-    code = signed_in("Yuki").send(Server.family.add("Hana", :child))
-    anonymous().send(Server.account.choose_password(code, "a-password"))
-    wait(24h)
-    tablet = open_tab("/welcome?name=Hana#{code}", browser: "tablet")
-    tablet.type("Choose a password", "a-password")
-    tablet.click("Start cleaning")
-    expect tablet.is_visible("This link has been used or has expired.")
-
-    tablet.click("Sign in")
-    sign_in_by_form(tablet, "Hana", "a-password")
-    expect tablet.is_visible("No jobs yet")
-  })
-}
-
 test "of two parents who each shut the other out at once, one is left" with scenarios {
   play(() => {
     parents = [signed_in("Yuki"), added("Ken", :parent)]
@@ -282,18 +213,6 @@ test "of two parents who each shut the other out at once, one is left" with scen
       expect replies.count(reply => reply.status() == 200) == 1
       expect parents.count(it => it.post_call(Server.family.list()).status() == 200) == 1
     })
-  })
-}
-
-test "locking someone out ends their unused link for good" with scenarios {
-  play(() => {
-    yuki = signed_in("Yuki")
-    code = yuki.send(Server.family.add("Hana", :child))
-    for is_locked_out in [true, false] {
-      yuki.send(Server.family.set_locked_out(id_of("Hana"), is_locked_out))
-      expect anonymous().send(Server.account.choose_password(code, "a-password")) fails e
-        and e.code == "bad-link"
-    }
   })
 }
 

@@ -1,12 +1,100 @@
-// Whoever hands out a link can use it themselves, so it mustn't outlast their own way in.
+// The links with which people choose a password.
 import json
 import tasks
-import server/scenarios { anonymous, kill, start }
+import test_tabs { css, open_tab }
+import server/scenarios { anonymous, kill, start, wait }
 import ../share/roles { Role }
-import ./account { signed_in }
+import ./account { sign_in_by_form, signed_in }
 import ./family { added, id_of }
 import ./kit { race }
 import ./main { play }
+
+// ## A person's own link
+
+test "a parent adds a child, whose link signs them in and works once" with scenarios, test_tabs {
+  play(() => {
+    tab = signed_in("Yuki").open_tab("/family")
+    tab.type("Their name", "Hana")
+    tab.click("Add to the family")
+    tab.click("Copy the link")
+    link = "/welcome{(tab.copied() else "").cut_text("/welcome").1 else ""}"
+
+    phone = open_tab(link, browser: "phone")
+    phone.type("Choose a password", "a-password")
+    phone.click("Start cleaning")
+    expect phone.address() == "/" and phone.has_text(css("header"), "Hana")
+    expect signed_in("Hana").send(Server.account.me()).role is :child
+
+    stranger = open_tab(link, browser: "stranger")
+    stranger.type("Choose a password", "another-password")
+    stranger.click("Start cleaning")
+    expect stranger.count(css(".form-error")) == 1 and stranger.address() != "/"
+  })
+}
+
+test "a link stops working after a week" with scenarios {
+  play(() => {
+    code = signed_in("Yuki").send(Server.family.add("Hana", :child))
+    wait(169h)
+    expect anonymous().send(Server.account.choose_password(code, "a-password")) fails e
+      and e.code == "bad-link"
+  })
+}
+
+test "someone who opens their used link again can sign in from there" with scenarios, test_tabs {
+  play(() => {
+    code = signed_in("Yuki").send(Server.family.add("Hana", :child))
+    anonymous().send(Server.account.choose_password(code, "a-password"))
+    wait(24h)
+    tablet = open_tab("/welcome?name=Hana#{code}", browser: "tablet")
+    tablet.type("Choose a password", "a-password")
+    tablet.click("Start cleaning")
+    expect tablet.is_visible("This link has been used or has expired.")
+
+    tablet.click("Sign in")
+    sign_in_by_form(tablet, "Hana", "a-password")
+    expect tablet.is_visible("No jobs yet")
+  })
+}
+
+test "a new link replaces a forgotten password, but not a parent's" with scenarios {
+  play(() => {
+    (yuki, hana, _) = (signed_in("Yuki"), added("Hana", :child), added("Ken", :parent))
+    code = yuki.send(Server.family.new_link(id_of("Hana")))
+    expect hana.send(Server.account.me()) fails e and e.kind is :signed_out
+    anonymous().send(Server.account.choose_password(code, "a-password"))
+    expect signed_in("Hana").send(Server.account.me()).role is :child
+    expect yuki.send(Server.family.new_link(id_of("Ken"))) fails e and e.kind is :forbidden
+  })
+}
+
+test "a parent who has lost their first link gets another, and the old one ends" with scenarios {
+  play(() => {
+    yuki = signed_in("Yuki")
+    lost = yuki.send(Server.family.add("Ken", :parent))
+    code = yuki.send(Server.family.new_link(id_of("Ken")))
+    expect anonymous().send(Server.account.choose_password(lost, "a-password")) fails e
+      and e.code == "bad-link"
+    anonymous().send(Server.account.choose_password(code, "a-password"))
+    expect signed_in("Ken").send(Server.account.me()).role is :parent
+  })
+}
+
+test "locking someone out ends their unused link for good" with scenarios {
+  play(() => {
+    yuki = signed_in("Yuki")
+    code = yuki.send(Server.family.add("Hana", :child))
+    for is_locked_out in [true, false] {
+      yuki.send(Server.family.set_locked_out(id_of("Hana"), is_locked_out))
+      expect anonymous().send(Server.account.choose_password(code, "a-password")) fails e
+        and e.code == "bad-link"
+    }
+  })
+}
+
+// ## The links that they handed out
+//
+// Whoever hands out a link can use it themselves, so it mustn't outlast their own way in.
 
 // Returns false if the link is refused.
 fn use_link(code: Str) -> Bool {
@@ -54,7 +142,7 @@ test "a link that's handed out just as its giver is locked out doesn't work" wit
   })
 }
 
-test "someone whose link was ended that way can still be removed" with scenarios {
+test "someone whose link was ended by its giver's lock-out can still be removed" with scenarios {
   play(() => {
     yuki = signed_in("Yuki")
     _ = added("Aki", :parent).send(Server.family.add("Ren", :parent))

@@ -7,7 +7,6 @@ import ./family { added }
 import ./kit { four_rooms, Home, pick_dirtied }
 import ./main { play }
 import ./plan { JobForm }
-import ./rooms
 
 // Each is one word that's as long as it may be, and is told from the others by its last letter.
 fn word(size: Int, last: Str) -> Text { "{"W".repeat(size - 1)}{last}" }

@@ -502,7 +502,7 @@ test "the server agrees with a plain model, and the cleaning always ends" with s
   })
 }
 
-test "so it does in a home whose rooms are behind one another, in ways that keep changing"
+test "the server agrees with a plain model while the rooms are put behind one another"
     with scenarios {
   set_time_limit(3m)
   var rng = random.new(each(1..=8))
@@ -519,7 +519,8 @@ test "so it does in a home whose rooms are behind one another, in ways that keep
   })
 }
 
-test "so it does when people say that surfaces are still wet, or dry already" with scenarios {
+test "the server agrees with a plain model when people say that surfaces are still wet, or dry already"
+    with scenarios {
   set_time_limit(3m)
   var rng = random.new(each(1..=8))
   play(() => {

@@ -1,5 +1,6 @@
+// Taking a job, finishing it, and saying that it isn't done.
 import tasks
-import server/scenarios { kill, move_clock, wait }
+import server/scenarios
 import ./family { added, id_of }
 import ./kit { lounge, offered_to, race, statuses }
 import ./main { play }
@@ -134,55 +135,6 @@ test "a late press doesn't act on a job that has since gone round again" with sc
     home.start(sora, "Dust")
     expect home.yuki.send(Server.work.take_back(with_ken, none)) fails e
       and e.code == "changed_elsewhere"
-  })
-}
-
-test "a job waits for dirt and then for drying, through a restart and a removal" with scenarios {
-  play(() => {
-    home = lounge()
-    home.list_job("Dust", "Lounge", "Ceiling", ["Floor"])
-    home.list_job("Wax", "Lounge", "Floor", drying_minutes: 60)
-    home.list_job("Buff", "Lounge", "Floor")
-    expect home.start(home.yuki, "Wax") fails e
-      and e.message == "That job has to wait for “Dust”, which would dirty it again."
-    home.do_job(home.yuki, "Dust")
-    home.do_job(home.yuki, "Wax")
-    home.yuki.send(Server.plan.remove(home.seen("Wax")))
-    kill()
-    scenarios.start([])
-
-    wait(59m)
-    expect home.start(home.yuki, "Buff") fails e
-      and e.message == "That job has to wait for Floor to dry."
-    wait(1m)
-    home.start(home.yuki, "Buff")
-  })
-}
-
-test "a drying time that ends while the server is down is over" with scenarios {
-  play(() => {
-    home = lounge()
-    home.list_job("Wax", "Lounge", "Floor", drying_minutes: 60)
-    home.list_job("Buff", "Lounge", "Floor")
-    home.do_job(home.yuki, "Wax")
-    kill()
-    move_clock(2h)
-    scenarios.start([])
-    expect offered_to(home.yuki) == ["Buff"]
-    home.start(home.yuki, "Buff")
-  })
-}
-
-test "a surface goes on drying when its job is marked as not done" with scenarios {
-  play(() => {
-    home = lounge()
-    home.list_job("Wax", "Lounge", "Floor", drying_minutes: 60)
-    home.do_job(home.yuki, "Wax")
-    home.yuki.send(Server.work.reopen(home.seen("Wax")))
-    wait(59m)
-    expect offered_to(home.yuki).is_empty()
-    wait(1m)
-    expect offered_to(home.yuki) == ["Wax"]
   })
 }
 

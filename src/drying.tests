@@ -1,13 +1,14 @@
-// Anyone can say that a surface is still wet, which gives it 15 minutes more.
+// How a surface dries, and the two buttons that change its time.
 import calls { ExportCall, Seen }
 import tasks
 import test_tabs { BrowserTab, css }
 import server/scenarios { anonymous, becomes_true, kill, move_clock, wait }
 import ./board
-import ./kit { each_with, four_rooms, Home, offered_to, race, signs, statuses, waiting }
+import ./kit { each_with, four_rooms, Home, lounge, offered_to, race, signs, statuses, waiting }
 import ./main { play }
 import ./my_job
 import ./work { Drying }
+import ./plan
 
 const changed = "That drying time has changed since you saw it. Have another look."
 
@@ -25,7 +26,73 @@ fn is_drying_until(tab: BrowserTab, time: Str) -> Bool {
   becomes_true(5s, () => tab.is_visible("Keep off: drying until {time}"))
 }
 
-test "each press adds 15 minutes, for everyone, and undoes no job" with scenarios, test_tabs {
+// ## Drying by itself
+
+test "a job waits for dirt and then for drying, through a restart and a removal" with scenarios {
+  play(() => {
+    home = lounge()
+    home.list_job("Dust", "Lounge", "Ceiling", ["Floor"])
+    home.list_job("Wax", "Lounge", "Floor", drying_minutes: 60)
+    home.list_job("Buff", "Lounge", "Floor")
+    expect home.start(home.yuki, "Wax") fails e
+      and e.message == "That job has to wait for “Dust”, which would dirty it again."
+    home.do_job(home.yuki, "Dust")
+    home.do_job(home.yuki, "Wax")
+    home.yuki.send(Server.plan.remove(home.seen("Wax")))
+    kill()
+    scenarios.start([])
+
+    wait(59m)
+    expect home.start(home.yuki, "Buff") fails e
+      and e.message == "That job has to wait for Floor to dry."
+    wait(1m)
+    home.start(home.yuki, "Buff")
+  })
+}
+
+test "a drying time that ends while the server is down is over" with scenarios {
+  play(() => {
+    home = lounge()
+    home.list_job("Wax", "Lounge", "Floor", drying_minutes: 60)
+    home.list_job("Buff", "Lounge", "Floor")
+    home.do_job(home.yuki, "Wax")
+    kill()
+    move_clock(2h)
+    scenarios.start([])
+    expect offered_to(home.yuki) == ["Buff"]
+    home.start(home.yuki, "Buff")
+  })
+}
+
+test "a surface goes on drying when its job is marked as not done" with scenarios {
+  play(() => {
+    home = lounge()
+    home.list_job("Wax", "Lounge", "Floor", drying_minutes: 60)
+    home.do_job(home.yuki, "Wax")
+    home.yuki.send(Server.work.reopen(home.seen("Wax")))
+    wait(59m)
+    expect offered_to(home.yuki).is_empty()
+    wait(1m)
+    expect offered_to(home.yuki) == ["Wax"]
+  })
+}
+
+test "a floor that dries until tomorrow doesn't seem to have dried this morning"
+    with scenarios, test_tabs {
+  play(() => {
+    home = lounge()
+    home.list_job("Wax", "Lounge", "Floor", drying_minutes: 1_440)
+    home.do_job(home.yuki, "Wax")
+    wait(10m)
+    tab = home.open_room(home.yuki, "Lounge")
+    expect tab.texts(css(".surfaces small")).last() == "Keep off: drying until Tue 9:00 AM"
+  })
+}
+
+// ## "Still wet", while the surface is drying
+
+test "each press of Still wet adds 15 minutes, for everyone, and undoes no job"
+    with scenarios, test_tabs {
   set_time_limit(2m)
   play(() => {
     home = four_rooms()
@@ -53,7 +120,7 @@ test "each press adds 15 minutes, for everyone, and undoes no job" with scenario
   })
 }
 
-test "two people who press together add 15 minutes once" with scenarios {
+test "two people who press Still wet together add 15 minutes once" with scenarios {
   play(() => {
     home = four_rooms()
     home.do_job(home.yuki, "Wax", taking: 10m)
@@ -68,7 +135,7 @@ test "two people who press together add 15 minutes once" with scenarios {
   })
 }
 
-test "of a press and a parent's Dry already that cross, the later is refused" with scenarios {
+test "of Still wet and a parent's Dry already that cross, the later is refused" with scenarios {
   play(() => {
     home = four_rooms()
     home.do_job(home.yuki, "Wax")
@@ -82,7 +149,8 @@ test "of a press and a parent's Dry already that cross, the later is refused" wi
   })
 }
 
-test "a press counts once, even if the server crashes or its disk fails" with scenarios {
+test "a press of Still wet counts once, even if the server crashes or its disk fails"
+    with scenarios {
   play(() => {
     home = four_rooms()
     home.do_job(home.yuki, "Wax")
@@ -93,7 +161,8 @@ test "a press counts once, even if the server crashes or its disk fails" with sc
   })
 }
 
-test "no press puts the end over a day away, and a visitor's is refused" with scenarios, test_tabs {
+test "no press of Still wet puts the end over a day away, and a visitor's is refused"
+    with scenarios, test_tabs {
   play(() => {
     home = four_rooms()
     _ = home.yuki.send(home.editing_job("Tub", form => { form.drying_minutes = 1_440 }))
@@ -110,7 +179,7 @@ test "no press puts the end over a day away, and a visitor's is refused" with sc
   })
 }
 
-test "a surface that no job has wetted has no button, and a press is refused"
+test "a surface that no job has wetted has no Still wet button, and a press is refused"
     with scenarios, test_tabs {
   play(() => {
     home = four_rooms()
@@ -124,7 +193,8 @@ test "a surface that no job has wetted has no button, and a press is refused"
   })
 }
 
-test "on a phone, a parent's two buttons fit beside or under the time" with scenarios, test_tabs {
+test "on a phone, Still wet and Dry already fit beside or under the time"
+    with scenarios, test_tabs {
   play(() => {
     home = four_rooms()
     home.do_job(home.aki, "Tub")
@@ -140,16 +210,13 @@ test "on a phone, a parent's two buttons fit beside or under the time" with scen
   })
 }
 
-// ## After the time has run out
+// ## "Still wet", after the time has run out
 
 const too_late = "That drying time ran out 30 minutes ago or more, so it's too late to add to it."
 
-const said_dry =
-  "That drying time has changed since you saw it. A parent has said that it's dry already."
-
 fn standing(tab: BrowserTab) -> Text { tab.texts(css("main hgroup p")).join("") }
 
-test "a press starts a surface drying again, and the button goes 30 minutes after that ends"
+test "Still wet starts a surface drying again, and the button goes 30 minutes after that ends"
     with scenarios, test_tabs {
   set_time_limit(3m)
   play(() => {
@@ -192,7 +259,8 @@ test "a floor that's wet again closes the rooms behind it, and not those before 
   })
 }
 
-test "a press that would shut someone in is refused until they've left" with scenarios, test_tabs {
+test "a press of Still wet that would shut someone in is refused until they've left"
+    with scenarios, test_tabs {
   play(() => {
     home = four_rooms()
     home.list_job("Buff", "Hall", "Floor", drying_minutes: 5)
@@ -213,7 +281,7 @@ test "a press that would shut someone in is refused until they've left" with sce
   })
 }
 
-test "of a press and someone who reaches past that floor, just one succeeds" with scenarios {
+test "of Still wet and someone who reaches past that floor, just one succeeds" with scenarios {
   play(() => {
     home = four_rooms()
     home.do_job(home.yuki, "Wax")
@@ -226,7 +294,7 @@ test "of a press and someone who reaches past that floor, just one succeeds" wit
   })
 }
 
-test "someone who is cleaning a surface that closes nothing keeps the job, and can't shorten it"
+test "Still wet leaves someone their job on a tub, and finishing that doesn't shorten the time"
     with scenarios {
   play(() => {
     home = four_rooms()
@@ -238,6 +306,73 @@ test "someone who is cleaning a surface that closes nothing keeps the job, and c
     pressed = shown(home, "Bath").value
     home.finish(home.aki, "Rinse")
     expect shown(home, "Bath").value == pressed
+  })
+}
+
+fn stop_for(time: Duration) {
+  kill()
+  move_clock(time)
+  scenarios.start([])
+}
+
+test "the Still wet button's 30 minutes go by the drying time, whenever the server was down"
+    with scenarios, test_tabs {
+  play(() => {
+    home = four_rooms()
+    home.do_job(home.aki, "Tub")
+    wait(10m)
+    stop_for(5m)
+    home.ken.send(press(shown(home, "Bath")))
+    expect is_drying_until(home.open_room(home.ken, "Bath"), "Mon 9:45 AM")
+
+    wait(25m)
+    stop_for(20m)
+    expect buttons(home.open_room(home.ken, "Bath")) == ["Still wet"]
+    stop_for(14m)
+    (ken, seen) = (home.open_room(home.ken, "Bath"), shown(home, "Bath"))
+    if each(true, false) {
+      ken.click("Tub is still wet")
+      expect is_drying_until(ken, "Mon 10:29 AM")
+    } else {
+      wait(1m)
+      expect home.ken.send(press(seen)) fails e and e.message == too_late
+      expect becomes_true(5s, () => buttons(ken).is_empty())
+    }
+  })
+}
+
+test "the Still wet button outlasts a change of the surface's name" with scenarios, test_tabs {
+  play(() => {
+    home = four_rooms()
+    home.do_job(home.aki, "Tub")
+    wait(31m)
+    _ = home.yuki.send(home.editing_room("Bath", form => { form.surfaces[2].name = "浴槽" }))
+    ken = home.open_room(home.ken, "Bath")
+    ken.click("浴槽 is still wet")
+    expect is_drying_until(ken, "Mon 9:46 AM")
+  })
+}
+
+// ## "Dry already"
+
+const said_dry =
+  "That drying time has changed since you saw it. A parent has said that it's dry already."
+
+test "a parent says that a surface has dried early" with scenarios, test_tabs {
+  play(() => {
+    home = lounge()
+    home.list_job("Wax", "Lounge", "Floor", drying_minutes: 600)
+    home.do_job(home.yuki, "Wax")
+    home.list_job("Buff", "Lounge", "Floor")
+    expect not home.open_room(home.aki, "Lounge").is_visible("Floor is dry already")
+
+    long_ago = Drying { surface_id: home.surface_id("Lounge", "Floor"), until: Moment.epoch() }
+    expect home.yuki.send(Server.work.mark_dry(Seen.of(long_ago))) fails e
+      and e.code == "changed_elsewhere"
+    tab = home.open_room(home.yuki, "Lounge")
+    expect tab.is_visible("Keep off: drying until Mon 7:00 PM") and not tab.is_visible("Take Buff")
+    tab.click("Floor is dry already")
+    expect tab.is_visible("Take Buff")
   })
 }
 
@@ -284,53 +419,9 @@ test "Dry already is final even if it arrives after the time has run out" with s
   })
 }
 
-fn stop_for(time: Duration) {
-  kill()
-  move_clock(time)
-  scenarios.start([])
-}
-
-test "the button's 30 minutes go by the drying time, whenever the server was down"
-    with scenarios, test_tabs {
-  play(() => {
-    home = four_rooms()
-    home.do_job(home.aki, "Tub")
-    wait(10m)
-    stop_for(5m)
-    home.ken.send(press(shown(home, "Bath")))
-    expect is_drying_until(home.open_room(home.ken, "Bath"), "Mon 9:45 AM")
-
-    wait(25m)
-    stop_for(20m)
-    expect buttons(home.open_room(home.ken, "Bath")) == ["Still wet"]
-    stop_for(14m)
-    (ken, seen) = (home.open_room(home.ken, "Bath"), shown(home, "Bath"))
-    if each(true, false) {
-      ken.click("Tub is still wet")
-      expect is_drying_until(ken, "Mon 10:29 AM")
-    } else {
-      wait(1m)
-      expect home.ken.send(press(seen)) fails e and e.message == too_late
-      expect becomes_true(5s, () => buttons(ken).is_empty())
-    }
-  })
-}
-
-test "the button outlasts a change of the surface's name" with scenarios, test_tabs {
-  play(() => {
-    home = four_rooms()
-    home.do_job(home.aki, "Tub")
-    wait(31m)
-    _ = home.yuki.send(home.editing_room("Bath", form => { form.surfaces[2].name = "浴槽" }))
-    ken = home.open_room(home.ken, "Bath")
-    ken.click("浴槽 is still wet")
-    expect is_drying_until(ken, "Mon 9:46 AM")
-  })
-}
-
 // ## Screens that change as people look at them
 
-test "of two who press together one is told, and a press that's only late is accepted"
+test "of two who press Still wet together one is told, and a press that's only late is accepted"
     with scenarios, test_tabs {
   set_time_limit(2m)
   play(() => {
@@ -366,7 +457,7 @@ test "of two who press together one is told, and a press that's only late is acc
   })
 }
 
-test "a press that arrives two minutes after the end counts from then" with scenarios {
+test "a press of Still wet that arrives two minutes after the end counts from then" with scenarios {
   play(() => {
     home = four_rooms()
     home.do_job(home.yuki, "Wax", taking: 10m)
@@ -378,7 +469,7 @@ test "a press that arrives two minutes after the end counts from then" with scen
   })
 }
 
-test "a time that someone else gave a while ago doesn't stop a press of either button"
+test "a time that someone else gave a while ago stops neither Still wet nor Dry already"
     with scenarios, test_tabs {
   play(() => {
     home = four_rooms()
@@ -400,7 +491,8 @@ test "a time that someone else gave a while ago doesn't stop a press of either b
   })
 }
 
-test "a time that runs out just before a press hasn't changed" with scenarios, test_tabs {
+test "a time that runs out just before Still wet is pressed hasn't changed"
+    with scenarios, test_tabs {
   play(() => {
     home = four_rooms()
     home.do_job(home.yuki, "Wax")
@@ -412,7 +504,7 @@ test "a time that runs out just before a press hasn't changed" with scenarios, t
   })
 }
 
-test "someone whose press is overtaken by Dry already is told, though the button has gone"
+test "someone whose Still wet is overtaken by Dry already is told, though the button has gone"
     with scenarios, test_tabs {
   play(() => {
     home = four_rooms()
