@@ -1,5 +1,7 @@
 import test_tabs { BrowserTab, css, open_tab }
-import server/scenarios { TestClient, anonymous, as_user }
+import server/scenarios { anonymous, as_user, becomes_true, TestClient }
+import ./family { id_of }
+import ./kit { four_rooms, offered_to }
 import ./main { play }
 
 pub fn signed_in(name: Str) -> TestClient {
@@ -62,5 +64,25 @@ test "wherever a visitor lands, the form for signing in is there or one link awa
     sign_in_by_form(tab, "Yuki", "a-password")
     tab.visit("/")
     expect tab.is_visible("No jobs yet")
+  })
+}
+
+test "a lock-out hides what someone was typing, which is back once they can sign in again"
+    with scenarios, test_tabs {
+  play(() => {
+    home = four_rooms()
+    home.start(home.ken, "Door")
+    (tab, field) = (home.ken.open_tab("/"), "What did you find?")
+    tab.click("I found something")
+    tab.type(field, "Mold")
+    home.yuki.send(Server.family.set_locked_out(id_of("Ken"), true))
+    expect becomes_true(5s, () => tab.is_visible("Your session has ended."))
+    expect not tab.is_visible(field)
+
+    home.yuki.send(Server.family.set_locked_out(id_of("Ken"), false))
+    sign_in_by_form(tab, "Ken", "a-password")
+    expect tab.is_visible(field) and tab.value(field) == "Mold"
+    expect not tab.is_visible("Your session has ended.")
+    for who in [home.yuki, home.aki, signed_in("Ken")] { expect offered_to(who).has("Door") }
   })
 }

@@ -147,6 +147,23 @@ test "a change of layout shuts nobody in, and any other takes effect at once"
   })
 }
 
+test "a surface goes on drying while it isn't the floor, and closes its rooms once it is again"
+    with scenarios, test_tabs {
+  play(() => {
+    home = four_rooms()
+    home.do_job(home.aki, "Wax")
+    home.set_floor("Hall", false)
+    expect signs(home).is_empty()
+    expect offered_to(home.ken) == ["Tub", "Door", "Sink", "Jars", "Mop"]
+
+    tab = home.open_room(home.ken, "Hall")
+    expect tab.texts(css(".surfaces small")).last() == "Keep off: drying until Mon 10:00 AM"
+    tab.click("Floor is still wet")
+    home.set_floor("Hall", true)
+    expect signs(home) == each_with(["Hall", "Kitchen", "Pantry"], "Keep out until Mon 10:15 AM")
+  })
+}
+
 test "a refused change of layout names everyone whom it would shut in" with scenarios {
   play(() => {
     home = four_rooms()

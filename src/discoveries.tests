@@ -2,8 +2,10 @@ import calls { Edit }
 import test_tabs { css }
 import server/scenarios { becomes_true, wait }
 import ./board
-import ./kit { lounge, offered_to, pick_dirtied }
+import ./kit { four_rooms, lounge, offered_to, pick_dirtied }
 import ./main { play }
+import ./my_job
+import ./work
 
 test "a child finds mold, which an adult removes, and the floor is mopped again"
     with scenarios, test_tabs {
@@ -51,6 +53,34 @@ test "removing a discovery makes what it would have dirtied finished again" with
     expect home.aki.send(removal) fails e and e.message == "Only a parent can remove that job."
     home.ken.send(removal)
     expect home.ken.send(Server.board.home())[0].state is :finished
+  })
+}
+
+test "removing a discovery gives back what it dirties, unless it was ever finished"
+    with scenarios, test_tabs {
+  play(() => {
+    home = four_rooms()
+    home.do_job(home.ken, "Door")
+    _ = home.discover(home.aki, "Cobwebs", "Hall", "Lamp", ["Door"])
+    tab = home.open_room(home.ken, "Hall")
+    door = css(".job:last-child .standing")
+    expect tab.texts(css(".job h3")).last() == "Door"
+    expect tab.texts(door) == ["Done by Ken, but will need doing again"]
+
+    home.give_up(home.aki, "Cobwebs")
+    home.yuki.send(Server.plan.remove(home.seen("Cobwebs")))
+    expect becomes_true(5s, () => tab.texts(door) == ["Done by Ken"])
+
+    _ = home.discover(home.aki, "Cobwebs", "Hall", "Lamp", ["Door"])
+    home.do_job(home.aki, "Cobwebs")
+    home.aki.send(Server.work.reopen(home.seen("Cobwebs")))
+    home.yuki.send(Server.plan.remove(home.seen("Cobwebs")))
+    tab.reload()
+    expect tab.texts(css(".job h3")) == ["Wax", "Door"] and tab.texts(door) == ["Ready"]
+    expect tab.texts(css(".job:last-child .badge")) == ["Dirtied again"]
+    expect home.ken.send(Server.my_job.get()).helpers.map(it => "{it.name} {it.done_count}")
+      == ["Ken 1"]
+    expect home.surface_names("Hall").has("Lamp")
   })
 }
 

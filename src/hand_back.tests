@@ -94,6 +94,41 @@ test "a job goes last for everyone who handed it back, until the next year"
   })
 }
 
+test "a hand-back outlasts a new title, a take-back and its writer's lock-out"
+    with scenarios, test_tabs {
+  play(() => {
+    (home, title) = (four_rooms(), "Scrub the tub")
+    home.give_up(home.ken, "Tub", "I poured bleach in")
+    _ = home.yuki.send(home.editing_job("Tub", form => { form.title = title }))
+    home.start(home.aki, title)
+    home.yuki.send(Server.work.take_back(home.seen(title), false))
+    expect offered_to(home.ken).last() == title and offered_to(home.aki).first() == title
+
+    home.yuki.send(Server.family.set_locked_out(id_of("Ken"), true))
+    expect notes(home.aki.open_tab("/")) == ["Ken handed this back: “I poured bleach in”"]
+  })
+}
+
+test "a hand-back's note has up to 300 characters, in any script" with scenarios, test_tabs {
+  play(() => {
+    home = four_rooms()
+    home.start(home.ken, "Door")
+    (tab, field) = (home.ken.open_tab("/"), "A note for the next person (optional)")
+    tab.click("Hand it back")
+    tab.type(field, "a".repeat(301))
+    tab.click("Hand back")
+    expect tab.texts(css(".field-error")) == ["Keep the note to 300 characters."]
+      and tab.attribute(field, "aria-invalid") == "true"
+    expect home.ken.send(Server.my_job.get()).in_hand?.title == "Door"
+
+    note = "床".repeat(300)
+    tab.type(field, note)
+    tab.click("Hand back")
+    expect home.card("Door").status is :ready
+    expect notes(home.open_room(home.ken, "Hall")) == ["Ken handed this back: “{note}”"]
+  })
+}
+
 // ## A job that's half done may have left its surface wet
 
 // Wax dries for an hour, Buff doesn't, and both clean the hall's floor.

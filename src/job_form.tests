@@ -1,10 +1,11 @@
 // The fields of a job's form, on each of the three screens that have one.
 import random
 import test_tabs { BrowserTab, css }
-import server/scenarios { stored_rows, TestClient }
+import server/scenarios { becomes_true, stored_rows, TestClient }
 import ./kit { four_rooms, Home, lounge, offered_to, pick_dirtied }
 import ./main { play }
 import ./rooms { NamedSurface }
+import ./work
 
 table Screen | title_label: Str     | surface_label: Str  | button: Str {
   adding     | "Job"                | "Surface it cleans" | "Add job"
@@ -18,6 +19,24 @@ fn Screen.open(self, home: Home, who: TestClient, room: Str, title: Str) -> Brow
     :adding => "/plan/new?room={home.room_id(room)}"
     :editing => "/plan/jobs/{home.card(title).id}"
     :finding => "/found?room={home.room_id(room)}"
+  })
+}
+
+test "a job's form can't be saved while the job is in hand or done, and says why"
+    with scenarios, test_tabs {
+  play(() => {
+    home = four_rooms()
+    home.start(home.aki, "Door")
+    (tab, warning) = (Screen.editing.open(home, home.yuki, "Hall", "Door"), css(".alert.warning"))
+    expect tab.has_text(warning, "A job can't be changed while someone has it. Take it back first.")
+    expect tab.is_disabled("Save")
+
+    home.finish(home.aki, "Door")
+    is_done = "A job that's done can't be changed. Mark it as not done first."
+    expect becomes_true(5s, () => tab.has_text(warning, is_done)) and tab.is_disabled("Save")
+
+    home.aki.send(Server.work.reopen(home.seen("Door")))
+    expect becomes_true(5s, () => tab.count(warning) == 0) and not tab.is_disabled("Save")
   })
 }
 
@@ -206,6 +225,30 @@ test "a job isn't saved without the 21st surface that it dirties" with scenarios
     tab.click("Save")
     dust = home.card("Dust")
     expect dust.dirties.size == 20 and dust.dirties.last()?.surface == "Floor"
+  })
+}
+
+test "a job isn't saved while a surface that it dirties has been removed"
+    with scenarios, test_tabs {
+  play(() => {
+    home = four_rooms()
+    tab = home.yuki.open_tab("/plan/new?room={home.room_id("Bath")}")
+    tab.type("Job", "Fan")
+    tab.type("Surface it cleans", "Ceiling")
+    pick_dirtied(tab, "Bath · Walls")
+
+    other = home.yuki.open_tab("/rooms/{home.room_id("Bath")}/edit")
+    other.click("Remove Walls")
+    other.click("Save")
+    expect becomes_true(5s, () => tab.texts(css(".chip")) == ["A removed surface ×"])
+    tab.click("Add job")
+    expect tab.texts(css(".form-error"))
+      == ["One of the surfaces that it dirties has been removed. Choose them again."]
+    expect home.cards().size == 6
+
+    tab.click("Remove: A removed surface")
+    tab.click("Add job")
+    expect home.saved_job("Fan") == home.job_form("Fan", "Bath", "Ceiling")
   })
 }
 
