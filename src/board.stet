@@ -1,14 +1,15 @@
 // What everyone can see: how far each room has got, and what the waiting jobs are waiting for.
+import json { Json }
 import server/backend { Now, User }
 import ../share/room_kind { RoomKind }
 import ./access
 import ./cards { JobCard, Outlook, Status }
+import ./drying { Drying }
 import ./job { Job }
 import ./keep_out { KeepOut }
 import ./order
 import ./room_state { RoomState }
 import ./state { Room, State }
-import ./work { Drying }
 
 // `statuses` has one for each of its jobs.
 pub data RoomTile {
@@ -50,12 +51,15 @@ fn tile(outlook: Outlook, id: Str, room: Room) -> RoomTile {
 pub data SurfaceTile {
   key id: Text,
   name: Text,
-  drying: Drying?,
-  can_lengthen: Drying?,  // the same, but it stays for a while after the time has run out
+  drying: Drying?,          // none once the time has run out
+  still_wet_time: Drying?,  // none unless it has a "Still wet" button
   will_be_dirtied: Bool,
   has_jobs: Bool,
   has_work_left: Bool,
 }
+
+// Pages that are already open know that field by its earlier name.
+SurfaceTile is Json { still_wet_time as "can_lengthen" }
 
 // The jobs are in an order that they could be done in.
 pub data RoomInside { tile: RoomTile, surfaces: List<SurfaceTile>, jobs: List<JobCard> }
@@ -85,7 +89,7 @@ export query inside(user: User, db: State, now: Now, room_id: Text) -> RoomInsid
   }
 
   claim if succeeds {
-    every it in result.surfaces { work.is_button_right(db, it.id, now, it.can_lengthen) }
+    every it in result.surfaces { drying.is_still_wet_time(db, it.id, now, it.still_wet_time) }
   }
 
   outlook = Outlook(db, user, now)
@@ -104,7 +108,7 @@ fn surface_tile(outlook: Outlook, id: Str, name: Str) -> SurfaceTile {
     id,
     name,
     drying: outlook.wet_surface(id)?.drying,
-    can_lengthen: work.time_to_lengthen(outlook.db, id, outlook.schedule.now),
+    still_wet_time: drying.still_wet_time(outlook.db, id, outlook.schedule.now),
     will_be_dirtied: outlook.schedule.will_be_dirtied(id),
     has_jobs: not jobs.is_empty(),
     has_work_left: not jobs.all(job => outlook.schedule.is_finished(job)),

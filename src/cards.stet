@@ -1,13 +1,13 @@
 // A job as the screens show it, with names in place of ids.
 import server/backend { User }
 import ./access { Action, Viewer }
+import ./drying { Drying }
 import ./job { Job, Turn, Version }
 import ./offers
 import ./rooms { Place }
 import ./schedule { Schedule }
 import ./state { State }
 import ./waits
-import ./work { Drying }
 
 pub data JobCard {
   key id: Text,

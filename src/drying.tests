@@ -7,7 +7,7 @@ import ./board
 import ./kit { each_with, four_rooms, Home, lounge, offered_to, race, signs, statuses, waiting }
 import ./main { play }
 import ./my_job
-import ./work { Drying }
+import ./work
 import ./plan
 
 const changed = "That drying time has changed since you saw it. Have another look."
@@ -15,7 +15,7 @@ const changed = "That drying time has changed since you saw it. Have another loo
 // What a press would send from the room's page as it is now, for the first surface with a button.
 fn shown(home: Home, room: Str) -> Seen<Drying> {
   surfaces = home.ken.send(Server.board.inside(home.room_id(room))).surfaces
-  Seen.of(surfaces.filter_map(it => it.can_lengthen).first() else panic("no button"))
+  Seen.of(surfaces.filter_map(it => it.still_wet_time).first() else panic("no button"))
 }
 
 fn press(seen: Seen<Drying>) -> ExportCall<()> { Server.work.mark_still_wet(seen) }

@@ -8,12 +8,13 @@ import ../share/room_kind { RoomKind }
 import ../share/words { Label, Note }
 import ./board
 import ./discoveries
+import ./drying { Drying }
 import ./kit { Home, lounge }
 import ./main { play }
 import ./my_job
 import ./plan
 import ./rooms { RoomForm }
-import ./work { Drying }
+import ./work
 
 // Surfaces go by their names, and rooms by their place in `Model.rooms`.
 data ModelRoom { id: Text, name: Text, surfaces: List<Text>, floor: Text?, through: Int? = none }
@@ -342,8 +343,8 @@ fn Game.look_at_surfaces(edit self, person: Int) {
     for tile in @people[person].send(Server.board.inside(room.id)).surfaces {
       if not room.surfaces.has(tile.name) { continue }
       expect (tile.drying is not none) == @model.wet().has(tile.name)
-      expect (tile.can_lengthen is not none) == @model.has_button(tile.name)
-      drying = tile.can_lengthen else continue
+      expect (tile.still_wet_time is not none) == @model.has_button(tile.name)
+      drying = tile.still_wet_time else continue
       end = @model.ends[tile.name]
       expect (drying.until - scene_start()).ms() / 60_000 == end
       button = Button { surface: tile.name, drying, end }

@@ -4,6 +4,7 @@ import server/http
 import ./account
 import ./board
 import ./discoveries
+import ./drying
 import ./family
 import ./my_job
 import ./next_year
@@ -33,7 +34,7 @@ pub fn add(edit router: backend.Router) {
   sample.add_routes(edit router)
   work.add_routes(edit router)
   backend.add_sign_out(edit router, database)
-  router.background(() => work.watch_drying())
+  router.background(() => drying.watch())
 }
 
 // Says who sent each request.

@@ -26,15 +26,15 @@ pub data Room {
 pub data Surface {
   room_id: Text,
   name: Label,
-  dry_at: Moment? = none,
 
-  // A time that runs out moves here, for as long as anyone may say that it's still wet. One that a
-  // parent ends doesn't.
+  // At most one of these is set, by `drying.save_time`. A time that runs out moves to the second,
+  // for as long as anyone may say that it's still wet. One that a parent ends doesn't.
+  dry_at: Moment? = none,
   ran_out_at: Moment? = none,
 }
 
 // How long after its time has run out anyone may say that a surface is still wet.
-pub const time_to_notice = 30m
+pub const still_wet_window = 30m
 
 // When its drying time ends, or lately ended.
 pub fn Surface.drying_end(self) -> Moment? { @dry_at else @ran_out_at }
@@ -44,7 +44,7 @@ pub data SurfaceIndexes { room: store.Index<Text>, dries: store.Due }
 pub SurfaceIndexes is store.Indexes<Text, Surface> {
   fn add_keys(edit self, _id: Text, surface: Surface) {
     @room.add(surface.room_id)
-    @dries.add(surface.dry_at else surface.ran_out_at.map(at => at + time_to_notice))
+    @dries.add(surface.dry_at else surface.ran_out_at.map(at => at + still_wet_window))
   }
 }
 

@@ -3,7 +3,8 @@ import calls { Seen }
 import icons { Icon }
 import ../../src/account
 import ../../src/board { SurfaceTile }
-import ../../src/work { Drying }
+import ../../src/drying { Drying }
+import ../../src/work
 import ./job_row { JobRow }
 import ./layout { Shell }
 import ./rooms_screen { KeepOutSign, summary }
@@ -47,7 +48,7 @@ view RoomScreen(id: Text) at "/rooms/{id}" in Shell {
 view SurfaceRow(surface: SurfaceTile, is_parent: Bool) {
   <li>
     <div><span>{surface.name}</span><small>{condition(surface)}</small></div>
-    if surface.can_lengthen is some(drying) {
+    if surface.still_wet_time is some(drying) {
       can_end = is_parent and surface.drying is not none
       <DryingButtons name={surface.name} drying={drying} can_end={can_end}/>
     }
@@ -55,20 +56,26 @@ view SurfaceRow(surface: SurfaceTile, is_parent: Bool) {
 }
 
 view DryingButtons(name: Str, drying: Drying, can_end: Bool) {
-  // Of two people who press together, the slower may be shown the other's time too late to read it,
-  // so a new time only counts as seen after a few seconds. Whoever has just pressed is looking for
-  // it, and this is none. `calls.deciding_on` would stop a press however long ago the time changed.
-  var noticed: Drying? = drying
+  // A press sends the time that the person has read, and is refused if that has changed since.
+  //
+  // That isn't always the time that's drawn. If Aki presses just before Ken does, his screen may
+  // change while his finger is on its way down. He should be told, and not add another 15 minutes.
+  // So a new time only counts as read once it has been drawn for 5 seconds.
+  //
+  // Whoever has just pressed is watching for the new time, and needn't wait. So a press sets this
+  // to none, which stands for whatever is drawn.
+  var time_read: Drying? = drying
 
-  task notice {
-    restart on drying, @noticed
+  task read_new_time {
+    restart on drying, @time_read
 
     await sleep(5s)
-    @noticed = drying
+    @time_read = drying
   }
 
-  // allow(unchecked-edit): `noticed` lags behind a refresh, until they've had time to read it.
-  fn seen() -> Seen<Drying> { Seen.of(@noticed.take() else drying) }
+  // `calls.deciding_on` would stop a press however long ago the time changed.
+  // allow(unchecked-edit): `time_read` lags behind a refresh, until they've had time to read it.
+  fn seen() -> Seen<Drying> { Seen.of(@time_read.take() else drying) }
 
   <div class="row drying-buttons">
     <button
