@@ -4,7 +4,7 @@ import ./access { Action, Viewer }
 import ./drying { Drying }
 import ./job { Job, Turn, Version }
 import ./offers
-import ./rooms { Place }
+import ./place { Place, place_of }
 import ./schedule { Schedule }
 import ./state { State }
 import ./waits
@@ -78,8 +78,8 @@ pub fn Outlook.card(self, id: Str) -> JobCard {
     version: Version { id, revision: job.revision },
     title: job.details.title,
     note: job.details.note,
-    place: rooms.place_of(@db, job.details.cleans),
-    dirties: job.details.dirties.map(surface_id => rooms.place_of(@db, surface_id)),
+    place: place_of(@db, job.details.cleans),
+    dirties: job.details.dirties.map(surface_id => place_of(@db, surface_id)),
     drying_minutes: job.details.drying_minutes,
     closes: @rooms_closed_by(job),
     needs_adult: job.details.needs_adult,
@@ -116,7 +116,7 @@ pub fn Outlook.wet_surface(self, surface_id: Str) -> WetSurface? {
   claim if result is some(shown) { waits.is_surface(@db, shown, surface_id) }
 
   until = try @schedule.drying_until(surface_id)
-  WetSurface { place: rooms.place_of(@db, surface_id), drying: Drying { surface_id, until } }
+  WetSurface { place: place_of(@db, surface_id), drying: Drying { surface_id, until } }
 }
 
 fn Outlook.rooms_closed_by(self, job: Job) -> List<Text> {
@@ -208,7 +208,7 @@ pub fn Outlook.other_job(self, id: Str) -> OtherJob {
   job = @schedule.jobs[id]
   OtherJob {
     title: job.details.title,
-    place: rooms.place_of(@db, job.details.cleans),
+    place: place_of(@db, job.details.cleans),
     holder: job.holder_id().map(person_id => @name_of(person_id)),
   }
 }

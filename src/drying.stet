@@ -4,8 +4,8 @@ import server/backend { Tx, User }
 import server/jobs
 import ./access
 import ./job { Details }
+import ./keep_out
 import ./layout
-import ./rooms
 import ./state { database, State, still_wet_window }
 import ./valid
 
@@ -107,7 +107,7 @@ pub fn mark_still_wet(user: User, edit db: State, edit tx: Tx, seen: Seen<Drying
   save_time(edit db, surface_id, :running(dry_at))
 
   // Once a floor's time has run out, someone may have taken a job on it or behind it.
-  rooms.refuse_shutting_in(db, user, tx.now)
+  keep_out.refuse_shutting_in(db, user, tx.now)
 }
 
 // It's a floor, and someone has a job in its room or behind it.

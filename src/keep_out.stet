@@ -1,8 +1,13 @@
-// The sign on a closed room.
+// The sign on a closed room, and the refusal of a change that would leave someone in one.
+import calls
+import server/backend { User }
+import ./access
 import ./cards { OtherJob, Outlook }
 import ./layout
+import ./place { place_of }
 import ./schedule { Schedule }
 import ./state { State }
+import ./valid
 import ./waits
 
 // Who is wetting a floor on the way in, or else when the last such floor will be dry.
@@ -52,4 +57,23 @@ spec fn is_way_dry_by(schedule: Schedule, room_id: Text, time: Moment) -> Bool {
       dry_at <= time
     }
   }
+}
+
+// Call this once a layout or a drying time has been changed. Failing undoes the whole change.
+pub fn refuse_shutting_in(db: State, user: User, now: Moment) {
+  claim succeeds == valid.has_nobody_shut_in(db, now)
+
+  schedule = db.schedule(now)
+  ids = schedule.shut_in()
+  if ids.is_empty() { return }
+
+  proof valid.someone_is_shut_in(db, schedule, ids[0])
+  viewer = access.viewer_for(db, user)
+  sentences = ids.map(id => {
+    job = schedule.jobs[id]
+    name = access.name_of(db, viewer, job.holder_id() else panic("someone has this job"))
+    "{name} is doing “{job.details.title}” in {place_of(db, job.details.cleans).room}."
+  })
+
+  fail calls.invalid("That would leave someone in a closed room. {sentences.join(" ")}")
 }

@@ -6,8 +6,9 @@ import ./access
 import ./cards { JobCard, Outlook }
 import ./job { Details, Dirtied, DryingMinutes, Job, Version }
 import ./order
-import ./rooms { Place }
+import ./place { Place, place_of }
 import ./state { State }
+import ./surfaces
 
 // This is far more than a home needs. The lists of what jobs wait for can grow as its square.
 const max_jobs = 300
@@ -32,7 +33,7 @@ pub spec fn is_saved_as(before: State, after: State, id: Text, form: JobForm) ->
     and details.dirties == form.dirties
     and details.drying_minutes == form.drying_minutes
     and details.needs_adult == form.needs_adult
-    and rooms.is_named(before, after, details.cleans, form.room_id, form.surface)
+    and surfaces.is_named(before, after, details.cleans, form.room_id, form.surface)
 }
 
 // Jobs with the same step can be done side by side.
@@ -62,7 +63,7 @@ export query overview(parent: Staff, db: State, now: Now) -> Overview {
   never_cleaned = db.surfaces.all().keys().filter(id => dirtied.has(id) and not cleaned.has(id))
   Overview {
     jobs: jobs.keys().map(id => PlannedJob { card: outlook.card(id), step: steps[id] }),
-    never_cleaned: never_cleaned.map(id => rooms.place_of(db, id)),
+    never_cleaned: never_cleaned.map(id => place_of(db, id)),
     rooms_without_floor: db.rooms.all()
       .values()
       .filter(it => it.floor_id is none)
@@ -147,7 +148,7 @@ pub fn details_from(edit db: State, edit tx: Tx, form: JobForm, was: JobForm? = 
     fail calls.invalid(blank_label, field: "surface")
   }
 
-  cleans = rooms.find_or_add_surface(edit db, edit tx, room_id, surface)
+  cleans = surfaces.find_or_add_surface(edit db, edit tx, room_id, surface)
   if not dirties.all(id => db.surfaces.has(id)) {
     fail calls.invalid("One of the surfaces that it dirties has been removed. Choose them again.")
   }
@@ -164,7 +165,7 @@ pub fn details_from(edit db: State, edit tx: Tx, form: JobForm, was: JobForm? = 
 
 fn form_for(db: State, details: Details) -> JobForm {
   Details { title, note, cleans, dirties, drying_minutes, needs_adult } = details
-  place = rooms.place_of(db, cleans)
+  place = place_of(db, cleans)
   JobForm {
     title,
     note,

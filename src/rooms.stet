@@ -1,18 +1,17 @@
 // How a parent lays out the home: its rooms, the surfaces in each, and how each is reached.
 import calls { Edit, Seen }
-import unicode
 import server/backend { Staff, Tx, User }
 import ../share/room_kind { RoomKind }
 import ../share/words { blank_label, Label, looks_blank, place_key }
 import ./access
 import ./job { Version }
+import ./keep_out
 import ./layout
 import ./state { Room, State, Surface }
-import ./valid
+import ./surfaces { add_surface, remove_surface }
 
-// These are far more than a home has. They keep every screen quick.
+// This is far more than a home has. It keeps every screen quick.
 const max_rooms = 40
-const max_surfaces_in_room = 30
 
 // A row whose id isn't one of the room's surfaces is a new one.
 pub data NamedSurface { key id: Text, name: Label }
@@ -94,26 +93,8 @@ export mutation update(
   room.floor_id = refit(edit db, edit tx, id, form)
   db.rooms.put(id, room)
   refuse_bad_door(db, id, saved.name)
-  refuse_shutting_in(db, User.of_staff(parent), tx.now)
+  keep_out.refuse_shutting_in(db, User.of_staff(parent), tx.now)
   listed(db, id).form
-}
-
-pub fn refuse_shutting_in(db: State, user: User, now: Moment) {
-  claim succeeds == valid.has_nobody_shut_in(db, now)
-
-  schedule = db.schedule(now)
-  ids = schedule.shut_in()
-  if ids.is_empty() { return }
-
-  proof valid.someone_is_shut_in(db, schedule, ids[0])
-  viewer = access.viewer_for(db, user)
-  sentences = ids.map(id => {
-    job = schedule.jobs[id]
-    name = access.name_of(db, viewer, job.holder_id() else panic("someone has this job"))
-    "{name} is doing “{job.details.title}” in {place_of(db, job.details.cleans).room}."
-  })
-
-  fail calls.invalid("That would leave someone in a closed room. {sentences.join(" ")}")
 }
 
 // Failing undoes the whole change, and with it any new name. There was no loop before it, so any
@@ -273,69 +254,4 @@ fn check_surface_names(surfaces: [NamedSurface], saved: [NamedSurface]) {
       fail calls.invalid("“{surface.name}” is listed twice.")
     }
   }
-}
-
-fn add_surface(edit db: State, edit tx: Tx, room_id: Str, name: Label) -> Text {
-  if db.surfaces.count_by(it => it.room, room_id) >= max_surfaces_in_room {
-    fail calls.invalid("A room can have up to {max_surfaces_in_room} surfaces.")
-  }
-
-  id = tx.new_id()
-  db.surfaces.insert(id, Surface { room_id, name })
-  id
-}
-
-fn remove_surface(edit db: State, id: Str) {
-  if db.jobs.all().values().first_where(job => job.touches(id)) is some(job) {
-    surface = place_of(db, id).surface
-    fail calls.invalid(
-      "{surface} is part of the job “{job.details.title}”. Change or remove that first."
-    )
-  }
-
-  db.surfaces.remove(id)
-}
-
-// Returns the id of the room's surface that has this name, and adds one if there's none.
-pub fn find_or_add_surface(edit db: State, edit tx: Tx, room_id: Str, name: Label) -> Text {
-  claim if succeeds { is_named(old db, db, result, room_id, name) }
-
-  _ = access.room(db, room_id)
-  (surfaces, key) = (db.surfaces_in(room_id), place_key(name))
-  ids = surfaces.keys().filter(id => place_key(surfaces[id].name) == key)
-
-  // If the room has this name in two spellings, it means the one that was typed.
-  found = ids.first_where(id => surfaces[id].name == name)
-    else ids.first_where(id => unicode.name_key(surfaces[id].name) == unicode.name_key(name))
-    else ids.first()
-  found else add_surface(edit db, edit tx, room_id, name)
-}
-
-// This is the room's surface of that name. It's only new if there was none, since a job on a second
-// "Floor" wouldn't wait for the dirt on the first. One that's spelled just so comes before any
-// other.
-pub spec fn is_named(before: State, after: State, id: Text, room_id: Text, name: Text) -> Bool {
-  has_name(after, id, room_id, name)
-    and (has_name(before, id, room_id, name)
-      or every other: Text { not has_name(before, other, room_id, name) })
-    and every other: Text {
-      if before.surfaces.row(other) is some(it) and it.room_id == room_id and it.name == name {
-        after.surfaces.row(id)?.name == name
-      }
-    }
-}
-
-spec fn has_name(db: State, id: Text, room_id: Text, name: Text) -> Bool {
-  db.surfaces.row(id) is some(surface)
-    and surface.room_id == room_id
-    and place_key(surface.name) == place_key(name)
-}
-
-// A surface as it's shown.
-pub data Place { room_id: Text, room: Text, room_kind: RoomKind, surface: Label }
-
-pub fn place_of(db: State, surface_id: Str) -> Place {
-  surface = db.surfaces.get(surface_id) else panic("a job's surfaces exist")
-  room = db.rooms.get(surface.room_id) else panic("a surface's room exists")
-  Place { room_id: surface.room_id, room: room.name, room_kind: room.kind, surface: surface.name }
 }

@@ -3,6 +3,7 @@ import server/saved_state
 import server/scenarios
 import ./kit { empty_home, Home, lounge }
 import ./main { play }
+import ./surfaces { find_or_add_surface }
 
 test "a parent adds a room, and changes its surfaces" with scenarios, test_tabs {
   play(() => {

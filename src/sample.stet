@@ -4,9 +4,10 @@ import server/backend { Staff, Tx }
 import ./job { Details, Job }
 import ./layout
 import ./order
-import ./rooms { find_or_add_surface, usual_floor }
+import ./rooms { usual_floor }
 import ./sample_home { sample_rooms, SampleJob }
 import ./state { Room, State }
+import ./surfaces { find_or_add_surface }
 
 export mutation load(_: Staff, edit db: State, edit tx: Tx) {
   if db.rooms.size() > 0 {

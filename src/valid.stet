@@ -2,7 +2,7 @@
 // start counts as a change from an empty home.
 import ./layout
 import ./order
-import ./rooms
+import ./place { place_of }
 import ./schedule { Schedule }
 import ./state { State }
 
@@ -123,5 +123,5 @@ pub proof fn old_dirt_makes_no_loop(before: State, after: State) {
 pub proof fn a_jobs_places_are_found(db: State, job_id: Text, surface_id: Text) {
   require has_every_place(db)
   require db.jobs.row(job_id) is some(job) and job.touches(surface_id)
-  claim rooms.place_of(db, surface_id) returns _
+  claim place_of(db, surface_id) returns _
 }

@@ -2,7 +2,7 @@
 // this.
 import ./cards { JobCard, OtherJob, Wait, WetSurface }
 import ./job { Job }
-import ./rooms { Place }
+import ./place { Place }
 import ./schedule { Schedule }
 import ./state { State }
 

@@ -6,8 +6,8 @@ import ./access
 import ./drying { Drying }
 import ./job { HandBack, Job, Turn, Version }
 import ./offers
+import ./place { place_of }
 import ./redo
-import ./rooms
 import ./schedule { Schedule }
 import ./state { State }
 
@@ -37,17 +37,17 @@ fn why_not_ready(db: State, schedule: Schedule, job: Job) -> Text {
   }
 
   if schedule.wet_surfaces(job).first() is some(id) {
-    return "That job has to wait for {rooms.place_of(db, id).surface} to dry."
+    return "That job has to wait for {place_of(db, id).surface} to dry."
   }
 
   if schedule.wet_floors(job).first() is some(id) {
-    return "That job has to wait for {rooms.place_of(db, id).room}'s floor to dry."
+    return "That job has to wait for {place_of(db, id).room}'s floor to dry."
   }
 
   for id in schedule.in_the_way(job) {
     other = schedule.jobs[id]
     if schedule.closes_off(other, job) or schedule.closes_off(job, other) {
-      room = rooms.place_of(db, other.details.cleans).room
+      room = place_of(db, other.details.cleans).room
       return "That job has to wait, since someone is doing “{other.details.title}” in {room}."
     }
   }

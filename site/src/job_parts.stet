@@ -3,7 +3,7 @@ import icons { Icon }
 import locale
 import ../../share/room_kind { RoomKind }
 import ../../src/cards { JobCard, OtherJob, Status, Wait }
-import ../../src/rooms { Place }
+import ../../src/place { Place }
 import ./times { day_and_time }
 
 pub view RoomIcon(kind: RoomKind) {

@@ -5,7 +5,6 @@ import icons { Icon }
 import locale
 import extra/data_table
 import widgets/dialog
-import ../../src/cards { Status }
 import ../../src/job { Version }
 import ../../src/next_year
 import ../../src/plan { PlannedJob }
