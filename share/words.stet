@@ -16,11 +16,8 @@ pub type Note = Text where it.char_count() <= 300, "Keep the note to 300 charact
 fn has_words(text: Str) -> Bool { not unicode.trim(text).is_empty() }
 
 // A Title or a Label may still look blank, since an earlier release saved such ones. So the server
-// tests each that's new or changed, and refuses it in the words that an empty one gets.
+// tests each that's new or changed, in src/naming.stet.
 pub fn looks_blank(text: Str) -> Bool { not has_words(as_seen(text)) }
-
-pub const blank_title = "Say what the job is, in up to 80 characters."
-pub const blank_label = "Enter a name of up to 40 characters."
 
 // Leaves out the characters that show nothing. Braille's empty cell shows as a space.
 fn as_seen(text: Str) -> Text {

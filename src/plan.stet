@@ -1,10 +1,11 @@
 // How a parent lists the jobs.
 import calls { Edit, Seen }
 import server/backend { Now, Staff, Tx, User }
-import ../share/words { blank_label, blank_title, Label, looks_blank, Note, Title }
+import ../share/words { Label, Note, Title }
 import ./access
 import ./cards { JobCard, Outlook }
 import ./job { Details, Dirtied, DryingMinutes, Job, Version }
+import ./naming
 import ./order
 import ./place { Place, place_of }
 import ./state { State }
@@ -140,14 +141,10 @@ fn refuse_loop(db: State, changed_id: Str) {
   )
 }
 
-// `was` is the job that's being edited. It may keep a blank that an earlier release saved.
+// `was` is the job that's being edited, if it isn't a new one.
 pub fn details_from(edit db: State, edit tx: Tx, form: JobForm, was: JobForm? = none) -> Details {
   JobForm { title, note, room_id, surface, dirties, drying_minutes, needs_adult } = form
-  if looks_blank(title) and was?.title != title { fail calls.invalid(blank_title, field: "title") }
-  if looks_blank(surface) and (was?.room_id != room_id or was?.surface != surface) {
-    fail calls.invalid(blank_label, field: "surface")
-  }
-
+  naming.check_job(form, was)
   cleans = surfaces.find_or_add_surface(edit db, edit tx, room_id, surface)
   if not dirties.all(id => db.surfaces.has(id)) {
     fail calls.invalid("One of the surfaces that it dirties has been removed. Choose them again.")

@@ -2,12 +2,13 @@
 import calls { Edit, Seen }
 import server/backend { Staff, Tx, User }
 import ../share/room_kind { RoomKind }
-import ../share/words { blank_label, Label, looks_blank, place_key }
+import ../share/words { Label }
 import ./access
 import ./job { Version }
 import ./keep_out
 import ./layout
-import ./state { Room, State, Surface }
+import ./naming
+import ./state { Room, State }
 import ./surfaces { add_surface, remove_surface }
 
 // This is far more than a home has. It keeps every screen quick.
@@ -57,7 +58,7 @@ export mutation add(_: Staff, edit db: State, edit tx: Tx, name: Label, kind: Ro
 
   id = tx.new_id()
   if db.rooms.has(id) { panic("a new id isn't in use") }
-  save_room(edit db, id, Room { name, kind })
+  naming.check_room(db, id, name)
   spec before = db
   for surface in kind.usual_surfaces {
     invariant only_refits(id, before, db)
@@ -87,11 +88,11 @@ export mutation update(
 ) -> RoomForm {
   saved = listed(db, id).form
   form = change.over(saved)
-  check_surface_names(form.surfaces, saved.surfaces)
-  var room = Room { name: form.name, kind: form.kind, reached_through: form.reached_through }
-  save_room(edit db, id, room)
-  room.floor_id = refit(edit db, edit tx, id, form)
-  db.rooms.put(id, room)
+  naming.check_surfaces(form.surfaces, saved.surfaces)
+  naming.check_room(db, id, form.name)
+  floor_id = refit(edit db, edit tx, id, form)
+  RoomForm { name, kind, reached_through, .. } = form
+  db.rooms.put(id, Room { name, kind, floor_id, reached_through })
   refuse_bad_door(db, id, saved.name)
   keep_out.refuse_shutting_in(db, User.of_staff(parent), tx.now)
   listed(db, id).form
@@ -222,36 +223,5 @@ spec fn only_loses_free_jobs(before: State, after: State) -> Bool {
   every id: Text {
     (was, now) = (before.jobs.row(id), after.jobs.row(id))
     identical(was, now) or (now is none and was?.progress is not some(:held(_)))
-  }
-}
-
-// An earlier release may have saved a name that looks blank, or two that are now the same. Those
-// stay, and so this and `check_surface_names` only test a name that's new or changed.
-fn save_room(edit db: State, id: Str, room: Room) {
-  if db.rooms.get(id)?.name != room.name {
-    if looks_blank(room.name) { fail calls.invalid(blank_label, field: "name") }
-
-    key = place_key(room.name)
-    if db.rooms.all()
-        .to_map()
-        .any((other_id, other) => other_id != id and place_key(other.name) == key) {
-      fail calls.invalid("There's already a room with that name.", field: "name")
-    }
-  }
-
-  db.rooms.put(id, room)
-}
-
-fn check_surface_names(surfaces: [NamedSurface], saved: [NamedSurface]) {
-  var keys = Set.of(saved.filter(it => surfaces.has(it)).map(it => place_key(it.name)))
-  for at, surface in surfaces {
-    if saved.has(surface) { continue }
-    if looks_blank(surface.name) {
-      fail calls.invalid(blank_label, field: "surfaces[{at}].name")
-    }
-
-    if not keys.add(place_key(surface.name)) {
-      fail calls.invalid("“{surface.name}” is listed twice.")
-    }
   }
 }

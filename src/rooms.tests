@@ -1,9 +1,7 @@
 import test_tabs { css }
-import server/saved_state
 import server/scenarios
 import ./kit { empty_home, Home, lounge }
 import ./main { play }
-import ./surfaces { find_or_add_surface }
 
 test "a parent adds a room, and changes its surfaces" with scenarios, test_tabs {
   play(() => {
@@ -91,39 +89,6 @@ test "a form that's out of date doesn't undo another parent's edit" with scenari
       and e.code == "changed_elsewhere"
     expect home.surface_names("WC") == ["Walls", "Bowl", "Floor"]
   })
-}
-
-// As an earlier release could have saved it. Each row's id is its name.
-fn home_with_pairs() -> State {
-  var db = State {}
-  for name in ["トイレ", "ﾄｲﾚ"] { db.rooms.put(name, Room { name, kind: :toilet }) }
-  for name in ["Floor", "Ｆｌｏｏｒ"] { db.surfaces.put(name, Surface { room_id: "トイレ", name }) }
-  db
-}
-
-test "a name that a room has in two widths means the one that it's typed in" {
-  var db = home_with_pairs(), tx = saved_state.fake_tx("yuki", Moment.epoch())
-  typed: List<Label> = ["Floor", "Ｆｌｏｏｒ", "floor", "ｆｌｏｏｒ", "Ｆloor"]
-  expect typed.map(name => find_or_add_surface(edit db, edit tx, "トイレ", name))
-    == ["Floor", "Ｆｌｏｏｒ", "Floor", "Ｆｌｏｏｒ", "Floor"]
-}
-
-test "a pair of names from an earlier release can be kept, but not added to or made alike" {
-  var db = home_with_pairs()
-  for name in ["トイレ", "ﾄｲﾚ"] { save_room(edit db, name, Room { name, kind: :other }) }
-  expect save_room(edit db, "ﾄｲﾚ", Room { name: "トイレ", kind: :toilet }) fails _
-  expect save_room(edit db, "new", Room { name: each("トイレ", "ﾄイレ"), kind: :toilet }) fails _
-
-  saved = listed(db, "トイレ").form.surfaces
-  check_surface_names(saved + [NamedSurface { id: "new", name: "Bowl" }], saved)
-  expect check_surface_names(
-    saved + [NamedSurface { id: "new", name: "Ｆｌｏｏｒ" }],
-    saved,
-  ) fails _
-  expect check_surface_names(
-    [copy saved[0], NamedSurface { ..saved[1], name: "Floor" }],
-    saved,
-  ) fails _
 }
 
 fn floor_name(home: Home, room: Str) -> Text? {

@@ -2,6 +2,7 @@
 // surface's name is typed, it has to mean the same place.
 import calls { Edit }
 import test_tabs { css, role }
+import server/saved_state
 import server/scenarios
 import ../share/words { Label, Title }
 import ./discoveries
@@ -9,6 +10,8 @@ import ./kit { empty_home, four_rooms, hall, Home, offered_to }
 import ./main { play }
 import ./plan
 import ./rooms { NamedSurface }
+import ./state { Room, Surface }
+import ./surfaces { find_or_add_surface }
 
 test "a job on a surface that's typed in wide letters waits for its dirt"
     with scenarios, test_tabs {
@@ -249,4 +252,33 @@ test "a title or a name is accepted just if some of it can be seen, wherever it'
         == is_seen
     }
   })
+}
+
+// ## Pairs that an earlier release saved
+
+// As an earlier release could have saved it. Each row's id is its name.
+fn home_with_pairs() -> State {
+  var db = State {}
+  for name in ["トイレ", "ﾄｲﾚ"] { db.rooms.put(name, Room { name, kind: :toilet }) }
+  for name in ["Floor", "Ｆｌｏｏｒ"] { db.surfaces.put(name, Surface { room_id: "トイレ", name }) }
+  db
+}
+
+test "a name that a room has in two widths means the one that it's typed in" {
+  var db = home_with_pairs(), tx = saved_state.fake_tx("yuki", Moment.epoch())
+  typed: List<Label> = ["Floor", "Ｆｌｏｏｒ", "floor", "ｆｌｏｏｒ", "Ｆloor"]
+  expect typed.map(name => find_or_add_surface(edit db, edit tx, "トイレ", name))
+    == ["Floor", "Ｆｌｏｏｒ", "Floor", "Ｆｌｏｏｒ", "Floor"]
+}
+
+test "a pair of names from an earlier release can be kept, but not added to or made alike" {
+  db = home_with_pairs()
+  for name in ["トイレ", "ﾄｲﾚ"] { check_room(db, name, name) }
+  expect check_room(db, "ﾄｲﾚ", "トイレ") fails _
+  expect check_room(db, "new", each("トイレ", "ﾄイレ")) fails _
+
+  saved = db.surfaces_in("トイレ").map((id, it) => NamedSurface { id, name: it.name })
+  check_surfaces(saved + [NamedSurface { id: "new", name: "Bowl" }], saved)
+  expect check_surfaces(saved + [NamedSurface { id: "new", name: "Ｆｌｏｏｒ" }], saved) fails _
+  expect check_surfaces([copy saved[0], NamedSurface { ..saved[1], name: "Floor" }], saved) fails _
 }
