@@ -98,7 +98,7 @@ pub fn has_loop(rooms: Rooms) -> Bool {
   rooms.all().keys().any(id => way_out(rooms, id).has(id))
 }
 
-// ## What `State.invariants` rests on
+// ## What invariants.stet rests on
 
 pub spec fn has_every_door(rooms: Rooms) -> Bool {
   every id: Text {

@@ -219,94 +219,6 @@ fn just_finished(was: Job?, changed: Job?) -> Details? {
   if job.progress is :done(_) and was?.progress is not some(:done(_)) { job.details } else { none }
 }
 
-// This can be broken by giving someone a job, or by making its holder a child.
-pub fn keeps_children_safe(before: State, after: State) -> Bool {
-  after.jobs.all_changes(before.jobs, (_, _, changed) => {
-    job = changed else return true
-    :held(turn) = job.progress else return true
-    not job.details.needs_adult or after.ages.get(turn.person_id) is some(:adult)
-  })
-    and after.ages.all_changes(before.ages, (id, _, age) => {
-      age is some(:adult) or after.job_held_by(id)?.1.details.needs_adult != true
-    })
-}
-
-// Only a job that's new, or that cleans or dirties something new, can close a loop.
-pub fn has_no_new_dirt(before: State, after: State) -> Bool {
-  after.jobs.all_new_values(
-    before.jobs,
-    job => (job.details.cleans, job.details.dirties),
-    _ => false,
-  )
-}
-
-// A reference can be broken from either end, so each takes two tests.
-pub fn has_no_loose_ends(before: State, after: State) -> Bool {
-  State { rooms, surfaces, jobs, .. } = after
-  jobs.all_new_values(
-    before.jobs,
-    job => job.details,
-    details => surfaces.has(details.cleans) and details.dirties.all(id => surfaces.has(id)),
-  )
-    and surfaces.all_changes(
-      before.surfaces,
-      (id, _, now) => now is not none or is_unused(after, id),
-    )
-    and surfaces.all_new_values(before.surfaces, surface => surface.room_id, id => rooms.has(id))
-    and rooms.all_changes(
-      before.rooms,
-      (id, _, now) => now is not none or has_no_surfaces(after, id),
-    )
-}
-
-fn is_unused(db: State, surface_id: Text) -> Bool {
-  claim result == every id: Text {
-    if db.jobs.row(id) is some(job) { not job.touches(surface_id) }
-  }
-
-  not db.jobs.all().values().any(job => job.touches(surface_id))
-}
-
-fn has_no_surfaces(db: State, room_id: Text) -> Bool {
-  claim result == every id: Text { db.surfaces.row(id)?.room_id != room_id }
-
-  db.surfaces_in(room_id).is_empty()
-}
-
-pub fn has_no_stray_floor(before: State, after: State) -> Bool {
-  after.rooms.all_changes(before.rooms, (id, _, now) => {
-    floor_id = now?.floor_id else return true
-    after.surfaces.get(floor_id)?.room_id == id
-  })
-    and after.surfaces.all_changes(before.surfaces, (id, was, now) => {
-      room_id = was?.room_id else return true
-      now?.room_id == room_id or after.rooms.get(room_id)?.floor_id != id
-    })
-}
-
-// Only a room that's reached in a new way can close a loop.
-pub fn has_no_new_doors(before: State, after: State) -> Bool {
-  after.rooms.all_new_values(before.rooms, room => room.reached_through, id => id is none)
-}
-
-pub fn has_no_loose_doors(before: State, after: State) -> Bool {
-  after.rooms.all_new_values(
-    before.rooms,
-    room => room.reached_through,
-    door => if door is some(id) { after.rooms.has(id) } else { true },
-  )
-    and after.rooms.all_changes(
-      before.rooms,
-      (id, _, now) => now is not none or leads_nowhere(after, id),
-    )
-}
-
-fn leads_nowhere(db: State, room_id: Text) -> Bool {
-  claim result == every id: Text { db.rooms.row(id)?.reached_through != room_id }
-
-  db.rooms.all().values().all(it => it.reached_through != room_id)
-}
-
 // These two only test what's new or changed, since an earlier release saved blanks and twins.
 pub fn has_no_new_blanks(before: State, after: State) -> Bool {
   after.jobs.all_new_values(before.jobs, job => job.details.title, it => not looks_blank(it))

@@ -7,9 +7,8 @@ import server/store
 import ../share/roles { Age, parent_rank }
 import ../share/room_kind { RoomKind }
 import ../share/words { Label }
+import ./invariants
 import ./job { Job }
-import ./layout
-import ./order
 import ./rules
 import ./schedule { Schedule }
 import ./valid
@@ -196,61 +195,12 @@ pub State is saved_state.Stored {
 
   // A new release also tests these on the rows that it starts with.
   fn invariants(before: State, after: State, edit checks: saved_state.Checks) {
-    is_dirt_as_before = rules.has_no_new_dirt(before, after)
-    kept_order = checks.keeps_rule(
-      "no jobs wait on each other forever",
-      is_dirt_as_before or not order.has_loop(after.all_jobs()),
-    )
-    proved require kept_order
-
-    are_children_safe = rules.keeps_children_safe(before, after)
-    kept_children_safe = checks.keeps_rule("a child never holds an adult's job", are_children_safe)
-    proved require kept_children_safe
-
-    do_places_exist = rules.has_no_loose_ends(before, after)
-    kept_places = checks.keeps_rule("a job's surfaces, and their rooms, exist", do_places_exist)
-    proved require kept_places
-
-    are_floors_own = rules.has_no_stray_floor(before, after)
-    kept_floors = checks.keeps_rule("a room's floor is one of its surfaces", are_floors_own)
-    proved require kept_floors
-
-    are_doors_as_before = rules.has_no_new_doors(before, after)
-    do_doors_lead_in = rules.has_no_loose_doors(before, after)
-    kept_doors = checks.keeps_rule(
-      "no room is behind itself, or behind one that doesn't exist",
-      do_doors_lead_in and (are_doors_as_before or not layout.has_loop(after.rooms)),
-    )
-    proved require kept_doors
-
-    // Those tests only look at the rows that changed. These say what that shows of every row.
-    proved require if checks.have_passed() and is_dirt_as_before {
-      valid.has_only_old_dirt(before, after) or not order.has_loop(after.all_jobs())
-    }
-
-    proved require if checks.have_passed()
-        and are_children_safe
-        and valid.has_children_safe(before) {
-      valid.has_children_safe(after)
-    }
-
-    proved require if checks.have_passed() and do_places_exist and valid.has_every_place(before) {
-      valid.has_every_place(after)
-    }
-
-    proved require if checks.have_passed() and are_floors_own and valid.has_own_floors(before) {
-      valid.has_own_floors(after)
-    }
-
-    proved require if checks.have_passed()
-        and do_doors_lead_in
-        and layout.has_every_door(before.rooms) {
-      layout.has_every_door(after.rooms)
-    }
-
-    proved require if checks.have_passed() and are_doors_as_before {
-      layout.has_only_old_doors(before.rooms, after.rooms)
-    }
+    invariants.check_places(before, after, edit checks)
+    invariants.check_floors(before, after, edit checks)
+    invariants.check_doors(before, after, edit checks)
+    invariants.check_loops(before, after, edit checks)
+    invariants.check_children(before, after, edit checks)
+    proved require true  // This passes those functions' proofs on to each change.
   }
 }
 

@@ -1,4 +1,4 @@
-// What's true of all the saved rows. `State.invariants` proves that each change keeps it so, and a
+// What's true of all the saved rows. invariants.stet proves that each change keeps it so, and a
 // start counts as a change from an empty home.
 import ./layout
 import ./order
