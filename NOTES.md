@@ -4,6 +4,8 @@
 None.
 
 ## Rules that must always hold
+Each rule ends with the functions that keep it. `rules.check_turns` is in src/rules.stet, and so on.
+
 A room is *behind* the one that it's reached through, and behind every room which that one is behind. A job is in the room whose surface it cleans, and *wets a floor* if it cleans that room's floor and has a drying time. A room, with every room behind it, is *closed* while its floor is drying, or while someone holds a job that wets it.
 
 ### Who may do what
@@ -19,33 +21,33 @@ A room is *behind* the one that it's reached through, and behind every room whic
 | Say that a surface has dried early | | | | yes |
 | Add people, give roles, and start the next year | | | | yes |
 
-1. Each person can do only what this table says, so nobody outside the family sees or changes anything.
-2. Locking someone out ends, for good, every unused link that they handed out, whatever their role is by then. The exception is a link from a release that didn't record its giver, which may run out its week.
+1. Each person can do only what this table says, so nobody outside the family sees or changes anything. (`access.may`, `rules.check_visitors`, `rules.check_parents_only`, `rules.check_turns`, `rules.check_undoing`)
+2. Locking someone out ends, for good, every unused link that they handed out, whatever their role is by then. The exception is a link from a release that didn't record its giver, which may run out its week. (`family.end_links_from`)
 
 ### The home and its plan
-3. No job, room or surface is given a title or name that has nothing visible. A home never gets a second room, or a room a second surface, whose name differs only in width, case, spacing or invisible characters.
-4. The surfaces that a job cleans and dirties exist, and so do their rooms.
-5. No room is behind itself, or behind one that doesn't exist. A room's floor is one of its own surfaces.
-6. Jobs that would wait on each other forever are refused, and so is one that dirties the surface it cleans. So while work is left, nobody is busy and nothing is drying, some job is ready.
+3. No job, room or surface is given a title or name that has nothing visible. A home never gets a second room, or a room a second surface, whose name differs only in width, case, spacing or invisible characters. (`rules.check_names`)
+4. The surfaces that a job cleans and dirties exist, and so do their rooms. (`invariants.check_places`)
+5. No room is behind itself, or behind one that doesn't exist. A room's floor is one of its own surfaces. (`invariants.check_doors`, `invariants.check_floors`)
+6. Jobs that would wait on each other forever are refused, and so is one that dirties the surface it cleans. So while work is left, nobody is busy and nothing is drying, some job is ready. (`invariants.check_loops`, `schedule.some_job_is_ready`)
 
 ### The work
-7. Two people never hold the same job, and nobody takes or finishes one in someone else's name.
-8. A child is never offered an adult's job, and never holds one.
-9. Nobody is offered a job, or can take it, while its surface is drying, unfinished work would dirty that again, or its room is closed.
-10. Nobody ever holds a job in a closed room, unless only their own job closes it.
-11. A job keeps every hand-back, with its note unchanged, until it's finished or the next year starts. Until then it's never the first offer of someone who handed it back, while they could take one that they haven't.
-12. A surface only starts drying, or dries for longer, in two ways. A job on it is finished, or is handed back or taken back wet, which gives just that job's time. Or someone presses "Still wet", which gives just 15 minutes. Only a parent cuts that time short, with "Dry already", and no press of "Still wet" undoes that.
+7. Two people never hold the same job, and nobody takes or finishes one in someone else's name. (`rules.check_turns`)
+8. A child is never offered an adult's job, and never holds one. (`offers.for_person`, `invariants.check_children`)
+9. Nobody is offered a job, or can take it, while its surface is drying, unfinished work would dirty that again, or its room is closed. (`schedule.Schedule.is_ready`, `rules.check_taking`)
+10. Nobody ever holds a job in a closed room, unless only their own job closes it. (`rules.check_closed_rooms`)
+11. A job keeps every hand-back, with its note unchanged, until it's finished or the next year starts. Until then it's never the first offer of someone who handed it back, while they could take one that they haven't. (`rules.check_hand_backs`, `offers.for_person`)
+12. A surface only starts drying, or dries for longer, in two ways. A job on it is finished, or is handed back or taken back wet, which gives just that job's time. Or someone presses "Still wet", which gives just 15 minutes. Only a parent cuts that time short, with "Dry already", and no press of "Still wet" undoes that. (`rules.check_drying`)
 
 ### What everyone is shown
-13. A waiting job shows all that it waits for, which is at least one thing.
-14. A room is never called finished while it has work left, is still drying, or would be dirtied by unfinished work. Otherwise it is, if it has a job, even while it's closed.
+13. A waiting job shows all that it waits for, which is at least one thing. (`waits.are_explained`)
+14. A room is never called finished while it has work left, is still drying, or would be dirtied by unfinished work. Otherwise it is, if it has a job, even while it's closed. (`room_state.of`)
 
 ## Other rules that people will notice
 
 ### Screens
 - The screens are in English. Names and jobs can be written in any language.
 - From 320 px up, any text within its limit fits every screen, with every button in view. A long word is broken across lines. Only Plan's table scrolls sideways, though a field of one line shows just as much as fits in it.
-- If a job has changed since a screen was opened, the first press of Take, "Take it back" or "Start the next year" there may be stopped, even though the screen is up to date. A second press works.
+- If a job has changed since a screen was opened, the first press of Take, "Take it back" or "Start the next year" there may be stopped, even though the screen is up to date. A second press works. (`rules.check_revisions`)
 - After a reload, the page only warns that a change may not have been saved if its reply hadn't come.
 
 ### Rooms
@@ -63,7 +65,7 @@ A room is *behind* the one that it's reached through, and behind every room whic
 - A blank, or a pair of names, that an earlier release saved can be kept through an edit, with its jobs, or renamed to a name that's free. No other job can be put on a blank surface. A name that's typed exactly as one of a pair, or differs from it only in case, means that one, and any other spelling means the older.
 
 ### Planning
-- A job can only be changed while it's still to do, and can't be removed while someone has it.
+- A job can only be changed while it's still to do, and can't be removed while someone has it. (`rules.check_turns`)
 - While the field for a job's surface is suggesting names, Enter picks the first, or the one that the arrows chose. It saves if the room has the typed name, or if nothing is suggested, as after Escape has closed the list.
 - The surfaces that a job dirties are chosen from a list. A job isn't saved while a name is typed there but not chosen. If two parents change that list at once, the later chooses between their list and the other's, without being shown the other's.
 - A loop is refused even if one of its jobs is finished, since that would have to be done again.
@@ -90,7 +92,7 @@ A room is *behind* the one that it's reached through, and behind every room whic
 
 ### Finishing a job, and handing it back
 - A person's score counts each time that they finished a job, even if it was dirtied again. Marking it as not done, or removing it, takes that away.
-- If new work would dirty something that's already clean, the clean job has to be done again afterward, and so do any finished jobs that it would dirty in turn. If the new work is removed before it's done, they count as finished again, even if it had been begun.
+- If new work would dirty something that's already clean, the clean job has to be done again afterward, and so do any finished jobs that it would dirty in turn. If the new work is removed before it's done, they count as finished again, even if it had been begun. (`rules.check_undoing`)
 - If new work would dirty what someone is cleaning, they're warned. They may hand the job back, or finish it and have it redone later.
 - Marking a job as not done doesn't give back the jobs that finishing it undid, or its hand-backs.
 - A job that's handed back or taken back is still to do, scores nothing, and undoes no other job.

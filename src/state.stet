@@ -1,5 +1,5 @@
 // What the server saves. Rows are held in memory, and each change is synced to a log on disk before
-// the reply is sent. rules.stet has the rules that every change has to follow.
+// the reply is sent. Every change has to pass the checks in rules.stet and invariants.stet.
 import server/members
 import server/private_rows { Private }
 import server/saved_state
@@ -11,7 +11,6 @@ import ./invariants
 import ./job { Job }
 import ./rules
 import ./schedule { Schedule }
-import ./valid
 
 pub data Room {
   name: Label,
@@ -93,104 +92,17 @@ pub State is saved_state.Stored {
       link_givers: _,
     } = after
 
-    is_parent = tx.role >= parent_rank
-
-    // A visitor's change has no user, and nor does the one that ends a drying time. This is only
-    // checked, since a proof doesn't know that a signed-in user's id is never empty.
-    tx.guard_rule(
-      "nobody outside the family changes anything",
-      tx.user_id != "" or rules.leaves_all_but_drying_alone(before, after),
-    )
-
-    // The two rules about names are only checked as well.
-    tx.guard_rule("a new title or name can be seen", rules.has_no_new_blanks(before, after))
-    tx.guard_rule(
-      "no room, or surface of a room, is given a name that another has",
-      rules.has_no_new_twins(before, after),
-    )
-
-    kept_family = tx.keeps_rule(
-      "only a parent changes the family or the rooms",
-      is_parent or rules.leaves_household_alone(before, after),
-    )
-    proved require kept_family
-
-    kept_plan = tx.keeps_rule(
-      "only a parent changes the plan, apart from discoveries",
-      is_parent or rules.leaves_plan_alone(before, after, tx.user_id),
-    )
-    proved require kept_plan
-
-    kept_turns = tx.keeps_rule(
-      "people take and finish jobs for themselves, one holder at a time",
-      rules.takes_turns(before, after, tx.user_id, is_parent),
-    )
-    proved require kept_turns
-
-    kept_finished = tx.keeps_rule(
-      "a finished job is only undone by its finisher, by a parent or by new dirt",
-      is_parent or rules.leaves_finished_work_alone(before, after, tx.user_id),
-    )
-    proved require kept_finished
-
-    kept_hand_backs = tx.keeps_rule(
-      "a hand-back stays until its job is finished or the next year starts",
-      rules.keeps_hand_backs(before, after, is_parent),
-    )
-    proved require kept_hand_backs
-
-    kept_waiting = tx.keeps_rule(
-      "a job is only taken once its surface is dry and will stay clean",
-      rules.waits_for_its_surface(before, after, tx.now),
-    )
-    proved require kept_waiting
-
-    kept_readiness = tx.keeps_rule(
-      "only a job that's ready is taken",
-      rules.takes_only_ready_jobs(before, after, tx.now),
-    )
-    proved require kept_readiness
-
-    kept_way_out = tx.keeps_rule(
-      "a change of layout, or a floor that's still wet, leaves nobody in a closed room",
-      (rules.leaves_layout_alone(before, after) and not rules.is_a_press(before, after))
-        or after.schedule(tx.now).shut_in().is_empty(),
-    )
-    proved require kept_way_out
-
-    kept_drying = tx.keeps_rule(
-      "a surface dries as long as its job says, unless it's still wet or a parent says it's dry",
-      rules.starts_drying(before, after, tx.now)
-        and rules.dries_no_longer(before, after, tx.now)
-        and (is_parent or rules.goes_on_drying(before, after, tx.now)),
-    )
-    proved require kept_drying
-
-    kept_dry = tx.keeps_rule(
-      "only a drying time that ran out by itself can be started again",
-      rules.keeps_only_times_that_ran_out(before, after, tx.now),
-    )
-    proved require kept_dry
-
-    kept_dirt = tx.keeps_rule(
-      "what a job dirties is no longer done",
-      rules.undoes_what_it_dirties(before, after),
-    )
-    proved require kept_dirt
-
-    kept_revisions = tx.keeps_rule(
-      "a job starts at revision 0, and each change to it is a later one",
-      rules.counts_revisions(before, after),
-    )
-    proved require kept_revisions
-
-    // The rules above only stop a job from being taken, a layout from being changed, and a press of
-    // "Still wet". This says that nothing else can shut anyone in.
-    if not tx.skips_proof {
-      proved require if valid.has_every_place(before) and valid.has_nobody_shut_in(before, tx.now) {
-        valid.has_nobody_shut_in(after, tx.now)
-      }
-    }
+    rules.check_visitors(before, after, edit tx)
+    rules.check_parents_only(before, after, edit tx)
+    rules.check_names(before, after, edit tx)
+    rules.check_turns(before, after, edit tx)
+    rules.check_taking(before, after, edit tx)
+    rules.check_closed_rooms(before, after, edit tx)
+    rules.check_hand_backs(before, after, edit tx)
+    rules.check_drying(before, after, edit tx)
+    rules.check_undoing(before, after, edit tx)
+    rules.check_revisions(before, after, edit tx)
+    proved require true  // This passes those functions' proofs on to each change.
   }
 
   // A new release also tests these on the rows that it starts with.
@@ -200,7 +112,7 @@ pub State is saved_state.Stored {
     invariants.check_doors(before, after, edit checks)
     invariants.check_loops(before, after, edit checks)
     invariants.check_children(before, after, edit checks)
-    proved require true  // This passes those functions' proofs on to each change.
+    proved require true  // As above.
   }
 }
 
