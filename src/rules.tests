@@ -70,6 +70,57 @@ fn Rule.allows_after(
   false
 }
 
+// ## Edits that the tests make
+
+fn held_by(person_id: Str) -> Progress { :held(Turn { person_id, at: start }) }
+fn done_by(person_id: Str) -> Progress { :done(Turn { person_id, at: start }) }
+
+fn State.set(edit self, id: Str, progress: Progress) {
+  @save_job(id, Job { ..(@jobs.get(id) else panic("no such job")), progress })
+}
+
+// As when a finished job's surface is dirtied again.
+fn State.redo(edit self, id: Str, credited: List<Text>) {
+  @set(id, :open)
+  _ = @jobs.update(id, it => { it.done_before_by = credited })
+}
+
+fn State.wet(edit self, id: Str, dry_at: Moment?) {
+  _ = @surfaces.update(id, it => { it.dry_at = dry_at })
+}
+
+fn State.run_out(edit self, id: Str, ran_out_at: Moment?) {
+  _ = @surfaces.update(id, it => { it.ran_out_at = ran_out_at })
+}
+
+fn State.set_floor(edit self, id: Str, floor_id: Text?) {
+  _ = @rooms.update(id, it => { it.floor_id = floor_id })
+}
+
+fn State.reach(edit self, id: Str, through: Text?) {
+  _ = @rooms.update(id, it => { it.reached_through = through })
+}
+
+fn State.add_bath(edit self) {
+  @rooms.put("bath", Room { name: "Bath", kind: :bath })
+  @surfaces.put("tub", Surface { room_id: "bath", name: "Tub" })
+}
+
+fn waxing(progress: Progress) -> Job {
+  var wax = job("door", [], progress)
+  wax.details.drying_minutes = 30
+  wax
+}
+
+// The bath has a job for its tub. The hall's door stands in for a floor, since no job dirties it.
+fn State.add_wax_and_bath(edit self, wax: Progress, scrub: Progress) {
+  @add_bath()
+  @jobs.put("wax", waxing(wax))
+  @jobs.put("scrub", job("tub", [], scrub))
+}
+
+// ## Rule 1: who may change what
+
 test "a change that nobody is signed in for can only end a drying time that's over" {
   var found = Job { ..job("door"), found_by: "" }
   found.details.needs_adult = true
@@ -101,6 +152,13 @@ test "only a parent changes the family or the rooms" {
   expect Rule.family.allows(who, db => db.link_givers.put("hana", who)) == is_parent
   expect Rule.family.allows(who, db => db.rooms.put("bath", Room { name: "Bath", kind: :bath }))
     == is_parent
+}
+
+test "anyone adds a surface, but only a parent renames or removes one" {
+  nook = Surface { room_id: "hall", name: "Nook" }
+  expect Rule.family.allows("hana", db => db.surfaces.put("nook", nook))
+  expect not Rule.family.allows("hana", db => db.surfaces.put("door", nook))
+  expect not Rule.family.allows("hana", db => db.surfaces.remove("door"))
 }
 
 test "only a parent changes the plan" {
@@ -135,34 +193,48 @@ test "a finder can't remove their discovery once it has been taken or changed" {
   expect is_accepted == (who == "yuki")
 }
 
-test "a job starts at revision 0, and each change to it is a later one" {
-  revision = each(-1, 0, 1, 2)
-  expect Rule.revision.allows("yuki", db => db.jobs.put("wipe", Job { ..job("door"), revision }))
-    == (revision == 0)
-  expect Rule.revision.allows_after(
-    db => db.set("mop", :open),
-    "yuki",
-    db => db.jobs.put("mop", Job { ..job("door"), revision }),
-  ) == (revision == 2)
+// ## Rule 3: no new name is blank, or the same as another
+
+fn State.name_room(edit self, id: Str, name: Label) { @rooms.put(id, Room { name, kind: :other }) }
+
+fn State.name_surface(edit self, id: Str, name: Label) {
+  @surfaces.put(id, Surface { room_id: "hall", name })
 }
 
-test "anyone adds a surface, but only a parent renames or removes one" {
-  nook = Surface { room_id: "hall", name: "Nook" }
-  expect Rule.family.allows("hana", db => db.surfaces.put("nook", nook))
-  expect not Rule.family.allows("hana", db => db.surfaces.put("door", nook))
-  expect not Rule.family.allows("hana", db => db.surfaces.remove("door"))
+test "a new title or name can be seen" {
+  (text, is_new) = (each("\u{200b}", "\u{200b}Nook"), each(false, true))
+  is_seen = text != "\u{200b}"
+  var titled = job("door")
+  titled.details.title = text
+  expect Rule.blanks.allows("yuki", db => if is_new {
+    db.jobs.put("new", titled)
+  } else {
+    db.save_job("mop", titled)
+  }) == is_seen
+
+  expect Rule.blanks.allows("yuki", db => db.name_room(if is_new { "new" } else { "hall" }, text))
+    == is_seen
+  expect Rule.blanks.allows(
+    "yuki",
+    db => db.name_surface(if is_new { "new" } else { "door" }, text),
+  ) == is_seen
 }
 
-test "no jobs wait on each other forever" {
-  expect Rule.loops.allows("yuki", db => db.jobs.put("beat", job("door", ["lamp"])))
-  expect not Rule.loops.allows("yuki", db => db.jobs.put("beat", job("floor", ["lamp"])))
-  expect not Rule.loops.allows("yuki", db => db.save_job("mop", job("floor", ["lamp"])))
-  expect not Rule.loops.allows_after(
-    db => db.jobs.put("beat", job("door", ["lamp"])),
+test "no room, or surface of a room, is given a name that another has" {
+  (name, is_new) = (each("Big bath", "ｂｉｇ  ba\u{ad}th", "Bigbath"), each(false, true))
+  expect Rule.twins.allows_after(
+    db => db.name_room("bath", "Big bath"),
     "yuki",
-    db => db.save_job("beat", job("floor", ["lamp"])),
-  )
+    db => db.name_room(if is_new { "new" } else { "hall" }, name),
+  ) == (name == "Bigbath")
+  expect Rule.twins.allows_after(
+    db => db.name_surface("bath", "Big bath"),
+    "yuki",
+    db => db.name_surface(if is_new { "new" } else { "door" }, name),
+  ) == (name == "Bigbath")
 }
+
+// ## Rules 4, 5, 6 and 8: the invariants
 
 test "a job's surfaces, and their rooms, exist" {
   expect Rule.exists.allows("yuki", db => db.surfaces.remove("door"))
@@ -176,15 +248,6 @@ test "a job's surfaces, and their rooms, exist" {
     room_id: "attic",
     name: "Roof",
   }))
-}
-
-fn State.set_floor(edit self, id: Str, floor_id: Text?) {
-  _ = @rooms.update(id, it => { it.floor_id = floor_id })
-}
-
-fn State.add_bath(edit self) {
-  @rooms.put("bath", Room { name: "Bath", kind: :bath })
-  @surfaces.put("tub", Surface { room_id: "bath", name: "Tub" })
 }
 
 test "a room's floor is one of its surfaces" {
@@ -205,10 +268,6 @@ test "a room's floor is one of its surfaces" {
       db.surfaces.remove("tub")
     },
   )
-}
-
-fn State.reach(edit self, id: Str, through: Text?) {
-  _ = @rooms.update(id, it => { it.reached_through = through })
 }
 
 test "no room is behind itself, or behind one that doesn't exist" {
@@ -234,16 +293,41 @@ test "no room is behind itself, or behind one that doesn't exist" {
   ) == not is_way_in
 }
 
-fn held_by(person_id: Str) -> Progress { :held(Turn { person_id, at: start }) }
-fn done_by(person_id: Str) -> Progress { :done(Turn { person_id, at: start }) }
-
-fn State.set(edit self, id: Str, progress: Progress) {
-  @save_job(id, Job { ..(@jobs.get(id) else panic("no such job")), progress })
+test "no jobs wait on each other forever" {
+  expect Rule.loops.allows("yuki", db => db.jobs.put("beat", job("door", ["lamp"])))
+  expect not Rule.loops.allows("yuki", db => db.jobs.put("beat", job("floor", ["lamp"])))
+  expect not Rule.loops.allows("yuki", db => db.save_job("mop", job("floor", ["lamp"])))
+  expect not Rule.loops.allows_after(
+    db => db.jobs.put("beat", job("door", ["lamp"])),
+    "yuki",
+    db => db.save_job("beat", job("floor", ["lamp"])),
+  )
 }
 
-fn State.wet(edit self, id: Str, dry_at: Moment?) {
-  _ = @surfaces.update(id, it => { it.dry_at = dry_at })
+test "a child never holds an adult's job" {
+  var bleach = job("door")
+  bleach.details.needs_adult = true
+  who = each("jiro", "hana", "stranger")
+  expect Rule.children.allows_after(
+    db => db.jobs.put("bleach", bleach),
+    who,
+    db => db.set("bleach", held_by(who)),
+  ) == (who == "jiro")
+
+  in_hand = Job { ..bleach, progress: held_by("jiro") }
+  expect not Rule.children.allows_after(
+    db => db.jobs.put("bleach", in_hand),
+    "yuki",
+    db => db.ages.put("jiro", :child),
+  )
+  expect not Rule.children.allows_after(
+    db => db.jobs.put("bleach", in_hand),
+    "yuki",
+    db => db.ages.remove("jiro"),
+  )
 }
+
+// ## Rule 7: one holder at a time
 
 test "people take and finish jobs for themselves" {
   who = each("yuki", "hana")
@@ -291,52 +375,7 @@ test "a job only changes while it's still to do" {
   expect is_accepted == (was is :open)
 }
 
-// As when a finished job's surface is dirtied again.
-fn State.redo(edit self, id: Str, credited: List<Text>) {
-  @set(id, :open)
-  _ = @jobs.update(id, it => { it.done_before_by = credited })
-}
-
-test "only its finisher or a parent says that a job isn't done" {
-  who = each("yuki", "jiro", "hana")
-  is_accepted = Rule.finished.allows_after(
-    db => db.set("mop", done_by("hana")),
-    who,
-    db => db.set("mop", :open),
-  )
-  expect is_accepted == (who != "jiro")
-}
-
-test "finishing a job undoes only what it dirties, whose finisher keeps the credit" {
-  (surface, dusting) = (each("floor", "door"), each(done_by("hana"), Progress.open))
-  credited: List<Text> = each(["jiro"], [], ["hana"])
-  is_accepted = Rule.finished.allows_after(
-    db => {
-      db.jobs.put("mop", job(surface, [], done_by("jiro")))
-      db.set("dust", held_by("hana"))
-    },
-    "hana",
-    db => {
-      db.set("dust", dusting)
-      db.redo("mop", credited)
-    },
-  )
-  expect is_accepted == (surface == "floor" and dusting is :done(_) and credited == ["jiro"])
-}
-
-test "nobody adds to their own score, or takes from another's" {
-  credited: List<Text> = each(["jiro"], [], ["jiro", "hana"])
-  progress = each(Progress.open, done_by("hana"))
-  is_accepted = Rule.finished.allows_after(
-    db => db.jobs.put("mop", Job { ..job("floor", [], progress), done_before_by: ["jiro"] }),
-    "hana",
-    db => db.redo("mop", credited),
-  )
-  expect is_accepted == (credited == ["jiro"])
-
-  found = Job { ..job("door"), found_by: "jiro", done_before_by: credited }
-  expect Rule.finished.allows("jiro", db => db.jobs.put("mold", found)) == credited.is_empty()
-}
+// ## Rule 9: only a job that's ready is taken
 
 test "a job is only taken once its surface is dry and will stay clean" {
   dusting = each(Progress.open, held_by("jiro"), done_by("jiro"))
@@ -367,19 +406,6 @@ test "a job isn't taken while one that dirties it has to be done again" {
   expect is_accepted == (cobweb is :done(_))
 }
 
-fn waxing(progress: Progress) -> Job {
-  var wax = job("door", [], progress)
-  wax.details.drying_minutes = 30
-  wax
-}
-
-// The bath has a job for its tub. The hall's door stands in for a floor, since no job dirties it.
-fn State.add_wax_and_bath(edit self, wax: Progress, scrub: Progress) {
-  @add_bath()
-  @jobs.put("wax", waxing(wax))
-  @jobs.put("scrub", job("tub", [], scrub))
-}
-
 test "a job isn't taken in a closed room, or if it would shut someone in" {
   (is_behind, first) = (each(false, true), each("wax", "scrub", "drying"))
   is_accepted = Rule.ready.allows_after(
@@ -395,6 +421,8 @@ test "a job isn't taken in a closed room, or if it would shut someone in" {
   expect is_accepted == not is_behind
 }
 
+// ## Rule 10: nobody is shut in
+
 test "a change of layout leaves nobody in a closed room" {
   (wax, scrub) = (each(Progress.open, held_by("jiro")), each(Progress.open, held_by("hana")))
   (left, is_floor_last) = (if wax is :open { each(0s, 1ms) } else { 0s }, each(false, true))
@@ -409,6 +437,56 @@ test "a change of layout leaves nobody in a closed room" {
   )
   expect is_accepted == (scrub is :open or (wax is :open and left == 0s))
 }
+
+test "a press of Still wet leaves nobody in a closed room" {
+  (is_behind, scrub) = (each(false, true), each(Progress.open, held_by("jiro")))
+  is_accepted = Rule.layout.allows_after(
+    db => {
+      db.add_wax_and_bath(done_by("jiro"), scrub)
+      db.set_floor("hall", "door")
+      if is_behind { db.reach("bath", "hall") }
+      db.wet("door", start)
+    },
+    "hana",
+    db => db.wet("door", start + 15m),
+  )
+  expect is_accepted == (scrub is :open or not is_behind)
+}
+
+// ## Rule 11: a job keeps its hand-backs
+
+const warning = HandBack { person_id: "hana", note: "Bleach" }
+
+fn State.set_notes(edit self, id: Str, progress: Progress, hand_backs: List<HandBack>) {
+  @save_job(id, Job { ..(@jobs.get(id) else panic("no such job")), progress, hand_backs })
+}
+
+test "a hand-back isn't erased or changed by a later one, but goes when the job is finished" {
+  (who, is_finished) = (each("yuki", "jiro"), each(false, true))
+  later = HandBack { person_id: who, note: "" }
+  left: List<HandBack> =
+    each([warning, later], [], [later], [later, warning], [HandBack { ..warning, note: "" }, later])
+  expect Rule.notes.allows_after(
+    db => {
+      db.set_notes("dust", held_by(who), [warning])
+      db.set_notes("mop", :open, [warning])
+    },
+    who,
+    db => db.set_notes("dust", if is_finished { done_by(who) } else { :open }, left),
+  ) == (is_finished or left == [warning, later])
+}
+
+test "only a parent clears hand-backs, and only all of them at once" {
+  (who, cleared) = (each("yuki", "hana"), each(1, 2))
+  ids = ["dust", "mop"]
+  expect Rule.notes.allows_after(
+    db => for id in ids { db.set_notes(id, :open, [warning]) },
+    who,
+    db => for id in ids[..cleared] { db.set_notes(id, :open, []) },
+  ) == (who == "yuki" and cleared == 2)
+}
+
+// ## Rule 12: how long a surface dries
 
 test "a surface dries for as long as its job says" {
   var wax = job("door", [], held_by("hana"))
@@ -456,7 +534,7 @@ test "a surface only gets wet from a job on it that's finished or put back" {
   })
 }
 
-test "a press gives just 15 minutes, and never more than a day from now" {
+test "a press of Still wet gives just 15 minutes, and never more than a day from now" {
   who = each("yuki", "hana")
   (left, more) = (each(1ms, 24h - 15m, 24h - 15m + 1ms), each(15m - 1ms, 15m, 15m + 1ms, 30m))
   expect Rule.drying.allows_after(
@@ -465,10 +543,6 @@ test "a press gives just 15 minutes, and never more than a day from now" {
     db => db.wet("floor", start + left + more),
   ) == (more == 15m and left <= 24h - 15m)
   expect not Rule.drying.allows(who, db => db.wet("floor", start + 15m))
-}
-
-fn State.run_out(edit self, id: Str, ran_out_at: Moment?) {
-  _ = @surfaces.update(id, it => { it.ran_out_at = ran_out_at })
 }
 
 test "a time that ran out less than 30 minutes ago starts again, for 15 minutes from now" {
@@ -484,37 +558,7 @@ test "a time that ran out less than 30 minutes ago starts again, for 15 minutes 
   expect is_accepted == (ago < 30m and more == 15m)
 }
 
-test "only a drying time that ran out by itself can be started again" {
-  (was, kept) = (each(none, some(start), some(start + 1ms)), each(start - 1ms, start, start + 1ms))
-  is_accepted = Rule.final.allows_after(db => db.wet("floor", was), "yuki", db => {
-    db.wet("floor", none)
-    db.run_out("floor", kept)
-  })
-
-  expect is_accepted == (was == start and kept == start)
-  expect not Rule.final.allows_after(
-    db => db.run_out("floor", start - 1m),
-    "hana",
-    db => db.run_out("floor", start),
-  )
-}
-
-test "a press leaves nobody in a closed room" {
-  (is_behind, scrub) = (each(false, true), each(Progress.open, held_by("jiro")))
-  is_accepted = Rule.layout.allows_after(
-    db => {
-      db.add_wax_and_bath(done_by("jiro"), scrub)
-      db.set_floor("hall", "door")
-      if is_behind { db.reach("bath", "hall") }
-      db.wet("door", start)
-    },
-    "hana",
-    db => db.wet("door", start + 15m),
-  )
-  expect is_accepted == (scrub is :open or not is_behind)
-}
-
-test "a press changes no job, and no other surface" {
+test "a press of Still wet changes no job, and no other surface" {
   also = each("nothing", "job", "surface")
   is_accepted = Rule.drying.allows_after(
     db => {
@@ -539,6 +583,64 @@ test "only a parent cuts a drying time short" {
   ) == (who == "yuki")
 }
 
+test "only a drying time that ran out by itself can be started again" {
+  (was, kept) = (each(none, some(start), some(start + 1ms)), each(start - 1ms, start, start + 1ms))
+  is_accepted = Rule.final.allows_after(db => db.wet("floor", was), "yuki", db => {
+    db.wet("floor", none)
+    db.run_out("floor", kept)
+  })
+
+  expect is_accepted == (was == start and kept == start)
+  expect not Rule.final.allows_after(
+    db => db.run_out("floor", start - 1m),
+    "hana",
+    db => db.run_out("floor", start),
+  )
+}
+
+// ## When a finished job is undone
+
+test "only its finisher or a parent says that a job isn't done" {
+  who = each("yuki", "jiro", "hana")
+  is_accepted = Rule.finished.allows_after(
+    db => db.set("mop", done_by("hana")),
+    who,
+    db => db.set("mop", :open),
+  )
+  expect is_accepted == (who != "jiro")
+}
+
+test "finishing a job undoes only what it dirties, whose finisher keeps the credit" {
+  (surface, dusting) = (each("floor", "door"), each(done_by("hana"), Progress.open))
+  credited: List<Text> = each(["jiro"], [], ["hana"])
+  is_accepted = Rule.finished.allows_after(
+    db => {
+      db.jobs.put("mop", job(surface, [], done_by("jiro")))
+      db.set("dust", held_by("hana"))
+    },
+    "hana",
+    db => {
+      db.set("dust", dusting)
+      db.redo("mop", credited)
+    },
+  )
+  expect is_accepted == (surface == "floor" and dusting is :done(_) and credited == ["jiro"])
+}
+
+test "nobody adds to their own score, or takes from another's" {
+  credited: List<Text> = each(["jiro"], [], ["jiro", "hana"])
+  progress = each(Progress.open, done_by("hana"))
+  is_accepted = Rule.finished.allows_after(
+    db => db.jobs.put("mop", Job { ..job("floor", [], progress), done_before_by: ["jiro"] }),
+    "hana",
+    db => db.redo("mop", credited),
+  )
+  expect is_accepted == (credited == ["jiro"])
+
+  found = Job { ..job("door"), found_by: "jiro", done_before_by: credited }
+  expect Rule.finished.allows("jiro", db => db.jobs.put("mold", found)) == credited.is_empty()
+}
+
 test "what a job dirties is no longer done" {
   mopping = each(Progress.open, done_by("jiro"))
   is_accepted = Rule.dirt.allows_after(
@@ -555,95 +657,15 @@ test "what a job dirties is no longer done" {
   expect is_accepted == (mopping is :open)
 }
 
-test "a child never holds an adult's job" {
-  var bleach = job("door")
-  bleach.details.needs_adult = true
-  who = each("jiro", "hana", "stranger")
-  expect Rule.children.allows_after(
-    db => db.jobs.put("bleach", bleach),
-    who,
-    db => db.set("bleach", held_by(who)),
-  ) == (who == "jiro")
+// ## Revisions
 
-  in_hand = Job { ..bleach, progress: held_by("jiro") }
-  expect not Rule.children.allows_after(
-    db => db.jobs.put("bleach", in_hand),
+test "a job starts at revision 0, and each change to it is a later one" {
+  revision = each(-1, 0, 1, 2)
+  expect Rule.revision.allows("yuki", db => db.jobs.put("wipe", Job { ..job("door"), revision }))
+    == (revision == 0)
+  expect Rule.revision.allows_after(
+    db => db.set("mop", :open),
     "yuki",
-    db => db.ages.put("jiro", :child),
-  )
-  expect not Rule.children.allows_after(
-    db => db.jobs.put("bleach", in_hand),
-    "yuki",
-    db => db.ages.remove("jiro"),
-  )
-}
-
-const warning = HandBack { person_id: "hana", note: "Bleach" }
-
-fn State.set_notes(edit self, id: Str, progress: Progress, hand_backs: List<HandBack>) {
-  @save_job(id, Job { ..(@jobs.get(id) else panic("no such job")), progress, hand_backs })
-}
-
-test "a hand-back isn't erased or changed by a later one, but goes when the job is finished" {
-  (who, is_finished) = (each("yuki", "jiro"), each(false, true))
-  later = HandBack { person_id: who, note: "" }
-  left: List<HandBack> =
-    each([warning, later], [], [later], [later, warning], [HandBack { ..warning, note: "" }, later])
-  expect Rule.notes.allows_after(
-    db => {
-      db.set_notes("dust", held_by(who), [warning])
-      db.set_notes("mop", :open, [warning])
-    },
-    who,
-    db => db.set_notes("dust", if is_finished { done_by(who) } else { :open }, left),
-  ) == (is_finished or left == [warning, later])
-}
-
-test "only a parent clears hand-backs, and only all of them at once" {
-  (who, cleared) = (each("yuki", "hana"), each(1, 2))
-  ids = ["dust", "mop"]
-  expect Rule.notes.allows_after(
-    db => for id in ids { db.set_notes(id, :open, [warning]) },
-    who,
-    db => for id in ids[..cleared] { db.set_notes(id, :open, []) },
-  ) == (who == "yuki" and cleared == 2)
-}
-
-fn State.name_room(edit self, id: Str, name: Label) { @rooms.put(id, Room { name, kind: :other }) }
-
-fn State.name_surface(edit self, id: Str, name: Label) {
-  @surfaces.put(id, Surface { room_id: "hall", name })
-}
-
-test "a new title or name can be seen" {
-  (text, is_new) = (each("\u{200b}", "\u{200b}Nook"), each(false, true))
-  is_seen = text != "\u{200b}"
-  var titled = job("door")
-  titled.details.title = text
-  expect Rule.blanks.allows("yuki", db => if is_new {
-    db.jobs.put("new", titled)
-  } else {
-    db.save_job("mop", titled)
-  }) == is_seen
-
-  expect Rule.blanks.allows("yuki", db => db.name_room(if is_new { "new" } else { "hall" }, text))
-    == is_seen
-  expect Rule.blanks.allows(
-    "yuki",
-    db => db.name_surface(if is_new { "new" } else { "door" }, text),
-  ) == is_seen
-}
-
-test "no room, or surface of a room, is given a name that another has" {
-  (name, is_new) = (each("Big bath", "ｂｉｇ  ba\u{ad}th", "Bigbath"), each(false, true))
-  expect Rule.twins.allows_after(
-    db => db.name_room("bath", "Big bath"),
-    "yuki",
-    db => db.name_room(if is_new { "new" } else { "hall" }, name),
-  ) == (name == "Bigbath")
-  expect Rule.twins.allows_after(
-    db => db.name_surface("bath", "Big bath"),
-    "yuki",
-    db => db.name_surface(if is_new { "new" } else { "door" }, name),
-  ) == (name == "Bigbath")
+    db => db.jobs.put("mop", Job { ..job("door"), revision }),
+  ) == (revision == 2)
 }
