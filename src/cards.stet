@@ -126,10 +126,11 @@ fn Outlook.rooms_closed_by(self, job: Job) -> List<Text> {
 
   all = @schedule.rooms.all().to_map()
   ids = all.keys()
-    .filter(id => @schedule.closes(job, id))
+    .filter(id => @schedule.would_close_room(job, id))
     .sorted_by(id => all[id].floor_id != job.details.cleans)
   prove every id: Text {
-    ids.has(id) == (@schedule.rooms.row(id) is not none and @schedule.would_close(job, id))
+    ids.has(id)
+      == (@schedule.rooms.row(id) is not none and @schedule.would_close_room_spec(job, id))
   }
 
   ids.map(id => Text(all[id].name))
@@ -198,8 +199,8 @@ fn Outlook.worker_waits(self, job: Job) -> List<Wait> {
 }
 
 fn Outlook.clash(self, other: Job, job: Job) -> Clash {
-  if @schedule.closes_off(other, job) { return :closes_room }
-  if @schedule.closes_off(job, other) { :would_be_shut_in } else { :same_surface }
+  if @schedule.wets_way_to(other, job) { return :closes_room }
+  if @schedule.wets_way_to(job, other) { :would_be_shut_in } else { :same_surface }
 }
 
 pub fn Outlook.other_job(self, id: Str) -> OtherJob {

@@ -19,7 +19,8 @@ pub fn of(outlook: Outlook, room_id: Str) -> KeepOut? {
 
   schedule = outlook.schedule
   wetting = schedule.jobs.keys().first_where(
-    id => schedule.jobs[id].progress is :held(_) and schedule.closes(schedule.jobs[id], room_id)
+    id => schedule.jobs[id].progress is :held(_)
+      and schedule.would_close_room(schedule.jobs[id], room_id)
   )
   if wetting is some(id) { return :being_wetted(outlook.other_job(id)) }
 
@@ -30,14 +31,14 @@ pub spec fn is_right(db: State, schedule: Schedule, room_id: Text, sign: KeepOut
   opaque
 
   is_being_wetted = any _, job in schedule.jobs {
-    job.progress is :held(_) and schedule.would_close(job, room_id)
+    job.progress is :held(_) and schedule.would_close_room_spec(job, room_id)
   }
 
   match sign {
     none => not is_being_wetted and is_way_dry_by(schedule, room_id, schedule.now)
     some(:being_wetted(shown)) => any _, job in schedule.jobs {
       job.progress is :held(_)
-        and schedule.would_close(job, room_id)
+        and schedule.would_close_room_spec(job, room_id)
         and waits.is_job(db, shown, job)
     }
     some(:drying(until)) => not is_being_wetted

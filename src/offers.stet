@@ -55,7 +55,7 @@ fn rank(schedule: Schedule, id: Str, person_id: Str) -> (Bool, Int, Bool, Bool, 
 fn closed_off_by(schedule: Schedule, id: Str) -> Int {
   job = schedule.jobs[id]
   schedule.jobs.count((other_id, other) => {
-    schedule.closes_off(job, other) and other_id != id and not schedule.is_finished(other)
+    schedule.wets_way_to(job, other) and other_id != id and not schedule.is_finished(other)
   })
 }
 

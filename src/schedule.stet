@@ -60,7 +60,7 @@ fn spread(jobs: Map<Text, Job>, dirt: Set<Text>) -> Set<Text> {
   Set.of(to_do.flat_map(id => jobs[id].details.dirties))
 }
 
-// ## What a job can wait for, as NOTES.md says it. The code below doesn't use these.
+// ## Dirt and wet surfaces, as NOTES.md says it. Only claims use these.
 
 // It isn't done, or it will have to be done again.
 pub spec fn Schedule.has_work_left(self, job: Job) -> Bool {
@@ -79,44 +79,11 @@ pub spec fn is_in_reach(job: Job, surface_id: Text) -> Bool {
   surface_id == job.details.cleans or job.details.dirties.has(surface_id)
 }
 
-// It's the floor of the job's room, or of one which that is behind.
-pub spec fn Schedule.is_underfoot(self, job: Job, surface_id: Text) -> Bool {
-  @surfaces.get(job.details.cleans) is some(surface)
-    and layout.is_floor_on_way(@rooms, surface_id, surface.room_id)
-}
-
 pub spec fn Schedule.has_to_be_dry(self, job: Job, surface_id: Text) -> Bool {
-  is_in_reach(job, surface_id) or @is_underfoot(job, surface_id)
+  is_in_reach(job, surface_id) or @is_floor_under_spec(job, surface_id)
 }
 
-// The job wets this room's floor, or that of one which it's behind.
-pub spec fn Schedule.would_close(self, job: Job, room_id: Text) -> Bool {
-  job.details.drying_minutes > 0 and layout.is_floor_on_way(@rooms, job.details.cleans, room_id)
-}
-
-// The job wets a floor, and `other` is in that room or behind it.
-pub spec fn Schedule.wets_way_to(self, job: Job, other: Job) -> Bool {
-  job.details.drying_minutes > 0 and @is_underfoot(other, job.details.cleans)
-}
-
-pub spec fn Schedule.is_in_the_way(self, other: Job, job: Job) -> Bool {
-  other.progress is :held(_)
-    and (is_in_reach(job, other.details.cleans)
-      or @wets_way_to(other, job)
-      or @wets_way_to(job, other))
-}
-
-// Someone has this job, and its room is closed by something other than the job itself.
-pub spec fn Schedule.is_shut_in(self, id: Text) -> Bool {
-  @jobs.get(id) is some(job)
-    and job.progress is :held(_)
-    and ((any floor_id: Text { @is_underfoot(job, floor_id) and @is_wet(floor_id) })
-      or any other_id, other in @jobs {
-        other_id != id and other.progress is :held(_) and @wets_way_to(other, job)
-      })
-}
-
-// ## Working it out
+// ## Working those out
 
 pub fn Schedule.will_be_dirtied(self, surface_id: Str) -> Bool { @dirt.has(surface_id) }
 
@@ -149,27 +116,6 @@ pub fn Schedule.floors_to(self, room_id: Str) -> [Text] {
   @floors.get(room_id) else []
 }
 
-fn Schedule.floors_under(self, job: Job) -> [Text] {
-  claim every id: Text { result.has(id) == @is_underfoot(job, id) }
-
-  surface = @surfaces.get(job.details.cleans) else return []
-  @floors_to(surface.room_id)
-}
-
-// Whether doing this job would close that room.
-pub fn Schedule.closes(self, job: Job, room_id: Str) -> Bool {
-  claim result == @would_close(job, room_id)
-
-  job.details.drying_minutes > 0 and @floors_to(room_id).has(job.details.cleans)
-}
-
-// Whether doing this job would close the room that `other` is in.
-pub fn Schedule.closes_off(self, job: Job, other: Job) -> Bool {
-  claim result == @wets_way_to(job, other)
-
-  job.details.drying_minutes > 0 and @floors_under(other).has(job.details.cleans)
-}
-
 // A job also waits for the surfaces that it would dirty, since dust sticks to wet wax.
 pub fn Schedule.wet_surfaces(self, job: Job) -> List<Text> {
   ([job.details.cleans] + job.details.dirties).filter(id => @drying_until(id) is not none)
@@ -177,41 +123,110 @@ pub fn Schedule.wet_surfaces(self, job: Job) -> List<Text> {
 
 // The ids of the drying floors that close this job's room.
 pub fn Schedule.wet_floors(self, job: Job) -> List<Text> {
-  claim every id: Text { result.has(id) == (@is_underfoot(job, id) and @is_wet(id)) }
+  claim every id: Text {
+    result.has(id) == (@is_floor_under_spec(job, id) and @is_wet(id))
+  }
 
   @floors_under(job).filter(id => @drying_until(id) is not none)
 }
 
-// The ids of the jobs that someone is doing on this one's surface, or where its dirt would fall, or
-// that close its room, or whose room it would close.
+// ## Closed rooms, and who is in the way
+//
+// Each idea here is written twice. The `_spec` function says it as NOTES.md does, for claims. The
+// code that follows works it out, and claims to agree. Keep them apart, or one slip would change
+// both.
+
+// It's the floor of the job's room, or of one which that is behind.
+pub spec fn Schedule.is_floor_under_spec(self, job: Job, surface_id: Text) -> Bool {
+  @surfaces.get(job.details.cleans) is some(surface)
+    and layout.is_floor_on_way(@rooms, surface_id, surface.room_id)
+}
+
+// The ids of the floors that are under this job.
+fn Schedule.floors_under(self, job: Job) -> [Text] {
+  claim every id: Text { result.has(id) == @is_floor_under_spec(job, id) }
+
+  surface = @surfaces.get(job.details.cleans) else return []
+  @floors_to(surface.room_id)
+}
+
+// The job wets this room's floor, or that of one which it's behind.
+pub spec fn Schedule.would_close_room_spec(self, job: Job, room_id: Text) -> Bool {
+  job.details.drying_minutes > 0 and layout.is_floor_on_way(@rooms, job.details.cleans, room_id)
+}
+
+pub fn Schedule.would_close_room(self, job: Job, room_id: Str) -> Bool {
+  claim result == @would_close_room_spec(job, room_id)
+
+  job.details.drying_minutes > 0 and @floors_to(room_id).has(job.details.cleans)
+}
+
+// The job wets a floor, and `other` is in that room or behind it.
+pub spec fn Schedule.wets_way_to_spec(self, job: Job, other: Job) -> Bool {
+  job.details.drying_minutes > 0 and @is_floor_under_spec(other, job.details.cleans)
+}
+
+pub fn Schedule.wets_way_to(self, job: Job, other: Job) -> Bool {
+  claim result == @wets_way_to_spec(job, other)
+
+  job.details.drying_minutes > 0 and @floors_under(other).has(job.details.cleans)
+}
+
+// Someone is doing `other` on this job's surface or where its dirt would fall, or one of the two
+// closes the other's room.
+pub spec fn Schedule.is_in_the_way_spec(self, other: Job, job: Job) -> Bool {
+  other.progress is :held(_)
+    and (is_in_reach(job, other.details.cleans)
+      or @wets_way_to_spec(other, job)
+      or @wets_way_to_spec(job, other))
+}
+
+// The ids of the jobs that are in this one's way.
 pub fn Schedule.in_the_way(self, job: Job) -> List<Text> {
   claim every id: Text {
-    result.has(id) == (@jobs.get(id) is some(other) and @is_in_the_way(other, job))
+    result.has(id) == (@jobs.get(id) is some(other) and @is_in_the_way_spec(other, job))
   }
 
   @jobs.keys().filter(id => {
     other = @jobs[id]
     other.progress is :held(_)
-      and (job.touches(other.details.cleans) or @closes_off(other, job) or @closes_off(job, other))
+      and (job.touches(other.details.cleans)
+        or @wets_way_to(other, job)
+        or @wets_way_to(job, other))
   })
 }
 
-// The ids of the jobs in hand whose rooms are closed, other than by themselves.
-pub fn Schedule.shut_in(self) -> List<Text> {
-  claim every id: Text { result.has(id) == @is_shut_in(id) }
-
-  @jobs.keys().filter(id => @jobs[id].progress is :held(_) and @is_closed_to(id))
+// Someone has this job, and its room is closed by something other than the job itself.
+pub spec fn Schedule.is_shut_in_spec(self, id: Text) -> Bool {
+  @jobs.get(id) is some(job)
+    and job.progress is :held(_)
+    and ((any floor_id: Text { @is_floor_under_spec(job, floor_id) and @is_wet(floor_id) })
+      or any other_id, other in @jobs {
+        other_id != id and other.progress is :held(_) and @wets_way_to_spec(other, job)
+      })
 }
 
-fn Schedule.is_closed_to(self, id: Text) -> Bool {
-  claim if @jobs.get(id)?.progress is some(:held(_)) { result == @is_shut_in(id) }
+// For a job that someone has.
+fn Schedule.is_shut_in(self, id: Text) -> Bool {
+  claim if @jobs.get(id)?.progress is some(:held(_)) { result == @is_shut_in_spec(id) }
 
   job = @jobs[id]
   not @wet_floors(job).is_empty()
     or @jobs.any(
-      (other_id, other) => other_id != id and other.progress is :held(_) and @closes_off(other, job)
+      (other_id, other) => other_id != id
+        and other.progress is :held(_)
+        and @wets_way_to(other, job)
     )
 }
+
+// The ids of the jobs whose holders are shut in.
+pub fn Schedule.shut_in(self) -> List<Text> {
+  claim every id: Text { result.has(id) == @is_shut_in_spec(id) }
+
+  @jobs.keys().filter(id => @jobs[id].progress is :held(_) and @is_shut_in(id))
+}
+
+// ## Whether a job is ready
 
 pub fn Schedule.is_ready(self, job: Job) -> Bool {
   // Nobody has it, its surface is dry, and every job that would dirty that is done for good.
@@ -226,13 +241,13 @@ pub fn Schedule.is_ready(self, job: Job) -> Bool {
   // Nothing that it would dirty is wet, and nobody is cleaning there or on its own surface. Its
   // room isn't closed, and it would shut nobody in.
   claim every id: Text { not (result and @has_to_be_dry(job, id) and @is_wet(id)) }
-  claim every _, other in @jobs { not (result and @is_in_the_way(other, job)) }
+  claim every _, other in @jobs { not (result and @is_in_the_way_spec(other, job)) }
 
   // It waits for nothing else.
   claim result
     or job.progress is not :open
     or (any _, other in @jobs {
-      @would_dirty(other, job.details.cleans) or @is_in_the_way(other, job)
+      @would_dirty(other, job.details.cleans) or @is_in_the_way_spec(other, job)
     })
     or any id: Text { @has_to_be_dry(job, id) and @is_wet(id) }
 
@@ -242,6 +257,8 @@ pub fn Schedule.is_ready(self, job: Job) -> Bool {
     and @wet_floors(job).is_empty()
     and @in_the_way(job).is_empty()
 }
+
+// ## The cleaning can get done
 
 // Nothing counts as finished while a job that would dirty it is unfinished.
 pub proof fn finished_stays_clean(schedule: Schedule, job: Job) {

@@ -58,7 +58,7 @@ spec fn is_wetting(db: State, job_id: Text, surface_id: Text) -> Bool {
 }
 
 pub proof fn someone_is_shut_in(db: State, schedule: Schedule, job_id: Text) {
-  require identical(schedule.rooms, db.rooms) and schedule.is_shut_in(job_id)
+  require identical(schedule.rooms, db.rooms) and schedule.is_shut_in_spec(job_id)
   require every id: Text {
     identical(schedule.jobs.get(id), db.jobs.row(id))
       and identical(schedule.surfaces.get(id), db.surfaces.row(id))

@@ -49,7 +49,7 @@ pub spec fn shows_all_wet(db: State, schedule: Schedule, job: Job, waits: [Wait]
 
 pub spec fn shows_all_workers(db: State, schedule: Schedule, job: Job, waits: [Wait]) -> Bool {
   every _, other in schedule.jobs {
-    if schedule.is_in_the_way(other, job) {
+    if schedule.is_in_the_way_spec(other, job) {
       any wait in waits { wait is :worker(shown, _) and is_job(db, shown, other) }
     }
   }
@@ -61,15 +61,15 @@ pub spec fn is_real(db: State, schedule: Schedule, job: Job, wait: Wait) -> Bool
       schedule.would_dirty(other, job.details.cleans) and is_job(db, shown, other)
     }
     :wet(shown, closes_room) => schedule.has_to_be_dry(job, shown.drying.surface_id)
-      and closes_room == schedule.is_underfoot(job, shown.drying.surface_id)
+      and closes_room == schedule.is_floor_under_spec(job, shown.drying.surface_id)
       and schedule.is_wet(shown.drying.surface_id)
       and is_surface(db, shown, shown.drying.surface_id)
     :worker(shown, clash) => any _, other in schedule.jobs {
-      schedule.is_in_the_way(other, job)
+      schedule.is_in_the_way_spec(other, job)
         and is_job(db, shown, other)
         and (clash is :same_surface)
-          == not (schedule.wets_way_to(other, job) or schedule.wets_way_to(job, other))
-        and (clash is :closes_room) == schedule.wets_way_to(other, job)
+          == not (schedule.wets_way_to_spec(other, job) or schedule.wets_way_to_spec(job, other))
+        and (clash is :closes_room) == schedule.wets_way_to_spec(other, job)
     }
   }
 }
@@ -77,13 +77,13 @@ pub spec fn is_real(db: State, schedule: Schedule, job: Job, wait: Wait) -> Bool
 // These name every room that the job would close, and no other.
 pub spec fn are_closed_by(schedule: Schedule, job: Job, names: [Text]) -> Bool {
   (every id: Text {
-    if schedule.rooms.row(id) is some(room) and schedule.would_close(job, id) {
+    if schedule.rooms.row(id) is some(room) and schedule.would_close_room_spec(job, id) {
       names.has(room.name)
     }
   })
     and every name in names {
       any id: Text {
-        schedule.rooms.row(id)?.name == name and schedule.would_close(job, id)
+        schedule.rooms.row(id)?.name == name and schedule.would_close_room_spec(job, id)
       }
     }
 }

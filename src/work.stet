@@ -46,7 +46,7 @@ fn why_not_ready(db: State, schedule: Schedule, job: Job) -> Text {
 
   for id in schedule.in_the_way(job) {
     other = schedule.jobs[id]
-    if schedule.closes_off(other, job) or schedule.closes_off(job, other) {
+    if schedule.wets_way_to(other, job) or schedule.wets_way_to(job, other) {
       room = place_of(db, other.details.cleans).room
       return "That job has to wait, since someone is doing “{other.details.title}” in {room}."
     }
