@@ -9,7 +9,6 @@ import ../share/roles { parent_rank }
 import ../share/words { looks_blank, place_key }
 import ./job { Details, Job }
 import ./state { State }
-import ./valid
 
 // ## Rule 1: who may change what
 
@@ -182,6 +181,8 @@ fn just_taken(was: Job?, changed: Job?) -> Job? {
 
 // ## Rule 10: nobody is shut in
 
+// `check_taking` covers a job that's taken, and `State.rules` ends by saying that nothing else can
+// shut anyone in.
 pub fn check_closed_rooms(before: State, after: State, edit tx: Tx) {
   kept_way_out = tx.keeps_rule(
     "a change of layout, or a floor that's still wet, leaves nobody in a closed room",
@@ -189,14 +190,6 @@ pub fn check_closed_rooms(before: State, after: State, edit tx: Tx) {
       or after.schedule(tx.now).shut_in().is_empty(),
   )
   proved require kept_way_out
-
-  // That and `check_taking` only stop a job from being taken, a layout from being changed, and a
-  // press of "Still wet". This says that nothing else can shut anyone in.
-  if not tx.skips_proof {
-    proved require if valid.has_every_place(before) and valid.has_nobody_shut_in(before, tx.now) {
-      valid.has_nobody_shut_in(after, tx.now)
-    }
-  }
 }
 
 // Apart from adding and removing rooms.

@@ -11,6 +11,7 @@ import ./invariants
 import ./job { Job }
 import ./rules
 import ./schedule { Schedule }
+import ./valid
 
 pub data Room {
   name: Label,
@@ -102,7 +103,14 @@ pub State is saved_state.Stored {
     rules.check_drying(before, after, edit tx)
     rules.check_undoing(before, after, edit tx)
     rules.check_revisions(before, after, edit tx)
-    proved require true  // This passes those functions' proofs on to each change.
+
+    // Together, those leave no way to shut anyone in. Without a `proved require` of its own, this
+    // function couldn't pass theirs on to each change, and nor could `invariants`.
+    if not tx.skips_proof {
+      proved require if valid.has_every_place(before) and valid.has_nobody_shut_in(before, tx.now) {
+        valid.has_nobody_shut_in(after, tx.now)
+      }
+    }
   }
 
   // A new release also tests these on the rows that it starts with.
@@ -112,7 +120,7 @@ pub State is saved_state.Stored {
     invariants.check_doors(before, after, edit checks)
     invariants.check_loops(before, after, edit checks)
     invariants.check_children(before, after, edit checks)
-    proved require true  // As above.
+    proved require if checks.have_passed() and valid.is_valid(before) { valid.is_valid(after) }
   }
 }
 

@@ -6,6 +6,13 @@ import ./place { place_of }
 import ./schedule { Schedule }
 import ./state { State }
 
+pub spec fn is_valid(db: State) -> Bool {
+  has_every_place(db)
+    and has_own_floors(db)
+    and layout.has_every_door(db.rooms)
+    and has_children_safe(db)
+}
+
 pub spec fn has_every_place(db: State) -> Bool {
   (every id: Text {
     if db.jobs.row(id) is some(job) {
