@@ -1,12 +1,12 @@
 import calls { Seen }
-import test_tabs
+import test_tabs { css, open_tab }
 import server/scenarios { wait }
-import ./account { signed_in }
+import ./account { sign_in_by_form, signed_in }
 import ./board
 import ./family { added }
 import ./kit { offered_to }
 import ./main { play }
-import ./my_job
+import ./my_job { heading }
 import ./plan
 import ./rooms
 import ./work
@@ -55,5 +55,28 @@ test "the sample has its floors and doors, and one parent can work through it" w
 
     expect done_count == 26
       and yuki.send(Server.board.home()).count(it => it.state is :finished) == 8
+  })
+}
+
+test "README.md's first job goes as it says" with scenarios, test_tabs {
+  play(() => {
+    tab = open_tab("/")
+    sign_in_by_form(tab, "Yuki", "a-password")
+    tab.click("Plan")
+    tab.click("Use the sample home")
+    tab.click("Family")
+    tab.type("Their name", "Ken")
+    tab.click("Add to the family")
+    tab.click("Copy the link")
+
+    link = "/welcome{(tab.copied() else "").cut_text("/welcome").1 else ""}"
+    ken = open_tab(link, browser: "private")
+    ken.type("Choose a password", "a-password")
+    ken.click("Start cleaning")
+    expect heading(ken) == "Hose down the window screens"
+    ken.click("I'll do it")
+    wait(1s)
+    ken.click("It's done")
+    expect ken.is_visible("1 of 26 jobs done") and heading(ken) == "Beat and air the futons"
   })
 }
