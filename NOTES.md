@@ -55,7 +55,7 @@ A room is *behind* the one that it's reached through, and behind every room whic
 - A room has one floor or none. Renaming the floor keeps it the floor, and removing it leaves none. A surface can be added and made the floor in one edit. A room with no floor is still closed by one that it's behind.
 - A new room's floor is the Floor, Tatami or Ground that it starts with, and it's behind nothing. Changing its kind later doesn't change its floor.
 - An edit that would put a room behind itself is refused, naming the rooms. So is one that would shut people in, naming them all. Nothing else in a refused edit is saved. Any other takes effect at once, so a room opens if its wet floor stops being its floor.
-- A surface can't be removed while a job cleans or dirties it. Removing a room removes its jobs. It's refused if someone has one of those, another room's job dirties that room, or another room is behind it, and then names one.
+- A surface can't be removed while a job cleans or dirties it. Removing a room removes its jobs. That's refused if someone has one of those, or another room's job dirties that room. It's also refused if other rooms are behind it, naming one of them.
 - The sample only goes in a home that has no rooms. Each of its rooms has its Floor or Tatami as its floor, and the Kitchen, Tatami room and Balcony are reached through the Living room.
 
 ### Names
@@ -102,8 +102,7 @@ A room is *behind* the one that it's reached through, and behind every room whic
 ### Drying
 - Drying can last up to a day, so every time is shown with its weekday. It goes on if its job is then marked as not done, or removed.
 - A job that has a drying time can't be handed back or taken back without saying whether its surface is wet. Yes starts the whole time from that moment, and the job itself waits too. A job with no drying time asks nothing, and starts none.
-- A room's page has "Still wet" beside each surface that's drying, and for 30 minutes after its time runs out, also over a restart. From then on it's gone, and a press is refused.
-- While the surface is drying, a press adds its 15 minutes to the end. After that, they count from the press, and the button's 30 minutes count from the new end. Finished jobs stay finished, and no score changes.
+- While a surface is drying, "Still wet" adds its 15 minutes to the end. After that, they count from the press. The button lasts its 30 minutes from the new end, even over a restart, and a later press is refused. Finished jobs stay finished, and no score changes.
 - A press is refused if it would put the end more than 24 hours away. So is one that would close a room in which someone has a job, even if it's the presser, or the job is on that floor. The floor then goes on counting as dry, and those people aren't told. Anyone else keeps their job and isn't warned, even if it cleans the surface or would dirty it.
 - After "Dry already", the surface has no "Still wet" button until a job wets it again. That's so even if it arrives just after the time ran out.
 - Either button is refused, saying so, if the time has changed since the presser's screen showed it. A time that has only run out hasn't changed. A time that changes on the screen counts as shown after 5 seconds in view, or at once for someone who has just pressed.
